@@ -1,0 +1,3 @@
+# interiors
+
+A Stet package that reconstructs a grid from totals measured along straight rays. SPEC.md describes it.
