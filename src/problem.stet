@@ -1,0 +1,21 @@
+// The reasons that input is refused.
+
+// Products and quotients of a few numbers within these limits can't overflow an F64.
+pub const max_magnitude = 1e60
+pub const min_cell_size = 1e-60
+
+// An Int in a case is a position in the list that the caller passed.
+pub type Problem = bad_cell_count | bad_corners | cells_too_small
+
+Problem is Shown {
+  fn text(self) -> Text {
+    match self {
+      :bad_cell_count => "a grid needs at least one row and one column, and at most 2^32 cells"
+      :bad_corners => "a grid's corners must be within ±1e60, with low below high in x and in y"
+      :cells_too_small => "the cells are too small for an F64 to tell their borders apart"
+    }
+  }
+}
+
+// This is false for NaN and the infinities too.
+pub fn is_in_range(number: F64) -> Bool { number.abs() <= max_magnitude }
