@@ -5,7 +5,7 @@ pub const max_magnitude = 1e60
 pub const min_cell_size = 1e-60
 
 // An Int in a case is a position in the list that the caller passed.
-pub type Problem = bad_cell_count | bad_corners | cells_too_small
+pub type Problem = bad_cell_count | bad_corners | cells_too_small | bad_ray(Int)
 
 Problem is Shown {
   fn text(self) -> Text {
@@ -13,6 +13,7 @@ Problem is Shown {
       :bad_cell_count => "a grid needs at least one row and one column, and at most 2^32 cells"
       :bad_corners => "a grid's corners must be within ±1e60, with low below high in x and in y"
       :cells_too_small => "the cells are too small for an F64 to tell their borders apart"
+      :bad_ray(at) => "ray {at} has an end that isn't a number within ±1e60"
     }
   }
 }

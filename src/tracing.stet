@@ -1,0 +1,109 @@
+// Works out a ray's length in each cell.
+
+import math
+import ./grid { Grid, Point }
+
+// A straight segment. It's the same ray whichever end comes first.
+pub data Ray { from: Point, to: Point }
+
+pub fn Ray.is_in_range(self) -> Bool { @from.is_in_range() and @to.is_in_range() }
+
+// The length of a ray inside the cell that has this index.
+pub data Crossing { cell: Size, length: F64 }
+
+// A ray, seen along the axis on which it passes more cells. That axis is cut into strips one cell
+// wide, and the other into lanes. Positions are counted in cells from the grid's low corner, and
+// the ray is at `offset + slope * position` in the lanes.
+type Course { start: F64, end: F64, offset: F64, slope: F64, length_per_strip: F64 }
+
+// One axis of the grid, and where a ray's two ends are on it.
+type Axis { origin: F64, cell_size: F64, from: F64, to: F64 }
+
+// Returns the cells that a ray passes through, each of them once. Two cells share equally a stretch
+// that runs along their border, and a cell that the ray only touches at a point is left out.
+pub fn crossings(grid: Grid, ray: Ray) -> List<Crossing> {
+  require ray.is_in_range()
+
+  x = Axis { origin: grid.low.x, cell_size: grid.cell_width(), from: ray.from.x, to: ray.to.x }
+  y = Axis { origin: grid.low.y, cell_size: grid.cell_height(), from: ray.from.y, to: ray.to.y }
+  is_steep = y.span().abs() > x.span().abs()
+  (strips, lanes) = if is_steep { (grid.rows, grid.columns) } else { (grid.columns, grid.rows) }
+  (along, across) = if is_steep { (y, x) } else { (x, y) }
+  slack = grid.slack()
+  course = course_of(along, across, slack) else return []
+
+  var found = List<Crossing>()
+  (first_strip, end_strip) = cells_between(course.start, course.end, strips)
+  for strip in first_strip..end_strip {
+    near = max(course.start, F64(strip))
+    far = min(course.end, F64(strip + 1))
+    near_lane = snapped(course.offset + course.slope * near, slack)
+    far_lane = snapped(course.offset + course.slope * far, slack)
+    (low, high) = (min(near_lane, far_lane), max(near_lane, far_lane))
+    (first_lane, end_lane) = lanes_touched(low, high, lanes)
+    for lane in first_lane..end_lane {
+      found.push(Crossing {
+        cell: if is_steep { grid.index(lane, strip) } else { grid.index(strip, lane) },
+        length: (far - near) * course.length_per_strip * share_in_lane(low, high, lane, lanes),
+      })
+    }
+  }
+
+  found
+}
+
+fn Axis.span(self) -> F64 { (@to - @from) / @cell_size }
+
+// Returns none for a ray that has no length.
+fn course_of(along: Axis, across: Axis, slack: F64) -> Course? {
+  from = snapped((along.from - along.origin) / along.cell_size, slack)
+  to = snapped((along.to - along.origin) / along.cell_size, slack)
+  if from == to { return none }
+  slope = across.span() / along.span()
+
+  // This is the cross product of the two ends, as seen from the grid's corner. Its terms nearly
+  // cancel when the ends are far away, so a plain sum would put such a ray in the wrong cells.
+  var cross = math.ExactSum.new()
+  cross.add_dot(
+    [across.from, -across.to, along.origin, -along.origin, across.origin, -across.origin],
+    [along.to, along.from, across.to, across.from, along.from, along.to],
+  )
+
+  Course {
+    start: min(from, to),
+    end: max(from, to),
+    offset: cross.value() / (along.to - along.from) / across.cell_size,
+    slope,
+    length_per_strip: along.cell_size.hypot(slope * across.cell_size),
+  }
+}
+
+// Moves a position onto a border that it misses only by rounding. Otherwise a ray through a corner
+// would leave a sliver in a cell beside it, which would then count as measured.
+fn snapped(position: F64, slack: F64) -> F64 {
+  border = position.round_half_even()
+  if (position - border).abs() <= slack { border } else { position }
+}
+
+// Returns the range of cells, out of the first `count`, whose insides overlap the span from low to
+// high. The end of the range is excluded.
+fn cells_between(low: F64, high: F64, count: Size) -> (Size, Size) {
+  (low.floor().to_int_clamped(0, count), high.ceil().to_int_clamped(0, count))
+}
+
+fn is_along_border(low: F64, high: F64) -> Bool { low == high and low == low.floor() }
+
+fn lanes_touched(low: F64, high: F64, lanes: Size) -> (Size, Size) {
+  margin = if is_along_border(low, high) { 0.5 } else { 0.0 }
+  cells_between(low - margin, high + margin, lanes)
+}
+
+// How much of a ray's stretch in one strip, where it goes from low to high, belongs to a lane that
+// it touches.
+fn share_in_lane(low: F64, high: F64, lane: Int, lanes: Size) -> F64 {
+  if low < high {
+    return (min(high, F64(lane + 1)) - max(low, F64(lane))) / (high - low)
+  }
+
+  if is_along_border(low, high) and 0.0 < low < F64(lanes) { 0.5 } else { 1.0 }
+}
