@@ -8,6 +8,13 @@ pub data Ray { from: Point, to: Point }
 
 pub fn Ray.is_in_range(self) -> Bool { @from.is_in_range() and @to.is_in_range() }
 
+// Returns the angle from the x axis toward the y axis, in radians from 0 up to pi.
+pub fn Ray.direction(self) -> F64 {
+  // The ends are put in order, so that swapping them can't change how the angle is rounded.
+  (low, high) = if @from.y <= @to.y { (@from, @to) } else { (@to, @from) }
+  (high.y - low.y).atan2(high.x - low.x).floor_mod(math.pi)
+}
+
 // The length of a ray inside the cell that has this index.
 pub data Crossing { cell: Size, length: F64 }
 
