@@ -5,7 +5,14 @@ pub const max_magnitude = 1e60
 pub const min_cell_size = 1e-60
 
 // An Int in a case is a position in the list that the caller passed.
-pub type Problem = bad_cell_count | bad_corners | cells_too_small | bad_ray(Int)
+pub type Problem =
+  | bad_cell_count
+  | bad_corners
+  | cells_too_small
+  | bad_ray(Int)
+  | known_outside_grid(Int)
+  | bad_known_value(Int)
+  | conflicting_known(Int)
 
 Problem is Shown {
   fn text(self) -> Text {
@@ -14,6 +21,9 @@ Problem is Shown {
       :bad_corners => "a grid's corners must be within ±1e60, with low below high in x and in y"
       :cells_too_small => "the cells are too small for an F64 to tell their borders apart"
       :bad_ray(at) => "ray {at} has an end that isn't a number within ±1e60"
+      :known_outside_grid(at) => "known cell {at} is outside the grid"
+      :bad_known_value(at) => "known cell {at} has a value that isn't a number within ±1e60"
+      :conflicting_known(at) => "known cell {at} was already given another value"
     }
   }
 }

@@ -1,0 +1,77 @@
+// Turns the rays and what's known into equations over the cells that are left to find.
+
+import math
+import ./grid { Grid }
+import ./problem { Problem, is_in_range }
+import ./tracing { Ray, crossings }
+
+// A cell whose value the user already has.
+pub data Known { column: Int, row: Int, value: F64 }
+
+// What one ray says: `total` is `known_part` plus the sum of each length times its cell's value.
+// Only the free cells are listed, which are those that aren't known. These lists take nearly all of
+// the solver's memory, and as one list of pairs they'd take a third more.
+pub type Equation {
+  pub readonly cells: List<u32>,
+  pub readonly lengths: List<F64>,
+  pub readonly free_length: F64,
+  pub readonly known_part: F64,
+  pub readonly total: F64,
+  pub readonly direction: F64,
+} where cells.size == lengths.size
+
+// Returns each cell's known value, if it has one, row by row.
+pub fn known_values(grid: Grid, known: [Known]) -> List<F64?> fails Problem {
+  var values = List<F64?>.filled(grid.cell_count(), none)
+  for at, cell in known {
+    if not grid.has(cell.column, cell.row) { fail :known_outside_grid(at) }
+    if not is_in_range(cell.value) { fail :bad_known_value(at) }
+    index = grid.index(cell.column, cell.row)
+    if values[index] is some(earlier) and earlier != cell.value { fail :conflicting_known(at) }
+    values[index] = cell.value
+  }
+
+  values
+}
+
+pub fn Equation.new(grid: Grid, known: [F64?], ray: Ray, total: F64) -> Equation {
+  require known.size == grid.cell_count(), ray.is_in_range()
+
+  crossed = crossings(grid, ray)
+  free = crossed.filter(crossing => known[crossing.cell] is none)
+  var known_part = 0.0
+  for crossing in crossed {
+    if known[crossing.cell] is some(value) { known_part += crossing.length * value }
+  }
+
+  Equation {
+    cells: free.map(crossing => u32(crossing.cell)),
+    lengths: free.map(crossing => crossing.length),
+    free_length: math.sum_of(free, crossing => crossing.length),
+    known_part,
+    total,
+    direction: ray.direction(),
+  }
+}
+
+// Returns the total that the ray would have if the free cells had these values.
+pub fn Equation.predict(self, values: [F64]) -> F64 {
+  @known_part + math.sum_of_pairs(@cells, @lengths, (cell, length) => values[cell] * length)
+}
+
+pub fn Equation.mismatch(self, values: [F64]) -> F64 { @total - @predict(values) }
+
+// Adds to each free cell's sum the amount times the ray's length in that cell.
+pub fn Equation.spread(self, amount: F64, edit sums: [F64]) {
+  for at, cell in @cells { sums[cell] += amount * @lengths[at] }
+}
+
+// Returns how many of the chosen rays cross each free cell.
+pub fn count_rays(equations: [Equation], chosen: [Size], cell_count: Size) -> List<Int> {
+  var counts = List.filled(cell_count, 0)
+  for ray in chosen {
+    for cell in equations[ray].cells { counts[cell] += 1 }
+  }
+
+  counts
+}
