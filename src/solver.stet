@@ -1,0 +1,106 @@
+// The bounded algebraic update. This is SART with ordered subsets: each group of rays in turn
+// spreads its mismatches back over the cells that it crosses.
+
+import math
+import ./equations { Equation, count_rays }
+import ./groups
+import ./problem { is_in_range }
+
+// A group has about this many rays through each cell. Fewer would let single rays' noise in, and
+// more would take more passes.
+const rays_per_cell_in_group = 2
+
+// The lowest and highest value that a cell may be given. Leave a side out if it has no limit.
+pub data Bounds { low: F64 = -F64.infinity(), high: F64 = F64.infinity() }
+
+pub fn Bounds.is_valid(self) -> Bool {
+  @low <= @high
+    and (is_in_range(@low) or @low == -F64.infinity())
+    and (is_in_range(@high) or @high == F64.infinity())
+}
+
+fn Bounds.limit(self, value: F64) -> F64 {
+  // The limits on the input rule out overflow, which is the only way to get a NaN.
+  if value.is_nan() { panic("a cell's value is NaN") }
+  value.clamp(@low, @high)
+}
+
+// The lists of floats have an item for every cell of the grid, but only those in `cells` are used.
+pub type Solver {
+  pub readonly values: List<F64>,
+  bounds: Bounds,
+  cells: List<Size>,
+  groups: List<List<Size>>,
+  steps: List<F64>,
+  corrections: List<F64>,
+}
+
+// Starts from the uniform picture that has the right grand total. `fitted` lists the rays to use,
+// each of which has to cross a free cell.
+pub fn Solver.new(
+  equations: [Equation],
+  fitted: [Size],
+  cell_count: Size,
+  bounds: Bounds,
+) -> Solver {
+  require bounds.is_valid()
+
+  counts = count_rays(equations, fitted, cell_count)
+  var cells = List<Size>()
+  for cell, count in counts {
+    if count > 0 { cells.push(cell) }
+  }
+
+  wanted = if cells.is_empty() { 0 } else { counts.sum() / cells.size / rays_per_cell_in_group }
+  groups = groups.well_separated(fitted, wanted, ray => equations[ray].direction)
+  Solver {
+    values: List.filled(cell_count, bounds.limit(mean_value(equations, fitted))),
+    bounds,
+    steps: step_sizes(equations, groups, cells, cell_count),
+    corrections: List.filled(cell_count, 0.0),
+    cells,
+    groups,
+  }
+}
+
+// Gives each group one turn. At a relaxation of 1, a ray that's alone is matched in one pass.
+pub fn Solver.run_pass(edit self, equations: [Equation], relaxation: F64) {
+  for group in @groups {
+    for ray in group {
+      equation = equations[ray]
+      equation.spread(equation.mismatch(@values) / equation.free_length, edit @corrections)
+    }
+
+    for cell in @cells {
+      @values[cell] = @bounds.limit(@values[cell] + relaxation * @steps[cell] * @corrections[cell])
+      @corrections[cell] = 0.0
+    }
+  }
+}
+
+fn mean_value(equations: [Equation], fitted: [Size]) -> F64 {
+  if fitted.is_empty() { return 0.0 }
+  math.sum_of(fitted, ray => equations[ray].total - equations[ray].known_part)
+    / math.sum_of(fitted, ray => equations[ray].free_length)
+}
+
+// A cell's step is one over the most length that any group has in it. Dividing by each group's own
+// length, as SART usually does, would let a ray that barely clips a cell move it by a full step,
+// and the passes could then move away from a picture that fits every ray.
+fn step_sizes(
+  equations: [Equation],
+  groups: [List<Size>],
+  cells: [Size],
+  cell_count: Size,
+) -> List<F64> {
+  var steps = List.filled(cell_count, F64.infinity()), lengths = List.filled(cell_count, 0.0)
+  for group in groups {
+    for ray in group { equations[ray].spread(1.0, edit lengths) }
+    for cell in cells {
+      if lengths[cell] > 0.0 { steps[cell] = min(steps[cell], 1.0 / lengths[cell]) }
+      lengths[cell] = 0.0
+    }
+  }
+
+  steps
+}

@@ -1,0 +1,68 @@
+import random
+import ./equations { Known, known_values }
+import ./grid { Grid, Point }
+import ./tracing { Ray, crossings }
+
+fn square(side: Int) -> Grid {
+  Grid(side, side, Point(0.0, 0.0), Point(F64(side), F64(side)))
+}
+
+fn all_of(equations: [Equation]) -> List<Size> { List.filled_by(equations.size, i => Size(i)) }
+
+// Measures a picture exactly, along rays between random points in the grid.
+fn random_survey(grid: Grid, truth: [F64], count: Size, edit rng: random.Rng) -> List<Equation> {
+  known = known_values(grid, [])
+  List.filled_by(count, _ => {
+    from = Point(rng.float() * grid.high.x, rng.float() * grid.high.y)
+    ray = Ray { from, to: Point(rng.float() * grid.high.x, rng.float() * grid.high.y) }
+    Equation(grid, known, ray, math.sum_of(crossings(grid, ray), it => it.length * truth[it.cell]))
+  })
+}
+
+test "one pass spreads a mismatch evenly along its ray, as far as the bounds allow" {
+  known = known_values(square(2), [])
+  equations = [
+    Equation(square(2), known, Ray { from: Point(0.0, 0.5), to: Point(2.0, 0.5) }, 2.0),
+    Equation(square(2), known, Ray { from: Point(0.0, 1.5), to: Point(2.0, 1.5) }, 10.0),
+  ]
+
+  var solver = Solver(equations, [0, 1], 4, Bounds { high: 4.5 })
+  expect solver.values == [3.0, 3.0, 3.0, 3.0]
+  solver.run_pass(equations, 0.5)
+  expect solver.values == [2.0, 2.0, 4.0, 4.0]
+  solver.run_pass(equations, 1.0)
+  expect solver.values == [1.0, 1.0, 4.5, 4.5]
+}
+
+test "enough exact rays give back the picture" (seed: u32) {
+  var rng = random.new(seed)
+  truth = List.filled_by(9, _ => rng.float())
+  equations = random_survey(square(3), truth, 120, edit rng)
+  var solver = Solver(equations, all_of(equations), 9, Bounds {})
+  for _ in 0..100 { solver.run_pass(equations, 1.0) }
+  for cell, value in truth { expect (solver.values[cell] - value).abs() < 1e-6 }
+}
+
+test "no pass moves away from a picture that fits every ray" (seed: u32, count: u8) {
+  var rng = random.new(seed)
+  truth = List.filled_by(16, _ => F64(rng.below(2)))
+  equations = random_survey(square(4), truth, count, edit rng)
+  var solver = Solver(equations, all_of(equations), 16, Bounds { low: 0.0, high: 1.0 })
+  var before = F64.infinity()
+  for _ in 0..8 {
+    distance =
+      math.sum_of(solver.cells, it => (solver.values[it] - truth[it]).powi(2) / solver.steps[it])
+
+    // Once it has settled, only rounding is left.
+    expect distance <= before * (1.0 + 1e-14) + 1e-20
+    before = distance
+    solver.run_pass(equations, 1.9)
+  }
+}
+
+test "bounds have to leave room for a usable number" {
+  (inf, nan) = (F64.infinity(), F64.nan())
+  expect Bounds {}.is_valid() and Bounds { low: 2.0, high: 2.0 }.is_valid()
+  (low, high) = each((1.0, 0.0), (nan, 1.0), (0.0, nan), (inf, inf), (-inf, -inf), (1e61, inf))
+  expect not Bounds { low, high }.is_valid()
+}
