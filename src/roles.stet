@@ -1,0 +1,54 @@
+// Decides which rays make the picture, and which are withheld to judge it.
+
+import random
+import ./equations { Equation, count_rays }
+
+pub type Role =
+  | fitted        // It was used to make the picture.
+  | withheld      // It was only used to choose among the passes.
+  | no_free_cell  // It crosses only known cells or none at all, so it has nothing to add.
+
+// Withholds the given share of the useful rays, rounded up. It withholds fewer if it has to, since
+// a free cell's last ray is always fitted. Otherwise that cell's value would be made up.
+pub fn assign_roles(
+  equations: [Equation],
+  cell_count: Size,
+  withheld_share: F64,
+  seed: Int,
+) -> List<Role> {
+  require 0.0 <= withheld_share < 1.0
+
+  var roles = equations.map(it => if it.cells.is_empty() { Role.no_free_cell } else { Role.fitted })
+  var candidates = rays_with(roles, :fitted)
+  var counts = count_rays(equations, candidates, cell_count)
+  wanted = withheld_share * F64(candidates.size)
+
+  // A regular choice, such as every tenth ray, could fall in step with the survey's own layout.
+  var rng = random.new(seed), withheld = 0
+  rng.shuffle(edit candidates)
+  for ray in candidates {
+    if F64(withheld) >= wanted { break }
+    if release(equations[ray], edit counts) {
+      roles[ray] = :withheld
+      withheld += 1
+    }
+  }
+
+  roles
+}
+
+pub fn rays_with(roles: [Role], wanted: Role) -> List<Size> {
+  var rays = List<Size>()
+  for ray, role in roles {
+    if role == wanted { rays.push(ray) }
+  }
+
+  rays
+}
+
+// Takes a ray out of the cells' counts, or returns false if that would leave a cell with none.
+fn release(equation: Equation, edit counts: [Int]) -> Bool {
+  if equation.cells.any(cell => counts[cell] <= 1) { return false }
+  for cell in equation.cells { counts[cell] -= 1 }
+  true
+}

@@ -1,0 +1,36 @@
+import ./equations { Known, known_values }
+import ./grid { Grid, Point }
+import ./tracing { Ray }
+
+type Border = Int where 0 <= it <= 6
+
+// Makes rays along a row of six cells, each from one border to another. The last cell is known.
+fn spans(ends: [(Border, Border)]) -> List<Equation> {
+  grid = Grid(6, 1, Point(0.0, 0.0), Point(6.0, 1.0))
+  known = known_values(grid, [Known { column: 5, row: 0, value: 1.0 }])
+  ends.map(((from, to)) => {
+    Equation(grid, known, Ray { from: Point(F64(from), 0.5), to: Point(F64(to), 0.5) }, 1.0)
+  })
+}
+
+test "the share is rounded up, and the seed chooses the rays" {
+  equations = spans(List<(Border, Border)>.filled(25, (0, 6)))
+  expect rays_with(assign_roles(equations, 6, 0.0, 1), :withheld) == []
+  expect rays_with(assign_roles(equations, 6, 0.1, 1), :withheld).size == 3
+  expect rays_with(assign_roles(equations, 6, 0.99, 1), :fitted).size == 1
+  expect assign_roles(equations, 6, 0.5, 1) == assign_roles(equations, 6, 0.5, 1)
+  expect assign_roles(equations, 6, 0.5, 1) != assign_roles(equations, 6, 0.5, 2)
+}
+
+test "only a ray that other rays can stand in for is withheld" (seed: Int) {
+  roles = assign_roles(spans([(0, 3), (1, 2), (5, 6), (4, 4)]), 6, 0.9, seed)
+  expect roles == [:fitted, :withheld, :no_free_cell, :no_free_cell]
+}
+
+test "every free cell that's crossed keeps a fitted ray" (ends: List<(Border, Border)>, seed: Int) {
+  equations = spans(ends)
+  fitted = rays_with(assign_roles(equations, 6, 0.9, seed), :fitted)
+  for equation in equations {
+    expect equation.cells.all(cell => fitted.any(ray => equations[ray].cells.has(cell)))
+  }
+}
