@@ -1,0 +1,49 @@
+// Runs the passes, and keeps the one that best predicts the withheld rays.
+
+import math
+import ./equations { Equation }
+import ./roles { Role, rays_with }
+import ./solver { Bounds, Solver }
+
+pub data Fit {
+  values: List<F64>,
+
+  // The position in `errors` of the pass that the values come from.
+  best_pass: Size,
+  errors: List<F64>,
+}
+
+// A tie goes to the later pass, which is closer to the fitted rays. So if no ray is withheld, the
+// last pass is returned.
+pub fn best_pass(
+  equations: [Equation],
+  roles: [Role],
+  cell_count: Size,
+  bounds: Bounds,
+  passes: Int,
+  relaxation: F64,
+) -> Fit {
+  require bounds.is_valid(), passes >= 1
+
+  withheld = rays_with(roles, :withheld)
+  var solver = Solver(equations, rays_with(roles, :fitted), cell_count, bounds)
+  var fit = Fit { values: [], best_pass: 0, errors: [] }
+  for pass in 0..passes {
+    solver.run_pass(equations, relaxation)
+    error = mean_error(equations, withheld, solver.values)
+    if pass == 0 or error <= fit.errors[fit.best_pass] {
+      fit.values = solver.values
+      fit.best_pass = pass
+    }
+
+    fit.errors.push(error)
+  }
+
+  fit
+}
+
+// The mismatches aren't squared, since one bad ray would then choose the pass by itself.
+fn mean_error(equations: [Equation], rays: [Size], values: [F64]) -> F64 {
+  if rays.is_empty() { return 0.0 }
+  math.sum_of(rays, ray => equations[ray].mismatch(values).abs()) / F64(rays.size)
+}
