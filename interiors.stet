@@ -1,18 +1,111 @@
 // Reconstructs a grid from totals that were measured along straight rays.
+//
+// A ray's total is taken to be the sum, over the cells that it crosses, of the cell's value times
+// the ray's length in that cell. Start with `reconstruct`.
 
 pub module
 
 import ./src/coverage as coverages
+import ./src/equations { Equation, known_values }
 import ./src/grid as grids
-import ./src/problem
+import ./src/passes
+import ./src/problem { is_in_range }
+import ./src/roles { assign_roles }
+import ./src/solver
 import ./src/tracing
 
 pub type Grid = grids.Grid
 pub type Point = grids.Point
-pub type Problem = problem.Problem
 pub type Ray = tracing.Ray
 pub type Crossing = tracing.Crossing
+pub type Known = equations.Known
+pub type Bounds = solver.Bounds
 pub type Coverage = coverages.Coverage
+pub type Role = roles.Role
+pub type Problem = problem.Problem
+
+pub data Options {
+  // How many passes to run, at least 1. If the last one turns out best, more may help.
+  passes: Int = 50,
+
+  // How much of a mismatch each update corrects, above 0 and below 2.
+  relaxation: F64 = 1.0,
+
+  // The share of the rays to withhold, from 0 up to but not including 1.
+  withheld_share: F64 = 0.1,
+
+  // Chooses which rays are withheld.
+  seed: Int = 0,
+}
+
+pub type Cell =
+  | known(F64)      // The value that the user gave.
+  | estimated(F64)  // A value within the bounds. The cell's coverage says how well it's supported.
+  | unknown         // No ray crosses the cell.
+
+pub fn Cell.value(self) -> F64? {
+  match self {
+    :known(value) | :estimated(value) => value
+    :unknown => none
+  }
+}
+
+// What a ray was used for, and the total that the returned picture gives it.
+pub data RayReport { role: Role, predicted: F64 }
+
+pub data Reconstruction {
+  // These have an item for each cell, at the position that `grid.index(column, row)` gives.
+  cells: List<Cell>,
+  coverage: List<Coverage>,
+
+  // This has an item for each ray, in the order that they were given.
+  rays: List<RayReport>,
+
+  // After each pass, how far the withheld rays' totals were from their predictions, on average. If
+  // no ray could be withheld, these are all 0.
+  withheld_errors: List<F64>,
+
+  // The position in that list of the pass that the cells come from.
+  best_pass: Size,
+}
+
+// Finds the cells' values from each ray's measured total. The same input gives the same result.
+pub fn reconstruct(
+  grid: Grid,
+  rays: [Ray],
+  totals: [F64],
+  bounds: Bounds,
+  known: [Known] = [],
+  options: Options = Options {},
+) -> Reconstruction fails Problem {
+  check_rays(rays)
+  check_totals(totals, rays.size)
+  if not bounds.is_valid() { fail :bad_bounds }
+  options.check()
+  given = known_values(grid, known)
+
+  system = List.filled_by(rays.size, at => Equation(grid, given, rays[at], totals[at]))
+  uses = assign_roles(system, grid.cell_count(), options.withheld_share, options.seed)
+  fit = passes.best_pass(
+    system,
+    uses,
+    grid.cell_count(),
+    bounds,
+    options.passes,
+    options.relaxation,
+  )
+  seen = coverages.coverage(grid, rays)
+  Reconstruction {
+    cells: List.filled_by(grid.cell_count(), at => cell_of(given[at], seen[at], fit.values[at])),
+    coverage: seen,
+    rays: List.filled_by(rays.size, at => RayReport {
+      role: uses[at],
+      predicted: system[at].predict(fit.values),
+    }),
+    withheld_errors: fit.errors,
+    best_pass: fit.best_pass,
+  }
+}
 
 // Returns the ray's length in each cell that it passes through. Two cells share equally a stretch
 // that runs along their border, and whatever is outside the grid is left out.
@@ -28,6 +121,22 @@ pub fn coverage(grid: Grid, rays: [Ray]) -> List<Coverage> fails Problem {
   coverages.coverage(grid, rays)
 }
 
+fn cell_of(given: F64?, seen: Coverage, estimate: F64) -> Cell {
+  if given is some(value) { return :known(value) }
+  if seen.rays == 0 { :unknown } else { :estimated(estimate) }
+}
+
 fn check_rays(rays: [Ray]) fails Problem {
   if rays.find_where(ray => not ray.is_in_range()) is some(at) { fail :bad_ray(at) }
+}
+
+fn check_totals(totals: [F64], ray_count: Size) fails Problem {
+  if totals.size != ray_count { fail :wrong_total_count }
+  if totals.find_where(total => not is_in_range(total)) is some(at) { fail :bad_total(at) }
+}
+
+fn Options.check(self) fails Problem {
+  if @passes < 1 { fail :bad_passes }
+  if not (0.0 < @relaxation < 2.0) { fail :bad_relaxation }
+  if not (0.0 <= @withheld_share < 1.0) { fail :bad_withheld_share }
 }

@@ -13,6 +13,12 @@ pub type Problem =
   | known_outside_grid(Int)
   | bad_known_value(Int)
   | conflicting_known(Int)
+  | wrong_total_count
+  | bad_total(Int)
+  | bad_bounds
+  | bad_passes
+  | bad_relaxation
+  | bad_withheld_share
 
 Problem is Shown {
   fn text(self) -> Text {
@@ -24,6 +30,12 @@ Problem is Shown {
       :known_outside_grid(at) => "known cell {at} is outside the grid"
       :bad_known_value(at) => "known cell {at} has a value that isn't a number within ±1e60"
       :conflicting_known(at) => "known cell {at} was already given another value"
+      :wrong_total_count => "there must be exactly one total for each ray"
+      :bad_total(at) => "total {at} isn't a number within ±1e60"
+      :bad_bounds => "each bound must be left out or within ±1e60, and low can't be above high"
+      :bad_passes => "passes must be at least 1"
+      :bad_relaxation => "relaxation must be above 0 and below 2"
+      :bad_withheld_share => "withheld_share must be at least 0 and below 1"
     }
   }
 }

@@ -1,0 +1,131 @@
+import interiors { Bounds, Known, Options, Point, Ray, reconstruct }
+import math
+import ./surveys {
+  casting, mean_distance, measure_cells, measure_discs, picture_of, ray, square, values_of, views,
+  with_noise,
+}
+
+const positive = Bounds { low: 0.0 }
+
+test "a casting's cavity and inclusion are found from its shadows" {
+  (grid, rays) = (square(16), views(24, 24))
+  found = reconstruct(grid, rays, measure_discs(casting, rays), positive)
+  values = values_of(found)
+  expect mean_distance(values, picture_of(casting, grid)) < 0.1
+  expect (values[grid.index(10, 6)] - 0.3).abs() < 0.1
+  expect (values[grid.index(5, 10)] - 2.0).abs() < 0.2
+}
+
+test "a known cell settles what the rays alone can't" {
+  rays = views(2, 2)
+  totals = measure_cells(square(2), [1.0, 2.0, 3.0, 9.0], rays)
+  known = [Known { column: 1, row: 1, value: 9.0 }]
+  found = reconstruct(square(2), rays, totals, Bounds { high: 5.0 }, known, Options {
+    passes: 200,
+    withheld_share: 0.0,
+  })
+
+  expect found.cells[3] == :known(9.0)
+  expect mean_distance(values_of(found), [1.0, 2.0, 3.0, 9.0]) < 1e-9
+}
+
+test "a cell that no ray crosses is unknown, unless it was given" {
+  known = [Known { column: 0, row: 1, value: 7.0 }]
+  found = reconstruct(square(2), [ray(-1.0, -0.5, 1.0, -0.5)], [6.0], positive, known)
+  expect found.cells == [:estimated(3.0), :estimated(3.0), :known(7.0), :unknown]
+  expect found.coverage.map(cell => Int(cell.rays)) == [1, 1, 0, 0]
+  expect reconstruct(square(2), [], [], positive).cells == [:unknown, :unknown, :unknown, :unknown]
+}
+
+test "noise makes the later passes worse, and the best one is returned" {
+  (grid, rays) = (square(12), views(12, 16))
+  totals = with_noise(measure_discs(casting, rays), 0.1, 1)
+  found = reconstruct(grid, rays, totals, Bounds {})
+  expect found.best_pass < 25 and found.withheld_errors.size == 50
+  expect found.withheld_errors.all(error => error >= found.withheld_errors[found.best_pass])
+
+  predicted = measure_cells(grid, values_of(found), rays)
+  expect mean_distance(predicted, found.rays.map(it => it.predicted)) < 1e-12
+  var misses = List<F64>()
+  for at, report in found.rays {
+    if report.role == :withheld { misses.push((totals[at] - predicted[at]).abs()) }
+  }
+
+  expect misses.size == 20
+  expect (math.sum(misses) / 20.0 - found.withheld_errors[found.best_pass]).abs() < 1e-12
+
+  stopped =
+    reconstruct(grid, rays, totals, Bounds {}, options: Options { passes: found.best_pass + 1 })
+  expect stopped.cells == found.cells
+}
+
+test "withheld rays have no part in making a pass" {
+  (grid, rays) = (square(8), views(8, 8))
+  var totals = measure_discs(casting, rays)
+  before = reconstruct(grid, rays, totals, positive, options: Options { passes: 1 })
+  for at, report in before.rays {
+    if report.role == :withheld { totals[at] += 0.01 }
+  }
+
+  after = reconstruct(grid, rays, totals, positive, options: Options { passes: 1 })
+  expect after.cells == before.cells and after.withheld_errors != before.withheld_errors
+}
+
+// Ends on this lattice often put a ray along a border, through a corner or outside the grid.
+type Spot = Int where -5 <= it <= 5
+type Place = Int where 0 <= it <= 3
+type Extreme = zero | one | minus_three | tiny | huge | minus_huge
+
+fn Extreme.number(self) -> F64 { [0.0, 1.0, -3.0, 1e-300, 1e60, -1e60][Int(self)] }
+
+test "the rules about cells hold for any survey, however wild" (
+  measured: List<([Spot; 4], Extreme)>,
+  given: Map<(Place, Place), Extreme>,
+  limits: (Extreme?, Extreme?),
+  seed: Int,
+) {
+  grid = square(4)
+  rays = measured.map(
+    ((at, _)) => ray(F64(at[0]) / 4.0, F64(at[1]) / 4.0, F64(at[2]) / 4.0, F64(at[3]) / 4.0)
+  )
+  known = given.map((at, value) => Known { column: at.0, row: at.1, value: value.number() })
+  (a, b) = (limits.0?.number() else -F64.infinity(), limits.1?.number() else F64.infinity())
+  bounds = Bounds { low: min(a, b), high: max(a, b) }
+  options = Options { passes: 5, withheld_share: 0.5, seed }
+  found = reconstruct(grid, rays, measured.map(it => it.1.number()), bounds, known, options)
+
+  crossed = rays.flat_map(line => interiors.crossings(grid, line)).map(it => Int(it.cell))
+  for at, cell in found.cells {
+    if given.get((at % 4, at / 4)) is some(value) {
+      expect cell == :known(value.number())
+    } else if crossed.has(at) {
+      expect cell is :estimated(value) and value.is_finite() and bounds.low <= value <= bounds.high
+    } else {
+      expect cell == :unknown
+    }
+  }
+
+  expect found.rays.all(it => it.predicted.is_finite())
+}
+
+test "a number that isn't usable is refused, with its position" {
+  (grid, rays) = (square(2), views(1, 2))
+  bad = each(F64.nan(), F64.infinity(), -1e61)
+  stray = ray(0.0, 0.0, 1.0, bad)
+  expect interiors.crossings(grid, stray) fails :bad_ray(0)
+  expect interiors.coverage(grid, [rays[0], stray]) fails :bad_ray(1)
+  expect reconstruct(grid, [rays[0], stray], [1.0, 1.0], positive) fails :bad_ray(1)
+  expect reconstruct(grid, rays, [1.0, bad], positive) fails :bad_total(1)
+  expect reconstruct(grid, rays, [1.0, 1.0], Bounds { low: bad }) fails :bad_bounds
+  expect reconstruct(grid, rays, [1.0], positive) fails :wrong_total_count
+}
+
+fn try_options(options: Options) { _ = reconstruct(square(1), [], [], positive, [], options) }
+
+test "an option that's out of range is refused" {
+  expect try_options(Options { passes: 0 }) fails :bad_passes
+  expect try_options(Options { relaxation: each(0.0, 2.0, F64.nan()) }) fails :bad_relaxation
+  expect try_options(Options {
+    withheld_share: each(-0.1, 1.0, F64.nan()),
+  }) fails :bad_withheld_share
+}
