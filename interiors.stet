@@ -6,7 +6,8 @@
 pub module
 
 import ./src/coverage as coverages
-import ./src/equations { Equation, known_values }
+import ./src/disagreement
+import ./src/equations { Survey, known_values }
 import ./src/grid as grids
 import ./src/passes
 import ./src/problem { is_in_range }
@@ -36,6 +37,14 @@ pub data Options {
 
   // Chooses which rays are withheld.
   seed: Int = 0,
+
+  // A ray only disagrees if its mismatch is more than this many times the median one. It's at least
+  // 1. For normal noise, 6 is four standard deviations.
+  disagreement_factor: F64 = 6.0,
+
+  // A mismatch of less than this share of a typical total is never a disagreement. Without it,
+  // nearly perfect data would have rays named for errors that are too small to matter.
+  tolerance: F64 = 0.02,
 }
 
 pub type Cell =
@@ -61,6 +70,9 @@ pub data Reconstruction {
   // This has an item for each ray, in the order that they were given.
   rays: List<RayReport>,
 
+  // The positions of the rays that disagree with the rest, in rising order.
+  disagreeing: List<Size>,
+
   // After each pass, how far the withheld rays' totals were from their predictions, on average. If
   // no ray could be withheld, these are all 0.
   withheld_errors: List<F64>,
@@ -82,12 +94,11 @@ pub fn reconstruct(
   check_totals(totals, rays.size)
   if not bounds.is_valid() { fail :bad_bounds }
   options.check()
-  given = known_values(grid, known)
+  survey = Survey(grid, known_values(grid, known), rays, totals)
 
-  system = List.filled_by(rays.size, at => Equation(grid, given, rays[at], totals[at]))
-  uses = assign_roles(system, grid.cell_count(), options.withheld_share, options.seed)
+  uses = assign_roles(survey.equations, grid.cell_count(), options.withheld_share, options.seed)
   fit = passes.best_pass(
-    system,
+    survey.equations,
     uses,
     grid.cell_count(),
     bounds,
@@ -96,12 +107,18 @@ pub fn reconstruct(
   )
   seen = coverages.coverage(grid, rays)
   Reconstruction {
-    cells: List.filled_by(grid.cell_count(), at => cell_of(given[at], seen[at], fit.values[at])),
+    cells: List.filled_by(
+      grid.cell_count(),
+      at => cell_of(survey.known[at], seen[at], fit.values[at]),
+    ),
     coverage: seen,
     rays: List.filled_by(rays.size, at => RayReport {
       role: uses[at],
-      predicted: system[at].predict(fit.values),
+      predicted: survey.equations[at].predict(fit.values),
     }),
+    disagreeing: disagreement.disagreeing(
+      survey, uses, fit.values, options.disagreement_factor, options.tolerance,
+    ),
     withheld_errors: fit.errors,
     best_pass: fit.best_pass,
   }
@@ -139,4 +156,6 @@ fn Options.check(self) fails Problem {
   if @passes < 1 { fail :bad_passes }
   if not (0.0 < @relaxation < 2.0) { fail :bad_relaxation }
   if not (0.0 <= @withheld_share < 1.0) { fail :bad_withheld_share }
+  if not (@disagreement_factor >= 1.0) { fail :bad_disagreement_factor }
+  if not (@tolerance >= 0.0) { fail :bad_tolerance }
 }

@@ -20,6 +20,22 @@ pub type Equation {
   pub readonly direction: F64,
 } where cells.size == lengths.size
 
+// The checked input, with an equation for each ray.
+pub type Survey {
+  pub readonly grid: Grid,
+  pub readonly known: List<F64?>,
+  pub readonly rays: List<Ray>,
+  pub readonly equations: List<Equation>,
+} where known.size == grid.cell_count() and equations.size == rays.size
+
+pub fn Survey.new(grid: Grid, take known: List<F64?>, rays: [Ray], totals: [F64]) -> Survey {
+  require known.size == grid.cell_count(), totals.size == rays.size
+  require rays.all(ray => ray.is_in_range())
+
+  equations = List.filled_by(rays.size, at => Equation(grid, known, rays[at], totals[at]))
+  Survey { grid, known, rays, equations }
+}
+
 // Returns each cell's known value, if it has one, row by row.
 pub fn known_values(grid: Grid, known: [Known]) -> List<F64?> fails Problem {
   var values = List<F64?>.filled(grid.cell_count(), none)

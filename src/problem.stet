@@ -19,6 +19,8 @@ pub type Problem =
   | bad_passes
   | bad_relaxation
   | bad_withheld_share
+  | bad_disagreement_factor
+  | bad_tolerance
 
 Problem is Shown {
   fn text(self) -> Text {
@@ -36,6 +38,8 @@ Problem is Shown {
       :bad_passes => "passes must be at least 1"
       :bad_relaxation => "relaxation must be above 0 and below 2"
       :bad_withheld_share => "withheld_share must be at least 0 and below 1"
+      :bad_disagreement_factor => "disagreement_factor must be at least 1"
+      :bad_tolerance => "tolerance can't be negative"
     }
   }
 }

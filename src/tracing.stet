@@ -15,6 +15,10 @@ pub fn Ray.direction(self) -> F64 {
   (high.y - low.y).atan2(high.x - low.x).floor_mod(math.pi)
 }
 
+pub fn Ray.moved(self, x: F64, y: F64) -> Ray {
+  Ray { from: Point(@from.x + x, @from.y + y), to: Point(@to.x + x, @to.y + y) }
+}
+
 // The length of a ray inside the cell that has this index.
 pub data Crossing { cell: Size, length: F64 }
 

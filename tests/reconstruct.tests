@@ -128,4 +128,10 @@ test "an option that's out of range is refused" {
   expect try_options(Options {
     withheld_share: each(-0.1, 1.0, F64.nan()),
   }) fails :bad_withheld_share
+
+  expect try_options(Options {
+    disagreement_factor: each(0.5, F64.nan()),
+  }) fails :bad_disagreement_factor
+
+  expect try_options(Options { tolerance: each(-0.1, F64.nan()) }) fails :bad_tolerance
 }

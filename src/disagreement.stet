@@ -1,0 +1,101 @@
+// Finds the rays that disagree with the rest.
+//
+// A large mismatch isn't enough. The rays through a small flaw that the picture hasn't caught up
+// with have one too, and those are the rays that the user cares about most. So a ray is also
+// compared with the others through each cell that it crosses. If most of them are far off in any
+// one cell, that cell is to blame and not the ray.
+
+import sorted
+import ./equations { Equation, Survey, count_rays }
+import ./roles { Role, rays_with }
+
+// A wrong cell throws each of its rays off in proportion to that ray's length in it, and the
+// longest of those is seldom more than twice the median.
+const cell_factor = 3.0
+
+// Returns the rays whose mismatch is more than `factor` times the usual one, and more than
+// `tolerance` times a typical total. They're in their original order.
+pub fn disagreeing(
+  survey: Survey,
+  roles: [Role],
+  values: [F64],
+  factor: F64,
+  tolerance: F64,
+) -> List<Size> {
+  equations = survey.equations
+  misses = equations.map(equation => equation.mismatch(values).abs())
+  rays = List.filled_by(equations.size, ray => Size(ray))
+  best_first = rays.sorted_by(ray => misses[ray])
+  usual_in_cell = medians_by_cell(equations, best_first, misses, values.size)
+  allowed_anywhere = max(factor * usual_miss(misses, roles), tolerance * typical_total(equations))
+
+  rays.filter(ray => {
+    if misses[ray] <= allowed_anywhere { return false }
+    miss = miss_beyond_resolution(survey, ray, values)
+    miss > allowed_anywhere
+      and equations[ray].cells.all(cell => miss > cell_factor * usual_in_cell[cell])
+  })
+}
+
+// A picture predicts the rays that made it better than it does others, so this takes the worst of
+// the medians.
+fn usual_miss(misses: [F64], roles: [Role]) -> F64 {
+  var usual = median(copy misses)
+  for role in [Role.fitted, Role.withheld] {
+    usual = max(usual, median(rays_with(roles, role).map(ray => misses[ray])))
+  }
+
+  usual
+}
+
+// Rays that only cross empty space are left out, since there may be any number of them.
+fn typical_total(equations: [Equation]) -> F64 {
+  median(equations.map(equation => equation.total.abs()).filter(total => total > 0.0))
+}
+
+// A grid can't say where in a cell an edge lies, so even a perfect ray has a large mismatch if it
+// grazes one. This returns the part that moving the ray half a cell to either side doesn't explain.
+fn miss_beyond_resolution(survey: Survey, at: Size, values: [F64]) -> F64 {
+  equation = survey.equations[at]
+  var lowest = equation.mismatch(values), highest = lowest
+  for side in [-0.5, 0.5] {
+    moved = survey.rays[at].moved(
+      -side * equation.direction.sin() * survey.grid.cell_width(),
+      side * equation.direction.cos() * survey.grid.cell_height(),
+    )
+
+    if moved.is_in_range() {
+      mismatch = Equation(survey.grid, survey.known, moved, equation.total).mismatch(values)
+      (lowest, highest) = (min(lowest, mismatch), max(highest, mismatch))
+    }
+  }
+
+  max(max(lowest, -highest), 0.0)
+}
+
+// Returns the median mismatch of the rays through each cell, or 0 where there's only one ray.
+fn medians_by_cell(
+  equations: [Equation],
+  best_first: [Size],
+  misses: [F64],
+  cell_count: Size,
+) -> List<F64> {
+  counts = count_rays(equations, best_first, cell_count)
+  var medians = List.filled(cell_count, 0.0), passed = List.filled(cell_count, 0)
+  for ray in best_first {
+    for cell in equations[ray].cells {
+      if counts[cell] > 1 and passed[cell] == (counts[cell] - 1) / 2 { medians[cell] = misses[ray] }
+      passed[cell] += 1
+    }
+  }
+
+  medians
+}
+
+// Returns the lower of the two middle numbers if their count is even, and 0 if there are none.
+fn median(take numbers: List<F64>) -> F64 {
+  if numbers.is_empty() { return 0.0 }
+  middle = (numbers.size - 1) / 2
+  sorted.select_nth(edit numbers, middle, (a, b) => a < b)
+  numbers[middle]
+}

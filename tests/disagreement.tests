@@ -1,0 +1,43 @@
+import interiors { Bounds, Known, Options, reconstruct }
+import ./surveys { casting, measure_cells, measure_discs, ray, square, views, with_noise }
+
+const positive = Bounds { low: 0.0 }
+
+test "clean or evenly noisy totals have no ray that disagrees" {
+  rays = views(16, 16)
+  totals = with_noise(measure_discs(casting, rays), each(0.0, 0.03, 0.3), 1)
+  expect reconstruct(square(12), rays, totals, positive).disagreeing == []
+}
+
+test "a misread ray is named, whether it reads high or low" {
+  rays = views(16, 16)
+  var totals = with_noise(measure_discs(casting, rays), 0.02, 1)
+  misread = each(7, 100, 201)
+  totals[misread] += each(1.5, -1.5)
+  expect reconstruct(square(12), rays, totals, positive).disagreeing == [misread]
+}
+
+test "rays that agree on a small flaw aren't blamed, even before the picture shows it" {
+  (grid, rays) = (square(16), views(16, 16))
+  var truth = List.filled(256, each(0.0, 1.0))
+  truth[grid.index(5, 9)] = 50.0
+  options = Options { passes: each(1, 20), relaxation: 0.01 }
+  found = reconstruct(grid, rays, measure_cells(grid, truth, rays), positive, [], options)
+  expect found.disagreeing == []
+}
+
+test "a ray disagrees if it has a total that the known cells or empty space can't give" {
+  rays = [ray(-1.0, 0.0, 1.0, 0.0), ray(0.0, -1.0, 0.0, 1.0), ray(5.0, 0.0, 5.0, 1.0)]
+  known = [Known { column: 0, row: 0, value: 3.0 }]
+  expect reconstruct(square(1), rays, [6.0, 6.0, 0.0], positive, known).disagreeing == []
+  expect reconstruct(square(1), rays, [6.0, 9.0, 0.0], positive, known).disagreeing == [1]
+  expect reconstruct(square(1), rays, [6.0, 6.0, 2.0], positive, known).disagreeing == [2]
+}
+
+test "the factor and the tolerance say how far off a ray may be" {
+  rays = views(16, 16)
+  var totals = measure_discs(casting, rays)
+  totals[100] += 1.5
+  options = each(Options { disagreement_factor: F64.infinity() }, Options { tolerance: 2.0 })
+  expect reconstruct(square(12), rays, totals, positive, [], options).disagreeing == []
+}
