@@ -6,12 +6,12 @@
 pub module
 
 import ./src/coverage as coverages
-import ./src/disagreement
 import ./src/equations { Survey, known_values }
 import ./src/grid as grids
-import ./src/passes
+import ./src/options as settings
 import ./src/problem { is_in_range }
-import ./src/roles { assign_roles }
+import ./src/refitting
+import ./src/roles
 import ./src/solver
 import ./src/tracing
 
@@ -23,29 +23,8 @@ pub type Known = equations.Known
 pub type Bounds = solver.Bounds
 pub type Coverage = coverages.Coverage
 pub type Role = roles.Role
+pub type Options = settings.Options
 pub type Problem = problem.Problem
-
-pub data Options {
-  // How many passes to run, at least 1. If the last one turns out best, more may help.
-  passes: Int = 50,
-
-  // How much of a mismatch each update corrects, above 0 and below 2.
-  relaxation: F64 = 1.0,
-
-  // The share of the rays to withhold, from 0 up to but not including 1.
-  withheld_share: F64 = 0.1,
-
-  // Chooses which rays are withheld.
-  seed: Int = 0,
-
-  // A ray only disagrees if its mismatch is more than this many times the median one. It's at least
-  // 1. For normal noise, 6 is four standard deviations.
-  disagreement_factor: F64 = 6.0,
-
-  // A mismatch of less than this share of a typical total is never a disagreement. Without it,
-  // nearly perfect data would have rays named for errors that are too small to matter.
-  tolerance: F64 = 0.02,
-}
 
 pub type Cell =
   | known(F64)      // The value that the user gave.
@@ -96,31 +75,19 @@ pub fn reconstruct(
   options.check()
   survey = Survey(grid, known_values(grid, known), rays, totals)
 
-  uses = assign_roles(survey.equations, grid.cell_count(), options.withheld_share, options.seed)
-  fit = passes.best_pass(
-    survey.equations,
-    uses,
-    grid.cell_count(),
-    bounds,
-    options.passes,
-    options.relaxation,
-  )
+  attempt = refitting.settle(survey, bounds, options)
+  values = attempt.fit.values
   seen = coverages.coverage(grid, rays)
   Reconstruction {
-    cells: List.filled_by(
-      grid.cell_count(),
-      at => cell_of(survey.known[at], seen[at], fit.values[at]),
-    ),
+    cells: List.filled_by(grid.cell_count(), at => cell_of(survey.known[at], seen[at], values[at])),
     coverage: seen,
     rays: List.filled_by(rays.size, at => RayReport {
-      role: uses[at],
-      predicted: survey.equations[at].predict(fit.values),
+      role: attempt.roles[at],
+      predicted: survey.equations[at].predict(values),
     }),
-    disagreeing: disagreement.disagreeing(
-      survey, uses, fit.values, options.disagreement_factor, options.tolerance,
-    ),
-    withheld_errors: fit.errors,
-    best_pass: fit.best_pass,
+    disagreeing: attempt.disagreeing,
+    withheld_errors: attempt.fit.errors,
+    best_pass: attempt.fit.best_pass,
   }
 }
 
@@ -150,12 +117,4 @@ fn check_rays(rays: [Ray]) fails Problem {
 fn check_totals(totals: [F64], ray_count: Size) fails Problem {
   if totals.size != ray_count { fail :wrong_total_count }
   if totals.find_where(total => not is_in_range(total)) is some(at) { fail :bad_total(at) }
-}
-
-fn Options.check(self) fails Problem {
-  if @passes < 1 { fail :bad_passes }
-  if not (0.0 < @relaxation < 2.0) { fail :bad_relaxation }
-  if not (0.0 <= @withheld_share < 1.0) { fail :bad_withheld_share }
-  if not (@disagreement_factor >= 1.0) { fail :bad_disagreement_factor }
-  if not (@tolerance >= 0.0) { fail :bad_tolerance }
 }

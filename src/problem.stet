@@ -21,6 +21,7 @@ pub type Problem =
   | bad_withheld_share
   | bad_disagreement_factor
   | bad_tolerance
+  | bad_max_refits
 
 Problem is Shown {
   fn text(self) -> Text {
@@ -40,6 +41,7 @@ Problem is Shown {
       :bad_withheld_share => "withheld_share must be at least 0 and below 1"
       :bad_disagreement_factor => "disagreement_factor must be at least 1"
       :bad_tolerance => "tolerance can't be negative"
+      :bad_max_refits => "max_refits can't be negative"
     }
   }
 }

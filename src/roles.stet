@@ -6,15 +6,18 @@ import ./equations { Equation, count_rays }
 pub type Role =
   | fitted        // It was used to make the picture.
   | withheld      // It was only used to choose among the passes.
+  | set_aside     // It disagreed with the rest, so it wasn't used.
   | no_free_cell  // It crosses only known cells or none at all, so it has nothing to add.
 
-// Withholds the given share of the useful rays, rounded up. It withholds fewer if it has to, since
-// a free cell's last ray is always fitted. Otherwise that cell's value would be made up.
+// Sets aside the suspects, and withholds the given share of the useful rays, rounded up. It does
+// less of both if it has to, since a free cell's last ray is always fitted. Otherwise that cell's
+// value would be made up.
 pub fn assign_roles(
   equations: [Equation],
   cell_count: Size,
   withheld_share: F64,
   seed: Int,
+  suspects: [Size] = [],
 ) -> List<Role> {
   require 0.0 <= withheld_share < 1.0
 
@@ -22,13 +25,16 @@ pub fn assign_roles(
   var candidates = rays_with(roles, :fitted)
   var counts = count_rays(equations, candidates, cell_count)
   wanted = withheld_share * F64(candidates.size)
+  for ray in suspects {
+    if roles[ray] == :fitted and release(equations[ray], edit counts) { roles[ray] = :set_aside }
+  }
 
   // A regular choice, such as every tenth ray, could fall in step with the survey's own layout.
   var rng = random.new(seed), withheld = 0
   rng.shuffle(edit candidates)
   for ray in candidates {
     if F64(withheld) >= wanted { break }
-    if release(equations[ray], edit counts) {
+    if roles[ray] == :fitted and release(equations[ray], edit counts) {
       roles[ray] = :withheld
       withheld += 1
     }

@@ -27,9 +27,16 @@ test "only a ray that other rays can stand in for is withheld" (seed: Int) {
   expect roles == [:fitted, :withheld, :no_free_cell, :no_free_cell]
 }
 
+test "a suspect is set aside, unless a cell depends on it" {
+  equations = spans([(0, 3), (0, 2), (1, 2), (5, 6)])
+  expect assign_roles(equations, 6, 0.0, 1, [0, 1, 3])
+    == [:fitted, :set_aside, :fitted, :no_free_cell]
+}
+
 test "every free cell that's crossed keeps a fitted ray" (ends: List<(Border, Border)>, seed: Int) {
   equations = spans(ends)
-  fitted = rays_with(assign_roles(equations, 6, 0.9, seed), :fitted)
+  suspects = List.filled_by(ends.size / 2, ray => Size(ray))
+  fitted = rays_with(assign_roles(equations, 6, 0.9, seed, suspects), :fitted)
   for equation in equations {
     expect equation.cells.all(cell => fitted.any(ray => equations[ray].cells.has(cell)))
   }

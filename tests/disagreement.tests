@@ -1,5 +1,8 @@
 import interiors { Bounds, Known, Options, reconstruct }
-import ./surveys { casting, measure_cells, measure_discs, ray, square, views, with_noise }
+import ./surveys {
+  casting, mean_distance, measure_cells, measure_discs, picture_of, ray, square, values_of, views,
+  with_noise,
+}
 
 const positive = Bounds { low: 0.0 }
 
@@ -40,4 +43,31 @@ test "the factor and the tolerance say how far off a ray may be" {
   totals[100] += 1.5
   options = each(Options { disagreement_factor: F64.infinity() }, Options { tolerance: 2.0 })
   expect reconstruct(square(12), rays, totals, positive, [], options).disagreeing == []
+}
+
+test "a wild total doesn't spoil the picture, or get its neighbors blamed" {
+  (grid, rays) = (square(12), views(16, 16))
+  var totals = measure_discs(casting, rays)
+  misread = each(7, 100, 201)
+  totals[misread] = each(1e4, -1e30)
+  found = reconstruct(grid, rays, totals, Bounds {})
+  expect found.disagreeing == [misread] and found.rays[misread].role == :set_aside
+  expect mean_distance(values_of(found), picture_of(casting, grid)) < 0.15
+  expect (found.rays[misread].predicted - measure_discs(casting, rays)[misread]).abs() < 0.2
+}
+
+test "a dozen misread rays of all sizes are named together" {
+  rays = views(24, 24)
+  var totals = with_noise(measure_discs(casting, rays), 0.02, 1)
+  misread = List.filled_by(12, i => Size(5 + 47 * i))
+  for i, at in misread { totals[at] += F64(2 + i * i) }
+  expect reconstruct(square(16), rays, totals, positive).disagreeing == misread
+}
+
+test "with no refits, a ray that disagrees is only reported" {
+  rays = views(16, 16)
+  var totals = measure_discs(casting, rays)
+  totals[100] += 5.0
+  found = reconstruct(square(12), rays, totals, positive, [], Options { max_refits: 0 })
+  expect found.disagreeing.has(100) and found.rays.all(it => it.role != :set_aside)
 }

@@ -134,4 +134,5 @@ test "an option that's out of range is refused" {
   }) fails :bad_disagreement_factor
 
   expect try_options(Options { tolerance: each(-0.1, F64.nan()) }) fails :bad_tolerance
+  expect try_options(Options { max_refits: -1 }) fails :bad_max_refits
 }

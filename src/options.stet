@@ -1,0 +1,37 @@
+// The settings of a reconstruction.
+
+import ./problem { Problem }
+
+pub data Options {
+  // How many passes to run, at least 1. If the last one turns out best, more may help.
+  passes: Int = 50,
+
+  // How much of a mismatch each update corrects, above 0 and below 2.
+  relaxation: F64 = 1.0,
+
+  // The share of the rays to withhold, from 0 up to but not including 1.
+  withheld_share: F64 = 0.1,
+
+  // Chooses which rays are withheld.
+  seed: Int = 0,
+
+  // A ray only disagrees if its mismatch is more than this many times the median one. It's at least
+  // 1. For normal noise, 6 is four standard deviations.
+  disagreement_factor: F64 = 6.0,
+
+  // A mismatch of less than this share of a typical total is never a disagreement. Without it,
+  // nearly perfect data would have rays named for errors that are too small to matter.
+  tolerance: F64 = 0.02,
+
+  // How many times to start again without the rays that disagree. At 0 they're only reported.
+  max_refits: Int = 3,
+}
+
+pub fn Options.check(self) fails Problem {
+  if @passes < 1 { fail :bad_passes }
+  if not (0.0 < @relaxation < 2.0) { fail :bad_relaxation }
+  if not (0.0 <= @withheld_share < 1.0) { fail :bad_withheld_share }
+  if not (@disagreement_factor >= 1.0) { fail :bad_disagreement_factor }
+  if not (@tolerance >= 0.0) { fail :bad_tolerance }
+  if @max_refits < 0 { fail :bad_max_refits }
+}

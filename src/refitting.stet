@@ -1,0 +1,59 @@
+// Fits the picture again without the rays that disagree.
+//
+// One bad ray leaves a streak that throws its neighbors off too. Each fit starts from nothing,
+// because later passes can't remove all of a streak, and every ray is judged afresh against it, so
+// that the neighbors are cleared.
+
+import ./disagreement { disagreeing }
+import ./equations { Survey }
+import ./options { Options }
+import ./passes { Fit, best_pass }
+import ./roles { Role, assign_roles }
+import ./solver { Bounds }
+
+pub data Attempt { roles: List<Role>, fit: Fit, disagreeing: List<Size> }
+
+// Stops when the rays that disagree are the ones that were left out, or the refits are used up.
+pub fn settle(survey: Survey, bounds: Bounds, options: Options) -> Attempt {
+  var attempt = attempt_with(survey, roles_without([], survey, options), bounds, options)
+  for _ in 0..options.max_refits {
+    roles = roles_without(attempt.disagreeing, survey, options)
+    if roles == attempt.roles { break }
+    attempt = attempt_with(survey, roles, bounds, options)
+  }
+
+  attempt
+}
+
+fn roles_without(suspects: [Size], survey: Survey, options: Options) -> List<Role> {
+  assign_roles(
+    survey.equations,
+    survey.grid.cell_count(),
+    options.withheld_share,
+    options.seed,
+    suspects,
+  )
+}
+
+fn attempt_with(
+  survey: Survey,
+  take roles: List<Role>,
+  bounds: Bounds,
+  options: Options,
+) -> Attempt {
+  fit = best_pass(
+    survey.equations,
+    roles,
+    survey.grid.cell_count(),
+    bounds,
+    options.passes,
+    options.relaxation,
+  )
+  Attempt {
+    disagreeing: disagreeing(
+      survey, roles, fit.values, options.disagreement_factor, options.tolerance,
+    ),
+    roles,
+    fit,
+  }
+}
