@@ -13,6 +13,9 @@ import ./roles { Role, rays_with }
 // longest of those is seldom more than twice the median.
 const cell_factor = 3.0
 
+// A ray is only suspected before the first fit if it's off by this many typical totals.
+const wild_tolerance = 3.0
+
 // Returns the rays whose mismatch is more than `factor` times the usual one, and more than
 // `tolerance` times a typical total. They're in their original order.
 pub fn disagreeing(
@@ -35,6 +38,14 @@ pub fn disagreeing(
     miss > allowed_anywhere
       and equations[ray].cells.all(cell => miss > cell_factor * usual_in_cell[cell])
   })
+}
+
+// Returns the rays that are wildly off from even a uniform picture. Where rays are few, a fit that
+// included one would be so spoiled that it no longer stood out.
+pub fn wild_rays(survey: Survey, roles: [Role], factor: F64, tolerance: F64) -> List<Size> {
+  level = median(survey.equations.filter_map(equation => equation.mean_value()))
+  uniform = List.filled(survey.grid.cell_count(), level)
+  disagreeing(survey, roles, uniform, factor, max(tolerance, wild_tolerance))
 }
 
 // A picture predicts the rays that made it better than it does others, so this takes the worst of

@@ -77,6 +77,12 @@ pub fn Equation.predict(self, values: [F64]) -> F64 {
 
 pub fn Equation.mismatch(self, values: [F64]) -> F64 { @total - @predict(values) }
 
+// Returns the value that would match the total if all the ray's free cells had it, if there are
+// any.
+pub fn Equation.mean_value(self) -> F64? {
+  if @cells.is_empty() { none } else { (@total - @known_part) / @free_length }
+}
+
 // Adds to each free cell's sum the amount times the ray's length in that cell.
 pub fn Equation.spread(self, amount: F64, edit sums: [F64]) {
   for at, cell in @cells { sums[cell] += amount * @lengths[at] }

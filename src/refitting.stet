@@ -4,7 +4,7 @@
 // because later passes can't remove all of a streak, and every ray is judged afresh against it, so
 // that the neighbors are cleared.
 
-import ./disagreement { disagreeing }
+import ./disagreement { disagreeing, wild_rays }
 import ./equations { Survey }
 import ./options { Options }
 import ./passes { Fit, best_pass }
@@ -15,7 +15,13 @@ pub data Attempt { roles: List<Role>, fit: Fit, disagreeing: List<Size> }
 
 // Stops when the rays that disagree are the ones that were left out, or the refits are used up.
 pub fn settle(survey: Survey, bounds: Bounds, options: Options) -> Attempt {
-  var attempt = attempt_with(survey, roles_without([], survey, options), bounds, options)
+  var roles = roles_without([], survey, options)
+  if options.max_refits > 0 {
+    wild = wild_rays(survey, roles, options.disagreement_factor, options.tolerance)
+    roles = roles_without(wild, survey, options)
+  }
+
+  var attempt = attempt_with(survey, roles, bounds, options)
   for _ in 0..options.max_refits {
     roles = roles_without(attempt.disagreeing, survey, options)
     if roles == attempt.roles { break }

@@ -1,7 +1,7 @@
 import interiors { Bounds, Known, Options, reconstruct }
 import ./surveys {
-  casting, mean_distance, measure_cells, measure_discs, picture_of, ray, square, values_of, views,
-  with_noise,
+  Disc, casting, mean_distance, measure_cells, measure_discs, picture_of, ray, ring, square,
+  values_of, views, with_noise,
 }
 
 const positive = Bounds { low: 0.0 }
@@ -70,4 +70,34 @@ test "with no refits, a ray that disagrees is only reported" {
   totals[100] += 5.0
   found = reconstruct(square(12), rays, totals, positive, [], Options { max_refits: 0 })
   expect found.disagreeing.has(100) and found.rays.all(it => it.role != :set_aside)
+}
+
+test "a wild total is caught among the few rays of a ring of twelve sensors" {
+  trunk = [
+    Disc { x: 0.0, y: 0.0, radius: 1.0, value: 1.0 },
+    Disc { x: 0.3, y: 0.2, radius: 0.3, value: 1.0 },
+  ]
+  var totals = measure_discs(trunk, ring(12))
+  misread = each(0..66)
+  totals[misread] = 1e4
+  found = reconstruct(square(10), ring(12), totals, positive)
+  expect found.disagreeing.has(misread) and found.rays[misread].role == :set_aside
+  expect found.cells.all(cell => (cell.value() else 0.0) < 3.0)
+}
+
+test "totals that are wild on many different scales don't hide each other" {
+  rays = views(16, 16)
+  var totals = measure_discs(casting, rays)
+  misread = List.filled_by(8, i => Size(5 + 30 * i))
+  for i, at in misread { totals[at] = 1e5.powi(i + 1) }
+  expect reconstruct(square(12), rays, totals, positive).disagreeing == misread
+}
+
+test "a thin, dense seam is recovered, though the ray along it looks wild at first" {
+  (grid, rays) = (square(8), views(24, 16))
+  var truth = List.filled(64, 1.0)
+  for column in 1..7 { truth[grid.index(column, 3)] = 20.0 }
+  found = reconstruct(grid, rays, measure_cells(grid, truth, rays), positive)
+  expect found.disagreeing == [] and found.rays.all(it => it.role != :set_aside)
+  expect mean_distance(values_of(found), truth) < 0.01
 }

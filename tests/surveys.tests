@@ -32,6 +32,19 @@ pub fn views(count: Size, rays_in_each: Size) -> List<Ray> {
   })
 }
 
+// A ray between each pair of sensors, which are evenly spaced round a circle of radius 1.
+pub fn ring(sensors: Size) -> List<Ray> {
+  var rays = List<Ray>()
+  for a in 0..sensors {
+    for b in 0..a {
+      (from, to) = (2.0 * pi * F64(a) / F64(sensors), 2.0 * pi * F64(b) / F64(sensors))
+      rays.push(ray(from.cos(), from.sin(), to.cos(), to.sin()))
+    }
+  }
+
+  rays
+}
+
 // Measures the discs by the formula for a chord, with no grid. Each ray has to go right through.
 pub fn measure_discs(discs: [Disc], rays: [Ray]) -> List<F64> {
   rays.map(line => math.sum_of(discs, disc => {
