@@ -1,0 +1,51 @@
+// Reconstructs a casting at the size of a real scan. The argument is the grid's side, by default
+// 128, and there are as many views as that, each of as many rays.
+
+import interiors { Bounds, Grid, Point, Ray }
+import math { pi }
+import random
+
+fn main() -> u8 {
+  side = if Env.args() is [word] {
+    word.to_int() else panic("the side isn't a number")
+  } else {
+    128
+  }
+
+  grid = Grid.new(side, side, Point.new(-1.0, -1.0), Point.new(1.0, 1.0))
+  truth = List.filled_by(grid.cell_count(), at => density(grid.center(at % side, at / side)))
+  rays = List.filled_by(side * side, at => ray_of(at / side, at % side, side))
+
+  var rng = random.new(1)
+  var totals = rays.map(ray => {
+    math.sum_of(interiors.crossings(grid, ray), it => it.length * truth[it.cell])
+      + 0.001 * rng.normal()
+  })
+
+  misread = List.filled_by(10, i => Size(i * rays.size / 10 + side / 3))
+  for at in misread { totals[at] += 0.5 }
+
+  start = Clock.monotonic()
+  found = interiors.reconstruct(grid, rays, totals, Bounds { low: 0.0, high: 2.0 })
+  error = math.sum_of_pairs(
+    found.cells,
+    truth,
+    (cell, value) => ((cell.value() else F64.nan()) - value).abs(),
+  ) / F64(truth.size)
+  Console.print("{rays.size} rays in {Clock.monotonic() - start}, best pass {found.best_pass}")
+  Console.print("mean error {error.to_fixed(4)}, disagreeing {found.disagreeing}")
+  if error < 0.03 and found.disagreeing == misread { 0 } else { 1 }
+}
+
+fn density(at: Point) -> F64 {
+  if (at.x - 0.3).hypot(at.y + 0.2) < 0.1 { return 0.0 }
+  if at.x.hypot(at.y) < 0.85 { 1.0 } else { 0.0 }
+}
+
+fn ray_of(view: Int, detector: Int, side: Int) -> Ray {
+  angle = pi * F64(view) / F64(side)
+  offset = F64(2 * detector + 1) / F64(side) - 1.0
+  (x, y) = (-offset * angle.sin(), offset * angle.cos())
+  (dx, dy) = (2.0 * angle.cos(), 2.0 * angle.sin())
+  Ray { from: Point.new(x - dx, y - dy), to: Point.new(x + dx, y + dy) }
+}
