@@ -69,6 +69,30 @@ pub fn reconstruct(
   known: [Known] = [],
   options: Options = Options {},
 ) -> Reconstruction fails Problem {
+  claim if succeeds { result.cells.size == grid.cell_count() }
+
+  // Known cells never change, and no other cell is passed off as known.
+  claim if succeeds {
+    every given in known {
+      result.cells[grid.index(given.column, given.row)] is :known(value) and value == given.value
+    }
+  }
+
+  claim if succeeds {
+    every at, cell in result.cells {
+      if cell is :known(_) {
+        any given in known { grid.index(given.column, given.row) == at }
+      }
+    }
+  }
+
+  // All the others stay within the bounds.
+  claim if succeeds {
+    every cell in result.cells {
+      if cell is :estimated(value) { bounds.low <= value <= bounds.high }
+    }
+  }
+
   check_rays(rays)
   check_totals(totals, rays.size)
   if not bounds.is_valid() { fail :bad_bounds }

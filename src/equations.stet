@@ -38,6 +38,21 @@ pub fn Survey.new(grid: Grid, take known: List<F64?>, rays: [Ray], totals: [F64]
 
 // Returns each cell's known value, if it has one, row by row.
 pub fn known_values(grid: Grid, known: [Known]) -> List<F64?> fails Problem {
+  claim if succeeds { result.size == grid.cell_count() }
+  claim if succeeds {
+    every cell in known {
+      grid.has(cell.column, cell.row) and result[grid.index(cell.column, cell.row)] == cell.value
+    }
+  }
+
+  claim if succeeds {
+    every at, value in result {
+      if value is not none {
+        any cell in known { grid.index(cell.column, cell.row) == at }
+      }
+    }
+  }
+
   var values = List<F64?>.filled(grid.cell_count(), none)
   for at, cell in known {
     if not grid.has(cell.column, cell.row) { fail :known_outside_grid(at) }

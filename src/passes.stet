@@ -25,6 +25,8 @@ pub fn best_pass(
 ) -> Fit {
   require bounds.is_valid(), passes >= 1
 
+  claim bounds.contain(result.values)
+
   withheld = rays_with(roles, :withheld)
   var solver = Solver(equations, rays_with(roles, :fitted), cell_count, bounds)
   var fit = Fit { values: [], best_pass: 0, errors: [] }

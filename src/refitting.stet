@@ -15,6 +15,8 @@ pub data Attempt { roles: List<Role>, fit: Fit, disagreeing: List<Size> }
 
 // Stops when the rays that disagree are the ones that were left out, or the refits are used up.
 pub fn settle(survey: Survey, bounds: Bounds, options: Options) -> Attempt {
+  claim bounds.contain(result.fit.values)
+
   var roles = roles_without([], survey, options)
   if options.max_refits > 0 {
     wild = wild_rays(survey, roles, options.disagreement_factor, options.tolerance)

@@ -19,7 +19,13 @@ pub fn Bounds.is_valid(self) -> Bool {
     and (is_in_range(@high) or @high == F64.infinity())
 }
 
+pub spec fn Bounds.contain(self, values: [F64]) -> Bool {
+  every value in values { @low <= value <= @high }
+}
+
 fn Bounds.limit(self, value: F64) -> F64 {
+  claim if @low <= @high { @low <= result <= @high }
+
   // The limits on the input rule out overflow, which is the only way to get a NaN.
   if value.is_nan() { panic("a cell's value is NaN") }
   value.clamp(@low, @high)
@@ -28,12 +34,13 @@ fn Bounds.limit(self, value: F64) -> F64 {
 // The lists of floats have an item for every cell of the grid, but only those in `cells` are used.
 pub type Solver {
   pub readonly values: List<F64>,
-  bounds: Bounds,
+  pub readonly bounds: Bounds,
   cells: List<Size>,
   groups: List<List<Size>>,
   steps: List<F64>,
   corrections: List<F64>,
 }
+  claim @bounds.low <= @bounds.high and @bounds.contain(@values)
 
 // Starts from the uniform picture that has the right grand total. `fitted` lists the rays to use,
 // each of which has to cross a free cell.
@@ -44,6 +51,8 @@ pub fn Solver.new(
   bounds: Bounds,
 ) -> Solver {
   require bounds.is_valid()
+
+  claim identical(result.bounds, bounds)
 
   counts = count_rays(equations, fitted, cell_count)
   var cells = List<Size>()
@@ -65,6 +74,8 @@ pub fn Solver.new(
 
 // Gives each group one turn. At a relaxation of 1, a ray that's alone is matched in one pass.
 pub fn Solver.run_pass(edit self, equations: [Equation], relaxation: F64) {
+  claim identical(@bounds, old @bounds)
+
   for group in @groups {
     for ray in group {
       equation = equations[ray]
