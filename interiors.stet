@@ -9,6 +9,7 @@ import ./src/coverage as coverages
 import ./src/equations { Survey, known_values }
 import ./src/grid as grids
 import ./src/options as settings
+import ./src/passes { is_least }
 import ./src/problem { is_in_range }
 import ./src/refitting
 import ./src/roles
@@ -91,6 +92,19 @@ pub fn reconstruct(
     every cell in result.cells {
       if cell is :estimated(value) { bounds.low <= value <= bounds.high }
     }
+  }
+
+  // A cell that isn't known is unknown exactly when no ray crosses it.
+  claim if succeeds {
+    every at, cell in result.cells {
+      cell is :known(_) or (cell is :unknown) == not tracing.is_crossed(grid, rays, at)
+    }
+  }
+
+  // Every pass is run, and none predicts the withheld rays better than the one that's chosen.
+  claim if succeeds {
+    result.withheld_errors.size == options.passes
+      and is_least(result.withheld_errors, result.best_pass)
   }
 
   check_rays(rays)

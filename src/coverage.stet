@@ -2,7 +2,7 @@
 
 import math { pi }
 import ./grid { Grid }
-import ./tracing { Ray, crossings }
+import ./tracing { Crossing, Ray, crossings, is_crossed }
 
 // Angles are in radians, turning from the x axis toward the y axis. Opposite directions are the
 // same, so they go from 0 up to pi.
@@ -34,14 +34,28 @@ pub fn coverage(grid: Grid, rays: [Ray]) -> List<Coverage> {
   require rays.all(ray => ray.is_in_range())
 
   claim result.size == grid.cell_count()
+  claim every cell, seen in result { (seen.rays > 0) == is_crossed(grid, rays, cell) }
 
   var sweeps = List.filled(grid.cell_count(), Sweep {})
-  for ray in rays.sorted_by(ray => ray.direction()) {
-    direction = ray.direction()
-    for crossing in crossings(grid, ray) { sweeps[crossing.cell].add(direction, crossing.length) }
+  in_order = rays.sorted_by(ray => ray.direction())
+  for done, ray in in_order {
+    invariant every cell, sweep in sweeps {
+      (sweep.rays > 0) == is_crossed(grid, in_order[..done], cell)
+    }
+
+    add_ray(edit sweeps, crossings(grid, ray), ray.direction())
   }
 
   sweeps.map(sweep => sweep.finish())
+}
+
+fn add_ray(edit sweeps: [Sweep], crossed: [Crossing], direction: F64) {
+  claim every cell, sweep in sweeps {
+    (sweep.rays > 0)
+      == ((old sweeps)[cell].rays > 0 or any crossing in crossed { crossing.cell == cell })
+  }
+
+  for crossing in crossed { sweeps[crossing.cell].add(direction, crossing.length) }
 }
 
 fn Sweep.add(edit self, direction: F64, length: F64) {

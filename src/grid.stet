@@ -50,6 +50,7 @@ pub fn Grid.index(self, column: Int, row: Int) -> Size {
   require @has(column, row)
 
   claim result == row * @columns + column and result < @cell_count()
+  claim result % @columns == column and result / @columns == row
 
   row * @columns + column
 }

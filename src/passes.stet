@@ -26,11 +26,24 @@ pub fn best_pass(
   require bounds.is_valid(), passes >= 1
 
   claim bounds.contain(result.values)
+  claim result.errors.size == passes and is_least(result.errors, result.best_pass)
+
+  // The values are the ones that earned that error.
+  claim identical(
+    result.errors[result.best_pass],
+    mean_error(equations, rays_with(roles, :withheld), result.values),
+  )
 
   withheld = rays_with(roles, :withheld)
   var solver = Solver(equations, rays_with(roles, :fitted), cell_count, bounds)
   var fit = Fit { values: [], best_pass: 0, errors: [] }
   for pass in 0..passes {
+    invariant fit.errors.size == pass
+    invariant if pass > 0 {
+      is_least(fit.errors, fit.best_pass)
+        and identical(fit.errors[fit.best_pass], mean_error(equations, withheld, fit.values))
+    }
+
     solver.run_pass(equations, relaxation)
     error = mean_error(equations, withheld, solver.values)
     if pass == 0 or error <= fit.errors[fit.best_pass] {
@@ -42,6 +55,10 @@ pub fn best_pass(
   }
 
   fit
+}
+
+pub spec fn is_least(errors: [F64], at: Int) -> Bool {
+  0 <= at < errors.size and not any error in errors { error < errors[at] }
 }
 
 // The mismatches aren't squared, since one bad ray would then choose the pass by itself.

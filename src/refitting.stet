@@ -7,7 +7,7 @@
 import ./disagreement { disagreeing, wild_rays }
 import ./equations { Survey }
 import ./options { Options }
-import ./passes { Fit, best_pass }
+import ./passes { Fit, best_pass, is_least }
 import ./roles { Role, assign_roles }
 import ./solver { Bounds }
 
@@ -16,6 +16,8 @@ pub data Attempt { roles: List<Role>, fit: Fit, disagreeing: List<Size> }
 // Stops when the rays that disagree are the ones that were left out, or the refits are used up.
 pub fn settle(survey: Survey, bounds: Bounds, options: Options) -> Attempt {
   claim bounds.contain(result.fit.values)
+  claim result.fit.errors.size == options.passes
+    and is_least(result.fit.errors, result.fit.best_pass)
 
   var roles = roles_without([], survey, options)
   if options.max_refits > 0 {

@@ -35,6 +35,9 @@ type Axis { origin: F64, cell_size: F64, from: F64, to: F64 }
 pub fn crossings(grid: Grid, ray: Ray) -> List<Crossing> {
   require ray.is_in_range()
 
+  claim every crossing in result { crossing.cell < grid.cell_count() }
+  claim are_distinct(result)
+
   x = Axis { origin: grid.low.x, cell_size: grid.cell_width(), from: ray.from.x, to: ray.to.x }
   y = Axis { origin: grid.low.y, cell_size: grid.cell_height(), from: ray.from.y, to: ray.to.y }
   is_steep = y.span().abs() > x.span().abs()
@@ -46,6 +49,9 @@ pub fn crossings(grid: Grid, ray: Ray) -> List<Crossing> {
   var found = List<Crossing>()
   (first_strip, end_strip) = cells_between(course.start, course.end, strips)
   for strip in first_strip..end_strip {
+    invariant are_distinct(found)
+    invariant every seen in found { strip_of(grid, is_steep, seen.cell) < strip }
+
     near = max(course.start, F64(strip))
     far = min(course.end, F64(strip + 1))
     near_lane = snapped(course.offset + course.slope * near, slack)
@@ -53,6 +59,12 @@ pub fn crossings(grid: Grid, ray: Ray) -> List<Crossing> {
     (low, high) = (min(near_lane, far_lane), max(near_lane, far_lane))
     (first_lane, end_lane) = lanes_touched(low, high, lanes)
     for lane in first_lane..end_lane {
+      invariant are_distinct(found)
+      invariant every seen in found {
+        (strip_of(grid, is_steep, seen.cell), strip_of(grid, not is_steep, seen.cell))
+          < (strip, lane)
+      }
+
       found.push(Crossing {
         cell: if is_steep { grid.index(lane, strip) } else { grid.index(strip, lane) },
         length: (far - near) * course.length_per_strip * share_in_lane(low, high, lane, lanes),
@@ -61,6 +73,12 @@ pub fn crossings(grid: Grid, ray: Ray) -> List<Crossing> {
   }
 
   found
+}
+
+pub spec fn is_crossed(grid: Grid, rays: [Ray], cell: Int) -> Bool {
+  any ray in rays {
+    ray.is_in_range() and any crossing in crossings(grid, ray) { crossing.cell == cell }
+  }
 }
 
 fn Axis.span(self) -> F64 { (@to - @from) / @cell_size }
@@ -117,4 +135,14 @@ fn share_in_lane(low: F64, high: F64, lane: Int, lanes: Size) -> F64 {
   }
 
   if is_along_border(low, high) and 0.0 < low < F64(lanes) { 0.5 } else { 1.0 }
+}
+
+spec fn are_distinct(found: [Crossing]) -> Bool {
+  every i in 0..found.size {
+    every j in 0..i { found[i].cell != found[j].cell }
+  }
+}
+
+spec fn strip_of(grid: Grid, is_steep: Bool, cell: Int) -> Int {
+  if is_steep { cell / grid.columns } else { cell % grid.columns }
 }
