@@ -70,6 +70,15 @@ pub fn reconstruct(
   known: [Known] = [],
   options: Options = Options {},
 ) -> Reconstruction fails Problem {
+  // Only bad input is refused.
+  claim succeeds
+    == (rays.all(ray => ray.is_in_range())
+      and totals.size == rays.size
+      and totals.all(total => is_in_range(total))
+      and bounds.is_valid()
+      and options.problem() is none
+      and equations.are_usable(grid, known))
+
   claim if succeeds { result.cells.size == grid.cell_count() }
 
   // Known cells never change, and no other cell is passed off as known.
@@ -110,7 +119,7 @@ pub fn reconstruct(
   check_rays(rays)
   check_totals(totals, rays.size)
   if not bounds.is_valid() { fail :bad_bounds }
-  options.check()
+  if options.problem() is some(reason) { fail reason }
   survey = Survey(grid, known_values(grid, known), rays, totals)
 
   attempt = refitting.settle(survey, bounds, options)

@@ -38,6 +38,7 @@ pub fn Survey.new(grid: Grid, take known: List<F64?>, rays: [Ray], totals: [F64]
 
 // Returns each cell's known value, if it has one, row by row.
 pub fn known_values(grid: Grid, known: [Known]) -> List<F64?> fails Problem {
+  claim succeeds == are_usable(grid, known)
   claim if succeeds { result.size == grid.cell_count() }
   claim if succeeds {
     every cell in known {
@@ -63,6 +64,14 @@ pub fn known_values(grid: Grid, known: [Known]) -> List<F64?> fails Problem {
   }
 
   values
+}
+
+pub spec fn are_usable(grid: Grid, known: [Known]) -> Bool {
+  every at, cell in known {
+    grid.has(cell.column, cell.row) and is_in_range(cell.value) and every earlier in known[..at] {
+      if earlier.column == cell.column and earlier.row == cell.row { earlier.value == cell.value }
+    }
+  }
 }
 
 pub fn Equation.new(grid: Grid, known: [F64?], ray: Ray, total: F64) -> Equation {

@@ -27,11 +27,13 @@ pub data Options {
   max_refits: Int = 3,
 }
 
-pub fn Options.check(self) fails Problem {
-  if @passes < 1 { fail :bad_passes }
-  if not (0.0 < @relaxation < 2.0) { fail :bad_relaxation }
-  if not (0.0 <= @withheld_share < 1.0) { fail :bad_withheld_share }
-  if not (@disagreement_factor >= 1.0) { fail :bad_disagreement_factor }
-  if not (@tolerance >= 0.0) { fail :bad_tolerance }
-  if @max_refits < 0 { fail :bad_max_refits }
+// Returns what's wrong with the first option that's out of range.
+pub fn Options.problem(self) -> Problem? {
+  if @passes < 1 { return :bad_passes }
+  if not (0.0 < @relaxation < 2.0) { return :bad_relaxation }
+  if not (0.0 <= @withheld_share < 1.0) { return :bad_withheld_share }
+  if not (@disagreement_factor >= 1.0) { return :bad_disagreement_factor }
+  if not (@tolerance >= 0.0) { return :bad_tolerance }
+  if @max_refits < 0 { return :bad_max_refits }
+  none
 }
