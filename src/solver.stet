@@ -60,7 +60,7 @@ pub fn Solver.new(
     if count > 0 { cells.push(cell) }
   }
 
-  wanted = if cells.is_empty() { 0 } else { counts.sum() / cells.size / rays_per_cell_in_group }
+  wanted = group_count(counts.sum(), cells.size)
   groups = groups.well_separated(fitted, wanted, ray => equations[ray].direction)
   Solver {
     values: List.filled(cell_count, bounds.limit(mean_value(equations, fitted))),
@@ -86,6 +86,16 @@ pub fn Solver.run_pass(edit self, equations: [Equation], relaxation: F64) {
       @values[cell] = @bounds.limit(@values[cell] + relaxation * @steps[cell] * @corrections[cell])
       @corrections[cell] = 0.0
     }
+  }
+}
+
+// A grid only tells apart about as many directions as it's cells wide. With more groups than that,
+// the picture would follow the last few rays of a pass, and their noise wouldn't average out.
+fn group_count(crossings: Size, cells: Size) -> Size {
+  if cells == 0 {
+    0
+  } else {
+    min(crossings / cells / rays_per_cell_in_group, cells.isqrt())
   }
 }
 

@@ -136,3 +136,28 @@ test "an option that's out of range is refused" {
   expect try_options(Options { tolerance: each(-0.1, F64.nan()) }) fails :bad_tolerance
   expect try_options(Options { max_refits: -1 }) fails :bad_max_refits
 }
+
+test "many noisy rays through a coarse grid average out" {
+  (grid, rays) = (square(3), views(60, 50))
+  truth = [1.0, 2.0, 3.0, 4.0, 5.0, 6.0, 7.0, 8.0, 1.0]
+  found = reconstruct(grid, rays, with_noise(measure_cells(grid, truth, rays), 0.5, 1), positive)
+  expect mean_distance(values_of(found), truth) < 0.05
+}
+
+test "the largest and smallest numbers that are accepted never overflow" {
+  (width, height) = (each(4e-60, 1e60), each(4e-60, 1e60))
+  grid = interiors.Grid.new(2, 2, Point.new(0.0, 0.0), Point.new(width, height))
+  sliver = 0.5 + 1e-8
+  rays = [
+    ray(0.0, 0.0, width * sliver, 0.0),
+    ray(0.0, 0.0, width, height),
+    ray(width, 0.0, width, height),
+    ray(0.0, height, width, height * sliver),
+    ray(-1e60, -1e60, 1e60, 1e60),
+  ]
+
+  known = [Known { column: 0, row: 0, value: -1e60 }]
+  found = reconstruct(grid, rays, [1e60, -1e60, 1e60, 0.0, 1e-300], Bounds {}, known)
+  expect values_of(found).all(value => value.is_finite())
+  expect found.withheld_errors.all(error => error.is_finite())
+}
