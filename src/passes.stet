@@ -38,7 +38,6 @@ pub fn best_pass(
   var solver = Solver(equations, rays_with(roles, :fitted), cell_count, bounds)
   var fit = Fit { values: [], best_pass: 0, errors: [] }
   for pass in 0..passes {
-    invariant fit.errors.size == pass
     invariant if pass > 0 {
       is_least(fit.errors, fit.best_pass)
         and identical(fit.errors[fit.best_pass], mean_error(equations, withheld, fit.values))

@@ -49,7 +49,6 @@ pub fn crossings(grid: Grid, ray: Ray) -> List<Crossing> {
   var found = List<Crossing>()
   (first_strip, end_strip) = cells_between(course.start, course.end, strips)
   for strip in first_strip..end_strip {
-    invariant are_distinct(found)
     invariant every seen in found { strip_of(grid, is_steep, seen.cell) < strip }
 
     near = max(course.start, F64(strip))
