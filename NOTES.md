@@ -4,6 +4,7 @@
 - **Is a known cell that no ray crosses known or unknown?** The spec says both. It's reported as known, with the user's value, and its coverage shows that no ray crossed it.
 - **Which cell gets a ray that runs along a border?** The spec only says that it's counted once. The two cells get half each, so a mirrored survey has mirrored lengths. On the grid's outer edge, the one cell gets all of it.
 - **What if no ray can be withheld?** Then no pass predicts better than another. The last pass is returned, and the result shows that nothing was withheld.
+- **Should a ray that disagrees still shape the picture?** The spec only says to return it. By default the picture is fitted again without it, since one wild total would spoil every cell. The returned pass is then the best of the last fit.
 - **Can "anything already known" be a range for one cell?** It's taken to mean exact values. One pair of bounds covers all the other cells.
 - **Can a grid have three dimensions?** The spec speaks of a picture, so it has two.
 
@@ -11,6 +12,18 @@
 1. A cell that I said I know comes back with exactly my value.
 2. Every other value is within my bounds.
 3. A cell that no ray crosses is reported as unknown, and is never given a guess.
-4. The picture is the one from the pass that best predicted the withheld rays, and those rays had no part in making it.
+4. The picture is the one from the pass that best predicted the withheld rays, and those rays weren't fitted.
 5. Each stretch of a ray inside the grid is counted once, even along a border or through a corner.
 6. A ray that's far out of line with the rest is named, and rays that agree on a small flaw aren't blamed for it.
+
+## Other rules
+- A ray is a segment between its two ends. Whatever lies outside the grid adds nothing to its total, and a ray with no length crosses nothing.
+- A point within a billionth of a cell of a border is on it. That margin grows with the rounding of the grid's coordinates, and a grid is refused if it would pass a thousandth of a cell.
+- Touching a cell at one point isn't crossing it.
+- Coordinates, totals, known values and bounds are within ±1e60, and a cell is at least 1e-60 across, so that nothing overflows. A bound may be left out. A grid has at most 2^32 cells.
+- A known value may be outside the bounds. A cell may be given twice, but not with different values.
+- Coverage counts every ray that was given, including those that were withheld or set aside.
+- The last ray through a cell that isn't known is never withheld or set aside, even if it disagrees.
+- If passes tie, the later one is returned.
+- A ray disagrees if its mismatch, less what moving it half a cell sideways would explain, is above all of these: `disagreement_factor` times the median mismatch (the largest of those for all, fitted and withheld rays), three times the median in each free cell that it shares with other rays, and `tolerance` times the median size of the totals that aren't 0.
+- `disagreeing` is judged against the returned picture. If the refits run out, it may differ from the rays that were set aside.

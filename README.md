@@ -1,3 +1,96 @@
 # interiors
 
-A Stet package that reconstructs a grid from totals measured along straight rays. SPEC.md describes it.
+A Stet package that reconstructs a flat grid from totals measured along straight rays, such as travel times through a tree trunk or shadows through a casting. It returns the interior, how well each cell was seen, and the rays that disagree with the rest.
+
+A ray's total is taken to be the sum of each cell's value times the ray's length in that cell. So travel times give slowness, and X-ray totals should be `ln(sent / received)`. Use any units.
+
+## Use
+Add it to your project with `stet add PATH/TO/THIS/FOLDER lab/interiors`.
+
+```stet
+import lab/interiors { Bounds, Grid, Known, Point, Ray }
+
+fn main() {
+  // Three columns and two rows, between these corners.
+  grid = Grid.new(3, 2, Point.new(0.0, 0.0), Point.new(3.0, 2.0))
+  rays = [
+    Ray { from: Point.new(0.0, 0.5), to: Point.new(3.0, 0.5) },
+    Ray { from: Point.new(0.0, 1.5), to: Point.new(2.0, 1.5) },
+    Ray { from: Point.new(0.5, 0.0), to: Point.new(0.5, 2.0) },
+    Ray { from: Point.new(1.5, 0.0), to: Point.new(1.5, 2.0) },
+    Ray { from: Point.new(2.5, 0.0), to: Point.new(2.5, 1.0) },
+    Ray { from: Point.new(0.0, 0.0), to: Point.new(2.0, 2.0) },
+  ]
+
+  totals = [6.0, 9.0, 5.0, 7.0, 3.0, 8.485]
+  known = [Known { column: 0, row: 0, value: 1.0 }]
+  found = interiors.reconstruct(grid, rays, totals, Bounds { low: 0.0, high: 10.0 }, known)
+
+  for row in 0..grid.rows {
+    for column in 0..grid.columns {
+      match found.cells[grid.index(column, row)] {
+        :known(value) => Console.print("{column},{row} is {value}")
+        :estimated(value) => Console.print("{column},{row} is about {value.to_fixed(1)}")
+        :unknown => Console.print("{column},{row} is unknown")
+      }
+    }
+  }
+
+  Console.print("rays that disagree: {found.disagreeing}")
+}
+```
+```text
+0,0 is 1
+1,0 is about 2.0
+2,0 is about 3.0
+0,1 is about 4.0
+1,1 is about 5.0
+2,1 is unknown
+rays that disagree: []
+```
+demo/main.stet is a fuller program, which draws the rot in a trunk beside a map of its coverage. Build it with `stet build demo/main.stet -o tmp/demo`, and run `tmp/demo`.
+
+| In the result | What it holds |
+|-|-|
+| `cells` | Each cell's known or estimated value, or `:unknown`. They go row by row from the low corner. |
+| `coverage` | For each cell, how many rays cross it, their length there, the widest gap between their directions, and the direction that would fill it. Distrust an estimate that has a wide gap or little length. |
+| `disagreeing` | The positions of the rays that disagree with the rest. |
+| `rays` | Each ray's predicted total, and whether it was fitted, withheld, set aside or had nothing to add. |
+| `withheld_errors`, `best_pass` | Each pass's mean error on the withheld rays, and the position of the pass that was returned. |
+
+`interiors.coverage(grid, rays)` helps to plan a survey before measuring, and `interiors.crossings(grid, ray)` gives one ray's length in each cell. Bad input fails with a `Problem`, which says what was wrong and where.
+
+## How it works
+1. A tenth of the rays are withheld. The rest are grouped by direction, and the groups take turns in an order that keeps each far from the last.
+2. In each pass, every group spreads its mismatches back along its rays, within the bounds. This is SART with ordered subsets.
+3. The pass that best predicts the withheld rays is kept, since later ones start to fit the noise.
+4. Rays that are far out of line are set aside, and the fit starts again without them.
+
+To change a setting, pass `Options` after the known cells. src/options.stet explains them.
+
+| Option | Default | | Option | Default |
+|-|-|-|-|-|
+| `passes` | 50 | | `disagreement_factor` | 6 |
+| `relaxation` | 1 | | `tolerance` | 0.02 |
+| `withheld_share` | 0.1 | | `max_refits` | 3 |
+| `seed` | 0 | | | |
+
+A ray can only be checked by other rays. With a dozen directions or fewer, a moderate error may go into the picture unnoticed, and a good ray that runs right along a thin seam may be named and set aside. So look at the rays that are named. `max_refits: 0` reports them without leaving them out.
+
+On one core, with one refit, a grid of 128 by 128 with 16,000 rays took 1.4 s and 40 MB. One of 256 by 256 with 66,000 rays took 11 s and 270 MB, and one of 512 by 512 with 262,000 rays took two minutes and 2 GB.
+
+## What's proved
+These hold for every call of `reconstruct` that returns or fails.
+- Each known cell comes back with the value that you gave, and no other cell is called known.
+- Every estimated value is within your bounds.
+- A cell that you didn't give is unknown exactly when no ray's crossings include it. A ray's crossings never list a cell twice. That they're the right cells and lengths is only tested.
+- Every pass is run, and none has a lower withheld error than the one that's chosen. The values that the solver keeps are the ones that earned that error. Working out the error, and copying those values into the result, are only tested.
+- Input is refused exactly when it doesn't pass the checks on rays, totals, bounds, known cells and options. The ranges in those checks are only tested.
+
+## What's tested
+- Crossings match an exact model in whole numbers, including rays along borders and through corners, so each stretch is counted once.
+- Made-up objects are recovered, noise averages out, and no pass moves away from a picture that fits every ray.
+- Withheld rays aren't fitted, and every estimated cell keeps a fitted ray.
+- Misread rays are named and don't spoil the picture, while noise, edges and small flaws aren't blamed on rays.
+- Coverage gaps match a count by degrees, and successive groups are far apart.
+- The extremes of the accepted numbers don't overflow. That's also checked on every update, where a NaN would panic. Indexes and counts are checked at run time where they aren't proved.
