@@ -1,4 +1,3 @@
-import arrays
 import math { pi }
 
 fn unit_cells(columns: Int, rows: Int) -> Grid {
@@ -84,8 +83,8 @@ fn model(columns: Int, rows: Int, x0: Int, y0: Int, x1: Int, y1: Int) -> List<(I
 }
 
 // The grid is scaled and moved, so that its borders aren't exact in binary.
-fn expect_model(columns: Int, rows: Int, ends: [Int; 4], unit: F64, shift: F64) {
-  at = arrays.map(ends, n => shift + unit * F64(n))
+fn expect_model(columns: Int, rows: Int, ends: [Int], unit: F64, shift: F64) {
+  at = ends.map(n => shift + unit * F64(n))
   high = Point(shift + unit * F64(2 * columns), shift + unit * F64(3 * rows))
   grid = Grid(columns, rows, Point(shift, shift), high)
   found = crossings(grid, ray(at[0], at[1], at[2], at[3])).sorted_by(it => it.cell)
@@ -108,7 +107,7 @@ test "every ray of a small world matches the model" {
 }
 
 test "rays on grids of any shape match the model" (columns: Count, rows: Count, ends: [Spot; 4]) {
-  expect_model(columns, rows, arrays.map(ends, n => Int(n)), 0.7, 1.1)
+  expect_model(columns, rows, ends.map(n => Int(n)), 0.7, 1.1)
 }
 
 test "a ray that's almost along a border keeps its whole length" (from: i8, to: i8) {
