@@ -37,6 +37,12 @@ test "a cell that no ray crosses is unknown, unless it was given" {
   expect reconstruct(square(2), [], [], positive).cells == [:unknown, :unknown, :unknown, :unknown]
 }
 
+test "coverage can be mapped before anything is measured" {
+  (grid, rays) = (square(4), views(3, 4))
+  found = reconstruct(grid, rays, measure_discs(casting, rays), positive)
+  expect interiors.coverage(grid, rays) == found.coverage
+}
+
 test "noise makes the later passes worse, and the best one is returned" {
   (grid, rays) = (square(12), views(12, 16))
   totals = with_noise(measure_discs(casting, rays), 0.1, 1)
@@ -118,6 +124,7 @@ test "a number that isn't usable is refused, with its position" {
   expect reconstruct(grid, rays, [1.0, bad], positive) fails :bad_total(1)
   expect reconstruct(grid, rays, [1.0, 1.0], Bounds { low: bad }) fails :bad_bounds
   expect reconstruct(grid, rays, [1.0], positive) fails :wrong_total_count
+  expect "{interiors.Problem.bad_total(1)}" == "total 1 isn't a number within ±1e60"
 }
 
 fn try_options(options: Options) { _ = reconstruct(square(1), [], [], positive, [], options) }
