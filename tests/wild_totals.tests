@@ -1,0 +1,112 @@
+// Surveys of a sound trunk in which one time was mistyped.
+
+import interiors { Bounds, Cell, Grid, Known, Options, Point, Ray, Reconstruction, reconstruct }
+import ./surveys { ray, ring }
+
+const sound_wood = 0.6
+const positive = Bounds { low: 0.0 }
+const wood = Bounds { low: 0.4, high: 3.0 }
+
+data Trunk { grid: Grid, rays: List<Ray>, totals: List<F64> }
+
+fn Trunk.new(sensors: Size, side: Int) -> Trunk {
+  rays =
+    ring(sensors).map(it => ray(0.3 * it.from.x, 0.3 * it.from.y, 0.3 * it.to.x, 0.3 * it.to.y))
+
+  Trunk {
+    grid: Grid.new(side, side, Point.new(-0.3, -0.3), Point.new(0.3, 0.3)),
+    totals: rays.map(it => sound_wood * (it.to.x - it.from.x).hypot(it.to.y - it.from.y)),
+    rays,
+  }
+}
+
+fn Trunk.mistyped(self, at: Size, factor: F64) -> Trunk {
+  var totals = copy @totals
+  totals[at] *= factor
+  Trunk { ..self, totals }
+}
+
+fn Trunk.picture(
+  self,
+  bounds: Bounds = positive,
+  known: [Known] = [],
+  options: Options = Options {},
+) -> Reconstruction {
+  reconstruct(@grid, @rays, @totals, bounds, known, options)
+}
+
+// Returns the position in a ring of the ray between two sensors.
+fn between(lower: Size, higher: Size) -> Size { higher * (higher - 1) / 2 + lower }
+
+fn is_sound(cell: Cell) -> Bool {
+  cell is :estimated(value) and (value - sound_wood).abs() <= 0.001
+}
+
+fn is_all_sound(found: Reconstruction) -> Bool {
+  found.cells.all(cell => cell is not :estimated(_) or is_sound(cell))
+}
+
+// Says whether these rays, and no others, are both named and set aside.
+fn blames(found: Reconstruction, rays: [Size]) -> Bool {
+  all = List.filled_by(found.rays.size, at => Size(at))
+  found.disagreeing == rays and all.filter(at => found.rays[at].role == :set_aside) == rays
+}
+
+test "a wild total is set aside though a cell has no other ray, and that cell is unknown" {
+  trunk = Trunk(12, 12).mistyped(between(1, 2), 1000.0)
+  found = trunk.picture(each(positive, wood))
+  expect blames(found, [between(1, 2)]) and found.rays[between(1, 2)].predicted.is_finite()
+
+  lone = trunk.grid.index(10, 10)
+  expect found.cells[lone] == :unknown and found.coverage[lone].rays == 1
+  expect found.cells.count(cell => cell == :unknown) == 13
+  expect found.coverage.count(seen => seen.rays == 0) == 12
+  expect found.cells.count(cell => is_sound(cell)) == 131
+}
+
+test "with no wild total, a cell that has one ray is estimated" {
+  trunk = Trunk(12, 12)
+  found = trunk.picture()
+  expect blames(found, []) and is_sound(found.cells[trunk.grid.index(10, 10)])
+  expect found.cells.count(cell => is_sound(cell)) == 132
+}
+
+test "a known cell stays known when its only ray is set aside" {
+  trunk = Trunk(12, 12).mistyped(between(1, 2), 1000.0)
+  found = trunk.picture(known: [Known { column: 10, row: 10, value: sound_wood }])
+  expect blames(found, [between(1, 2)])
+  expect found.cells[trunk.grid.index(10, 10)] == :known(sound_wood)
+  expect is_all_sound(found) and found.cells.count(cell => is_sound(cell)) == 131
+}
+
+test "a total that's ten times too large is set aside among eight sensors" {
+  trunk = Trunk(8, 8).mistyped(between(0, 1), 10.0)
+  found = trunk.picture()
+  expect blames(found, [between(0, 1)])
+  for lone in [trunk.grid.index(7, 5), trunk.grid.index(7, 6)] {
+    expect found.cells[lone] == :unknown and found.coverage[lone].rays == 1
+  }
+
+  expect is_all_sound(found) and found.cells.count(cell => is_sound(cell)) == 58
+}
+
+test "the slip is caught on every ray of twelve sensors" {
+  at = each(0..66)
+  found = Trunk(12, 12).mistyped(at, 1000.0).picture()
+  expect blames(found, [at]) and is_all_sound(found)
+}
+
+test "with no refits, a wild total is still fitted" {
+  trunk = Trunk(12, 12).mistyped(between(1, 2), 1000.0)
+  found = trunk.picture(wood, options: Options { max_refits: 0 })
+  expect found.disagreeing.has(between(1, 2)) and found.rays[between(1, 2)].role == :fitted
+  expect found.cells[trunk.grid.index(10, 10)] is :estimated(_)
+}
+
+test "a ray that shares no cell is believed" {
+  grid = Grid.new(4, 1, Point.new(0.0, 0.0), Point.new(4.0, 1.0))
+  rays = [0.5, 1.5, 2.5, 3.5].map(x => ray(x, 0.0, x, 1.0))
+  found = reconstruct(grid, rays, [1.0, 1.0, 1.0, 1000.0], positive)
+  expect blames(found, [])
+  expect found.cells == [:estimated(1.0), :estimated(1.0), :estimated(1.0), :estimated(1000.0)]
+}
