@@ -19,6 +19,9 @@ pub type Equation {
   pub readonly total: F64,
   pub readonly direction: F64,
 } where cells.size == lengths.size
+  claim every i in 0..@cells.size {
+    every j in 0..i { @cells[i] != @cells[j] }
+  }
 
 // The checked input, with an equation for each ray.
 pub type Survey {

@@ -21,6 +21,12 @@ pub fn assign_roles(
 ) -> List<Role> {
   require 0.0 <= withheld_share < 1.0
 
+  // A suspect is set aside if any other ray can speak against it, and no other ray is.
+  claim result.size == equations.size
+  claim every ray, role in result {
+    (role == :set_aside) == (suspects.has(ray) and shares_a_cell(equations, ray))
+  }
+
   var roles = equations.map(it => if it.cells.is_empty() { Role.no_free_cell } else { Role.fitted })
   var candidates = rays_with(roles, :fitted)
   var counts = count_rays(equations, candidates, cell_count)
@@ -41,6 +47,12 @@ pub fn assign_roles(
   }
 
   roles
+}
+
+spec fn shares_a_cell(equations: [Equation], ray: Int) -> Bool {
+  0 <= ray < equations.size and any other, equation in equations {
+    other != ray and any cell in equation.cells { equations[ray].cells.has(cell) }
+  }
 }
 
 pub fn rays_with(roles: [Role], wanted: Role) -> List<Size> {

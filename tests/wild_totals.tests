@@ -110,3 +110,40 @@ test "a ray that shares no cell is believed" {
   expect blames(found, [])
   expect found.cells == [:estimated(1.0), :estimated(1.0), :estimated(1.0), :estimated(1000.0)]
 }
+
+type Sensors = Int where 6 <= it <= 16
+type Side = Int where 4 <= it <= 18
+type Exponent = Int where 2 <= it <= 50
+
+fn shares_a_free_cell(trunk: Trunk, at: Size, known: [Known]) -> Bool {
+  seen = interiors.coverage(trunk.grid, trunk.rays)
+  interiors.crossings(trunk.grid, trunk.rays[at]).any(crossing => {
+    seen[crossing.cell].rays > 1
+      and not known.any(it => trunk.grid.index(it.column, it.row) == crossing.cell)
+  })
+}
+
+test "one wild total never spoils a sound trunk, whichever ray it's on" (
+  sensors: Sensors,
+  side: Side,
+  slip: (u8, Exponent, Bool),
+  core: (u8, u8)?,
+  has_upper_bound: Bool,
+  seed: Int,
+) {
+  (choice, exponent, is_negative) = slip
+  sound = Trunk(sensors, side)
+  at = choice % sound.rays.size
+  trunk = sound.mistyped(at, (if is_negative { -1.0 } else { 1.0 }) * 10.0.powi(exponent))
+  var known = List<Known>()
+  if core is some((column, row)) {
+    known.push(Known { column: column % side, row: row % side, value: sound_wood })
+  }
+
+  found = trunk.picture(if has_upper_bound { wood } else { positive }, known, Options { seed })
+  if shares_a_free_cell(trunk, at, known) {
+    expect blames(found, [at]) and is_all_sound(found)
+  } else {
+    expect found.rays[at].role != :set_aside
+  }
+}
