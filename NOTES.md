@@ -11,10 +11,11 @@
 ## Rules that must always hold
 1. A cell that I said I know comes back with exactly my value.
 2. Every other value is within my bounds.
-3. A cell that no ray crosses is reported as unknown, and is never given a guess.
+3. A cell that I didn't give has an estimate exactly when a fitted ray crosses it, and is otherwise unknown.
 4. The picture is the one from the pass that best predicted the withheld rays, and those rays weren't fitted.
 5. Each stretch of a ray inside the grid is counted once, even along a border or through a corner.
 6. A ray that's far out of line with the rest is named, and rays that agree on a small flaw aren't blamed for it.
+7. A ray that's set aside has no part in any value of the picture.
 
 ## Other rules
 - A ray is a segment between its two ends. Whatever lies outside the grid adds nothing to its total, and a ray with no length crosses nothing.
@@ -23,7 +24,8 @@
 - Coordinates, totals, known values and bounds are within ±1e60, and a cell is at least 1e-60 across, so that nothing overflows. A bound may be left out. A grid has at most 2^32 cells.
 - A known value may be outside the bounds. A cell may be given twice, but not with different values.
 - Coverage counts every ray that was given, including those that were withheld or set aside.
-- The last ray through a cell that isn't known is never withheld or set aside, even if it disagrees.
+- The last fitted ray through a cell that isn't known is never withheld.
+- A ray that disagrees is set aside even if it's the only one through some cell. But one that shares no cell with another ray, apart from known cells, never is.
 - If passes tie, the later one is returned.
 - A ray disagrees if its mismatch, less what moving it half a cell sideways would explain, is above all of these: `disagreement_factor` times the median mismatch (the largest of those for all, fitted and withheld rays), three times the median in each free cell that it shares with other rays, and `tolerance` times the median size of the totals that aren't 0.
 - `disagreeing` is judged against the returned picture. If the refits run out, it may differ from the rays that were set aside.

@@ -52,10 +52,10 @@ demo/main.stet is a fuller program, which draws the rot in a trunk beside a map 
 
 | In the result | What it holds |
 |-|-|
-| `cells` | Each cell's known or estimated value, or `:unknown`. They go row by row from the low corner. |
-| `coverage` | For each cell, how many rays cross it, their length there, the widest gap between their directions, and the direction that would fill it. Distrust an estimate that has a wide gap or little length. |
+| `cells` | Each cell's known or estimated value, or `:unknown` if no fitted ray crosses it. They go row by row from the low corner. |
+| `coverage` | For each cell, how many rays cross it, their length there, the widest gap between their directions, and the direction that would fill it. Distrust an estimate that has a wide gap or little length. Set-aside rays count, so an unknown cell that has rays here lost them that way. |
 | `disagreeing` | The positions of the rays that disagree with the rest. |
-| `rays` | Each ray's predicted total, and whether it was fitted, withheld, set aside or had nothing to add. |
+| `rays` | Each ray's predicted total, and whether it was fitted, withheld, set aside or had nothing to add. In a set-aside ray's prediction, an unknown cell counts as the fitted rays' mean value: their totals over their lengths, leaving out known cells (or 0 if none was fitted), kept within your bounds. |
 | `withheld_errors`, `best_pass` | Each pass's mean error on the withheld rays, and the position of the pass that was returned. |
 
 `interiors.coverage(grid, rays)` helps to plan a survey before measuring, and `interiors.crossings(grid, ray)` gives one ray's length in each cell. Bad input fails with a `Problem`, which says what was wrong and where.
@@ -64,7 +64,7 @@ demo/main.stet is a fuller program, which draws the rot in a trunk beside a map 
 1. A tenth of the rays are withheld. The rest are grouped by direction, and the groups take turns in an order that keeps each far from the last.
 2. In each pass, every group spreads its mismatches back along its rays, within the bounds. This is SART with ordered subsets.
 3. The pass that best predicts the withheld rays is kept, since later ones start to fit the noise.
-4. Rays that are far out of line are set aside, and the fit starts again without them.
+4. Rays that are far out of line are set aside, and the fit starts again without them. A cell that only they cross is unknown.
 
 To change a setting, pass `Options` after the known cells. src/options.stet explains them.
 
@@ -75,7 +75,9 @@ To change a setting, pass `Options` after the known cells. src/options.stet expl
 | `withheld_share` | 0.1 | | `max_refits` | 3 |
 | `seed` | 0 | | | |
 
-A ray can only be checked by other rays. With a dozen directions or fewer, a moderate error may go into the picture unnoticed, and a good ray that runs right along a thin seam may be named and set aside. So look at the rays that are named. `max_refits: 0` reports them without leaving them out.
+A ray can only be checked by other rays. With a dozen directions or fewer, a moderate error may go into the picture unnoticed, and a good ray that runs right along a thin seam may be named and set aside. So look at the rays that are named. `max_refits: 0` reports them without leaving them out, but a wild total may then go unnamed, since the picture bends to fit it.
+
+The totals can't tell a wild reading from an extreme cell that only one ray sees. It's taken as a wild reading, so the ray is named and the cell is unknown. Measure that ray again, or add another through the cell. A ray that shares no cell with another, apart from known cells, can't be checked at all, and is never set aside.
 
 On one core, with one refit, a grid of 128 by 128 with 16,000 rays took 1.4 s and 40 MB. One of 256 by 256 with 66,000 rays took 11 s and 270 MB, and one of 512 by 512 with 262,000 rays took two minutes and 2 GB.
 
@@ -83,7 +85,7 @@ On one core, with one refit, a grid of 128 by 128 with 16,000 rays took 1.4 s an
 These hold for every call of `reconstruct` that returns or fails.
 - Each known cell comes back with the value that you gave, and no other cell is called known.
 - Every estimated value is within your bounds.
-- A cell that you didn't give is unknown exactly when no ray's crossings include it. A ray's crossings never list a cell twice. That they're the right cells and lengths is only tested.
+- A cell that you didn't give has an estimate exactly when a fitted ray's crossings include it, and is otherwise unknown. A ray's crossings never list a cell twice. That they're the right cells and lengths is only tested.
 - Every pass is run, and none has a lower withheld error than the one that's chosen. The values that the solver keeps are the ones that earned that error. Working out the error, and copying those values into the result, are only tested.
 - Input is refused exactly when it doesn't pass the checks on rays, totals, bounds, known cells and options. The ranges in those checks are only tested.
 
@@ -92,5 +94,6 @@ These hold for every call of `reconstruct` that returns or fails.
 - Made-up objects are recovered, noise averages out, and no pass moves away from a picture that fits every ray.
 - Withheld rays aren't fitted, and every estimated cell keeps a fitted ray.
 - Misread rays are named and don't spoil the picture, while noise, edges and small flaws aren't blamed on rays.
+- On sound trunks, a total that's 100 or more times too large is set aside whichever ray it's on. What a set-aside ray read makes no difference to the picture.
 - Coverage gaps match a count by degrees, and successive groups are far apart.
 - The extremes of the accepted numbers don't overflow. That's also checked on every update, where a NaN would panic. Indexes and counts are checked at run time where they aren't proved.

@@ -30,7 +30,7 @@ pub type Problem = problem.Problem
 pub type Cell =
   | known(F64)      // The value that the user gave.
   | estimated(F64)  // A value within the bounds. The cell's coverage says how well it's supported.
-  | unknown         // No ray crosses the cell.
+  | unknown         // No ray crosses the cell, or only rays that were set aside.
 
 pub fn Cell.value(self) -> F64? {
   match self {
@@ -39,7 +39,8 @@ pub fn Cell.value(self) -> F64? {
   }
 }
 
-// What a ray was used for, and the total that the returned picture gives it.
+// What a ray was used for, and the total that the returned picture gives it. An unknown cell counts
+// there as the fitted rays' mean value, kept within the bounds.
 pub data RayReport { role: Role, predicted: F64 }
 
 pub data Reconstruction {
@@ -103,10 +104,14 @@ pub fn reconstruct(
     }
   }
 
-  // A cell that isn't known is unknown exactly when no ray crosses it.
+  // A cell that isn't known has an estimate exactly when a fitted ray crosses it.
+  claim if succeeds { result.rays.size == rays.size }
   claim if succeeds {
     every at, cell in result.cells {
-      cell is :known(_) or (cell is :unknown) == not tracing.is_crossed(grid, rays, at)
+      cell is :known(_)
+        or (cell is :estimated(_)) == any ray, report in result.rays {
+          report.role == :fitted and tracing.crosses(grid, rays[ray], at)
+        }
     }
   }
 
@@ -124,10 +129,13 @@ pub fn reconstruct(
 
   attempt = refitting.settle(survey, bounds, options)
   values = attempt.fit.values
-  seen = coverages.coverage(grid, rays)
+  fitted = roles.count_fitted(survey.equations, attempt.roles, grid.cell_count())
   Reconstruction {
-    cells: List.filled_by(grid.cell_count(), at => cell_of(survey.known[at], seen[at], values[at])),
-    coverage: seen,
+    cells: List.filled_by(
+      grid.cell_count(),
+      at => cell_of(survey.known[at], fitted[at], values[at]),
+    ),
+    coverage: coverages.coverage(grid, rays),
     rays: List.filled_by(rays.size, at => RayReport {
       role: attempt.roles[at],
       predicted: survey.equations[at].predict(values),
@@ -152,9 +160,9 @@ pub fn coverage(grid: Grid, rays: [Ray]) -> List<Coverage> fails Problem {
   coverages.coverage(grid, rays)
 }
 
-fn cell_of(given: F64?, seen: Coverage, estimate: F64) -> Cell {
+fn cell_of(given: F64?, fitted_rays: Int, estimate: F64) -> Cell {
   if given is some(value) { return :known(value) }
-  if seen.rays == 0 { :unknown } else { :estimated(estimate) }
+  if fitted_rays == 0 { :unknown } else { :estimated(estimate) }
 }
 
 fn check_rays(rays: [Ray]) fails Problem {

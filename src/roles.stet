@@ -9,9 +9,8 @@ pub type Role =
   | set_aside     // It disagreed with the rest, so it wasn't used.
   | no_free_cell  // It crosses only known cells or none at all, so it has nothing to add.
 
-// Sets aside the suspects, and withholds the given share of the useful rays, rounded up. It does
-// less of both if it has to, since a free cell's last ray is always fitted. Otherwise that cell's
-// value would be made up.
+// Sets aside the suspects, and withholds the given share of the useful rays, rounded up. It
+// withholds fewer if it has to, so that no cell loses its last fitted ray that way.
 pub fn assign_roles(
   equations: [Equation],
   cell_count: Size,
@@ -29,11 +28,13 @@ pub fn assign_roles(
 
   var roles = equations.map(it => if it.cells.is_empty() { Role.no_free_cell } else { Role.fitted })
   var candidates = rays_with(roles, :fitted)
-  var counts = count_rays(equations, candidates, cell_count)
+  crossing = count_rays(equations, candidates, cell_count)
   wanted = withheld_share * F64(candidates.size)
   for ray in suspects {
-    if roles[ray] == :fitted and release(equations[ray], edit counts) { roles[ray] = :set_aside }
+    if equations[ray].cells.any(cell => crossing[cell] > 1) { roles[ray] = :set_aside }
   }
+
+  var counts = count_fitted(equations, roles, cell_count)
 
   // A regular choice, such as every tenth ray, could fall in step with the survey's own layout.
   var rng = random.new(seed), withheld = 0
@@ -53,6 +54,11 @@ spec fn shares_a_cell(equations: [Equation], ray: Int) -> Bool {
   0 <= ray < equations.size and any other, equation in equations {
     other != ray and any cell in equation.cells { equations[ray].cells.has(cell) }
   }
+}
+
+// Returns how many fitted rays cross each free cell. The picture says nothing of a cell with none.
+pub fn count_fitted(equations: [Equation], roles: [Role], cell_count: Size) -> List<Int> {
+  count_rays(equations, rays_with(roles, :fitted), cell_count)
 }
 
 pub fn rays_with(roles: [Role], wanted: Role) -> List<Size> {

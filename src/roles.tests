@@ -27,17 +27,22 @@ test "only a ray that other rays can stand in for is withheld" (seed: Int) {
   expect roles == [:fitted, :withheld, :no_free_cell, :no_free_cell]
 }
 
-test "a suspect is set aside, unless a cell depends on it" {
-  equations = spans([(0, 3), (0, 2), (1, 2), (5, 6)])
-  expect assign_roles(equations, 6, 0.0, 1, [0, 1, 3])
-    == [:fitted, :set_aside, :fitted, :no_free_cell]
+test "a suspect is set aside, unless it shares no free cell" {
+  equations = spans([(0, 3), (0, 2), (1, 2), (5, 6), (4, 6)])
+  expect assign_roles(equations, 6, 0.0, 1, [0, 1, 3, 4])
+    == [:set_aside, :set_aside, :fitted, :no_free_cell, :fitted]
 }
 
-test "every free cell that's crossed keeps a fitted ray" (ends: List<(Border, Border)>, seed: Int) {
+test "a free cell keeps a fitted ray, unless all its rays are set aside" (
+  ends: List<(Border, Border)>,
+  seed: Int,
+) {
   equations = spans(ends)
   suspects = List.filled_by(ends.size / 2, ray => Size(ray))
-  fitted = rays_with(assign_roles(equations, 6, 0.9, seed, suspects), :fitted)
-  for equation in equations {
+  roles = assign_roles(equations, 6, 0.9, seed, suspects)
+  fitted = rays_with(roles, :fitted)
+  for at, equation in equations {
+    if roles[at] == :set_aside { continue }
     expect equation.cells.all(cell => fitted.any(ray => equations[ray].cells.has(cell)))
   }
 }

@@ -75,9 +75,11 @@ pub fn crossings(grid: Grid, ray: Ray) -> List<Crossing> {
 }
 
 pub spec fn is_crossed(grid: Grid, rays: [Ray], cell: Int) -> Bool {
-  any ray in rays {
-    ray.is_in_range() and any crossing in crossings(grid, ray) { crossing.cell == cell }
-  }
+  any ray in rays { crosses(grid, ray, cell) }
+}
+
+pub spec fn crosses(grid: Grid, ray: Ray, cell: Int) -> Bool {
+  ray.is_in_range() and any crossing in crossings(grid, ray) { crossing.cell == cell }
 }
 
 fn Axis.span(self) -> F64 { (@to - @from) / @cell_size }

@@ -100,14 +100,22 @@ test "the rules about cells hold for any survey, however wild" (
   options = Options { passes: 5, withheld_share: 0.5, seed }
   found = reconstruct(grid, rays, measured.map(it => it.1.number()), bounds, known, options)
 
-  crossed = rays.flat_map(line => interiors.crossings(grid, line)).map(it => Int(it.cell))
+  var fitted = Set<Int>(), kept = Set<Int>(), crossed = List<Int>()
+  for at, report in found.rays {
+    cells = interiors.crossings(grid, rays[at]).map(it => Int(it.cell))
+    crossed.extend(cells)
+    if report.role == :fitted { fitted.extend(cells) }
+    if report.role != :set_aside { kept.extend(cells) }
+  }
+
   for at, cell in found.cells {
+    expect found.coverage[at].rays == crossed.count(it => it == at)
     if given.get((at % 4, at / 4)) is some(value) {
       expect cell == :known(value.number())
-    } else if crossed.has(at) {
+    } else if fitted.has(at) {
       expect cell is :estimated(value) and value.is_finite() and bounds.low <= value <= bounds.high
     } else {
-      expect cell == :unknown
+      expect cell == :unknown and not kept.has(at)
     }
   }
 

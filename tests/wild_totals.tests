@@ -1,7 +1,7 @@
 // Surveys of a sound trunk in which one time was mistyped.
 
 import interiors { Bounds, Cell, Grid, Known, Options, Point, Ray, Reconstruction, reconstruct }
-import ./surveys { ray, ring }
+import ./surveys { ray, ring, with_noise }
 
 const sound_wood = 0.6
 const positive = Bounds { low: 0.0 }
@@ -64,6 +64,15 @@ test "a wild total is set aside though a cell has no other ray, and that cell is
   expect found.cells.count(cell => is_sound(cell)) == 131
 }
 
+test "an unknown cell counts in a prediction as the fitted rays' mean value, within the bounds" {
+  // The first two cells are 1 and 3, and only the wild ray reaches the third.
+  grid = Grid.new(3, 1, Point.new(0.0, 0.0), Point.new(3.0, 1.0))
+  rays = [ray(0.5, 0.0, 0.5, 1.0), ray(1.5, 0.0, 1.5, 1.0), ray(1.0, 0.5, 3.0, 0.5)]
+  (low, predicted) = each((0.0, 3.0 + 2.0), (2.5, 3.0 + 2.5))
+  found = reconstruct(grid, rays, [1.0, 3.0, 1e6], Bounds { low })
+  expect found.cells[2] == :unknown and found.rays[2].predicted == predicted
+}
+
 test "with no wild total, a cell that has one ray is estimated" {
   trunk = Trunk(12, 12)
   found = trunk.picture()
@@ -99,7 +108,7 @@ test "the slip is caught on every ray of twelve sensors" {
 test "with no refits, a wild total is still fitted" {
   trunk = Trunk(12, 12).mistyped(between(1, 2), 1000.0)
   found = trunk.picture(wood, options: Options { max_refits: 0 })
-  expect found.disagreeing.has(between(1, 2)) and found.rays[between(1, 2)].role == :fitted
+  expect found.disagreeing == [between(1, 2)] and found.rays[between(1, 2)].role == :fitted
   expect found.cells[trunk.grid.index(10, 10)] is :estimated(_)
 }
 
@@ -109,6 +118,15 @@ test "a ray that shares no cell is believed" {
   found = reconstruct(grid, rays, [1.0, 1.0, 1.0, 1000.0], positive)
   expect blames(found, [])
   expect found.cells == [:estimated(1.0), :estimated(1.0), :estimated(1.0), :estimated(1000.0)]
+}
+
+test "a ray that shares only a known cell is still fitted when the bounds get it named" {
+  grid = Grid.new(4, 1, Point.new(0.0, 0.0), Point.new(4.0, 1.0))
+  rays = [ray(0.5, 0.0, 0.5, 1.0), ray(1.0, 0.5, 3.0, 0.5), ray(2.0, 0.5, 4.0, 0.5)]
+  known = [Known { column: 2, row: 0, value: 1.0 }]
+  found = reconstruct(grid, rays, [1.0, 2.0, 1000.0], wood, known)
+  expect found.disagreeing == [2] and found.rays[2].role == :fitted
+  expect found.cells[3] == :estimated(3.0)
 }
 
 type Sensors = Int where 6 <= it <= 16
@@ -141,9 +159,23 @@ test "one wild total never spoils a sound trunk, whichever ray it's on" (
   }
 
   found = trunk.picture(if has_upper_bound { wood } else { positive }, known, Options { seed })
-  if shares_a_free_cell(trunk, at, known) {
-    expect blames(found, [at]) and is_all_sound(found)
-  } else {
-    expect found.rays[at].role != :set_aside
-  }
+  can_be_checked = shares_a_free_cell(trunk, at, known)
+  expect (found.rays[at].role == :set_aside) == can_be_checked
+  if can_be_checked { expect blames(found, [at]) and is_all_sound(found) }
+}
+
+test "what a set-aside ray read makes no difference to the picture" (
+  sensors: Sensors,
+  choice: u8,
+  exponent: Exponent,
+  seed: Int,
+) {
+  // With noise, the cells differ from each other and the choice of pass matters.
+  sound = Trunk(sensors, sensors)
+  trunk = Trunk { ..sound, totals: with_noise(sound.totals, 0.005, seed) }
+  at = choice % trunk.rays.size
+  first = trunk.mistyped(at, 1000.0).picture(options: Options { seed })
+  second = trunk.mistyped(at, 1000.0 * 10.0.powi(exponent)).picture(options: Options { seed })
+  expect first.rays[at].role == :set_aside
+  expect first == second
 }
