@@ -7,7 +7,7 @@
 
 import sorted
 import ./equations { Equation, Survey, count_rays }
-import ./roles { Role, rays_with }
+import ./roles { Role, count_fitted, rays_with }
 
 // A wrong cell throws each of its rays off in proportion to that ray's length in it, and the
 // longest of those is seldom more than twice the median.
@@ -15,6 +15,10 @@ const cell_factor = 3.0
 
 // A ray is only suspected before the first fit if it's off by this many typical totals.
 const wild_tolerance = 3.0
+
+// The other rays explain next to none of a wild reading. Even a few of them explain this share of
+// the total along a real seam.
+const borne_out_share = 0.25
 
 // Returns the rays whose mismatch is more than `factor` times the usual one, and more than
 // `tolerance` times a typical total. They're in their original order.
@@ -43,9 +47,26 @@ pub fn disagreeing(
 // Returns the rays that are wildly off from even a uniform picture. Where rays are few, a fit that
 // included one would be so spoiled that it no longer stood out.
 pub fn wild_rays(survey: Survey, roles: [Role], factor: F64, tolerance: F64) -> List<Size> {
+  disagreeing(survey, roles, uniform_picture(survey), factor, max(tolerance, wild_tolerance))
+}
+
+// Returns the wild rays that deserve to be fitted after all, given a picture made without them. One
+// that crosses an unknown cell can't be cleared in the usual way, since part of its prediction is a
+// guess. So it's enough that this picture comes nearer to its total than the uniform one did.
+pub fn borne_out(survey: Survey, wild: [Size], roles: [Role], values: [F64]) -> List<Size> {
+  uniform = uniform_picture(survey)
+  fitted = count_fitted(survey.equations, roles, values.size)
+  wild.filter(ray => {
+    equation = survey.equations[ray]
+    equation.cells.any(cell => fitted[cell] == 0)
+      and equation.mismatch(values).abs()
+        <= (1.0 - borne_out_share) * equation.mismatch(uniform).abs()
+  })
+}
+
+fn uniform_picture(survey: Survey) -> List<F64> {
   level = median(survey.equations.filter_map(equation => equation.mean_value()))
-  uniform = List.filled(survey.grid.cell_count(), level)
-  disagreeing(survey, roles, uniform, factor, max(tolerance, wild_tolerance))
+  List.filled(survey.grid.cell_count(), level)
 }
 
 // A picture predicts the rays that made it better than it does others, so this takes the worst of

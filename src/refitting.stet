@@ -4,7 +4,7 @@
 // because later passes can't remove all of a streak, and every ray is judged afresh against it, so
 // that the neighbors are cleared.
 
-import ./disagreement { disagreeing, wild_rays }
+import ./disagreement { borne_out, disagreeing, wild_rays }
 import ./equations { Survey }
 import ./options { Options }
 import ./passes { Fit, best_pass, is_least }
@@ -19,13 +19,7 @@ pub fn settle(survey: Survey, bounds: Bounds, options: Options) -> Attempt {
   claim result.fit.errors.size == options.passes
     and is_least(result.fit.errors, result.fit.best_pass)
 
-  var roles = roles_without([], survey, options)
-  if options.max_refits > 0 {
-    wild = wild_rays(survey, roles, options.disagreement_factor, options.tolerance)
-    roles = roles_without(wild, survey, options)
-  }
-
-  var attempt = attempt_with(survey, roles, bounds, options)
+  var attempt = first_attempt(survey, bounds, options)
   for _ in 0..options.max_refits {
     roles = roles_without(attempt.disagreeing, survey, options)
     if roles == attempt.roles { break }
@@ -33,6 +27,20 @@ pub fn settle(survey: Survey, bounds: Bounds, options: Options) -> Attempt {
   }
 
   attempt
+}
+
+// Leaves out the wild rays, unless no refits are allowed.
+fn first_attempt(survey: Survey, bounds: Bounds, options: Options) -> Attempt {
+  roles = roles_without([], survey, options)
+  if options.max_refits == 0 { return attempt_with(survey, roles, bounds, options) }
+
+  wild = wild_rays(survey, roles, options.disagreement_factor, options.tolerance)
+  attempt = attempt_with(survey, roles_without(wild, survey, options), bounds, options)
+  cleared = Set.of(borne_out(survey, wild, attempt.roles, attempt.fit.values))
+  if cleared.is_empty() { return attempt }
+
+  still_wild = wild.filter(ray => not cleared.has(ray))
+  attempt_with(survey, roles_without(still_wild, survey, options), bounds, options)
 }
 
 fn roles_without(suspects: [Size], survey: Survey, options: Options) -> List<Role> {

@@ -1,4 +1,4 @@
-import interiors { Bounds, Known, Options, reconstruct }
+import interiors { Bounds, Known, Options, Ray, reconstruct }
 import ./surveys {
   Disc, casting, mean_distance, measure_cells, measure_discs, picture_of, ray, ring, square,
   values_of, views, with_noise,
@@ -100,4 +100,20 @@ test "a thin, dense seam is recovered, though the ray along it looks wild at fir
   found = reconstruct(grid, rays, measure_cells(grid, truth, rays), positive)
   expect found.disagreeing == [] and found.rays.all(it => it.role != :set_aside)
   expect mean_distance(values_of(found), truth) < 0.01
+}
+
+test "a ray along a seam that others bear out is fitted, though it has a cell to itself" {
+  grid = square(12)
+  lone = grid.index(11, 3)
+  (directions, rays_in_each) = each((12, 8), (16, 12))
+  others = views(directions, rays_in_each)
+    .filter(line => { interiors.crossings(grid, line).all(it => it.cell != lone) })
+
+  rays = others + [Ray { from: grid.center(0, 3), to: grid.center(11, 3) }]
+  var truth = List.filled(144, 1.0)
+  for column in 1..10 { truth[grid.index(column, 3)] = 20.0 }
+  totals = measure_cells(grid, truth, rays)
+  found = reconstruct(grid, rays, totals, positive)
+  expect found.disagreeing == [] and found.cells[lone] is :estimated(_)
+  expect found == reconstruct(grid, rays, totals, positive, [], Options { max_refits: 0 })
 }
