@@ -105,6 +105,12 @@ test "the slip is caught on every ray of twelve sensors" {
   expect blames(found, [at]) and is_all_sound(found)
 }
 
+test "the slip is caught on every ray of five sensors, of which only one is withheld" {
+  at = each(0..10)
+  found = Trunk(5, 5).mistyped(at, 1000.0).picture()
+  expect blames(found, [at]) and is_all_sound(found)
+}
+
 test "with no refits, a wild total is still fitted" {
   trunk = Trunk(12, 12).mistyped(between(1, 2), 1000.0)
   found = trunk.picture(wood, options: Options { max_refits: 0 })
