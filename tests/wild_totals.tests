@@ -135,8 +135,9 @@ test "a ray that shares only a known cell is still fitted when the bounds get it
   expect found.cells[3] == :estimated(3.0)
 }
 
-type Sensors = Int where 6 <= it <= 16
+type Sensors = Int where 4 <= it <= 16
 type Side = Int where 4 <= it <= 18
+type Percent = Int where 0 <= it <= 99
 type Exponent = Int where 2 <= it <= 50
 
 fn shares_a_free_cell(trunk: Trunk, at: Size, known: [Known]) -> Bool {
@@ -153,6 +154,7 @@ test "one wild total never spoils a sound trunk, whichever ray it's on" (
   slip: (u8, Exponent, Bool),
   core: (u8, u8)?,
   has_upper_bound: Bool,
+  withheld: Percent,
   seed: Int,
 ) {
   (choice, exponent, is_negative) = slip
@@ -164,7 +166,8 @@ test "one wild total never spoils a sound trunk, whichever ray it's on" (
     known.push(Known { column: column % side, row: row % side, value: sound_wood })
   }
 
-  found = trunk.picture(if has_upper_bound { wood } else { positive }, known, Options { seed })
+  options = Options { withheld_share: F64(withheld) / 100.0, seed }
+  found = trunk.picture(if has_upper_bound { wood } else { positive }, known, options)
   can_be_checked = shares_a_free_cell(trunk, at, known)
   expect (found.rays[at].role == :set_aside) == can_be_checked
   if can_be_checked { expect blames(found, [at]) and is_all_sound(found) }
