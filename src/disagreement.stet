@@ -55,14 +55,15 @@ pub fn wild_rays(survey: Survey, roles: [Role], factor: F64, tolerance: F64) -> 
 
 // Returns the wild rays that deserve to be fitted after all, given a picture made without them. One
 // that crosses an unknown cell can't be cleared in the usual way, since part of its prediction is a
-// guess. So it's enough that this picture comes nearer to its total than the uniform one did.
+// guess. So it's enough that the other cells bring the prediction nearer to its total.
 pub fn borne_out(survey: Survey, wild: [Size], roles: [Role], values: [F64]) -> List<Size> {
   uniform = uniform_picture(survey)
   fitted = count_fitted(survey.equations, roles, values.size)
+  found = List.filled_by(values.size, at => if fitted[at] > 0 { values[at] } else { uniform[at] })
   wild.filter(ray => {
     equation = survey.equations[ray]
     equation.cells.any(cell => fitted[cell] == 0)
-      and equation.mismatch(values).abs()
+      and equation.mismatch(found).abs()
         <= (1.0 - borne_out_share) * equation.mismatch(uniform).abs()
   })
 }

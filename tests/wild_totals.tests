@@ -135,6 +135,14 @@ test "a ray that shares only a known cell is still fitted when the bounds get it
   expect found.cells[3] == :estimated(3.0)
 }
 
+test "the guess for an unknown cell doesn't bear out a wild total" {
+  // The first ray shares no cell, so it's believed, and it raises the fitted rays' mean to 250.
+  grid = Grid.new(5, 1, Point.new(0.0, 0.0), Point.new(5.0, 1.0))
+  rays = [0.5, 1.5, 2.5, 3.5].map(x => ray(x, 0.0, x, 1.0)) + [ray(3.0, 0.5, 5.0, 0.5)]
+  found = reconstruct(grid, rays, [997.0, 1.0, 1.0, 1.0, 500.0], positive)
+  expect blames(found, [4]) and found.cells[4] == :unknown
+}
+
 type Sensors = Int where 4 <= it <= 16
 type Side = Int where 4 <= it <= 18
 type Percent = Int where 0 <= it <= 99
