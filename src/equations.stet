@@ -3,7 +3,7 @@
 import math
 import ./grid { Grid }
 import ./problem { Problem, is_in_range }
-import ./tracing { Ray, crossings }
+import ./tracing { Ray, crosses, crossings }
 
 // A cell whose value the user already has.
 pub data Known { column: Int, row: Int, value: F64 }
@@ -30,6 +30,12 @@ pub type Survey {
   pub readonly rays: List<Ray>,
   pub readonly equations: List<Equation>,
 } where known.size == grid.cell_count() and equations.size == rays.size
+  // An equation lists the free cells that its ray crosses.
+  claim every ray, equation in @equations {
+    every cell, value in @known {
+      equation.lists(cell) == (value is none and crosses(@grid, @rays[ray], cell))
+    }
+  }
 
 pub fn Survey.new(grid: Grid, take known: List<F64?>, rays: [Ray], totals: [F64]) -> Survey {
   require known.size == grid.cell_count(), totals.size == rays.size
@@ -80,6 +86,10 @@ pub spec fn are_usable(grid: Grid, known: [Known]) -> Bool {
 pub fn Equation.new(grid: Grid, known: [F64?], ray: Ray, total: F64) -> Equation {
   require known.size == grid.cell_count(), ray.is_in_range()
 
+  claim every cell, value in known {
+    result.lists(cell) == (value is none and crosses(grid, ray, cell))
+  }
+
   crossed = crossings(grid, ray)
   free = crossed.filter(crossing => known[crossing.cell] is none)
   var known_part = 0.0
@@ -95,6 +105,14 @@ pub fn Equation.new(grid: Grid, known: [F64?], ray: Ray, total: F64) -> Equation
     total,
     direction: ray.direction(),
   }
+}
+
+pub spec fn Equation.lists(self, cell: Int) -> Bool {
+  any listed in @cells { listed == cell }
+}
+
+pub spec fn is_in_cell(equations: [Equation], ray: Int, cell: Int) -> Bool {
+  0 <= ray < equations.size and equations[ray].lists(cell)
 }
 
 // Returns the total that the ray would have if the free cells had these values.
@@ -115,11 +133,35 @@ pub fn Equation.spread(self, amount: F64, edit sums: [F64]) {
   for at, cell in @cells { sums[cell] += amount * @lengths[at] }
 }
 
+// Adds the amount to the count of each free cell that the ray crosses.
+pub fn Equation.tally(self, amount: Int, edit counts: [Int]) {
+  claim every cell, count in counts {
+    count == (old counts)[cell] + if @lists(cell) { amount } else { 0 }
+  }
+
+  for done, crossed in @cells {
+    invariant every cell, count in counts {
+      count == (old counts)[cell] + if any it in @cells[..done] { it == cell } { amount } else { 0 }
+    }
+
+    counts[crossed] += amount
+  }
+}
+
 // Returns how many of the chosen rays cross each free cell.
 pub fn count_rays(equations: [Equation], chosen: [Size], cell_count: Size) -> List<Int> {
+  claim result.size == cell_count
+  claim every cell, count in result {
+    count == chosen.count(ray => is_in_cell(equations, ray, cell))
+  }
+
   var counts = List.filled(cell_count, 0)
-  for ray in chosen {
-    for cell in equations[ray].cells { counts[cell] += 1 }
+  for done, ray in chosen {
+    invariant every cell, count in counts {
+      count == chosen[..done].count(it => is_in_cell(equations, it, cell))
+    }
+
+    equations[ray].tally(1, edit counts)
   }
 
   counts

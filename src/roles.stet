@@ -1,7 +1,7 @@
 // Decides which rays make the picture, and which are withheld to judge it.
 
 import random
-import ./equations { Equation, count_rays }
+import ./equations { Equation, count_rays, is_in_cell }
 
 pub type Role =
   | fitted        // It was used to make the picture.
@@ -23,45 +23,118 @@ pub fn assign_roles(
   // A suspect is set aside if any other ray can speak against it, and no other ray is.
   claim result.size == equations.size
   claim every ray, role in result {
-    (role == :set_aside) == (suspects.has(ray) and shares_a_cell(equations, ray))
+    (role == :set_aside) == (suspects.has(ray) and shares_a_cell(equations, cell_count, ray))
   }
+
+  claim keeps_cells(equations, cell_count, result)
 
   var roles = equations.map(it => if it.cells.is_empty() { Role.no_free_cell } else { Role.fitted })
   var candidates = rays_with(roles, :fitted)
-  crossing = count_rays(equations, candidates, cell_count)
   wanted = withheld_share * F64(candidates.size)
-  for ray in suspects {
-    if equations[ray].cells.any(cell => crossing[cell] > 1) { roles[ray] = :set_aside }
-  }
-
-  var counts = count_fitted(equations, roles, cell_count)
+  set_aside(equations, cell_count, suspects, edit roles)
 
   // A regular choice, such as every tenth ray, could fall in step with the survey's own layout.
-  var rng = random.new(seed), withheld = 0
+  var rng = random.new(seed)
   rng.shuffle(edit candidates)
-  for ray in candidates {
-    if F64(withheld) >= wanted { break }
-    if roles[ray] == :fitted and release(equations[ray], edit counts) {
-      roles[ray] = :withheld
-      withheld += 1
-    }
-  }
-
+  withhold(equations, cell_count, candidates, wanted, edit roles)
   roles
 }
 
-spec fn shares_a_cell(equations: [Equation], ray: Int) -> Bool {
-  0 <= ray < equations.size and any other, equation in equations {
-    other != ray and any cell in equation.cells { equations[ray].cells.has(cell) }
+fn set_aside(equations: [Equation], cell_count: Size, suspects: [Size], edit roles: [Role]) {
+  proved require roles.size == equations.size
+  proved require every ray, role in roles { role == :fitted or equations[ray].cells.is_empty() }
+
+  claim every ray, role in roles {
+    role
+      == if suspects.has(ray) and shares_a_cell(equations, cell_count, ray) {
+        :set_aside
+      } else {
+        (old roles)[ray]
+      }
+  }
+
+  counts = count_fitted(equations, roles, cell_count)
+  for done, suspect in suspects {
+    invariant every ray, role in roles {
+      role
+        == if suspects[..done].has(ray) and shares_a_cell(equations, cell_count, ray) {
+          :set_aside
+        } else {
+          (old roles)[ray]
+        }
+    }
+
+    equation = equations[suspect]
+    prove every cell in 0..cell_count {
+      if is_in_cell(equations, suspect, cell) {
+        (counts[cell] > 1) == any other in 0..equations.size {
+          other != suspect and is_in_cell(equations, other, cell)
+        }
+      }
+    } by {
+      one_fewer(equations, old roles, suspect, cell)
+    }
+
+    if equation.cells.any(cell => counts[cell] > 1) { roles[suspect] = :set_aside }
+  }
+}
+
+fn withhold(
+  equations: [Equation],
+  cell_count: Size,
+  candidates: [Size],
+  wanted: F64,
+  edit roles: [Role],
+) {
+  claim every ray, role in roles { (role == :set_aside) == ((old roles)[ray] == :set_aside) }
+  claim every cell in 0..cell_count {
+    if fitted_count(equations, old roles, cell) > 0 { fitted_count(equations, roles, cell) > 0 }
+  }
+
+  var counts = count_fitted(equations, roles, cell_count), withheld = 0
+  for ray in candidates {
+    invariant every cell, count in counts {
+      count == fitted_count(equations, roles, cell)
+        and (count > 0 or fitted_count(equations, old roles, cell) == 0)
+    }
+
+    if F64(withheld) >= wanted { break }
+    if roles[ray] == :fitted and release(equations[ray], edit counts) {
+      prove every cell in 0..cell_count {
+        fitted_count(equations, roles.with_item_at(ray, :withheld), cell)
+          == fitted_count(equations, roles, cell) - Int(is_fitted_in(equations, roles, ray, cell))
+      } by {
+        one_fewer(equations, roles, ray, cell)
+      }
+
+      roles[ray] = :withheld
+      withheld += 1
+    }
   }
 }
 
 // Returns how many fitted rays cross each free cell. The picture says nothing of a cell with none.
 pub fn count_fitted(equations: [Equation], roles: [Role], cell_count: Size) -> List<Int> {
+  claim result.size == cell_count
+  claim every cell, count in result { count == fitted_count(equations, roles, cell) }
+
   count_rays(equations, rays_with(roles, :fitted), cell_count)
 }
 
+pub spec fn is_fitted_in(equations: [Equation], roles: [Role], ray: Int, cell: Int) -> Bool {
+  0 <= ray < roles.size and roles[ray] == :fitted and is_in_cell(equations, ray, cell)
+}
+
+pub spec fn fitted_count(equations: [Equation], roles: [Role], cell: Int) -> Int {
+  claim result >= 0
+  claim (result > 0) == any ray in 0..roles.size { is_fitted_in(equations, roles, ray, cell) }
+
+  range_list(0, roles.size).count(ray => is_fitted_in(equations, roles, ray, cell))
+}
+
 pub fn rays_with(roles: [Role], wanted: Role) -> List<Size> {
+  claim result == range_list(0, roles.size).filter(ray => roles.get(ray) == wanted)
+
   var rays = List<Size>()
   for ray, role in roles {
     if role == wanted { rays.push(ray) }
@@ -73,6 +146,39 @@ pub fn rays_with(roles: [Role], wanted: Role) -> List<Size> {
 // Takes a ray out of the cells' counts, or returns false if that would leave a cell with none.
 fn release(equation: Equation, edit counts: [Int]) -> Bool {
   if equation.cells.any(cell => counts[cell] <= 1) { return false }
-  for cell in equation.cells { counts[cell] -= 1 }
+  equation.tally(-1, edit counts)
   true
+}
+
+pub spec fn shares_a_cell(equations: [Equation], cell_count: Int, ray: Int) -> Bool {
+  any cell in 0..cell_count {
+    is_in_cell(equations, ray, cell)
+      and any other in 0..equations.size { other != ray and is_in_cell(equations, other, cell) }
+  }
+}
+
+// Says that every free cell has a fitted ray, unless all its rays are set aside.
+pub spec fn keeps_cells(equations: [Equation], cell_count: Int, roles: [Role]) -> Bool {
+  every cell in 0..cell_count {
+    every ray, role in roles {
+      if role != :set_aside and is_in_cell(equations, ray, cell) {
+        fitted_count(equations, roles, cell) > 0
+      }
+    }
+  }
+}
+
+proof fn one_fewer(equations: [Equation], roles: [Role], ray: Int, cell: Int) {
+  require 0 <= ray < roles.size
+
+  spec without = roles.with_item_at(ray, :withheld)
+  claim fitted_count(equations, without, cell)
+    == fitted_count(equations, roles, cell) - Int(is_fitted_in(equations, roles, ray, cell))
+
+  count_differs_at(
+    range_list(0, roles.size),
+    ray,
+    it => is_fitted_in(equations, roles, it, cell),
+    it => is_fitted_in(equations, without, it, cell),
+  )
 }
