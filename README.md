@@ -85,15 +85,16 @@ On one core, with one refit, a grid of 128 by 128 with 16,000 rays took 1.4 s an
 These hold for every call of `reconstruct` that returns or fails.
 - Each known cell comes back with the value that you gave, and no other cell is called known.
 - Every estimated value is within your bounds.
-- A cell that you didn't give has an estimate exactly when a fitted ray's crossings include it, and is otherwise unknown. A ray's crossings never list a cell twice. That they're the right cells and lengths is only tested.
+- A cell that you didn't give has an estimate exactly when a fitted ray's crossings include it, and is otherwise unknown. Only set-aside rays cross an unknown cell, and with no refits no ray is set aside. A ray's crossings never list a cell twice. That they're the right cells and lengths is only tested.
+- Of the rays that are found to be out of line, a fit leaves out exactly those that share a cell with another ray, apart from known cells. Finding them is only tested.
 - Every pass is run, and none has a lower withheld error than the one that's chosen. The values that the solver keeps are the ones that earned that error. Working out the error, and copying those values into the result, are only tested.
 - Input is refused exactly when it doesn't pass the checks on rays, totals, bounds, known cells and options. The ranges in those checks are only tested.
 
 ## What's tested
 - Crossings match an exact model in whole numbers, including rays along borders and through corners, so each stretch is counted once.
 - Made-up objects are recovered, noise averages out, and no pass moves away from a picture that fits every ray.
-- Withheld rays aren't fitted, and every estimated cell keeps a fitted ray.
+- Withheld rays aren't fitted.
 - Misread rays are named and don't spoil the picture, while noise, edges and small flaws aren't blamed on rays.
-- On sound trunks, a total that's 100 or more times too large is set aside whichever ray it's on. What a set-aside ray read makes no difference to the picture.
+- On sound trunks with 4 to 16 sensors, one total that's 100 or more times too large is named and set aside, whichever ray it's on. What a set-aside ray read makes no difference to the picture.
 - Coverage gaps match a count by degrees, and successive groups are far apart.
 - The extremes of the accepted numbers don't overflow. That's also checked on every update, where a NaN would panic. Indexes and counts are checked at run time where they aren't proved.

@@ -115,6 +115,20 @@ pub fn reconstruct(
     }
   }
 
+  // So that no cell is lost by withholding, only set-aside rays cross an unknown one. With no
+  // refits, there are none of those.
+  claim if succeeds {
+    every at, cell in result.cells {
+      every ray, report in result.rays {
+        if cell is :unknown and tracing.crosses(grid, rays[ray], at) { report.role == :set_aside }
+      }
+    }
+  }
+
+  claim if succeeds and options.max_refits == 0 {
+    every report in result.rays { report.role != :set_aside }
+  }
+
   // Every pass is run, and none predicts the withheld rays better than the one that's chosen.
   claim if succeeds {
     result.withheld_errors.size == options.passes

@@ -8,7 +8,7 @@ import ./disagreement { borne_out, disagreeing, wild_rays }
 import ./equations { Survey }
 import ./options { Options }
 import ./passes { Fit, best_pass, is_least }
-import ./roles { Role, assign_roles }
+import ./roles { Role, assign_roles, keeps_cells }
 import ./solver { Bounds }
 
 pub data Attempt { roles: List<Role>, fit: Fit, disagreeing: List<Size> }
@@ -18,6 +18,11 @@ pub fn settle(survey: Survey, bounds: Bounds, options: Options) -> Attempt {
   claim bounds.contain(result.fit.values)
   claim result.fit.errors.size == options.passes
     and is_least(result.fit.errors, result.fit.best_pass)
+
+  claim result.roles.size == survey.equations.size
+    and keeps_cells(survey.equations, survey.grid.cell_count(), result.roles)
+
+  claim if options.max_refits == 0 { not result.roles.has(:set_aside) }
 
   var attempt = first_attempt(survey, bounds, options)
   for _ in 0..options.max_refits {
