@@ -139,13 +139,7 @@ pub fn Equation.tally(self, amount: Int, edit counts: [Int]) {
     count == (old counts)[cell] + if @lists(cell) { amount } else { 0 }
   }
 
-  for done, crossed in @cells {
-    invariant every cell, count in counts {
-      count == (old counts)[cell] + if any it in @cells[..done] { it == cell } { amount } else { 0 }
-    }
-
-    counts[crossed] += amount
-  }
+  for crossed in @cells { counts[crossed] += amount }
 }
 
 // Returns how many of the chosen rays cross each free cell.
@@ -156,13 +150,7 @@ pub fn count_rays(equations: [Equation], chosen: [Size], cell_count: Size) -> Li
   }
 
   var counts = List.filled(cell_count, 0)
-  for done, ray in chosen {
-    invariant every cell, count in counts {
-      count == chosen[..done].count(it => is_in_cell(equations, it, cell))
-    }
-
-    equations[ray].tally(1, edit counts)
-  }
+  for ray in chosen { equations[ray].tally(1, edit counts) }
 
   counts
 }
