@@ -5,6 +5,9 @@
 - **Which cell gets a ray that runs along a border?** The spec only says that it's counted once. The two cells get half each, so a mirrored survey has mirrored lengths. On the grid's outer edge, the one cell gets all of it.
 - **What if no ray can be withheld?** Then no pass predicts better than another. The last pass is returned, and the result shows that nothing was withheld.
 - **Should a ray that disagrees still shape the picture?** The spec only says to return it. By default the picture is fitted again without it, since one wild total would spoil every cell. The returned pass is then the best of the last fit.
+- **Is a total that's far too small wild?** Only if it's off by more than three typical totals, as for any other. A total near 0 is also what a good ray through empty space reads, and a survey with no ray out of line mustn't change.
+- **Is a cell's only ray set aside if it disagrees but isn't wild?** Yes. It's treated like any other ray that disagrees, so a ray that the bounds get named doesn't go on to spoil the picture.
+- **Does a set-aside ray still count when the withheld rays are drawn?** Yes, so that the draw stays much the same from one fit to the next. Its total has no part in the picture, but deleting the ray from the input draws other rays to withhold.
 - **Can "anything already known" be a range for one cell?** It's taken to mean exact values. One pair of bounds covers all the other cells.
 - **Can a grid have three dimensions?** The spec speaks of a picture, so it has two.
 

@@ -79,6 +79,8 @@ A ray can only be checked by other rays. With a dozen directions or fewer, a mod
 
 The totals can't tell a wild reading from an extreme cell that only one ray sees. It's taken as a wild reading, so the ray is named and the cell is unknown. Measure that ray again, or add another through the cell. A ray that shares no cell with another, apart from known cells, can't be checked at all, and is never set aside.
 
+A total counts as wild if it's off by more than three typical totals. One that's far too small is seldom off by that much, so it may go unnoticed like any moderate error. And if wild totals are on most of the rays through one cell, such as two of three, they look like a flaw there and may go unnamed.
+
 On one core, with one refit, a grid of 128 by 128 with 16,000 rays took 1.4 s and 40 MB. One of 256 by 256 with 66,000 rays took 11 s and 270 MB, and one of 512 by 512 with 262,000 rays took two minutes and 2 GB.
 
 ## What's proved
@@ -86,7 +88,7 @@ These hold for every call of `reconstruct` that returns or fails.
 - Each known cell comes back with the value that you gave, and no other cell is called known.
 - Every estimated value is within your bounds.
 - A cell that you didn't give has an estimate exactly when a fitted ray's crossings include it, and is otherwise unknown. Only set-aside rays cross an unknown cell, and with no refits no ray is set aside. A ray's crossings never list a cell twice. That they're the right cells and lengths is only tested.
-- Of the rays that are found to be out of line, a fit leaves out exactly those that share a cell with another ray, apart from known cells. Finding them is only tested.
+- Of the rays that are found to be out of line, exactly those that share a cell with another ray, apart from known cells, are set aside. Finding them, and carrying them from one fit to the next, are only tested.
 - Every pass is run, and none has a lower withheld error than the one that's chosen. The values that the solver keeps are the ones that earned that error. Working out the error, and copying those values into the result, are only tested.
 - Input is refused exactly when it doesn't pass the checks on rays, totals, bounds, known cells and options. The ranges in those checks are only tested.
 
