@@ -191,34 +191,124 @@ test "a ray has to be above three times the median in a free cell that it shares
   expect through_known.named(6.0, 0.0) == [0, 1]
 }
 
-test "a total isn't blamed if the picture gives it within half a cell to either side" {
-  // The cells are 4 by 1, so the first ray may move 2 to the left or right.
-  grid = Grid(2, 1, Point(0.0, 0.0), Point(8.0, 1.0))
+// Judges an upright ray on two cells that are 4 by 1, so it may move 2 to the left or right. They
+// give it a total of 1 or 9, or 5 along their border. Two other rays set the median mismatch.
+fn is_named_at(x: F64, total: F64, usual: F64 = 0.0) -> Bool {
   outside = Ray { from: Point(20.0, 0.0), to: Point(20.0, 1.0) }
-  (x, total, named) = each(
-    (2.25, 9.0, false),
-    (2.25, 5.0, false),
-    (2.25, 9.001, true),
-    (2.25, 0.999, true),
-    (5.75, 1.0, false),
-    (2.0, 5.0, false),
-    (2.0, 5.001, true),
-  )
-
   scene = Scene {
-    grid,
+    grid: Grid(2, 1, Point(0.0, 0.0), Point(8.0, 1.0)),
     known: [none, none],
     rays: [Ray { from: Point(x, 0.0), to: Point(x, 1.0) }, outside, outside],
-    totals: [total, 0.0, 0.0],
+    totals: [total, usual, usual],
     roles: [:set_aside, :no_free_cell, :no_free_cell],
     values: [1.0, 9.0],
   }
 
-  expect scene.named(6.0, 0.0).has(0) == named
+  scene.named(6.0, 0.0).has(0)
+}
+
+test "a total isn't blamed if the picture gives it within half a cell to either side" {
+  expect not is_named_at(each(2.25, 5.75), each(1.0, 5.0, 9.0))
+  expect is_named_at(each(2.25, 5.75), each(0.999, 9.001))
+  expect not is_named_at(2.0, 5.0) and is_named_at(2.0, 5.001)
+}
+
+test "only the part of a mismatch that moving the ray doesn't explain counts toward a limit" {
+  expect not is_named_at(2.25, 15.0, usual: 1.0) and is_named_at(2.25, 15.001, usual: 1.0)
+}
+
+test "a ray at the very end of the accepted range is still judged" {
+  edge = Ray { from: Point(1e60, 0.0), to: Point(1e60, 1e60) }
+  scene = Scene {
+    grid: Grid(1, 1, Point(0.0, 0.0), Point(1e60, 1e60)),
+    known: [none],
+    rays: [edge, edge, edge],
+    totals: [0.0, 0.0, 1.0],
+    roles: [:fitted, :fitted, :fitted],
+    values: [0.0],
+  }
+
+  expect scene.named(6.0, 0.0) == [2]
 }
 
 test "an infinite factor or tolerance names nothing, even if the median mismatch is 0" {
   scene = apart([0.0, 0.0, 5.0])
   expect scene.named(6.0, 0.0) == [2]
   expect scene.named(F64.infinity(), 0.0) == [] and scene.named(6.0, F64.infinity()) == []
+}
+
+// Returns the scene with the uniform picture that wild totals are judged against.
+fn Scene.uniform(self) -> Scene {
+  (empty, full) = (@with_values(0.0), @with_values(1.0))
+  levels = @all().filter(at => not @free_cells(at).is_empty()).map(at => {
+    known_part = empty.predict(@rays[at])
+    (@totals[at] - known_part) / (full.predict(@rays[at]) - known_part)
+  })
+
+  @with_values(middle(levels))
+}
+
+fn Scene.with_values(self, value: F64) -> Scene {
+  Scene { ..self, values: List.filled(@values.size, value) }
+}
+
+test "the rays that are wild are those that the model names" (seed: Int) {
+  var rng = random.new(seed)
+  for _ in 0..5 {
+    scene = any_scene(edit rng)
+    var judged = scene.uniform()
+    if scene.roles.count(it => it == :fitted) == 1
+        or scene.roles.count(it => it == :withheld) == 1 {
+      for edit role in judged.roles {
+        if role == :withheld { role = :fitted }
+      }
+    }
+
+    (factor, tolerance) = (pick(edit rng, [1.0, 2.0, 6.0]), pick(edit rng, [0.0, 0.02, 5.0]))
+    wild = wild_rays(scene.survey(), scene.roles, factor, tolerance)
+    expect_above(wild, judged.excesses(factor, max(tolerance, 3.0)))
+  }
+}
+
+test "a ray is wild if it's off by more than three typical totals, or a higher tolerance" {
+  (total, tolerance, is_wild) = each(
+    (8.0, 0.02, false),
+    (8.001, 0.02, true),
+    (-4.0, 0.02, false),
+    (-4.001, 0.02, true),
+    (12.0, 5.0, false),
+    (12.001, 5.0, true),
+  )
+
+  scene = apart([2.0, 2.0, 2.0, total])
+  expect wild_rays(scene.survey(), scene.roles, 6.0, tolerance).has(3) == is_wild
+}
+
+test "a ray that's alone in its role can still be wild" {
+  (rest, alone) = each((Role.fitted, Role.withheld), (Role.withheld, Role.fitted))
+  expect wild_rays(apart([2.0, 2.0, 2.0, 99.0]).survey(), [rest, rest, rest, alone], 6.0, 0.0)
+    == [3]
+}
+
+// Three rays each measure a cell, at a level of 1. A wild one, which reads 18, runs on from the
+// third cell into a fourth. The uniform picture gives it 2, and so is off by 16.
+fn is_borne_out(third_cell: F64, fourth_cell: F64, fourth_role: Role) -> Bool {
+  var scene = upright([(0, 1.0), (1, 1.0), (2, 1.0), (3, 1.0), (2, 18.0)])
+  scene.rays[4] = Ray { from: Point(2.0, 0.5), to: Point(4.0, 0.5) }
+  (scene.roles[3], scene.roles[4]) = (fourth_role, :set_aside)
+  (scene.values[2], scene.values[3]) = (third_cell, fourth_cell)
+  borne_out(scene.survey(), [4], scene.roles, scene.values) == [4]
+}
+
+test "a wild ray is borne out if the estimated cells explain a quarter of its mismatch" {
+  expect is_borne_out(each(5.0, 17.0, 29.0), 1.0, :set_aside)
+  expect not is_borne_out(each(1.0, 4.999, 29.001), 1.0, :set_aside)
+}
+
+test "the guess for an unknown cell neither bears a ray out nor stops that" {
+  expect not is_borne_out(1.0, 17.0, :set_aside) and is_borne_out(5.0, -99.0, :set_aside)
+}
+
+test "a wild ray that leaves no cell unknown is left to the refits" {
+  expect not is_borne_out(17.0, 1.0, :fitted)
 }
