@@ -1,0 +1,70 @@
+// How the options decide which rays each fit uses.
+
+import interiors { Bounds, Options, Reconstruction, Role, reconstruct }
+import random
+import ./surveys { casting, measure_discs, square, views, with_noise }
+
+const positive = Bounds { low: 0.0 }
+
+fn rays_with(found: Reconstruction, role: Role) -> List<Size> {
+  List.filled_by(found.rays.size, at => Size(at)).filter(at => found.rays[at].role == role)
+}
+
+// Reconstructs the casting from 100 rays, of which those that are listed are off by that much. Each
+// ray shares a cell with others, so any of them can be set aside.
+fn misread(errors: [(Int, F64)], options: Options) -> Reconstruction {
+  rays = views(10, 10)
+  var totals = with_noise(measure_discs(casting, rays), 0.02, 1)
+  for (at, error) in errors { totals[at] += error }
+  reconstruct(square(6), rays, totals, positive, [], options)
+}
+
+test "the seed chooses the withheld rays, and the share says how many" {
+  max_refits = each(0, 3)
+  drawn = [0, 1, 2].map(seed => {
+    rays_with(misread([], Options { seed, max_refits, withheld_share: 0.245 }), :withheld)
+  })
+
+  expect drawn.all(rays => rays.size == 25) and Set.of(drawn).size == 3
+}
+
+test "setting a ray aside changes at most one of the withheld rays" (seed: Int, choice: u8) {
+  at = choice % 100
+  options = Options { seed, passes: 3, disagreement_factor: 50.0 }
+  before = rays_with(misread([], options), :withheld)
+  found = misread([(at, 1e4)], options)
+  after = rays_with(found, :withheld)
+  expect rays_with(found, :set_aside) == [at]
+  expect after.size == before.size and before.all(ray => ray == at or after.has(ray))
+}
+
+test "each refit sets aside just the rays that disagreed with the fit before" (seed: Int) {
+  var rng = random.new(seed)
+  errors = List.filled_by(rng.below(12), _ => (rng.below(100), 2.0 * rng.normal()))
+  options = Options { seed, passes: 4, disagreement_factor: 2.0 + 4.0 * rng.float() }
+  var before = misread(errors, Options { ..options, max_refits: 1 })
+  for max_refits in 2..=4 {
+    after = misread(errors, Options { ..options, max_refits })
+    expect rays_with(after, :set_aside) == before.disagreeing
+    if rays_with(before, :set_aside) == before.disagreeing { expect after == before }
+    before = after
+  }
+}
+
+// Returns the rays that are set aside and those that disagree.
+fn after_refits(errors: [(Int, F64)], max_refits: Int) -> (List<Size>, List<Size>) {
+  found = misread(errors, Options { max_refits })
+  (rays_with(found, :set_aside), found.disagreeing)
+}
+
+test "refits go on for as long as they're allowed, when one bad ray hides the next" {
+  errors = [(14, 3.0), (15, 1.5), (55, 1.5), (83, 1.0)]
+  expect after_refits(errors, 0) == ([], [14])
+  expect after_refits(errors, 1) == ([14], [14, 15])
+  expect after_refits(errors, 2) == ([14, 15], [14, 15, 55])
+  expect after_refits(errors, each(3, Int.max_value())) == ([14, 15, 55], [14, 15, 55])
+}
+
+test "leaving out a wild total doesn't use up a refit" {
+  expect after_refits([(14, 3.0), (70, 1e4)], 1).0 == [14, 70]
+}
