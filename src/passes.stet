@@ -2,7 +2,7 @@
 
 import math
 import ./equations { Equation }
-import ./roles { Role, rays_with }
+import ./roles { Role, equations_with }
 import ./solver { Bounds, Solver }
 
 pub data Fit {
@@ -31,20 +31,21 @@ pub fn best_pass(
   // The values are the ones that earned that error.
   claim identical(
     result.errors[result.best_pass],
-    mean_error(equations, rays_with(roles, :withheld), result.values),
+    mean_error(equations_with(equations, roles, :withheld), result.values),
   )
 
-  withheld = rays_with(roles, :withheld)
-  var solver = Solver(equations, rays_with(roles, :fitted), cell_count, bounds)
+  fitted = equations_with(equations, roles, :fitted)
+  withheld = equations_with(equations, roles, :withheld)
+  var solver = Solver(fitted, cell_count, bounds)
   var fit = Fit { values: [], best_pass: 0, errors: [] }
   for pass in 0..passes {
     invariant if pass > 0 {
       is_least(fit.errors, fit.best_pass)
-        and identical(fit.errors[fit.best_pass], mean_error(equations, withheld, fit.values))
+        and identical(fit.errors[fit.best_pass], mean_error(withheld, fit.values))
     }
 
-    solver.run_pass(equations, relaxation)
-    error = mean_error(equations, withheld, solver.values)
+    solver.run_pass(relaxation)
+    error = mean_error(withheld, solver.values)
     if pass == 0 or error <= fit.errors[fit.best_pass] {
       fit.values = solver.values
       fit.best_pass = pass
@@ -61,7 +62,7 @@ pub spec fn is_least(errors: [F64], at: Int) -> Bool {
 }
 
 // The mismatches aren't squared, since one bad ray would then choose the pass by itself.
-fn mean_error(equations: [Equation], rays: [Size], values: [F64]) -> F64 {
-  if rays.is_empty() { return 0.0 }
-  math.sum_of(rays, ray => equations[ray].mismatch(values).abs()) / F64(rays.size)
+fn mean_error(equations: [read Equation], values: [F64]) -> F64 {
+  if equations.is_empty() { return 0.0 }
+  math.sum_of(equations, equation => equation.mismatch(values).abs()) / F64(equations.size)
 }

@@ -143,6 +143,15 @@ pub fn rays_with(roles: [Role], wanted: Role) -> List<Size> {
   rays
 }
 
+// Returns the equations of the rays that have a role, without copying them.
+pub fn equations_with(equations: [Equation], roles: [Role], wanted: Role) -> List<read Equation> {
+  from equations
+
+  var chosen = List<read Equation>()
+  for ray in rays_with(roles, wanted) { chosen.push(equations[ray]) }
+  chosen
+}
+
 // Takes a ray out of the cells' counts, or returns false if that would leave a cell with none.
 fn release(equation: Equation, edit counts: [Int]) -> Bool {
   if equation.cells.any(cell => counts[cell] <= 1) { return false }

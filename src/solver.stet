@@ -2,7 +2,7 @@
 // spreads its mismatches back over the cells that it crosses.
 
 import math
-import ./equations { Equation, count_rays }
+import ./equations { Equation }
 import ./groups
 import ./problem { is_in_range }
 
@@ -35,6 +35,7 @@ fn Bounds.limit(self, value: F64) -> F64 {
 pub type Solver {
   pub readonly values: List<F64>,
   pub readonly bounds: Bounds,
+  fitted: [read Equation],
   cells: List<Size>,
   groups: List<List<Size>>,
   steps: List<F64>,
@@ -42,43 +43,42 @@ pub type Solver {
 }
   claim @bounds.low <= @bounds.high and @bounds.contain(@values)
 
-// Starts from the uniform picture that has the right grand total. `fitted` lists the rays to use,
-// each of which has to cross a free cell.
-pub fn Solver.new(
-  equations: [Equation],
-  fitted: [Size],
-  cell_count: Size,
-  bounds: Bounds,
-) -> Solver {
+// Starts from the uniform picture that has the right grand total. Each fitted ray has to cross a
+// free cell. A solver is given no other rays, so that their totals can't get into the picture.
+pub fn Solver.new(fitted: [read Equation], cell_count: Size, bounds: Bounds) -> Solver {
   require bounds.is_valid()
 
   claim identical(result.bounds, bounds)
 
-  counts = count_rays(equations, fitted, cell_count)
+  var counts = List.filled(cell_count, 0)
+  for equation in fitted { equation.tally(1, edit counts) }
+
   var cells = List<Size>()
   for cell, count in counts {
     if count > 0 { cells.push(cell) }
   }
 
   wanted = group_count(counts.sum(), cells.size)
-  groups = groups.well_separated(fitted, wanted, ray => equations[ray].direction)
+  rays = List.filled_by(fitted.size, ray => Size(ray))
+  groups = groups.well_separated(rays, wanted, ray => fitted[ray].direction)
   Solver {
-    values: List.filled(cell_count, bounds.limit(mean_value(equations, fitted))),
+    values: List.filled(cell_count, bounds.limit(mean_value(fitted))),
     bounds,
-    steps: step_sizes(equations, groups, cells, cell_count),
+    steps: step_sizes(fitted, groups, cells, cell_count),
     corrections: List.filled(cell_count, 0.0),
+    fitted,
     cells,
     groups,
   }
 }
 
 // Gives each group one turn. At a relaxation of 1, a ray that's alone is matched in one pass.
-pub fn Solver.run_pass(edit self, equations: [Equation], relaxation: F64) {
+pub fn Solver.run_pass(edit self, relaxation: F64) {
   claim identical(@bounds, old @bounds)
 
   for group in @groups {
     for ray in group {
-      equation = equations[ray]
+      equation = @fitted[ray]
       equation.spread(equation.mismatch(@values) / equation.free_length, edit @corrections)
     }
 
@@ -99,24 +99,24 @@ fn group_count(crossings: Size, cells: Size) -> Size {
   }
 }
 
-fn mean_value(equations: [Equation], fitted: [Size]) -> F64 {
+fn mean_value(fitted: [read Equation]) -> F64 {
   if fitted.is_empty() { return 0.0 }
-  math.sum_of(fitted, ray => equations[ray].total - equations[ray].known_part)
-    / math.sum_of(fitted, ray => equations[ray].free_length)
+  math.sum_of(fitted, equation => equation.total - equation.known_part)
+    / math.sum_of(fitted, equation => equation.free_length)
 }
 
 // A cell's step is one over the most length that any group has in it. Dividing by each group's own
 // length, as SART usually does, would let a ray that barely clips a cell move it by a full step,
 // and the passes could then move away from a picture that fits every ray.
 fn step_sizes(
-  equations: [Equation],
+  fitted: [read Equation],
   groups: [List<Size>],
   cells: [Size],
   cell_count: Size,
 ) -> List<F64> {
   var steps = List.filled(cell_count, F64.infinity()), lengths = List.filled(cell_count, 0.0)
   for group in groups {
-    for ray in group { equations[ray].spread(1.0, edit lengths) }
+    for ray in group { fitted[ray].spread(1.0, edit lengths) }
     for cell in cells {
       if lengths[cell] > 0.0 { steps[cell] = min(steps[cell], 1.0 / lengths[cell]) }
       lengths[cell] = 0.0

@@ -1,13 +1,16 @@
 import random
 import ./equations { Known, known_values }
 import ./grid { Grid, Point }
+import ./roles { Role, equations_with }
 import ./tracing { Ray, crossings }
 
 fn square(side: Int) -> Grid {
   Grid(side, side, Point(0.0, 0.0), Point(F64(side), F64(side)))
 }
 
-fn all_of(equations: [Equation]) -> List<Size> { List.filled_by(equations.size, i => Size(i)) }
+fn all_of(equations: [Equation]) -> List<read Equation> {
+  equations_with(equations, List.filled(equations.size, Role.fitted), :fitted)
+}
 
 // Measures a picture exactly, along rays between random points in the grid.
 fn random_survey(grid: Grid, truth: [F64], count: Size, edit rng: random.Rng) -> List<Equation> {
@@ -26,11 +29,12 @@ test "one pass spreads a mismatch evenly along its ray, as far as the bounds all
     Equation(square(2), known, Ray { from: Point(0.0, 1.5), to: Point(2.0, 1.5) }, 10.0),
   ]
 
-  var solver = Solver(equations, [0, 1], 4, Bounds { high: 4.5 })
+  fitted = all_of(equations)
+  var solver = Solver(fitted, 4, Bounds { high: 4.5 })
   expect solver.values == [3.0, 3.0, 3.0, 3.0]
-  solver.run_pass(equations, 0.5)
+  solver.run_pass(0.5)
   expect solver.values == [2.0, 2.0, 4.0, 4.0]
-  solver.run_pass(equations, 1.0)
+  solver.run_pass(1.0)
   expect solver.values == [1.0, 1.0, 4.5, 4.5]
 }
 
@@ -38,8 +42,9 @@ test "enough exact rays give back the picture" (seed: u32) {
   var rng = random.new(seed)
   truth = List.filled_by(9, _ => rng.float())
   equations = random_survey(square(3), truth, 120, edit rng)
-  var solver = Solver(equations, all_of(equations), 9, Bounds {})
-  for _ in 0..100 { solver.run_pass(equations, 1.0) }
+  fitted = all_of(equations)
+  var solver = Solver(fitted, 9, Bounds {})
+  for _ in 0..100 { solver.run_pass(1.0) }
   for cell, value in truth { expect (solver.values[cell] - value).abs() < 1e-6 }
 }
 
@@ -47,7 +52,8 @@ test "no pass moves away from a picture that fits every ray" (seed: u32, count: 
   var rng = random.new(seed)
   truth = List.filled_by(16, _ => F64(rng.below(2)))
   equations = random_survey(square(4), truth, count, edit rng)
-  var solver = Solver(equations, all_of(equations), 16, Bounds { low: 0.0, high: 1.0 })
+  fitted = all_of(equations)
+  var solver = Solver(fitted, 16, Bounds { low: 0.0, high: 1.0 })
   var before = F64.infinity()
   for _ in 0..8 {
     distance =
@@ -56,7 +62,7 @@ test "no pass moves away from a picture that fits every ray" (seed: u32, count: 
     // Once it has settled, only rounding is left.
     expect distance <= before * (1.0 + 1e-14) + 1e-20
     before = distance
-    solver.run_pass(equations, 1.9)
+    solver.run_pass(1.9)
   }
 }
 
