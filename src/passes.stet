@@ -28,23 +28,36 @@ pub fn best_pass(
   claim bounds.contain(result.values)
   claim result.errors.size == passes and is_least(result.errors, result.best_pass)
 
-  // The values are the ones that earned that error.
-  claim identical(
-    result.errors[result.best_pass],
-    mean_error(equations_with(equations, roles, :withheld), result.values),
-  )
+  // The values are the chosen pass's, and each error is the one that its pass earned.
+  spec pictures =
+    every_picture(equations_with(equations, roles, :fitted), cell_count, bounds, passes, relaxation)
+  claim identical(result.values, pictures[result.best_pass])
+  claim every pass, error in result.errors {
+    identical(error, mean_error(equations_with(equations, roles, :withheld), pictures[pass]))
+  }
 
   fitted = equations_with(equations, roles, :fitted)
   withheld = equations_with(equations, roles, :withheld)
   var solver = Solver(fitted, cell_count, bounds)
   var fit = Fit { values: [], best_pass: 0, errors: [] }
+  spec var seen = List<List<F64>>()
   for pass in 0..passes {
+    invariant identical(
+      solver,
+      every_picture.given(fitted, cell_count, bounds, passes, relaxation).after(pass).solver,
+    )
+    invariant identical(
+      seen,
+      every_picture.given(fitted, cell_count, bounds, passes, relaxation).after(pass).pictures,
+    )
+    invariant seen.size == pass and fit.errors.size == pass
+    invariant every done, error in fit.errors { identical(error, mean_error(withheld, seen[done])) }
     invariant if pass > 0 {
-      is_least(fit.errors, fit.best_pass)
-        and identical(fit.errors[fit.best_pass], mean_error(withheld, fit.values))
+      is_least(fit.errors, fit.best_pass) and identical(fit.values, seen[fit.best_pass])
     }
 
     solver.run_pass(relaxation)
+    spec seen = seen + [solver.values]
     error = mean_error(withheld, solver.values)
     if pass == 0 or error <= fit.errors[fit.best_pass] {
       fit.values = solver.values
@@ -57,12 +70,32 @@ pub fn best_pass(
   fit
 }
 
+// Returns the picture after each pass. Only claims use this, to say what a pass's picture is.
+pub fn every_picture(
+  fitted: [read Equation],
+  cell_count: Size,
+  bounds: Bounds,
+  passes: Int,
+  relaxation: F64,
+) -> List<List<F64>> {
+  claim result.size == max(passes, 0)
+  claim every picture in result { picture.size == cell_count }
+
+  var solver = Solver(fitted, cell_count, bounds), pictures = List<List<F64>>()
+  for _ in 0..passes {
+    solver.run_pass(relaxation)
+    pictures.push(solver.values)
+  }
+
+  pictures
+}
+
 pub spec fn is_least(errors: [F64], at: Int) -> Bool {
   0 <= at < errors.size and not any error in errors { error < errors[at] }
 }
 
 // The mismatches aren't squared, since one bad ray would then choose the pass by itself.
-fn mean_error(equations: [read Equation], values: [F64]) -> F64 {
+pub fn mean_error(equations: [read Equation], values: [F64]) -> F64 {
   if equations.is_empty() { return 0.0 }
   math.sum_of(equations, equation => equation.mismatch(values).abs()) / F64(equations.size)
 }

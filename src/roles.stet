@@ -147,6 +147,12 @@ pub fn rays_with(roles: [Role], wanted: Role) -> List<Size> {
 pub fn equations_with(equations: [Equation], roles: [Role], wanted: Role) -> List<read Equation> {
   from equations
 
+  spec rays = rays_with(roles, wanted)
+  claim result.size == rays.size
+  claim every at, ray in rays {
+    ray < equations.size and identical(result[at], equations[ray])
+  }
+
   var chosen = List<read Equation>()
   for ray in rays_with(roles, wanted) { chosen.push(equations[ray]) }
   chosen
