@@ -6,13 +6,14 @@
 pub module
 
 import ./src/coverage as coverages
+import ./src/disagreement { disagreeing }
 import ./src/equations { Survey, known_values }
 import ./src/grid as grids
 import ./src/options as settings
-import ./src/passes { is_least }
+import ./src/passes { every_picture, is_least, mean_error }
 import ./src/problem { is_in_range }
-import ./src/refitting
-import ./src/roles
+import ./src/refitting { Attempt, settle }
+import ./src/roles { equations_with }
 import ./src/solver
 import ./src/tracing
 
@@ -135,29 +136,23 @@ pub fn reconstruct(
       and is_least(result.withheld_errors, result.best_pass)
   }
 
+  // The picture is that pass's, and was made from the fitted rays alone.
+  claim if succeeds {
+    is_from_best_pass(
+      result,
+      Survey(grid, known_values(grid, known), rays, totals),
+      bounds,
+      options,
+    )
+  }
+
   check_rays(rays)
   check_totals(totals, rays.size)
   if not bounds.is_valid() { fail :bad_bounds }
   if options.problem() is some(reason) { fail reason }
   survey = Survey(grid, known_values(grid, known), rays, totals)
 
-  attempt = refitting.settle(survey, bounds, options)
-  values = attempt.fit.values
-  fitted = roles.count_fitted(survey.equations, attempt.roles, grid.cell_count())
-  Reconstruction {
-    cells: List.filled_by(
-      grid.cell_count(),
-      at => cell_of(survey.known[at], fitted[at], values[at]),
-    ),
-    coverage: coverages.coverage(grid, rays),
-    rays: List.filled_by(rays.size, at => RayReport {
-      role: attempt.roles[at],
-      predicted: survey.equations[at].predict(values),
-    }),
-    disagreeing: attempt.disagreeing,
-    withheld_errors: attempt.fit.errors,
-    best_pass: attempt.fit.best_pass,
-  }
+  report_on(survey, settle(survey, bounds, options))
 }
 
 // Returns the ray's length in each cell that it passes through. Two cells share equally a stretch
@@ -174,6 +169,35 @@ pub fn coverage(grid: Grid, rays: [Ray]) -> List<Coverage> fails Problem {
   coverages.coverage(grid, rays)
 }
 
+fn report_on(survey: Survey, take attempt: Attempt) -> Reconstruction {
+  require attempt.roles.size == survey.equations.size
+  require attempt.fit.values.size == survey.grid.cell_count()
+
+  claim shows(result, survey, attempt.fit.values)
+  claim result.rays.map(report => report.role) == attempt.roles
+  claim every at, cell in result.cells {
+    cell is :known(_)
+      or (cell is :estimated(_)) == (roles.fitted_count(survey.equations, attempt.roles, at) > 0)
+  }
+
+  values = attempt.fit.values
+  fitted = roles.count_fitted(survey.equations, attempt.roles, survey.grid.cell_count())
+  Reconstruction {
+    cells: List.filled_by(
+      survey.grid.cell_count(),
+      at => cell_of(survey.known[at], fitted[at], values[at]),
+    ),
+    coverage: coverages.coverage(survey.grid, survey.rays),
+    rays: List.filled_by(survey.rays.size, at => RayReport {
+      role: attempt.roles[at],
+      predicted: survey.equations[at].predict(values),
+    }),
+    disagreeing: attempt.disagreeing,
+    withheld_errors: attempt.fit.errors,
+    best_pass: attempt.fit.best_pass,
+  }
+}
+
 fn cell_of(given: F64?, fitted_rays: Int, estimate: F64) -> Cell {
   if given is some(value) { return :known(value) }
   if fitted_rays == 0 { :unknown } else { :estimated(estimate) }
@@ -186,4 +210,44 @@ fn check_rays(rays: [Ray]) fails Problem {
 fn check_totals(totals: [F64], ray_count: Size) fails Problem {
   if totals.size != ray_count { fail :wrong_total_count }
   if totals.find_where(total => not is_in_range(total)) is some(at) { fail :bad_total(at) }
+}
+
+// Says that the passes were made from the fitted rays alone, that the errors are those passes' on
+// the withheld rays, and that the estimates, predictions and verdicts all go by the chosen pass.
+spec fn is_from_best_pass(
+  found: Reconstruction,
+  survey: Survey,
+  bounds: Bounds,
+  options: Options,
+) -> Bool {
+  opaque
+
+  used = found.rays.map(report => report.role)
+  fitted = equations_with(survey.equations, used, :fitted)
+  withheld = equations_with(survey.equations, used, :withheld)
+  pictures =
+    every_picture(fitted, survey.grid.cell_count(), bounds, options.passes, options.relaxation)
+  picture = pictures.get(found.best_pass) else return false
+
+  found.withheld_errors.size == pictures.size
+    and (every pass, error in found.withheld_errors {
+      identical(error, mean_error(withheld, pictures[pass]))
+    })
+    and shows(found, survey, picture)
+    and found.disagreeing
+      == disagreeing(survey, used, picture, options.disagreement_factor, options.tolerance)
+}
+
+// Says that the estimates and the predicted totals are this picture's.
+spec fn shows(found: Reconstruction, survey: Survey, picture: [F64]) -> Bool {
+  opaque
+
+  found.cells.size == picture.size
+    and found.rays.size == survey.equations.size
+    and (every at, cell in found.cells {
+      if cell is :estimated(value) { identical(value, picture[at]) }
+    })
+    and every ray, report in found.rays {
+      identical(report.predicted, survey.equations[ray].predict(picture))
+    }
 }

@@ -28,13 +28,7 @@ pub fn best_pass(
   claim bounds.contain(result.values)
   claim result.errors.size == passes and is_least(result.errors, result.best_pass)
 
-  // The values are the chosen pass's, and each error is the one that its pass earned.
-  spec pictures =
-    every_picture(equations_with(equations, roles, :fitted), cell_count, bounds, passes, relaxation)
-  claim identical(result.values, pictures[result.best_pass])
-  claim every pass, error in result.errors {
-    identical(error, mean_error(equations_with(equations, roles, :withheld), pictures[pass]))
-  }
+  claim result.comes_from(equations, roles, cell_count, bounds, passes, relaxation)
 
   fitted = equations_with(equations, roles, :fitted)
   withheld = equations_with(equations, roles, :withheld)
@@ -51,7 +45,11 @@ pub fn best_pass(
       every_picture.given(fitted, cell_count, bounds, passes, relaxation).after(pass).pictures,
     )
     invariant seen.size == pass and fit.errors.size == pass
-    invariant every done, error in fit.errors { identical(error, mean_error(withheld, seen[done])) }
+    invariant every done, error in fit.errors {
+      mean_error(withheld, seen[done]) returns _
+        and identical(error, mean_error(withheld, seen[done]))
+    }
+
     invariant if pass > 0 {
       is_least(fit.errors, fit.best_pass) and identical(fit.values, seen[fit.best_pass])
     }
@@ -68,6 +66,28 @@ pub fn best_pass(
   }
 
   fit
+}
+
+// Says that the passes were made from the fitted rays alone, that the values are the chosen pass's,
+// and that each error is the one that its pass earned on the withheld rays.
+pub spec fn Fit.comes_from(
+  self,
+  equations: [Equation],
+  roles: [Role],
+  cell_count: Size,
+  bounds: Bounds,
+  passes: Int,
+  relaxation: F64,
+) -> Bool {
+  opaque
+
+  fitted = equations_with(equations, roles, :fitted)
+  withheld = equations_with(equations, roles, :withheld)
+  pictures = every_picture(fitted, cell_count, bounds, passes, relaxation)
+  @best_pass < pictures.size
+    and identical(@values, pictures[@best_pass])
+    and @errors.size == pictures.size
+    and every pass, error in @errors { identical(error, mean_error(withheld, pictures[pass])) }
 }
 
 // Returns the picture after each pass. Only claims use this, to say what a pass's picture is.

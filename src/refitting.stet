@@ -13,6 +13,20 @@ import ./solver { Bounds }
 
 pub data Attempt { roles: List<Role>, fit: Fit, disagreeing: List<Size> }
 
+// Says that the fit is the one for the attempt's own roles, and that the rays were judged by it.
+pub spec fn Attempt.comes_from(self, survey: Survey, bounds: Bounds, options: Options) -> Bool {
+  @fit.comes_from(
+    survey.equations,
+    @roles,
+    survey.grid.cell_count(),
+    bounds,
+    options.passes,
+    options.relaxation,
+  )
+    and @disagreeing
+      == disagreeing(survey, @roles, @fit.values, options.disagreement_factor, options.tolerance)
+}
+
 // Stops when the rays that disagree are the ones that were left out, or the refits are used up.
 pub fn settle(survey: Survey, bounds: Bounds, options: Options) -> Attempt {
   claim bounds.contain(result.fit.values)
@@ -23,6 +37,9 @@ pub fn settle(survey: Survey, bounds: Bounds, options: Options) -> Attempt {
     and keeps_cells(survey.equations, survey.grid.cell_count(), result.roles)
 
   claim if options.max_refits == 0 { not result.roles.has(:set_aside) }
+
+  // Nothing is left over from an earlier fit.
+  claim result.comes_from(survey, bounds, options)
 
   var attempt = first_attempt(survey, bounds, options)
   for _ in 0..options.max_refits {
