@@ -10,7 +10,7 @@ import ./src/disagreement { disagreeing }
 import ./src/equations { Survey, known_values }
 import ./src/grid as grids
 import ./src/options as settings
-import ./src/passes { every_picture, is_least, mean_error }
+import ./src/passes { every_picture, is_best, mean_error }
 import ./src/problem { is_in_range }
 import ./src/refitting { Attempt, settle }
 import ./src/roles { equations_with }
@@ -130,10 +130,11 @@ pub fn reconstruct(
     every report in result.rays { report.role != :set_aside }
   }
 
-  // Every pass is run, and none predicts the withheld rays better than the one that's chosen.
+  // Every pass is run, and none predicts the withheld rays better than the one that's chosen. A
+  // tie goes to the later pass.
   claim if succeeds {
     result.withheld_errors.size == options.passes
-      and is_least(result.withheld_errors, result.best_pass)
+      and is_best(result.withheld_errors, result.best_pass)
   }
 
   // The picture is that pass's, and was made from the fitted rays alone.

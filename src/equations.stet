@@ -3,7 +3,7 @@
 import math
 import ./grid { Grid }
 import ./problem { Problem, is_in_range }
-import ./tracing { Ray, crosses, crossings }
+import ./tracing { Crossing, Ray, crosses, crossings }
 
 // A cell whose value the user already has.
 pub data Known { column: Int, row: Int, value: F64 }
@@ -40,6 +40,11 @@ pub type Survey {
 pub fn Survey.new(grid: Grid, take known: List<F64?>, rays: [Ray], totals: [F64]) -> Survey {
   require known.size == grid.cell_count(), totals.size == rays.size
   require rays.all(ray => ray.is_in_range())
+
+  // A ray's equation has its own total, and no other.
+  claim every at, equation in result.equations {
+    identical(equation, Equation(grid, known, rays[at], totals[at]))
+  }
 
   equations = List.filled_by(rays.size, at => Equation(grid, known, rays[at], totals[at]))
   Survey { grid, known, rays, equations }
@@ -90,10 +95,21 @@ pub fn Equation.new(grid: Grid, known: [F64?], ray: Ray, total: F64) -> Equation
     result.lists(cell) == (value is none and crosses(grid, ray, cell))
   }
 
+  // Each crossing is counted once: in the lists if its cell is free, and else in the known part.
+  spec listed = crossings(grid, ray).filter(crossing => known[crossing.cell] is none)
+  claim result.cells.size == listed.size and every at, crossing in listed {
+    result.cells[at] == crossing.cell and identical(result.lengths[at], crossing.length)
+  }
+
+  claim identical(result.known_part, known_part_of(crossings(grid, ray), known))
+  claim identical(result.total, total)
+
   crossed = crossings(grid, ray)
   free = crossed.filter(crossing => known[crossing.cell] is none)
   var known_part = 0.0
-  for crossing in crossed {
+  for done, crossing in crossed {
+    invariant identical(known_part, known_part_of(crossed[..done], known))
+
     if known[crossing.cell] is some(value) { known_part += crossing.length * value }
   }
 
@@ -105,6 +121,12 @@ pub fn Equation.new(grid: Grid, known: [F64?], ray: Ray, total: F64) -> Equation
     total,
     direction: ray.direction(),
   }
+}
+
+spec fn known_part_of(crossed: [Crossing], known: [F64?]) -> F64 {
+  last = crossed.last() else return 0.0
+  before = known_part_of(crossed[..crossed.size - 1], known)
+  if known.get(last.cell) is some(some(value)) { before + last.length * value } else { before }
 }
 
 pub spec fn Equation.lists(self, cell: Int) -> Bool {

@@ -26,7 +26,7 @@ pub fn best_pass(
   require bounds.is_valid(), passes >= 1
 
   claim bounds.contain(result.values)
-  claim result.errors.size == passes and is_least(result.errors, result.best_pass)
+  claim result.errors.size == passes and is_best(result.errors, result.best_pass)
 
   claim result.comes_from(equations, roles, cell_count, bounds, passes, relaxation)
 
@@ -51,7 +51,7 @@ pub fn best_pass(
     }
 
     invariant if pass > 0 {
-      is_least(fit.errors, fit.best_pass) and identical(fit.values, seen[fit.best_pass])
+      is_best(fit.errors, fit.best_pass) and identical(fit.values, seen[fit.best_pass])
     }
 
     solver.run_pass(relaxation)
@@ -110,8 +110,12 @@ pub fn every_picture(
   pictures
 }
 
-pub spec fn is_least(errors: [F64], at: Int) -> Bool {
-  0 <= at < errors.size and not any error in errors { error < errors[at] }
+// Says that no error is lower, and no later one as low. A NaN could only be chosen if it came
+// first.
+pub spec fn is_best(errors: [F64], at: Int) -> Bool {
+  0 <= at < errors.size and (at == 0 or errors[at] <= errors[0]) and every other, error in errors {
+    not error < errors[at] and not (other > at and error == errors[at])
+  }
 }
 
 // The mismatches aren't squared, since one bad ray would then choose the pass by itself.

@@ -7,7 +7,7 @@
 import ./disagreement { borne_out, disagreeing, wild_rays }
 import ./equations { Survey }
 import ./options { Options }
-import ./passes { Fit, best_pass, is_least }
+import ./passes { Fit, best_pass, is_best }
 import ./roles { Role, assign_roles, keeps_cells }
 import ./solver { Bounds }
 
@@ -31,7 +31,7 @@ pub spec fn Attempt.comes_from(self, survey: Survey, bounds: Bounds, options: Op
 pub fn settle(survey: Survey, bounds: Bounds, options: Options) -> Attempt {
   claim bounds.contain(result.fit.values)
   claim result.fit.errors.size == options.passes
-    and is_least(result.fit.errors, result.fit.best_pass)
+    and is_best(result.fit.errors, result.fit.best_pass)
 
   claim result.roles.size == survey.equations.size
     and keeps_cells(survey.equations, survey.grid.cell_count(), result.roles)
