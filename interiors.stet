@@ -6,14 +6,13 @@
 pub module
 
 import ./src/coverage as coverages
-import ./src/disagreement { disagreeing }
 import ./src/equations { Survey, known_values }
 import ./src/grid as grids
 import ./src/options as settings
-import ./src/passes { every_picture, is_best, mean_error }
+import ./src/passes { Fit, is_best }
 import ./src/problem { is_in_range }
 import ./src/refitting { Attempt, settle }
-import ./src/roles { equations_with }
+import ./src/roles
 import ./src/solver
 import ./src/tracing
 
@@ -139,12 +138,13 @@ pub fn reconstruct(
 
   // The picture is that pass's, and was made from the fitted rays alone.
   claim if succeeds {
-    is_from_best_pass(
-      result,
-      Survey(grid, known_values(grid, known), rays, totals),
-      bounds,
-      options,
-    )
+    Survey(grid, known_values(grid, known), rays, totals) returns _
+      and is_from_best_pass(
+        result,
+        Survey(grid, known_values(grid, known), rays, totals),
+        bounds,
+        options,
+      )
   }
 
   check_rays(rays)
@@ -153,7 +153,13 @@ pub fn reconstruct(
   if options.problem() is some(reason) { fail reason }
   survey = Survey(grid, known_values(grid, known), rays, totals)
 
-  report_on(survey, settle(survey, bounds, options))
+  attempt = settle(survey, bounds, options)
+  found = report_on(survey, attempt)
+  prove is_from_best_pass(found, survey, bounds, options) by {
+    prove identical(attempt_behind(found, attempt.fit.values), attempt)
+  }
+
+  found
 }
 
 // Returns the ray's length in each cell that it passes through. Two cells share equally a stretch
@@ -170,7 +176,7 @@ pub fn coverage(grid: Grid, rays: [Ray]) -> List<Coverage> fails Problem {
   coverages.coverage(grid, rays)
 }
 
-fn report_on(survey: Survey, take attempt: Attempt) -> Reconstruction {
+fn report_on(survey: Survey, attempt: Attempt) -> Reconstruction {
   require attempt.roles.size == survey.equations.size
   require attempt.fit.values.size == survey.grid.cell_count()
 
@@ -178,7 +184,9 @@ fn report_on(survey: Survey, take attempt: Attempt) -> Reconstruction {
   claim result.rays.map(report => report.role) == attempt.roles
   claim every at, cell in result.cells {
     cell is :known(_)
-      or (cell is :estimated(_)) == (roles.fitted_count(survey.equations, attempt.roles, at) > 0)
+      or (cell is :estimated(_)) == any ray, report in result.rays {
+        report.role == :fitted and tracing.crosses(survey.grid, survey.rays[ray], at)
+      }
   }
 
   values = attempt.fit.values
@@ -215,6 +223,7 @@ fn check_totals(totals: [F64], ray_count: Size) fails Problem {
 
 // Says that the passes were made from the fitted rays alone, that the errors are those passes' on
 // the withheld rays, and that the estimates, predictions and verdicts all go by the chosen pass.
+// The picture isn't in the result as a whole, since it has guesses for the unknown cells.
 spec fn is_from_best_pass(
   found: Reconstruction,
   survey: Survey,
@@ -223,20 +232,18 @@ spec fn is_from_best_pass(
 ) -> Bool {
   opaque
 
-  used = found.rays.map(report => report.role)
-  fitted = equations_with(survey.equations, used, :fitted)
-  withheld = equations_with(survey.equations, used, :withheld)
-  pictures =
-    every_picture(fitted, survey.grid.cell_count(), bounds, options.passes, options.relaxation)
-  picture = pictures.get(found.best_pass) else return false
+  any picture: List<F64> {
+    shows(found, survey, picture)
+      and attempt_behind(found, picture).comes_from(survey, bounds, options)
+  }
+}
 
-  found.withheld_errors.size == pictures.size
-    and (every pass, error in found.withheld_errors {
-      identical(error, mean_error(withheld, pictures[pass]))
-    })
-    and shows(found, survey, picture)
-    and found.disagreeing
-      == disagreeing(survey, used, picture, options.disagreement_factor, options.tolerance)
+spec fn attempt_behind(found: Reconstruction, picture: [F64]) -> Attempt {
+  Attempt {
+    roles: found.rays.map(report => report.role),
+    fit: Fit { values: picture, best_pass: found.best_pass, errors: found.withheld_errors },
+    disagreeing: found.disagreeing,
+  }
 }
 
 // Says that the estimates and the predicted totals are this picture's.
@@ -249,6 +256,7 @@ spec fn shows(found: Reconstruction, survey: Survey, picture: [F64]) -> Bool {
       if cell is :estimated(value) { identical(value, picture[at]) }
     })
     and every ray, report in found.rays {
-      identical(report.predicted, survey.equations[ray].predict(picture))
+      survey.equations[ray].predict(picture) returns _
+        and identical(report.predicted, survey.equations[ray].predict(picture))
     }
 }

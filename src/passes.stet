@@ -45,10 +45,7 @@ pub fn best_pass(
       every_picture.given(fitted, cell_count, bounds, passes, relaxation).after(pass).pictures,
     )
     invariant seen.size == pass and fit.errors.size == pass
-    invariant every done, error in fit.errors {
-      mean_error(withheld, seen[done]) returns _
-        and identical(error, mean_error(withheld, seen[done]))
-    }
+    invariant every done, error in fit.errors { is_error_of(error, withheld, seen[done]) }
 
     invariant if pass > 0 {
       is_best(fit.errors, fit.best_pass) and identical(fit.values, seen[fit.best_pass])
@@ -81,17 +78,42 @@ pub spec fn Fit.comes_from(
 ) -> Bool {
   opaque
 
+  if not can_be_replayed(equations, roles, cell_count, bounds, passes, relaxation) { return false }
   fitted = equations_with(equations, roles, :fitted)
   withheld = equations_with(equations, roles, :withheld)
   pictures = every_picture(fitted, cell_count, bounds, passes, relaxation)
   @best_pass < pictures.size
     and identical(@values, pictures[@best_pass])
     and @errors.size == pictures.size
-    and every pass, error in @errors { identical(error, mean_error(withheld, pictures[pass])) }
+    and every pass, error in @errors { is_error_of(error, withheld, pictures[pass]) }
+}
+
+// Says that the calls which the claims make don't panic, so that no claim has to assume it.
+spec fn can_be_replayed(
+  equations: [Equation],
+  roles: [Role],
+  cell_count: Size,
+  bounds: Bounds,
+  passes: Int,
+  relaxation: F64,
+) -> Bool {
+  equations_with(equations, roles, :fitted) returns _
+    and equations_with(equations, roles, :withheld) returns _
+    and every_picture(
+      equations_with(equations, roles, :fitted),
+      cell_count,
+      bounds,
+      passes,
+      relaxation,
+    ) returns _
+}
+
+spec fn is_error_of(error: F64, withheld: [read Equation], picture: [F64]) -> Bool {
+  mean_error(withheld, picture) returns _ and identical(error, mean_error(withheld, picture))
 }
 
 // Returns the picture after each pass. Only claims use this, to say what a pass's picture is.
-pub fn every_picture(
+fn every_picture(
   fitted: [read Equation],
   cell_count: Size,
   bounds: Bounds,
@@ -119,7 +141,7 @@ pub spec fn is_best(errors: [F64], at: Int) -> Bool {
 }
 
 // The mismatches aren't squared, since one bad ray would then choose the pass by itself.
-pub fn mean_error(equations: [read Equation], values: [F64]) -> F64 {
+fn mean_error(equations: [read Equation], values: [F64]) -> F64 {
   if equations.is_empty() { return 0.0 }
   math.sum_of(equations, equation => equation.mismatch(values).abs()) / F64(equations.size)
 }

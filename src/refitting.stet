@@ -23,6 +23,9 @@ pub spec fn Attempt.comes_from(self, survey: Survey, bounds: Bounds, options: Op
     options.passes,
     options.relaxation,
   )
+    and disagreeing(
+      survey, @roles, @fit.values, options.disagreement_factor, options.tolerance,
+    ) returns _
     and @disagreeing
       == disagreeing(survey, @roles, @fit.values, options.disagreement_factor, options.tolerance)
 }

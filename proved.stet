@@ -1,0 +1,105 @@
+// Rules that compare two reconstructions. This file is only here for its proofs.
+//
+// Any total may have a say in which rays are set aside, so both rules are about surveys whose rays
+// end up in the same roles.
+
+import ./interiors { Bounds, Grid, Known, Options, Ray, Reconstruction, reconstruct }
+import ./src/equations { Survey, known_values }
+import ./src/roles { Role, equations_with }
+
+// Only the fitted rays' totals make a pass's picture. The others can at most choose another pass.
+pub proof fn only_fitted_totals_make_the_picture(
+  grid: Grid,
+  rays: [Ray],
+  totals: [F64],
+  others: [F64],
+  bounds: Bounds,
+  known: [Known],
+  options: Options,
+) {
+  require reconstruct(grid, rays, totals, bounds, known, options) returns _
+  require reconstruct(grid, rays, others, bounds, known, options) returns _
+
+  spec first = reconstruct(grid, rays, totals, bounds, known, options)
+  spec second = reconstruct(grid, rays, others, bounds, known, options)
+  spec used = roles_of(first)
+  claim if roles_of(second) == used
+      and agree_on(:fitted, used, totals, others)
+      and first.best_pass == second.best_pass {
+    first.cells == second.cells
+  } by {
+    same_equations(grid, known_values(grid, known), rays, totals, others, used, :fitted)
+    prove every at, cell in first.cells {
+      if cell is :known(_) or second.cells[at] is :known(_) { cell == second.cells[at] }
+    }
+
+    prove every ray, report in first.rays { report.role == second.rays[ray].role }
+    prove every at, cell in first.cells { (cell is :unknown) == (second.cells[at] is :unknown) }
+    prove every at, cell in first.cells {
+      if cell is :estimated(value) and second.cells[at] is :estimated(other) {
+        identical(value, other)
+      }
+    }
+  }
+}
+
+// What the set-aside rays read changes no cell, no pass's error and no choice of pass.
+pub proof fn set_aside_totals_have_no_part(
+  grid: Grid,
+  rays: [Ray],
+  totals: [F64],
+  others: [F64],
+  bounds: Bounds,
+  known: [Known],
+  options: Options,
+) {
+  require reconstruct(grid, rays, totals, bounds, known, options) returns _
+  require reconstruct(grid, rays, others, bounds, known, options) returns _
+
+  spec first = reconstruct(grid, rays, totals, bounds, known, options)
+  spec second = reconstruct(grid, rays, others, bounds, known, options)
+  spec used = roles_of(first)
+  claim if roles_of(second) == used
+      and agree_on(:fitted, used, totals, others)
+      and agree_on(:withheld, used, totals, others) {
+    identical(first.withheld_errors, second.withheld_errors)
+      and first.best_pass == second.best_pass
+      and first.cells == second.cells
+  } by {
+    same_equations(grid, known_values(grid, known), rays, totals, others, used, :fitted)
+    same_equations(grid, known_values(grid, known), rays, totals, others, used, :withheld)
+    prove every pass, error in first.withheld_errors {
+      identical(error, second.withheld_errors[pass])
+    }
+
+    only_fitted_totals_make_the_picture(grid, rays, totals, others, bounds, known, options)
+  }
+}
+
+spec fn roles_of(found: Reconstruction) -> [Role] { found.rays.map(report => report.role) }
+
+spec fn agree_on(wanted: Role, roles: [Role], totals: [F64], others: [F64]) -> Bool {
+  totals.size == roles.size and others.size == roles.size and every ray, role in roles {
+    if role == wanted { identical(totals[ray], others[ray]) }
+  }
+}
+
+proof fn same_equations(
+  grid: Grid,
+  known: List<F64?>,
+  rays: [Ray],
+  totals: [F64],
+  others: [F64],
+  roles: [Role],
+  wanted: Role,
+) {
+  require known.size == grid.cell_count(), rays.all(ray => ray.is_in_range())
+  require rays.size == roles.size, agree_on(wanted, roles, totals, others)
+
+  claim if Survey(grid, known, rays, totals) returns first
+      and Survey(grid, known, rays, others) returns second
+      and equations_with(first.equations, roles, wanted) returns chosen
+      and equations_with(second.equations, roles, wanted) returns also_chosen {
+    identical(chosen, also_chosen)
+  }
+}
