@@ -3,7 +3,7 @@
 import ./problem { Problem, is_in_range, min_cell_size }
 
 // The solver stores a cell's index in a u32.
-const max_cells = 1 << 32
+pub const max_cells = 1 << 32
 
 // Rounding may move a point by at most this share of a cell, or the grid is refused.
 const max_slack = 1e-3

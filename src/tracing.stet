@@ -1,7 +1,7 @@
 // Works out a ray's length in each cell.
 
 import math
-import ./grid { Grid, Point }
+import ./grid { Grid, Point, max_cells }
 
 // A straight segment. It's the same ray whichever end comes first.
 pub data Ray { from: Point, to: Point }
@@ -25,7 +25,23 @@ pub data Crossing { cell: Size, length: F64 }
 // A ray, seen along the axis on which it passes more cells. That axis is cut into strips one cell
 // wide, and the other into lanes. Positions are counted in cells from the grid's low corner, and
 // the ray is at `offset + slope * position` in the lanes.
-type Course { start: F64, end: F64, offset: F64, slope: F64, length_per_strip: F64 }
+type Course {
+  is_steep: Bool,
+  start: F64,
+  end: F64,
+  offset: F64,
+  slope: F64,
+  slack: F64,
+  length_per_strip: F64,
+}
+
+// The part of a course that's in one strip. It goes from near to far along the course's axis, and
+// between low and high in the lanes.
+type Piece { near: F64, far: F64, low: F64, high: F64 }
+  claim is_span(@low, @high)
+
+// How many strips or lanes a grid has. An F64 holds each of their borders exactly.
+type Count = Int where 1 <= it <= max_cells
 
 // One axis of the grid, and where a ray's two ends are on it.
 type Axis { origin: F64, cell_size: F64, from: F64, to: F64 }
@@ -38,25 +54,17 @@ pub fn crossings(grid: Grid, ray: Ray) -> List<Crossing> {
   claim every crossing in result { crossing.cell < grid.cell_count() }
   claim are_distinct(result)
 
-  x = Axis { origin: grid.low.x, cell_size: grid.cell_width(), from: ray.from.x, to: ray.to.x }
-  y = Axis { origin: grid.low.y, cell_size: grid.cell_height(), from: ray.from.y, to: ray.to.y }
-  is_steep = y.span().abs() > x.span().abs()
-  (strips, lanes) = if is_steep { (grid.rows, grid.columns) } else { (grid.columns, grid.rows) }
-  (along, across) = if is_steep { (y, x) } else { (x, y) }
-  slack = grid.slack()
-  course = course_of(along, across, slack) else return []
+  course = course_of(grid, ray) else return []
+  is_steep = course.is_steep
+  (strips, lanes) = (strip_count(grid, is_steep), strip_count(grid, not is_steep))
 
   var found = List<Crossing>()
   (first_strip, end_strip) = cells_between(course.start, course.end, strips)
   for strip in first_strip..end_strip {
     invariant every seen in found { strip_of(grid, is_steep, seen.cell) < strip }
 
-    near = max(course.start, F64(strip))
-    far = min(course.end, F64(strip + 1))
-    near_lane = snapped(course.offset + course.slope * near, slack)
-    far_lane = snapped(course.offset + course.slope * far, slack)
-    (low, high) = (min(near_lane, far_lane), max(near_lane, far_lane))
-    (first_lane, end_lane) = lanes_touched(low, high, lanes)
+    piece = course.piece(strip)
+    (first_lane, end_lane) = piece.lanes_touched(lanes)
     for lane in first_lane..end_lane {
       invariant are_distinct(found)
       invariant every seen in found {
@@ -66,7 +74,7 @@ pub fn crossings(grid: Grid, ray: Ray) -> List<Crossing> {
 
       found.push(Crossing {
         cell: if is_steep { grid.index(lane, strip) } else { grid.index(strip, lane) },
-        length: (far - near) * course.length_per_strip * share_in_lane(low, high, lane, lanes),
+        length: (piece.far - piece.near) * course.length_per_strip * piece.share_in(lane, lanes),
       })
     }
   }
@@ -85,7 +93,12 @@ pub spec fn crosses(grid: Grid, ray: Ray, cell: Int) -> Bool {
 fn Axis.span(self) -> F64 { (@to - @from) / @cell_size }
 
 // Returns none for a ray that has no length.
-fn course_of(along: Axis, across: Axis, slack: F64) -> Course? {
+fn course_of(grid: Grid, ray: Ray) -> Course? {
+  x = Axis { origin: grid.low.x, cell_size: grid.cell_width(), from: ray.from.x, to: ray.to.x }
+  y = Axis { origin: grid.low.y, cell_size: grid.cell_height(), from: ray.from.y, to: ray.to.y }
+  is_steep = y.span().abs() > x.span().abs()
+  (along, across) = if is_steep { (y, x) } else { (x, y) }
+  slack = grid.slack()
   from = snapped((along.from - along.origin) / along.cell_size, slack)
   to = snapped((along.to - along.origin) / along.cell_size, slack)
   if from == to { return none }
@@ -100,12 +113,26 @@ fn course_of(along: Axis, across: Axis, slack: F64) -> Course? {
   )
 
   Course {
+    is_steep,
     start: min(from, to),
     end: max(from, to),
     offset: cross.value() / (along.to - along.from) / across.cell_size,
     slope,
+    slack,
     length_per_strip: along.cell_size.hypot(slope * across.cell_size),
   }
+}
+
+fn strip_count(grid: Grid, is_steep: Bool) -> Count {
+  if is_steep { grid.rows } else { grid.columns }
+}
+
+fn Course.piece(self, strip: Size) -> Piece {
+  near = max(@start, F64(strip))
+  far = min(@end, F64(strip + 1))
+  near_lane = snapped(@offset + @slope * near, @slack)
+  far_lane = snapped(@offset + @slope * far, @slack)
+  Piece { near, far, low: min(near_lane, far_lane), high: max(near_lane, far_lane) }
 }
 
 // Moves a position onto a border that it misses only by rounding. Otherwise a ray through a corner
@@ -117,25 +144,50 @@ fn snapped(position: F64, slack: F64) -> F64 {
 
 // Returns the range of cells, out of the first `count`, whose insides overlap the span from low to
 // high. The end of the range is excluded.
-fn cells_between(low: F64, high: F64, count: Size) -> (Size, Size) {
-  (low.floor().to_int_clamped(0, count), high.ceil().to_int_clamped(0, count))
-}
-
-fn is_along_border(low: F64, high: F64) -> Bool { low == high and low == low.floor() }
-
-fn lanes_touched(low: F64, high: F64, lanes: Size) -> (Size, Size) {
-  margin = if is_along_border(low, high) { 0.5 } else { 0.0 }
-  cells_between(low - margin, high + margin, lanes)
-}
-
-// How much of a ray's stretch in one strip, where it goes from low to high, belongs to a lane that
-// it touches.
-fn share_in_lane(low: F64, high: F64, lane: Int, lanes: Size) -> F64 {
-  if low < high {
-    return (min(high, F64(lane + 1)) - max(low, F64(lane))) / (high - low)
+fn cells_between(low: F64, high: F64, count: Count) -> (Size, Size) {
+  claim result.0 <= count and result.1 <= count
+  claim if is_span(low, high) {
+    every cell in 0..count { (result.0 <= cell < result.1) == overlaps(low, high, cell) }
   }
 
-  if is_along_border(low, high) and 0.0 < low < F64(lanes) { 0.5 } else { 1.0 }
+  // This is written without `floor` and `ceil`, which the prover can't follow.
+  last = high.to_int_clamped(0, count)
+  (low.to_int_clamped(0, count), if last < count and F64(last) < high { last + 1 } else { last })
+}
+
+fn Piece.lanes_touched(self, lanes: Count) -> (Size, Size) {
+  claim result.0 <= lanes and result.1 <= lanes
+  claim every lane in 0..lanes { (result.0 <= lane < result.1) == @touches(lane) }
+
+  (first, end) = cells_between(@low, @high, lanes)
+  (
+    if first > 0 and @is_along(first) { first - 1 } else { first },
+    if end < lanes and @is_along(end) { end + 1 } else { end },
+  )
+}
+
+fn Piece.is_along(self, border: Int) -> Bool { @low == F64(border) and @high == F64(border) }
+
+// How much of the piece belongs to a lane that it touches.
+fn Piece.share_in(self, lane: Size, lanes: Count) -> F64 {
+  if @low < @high {
+    return (min(@high, F64(lane + 1)) - max(@low, F64(lane))) / (@high - @low)
+  }
+
+  is_shared = (lane > 0 and @is_along(lane)) or (lane + 1 < lanes and @is_along(lane + 1))
+  if is_shared { 0.5 } else { 1.0 }
+}
+
+// The limits on the input rule out NaN, but the proofs don't rely on that.
+spec fn is_span(low: F64, high: F64) -> Bool { low <= high or (low.is_nan() and high.is_nan()) }
+
+spec fn overlaps(low: F64, high: F64, cell: Size) -> Bool {
+  low < F64(cell + 1) and F64(cell) < high
+}
+
+// Says that the piece passes through the lane's inside, or runs along one of its borders.
+spec fn Piece.touches(self, lane: Size) -> Bool {
+  overlaps(@low, @high, lane) or @is_along(lane) or @is_along(lane + 1)
 }
 
 spec fn are_distinct(found: [Crossing]) -> Bool {

@@ -48,7 +48,7 @@ test "ends that are very far away cost no accuracy" {
 
 // The model works in whole numbers, so it knows exactly when a ray meets a border. A cell is 2 by 3
 // of its units.
-type Count = Int where 1 <= it <= 4
+type Side = Int where 1 <= it <= 4
 type Spot = Int where -2 <= it <= 13
 
 // Returns the part of a ray that's from low to high on one axis, as fractions of the ray that are
@@ -106,7 +106,7 @@ test "every ray of a small world matches the model" {
   }
 }
 
-test "rays on grids of any shape match the model" (columns: Count, rows: Count, ends: [Spot; 4]) {
+test "rays on grids of any shape match the model" (columns: Side, rows: Side, ends: [Spot; 4]) {
   expect_model(columns, rows, ends.map(n => Int(n)), 0.7, 1.1)
 }
 
