@@ -54,6 +54,13 @@ pub fn crossings(grid: Grid, ray: Ray) -> List<Crossing> {
   claim every crossing in result { crossing.cell < grid.cell_count() }
   claim are_distinct(result)
 
+  // They're just the cells that the course passes through, each with its share of a piece.
+  claim if course_of(grid, ray) is some(course) {
+    course.is_traced_by(grid, result)
+  } else {
+    result.is_empty()
+  }
+
   course = course_of(grid, ray) else return []
   is_steep = course.is_steep
   (strips, lanes) = (strip_count(grid, is_steep), strip_count(grid, not is_steep))
@@ -62,6 +69,10 @@ pub fn crossings(grid: Grid, ray: Ray) -> List<Crossing> {
   (first_strip, end_strip) = cells_between(course.start, course.end, strips)
   for strip in first_strip..end_strip {
     invariant every seen in found { strip_of(grid, is_steep, seen.cell) < strip }
+    invariant every seen in found { course.gives(grid, seen) }
+    invariant every cell in 0..grid.cell_count() {
+      if strip_of(grid, is_steep, cell) < strip and course.passes(grid, cell) { lists(found, cell) }
+    }
 
     piece = course.piece(strip)
     (first_lane, end_lane) = piece.lanes_touched(lanes)
@@ -70,6 +81,14 @@ pub fn crossings(grid: Grid, ray: Ray) -> List<Crossing> {
       invariant every seen in found {
         (strip_of(grid, is_steep, seen.cell), strip_of(grid, not is_steep, seen.cell))
           < (strip, lane)
+      }
+
+      invariant every seen in found { course.gives(grid, seen) }
+      invariant every cell in 0..grid.cell_count() {
+        if (strip_of(grid, is_steep, cell), strip_of(grid, not is_steep, cell)) < (strip, lane)
+            and course.passes(grid, cell) {
+          lists(found, cell)
+        }
       }
 
       found.push(Crossing {
@@ -190,12 +209,35 @@ spec fn Piece.touches(self, lane: Size) -> Bool {
   overlaps(@low, @high, lane) or @is_along(lane) or @is_along(lane + 1)
 }
 
+spec fn Course.is_traced_by(self, grid: Grid, found: [Crossing]) -> Bool {
+  (every crossing in found { @gives(grid, crossing) }) and every cell in 0..grid.cell_count() {
+    if @passes(grid, cell) { lists(found, cell) }
+  }
+}
+
+spec fn Course.passes(self, grid: Grid, cell: Size) -> Bool {
+  (strip, lane) = (strip_of(grid, @is_steep, cell), strip_of(grid, not @is_steep, cell))
+  overlaps(@start, @end, strip) and @piece(strip).touches(lane)
+}
+
+spec fn Course.gives(self, grid: Grid, crossing: Crossing) -> Bool {
+  piece = @piece(strip_of(grid, @is_steep, crossing.cell))
+  share =
+    piece.share_in(strip_of(grid, not @is_steep, crossing.cell), strip_count(grid, not @is_steep))
+  @passes(grid, crossing.cell)
+    and identical(crossing.length, (piece.far - piece.near) * @length_per_strip * share)
+}
+
+spec fn lists(found: [Crossing], cell: Int) -> Bool {
+  any crossing in found { crossing.cell == cell }
+}
+
 spec fn are_distinct(found: [Crossing]) -> Bool {
   every i in 0..found.size {
     every j in 0..i { found[i].cell != found[j].cell }
   }
 }
 
-spec fn strip_of(grid: Grid, is_steep: Bool, cell: Int) -> Int {
+spec fn strip_of(grid: Grid, is_steep: Bool, cell: Size) -> Size {
   if is_steep { cell / grid.columns } else { cell % grid.columns }
 }
