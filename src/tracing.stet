@@ -1,5 +1,7 @@
 // Works out a ray's length in each cell.
 
+part counted_once
+
 import math
 import ./grid { Grid, Point, max_cells }
 

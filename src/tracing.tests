@@ -1,4 +1,5 @@
 import math { pi }
+import random
 
 fn unit_cells(columns: Int, rows: Int) -> Grid {
   Grid(columns, rows, Point(0.0, 0.0), Point(F64(columns), F64(rows)))
@@ -116,4 +117,85 @@ test "a ray that's almost along a border keeps its whole length" (from: i8, to: 
   expect found.all(it => it.length > 0.0)
   expect (math.sum_of(found, it => it.length) - 8.0.hypot(tilt * (F64(to) - F64(from)))).abs()
     < 1e-12
+}
+
+// Returns a coordinate in or around a span of cells. Most are on a border or only just miss one.
+fn any_coordinate(low: F64, cell_size: F64, cells: Int, edit rng: random.Rng) -> F64 {
+  miss = if rng.chance(0.3) { 0.0 } else { rng.normal() * 0.1.powi(rng.below(18)) }
+  low + (F64(rng.between(-2, cells + 2)) + miss) * cell_size
+}
+
+fn any_ray(grid: Grid, edit rng: random.Rng) -> Ray {
+  xs = List.filled_by(2, _ => any_coordinate(grid.low.x, grid.cell_width(), grid.columns, edit rng))
+  ys = List.filled_by(2, _ => any_coordinate(grid.low.y, grid.cell_height(), grid.rows, edit rng))
+  ray(xs[0], ys[0], xs[1], ys[1])
+}
+
+fn any_grid(edit rng: random.Rng) -> Grid {
+  (columns, rows) = (rng.between(1, 1 << rng.below(9)), rng.between(1, 1 << rng.below(9)))
+  low = Point(rng.normal(), rng.normal())
+  Grid(columns, rows, low, Point(low.x + 0.5 + 3.0 * rng.float(), low.y + 0.5 + 3.0 * rng.float()))
+}
+
+// Returns a ray's length inside the grid, when each side is moved out by that share of a cell.
+fn length_inside(grid: Grid, line: Ray, margin: F64) -> F64 {
+  var enters = 0.0, leaves = 1.0
+  for (from, to, low, high, cell_size) in [
+    (line.from.x, line.to.x, grid.low.x, grid.high.x, grid.cell_width()),
+    (line.from.y, line.to.y, grid.low.y, grid.high.y, grid.cell_height()),
+  ] {
+    (before, after) = (low - margin * cell_size - from, high + margin * cell_size - from)
+    if from == to {
+      if before > 0.0 or after < 0.0 { return 0.0 }
+    } else {
+      (a, b) = (before / (to - from), after / (to - from))
+      (enters, leaves) = (max(enters, min(a, b)), min(leaves, max(a, b)))
+    }
+  }
+
+  max(leaves - enters, 0.0) * (line.to.x - line.from.x).hypot(line.to.y - line.from.y)
+}
+
+test "any ray's lengths add up to its length inside the grid" (seed: Int) {
+  var rng = random.new(seed)
+  grid = any_grid(edit rng)
+  for _ in 0..20 {
+    line = any_ray(grid, edit rng)
+    found = crossings(grid, line)
+    length = math.sum_of(found, it => it.length)
+
+    // Each end, and each place where it meets the grid's edge, may be off by the margin.
+    error = 3e-9 * grid.cell_width().hypot(grid.cell_height())
+    expect length_inside(grid, line, -3e-9) - error <= length
+    expect length <= length_inside(grid, line, 3e-9) + error
+    expect found.all(it => it.length > 0.0)
+  }
+}
+
+test "a piece that touches a lane is one that the lemmas on shares cover" (seed: Int) {
+  var rng = random.new(seed)
+  grid = any_grid(edit rng)
+  for _ in 0..20 {
+    course = course_of(grid, any_ray(grid, edit rng)) else continue
+    (first, end) = cells_between(course.start, course.end, strip_count(grid, course.is_steep))
+    for strip in first..end {
+      piece = course.piece(strip)
+      expect piece.low == piece.high or 1e-30 <= piece.high - piece.low <= 1.001
+    }
+  }
+}
+
+test "a point within a billionth of a cell of a border is on it" {
+  grid = Grid(2, 1, Point(0.0, 0.0), Point(2000.0, 1.0))
+  (miss, cells) = each((0.99e-6, 2), (-0.99e-6, 2), (1.01e-6, 1), (-1.01e-6, 1))
+  expect crossings(grid, ray(1000.0 + miss, 0.0, 1000.0 + miss, 1.0)).size == cells
+}
+
+test "a ray is the same whichever end comes first" (seed: Int) {
+  var rng = random.new(seed)
+  grid = any_grid(edit rng)
+  line = any_ray(grid, edit rng)
+  back = Ray { from: line.to, to: line.from }
+  expect crossings(grid, back) == crossings(grid, line)
+  expect back.direction() == line.direction() and 0.0 <= line.direction() < pi
 }
