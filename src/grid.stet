@@ -24,6 +24,16 @@ pub type Grid {
 
 // Divides the rectangle whose opposite corners are low and high.
 pub fn Grid.new(columns: Int, rows: Int, low: Point, high: Point) -> Grid fails Problem {
+  claim (fails :bad_cell_count) == not (columns >= 1 and rows >= 1 and columns * rows <= 1 << 32)
+  claim if succeeds {
+    result.columns == columns
+      and result.rows == rows
+      and result.low == low
+      and result.high == high
+      and -1e60 <= low.x < high.x <= 1e60
+      and -1e60 <= low.y < high.y <= 1e60
+  }
+
   if columns < 1 or rows < 1 or columns > max_cells / rows { fail :bad_cell_count }
   if not (low.is_in_range() and high.is_in_range() and low.x < high.x and low.y < high.y) {
     fail :bad_corners

@@ -29,6 +29,14 @@ pub data Options {
 
 // Returns what's wrong with the first option that's out of range.
 pub fn Options.problem(self) -> Problem? {
+  claim (result is none)
+    == (@passes >= 1
+      and 0.0 < @relaxation < 2.0
+      and 0.0 <= @withheld_share < 1.0
+      and @disagreement_factor >= 1.0
+      and @tolerance >= 0.0
+      and @max_refits >= 0)
+
   if @passes < 1 { return :bad_passes }
   if not (0.0 < @relaxation < 2.0) { return :bad_relaxation }
   if not (0.0 <= @withheld_share < 1.0) { return :bad_withheld_share }

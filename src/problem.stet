@@ -47,4 +47,8 @@ Problem is Shown {
 }
 
 // This is false for NaN and the infinities too.
-pub fn is_in_range(number: F64) -> Bool { number.abs() <= max_magnitude }
+pub fn is_in_range(number: F64) -> Bool {
+  claim result == (-1e60 <= number <= 1e60)
+
+  number.abs() <= max_magnitude
+}

@@ -14,6 +14,11 @@ const rays_per_cell_in_group = 2
 pub data Bounds { low: F64 = -F64.infinity(), high: F64 = F64.infinity() }
 
 pub fn Bounds.is_valid(self) -> Bool {
+  claim result
+    == (@low <= @high
+      and (-1e60 <= @low <= 1e60 or @low == -F64.infinity())
+      and (-1e60 <= @high <= 1e60 or @high == F64.infinity()))
+
   @low <= @high
     and (is_in_range(@low) or @low == -F64.infinity())
     and (is_in_range(@high) or @high == F64.infinity())

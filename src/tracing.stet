@@ -8,7 +8,11 @@ import ./grid { Grid, Point, max_cells }
 // A straight segment. It's the same ray whichever end comes first.
 pub data Ray { from: Point, to: Point }
 
-pub fn Ray.is_in_range(self) -> Bool { @from.is_in_range() and @to.is_in_range() }
+pub fn Ray.is_in_range(self) -> Bool {
+  claim result == every number in [@from.x, @from.y, @to.x, @to.y] { -1e60 <= number <= 1e60 }
+
+  @from.is_in_range() and @to.is_in_range()
+}
 
 // Returns the angle from the x axis toward the y axis, in radians from 0 up to pi.
 pub fn Ray.direction(self) -> F64 {

@@ -152,6 +152,28 @@ test "an option that's out of range is refused" {
   expect try_options(Options { max_refits: -1 }) fails :bad_max_refits
 }
 
+test "options at the very ends of their ranges are accepted" {
+  expect try_options(
+    each(
+      Options { passes: 1, relaxation: 1e-300, withheld_share: 0.0, max_refits: 0 },
+      Options { relaxation: 1.999_999, withheld_share: 0.999_999 },
+      Options { disagreement_factor: 1.0, tolerance: 0.0 },
+    )
+  ) succeeds
+}
+
+test "the default options are those in the README" {
+  expect Options {} == Options {
+    passes: 50,
+    relaxation: 1.0,
+    withheld_share: 0.1,
+    seed: 0,
+    disagreement_factor: 6.0,
+    tolerance: 0.02,
+    max_refits: 3,
+  }
+}
+
 test "many noisy rays through a coarse grid average out" {
   (grid, rays) = (square(3), views(60, 50))
   truth = [1.0, 2.0, 3.0, 4.0, 5.0, 6.0, 7.0, 8.0, 1.0]
