@@ -224,7 +224,7 @@ fn check_totals(totals: [F64], ray_count: Size) fails Problem {
 // Says that the passes were made from the fitted rays alone, that the errors are those passes' on
 // the withheld rays, and that the estimates, predictions and verdicts all go by the chosen pass.
 // The picture isn't in the result as a whole, since it has guesses for the unknown cells.
-spec fn is_from_best_pass(
+internal spec fn is_from_best_pass(
   found: Reconstruction,
   survey: Survey,
   bounds: Bounds,

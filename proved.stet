@@ -3,7 +3,9 @@
 // Any total may have a say in which rays are set aside, so both rules are about surveys whose rays
 // end up in the same roles.
 
-import ./interiors { Bounds, Grid, Known, Options, Ray, Reconstruction, reconstruct }
+import ./interiors {
+  Bounds, Grid, Known, Options, Ray, Reconstruction, is_from_best_pass, reconstruct,
+}
 import ./src/equations { Survey, known_values }
 import ./src/roles { Role, equations_with }
 
@@ -35,11 +37,14 @@ pub proof fn only_fitted_totals_make_the_picture(
 
     prove every ray, report in first.rays { report.role == second.rays[ray].role }
     prove every at, cell in first.cells { (cell is :unknown) == (second.cells[at] is :unknown) }
-    prove every at, cell in first.cells {
-      if cell is :estimated(value) and second.cells[at] is :estimated(other) {
-        identical(value, other)
-      }
-    }
+    same_estimates(
+      first,
+      second,
+      Survey(grid, known_values(grid, known), rays, totals),
+      Survey(grid, known_values(grid, known), rays, others),
+      bounds,
+      options,
+    )
   }
 }
 
@@ -68,10 +73,14 @@ pub proof fn set_aside_totals_have_no_part(
   } by {
     same_equations(grid, known_values(grid, known), rays, totals, others, used, :fitted)
     same_equations(grid, known_values(grid, known), rays, totals, others, used, :withheld)
-    prove every pass, error in first.withheld_errors {
-      identical(error, second.withheld_errors[pass])
-    }
-
+    same_errors(
+      first,
+      second,
+      Survey(grid, known_values(grid, known), rays, totals),
+      Survey(grid, known_values(grid, known), rays, others),
+      bounds,
+      options,
+    )
     only_fitted_totals_make_the_picture(grid, rays, totals, others, bounds, known, options)
   }
 }
@@ -96,10 +105,54 @@ proof fn same_equations(
   require known.size == grid.cell_count(), rays.all(ray => ray.is_in_range())
   require rays.size == roles.size, agree_on(wanted, roles, totals, others)
 
-  claim if Survey(grid, known, rays, totals) returns first
-      and Survey(grid, known, rays, others) returns second
-      and equations_with(first.equations, roles, wanted) returns chosen
-      and equations_with(second.equations, roles, wanted) returns also_chosen {
-    identical(chosen, also_chosen)
+  claim if Survey(grid, known, rays, totals) returns survey
+      and Survey(grid, known, rays, others) returns other {
+    are_alike(survey, other, roles, wanted)
   }
+}
+
+// Says that two surveys have the same equations for the rays that have a role.
+spec fn are_alike(survey: Survey, other: Survey, roles: [Role], wanted: Role) -> Bool {
+  survey.grid.cell_count() == other.grid.cell_count()
+    and if equations_with(survey.equations, roles, wanted) returns chosen
+        and equations_with(other.equations, roles, wanted) returns also_chosen {
+          identical(chosen, also_chosen)
+        }
+}
+
+proof fn same_estimates(
+  first: Reconstruction,
+  second: Reconstruction,
+  survey: Survey,
+  other: Survey,
+  bounds: Bounds,
+  options: Options,
+) {
+  require is_from_best_pass(first, survey, bounds, options)
+  require is_from_best_pass(second, other, bounds, options)
+  require roles_of(first) == roles_of(second), first.best_pass == second.best_pass
+  require are_alike(survey, other, roles_of(first), :fitted)
+
+  claim first.cells.size == second.cells.size and every at, cell in first.cells {
+    if cell is :estimated(value) and second.cells[at] is :estimated(again) {
+      identical(value, again)
+    }
+  }
+}
+
+proof fn same_errors(
+  first: Reconstruction,
+  second: Reconstruction,
+  survey: Survey,
+  other: Survey,
+  bounds: Bounds,
+  options: Options,
+) {
+  require is_from_best_pass(first, survey, bounds, options)
+  require is_from_best_pass(second, other, bounds, options)
+  require roles_of(first) == roles_of(second)
+  require are_alike(survey, other, roles_of(first), :fitted)
+  require are_alike(survey, other, roles_of(first), :withheld)
+
+  claim identical(first.withheld_errors, second.withheld_errors)
 }
