@@ -43,3 +43,12 @@ test "the widest gap is the longest run of degrees with no ray" (directions: Lis
 
   expect gap_and_middle(directions.map(it => Int(it))).0 == F64(longest)
 }
+
+test "the missing direction is as far as can be from every ray" (directions: List<u8>) {
+  seen = seen_from(directions.map(it => Int(it)))
+  expect 0.0 <= seen.missing_direction < pi
+  for degrees in directions {
+    apart = (F64(degrees).to_radians() - seen.missing_direction).floor_mod(pi)
+    expect min(apart, pi - apart) >= seen.widest_gap / 2.0 - 1e-9
+  }
+}

@@ -46,3 +46,9 @@ test "a free cell keeps a fitted ray, unless all its rays are set aside" (
     expect equation.cells.all(cell => fitted.any(ray => equations[ray].cells.has(cell)))
   }
 }
+
+test "rays that have nothing to add don't count toward the share" {
+  equations =
+    spans(List<(Border, Border)>.filled_by(20, at => if at < 10 { (0, 6) } else { (5, 6) }))
+  expect rays_with(assign_roles(equations, 6, 0.2, 1), :withheld).size == 2
+}

@@ -72,3 +72,27 @@ test "bounds have to leave room for a usable number" {
   (low, high) = each((1.0, 0.0), (nan, 1.0), (0.0, nan), (inf, inf), (-inf, -inf), (1e61, inf))
   expect not Bounds { low, high }.is_valid()
 }
+
+test "the start leaves out the known cells' part, and is 0 within the bounds if there are no rays" {
+  known = known_values(square(2), [Known { column: 0, row: 0, value: 7.0 }])
+  equations = [Equation(square(2), known, Ray { from: Point(0.0, 0.5), to: Point(2.0, 0.5) }, 9.0)]
+  expect Solver(all_of(equations), 4, Bounds {}).values == [2.0; 4]
+
+  (low, start) = each((-1.0, 0.0), (3.0, 3.0))
+  expect Solver(all_of(equations[..0]), 4, Bounds { low }).values == [start; 4]
+}
+
+test "rays are grouped by direction, in whatever order they come" (seed: u32) {
+  var rng = random.new(seed)
+  equations = random_survey(square(4), [0.0; 16], 100, edit rng)
+  fitted = all_of(equations)
+  solver = Solver(fitted, 16, Bounds {})
+  directions = solver.groups.map(group => group.map(ray => equations[ray].direction))
+  expect directions.size == 3
+  expect directions.sorted_by(group => group[0]).flat_map(group => group)
+    == equations.map(it => it.direction).sorted_by(it => it)
+}
+
+test "a group has about two rays through each cell, but there are no more groups than a grid is wide" {
+  expect group_count(600, 100) == 3 and group_count(6000, 100) == 10 and group_count(0, 0) == 0
+}
