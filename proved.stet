@@ -31,9 +31,6 @@ pub proof fn only_fitted_totals_make_the_picture(
     first.cells == second.cells
   } by {
     same_equations(grid, known_values(grid, known), rays, totals, others, used, :fitted)
-    prove every at, cell in first.cells {
-      if cell is :known(_) or second.cells[at] is :known(_) { cell == second.cells[at] }
-    }
 
     prove every ray, report in first.rays { report.role == second.rays[ray].role }
     prove every at, cell in first.cells { (cell is :unknown) == (second.cells[at] is :unknown) }

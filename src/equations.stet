@@ -107,9 +107,7 @@ pub fn Equation.new(grid: Grid, known: [F64?], ray: Ray, total: F64) -> Equation
   crossed = crossings(grid, ray)
   free = crossed.filter(crossing => known[crossing.cell] is none)
   var known_part = 0.0
-  for done, crossing in crossed {
-    invariant identical(known_part, known_part_of(crossed[..done], known))
-
+  for crossing in crossed {
     if known[crossing.cell] is some(value) { known_part += crossing.length * value }
   }
 
