@@ -85,18 +85,35 @@ On one core, with one refit, a grid of 128 by 128 with 16,000 rays took 1.4 s an
 
 ## What's proved
 These hold for every call of `reconstruct` that returns or fails.
+
+**Cells**
 - Each known cell comes back with the value that you gave, and no other cell is called known.
 - Every estimated value is within your bounds.
-- A cell that you didn't give has an estimate exactly when a fitted ray's crossings include it, and is otherwise unknown. Only set-aside rays cross an unknown cell, and with no refits no ray is set aside. A ray's crossings never list a cell twice. That they're the right cells and lengths is only tested.
+- A cell that you didn't give has an estimate exactly when a fitted ray's crossings include it, and is otherwise unknown. Only set-aside rays cross an unknown cell, and with no refits no ray is set aside.
+
+**The picture**
+- Every pass is run, and none has a lower withheld error than the one that's chosen. A tie goes to the later pass.
+- The estimates are the chosen pass's values, and the passes are made from the fitted rays alone. Each withheld error is that pass's on the withheld rays. The predicted totals and the rays that disagree are worked out from the returned pass. The arithmetic of a pass, a prediction and a mean error is only tested.
+- Take two surveys that differ only in their totals, and whose rays end up in the same roles. If only set-aside totals differ, they have the same cells, withheld errors and chosen pass. If withheld totals differ too, they have the same cells whenever the same pass is chosen. This stops at the roles, since any total has a say in which rays are set aside.
+
+**Crossings**
+
+A ray is first turned into a line that's measured in cells. That step, the line's position at each border, and its length per cell are only tested. From there:
+- The line is cut into a piece for each column, or each row if it's steep. Within the grid, the pieces have no gap or overlap.
+- A cell is listed exactly when a piece passes through it or runs along its border, and is never listed twice. Its length is its share of that piece.
+- A piece's shares add up to the part of it that's inside the grid. That's exact for one that runs along the grid, even on a border. For a sloping one, it's to within 1e-14 for each cell of the grid's side, given that it rises by at least 1e-30 of a cell and is within 1e10 cells of the grid. That those in the grid always do is only tested.
+- The solver gets each ray's own total, and each of its lengths once.
+
+**Bad rays and bad input**
 - Of the rays that are found to be out of line, exactly those that share a cell with another ray, apart from known cells, are set aside. Finding them, and carrying them from one fit to the next, are only tested.
-- Every pass is run, and none has a lower withheld error than the one that's chosen. The values that the solver keeps are the ones that earned that error. Working out the error, and copying those values into the result, are only tested.
-- Input is refused exactly when it doesn't pass the checks on rays, totals, bounds, known cells and options. The ranges in those checks are only tested.
+- Input is refused exactly when a ray, a total, a bound, a known cell or an option is outside its stated range, or the totals or known cells don't match up. `Grid.new` refuses a bad count of cells, and corners that are out of range or order. Its limits on a cell's size are only tested.
 
 ## What's tested
-- Crossings match an exact model in whole numbers, including rays along borders and through corners, so each stretch is counted once.
+- Crossings match an exact model in whole numbers, including rays along borders and through corners. On grids of up to 256 by 256, the lengths of generated rays add up to their length inside the grid, even if they only just miss a border.
 - Made-up objects are recovered, noise averages out, and no pass moves away from a picture that fits every ray.
-- Withheld rays aren't fitted.
+- The rays that disagree, and those that are wild, match a plain model of the rules in NOTES.md on generated surveys. Each limit in those rules has an example on either side of it.
+- The seed and the share choose the withheld rays. Each refit sets aside the rays that disagreed with the fit before, until nothing changes or `max_refits` is reached.
 - Misread rays are named and don't spoil the picture, while noise, edges and small flaws aren't blamed on rays.
-- On sound trunks with 4 to 16 sensors, one total that's 100 or more times too large is named and set aside, whichever ray it's on. What a set-aside ray read makes no difference to the picture.
-- Coverage gaps match a count by degrees, and successive groups are far apart.
+- On sound trunks with 4 to 16 sensors, one total that's 100 or more times too large is named and set aside, whichever ray it's on. From 1,000 times up, its size makes no difference to the result, roles included.
+- Coverage gaps match a count by degrees, the missing direction is in the middle of the widest, and successive groups are far apart.
 - The extremes of the accepted numbers don't overflow. That's also checked on every update, where a NaN would panic. Indexes and counts are checked at run time where they aren't proved.
