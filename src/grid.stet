@@ -53,7 +53,11 @@ pub fn Grid.cell_width(self) -> F64 { (@high.x - @low.x) / F64(@columns) }
 
 pub fn Grid.cell_height(self) -> F64 { (@high.y - @low.y) / F64(@rows) }
 
-pub fn Grid.has(self, column: Int, row: Int) -> Bool { 0 <= column < @columns and 0 <= row < @rows }
+pub fn Grid.has(self, column: Int, row: Int) -> Bool {
+  claim result == (min(column, row) >= 0 and column < @columns and row < @rows)
+
+  0 <= column < @columns and 0 <= row < @rows
+}
 
 // Returns a cell's position in a list of all the cells.
 pub fn Grid.index(self, column: Int, row: Int) -> Size {
