@@ -126,6 +126,15 @@ test "a ray that shares no cell is believed" {
   expect found.cells == [:estimated(1.0), :estimated(1.0), :estimated(1.0), :estimated(1000.0)]
 }
 
+test "a wild total on a ray that shares no cell leaves the other cells sound" {
+  // The extra ray is across a corner of the grid, which the trunk's rays don't reach.
+  sound = Trunk(12, 12)
+  rays = sound.rays + [ray(0.26, 0.29, 0.29, 0.26)]
+  found = Trunk { ..sound, rays, totals: sound.totals + [25.0] }.picture(each(positive, wood))
+  expect found.rays[66].role == :fitted and found.cells[sound.grid.index(11, 11)] is :estimated(_)
+  expect found.cells.count(cell => is_sound(cell)) == 132
+}
+
 test "a ray that shares only a known cell is still fitted when the bounds get it named" {
   grid = Grid.new(4, 1, Point.new(0.0, 0.0), Point.new(4.0, 1.0))
   rays = [ray(0.5, 0.0, 0.5, 1.0), ray(1.0, 0.5, 3.0, 0.5), ray(2.0, 0.5, 4.0, 0.5)]
