@@ -198,3 +198,28 @@ test "the largest and smallest numbers that are accepted never overflow" {
   expect values_of(found).all(value => value.is_finite())
   expect found.withheld_errors.all(error => error.is_finite())
 }
+
+type Share = Int where 0 <= it <= 100
+
+// Makes a ray in the left or the right half of the square. No cell of an even grid has both kinds.
+fn ray_in_half(side: F64, at: [Share; 4]) -> Ray {
+  across = [at[0], at[2]].map(it => side * (0.01 + 0.0099 * F64(it)))
+  ray(across[0], F64(at[1]) / 50.0 - 1.0, across[1], F64(at[3]) / 50.0 - 1.0)
+}
+
+test "a pass's values in one half don't depend on the totals of rays that stay in the other" (
+  left: List<([Share; 4], Extreme)>,
+  right: List<([Share; 4], Extreme, Extreme)>,
+  passes: Place,
+) {
+  rays = left.map(it => ray_in_half(-1.0, it.0)) + right.map(it => ray_in_half(1.0, it.0))
+  options = Options { passes: passes + 1, withheld_share: 0.0, max_refits: 0 }
+  [before, after] = [right.map(it => it.1), right.map(it => it.2)].map(readings => {
+    totals = (left.map(it => it.1) + readings).map(it => it.number())
+    reconstruct(square(4), rays, totals, Bounds {}, [], options).cells
+  }) else panic("there are two surveys")
+
+  for at, cell in before {
+    if at % 4 < 2 { expect cell == after[at] }
+  }
+}
