@@ -30,6 +30,7 @@
 - Coverage counts every ray that was given, including those that were withheld or set aside.
 - The last fitted ray through a cell that isn't known is never withheld.
 - A ray that disagrees is set aside even if it's the only one through some cell. But one that shares no cell with another ray, apart from known cells, never is.
+- Cells that are linked by fitted rays start at those rays' mean value. So no total gets into the value of a cell that it isn't linked to.
 - If passes tie, the later one is returned.
 - A ray disagrees if its mismatch, less what moving it half a cell sideways would explain, is above all of these: `disagreement_factor` times the median mismatch (the largest of those for all, fitted and withheld rays), three times the median in each free cell that it shares with other rays, and `tolerance` times the median size of the totals that aren't 0.
 - The median of an even count is the lower of the two middle numbers. An infinite `disagreement_factor` or `tolerance` names no ray.

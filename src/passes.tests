@@ -2,28 +2,38 @@ import ./equations { known_values }
 import ./grid { Grid, Point }
 import ./tracing { Ray }
 
-// Two cells each have a fitted ray, which say 0 and 16. From a start of 8, each pass goes half of
-// the way, so the second cell is 12, 14, 15 and then 15.5. A third ray measures that cell again.
-fn three_rays(third_total: F64) -> List<Equation> {
+// This relaxation takes each pass half of the way, since a cell has a fitted length of 1.5.
+const halfway = 0.75
+
+// Two cells each have a fitted ray, which say 0 and 16, and the last ray links them. From a start
+// of 8, the second cell is 12, 14, 15 and then 15.5. The third ray measures that cell again.
+fn four_rays(third_total: F64) -> List<Equation> {
   grid = Grid(2, 1, Point(0.0, 0.0), Point(2.0, 1.0))
-  [(0.5, 0.0), (1.5, 16.0), (1.5, third_total)].map(((x, total)) => {
+  [(0.5, 0.0), (1.5, 16.0), (1.5, third_total), (1.0, 8.0)].map(((x, total)) => {
     Equation(grid, known_values(grid, []), Ray { from: Point(x, 0.0), to: Point(x, 1.0) }, total)
   })
 }
 
 fn fit_with(third_total: F64, third_role: Role) -> Fit {
-  best_pass(three_rays(third_total), [:fitted, :fitted, third_role], 2, Bounds {}, 4, 0.5)
+  best_pass(
+    four_rays(third_total),
+    [:fitted, :fitted, third_role, :fitted],
+    2,
+    Bounds {},
+    4,
+    halfway,
+  )
 }
 
 test "the pictures that the claims speak of are those after each pass" {
-  equations = three_rays(99.0)
-  fitted = equations_with(equations, [:fitted, :fitted, :withheld], :fitted)
-  expect every_picture(fitted, 2, Bounds {}, 3, 0.5) == [[4.0, 12.0], [2.0, 14.0], [1.0, 15.0]]
+  equations = four_rays(99.0)
+  fitted = equations_with(equations, [:fitted, :fitted, :withheld, :fitted], :fitted)
+  expect every_picture(fitted, 2, Bounds {}, 3, halfway) == [[4.0, 12.0], [2.0, 14.0], [1.0, 15.0]]
 }
 
 test "a pass's error is the mean size of the mismatches, so they don't cancel" {
-  equations = three_rays(9.0)
-  withheld = equations_with(equations, [Role.withheld; 3], :withheld)
+  equations = four_rays(9.0)
+  withheld = equations_with(equations, [:withheld, :withheld, :withheld, :fitted], :withheld)
   expect mean_error(withheld, [2.0, 12.0]) == (2.0 + 4.0 + 3.0) / 3.0
 }
 

@@ -1,6 +1,7 @@
 // The bounded algebraic update. This is SART with ordered subsets: each group of rays in turn
 // spreads its mismatches back over the cells that it crosses.
 
+import graph { UnionFind }
 import math
 import ./equations { Equation }
 import ./groups
@@ -48,8 +49,8 @@ pub type Solver {
 }
   claim @bounds.low <= @bounds.high and @bounds.contain(@values)
 
-// Starts from the uniform picture that has the right grand total. Each fitted ray has to cross a
-// free cell. A solver is given no other rays, so that their totals can't get into the picture.
+// Each fitted ray has to cross a free cell. A solver is given no other rays, so that their totals
+// can't get into the picture.
 pub fn Solver.new(fitted: [read Equation], cell_count: Size, bounds: Bounds) -> Solver {
   require bounds.is_valid()
 
@@ -67,7 +68,7 @@ pub fn Solver.new(fitted: [read Equation], cell_count: Size, bounds: Bounds) -> 
   rays = List.filled_by(fitted.size, ray => Size(ray))
   groups = groups.well_separated(rays, wanted, ray => fitted[ray].direction)
   Solver {
-    values: List.filled(cell_count, bounds.limit(mean_value(fitted))),
+    values: starting_values(fitted, cell_count).map(value => bounds.limit(value)),
     bounds,
     steps: step_sizes(fitted, groups, cells, cell_count),
     corrections: List.filled(cell_count, 0.0),
@@ -102,6 +103,24 @@ fn group_count(crossings: Size, cells: Size) -> Size {
   } else {
     min(crossings / cells / rays_per_cell_in_group, cells.isqrt())
   }
+}
+
+// A patch is a set of cells that are linked by rays. Each starts at the one value that gives its
+// own rays the right grand total, since the passes never remove all trace of the start. A cell with
+// no ray gets the mean of all the rays.
+fn starting_values(fitted: [read Equation], cell_count: Size) -> List<F64> {
+  var links = UnionFind.new()
+  for equation in fitted {
+    for cell in equation.cells { _ = links.union(equation.cells[0], cell) }
+  }
+
+  patches = links.labels(cell_count)
+  var means = List.filled(cell_count, mean_value(fitted))
+  for patch, rays in fitted.group_by(equation => patches[equation.cells[0]]) {
+    means[patch] = mean_value(rays)
+  }
+
+  patches.map(patch => means[patch])
 }
 
 fn mean_value(fitted: [read Equation]) -> F64 {

@@ -27,14 +27,17 @@ test "one pass spreads a mismatch evenly along its ray, as far as the bounds all
   equations = [
     Equation(square(2), known, Ray { from: Point(0.0, 0.5), to: Point(2.0, 0.5) }, 2.0),
     Equation(square(2), known, Ray { from: Point(0.0, 1.5), to: Point(2.0, 1.5) }, 10.0),
+
+    // This links the rows, so they start alike. Each cell then has a length of 1.5.
+    Equation(square(2), known, Ray { from: Point(1.0, 0.0), to: Point(1.0, 2.0) }, 6.0),
   ]
 
   fitted = all_of(equations)
   var solver = Solver(fitted, 4, Bounds { high: 4.5 })
   expect solver.values == [3.0, 3.0, 3.0, 3.0]
-  solver.run_pass(0.5)
+  solver.run_pass(0.75)
   expect solver.values == [2.0, 2.0, 4.0, 4.0]
-  solver.run_pass(1.0)
+  solver.run_pass(1.5)
   expect solver.values == [1.0, 1.0, 4.5, 4.5]
 }
 
