@@ -1,14 +1,10 @@
 // How the options decide which rays each fit uses.
 
-import interiors { Bounds, Options, Reconstruction, Role, reconstruct }
+import interiors { Bounds, Options, Reconstruction, reconstruct }
 import random
-import ./surveys { casting, measure_discs, square, views, with_noise }
+import ./surveys { casting, measure_discs, rays_with, square, views, with_noise }
 
 const positive = Bounds { low: 0.0 }
-
-fn rays_with(found: Reconstruction, role: Role) -> List<Size> {
-  List.filled_by(found.rays.size, at => Size(at)).filter(at => found.rays[at].role == role)
-}
 
 // Reconstructs the casting from 100 rays, of which those that are listed are off by that much. Each
 // ray shares a cell with others, so any of them can be set aside.

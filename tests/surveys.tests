@@ -1,6 +1,6 @@
 // Made-up objects and surveys for the tests. They all lie in the square from -1 to 1.
 
-import interiors { Grid, Point, Ray, Reconstruction }
+import interiors { Grid, Point, Ray, Reconstruction, Role }
 import math { pi }
 import random
 
@@ -77,6 +77,10 @@ pub fn picture_of(discs: [Disc], grid: Grid) -> List<F64> {
 // An unknown cell is NaN here, so that it spoils any sum that uses it.
 pub fn values_of(found: Reconstruction) -> List<F64> {
   found.cells.map(cell => cell.value() else F64.nan())
+}
+
+pub fn rays_with(found: Reconstruction, role: Role) -> List<Size> {
+  List.filled_by(found.rays.size, at => Size(at)).filter(at => found.rays[at].role == role)
 }
 
 pub fn mean_distance(a: [F64], b: [F64]) -> F64 {

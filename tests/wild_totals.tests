@@ -1,7 +1,7 @@
 // Surveys of a sound trunk in which one time was mistyped.
 
 import interiors { Bounds, Cell, Grid, Known, Options, Point, Ray, Reconstruction, reconstruct }
-import ./surveys { ray, ring, with_noise }
+import ./surveys { ray, rays_with, ring, with_noise }
 
 const sound_wood = 0.6
 const positive = Bounds { low: 0.0 }
@@ -48,8 +48,7 @@ fn is_all_sound(found: Reconstruction) -> Bool {
 
 // Says whether these rays, and no others, are both named and set aside.
 fn blames(found: Reconstruction, rays: [Size]) -> Bool {
-  all = List.filled_by(found.rays.size, at => Size(at))
-  found.disagreeing == rays and all.filter(at => found.rays[at].role == :set_aside) == rays
+  found.disagreeing == rays and rays_with(found, :set_aside) == rays
 }
 
 test "a wild total is set aside though a cell has no other ray, and that cell is unknown" {
@@ -109,6 +108,14 @@ test "the slip is caught on every ray of five sensors, of which only one is with
   at = each(0..10)
   found = Trunk(5, 5).mistyped(at, 1000.0).picture()
   expect blames(found, [at]) and is_all_sound(found)
+}
+
+test "the slip is caught on two rays of eight sensors, though only three are withheld" {
+  sound = Trunk(8, 6)
+  withheld = rays_with(sound.picture(), :withheld)
+  expect withheld.size == 3
+  found = sound.mistyped(withheld[0], 1000.0).mistyped(withheld[1], 1000.0).picture()
+  expect blames(found, withheld[..2]) and is_all_sound(found)
 }
 
 test "with no refits, a wild total is still fitted" {
