@@ -197,6 +197,42 @@ test "one wild total never spoils a sound trunk, whichever ray it's on" (
   if can_be_checked { expect blames(found, [at]) and is_all_sound(found) }
 }
 
+// A ring of at least 15 rays, so that three slips are few among them.
+type ManySensors = Int where 6 <= it <= 16
+
+fn Trunk.cells_of(self, at: Size) -> Set<Size> {
+  Set.of(interiors.crossings(@grid, @rays[at]).map(it => it.cell))
+}
+
+// Expects the mistyped rays to be named and set aside, and the rest to show a sound trunk.
+fn expect_caught(found: Reconstruction, slips: [Size]) {
+  expect blames(found, slips.sorted())
+  expect is_all_sound(found)
+}
+
+test "wild totals on rays that don't meet are caught, whichever rays are withheld" (
+  sensors: ManySensors,
+  side: Side,
+  withheld: Percent,
+  seed: Int,
+) {
+  var trunk = Trunk(sensors, side)
+  options = Options { withheld_share: F64(withheld) / 100.0, seed }
+  sound = trunk.picture(options: options)
+
+  // The slips go to the smaller of the two sets of rays first, where they weigh the most.
+  var slips = List<Size>()
+  sets = [rays_with(sound, :withheld), rays_with(sound, :fitted)].sorted_by(rays => rays.size)
+  for at in sets[0] + sets[1] {
+    if slips.size < 3 and not slips.any(it => trunk.cells_of(it).has_any(trunk.cells_of(at))) {
+      slips.push(at)
+      trunk = trunk.mistyped(at, 1000.0)
+    }
+  }
+
+  expect_caught(trunk.picture(options: options), slips)
+}
+
 test "what a set-aside ray read makes no difference to the picture" (
   sensors: Sensors,
   choice: u8,
