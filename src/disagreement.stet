@@ -47,9 +47,9 @@ pub fn disagreeing(
 // Returns the rays that are wildly off from even a uniform picture. Where rays are few, a fit that
 // included one would be so spoiled that it no longer stood out.
 pub fn wild_rays(survey: Survey, roles: [Role], factor: F64, tolerance: F64) -> List<Size> {
-  // A ray that's alone in its role would be that role's median, and so could never stand out.
-  is_one_alone = [Role.fitted, Role.withheld].any(role => rays_with(roles, role).size == 1)
-  pooled = roles.map(role => if is_one_alone and role == :withheld { Role.fitted } else { role })
+  // No ray made this picture, so the withheld ones get no median of their own. There may be so few
+  // of them that a wild one would be that median.
+  pooled = roles.map(role => if role == :withheld { Role.fitted } else { role })
   disagreeing(survey, pooled, uniform_picture(survey), factor, max(tolerance, wild_tolerance))
 }
 

@@ -257,11 +257,8 @@ test "the rays that are wild are those that the model names" (seed: Int) {
   for _ in 0..5 {
     scene = any_scene(edit rng)
     var judged = scene.uniform()
-    if scene.roles.count(it => it == :fitted) == 1
-        or scene.roles.count(it => it == :withheld) == 1 {
-      for edit role in judged.roles {
-        if role == :withheld { role = :fitted }
-      }
+    for edit role in judged.roles {
+      if role == :withheld { role = :fitted }
     }
 
     (factor, tolerance) = (pick(edit rng, [1.0, 2.0, 6.0]), pick(edit rng, [0.0, 0.02, 5.0]))
