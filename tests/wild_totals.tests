@@ -118,6 +118,12 @@ test "the slip is caught on two rays of eight sensors, though only three are wit
   expect blames(found, withheld[..2]) and is_all_sound(found)
 }
 
+test "a wild total is caught though it shares a cell with just one ray, which is wilder" {
+  (wild, wilder) = (between(8, 9), between(8, 10))
+  found = Trunk(12, 12).mistyped(wild, 1e3).mistyped(wilder, 1e6).picture(each(positive, wood))
+  expect blames(found, [wild, wilder]) and is_all_sound(found)
+}
+
 test "with no refits, a wild total is still fitted" {
   trunk = Trunk(12, 12).mistyped(between(1, 2), 1000.0)
   found = trunk.picture(wood, options: Options { max_refits: 0 })
