@@ -239,6 +239,36 @@ test "wild totals on rays that don't meet are caught, whichever rays are withhel
   expect_caught(trunk.picture(options: options), slips)
 }
 
+// Returns up to three rays that meet in a cell, which is one of those that the fewest rays share.
+fn Trunk.meeting_rays(self, choice: u8) -> List<Size> {
+  crossed = List.filled_by(@rays.size, at => @cells_of(at))
+  all = List.filled_by(@rays.size, at => Size(at))
+  meetings = List
+    .filled_by(@grid.cell_count(), cell => all.filter(at => crossed[at].has(cell)))
+    .filter(rays => rays.size > 1)
+    .sorted_by(rays => rays.size)
+
+  copy meetings[choice % min(meetings.size, 20)].first_items(3)
+}
+
+test "wild totals of very different sizes don't pass for a flaw in the cell where they meet" (
+  sensors: ManySensors,
+  side: Side,
+  choice: u8,
+  are_negative: [Bool; 3],
+  has_upper_bound: Bool,
+  seed: Int,
+) {
+  var trunk = Trunk(sensors, side)
+  slips = trunk.meeting_rays(choice)
+  for i, at in slips {
+    trunk = trunk.mistyped(at, (if are_negative[i] { -1.0 } else { 1.0 }) * 1e3.powi(i + 1))
+  }
+
+  bounds = if has_upper_bound { wood } else { positive }
+  expect_caught(trunk.picture(bounds, options: Options { seed }), slips)
+}
+
 test "what a set-aside ray read makes no difference to the picture" (
   sensors: Sensors,
   choice: u8,
