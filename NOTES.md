@@ -8,7 +8,7 @@
 - **Is a total that's far too small wild?** Only if it's off by more than three typical totals, as for any other. A total near 0 is also what a good ray through empty space reads, and a survey with no ray out of line mustn't change.
 - **Is a cell's only ray set aside if it disagrees but isn't wild?** Yes. It's treated like any other ray that disagrees, so a ray that the bounds get named doesn't go on to spoil the picture.
 - **Does a set-aside ray still count when the withheld rays are drawn?** Yes, so that the draw stays much the same from one fit to the next. Its total has no part in the picture, but deleting the ray from the input draws other rays to withhold.
-- **May a withheld or set-aside total have a say in which other rays are set aside?** It does. Every ray counts in the medians that rays are judged by, and an earlier fit may have used it. So it can change the picture by changing which rays are fitted, but never by being fitted itself.
+- **May a withheld or set-aside total have a say in which other rays are set aside?** It does. It counts in the medians that rays are judged by, apart from a cell's if it's wild, and an earlier fit may have used it. So it can change the picture by changing which rays are fitted, but never by being fitted itself.
 - **Can "anything already known" be a range for one cell?** It's taken to mean exact values. One pair of bounds covers all the other cells.
 - **Can a grid have three dimensions?** The spec speaks of a picture, so it has two.
 
@@ -33,6 +33,7 @@
 - Cells that are linked by fitted rays start at those rays' mean value. So no total gets into the value of a cell that it isn't linked to.
 - If passes tie, the later one is returned.
 - A ray disagrees if its mismatch, less what moving it half a cell sideways would explain, is above all of these: `disagreement_factor` times the median mismatch (the largest of those for all, fitted and withheld rays), three times the median in each free cell that it shares with other rays, and `tolerance` times the median size of the totals that aren't 0.
+- A ray that disagrees by more than three typical totals is left out of the cells' medians, and the other rays are judged again. A cell with one ray left sets no limit.
 - The median of an even count is the lower of the two middle numbers. An infinite `disagreement_factor` or `tolerance` names no ray.
 - Before the first fit, a ray is wild if it disagrees with a uniform picture by more than three typical totals, with the fitted and withheld rays counted together. If it leaves a cell unknown, but the cells that other rays estimated explain a quarter or more of that mismatch, the first fit is redone with it. That doesn't count as a refit.
 - `disagreeing` is judged against the returned picture. If the refits run out, it may differ from the rays that were set aside.

@@ -13,12 +13,15 @@ import ./roles { Role, count_fitted, rays_with }
 // longest of those is seldom more than twice the median.
 const cell_factor = 3.0
 
-// A ray is only suspected before the first fit if it's off by this many typical totals.
+// A total is only wild if it's off by more than this many typical totals.
 const wild_tolerance = 3.0
 
 // The other rays explain next to none of a wild reading. Even a few of them explain this share of
 // the total along a real seam.
 const borne_out_share = 0.25
+
+// A ray that disagrees unless a cell is to blame, and the mismatch that's left to explain.
+type Suspect { ray: Size, miss: F64 }
 
 // Returns the rays whose mismatch is more than `factor` times the usual one, and more than
 // `tolerance` times a typical total. They're in their original order.
@@ -31,17 +34,29 @@ pub fn disagreeing(
 ) -> List<Size> {
   equations = survey.equations
   misses = equations.map(equation => equation.mismatch(values).abs())
+  typical = typical_total(equations)
+  allowed_anywhere = max(factor * usual_miss(misses, roles), tolerance * typical)
   rays = List.filled_by(equations.size, ray => Size(ray))
-  best_first = rays.sorted_by(ray => misses[ray])
-  usual_in_cell = medians_by_cell(equations, best_first, misses, values.size)
-  allowed_anywhere = max(factor * usual_miss(misses, roles), tolerance * typical_total(equations))
+  suspects = rays
+    .filter(ray => misses[ray] > allowed_anywhere)
+    .map(ray => Suspect { ray, miss: miss_beyond_resolution(survey, ray, values) })
+    .filter(suspect => suspect.miss > allowed_anywhere)
 
-  rays.filter(ray => {
-    if misses[ray] <= allowed_anywhere { return false }
-    miss = miss_beyond_resolution(survey, ray, values)
-    miss > allowed_anywhere
-      and equations[ray].cells.all(cell => miss > cell_factor * usual_in_cell[cell])
-  })
+  // A wild total says nothing about a cell, so the others are judged again without it.
+  var witnesses = rays.sorted_by(ray => misses[ray])
+  loop {
+    decreases witnesses.size
+
+    usual_in_cell = medians_by_cell(equations, witnesses, misses, values.size)
+    named = suspects.filter(it => {
+      equations[it.ray].cells.all(cell => it.miss > cell_factor * usual_in_cell[cell])
+    })
+
+    wild = Set.of(named.filter(it => it.miss > wild_tolerance * typical).map(it => it.ray))
+    trusted = witnesses.filter(ray => not wild.has(ray))
+    if trusted.size == witnesses.size { return named.map(it => it.ray) }
+    witnesses = trusted
+  }
 }
 
 // Returns the rays that are wildly off from even a uniform picture. Where rays are few, a fit that

@@ -56,20 +56,37 @@ fn Scene.unexplained(self, at: Size) -> F64 {
 }
 
 // Returns how far each ray is above the highest of its limits. It disagrees if that's above 0.
+// Wild rays are left out of the cells' medians, one at a time.
 fn Scene.excesses(self, factor: F64, tolerance: F64) -> List<F64> {
+  var wild = List<Size>()
+  loop {
+    excesses = @excesses_without(wild, factor, tolerance)
+    next = @all().find_where(at => {
+      not wild.has(at) and excesses[at] > 1e-9 and @unexplained(at) > 3.0 * @typical_total()
+    }) else return excesses
+
+    wild.push(next)
+  }
+}
+
+fn Scene.typical_total(self) -> F64 {
+  middle(@totals.filter(total => total != 0.0).map(total => total.abs()))
+}
+
+fn Scene.excesses_without(self, wild: [Size], factor: F64, tolerance: F64) -> List<F64> {
   misses = @all().map(at => @miss(at))
   cells = @all().map(at => @free_cells(at))
   common_limits: List<F64> = [
     factor * middle(misses),
     factor * middle(@all().filter(at => @roles[at] == :fitted).map(at => misses[at])),
     factor * middle(@all().filter(at => @roles[at] == :withheld).map(at => misses[at])),
-    tolerance * middle(@totals.filter(total => total != 0.0).map(total => total.abs())),
+    tolerance * @typical_total(),
   ]
 
   @all().map(at => {
     var limits = copy common_limits
     for cell in cells[at] {
-      through = @all().filter(other => cells[other].has(cell))
+      through = @all().filter(other => cells[other].has(cell) and not wild.has(other))
       if through.size > 1 {
         limits.push(3.0 * middle(through.map(other => misses[other])))
       }
@@ -181,14 +198,25 @@ test "a ray has to be above the tolerance times the median size of the totals th
   expect apart([0.0, 0.0, 0.0, 0.0, -4.0, 4.0, 8.001]).named(1.0, 2.0) == [6]
 }
 
-test "a ray has to be above three times the median in a free cell that it shares" {
-  good = [(1, 0.0), (2, 0.0), (3, 0.0)]
-  expect upright([(0, 2.0), (0, 6.0)] + good).named(6.0, 0.0) == []
-  expect upright([(0, 2.0), (0, 6.001)] + good).named(6.0, 0.0) == [1]
+// Two rays share the first cell. Three others match their cells, so the median mismatch is 0, and a
+// typical total is 4.
+fn sharing(first: F64, second: F64) -> Scene {
+  scene = upright([(0, first), (0, second), (5, 4.0), (6, 4.0), (7, 4.0)])
+  Scene { ..scene, values: [0.0, 0.0, 0.0, 0.0, 0.0, 4.0, 4.0, 4.0] }
+}
 
-  var through_known = upright([(0, 2.0), (0, 6.0)] + good)
+test "a ray has to be above three times the median in a free cell that it shares" {
+  expect sharing(2.0, 6.0).named(6.0, 0.0) == []
+  expect sharing(2.0, 6.001).named(6.0, 0.0) == [1]
+
+  var through_known = sharing(2.0, 6.0)
   through_known.known[0] = 0.0
   expect through_known.named(6.0, 0.0) == [0, 1]
+}
+
+test "a named ray stops counting in its cells if it's off by more than three typical totals" {
+  expect sharing(2.0, 12.0).named(6.0, 0.0) == [1]
+  expect sharing(2.0, 12.001).named(6.0, 0.0) == [0, 1]
 }
 
 // Judges an upright ray on two cells that are 4 by 1, so it may move 2 to the left or right. They
