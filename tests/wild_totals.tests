@@ -124,6 +124,14 @@ test "a wild total is caught though it shares a cell with just one ray, which is
   expect blames(found, [wild, wilder]) and is_all_sound(found)
 }
 
+test "a dead sensor's rays are caught, since no flaw within the bounds could give their totals" {
+  var trunk = Trunk(12, 12)
+  dead = List.filled_by(11, other => between(other, 11))
+  for at in dead { trunk.totals[at] = 9999.0 }
+  found = trunk.picture(wood)
+  expect blames(found, dead) and is_all_sound(found)
+}
+
 test "with no refits, a wild total is still fitted" {
   trunk = Trunk(12, 12).mistyped(between(1, 2), 1000.0)
   found = trunk.picture(wood, options: Options { max_refits: 0 })
