@@ -211,7 +211,7 @@ test "one wild total never spoils a sound trunk, whichever ray it's on" (
   if can_be_checked { expect blames(found, [at]) and is_all_sound(found) }
 }
 
-// A ring of at least 15 rays, so that three slips are few among them.
+// A ring of at least 15 rays, so that three slips, or one sensor's, are few among them.
 type ManySensors = Int where 6 <= it <= 16
 
 fn Trunk.cells_of(self, at: Size) -> Set<Size> {
@@ -274,6 +274,34 @@ test "wild totals of very different sizes don't pass for a flaw in the cell wher
   }
 
   bounds = if has_upper_bound { wood } else { positive }
+  expect_caught(trunk.picture(bounds, options: Options { seed }), slips)
+}
+
+test "totals far outside what the bounds allow are caught, however well they agree" (
+  sensors: ManySensors,
+  side: Side,
+  choice: u8,
+  is_whole_sensor: Bool,
+  reading: (Exponent, Bool),
+  seed: Int,
+) {
+  var trunk = Trunk(sensors, side)
+  sensor = choice % sensors
+  slips = if is_whole_sensor {
+    List
+      .filled_by(sensors, other => other)
+      .filter(other => other != sensor)
+      .map(other => between(min(other, sensor), max(other, sensor)))
+  } else {
+    trunk.meeting_rays(choice)
+  }
+
+  (exponent, is_negative) = reading
+  for at in slips {
+    trunk.totals[at] = (if is_negative { -1.0 } else { 1.0 }) * 10.0.powi(exponent)
+  }
+
+  bounds = if is_negative { positive } else { wood }
   expect_caught(trunk.picture(bounds, options: Options { seed }), slips)
 }
 
