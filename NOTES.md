@@ -33,6 +33,7 @@
 - Cells that are linked by fitted rays start at those rays' mean value. So no total gets into the value of a cell that it isn't linked to.
 - If passes tie, the later one is returned.
 - A ray disagrees if its mismatch, less what moving it half a cell sideways would explain, is above all of these: `disagreement_factor` times the median mismatch (the largest of those for all, fitted and withheld rays), three times the median in each free cell that it shares with other rays, and `tolerance` times the median size of the totals that aren't 0.
+- The cells set no limit for a ray whose total is further from all that the bounds allow than three typical totals and the other two limits. It's left out of their medians.
 - A ray that disagrees by more than three typical totals is left out of the cells' medians, and the other rays are judged again. A cell with one ray left sets no limit.
 - The median of an even count is the lower of the two middle numbers. An infinite `disagreement_factor` or `tolerance` names no ray.
 - Before the first fit, a ray is wild if it disagrees with a uniform picture by more than three typical totals, with the fitted and withheld rays counted together. If it leaves a cell unknown, but the cells that other rays estimated explain a quarter or more of that mismatch, the first fit is redone with it. That doesn't count as a refit.

@@ -3,11 +3,12 @@
 // A large mismatch isn't enough. The rays through a small flaw that the picture hasn't caught up
 // with have one too, and those are the rays that the user cares about most. So a ray is also
 // compared with the others through each cell that it crosses. If most of them are far off in any
-// one cell, that cell is to blame and not the ray.
+// one cell, that cell is to blame and not the ray, unless the bounds rule out any such flaw.
 
 import sorted
 import ./equations { Equation, Survey, count_rays }
 import ./roles { Role, count_fitted, rays_with }
+import ./solver { Bounds }
 
 // A wrong cell throws each of its rays off in proportion to that ray's length in it, and the
 // longest of those is seldom more than twice the median.
@@ -27,6 +28,7 @@ type Suspect { ray: Size, miss: F64 }
 // `tolerance` times a typical total. They're in their original order.
 pub fn disagreeing(
   survey: Survey,
+  bounds: Bounds,
   roles: [Role],
   values: [F64],
   factor: F64,
@@ -42,17 +44,23 @@ pub fn disagreeing(
     .map(ray => Suspect { ray, miss: miss_beyond_resolution(survey, ray, values) })
     .filter(suspect => suspect.miss > allowed_anywhere)
 
+  wild_miss = max(allowed_anywhere, wild_tolerance * typical)
+  impossible = Set.of(
+    suspects.map(it => it.ray).filter(ray => miss_beyond_bounds(equations[ray], bounds) > wild_miss)
+  )
+
   // A wild total says nothing about a cell, so the others are judged again without it.
-  var witnesses = rays.sorted_by(ray => misses[ray])
+  var witnesses = rays.filter(ray => not impossible.has(ray)).sorted_by(ray => misses[ray])
   loop {
     decreases witnesses.size
 
     usual_in_cell = medians_by_cell(equations, witnesses, misses, values.size)
     named = suspects.filter(it => {
-      equations[it.ray].cells.all(cell => it.miss > cell_factor * usual_in_cell[cell])
+      impossible.has(it.ray)
+        or equations[it.ray].cells.all(cell => it.miss > cell_factor * usual_in_cell[cell])
     })
 
-    wild = Set.of(named.filter(it => it.miss > wild_tolerance * typical).map(it => it.ray))
+    wild = Set.of(named.filter(it => it.miss > wild_miss).map(it => it.ray))
     trusted = witnesses.filter(ray => not wild.has(ray))
     if trusted.size == witnesses.size { return named.map(it => it.ray) }
     witnesses = trusted
@@ -61,11 +69,24 @@ pub fn disagreeing(
 
 // Returns the rays that are wildly off from even a uniform picture. Where rays are few, a fit that
 // included one would be so spoiled that it no longer stood out.
-pub fn wild_rays(survey: Survey, roles: [Role], factor: F64, tolerance: F64) -> List<Size> {
+pub fn wild_rays(
+  survey: Survey,
+  bounds: Bounds,
+  roles: [Role],
+  factor: F64,
+  tolerance: F64,
+) -> List<Size> {
   // No ray made this picture, so the withheld ones get no median of their own. There may be so few
   // of them that a wild one would be that median.
   pooled = roles.map(role => if role == :withheld { Role.fitted } else { role })
-  disagreeing(survey, pooled, uniform_picture(survey), factor, max(tolerance, wild_tolerance))
+  disagreeing(
+    survey,
+    bounds,
+    pooled,
+    uniform_picture(survey),
+    factor,
+    max(tolerance, wild_tolerance),
+  )
 }
 
 // Returns the wild rays that deserve to be fitted after all, given a picture made without them. One
@@ -122,6 +143,13 @@ fn miss_beyond_resolution(survey: Survey, at: Size, values: [F64]) -> F64 {
   }
 
   max(max(lowest, -highest), 0.0)
+}
+
+// Returns the mismatch that would be left if all the ray's free cells did their best within the
+// bounds. It's 0 if there are none.
+fn miss_beyond_bounds(equation: Equation, bounds: Bounds) -> F64 {
+  needed = equation.mean_value() else return 0.0
+  (needed - needed.clamp(bounds.low, bounds.high)).abs() * equation.free_length
 }
 
 // Returns the median mismatch of the rays through each cell, or 0 where there's only one ray.

@@ -13,12 +13,13 @@ data Scene {
   totals: List<F64>,
   roles: List<Role>,
   values: List<F64>,
+  bounds: Bounds = Bounds {},
 }
 
 fn Scene.survey(self) -> Survey { Survey(@grid, @known, @rays, @totals) }
 
 fn Scene.named(self, factor: F64, tolerance: F64) -> List<Size> {
-  disagreeing(@survey(), @roles, @values, factor, tolerance)
+  disagreeing(@survey(), @bounds, @roles, @values, factor, tolerance)
 }
 
 // The model follows the words of NOTES.md. It shares only `crossings` with the code.
@@ -55,46 +56,55 @@ fn Scene.unexplained(self, at: Size) -> F64 {
   (@totals[at] - @totals[at].clamp(predictions[0], predictions[2])).abs()
 }
 
+// Returns how far a total is outside the range that pictures within the bounds give its ray.
+fn Scene.out_of_reach(self, at: Size) -> F64 {
+  if @free_cells(at).is_empty() { return 0.0 }
+  lowest = @with_values(@bounds.low).predict(@rays[at])
+  highest = @with_values(@bounds.high).predict(@rays[at])
+  (@totals[at] - @totals[at].clamp(lowest, highest)).abs()
+}
+
 // Returns how far each ray is above the highest of its limits. It disagrees if that's above 0.
-// Wild rays are left out of the cells' medians, one at a time.
 fn Scene.excesses(self, factor: F64, tolerance: F64) -> List<F64> {
-  var wild = List<Size>()
+  misses = @all().map(at => @miss(at))
+  unexplained = @all().map(at => @unexplained(at))
+  cells = @all().map(at => @free_cells(at))
+  typical = middle(@totals.filter(total => total != 0.0).map(total => total.abs()))
+  common_limit = highest_of([
+    factor * middle(misses),
+    factor * middle(@all().filter(at => @roles[at] == :fitted).map(at => misses[at])),
+    factor * middle(@all().filter(at => @roles[at] == :withheld).map(at => misses[at])),
+    tolerance * typical,
+  ])
+
+  // Wild rays have no part in the cells' limits. Those that the bounds don't give away are found
+  // one at a time.
+  var wild = @all().filter(at => {
+    unexplained[at] > common_limit and @out_of_reach(at) > max(common_limit, 3.0 * typical)
+  })
+
   loop {
-    excesses = @excesses_without(wild, factor, tolerance)
+    excesses = @all().map(at => {
+      var limits: List<F64> = [common_limit]
+      for cell in cells[at] {
+        through = @all().filter(other => cells[other].has(cell) and not wild.has(other))
+        if through.size > 1 and not wild.has(at) {
+          limits.push(3.0 * middle(through.map(other => misses[other])))
+        }
+      }
+
+      unexplained[at] - highest_of(limits)
+    })
+
     next = @all().find_where(at => {
-      not wild.has(at) and excesses[at] > 1e-9 and @unexplained(at) > 3.0 * @typical_total()
+      not wild.has(at) and excesses[at] > 1e-9 and unexplained[at] > 3.0 * typical
     }) else return excesses
 
     wild.push(next)
   }
 }
 
-fn Scene.typical_total(self) -> F64 {
-  middle(@totals.filter(total => total != 0.0).map(total => total.abs()))
-}
-
-fn Scene.excesses_without(self, wild: [Size], factor: F64, tolerance: F64) -> List<F64> {
-  misses = @all().map(at => @miss(at))
-  cells = @all().map(at => @free_cells(at))
-  common_limits: List<F64> = [
-    factor * middle(misses),
-    factor * middle(@all().filter(at => @roles[at] == :fitted).map(at => misses[at])),
-    factor * middle(@all().filter(at => @roles[at] == :withheld).map(at => misses[at])),
-    tolerance * @typical_total(),
-  ]
-
-  @all().map(at => {
-    var limits = copy common_limits
-    for cell in cells[at] {
-      through = @all().filter(other => cells[other].has(cell) and not wild.has(other))
-      if through.size > 1 {
-        limits.push(3.0 * middle(through.map(other => misses[other])))
-      }
-    }
-
-    @unexplained(at) - (limits.max() else panic("there are always limits"))
-  })
-}
+fn highest_of(limits: [F64]) -> F64 { limits.max() else panic("there are always limits") }
 
 // The model rounds differently, so a ray that's at its limit may go either way. The examples below
 // are exact, and cover those.
@@ -136,6 +146,7 @@ fn any_scene(edit rng: random.Rng) -> Scene {
       pick(edit rng, Role.all)
     }),
     values: List.filled_by(grid.cell_count(), _ => rng.float()),
+    bounds: pick(edit rng, [Bounds {}, Bounds { low: 0.0 }, Bounds { low: 0.0, high: 1.0 }]),
   }
 
   share_empty = pick(edit rng, [0.0, 0.1, 0.6])
@@ -219,6 +230,17 @@ test "a named ray stops counting in its cells if it's off by more than three typ
   expect sharing(2.0, 12.001).named(6.0, 0.0) == [0, 1]
 }
 
+test "no cell is blamed for totals that are over three typical totals outside the bounds" {
+  (sign, bounds) = each((1.0, Bounds { high: 8.0 }), (-1.0, Bounds { low: -8.0 }))
+  expect Scene { ..sharing(sign * 20.0, sign * 20.0), bounds }.named(6.0, 0.0) == []
+
+  beyond = Scene { ..sharing(sign * 20.001, sign * 20.001), bounds }
+  expect beyond.named(6.0, 0.0) == [0, 1]
+
+  // A higher limit for all the rays applies here too.
+  expect beyond.named(6.0, 4.0) == []
+}
+
 // Judges an upright ray on two cells that are 4 by 1, so it may move 2 to the left or right. They
 // give it a total of 1 or 9, or 5 along their border. Two other rays set the median mismatch.
 fn is_named_at(x: F64, total: F64, usual: F64 = 0.0) -> Bool {
@@ -290,7 +312,7 @@ test "the rays that are wild are those that the model names" (seed: Int) {
     }
 
     (factor, tolerance) = (pick(edit rng, [1.0, 2.0, 6.0]), pick(edit rng, [0.0, 0.02, 5.0]))
-    wild = wild_rays(scene.survey(), scene.roles, factor, tolerance)
+    wild = wild_rays(scene.survey(), scene.bounds, scene.roles, factor, tolerance)
     expect_above(wild, judged.excesses(factor, max(tolerance, 3.0)))
   }
 }
@@ -306,13 +328,18 @@ test "a ray is wild if it's off by more than three typical totals, or a higher t
   )
 
   scene = apart([2.0, 2.0, 2.0, total])
-  expect wild_rays(scene.survey(), scene.roles, 6.0, tolerance).has(3) == is_wild
+  expect wild_rays(scene.survey(), scene.bounds, scene.roles, 6.0, tolerance).has(3) == is_wild
 }
 
 test "a ray that's alone in its role can still be wild" {
   (rest, alone) = each((Role.fitted, Role.withheld), (Role.withheld, Role.fitted))
-  expect wild_rays(apart([2.0, 2.0, 2.0, 99.0]).survey(), [rest, rest, rest, alone], 6.0, 0.0)
-    == [3]
+  expect wild_rays(
+    apart([2.0, 2.0, 2.0, 99.0]).survey(),
+    Bounds {},
+    [rest, rest, rest, alone],
+    6.0,
+    0.0,
+  ) == [3]
 }
 
 // Three rays each measure a cell, at a level of 1. A wild one, which reads 18, runs on from the

@@ -24,10 +24,11 @@ pub spec fn Attempt.comes_from(self, survey: Survey, bounds: Bounds, options: Op
     options.relaxation,
   )
     and disagreeing(
-      survey, @roles, @fit.values, options.disagreement_factor, options.tolerance,
+      survey, bounds, @roles, @fit.values, options.disagreement_factor, options.tolerance,
     ) returns _
-    and @disagreeing
-      == disagreeing(survey, @roles, @fit.values, options.disagreement_factor, options.tolerance)
+    and @disagreeing == disagreeing(
+      survey, bounds, @roles, @fit.values, options.disagreement_factor, options.tolerance,
+    )
 }
 
 // Stops when the rays that disagree are the ones that were left out, or the refits are used up.
@@ -59,7 +60,7 @@ fn first_attempt(survey: Survey, bounds: Bounds, options: Options) -> Attempt {
   roles = roles_without([], survey, options)
   if options.max_refits == 0 { return attempt_with(survey, roles, bounds, options) }
 
-  wild = wild_rays(survey, roles, options.disagreement_factor, options.tolerance)
+  wild = wild_rays(survey, bounds, roles, options.disagreement_factor, options.tolerance)
   attempt = attempt_with(survey, roles_without(wild, survey, options), bounds, options)
   cleared = Set.of(borne_out(survey, wild, attempt.roles, attempt.fit.values))
   if cleared.is_empty() { return attempt }
@@ -94,7 +95,7 @@ fn attempt_with(
   )
   Attempt {
     disagreeing: disagreeing(
-      survey, roles, fit.values, options.disagreement_factor, options.tolerance,
+      survey, bounds, roles, fit.values, options.disagreement_factor, options.tolerance,
     ),
     roles,
     fit,

@@ -29,6 +29,6 @@ test "when one wild ray is borne out, another stays out of the first fit" {
   // though it looks wild and has the third cell to itself.
   sound = List.filled(5, (0.0, 1.0, 1.0)) + [(1.0, 1.02, 1.0)]
   survey = along_row(3, sound + [(0.0, 1.0, 1e6), (1.0, 3.0, 51.0)])
-  expect wild_rays(survey, [Role.fitted; 8], 6.0, 0.02) == [6, 7]
+  expect wild_rays(survey, Bounds {}, [Role.fitted; 8], 6.0, 0.02) == [6, 7]
   expect first_set_aside(survey, Options {}) == [6]
 }
