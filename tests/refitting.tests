@@ -2,7 +2,7 @@
 
 import interiors { Bounds, Options, Reconstruction, reconstruct }
 import random
-import ./surveys { casting, measure_discs, rays_with, square, views, with_noise }
+import ./surveys { Disc, casting, measure_discs, rays_with, ring, square, views, with_noise }
 
 const positive = Bounds { low: 0.0 }
 
@@ -59,6 +59,20 @@ test "refits go on for as long as they're allowed, when one bad ray hides the ne
   expect after_refits(errors, 1) == ([14], [14, 15])
   expect after_refits(errors, 2) == ([14, 15], [14, 15, 55])
   expect after_refits(errors, each(3, Int.max_value())) == ([14, 15, 55], [14, 15, 55])
+}
+
+test "refits that go round in a circle end, however many are allowed" {
+  // One ray disagrees whenever it's in use, and is cleared whenever it's set aside.
+  trunk = [
+    Disc { x: 0.0, y: 0.0, radius: 1.0, value: 1.0 },
+    Disc { x: -0.3, y: 0.1, radius: 0.3, value: 1.0 },
+  ]
+
+  totals = measure_discs(trunk, ring(8))
+  is_odd = each(false, true)
+  max_refits = each(0, 2, Int.max_value() - 1) + Int(is_odd)
+  found = reconstruct(square(8), ring(8), totals, positive, [], Options { max_refits })
+  expect rays_with(found, :set_aside).has(7) == is_odd and found.disagreeing.has(7) != is_odd
 }
 
 test "leaving out a wild total doesn't use up a refit" {
