@@ -38,8 +38,11 @@ test "each refit sets aside just the rays that disagreed with the fit before" (s
   var rng = random.new(seed)
   errors = List.filled_by(rng.below(12), _ => (rng.below(100), 2.0 * rng.normal()))
   options = Options { seed, passes: 4, disagreement_factor: 2.0 + 4.0 * rng.float() }
-  var before = misread(errors, Options { ..options, max_refits: 1 })
-  for max_refits in 2..=4 {
+
+  // However many are allowed, the call has to return, and with what that many refits would give.
+  first = each(1, 1_000_000_000_000)
+  var before = misread(errors, Options { ..options, max_refits: first })
+  for max_refits in first + 1..=first + 3 {
     after = misread(errors, Options { ..options, max_refits })
     expect rays_with(after, :set_aside) == before.disagreeing
     if rays_with(before, :set_aside) == before.disagreeing { expect after == before }
