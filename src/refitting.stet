@@ -46,10 +46,22 @@ pub fn settle(survey: Survey, bounds: Bounds, options: Options) -> Attempt {
   claim result.comes_from(survey, bounds, options)
 
   var attempt = first_attempt(survey, bounds, options)
-  for _ in 0..options.max_refits {
+  var tried = List<List<Role>>(), refits_left = options.max_refits
+  while refits_left > 0 {
+    decreases refits_left
+
+    tried.push(attempt.roles)
     roles = roles_without(attempt.disagreeing, survey, options)
-    if roles == attempt.roles { break }
+
+    // The same roles give the same fit, so once they come round again, whole rounds can be skipped.
+    // If nothing changes any more, a round is one refit, and none are left.
+    if tried.find_last_where(earlier => earlier == roles) is some(at) {
+      refits_left %= tried.size - at
+      if refits_left == 0 { break }
+    }
+
     attempt = attempt_with(survey, roles, bounds, options)
+    refits_left -= 1
   }
 
   attempt
