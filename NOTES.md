@@ -6,6 +6,11 @@
 - **What if no ray can be withheld?** Then no pass predicts better than another. The last pass is returned, and the result shows that nothing was withheld.
 - **Should a ray that disagrees still shape the picture?** The spec only says to return it. By default the picture is fitted again without it, since one wild total would spoil every cell. The returned pass is then the best of the last fit.
 - **Is a total that's far too small wild?** Only if it's off by more than three typical totals, as for any other. A total near 0 is also what a good ray through empty space reads, and a survey with no ray out of line mustn't change.
+- **Should a dead sensor that reads 0 be caught when the lower bound rules that out?** It isn't, and it may spoil the picture with no ray named. Rays that agree on a cell are only overruled if they're three typical totals outside the bounds. A lower limit would catch it, but would also set aside the rays through real rot that's a little beyond the bounds.
+- **Are rays that agree on a flaw far outside the bounds believed?** No. They can't be told from a dead sensor's, so they're named and set aside. With no bound on that side they're believed, and then a dead sensor spoils the picture with no ray named.
+- **How often may a good ray be named?** Rule 6 is kept only as far as the limits under "Other rules" go. With 12 to 32 sensors and a flaw of one cell, exact totals often get a ray or two named, mostly ones that had been withheld. Looser limits would miss more real errors.
+- **Should a moderate error on the only withheld ray be named?** It isn't, since that ray is its own median, and it still chooses the pass. Judging it by the fitted rays would often blame a good ray in a small survey.
+- **What if the refits never settle?** A ray may be named whenever it's in use, and cleared whenever it's set aside. The result is then that of the last refit allowed, so the ray may be set aside but not named. It could instead be kept in the picture for good.
 - **Is a cell's only ray set aside if it disagrees but isn't wild?** Yes. It's treated like any other ray that disagrees, so a ray that the bounds get named doesn't go on to spoil the picture.
 - **Does a set-aside ray still count when the withheld rays are drawn?** Yes, so that the draw stays much the same from one fit to the next. Its total has no part in the picture, but deleting the ray from the input draws other rays to withhold.
 - **May a withheld or set-aside total have a say in which other rays are set aside?** It does. It counts in the medians that rays are judged by, apart from a cell's if it's wild, and an earlier fit may have used it. So it can change the picture by changing which rays are fitted, but never by being fitted itself.

@@ -75,11 +75,13 @@ To change a setting, pass `Options` after the known cells. src/options.stet expl
 | `withheld_share` | 0.1 | | `max_refits` | 3 |
 | `seed` | 0 | | | |
 
-A ray can only be checked by other rays. With a dozen directions or fewer, a moderate error may go into the picture unnoticed, and a good ray that runs right along a thin seam may be named and set aside. So look at the rays that are named. `max_refits: 0` reports them without leaving them out, but a wild total may then go unnamed, since the picture bends to fit it.
+A ray can only be checked by other rays. With a dozen directions or fewer, a moderate error may go into the picture unnoticed. A good ray may be named and set aside if it runs along a thin seam or meets a sharp flaw, and the flaw may then look fainter than it is. So look at the rays that are named, and at those that are set aside, since the two can differ. `max_refits: 0` reports them without leaving them out, but a wild total may then go unnamed, since the picture bends to fit it.
 
 The totals can't tell a wild reading from an extreme cell that only one ray sees. It's taken as a wild reading, so the ray is named and the cell is unknown. Measure that ray again, or add another through the cell. A ray that shares no cell with another, apart from known cells, can't be checked at all, and is never set aside.
 
-A total counts as wild if it's off by more than three typical totals. One that's far too small is seldom off by that much, so it may go unnoticed like any moderate error. And if wild totals are on most of the rays through one cell, such as two of three, they look like a flaw there and may go unnamed.
+A total counts as wild if it's off by more than three typical totals. One that's far too small is seldom off by that much, so it may go unnoticed like any moderate error. If just one ray is withheld, a moderate error on it is never named.
+
+**Give both bounds, and leave out readings that you know have failed.** Bad totals of much the same size on most of the rays through one cell, as from a dead sensor, look like a flaw there. They may spoil the whole picture with no ray named, unless they're more than three typical totals outside what your bounds allow. Totals of 0 seldom are. Make the bounds wide enough for any real flaw, though, or its rays may be set aside.
 
 On one core, with one refit, a grid of 128 by 128 with 16,000 rays took 1.4 s and 40 MB. One of 256 by 256 with 66,000 rays took 11 s and 270 MB, and one of 512 by 512 with 262,000 rays took two minutes and 2 GB.
 
@@ -92,13 +94,13 @@ These hold for every call of `reconstruct` that returns or fails.
 - A cell that you didn't give has an estimate exactly when a fitted ray's crossings include it, and is otherwise unknown. Only set-aside rays cross an unknown cell, and with no refits no ray is set aside.
 
 **The picture**
-- Every pass is run, and none has a lower withheld error than the one that's chosen. A tie goes to the later pass.
+- Every pass is run, and none has a lower withheld error than the one that's chosen. A tie goes to the later pass. That any rays are withheld, and how many, is only tested.
 - The estimates are the chosen pass's values, and the passes are made from the fitted rays alone. Each withheld error is that pass's on the withheld rays. The predicted totals and the rays that disagree are worked out from the returned pass. The arithmetic of a pass, a prediction and a mean error is only tested.
 - Take two surveys that differ only in their totals, and whose rays end up in the same roles. If only set-aside totals differ, they have the same cells, withheld errors and chosen pass. If withheld totals differ too, they have the same cells whenever the same pass is chosen. This stops at the roles, since any total has a say in which rays are set aside.
 
 **Crossings**
 
-A ray is first turned into a line that's measured in cells. That step, the line's position at each border, and its length per cell are only tested. From there:
+A ray is first turned into a line that's measured in cells. That step, the line's position at each border, its length per cell, and how two cells divide a piece between them are only tested. From there:
 - The line is cut into a piece for each column, or each row if it's steep. Within the grid, the pieces have no gap or overlap.
 - A cell is listed exactly when a piece passes through it or runs along its border, and is never listed twice. Its length is its share of that piece.
 - A piece's shares add up to the part of it that's inside the grid. That's exact for one that runs along the grid, even on a border. For a sloping one, it's to within 1e-14 for each cell of the grid's side, given that it rises by at least 1e-30 of a cell and is within 1e10 cells of the grid. That those in the grid always do is only tested.
@@ -112,8 +114,10 @@ A ray is first turned into a line that's measured in cells. That step, the line'
 - Crossings match an exact model in whole numbers, including rays along borders and through corners. On grids of up to 256 by 256, the lengths of generated rays add up to their length inside the grid, even if they only just miss a border.
 - Made-up objects are recovered, noise averages out, and no pass moves away from a picture that fits every ray.
 - The rays that disagree, and those that are wild, match a plain model of the rules in NOTES.md on generated surveys. Each limit in those rules has an example on either side of it.
-- The seed and the share choose the withheld rays. Each refit sets aside the rays that disagreed with the fit before, until nothing changes or `max_refits` is reached.
-- Misread rays are named and don't spoil the picture, while noise, edges and small flaws aren't blamed on rays.
+- The seed and the share choose the withheld rays. Each refit sets aside the rays that disagreed with the fit before, until nothing changes or `max_refits` is reached. Refits that go round in a circle end quickly, however many are allowed.
+- In examples with 16 directions or more, misread rays are named and don't spoil the picture, while noise, edges and a small flaw aren't blamed on rays.
 - On sound trunks with 4 to 16 sensors, one total that's 100 or more times too large is named and set aside, whichever ray it's on. From 1,000 times up, its size makes no difference to the result, roles included.
+- With 6 to 16 sensors, up to three wild totals are all caught if their rays don't meet or their sizes are far apart. So are all of a dead sensor's, if they're far outside the bounds.
+- A total has no part in a pass's values for cells that no chain of rays links it to.
 - Coverage gaps match a count by degrees, the missing direction is in the middle of the widest, and successive groups are far apart.
 - The extremes of the accepted numbers don't overflow. That's also checked on every update, where a NaN would panic. Indexes and counts are checked at run time where they aren't proved.
