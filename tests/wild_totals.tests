@@ -1,54 +1,10 @@
 // Surveys of a sound trunk in which one time was mistyped.
 
-import interiors { Bounds, Cell, Grid, Known, Options, Point, Ray, Reconstruction, reconstruct }
-import ./surveys { ray, rays_with, ring, with_noise }
-
-const sound_wood = 0.6
-const positive = Bounds { low: 0.0 }
-const wood = Bounds { low: 0.4, high: 3.0 }
-
-data Trunk { grid: Grid, rays: List<Ray>, totals: List<F64> }
-
-fn Trunk.new(sensors: Size, side: Int) -> Trunk {
-  rays =
-    ring(sensors).map(it => ray(0.3 * it.from.x, 0.3 * it.from.y, 0.3 * it.to.x, 0.3 * it.to.y))
-
-  Trunk {
-    grid: Grid.new(side, side, Point.new(-0.3, -0.3), Point.new(0.3, 0.3)),
-    totals: rays.map(it => sound_wood * (it.to.x - it.from.x).hypot(it.to.y - it.from.y)),
-    rays,
-  }
-}
-
-fn Trunk.mistyped(self, at: Size, factor: F64) -> Trunk {
-  var totals = copy @totals
-  totals[at] *= factor
-  Trunk { ..self, totals }
-}
-
-fn Trunk.picture(
-  self,
-  bounds: Bounds = positive,
-  known: [Known] = [],
-  options: Options = Options {},
-) -> Reconstruction {
-  reconstruct(@grid, @rays, @totals, bounds, known, options)
-}
-
-// Returns the position in a ring of the ray between two sensors.
-fn between(lower: Size, higher: Size) -> Size { higher * (higher - 1) / 2 + lower }
-
-fn is_sound(cell: Cell) -> Bool {
-  cell is :estimated(value) and (value - sound_wood).abs() <= 0.001
-}
-
-fn is_all_sound(found: Reconstruction) -> Bool {
-  found.cells.all(cell => cell is not :estimated(_) or is_sound(cell))
-}
-
-// Says whether these rays, and no others, are both named and set aside.
-fn blames(found: Reconstruction, rays: [Size]) -> Bool {
-  found.disagreeing == rays and rays_with(found, :set_aside) == rays
+import interiors { Bounds, Grid, Known, Options, Point, Reconstruction, reconstruct }
+import ./surveys { ray, rays_with, with_noise }
+import ./trunks {
+  Trunk, between, blames, is_all_sound, is_sound, positive, rays_of, shares_a_free_cell, sound_wood,
+  wood,
 }
 
 test "a wild total is set aside though a cell has no other ray, and that cell is unknown" {
@@ -178,14 +134,6 @@ type Side = Int where 4 <= it <= 18
 type Percent = Int where 0 <= it <= 99
 type Exponent = Int where 2 <= it <= 50
 
-fn shares_a_free_cell(trunk: Trunk, at: Size, known: [Known]) -> Bool {
-  seen = interiors.coverage(trunk.grid, trunk.rays)
-  interiors.crossings(trunk.grid, trunk.rays[at]).any(crossing => {
-    seen[crossing.cell].rays > 1
-      and not known.any(it => trunk.grid.index(it.column, it.row) == crossing.cell)
-  })
-}
-
 test "one wild total never spoils a sound trunk, whichever ray it's on" (
   sensors: Sensors,
   side: Side,
@@ -286,12 +234,8 @@ test "totals far outside what the bounds allow are caught, however well they agr
   seed: Int,
 ) {
   var trunk = Trunk(sensors, side)
-  sensor = choice % sensors
   slips = if is_whole_sensor {
-    List
-      .filled_by(sensors, other => other)
-      .filter(other => other != sensor)
-      .map(other => between(min(other, sensor), max(other, sensor)))
+    rays_of(choice % sensors, sensors)
   } else {
     trunk.meeting_rays(choice)
   }

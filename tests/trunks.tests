@@ -1,0 +1,68 @@
+// A made-up trunk with a ring of sensors, for the tests.
+
+import interiors { Bounds, Cell, Grid, Known, Options, Point, Ray, Reconstruction, reconstruct }
+import ./surveys { ray, rays_with, ring }
+
+pub const sound_wood = 0.6
+pub const positive = Bounds { low: 0.0 }
+pub const wood = Bounds { low: 0.4, high: 3.0 }
+
+pub data Trunk { grid: Grid, rays: List<Ray>, totals: List<F64> }
+
+pub fn Trunk.new(sensors: Size, side: Int) -> Trunk {
+  rays =
+    ring(sensors).map(it => ray(0.3 * it.from.x, 0.3 * it.from.y, 0.3 * it.to.x, 0.3 * it.to.y))
+
+  Trunk {
+    grid: Grid.new(side, side, Point.new(-0.3, -0.3), Point.new(0.3, 0.3)),
+    totals: rays.map(it => sound_wood * (it.to.x - it.from.x).hypot(it.to.y - it.from.y)),
+    rays,
+  }
+}
+
+pub fn Trunk.mistyped(self, at: Size, factor: F64) -> Trunk {
+  var totals = copy @totals
+  totals[at] *= factor
+  Trunk { ..self, totals }
+}
+
+pub fn Trunk.picture(
+  self,
+  bounds: Bounds = positive,
+  known: [Known] = [],
+  options: Options = Options {},
+) -> Reconstruction {
+  reconstruct(@grid, @rays, @totals, bounds, known, options)
+}
+
+// Returns the position in a ring of the ray between two sensors.
+pub fn between(lower: Size, higher: Size) -> Size { higher * (higher - 1) / 2 + lower }
+
+pub fn is_sound(cell: Cell) -> Bool {
+  cell is :estimated(value) and (value - sound_wood).abs() <= 0.001
+}
+
+pub fn is_all_sound(found: Reconstruction) -> Bool {
+  found.cells.all(cell => cell is not :estimated(_) or is_sound(cell))
+}
+
+// Says whether these rays, and no others, are both named and set aside.
+pub fn blames(found: Reconstruction, rays: [Size]) -> Bool {
+  found.disagreeing == rays and rays_with(found, :set_aside) == rays
+}
+
+pub fn shares_a_free_cell(trunk: Trunk, at: Size, known: [Known]) -> Bool {
+  seen = interiors.coverage(trunk.grid, trunk.rays)
+  interiors.crossings(trunk.grid, trunk.rays[at]).any(crossing => {
+    seen[crossing.cell].rays > 1
+      and not known.any(it => trunk.grid.index(it.column, it.row) == crossing.cell)
+  })
+}
+
+// Returns the positions in a ring of one sensor's rays, in rising order.
+pub fn rays_of(sensor: Size, sensors: Size) -> List<Size> {
+  List
+    .filled_by(sensors, other => other)
+    .filter(other => other != sensor)
+    .map(other => between(min(other, sensor), max(other, sensor)))
+}
