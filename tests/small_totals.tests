@@ -1,8 +1,12 @@
 // Surveys with totals that are too small for any picture within the bounds, as from a dead sensor.
 
 import interiors { Bounds, Grid, Known, Options, Point, reconstruct }
+import math
+import random
 import ./surveys { ray, rays_with }
-import ./trunks { Trunk, between, blames, is_sound, rays_of, wood }
+import ./trunks {
+  Trunk, between, blames, is_all_sound, is_sound, rays_of, shares_a_free_cell, wood,
+}
 
 fn Trunk.reading(self, rays: [Size], total: F64) -> Trunk {
   var totals = copy @totals
@@ -56,4 +60,69 @@ test "a least total counts known cells at their values, even below the lower bou
   known = [0, 1, 2].map(column => Known { column, row: 0, value: 0.0 })
   found = reconstruct(grid, rays, [1.0, 1.0, 1.0], Bounds { low: 1.0, high: 10.0 }, known)
   expect blames(found, []) and found.cells[3] == :estimated(1.0)
+}
+
+type Sensors = Int where 6 <= it <= 16
+type Side = Int where 4 <= it <= 12
+type Percent = Int where 0 <= it <= 99
+
+test "sensors that read 0 never spoil a sound trunk, however many are dead" (
+  sensors: Sensors,
+  side: Side,
+  choices: List<u8>,
+  withheld: Percent,
+  seed: Int,
+) {
+  dead = Set.of(choices.flat_map(choice => rays_of(choice % sensors, sensors))).keys().sorted()
+  options = Options { withheld_share: F64(withheld) / 100.0, seed, max_refits: 1 }
+  found = Trunk(sensors, side).reading(dead, 0.0).picture(wood, [], options)
+  expect blames(found, dead) and is_all_sound(found)
+}
+
+// Follows the words of NOTES.md, and shares only `crossings` with the code.
+fn Trunk.is_too_small(self, at: Size, low: F64, known: [Known], tolerance: F64) -> Bool {
+  least = math.sum_of(interiors.crossings(@grid, @rays[at]), crossing => {
+    given = known.first_where(it => @grid.index(it.column, it.row) == crossing.cell)
+    crossing.length * (given?.value else low)
+  })
+
+  sizes = @totals.filter(total => total != 0.0).map(total => total.abs()).sorted_by(it => it)
+  typical = if sizes.is_empty() { 0.0 } else { sizes[(sizes.size - 1) / 2] }
+  least > 0.0 and @totals[at] < least / 2.0 and least - @totals[at] > tolerance * typical
+}
+
+test "a total that's too small is named and set aside, whatever the other rays read" (
+  sensors: Sensors,
+  side: Side,
+  share_misread: Percent,
+  seed: Int,
+) {
+  var rng = random.new(seed), trunk = Trunk(sensors, side)
+  for edit total in trunk.totals {
+    if rng.below(100) < share_misread {
+      total *= [0.0, rng.float(), -rng.float(), 1000.0][rng.below(4)]
+    }
+  }
+
+  known = List.filled_by(rng.below(side * side), at => {
+    Known { column: at % side, row: at / side, value: rng.float() }
+  })
+
+  low = [-F64.infinity(), -0.1, 0.0, 0.4, 2.0][rng.below(5)]
+  options = Options {
+    passes: 3,
+    seed,
+    disagreement_factor: [1.0, 6.0, 1e9][rng.below(3)],
+    tolerance: [0.0, 0.02, 0.5][rng.below(3)],
+    max_refits: rng.below(4),
+  }
+
+  found = trunk.picture(Bounds { low }, known, options)
+  for at, report in found.rays {
+    if trunk.is_too_small(at, low, known, options.tolerance) {
+      expect found.disagreeing.has(at)
+      expect (report.role == :set_aside)
+        == (options.max_refits > 0 and shares_a_free_cell(trunk, at, known))
+    }
+  }
 }
