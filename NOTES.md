@@ -6,7 +6,6 @@
 - **What if no ray can be withheld?** Then no pass predicts better than another. The last pass is returned, and the result shows that nothing was withheld.
 - **Should a ray that disagrees still shape the picture?** The spec only says to return it. By default the picture is fitted again without it, since one wild total would spoil every cell. The returned pass is then the best of the last fit.
 - **Is a total that's far too small wild?** Only if it's off by more than three typical totals, as for any other. A total near 0 is also what a good ray through empty space reads, and a survey with no ray out of line mustn't change.
-- **Should a dead sensor that reads 0 be caught when the lower bound rules that out?** It isn't, and it may spoil the picture with no ray named. Rays that agree on a cell are only overruled if they're three typical totals outside the bounds. A lower limit would catch it, but would also set aside the rays through real rot that's a little beyond the bounds.
 - **Are rays that agree on a flaw far outside the bounds believed?** No. They can't be told from a dead sensor's, so they're named and set aside. With no bound on that side they're believed, and then a dead sensor spoils the picture with no ray named.
 - **How often may a good ray be named?** Rule 6 is kept only as far as the limits under "Other rules" go. With 12 to 32 sensors and a flaw of one cell, exact totals often get a ray or two named, mostly ones that had been withheld. Looser limits would miss more real errors.
 - **Should a moderate error on the only withheld ray be named?** It isn't, since that ray is its own median, and it still chooses the pass. Judging it by the fitted rays would often blame a good ray in a small survey.
@@ -25,6 +24,7 @@
 5. Each stretch of a ray inside the grid is counted once, even along a border or through a corner.
 6. A ray that's far out of line with the rest is named, and rays that agree on a small flaw aren't blamed for it.
 7. A ray that's set aside has no part in any value of the picture.
+8. A total that's too small is always named, however many other rays agree with it.
 
 ## Other rules
 - A ray is a segment between its two ends. Whatever lies outside the grid adds nothing to its total, and a ray with no length crosses nothing.
@@ -37,9 +37,11 @@
 - A ray that disagrees is set aside even if it's the only one through some cell. But one that shares no cell with another ray, apart from known cells, never is.
 - Cells that are linked by fitted rays start at those rays' mean value. So no total gets into the value of a cell that it isn't linked to.
 - If passes tie, the later one is returned.
-- A ray disagrees if its mismatch, less what moving it half a cell sideways would explain, is above all of these: `disagreement_factor` times the median mismatch (the largest of those for all, fitted and withheld rays), three times the median in each free cell that it shares with other rays, and `tolerance` times the median size of the totals that aren't 0.
+- A ray's least total is what it would read with the known cells at their values and all others at the lower bound. A total is too small if its least total is above 0, and it's less than half of that, and falls short of it by more than `tolerance` times a typical total. A typical total is the median size of the totals that aren't 0.
+- A ray whose total is too small always disagrees, and doesn't count in any cell's median. It's set aside from the first fit on, without using up a refit, unless `max_refits` is 0 or it shares no free cell.
+- Any other ray disagrees if its mismatch, less what moving it half a cell sideways would explain, is above all of these: `disagreement_factor` times the median mismatch (the largest of those for all, fitted and withheld rays), three times the median in each free cell that it shares with other rays, and `tolerance` times a typical total.
 - The cells set no limit for a ray whose total is further from all that the bounds allow than three typical totals and the other two limits. It's left out of their medians.
 - A ray that disagrees by more than three typical totals is left out of the cells' medians, and the other rays are judged again. A cell with one ray left sets no limit.
 - The median of an even count is the lower of the two middle numbers. An infinite `disagreement_factor` or `tolerance` names no ray.
-- Before the first fit, a ray is wild if it disagrees with a uniform picture by more than three typical totals, with the fitted and withheld rays counted together. If it leaves a cell unknown, but the cells that other rays estimated explain a quarter or more of that mismatch, the first fit is redone with it. That doesn't count as a refit.
+- Before the first fit, a ray whose total isn't too small is wild if it disagrees with a uniform picture by more than three typical totals, with the fitted and withheld rays counted together. If it leaves a cell unknown, but the cells that other rays estimated explain a quarter or more of that mismatch, the first fit is redone with it. That doesn't count as a refit.
 - `disagreeing` is judged against the returned picture. If the refits run out, it may differ from the rays that were set aside.

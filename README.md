@@ -64,7 +64,7 @@ demo/main.stet is a fuller program, which draws the rot in a trunk beside a map 
 1. A tenth of the rays are withheld. The rest are grouped by direction, and the groups take turns in an order that keeps each far from the last.
 2. In each pass, every group spreads its mismatches back along its rays, within the bounds. This is SART with ordered subsets.
 3. The pass that best predicts the withheld rays is kept, since later ones start to fit the noise.
-4. Rays that are far out of line are set aside, and the fit starts again without them. A cell that only they cross is unknown.
+4. Rays that are far out of line are set aside, and the fit starts again without them. Totals that are wild or too small are left out from the start. A cell that only they cross is unknown.
 
 To change a setting, pass `Options` after the known cells. src/options.stet explains them.
 
@@ -79,9 +79,11 @@ A ray can only be checked by other rays. With a dozen directions or fewer, a mod
 
 The totals can't tell a wild reading from an extreme cell that only one ray sees. It's taken as a wild reading, so the ray is named and the cell is unknown. Measure that ray again, or add another through the cell. A ray that shares no cell with another, apart from known cells, can't be checked at all, and is never set aside.
 
-A total counts as wild if it's off by more than three typical totals. One that's far too small is seldom off by that much, so it may go unnoticed like any moderate error. If just one ray is withheld, a moderate error on it is never named.
+A total counts as wild if it's off by more than three typical totals. If just one ray is withheld, a moderate error on it is never named.
 
-**Give both bounds, and leave out readings that you know have failed.** Bad totals of much the same size on most of the rays through one cell, as from a dead sensor, look like a flaw there. They may spoil the whole picture with no ray named, unless they're more than three typical totals outside what your bounds allow. Totals of 0 seldom are. Make the bounds wide enough for any real flaw, though, or its rays may be set aside.
+A ray's least total is what it would read with the known cells at their values and all others at your lower bound. If that's above 0, a total is too small when it's less than half of it, and short of it by more than `tolerance` times a typical total. Such a ray is always named, whatever the others read, unless `disagreement_factor` or `tolerance` is infinite.
+
+**Give both bounds, with a true lower bound, and leave out readings that you know have failed.** A dead sensor that your bounds allow may go unnoticed, such as one that reads 0 when the lower bound is 0 or left out. So give the lowest value that the material can really have. Bad totals of much the same size on most of the rays through one cell look like a flaw there. They may spoil the whole picture with no ray named, unless they're too small, or more than three typical totals outside what your bounds allow. Make the bounds wide enough for any real flaw, though, or its rays may be set aside.
 
 On one core, with one refit, a grid of 128 by 128 with 16,000 rays took 1.4 s and 40 MB. One of 256 by 256 with 66,000 rays took 11 s and 270 MB, and one of 512 by 512 with 262,000 rays took two minutes and 2 GB.
 
@@ -113,11 +115,12 @@ A ray is first turned into a line that's measured in cells. That step, the line'
 ## What's tested
 - Crossings match an exact model in whole numbers, including rays along borders and through corners. On grids of up to 256 by 256, the lengths of generated rays add up to their length inside the grid, even if they only just miss a border.
 - Made-up objects are recovered, noise averages out, and no pass moves away from a picture that fits every ray.
-- The rays that disagree, and those that are wild, match a plain model of the rules in NOTES.md on generated surveys. Each limit in those rules has an example on either side of it.
+- The rays that disagree, and those whose totals are wild or too small, match a plain model of the rules in NOTES.md on generated surveys. Each limit in those rules has an example on either side of it.
 - The seed and the share choose the withheld rays. Each refit sets aside the rays that disagreed with the fit before, until nothing changes or `max_refits` is reached. Refits that go round in a circle end quickly, however many are allowed.
 - In examples with 16 directions or more, misread rays are named and don't spoil the picture, while noise, edges and a small flaw aren't blamed on rays.
 - On sound trunks with 4 to 16 sensors, one total that's 100 or more times too large is named and set aside, whichever ray it's on. From 1,000 times up, its size makes no difference to the result, roles included.
 - With 6 to 16 sensors, up to three wild totals are all caught if their rays don't meet or their sizes are far apart. So are all of a dead sensor's, if they're far outside the bounds.
+- With 6 to 16 sensors and a true lower bound, any number of sensors that read 0 have just their own rays named and set aside, and leave a sound trunk sound.
 - A total has no part in a pass's values for cells that no chain of rays links it to.
 - Coverage gaps match a count by degrees, the missing direction is in the middle of the widest, and successive groups are far apart.
 - The extremes of the accepted numbers don't overflow. That's also checked on every update, where a NaN would panic. Indexes and counts are checked at run time where they aren't proved.

@@ -21,11 +21,14 @@ const wild_tolerance = 3.0
 // the total along a real seam.
 const borne_out_share = 0.25
 
+// A flaw or noise may put a total a little below the least that the bounds allow, but not below
+// this share of it.
+const too_small_share = 0.5
+
 // A ray that disagrees unless a cell is to blame, and the mismatch that's left to explain.
 type Suspect { ray: Size, miss: F64 }
 
-// Returns the rays whose mismatch is more than `factor` times the usual one, and more than
-// `tolerance` times a typical total. They're in their original order.
+// Returns the rays whose totals are too small or out of line with the picture, in rising order.
 pub fn disagreeing(
   survey: Survey,
   bounds: Bounds,
@@ -34,11 +37,39 @@ pub fn disagreeing(
   factor: F64,
   tolerance: F64,
 ) -> List<Size> {
+  small = too_small(survey, bounds, factor, tolerance)
+  (small + out_of_line(survey, bounds, roles, values, factor, tolerance, Set.of(small))).sorted()
+}
+
+// Returns the rays whose totals are far below the least that the bounds allow, as a dead sensor's
+// are. No picture and no other ray can clear them.
+pub fn too_small(survey: Survey, bounds: Bounds, factor: F64, tolerance: F64) -> List<Size> {
+  if not (factor.is_finite() and tolerance.is_finite()) { return [] }
+
+  allowed = tolerance * typical_total(survey.equations)
+  List.filled_by(survey.equations.size, ray => Size(ray)).filter(ray => {
+    equation = survey.equations[ray]
+    least = equation.least_total(bounds.low)
+    least > 0.0 and equation.total < too_small_share * least and least - equation.total > allowed
+  })
+}
+
+// Returns the rays whose mismatch is more than `factor` times the usual one, and more than
+// `tolerance` times a typical total. The `small` ones aren't judged, and have no say in any cell.
+fn out_of_line(
+  survey: Survey,
+  bounds: Bounds,
+  roles: [Role],
+  values: [F64],
+  factor: F64,
+  tolerance: F64,
+  small: Set<Size>,
+) -> List<Size> {
   equations = survey.equations
   misses = equations.map(equation => equation.mismatch(values).abs())
   typical = typical_total(equations)
   allowed_anywhere = max(factor * usual_miss(misses, roles), tolerance * typical)
-  rays = List.filled_by(equations.size, ray => Size(ray))
+  rays = List.filled_by(equations.size, ray => Size(ray)).filter(ray => not small.has(ray))
   suspects = rays
     .filter(ray => misses[ray] > allowed_anywhere)
     .map(ray => Suspect { ray, miss: miss_beyond_resolution(survey, ray, values) })
@@ -67,8 +98,9 @@ pub fn disagreeing(
   }
 }
 
-// Returns the rays that are wildly off from even a uniform picture. Where rays are few, a fit that
-// included one would be so spoiled that it no longer stood out.
+// Returns the rays that are wildly off from even a uniform picture, apart from those whose totals
+// are too small. Where rays are few, a fit that included one would be so spoiled that it no longer
+// stood out.
 pub fn wild_rays(
   survey: Survey,
   bounds: Bounds,
@@ -79,13 +111,14 @@ pub fn wild_rays(
   // No ray made this picture, so the withheld ones get no median of their own. There may be so few
   // of them that a wild one would be that median.
   pooled = roles.map(role => if role == :withheld { Role.fitted } else { role })
-  disagreeing(
+  out_of_line(
     survey,
     bounds,
     pooled,
     uniform_picture(survey),
     factor,
     max(tolerance, wild_tolerance),
+    Set.of(too_small(survey, bounds, factor, tolerance)),
   )
 }
 

@@ -64,12 +64,24 @@ fn Scene.out_of_reach(self, at: Size) -> F64 {
   (@totals[at] - @totals[at].clamp(lowest, highest)).abs()
 }
 
-// Returns how far each ray is above the highest of its limits. It disagrees if that's above 0.
-fn Scene.excesses(self, factor: F64, tolerance: F64) -> List<F64> {
+fn Scene.typical(self) -> F64 {
+  middle(@totals.filter(total => total != 0.0).map(total => total.abs()))
+}
+
+fn Scene.too_small(self, tolerance: F64) -> List<Size> {
+  @all().filter(at => {
+    least = @with_values(@bounds.low).predict(@rays[at])
+    least > 0.0 and @totals[at] < least / 2.0 and least - @totals[at] > tolerance * @typical()
+  })
+}
+
+// Returns how far each ray is above the highest of its limits. It disagrees if that's above 0, or
+// if it's one of the `small` ones.
+fn Scene.excesses(self, factor: F64, tolerance: F64, small: [Size]) -> List<F64> {
   misses = @all().map(at => @miss(at))
   unexplained = @all().map(at => @unexplained(at))
   cells = @all().map(at => @free_cells(at))
-  typical = middle(@totals.filter(total => total != 0.0).map(total => total.abs()))
+  typical = @typical()
   common_limit = highest_of([
     factor * middle(misses),
     factor * middle(@all().filter(at => @roles[at] == :fitted).map(at => misses[at])),
@@ -87,7 +99,10 @@ fn Scene.excesses(self, factor: F64, tolerance: F64) -> List<F64> {
     excesses = @all().map(at => {
       var limits: List<F64> = [common_limit]
       for cell in cells[at] {
-        through = @all().filter(other => cells[other].has(cell) and not wild.has(other))
+        through = @all().filter(other => {
+          cells[other].has(cell) and not wild.has(other) and not small.has(other)
+        })
+
         if through.size > 1 and not wild.has(at) {
           limits.push(3.0 * middle(through.map(other => misses[other])))
         }
@@ -108,10 +123,10 @@ fn highest_of(limits: [F64]) -> F64 { limits.max() else panic("there are always 
 
 // The model rounds differently, so a ray that's at its limit may go either way. The examples below
 // are exact, and cover those.
-fn expect_above(found: [Size], excesses: [F64]) {
+fn expect_above(found: [Size], excesses: [F64], small: [Size]) {
   expect found.is_sorted() and Set.of(found).size == found.size
   for at, excess in excesses {
-    if excess.abs() > 1e-9 { expect found.has(at) == (excess > 0.0) }
+    if excess.abs() > 1e-9 and not small.has(at) { expect found.has(at) == (excess > 0.0) }
   }
 }
 
@@ -146,7 +161,12 @@ fn any_scene(edit rng: random.Rng) -> Scene {
       pick(edit rng, Role.all)
     }),
     values: List.filled_by(grid.cell_count(), _ => rng.float()),
-    bounds: pick(edit rng, [Bounds {}, Bounds { low: 0.0 }, Bounds { low: 0.0, high: 1.0 }]),
+    bounds: pick(edit rng, [
+      Bounds {},
+      Bounds { low: 0.0 },
+      Bounds { low: 0.0, high: 1.0 },
+      Bounds { low: 0.3 },
+    ]),
   }
 
   share_empty = pick(edit rng, [0.0, 0.1, 0.6])
@@ -163,7 +183,9 @@ test "the rays that disagree are those that the model names" (seed: Int) {
   for _ in 0..5 {
     scene = any_scene(edit rng)
     (factor, tolerance) = (pick(edit rng, [1.0, 2.0, 6.0]), pick(edit rng, [0.0, 0.02, 1.0]))
-    expect_above(scene.named(factor, tolerance), scene.excesses(factor, tolerance))
+    (named, small) = (scene.named(factor, tolerance), scene.too_small(tolerance))
+    expect small.all(at => named.has(at))
+    expect_above(named, scene.excesses(factor, tolerance, small), small)
   }
 }
 
@@ -241,6 +263,39 @@ test "no cell is blamed for totals that are over three typical totals outside th
   expect beyond.named(6.0, 4.0) == []
 }
 
+fn Scene.small_totals(self, low: F64, tolerance: F64) -> List<Size> {
+  too_small(@survey(), Bounds { low }, 6.0, tolerance)
+}
+
+test "a total that's too small is below half of a least total that's above 0" {
+  expect apart([2.0, 1.999, 0.0, -1.0]).small_totals(4.0, 0.0) == [1, 2, 3]
+  expect apart([-1.0]).small_totals(0.001, 0.0) == [0]
+  expect apart([-9.0]).small_totals(each(0.0, -1.0, -F64.infinity()), 0.0) == []
+}
+
+test "a total that's too small falls short by more than the tolerance times a typical total" {
+  expect apart([1.0, 0.999, 6.0, 6.0, 6.0]).small_totals(4.0, 0.5) == [1]
+}
+
+test "a ray through known cells alone has a least total, even with no lower bound" {
+  var scene = apart([1.0, 1.0])
+  scene.known[0] = 4.0
+  expect scene.small_totals(-F64.infinity(), 0.0) == [0]
+}
+
+test "a total that's too small doesn't count in a cell's median" {
+  // The second total is only three times as far off as the first, which would shield it.
+  scene = sharing(2.0, 6.0)
+  expect Scene { ..scene, bounds: Bounds { low: 4.0 } }.named(6.0, 0.0) == []
+  expect Scene { ..scene, bounds: Bounds { low: 4.001 } }.named(6.0, 0.0) == [0, 1]
+}
+
+test "an infinite factor or tolerance names nothing, even if every total is 0 and too small" {
+  scene = Scene { ..apart([0.0, 0.0]), bounds: Bounds { low: 1.0 }, values: List.filled(8, 1.0) }
+  expect scene.named(6.0, 0.02) == [0, 1]
+  expect scene.named(F64.infinity(), 0.0) == [] and scene.named(6.0, F64.infinity()) == []
+}
+
 // Judges an upright ray on two cells that are 4 by 1, so it may move 2 to the left or right. They
 // give it a total of 1 or 9, or 5 along their border. Two other rays set the median mismatch.
 fn is_named_at(x: F64, total: F64, usual: F64 = 0.0) -> Bool {
@@ -313,7 +368,9 @@ test "the rays that are wild are those that the model names" (seed: Int) {
 
     (factor, tolerance) = (pick(edit rng, [1.0, 2.0, 6.0]), pick(edit rng, [0.0, 0.02, 5.0]))
     wild = wild_rays(scene.survey(), scene.bounds, scene.roles, factor, tolerance)
-    expect_above(wild, judged.excesses(factor, max(tolerance, 3.0)))
+    small = scene.too_small(tolerance)
+    expect not small.any(at => wild.has(at))
+    expect_above(wild, judged.excesses(factor, max(tolerance, 3.0), small), small)
   }
 }
 

@@ -4,7 +4,7 @@
 // because later passes can't remove all of a streak, and every ray is judged afresh against it, so
 // that the neighbors are cleared.
 
-import ./disagreement { borne_out, disagreeing, wild_rays }
+import ./disagreement { borne_out, disagreeing, too_small, wild_rays }
 import ./equations { Survey }
 import ./options { Options }
 import ./passes { Fit, best_pass, is_best }
@@ -67,18 +67,19 @@ pub fn settle(survey: Survey, bounds: Bounds, options: Options) -> Attempt {
   attempt
 }
 
-// Leaves out the wild rays, unless no refits are allowed.
+// Leaves out the totals that are too small or wild, unless no refits are allowed.
 fn first_attempt(survey: Survey, bounds: Bounds, options: Options) -> Attempt {
   roles = roles_without([], survey, options)
   if options.max_refits == 0 { return attempt_with(survey, roles, bounds, options) }
 
+  small = too_small(survey, bounds, options.disagreement_factor, options.tolerance)
   wild = wild_rays(survey, bounds, roles, options.disagreement_factor, options.tolerance)
-  attempt = attempt_with(survey, roles_without(wild, survey, options), bounds, options)
+  attempt = attempt_with(survey, roles_without(small + wild, survey, options), bounds, options)
   cleared = Set.of(borne_out(survey, wild, attempt.roles, attempt.fit.values))
   if cleared.is_empty() { return attempt }
 
   still_wild = wild.filter(ray => not cleared.has(ray))
-  attempt_with(survey, roles_without(still_wild, survey, options), bounds, options)
+  attempt_with(survey, roles_without(small + still_wild, survey, options), bounds, options)
 }
 
 fn roles_without(suspects: [Size], survey: Survey, options: Options) -> List<Role> {

@@ -32,3 +32,14 @@ test "when one wild ray is borne out, another stays out of the first fit" {
   expect wild_rays(survey, Bounds {}, [Role.fitted; 8], 6.0, 0.02) == [6, 7]
   expect first_set_aside(survey, Options {}) == [6]
 }
+
+test "a total that's too small is never borne out, as a wild one may be" {
+  // The first cell is 10, and the second is 1. That explains much of why the last ray, which has
+  // the third cell to itself, reads so much less than a uniform picture gives it.
+  sound = List.filled(5, (0.0, 0.1, 1.0)) + [(1.0, 1.1, 0.1)]
+  survey = along_row(3, sound + [(1.0, 3.0, 0.9)])
+  (low, aside) = each((0.5, List<Size>()), (1.0, [6]))
+  expect wild_rays(survey, Bounds {}, [Role.fitted; 7], 6.0, 0.02) == [6]
+  attempt = first_attempt(survey, Bounds { low }, Options { withheld_share: 0.0 })
+  expect rays_with(attempt.roles, :set_aside) == aside
+}
