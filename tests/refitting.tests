@@ -3,6 +3,7 @@
 import interiors { Bounds, Options, Reconstruction, reconstruct }
 import random
 import ./surveys { Disc, casting, measure_discs, rays_with, ring, square, views, with_noise }
+import ./trunks { Trunk, between, wood }
 
 const positive = Bounds { low: 0.0 }
 
@@ -76,6 +77,15 @@ test "refits that go round in a circle end, however many are allowed" {
   max_refits = each(0, 2, Int.max_value() - 1) + Int(is_odd)
   found = reconstruct(square(8), ring(8), totals, positive, [], Options { max_refits })
   expect rays_with(found, :set_aside).has(7) == is_odd and found.disagreeing.has(7) != is_odd
+}
+
+test "a flaw doesn't fade when the refits go round in a circle, however many are allowed" {
+  // A good ray through the flaw disagrees whenever it's in use, and is cleared when it's set aside.
+  trunk = Trunk(16, 12).flawed(4, 1, 3.0)
+  found = trunk.picture(wood, options: Options { max_refits: each(1, 2, 3, 1_000_000_000_000) })
+  expect found.cells[trunk.grid.index(4, 1)] is :estimated(value) and value > 2.0
+  expect found.disagreeing == [between(8, 12)] and rays_with(found, :set_aside) == []
+  expect found == trunk.picture(wood, options: Options { max_refits: 0 })
 }
 
 test "leaving out a wild total doesn't use up a refit" {

@@ -1,7 +1,7 @@
 // A made-up trunk with a ring of sensors, for the tests.
 
 import interiors { Bounds, Cell, Grid, Known, Options, Point, Ray, Reconstruction, reconstruct }
-import ./surveys { ray, rays_with, ring }
+import ./surveys { measure_cells, ray, rays_with, ring }
 
 pub const sound_wood = 0.6
 pub const positive = Bounds { low: 0.0 }
@@ -24,6 +24,13 @@ pub fn Trunk.mistyped(self, at: Size, factor: F64) -> Trunk {
   var totals = copy @totals
   totals[at] *= factor
   Trunk { ..self, totals }
+}
+
+// Returns exact totals for sound wood in which one cell has another value.
+pub fn Trunk.flawed(self, column: Int, row: Int, value: F64) -> Trunk {
+  var truth = List.filled(@grid.cell_count(), sound_wood)
+  truth[@grid.index(column, row)] = value
+  Trunk { ..self, totals: measure_cells(@grid, truth, @rays) }
 }
 
 pub fn Trunk.picture(
