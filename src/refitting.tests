@@ -1,3 +1,5 @@
+import random
+import ../tests/surveys { casting, measure_discs, square, views, with_noise }
 import ./equations { known_values }
 import ./grid { Grid, Point }
 import ./roles { rays_with }
@@ -42,4 +44,73 @@ test "a total that's too small is never borne out, as a wild one may be" {
   expect wild_rays(survey, Bounds {}, [Role.fitted; 7], 6.0, 0.02) == [6]
   attempt = first_attempt(survey, Bounds { low }, Options { withheld_share: 0.0 })
   expect rays_with(attempt.roles, :set_aside) == aside
+}
+
+// The model follows the words of NOTES.md. It shares the making of a single fit with the code.
+
+fn Attempt.aside(self) -> List<Size> { rays_with(@roles, :set_aside) }
+
+// Returns the first fit and this many refits, without ever stopping early.
+fn every_fit(survey: Survey, bounds: Bounds, options: Options, refits: Size) -> List<Attempt> {
+  var fits: List<Attempt> = [first_attempt(survey, bounds, options)]
+  for at in 0..refits {
+    roles = roles_without(fits[at].disagreeing, survey, options)
+    fits.push(attempt_with(survey, roles, bounds, options))
+  }
+
+  fits
+}
+
+// Returns the position of the fit to return. There has to be one more fit than the refits allow.
+fn chosen_fit(fits: [Attempt], max_refits: Size) -> Size {
+  for next in 1..=max_refits + 1 {
+    for start in 0..next {
+      if fits[start].aside() == fits[next].aside() {
+        circle = List.filled_by(next - start, step => Size(start + step))
+        return circle.sorted_by(at => (fits[at].aside().size, at))[0]
+      }
+    }
+  }
+
+  max_refits
+}
+
+// Makes a small, noisy survey with a low factor, so that about one in twenty goes round in a
+// circle.
+fn any_survey(seed: Int) -> (Survey, Options) {
+  var rng = random.new(seed)
+  (grid, rays) = (square(3), views(5, 5))
+  var totals = with_noise(measure_discs(casting, rays), 0.02, seed)
+  for _ in 0..rng.below(12) { totals[rng.below(rays.size)] += 2.0 * rng.normal() }
+
+  (
+    Survey(grid, known_values(grid, []), rays, totals),
+    Options { seed, passes: 4, withheld_share: 0.3, disagreement_factor: 1.5 + 2.0 * rng.float() },
+  )
+}
+
+fn expect_chosen_fit(seed: Int) {
+  (survey, options) = any_survey(seed)
+  bounds = Bounds { low: 0.0 }
+  fits = every_fit(survey, bounds, options, 7)
+  for max_refits in 1..=6 {
+    attempt = settle(survey, bounds, Options { ..options, max_refits })
+    expect attempt == fits[chosen_fit(fits, max_refits)]
+  }
+}
+
+test "the fit that's returned is the one that the model chooses, for each limit" (seed: Int) {
+  var rng = random.new(seed)
+  for _ in 0..10 { expect_chosen_fit(rng.below(1 << 40)) }
+}
+
+test "the model's choice is returned from the kinds of circle that are seldom drawn" {
+  second_of_two = 0
+  tie_of_two = 334
+  tie_after_the_first_of_three = 2245
+  last_of_five = 8098
+  no_circle_yet = 11_467
+  expect_chosen_fit(
+    each(second_of_two, tie_of_two, tie_after_the_first_of_three, last_of_five, no_circle_yet)
+  )
 }

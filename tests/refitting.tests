@@ -88,6 +88,16 @@ test "a flaw doesn't fade when the refits go round in a circle, however many are
   expect found == trunk.picture(wood, options: Options { max_refits: 0 })
 }
 
+test "once plenty of refits are allowed, a few more never change the result" (seed: Int) {
+  var rng = random.new(seed)
+  errors = List.filled_by(rng.below(12), _ => (rng.below(100), 2.0 * rng.normal()))
+  options = Options { seed, passes: 4, disagreement_factor: 2.0 + 4.0 * rng.float() }
+  found = misread(errors, Options { ..options, max_refits: 1_000_000_000_000 })
+  for more in 1..=3 {
+    expect misread(errors, Options { ..options, max_refits: 1_000_000_000_000 + more }) == found
+  }
+}
+
 test "leaving out a wild total doesn't use up a refit" {
   expect after_refits([(14, 3.0), (70, 1e4)], 1).0 == [14, 70]
 }
