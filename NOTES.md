@@ -9,7 +9,6 @@
 - **Are rays that agree on a flaw far outside the bounds believed?** No. They can't be told from a dead sensor's, so they're named and set aside. With no bound on that side they're believed, and then a dead sensor spoils the picture with no ray named.
 - **How often may a good ray be named?** Rule 6 is kept only as far as the limits under "Other rules" go. With 12 to 32 sensors and a flaw of one cell, exact totals often get a ray or two named, mostly ones that had been withheld. Looser limits would miss more real errors.
 - **Should a moderate error on the only withheld ray be named?** It isn't, since that ray is its own median, and it still chooses the pass. Judging it by the fitted rays would often blame a good ray in a small survey.
-- **What if the refits never settle?** A ray may be named whenever it's in use, and cleared whenever it's set aside. The result is then that of the last refit allowed, so the ray may be set aside but not named. It could instead be kept in the picture for good.
 - **Is a cell's only ray set aside if it disagrees but isn't wild?** Yes. It's treated like any other ray that disagrees, so a ray that the bounds get named doesn't go on to spoil the picture.
 - **Does a set-aside ray still count when the withheld rays are drawn?** Yes, so that the draw stays much the same from one fit to the next. Its total has no part in the picture, but deleting the ray from the input draws other rays to withhold.
 - **May a withheld or set-aside total have a say in which other rays are set aside?** It does. It counts in the medians that rays are judged by, apart from a cell's if it's wild, and an earlier fit may have used it. So it can change the picture by changing which rays are fitted, but never by being fitted itself.
@@ -25,6 +24,7 @@
 6. A ray that's far out of line with the rest is named, and rays that agree on a small flaw aren't blamed for it.
 7. A ray that's set aside has no part in any value of the picture.
 8. A total that's too small is always named, however many other rays agree with it.
+9. Once the refits have settled or come round in a circle, allowing more never changes the result.
 
 ## Other rules
 - A ray is a segment between its two ends. Whatever lies outside the grid adds nothing to its total, and a ray with no length crosses nothing.
@@ -44,4 +44,5 @@
 - A ray that disagrees by more than three typical totals is left out of the cells' medians, and the other rays are judged again. A cell with one ray left sets no limit.
 - The median of an even count is the lower of the two middle numbers. An infinite `disagreement_factor` or `tolerance` names no ray.
 - Before the first fit, a ray whose total isn't too small is wild if it disagrees with a uniform picture by more than three typical totals, with the fitted and withheld rays counted together. If it leaves a cell unknown, but the cells that other rays estimated explain a quarter or more of that mismatch, the first fit is redone with it. That doesn't count as a refit.
+- Each refit sets aside the rays that disagree with the fit before. If the next would set aside just the rays that an earlier fit did, the refits have come round in a circle, even if none is left to run. The fit in that circle that sets aside the fewest rays is returned, or the earliest of those that tie. If the refits run out first, the last is returned.
 - `disagreeing` is judged against the returned picture. If the refits run out, it may differ from the rays that were set aside.

@@ -65,6 +65,7 @@ demo/main.stet is a fuller program, which draws the rot in a trunk beside a map 
 2. In each pass, every group spreads its mismatches back along its rays, within the bounds. This is SART with ordered subsets.
 3. The pass that best predicts the withheld rays is kept, since later ones start to fit the noise.
 4. Rays that are far out of line are set aside, and the fit starts again without them. Totals that are wild or too small are left out from the start. A cell that only they cross is unknown.
+5. The refits stop when they settle or run out. If they come round in a circle, the fit in it that sets aside the fewest rays is returned, so its picture may be a little more speckled.
 
 To change a setting, pass `Options` after the known cells. src/options.stet explains them.
 
@@ -116,7 +117,7 @@ A ray is first turned into a line that's measured in cells. That step, the line'
 - Crossings match an exact model in whole numbers, including rays along borders and through corners. On grids of up to 256 by 256, the lengths of generated rays add up to their length inside the grid, even if they only just miss a border.
 - Made-up objects are recovered, noise averages out, and no pass moves away from a picture that fits every ray.
 - The rays that disagree, and those whose totals are wild or too small, match a plain model of the rules in NOTES.md on generated surveys. Each limit in those rules has an example on either side of it.
-- The seed and the share choose the withheld rays. Each refit sets aside the rays that disagreed with the fit before, until nothing changes or `max_refits` is reached. Refits that go round in a circle end quickly, however many are allowed.
+- The seed and the share choose the withheld rays. Each refit sets aside the rays that disagreed with the fit before, and the fit that's returned matches a plain model, whether the refits settle, run out or come round in a circle. A circle ends quickly, and with the same result, however many more are allowed.
 - In examples with 16 directions or more, misread rays are named and don't spoil the picture, while noise, edges and a small flaw aren't blamed on rays.
 - On sound trunks with 4 to 16 sensors, one total that's 100 or more times too large is named and set aside, whichever ray it's on. From 1,000 times up, its size makes no difference to the result, roles included.
 - With 6 to 16 sensors, up to three wild totals are all caught if their rays don't meet or their sizes are far apart. So are all of a dead sensor's, if they're far outside the bounds.

@@ -24,6 +24,7 @@ pub data Options {
   tolerance: F64 = 0.02,
 
   // How many times to start again without the rays that disagree. At 0 they're only reported.
+  // Once the refits have settled or come round in a circle, allowing more changes nothing.
   max_refits: Int = 3,
 }
 

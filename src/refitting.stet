@@ -31,7 +31,7 @@ pub spec fn Attempt.comes_from(self, survey: Survey, bounds: Bounds, options: Op
     )
 }
 
-// Stops when the rays that disagree are the ones that were left out, or the refits are used up.
+// Refits until they come round in a circle or are used up. Refits that settle are a circle of one.
 pub fn settle(survey: Survey, bounds: Bounds, options: Options) -> Attempt {
   claim bounds.contain(result.fit.values)
   claim result.fit.errors.size == options.passes
@@ -45,26 +45,27 @@ pub fn settle(survey: Survey, bounds: Bounds, options: Options) -> Attempt {
   // Nothing is left over from an earlier fit.
   claim result.comes_from(survey, bounds, options)
 
-  var attempt = first_attempt(survey, bounds, options)
-  var tried = List<List<Role>>(), refits_left = options.max_refits
-  while refits_left > 0 {
-    decreases refits_left
+  var tried: List<Attempt> = [first_attempt(survey, bounds, options)]
+  loop {
+    decreases options.max_refits - (tried.size - 1)
 
-    tried.push(attempt.roles)
-    roles = roles_without(attempt.disagreeing, survey, options)
+    last = tried[tried.size - 1]
+    roles = roles_without(last.disagreeing, survey, options)
 
-    // The same roles give the same fit, so once they come round again, whole rounds can be skipped.
-    // If nothing changes any more, a round is one refit, and none are left.
-    if tried.find_last_where(earlier => earlier == roles) is some(at) {
-      refits_left %= tried.size - at
-      if refits_left == 0 { break }
+    // The same roles give the same fit, so from here on the refits would only repeat themselves.
+    if tried.find_where(earlier => earlier.roles == roles) is some(start) {
+      return fullest(tried[start..])
     }
 
-    attempt = attempt_with(survey, roles, bounds, options)
-    refits_left -= 1
+    if tried.size > options.max_refits { return last }
+    tried.push(attempt_with(survey, roles, bounds, options))
   }
+}
 
-  attempt
+// Returns the earliest of the attempts that set aside the fewest rays.
+fn fullest(circle: [Attempt]) -> Attempt {
+  circle.min_by(attempt => attempt.roles.count(role => role == :set_aside))
+    else panic("a circle has at least one fit")
 }
 
 // Leaves out the totals that are too small or wild, unless no refits are allowed.

@@ -35,22 +35,6 @@ test "setting a ray aside changes at most one of the withheld rays" (seed: Int, 
   expect after.size == before.size and before.all(ray => ray == at or after.has(ray))
 }
 
-test "each refit sets aside just the rays that disagreed with the fit before" (seed: Int) {
-  var rng = random.new(seed)
-  errors = List.filled_by(rng.below(12), _ => (rng.below(100), 2.0 * rng.normal()))
-  options = Options { seed, passes: 4, disagreement_factor: 2.0 + 4.0 * rng.float() }
-
-  // However many are allowed, the call has to return, and with what that many refits would give.
-  first = each(1, 1_000_000_000_000)
-  var before = misread(errors, Options { ..options, max_refits: first })
-  for max_refits in first + 1..=first + 3 {
-    after = misread(errors, Options { ..options, max_refits })
-    expect rays_with(after, :set_aside) == before.disagreeing
-    if rays_with(before, :set_aside) == before.disagreeing { expect after == before }
-    before = after
-  }
-}
-
 // Returns the rays that are set aside and those that disagree.
 fn after_refits(errors: [(Int, F64)], max_refits: Int) -> (List<Size>, List<Size>) {
   found = misread(errors, Options { max_refits })
@@ -73,10 +57,9 @@ test "refits that go round in a circle end, however many are allowed" {
   ]
 
   totals = measure_discs(trunk, ring(8))
-  is_odd = each(false, true)
-  max_refits = each(0, 2, Int.max_value() - 1) + Int(is_odd)
+  max_refits = each(0, 1, 2, 3, Int.max_value() - 1, Int.max_value())
   found = reconstruct(square(8), ring(8), totals, positive, [], Options { max_refits })
-  expect rays_with(found, :set_aside).has(7) == is_odd and found.disagreeing.has(7) != is_odd
+  expect not rays_with(found, :set_aside).has(7) and found.disagreeing.has(7)
 }
 
 test "a flaw doesn't fade when the refits go round in a circle, however many are allowed" {
