@@ -81,6 +81,16 @@ test "once plenty of refits are allowed, a few more never change the result" (se
   }
 }
 
+test "a ray that's set aside is named, though the last fit allowed has cleared it" {
+  // Which rays are set aside here depends on the last digit of the sensors' places.
+  trunk = Trunk(12, 12).flawed(6, 10, 3.0)
+  found = trunk.picture(wood, options: Options { max_refits: 1 })
+  expect found.cells[trunk.grid.index(6, 10)] is :estimated(value)
+    and (value - 1.288_515).abs() < 1e-6
+  expect rays_with(found, :set_aside) == [between(0, 2), between(1, 4)]
+  expect found.disagreeing == [between(0, 2), between(1, 4)]
+}
+
 test "leaving out a wild total doesn't use up a refit" {
   expect after_refits([(14, 3.0), (70, 1e4)], 1).0 == [14, 70]
 }

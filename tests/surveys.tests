@@ -37,7 +37,7 @@ pub fn ring(sensors: Size) -> List<Ray> {
   var rays = List<Ray>()
   for a in 0..sensors {
     for b in 0..a {
-      (from, to) = (2.0 * pi * F64(a) / F64(sensors), 2.0 * pi * F64(b) / F64(sensors))
+      (from, to) = (2.0 * pi * (F64(a) / F64(sensors)), 2.0 * pi * (F64(b) / F64(sensors)))
       rays.push(ray(from.cos(), from.sin(), to.cos(), to.sin()))
     }
   }
