@@ -129,6 +129,17 @@ pub fn reconstruct(
     every report in result.rays { report.role != :set_aside }
   }
 
+  // No ray is dropped in silence, and each one that's named is named once, in rising order.
+  claim if succeeds {
+    every ray, report in result.rays {
+      if report.role == :set_aside { result.disagreeing.has(ray) }
+    }
+  }
+
+  claim if succeeds {
+    every at in 1..result.disagreeing.size { result.disagreeing[at - 1] < result.disagreeing[at] }
+  }
+
   // Every pass is run, and none predicts the withheld rays better than the one that's chosen. A
   // tie goes to the later pass.
   claim if succeeds {
