@@ -24,7 +24,8 @@
 6. A ray that's far out of line with the rest is named, and rays that agree on a small flaw aren't blamed for it.
 7. A ray that's set aside has no part in any value of the picture.
 8. A total that's too small is always named, however many other rays agree with it.
-9. Once the refits have settled or come round in a circle, allowing more never changes the result.
+9. Every ray that's set aside is named.
+10. Once the refits have settled or come round in a circle, allowing more never changes the result.
 
 ## Other rules
 - A ray is a segment between its two ends. Whatever lies outside the grid adds nothing to its total, and a ray with no length crosses nothing.
@@ -45,4 +46,4 @@
 - The median of an even count is the lower of the two middle numbers. An infinite `disagreement_factor` or `tolerance` names no ray.
 - Before the first fit, a ray whose total isn't too small is wild if it disagrees with a uniform picture by more than three typical totals, with the fitted and withheld rays counted together. If it leaves a cell unknown, but the cells that other rays estimated explain a quarter or more of that mismatch, the first fit is redone with it. That doesn't count as a refit.
 - Each refit sets aside the rays that disagree with the fit before. If the next would set aside just the rays that an earlier fit did, the refits have come round in a circle, even if none is left to run. The fit in that circle that sets aside the fewest rays is returned, or the earliest of those that tie. If the refits run out first, the last is returned.
-- `disagreeing` is judged against the returned picture. If the refits run out, it may differ from the rays that were set aside.
+- `disagreeing` lists the rays that disagree with the returned picture and those that are set aside, once each and in rising order. Being listed only for having been set aside doesn't keep a ray out of the next refit.

@@ -54,7 +54,7 @@ demo/main.stet is a fuller program, which draws the rot in a trunk beside a map 
 |-|-|
 | `cells` | Each cell's known or estimated value, or `:unknown` if no fitted ray crosses it. They go row by row from the low corner. |
 | `coverage` | For each cell, how many rays cross it, their length there, the widest gap between their directions, and the direction that would fill it. Distrust an estimate that has a wide gap or little length. Set-aside rays count, so an unknown cell that has rays here lost them that way. |
-| `disagreeing` | The positions of the rays that disagree with the rest. |
+| `disagreeing` | The positions of the rays that disagree with the rest, and of every ray that's set aside, in rising order. |
 | `rays` | Each ray's predicted total, and whether it was fitted, withheld, set aside or had nothing to add. In a set-aside ray's prediction, an unknown cell counts as the fitted rays' mean value: their totals over their lengths, leaving out known cells (or 0 if none was fitted), kept within your bounds. |
 | `withheld_errors`, `best_pass` | Each pass's mean error on the withheld rays, and the position of the pass that was returned. |
 
@@ -76,7 +76,7 @@ To change a setting, pass `Options` after the known cells. src/options.stet expl
 | `withheld_share` | 0.1 | | `max_refits` | 3 |
 | `seed` | 0 | | | |
 
-A ray can only be checked by other rays. With a dozen directions or fewer, a moderate error may go into the picture unnoticed. A good ray may be named and set aside if it runs along a thin seam or meets a sharp flaw, and the flaw may then look fainter than it is. So look at the rays that are named, and at those that are set aside, since the two can differ. `max_refits: 0` reports them without leaving them out, but a wild total may then go unnamed, since the picture bends to fit it.
+A ray can only be checked by other rays. With a dozen directions or fewer, a moderate error may go into the picture unnoticed. A good ray may be named and set aside if it runs along a thin seam or meets a sharp flaw, and the flaw may then look fainter than it is. So look at the rays that are named, which include all that are set aside. `max_refits: 0` reports them without leaving them out, but a wild total may then go unnamed, since the picture bends to fit it.
 
 The totals can't tell a wild reading from an extreme cell that only one ray sees. It's taken as a wild reading, so the ray is named and the cell is unknown. Measure that ray again, or add another through the cell. A ray that shares no cell with another, apart from known cells, can't be checked at all, and is never set aside.
 
@@ -111,6 +111,7 @@ A ray is first turned into a line that's measured in cells. That step, the line'
 
 **Bad rays and bad input**
 - Of the rays that are found to be out of line, exactly those that share a cell with another ray, apart from known cells, are set aside. Finding them, and carrying them from one fit to the next, are only tested.
+- Every ray that's set aside is named. The named rays are just those and the ones that are found to disagree with the returned picture, once each and in rising order.
 - Input is refused exactly when a ray, a total, a bound, a known cell or an option is outside its stated range, or the totals or known cells don't match up. `Grid.new` refuses a bad count of cells, and corners that are out of range or order. Its limits on a cell's size are only tested.
 
 ## What's tested

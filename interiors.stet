@@ -51,7 +51,7 @@ pub data Reconstruction {
   // This has an item for each ray, in the order that they were given.
   rays: List<RayReport>,
 
-  // The positions of the rays that disagree with the rest, in rising order.
+  // The positions of the rays that disagree with the rest or were set aside, in rising order.
   disagreeing: List<Size>,
 
   // After each pass, how far the withheld rays' totals were from their predictions, on average. If
@@ -167,7 +167,7 @@ pub fn reconstruct(
   attempt = settle(survey, bounds, options)
   found = report_on(survey, attempt)
   prove is_from_best_pass(found, survey, bounds, options) by {
-    prove identical(attempt_behind(found, attempt.fit.values), attempt)
+    prove identical(attempt_behind(found, attempt.fit.values, attempt.disagreeing), attempt)
   }
 
   found
@@ -212,7 +212,7 @@ fn report_on(survey: Survey, attempt: Attempt) -> Reconstruction {
       role: attempt.roles[at],
       predicted: survey.equations[at].predict(values),
     }),
-    disagreeing: attempt.disagreeing,
+    disagreeing: attempt.named(),
     withheld_errors: attempt.fit.errors,
     best_pass: attempt.fit.best_pass,
   }
@@ -234,7 +234,8 @@ fn check_totals(totals: [F64], ray_count: Size) fails Problem {
 
 // Says that the passes were made from the fitted rays alone, that the errors are those passes' on
 // the withheld rays, and that the estimates, predictions and verdicts all go by the chosen pass.
-// The picture isn't in the result as a whole, since it has guesses for the unknown cells.
+// The picture isn't in the result as a whole, since it has guesses for the unknown cells. Nor are
+// the verdicts, since the set-aside rays are named along with them.
 internal spec fn is_from_best_pass(
   found: Reconstruction,
   survey: Survey,
@@ -244,16 +245,19 @@ internal spec fn is_from_best_pass(
   opaque
 
   any picture: List<F64> {
-    shows(found, survey, picture)
-      and attempt_behind(found, picture).comes_from(survey, bounds, options)
+    any verdicts: List<Size> {
+      shows(found, survey, picture)
+        and attempt_behind(found, picture, verdicts).comes_from(survey, bounds, options)
+        and attempt_behind(found, picture, verdicts).is_reported_by(found.disagreeing)
+    }
   }
 }
 
-spec fn attempt_behind(found: Reconstruction, picture: [F64]) -> Attempt {
+spec fn attempt_behind(found: Reconstruction, picture: [F64], verdicts: [Size]) -> Attempt {
   Attempt {
     roles: found.rays.map(report => report.role),
     fit: Fit { values: picture, best_pass: found.best_pass, errors: found.withheld_errors },
-    disagreeing: found.disagreeing,
+    disagreeing: verdicts,
   }
 }
 

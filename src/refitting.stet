@@ -31,6 +31,27 @@ pub spec fn Attempt.comes_from(self, survey: Survey, bounds: Bounds, options: Op
     )
 }
 
+// Returns the rays to tell the user about. A set-aside ray is among them even if this picture has
+// cleared it, since it was still left out.
+pub fn Attempt.named(self) -> List<Size> {
+  claim @is_reported_by(result)
+  claim every at in 1..result.size { result[at - 1] < result[at] }
+
+  disagree = Set.of(@disagreeing)
+  var named = List<Size>()
+  for ray, role in @roles {
+    if role == :set_aside or disagree.has(ray) { named.push(ray) }
+  }
+
+  named
+}
+
+pub spec fn Attempt.is_reported_by(self, named: [Size]) -> Bool {
+  (every ray in named { ray < @roles.size }) and every ray, role in @roles {
+    named.has(ray) == (role == :set_aside or @disagreeing.has(ray))
+  }
+}
+
 // Refits until they come round in a circle or are used up. Refits that settle are a circle of one.
 pub fn settle(survey: Survey, bounds: Bounds, options: Options) -> Attempt {
   claim bounds.contain(result.fit.values)
@@ -47,6 +68,18 @@ pub fn settle(survey: Survey, bounds: Bounds, options: Options) -> Attempt {
 
   var tried: List<Attempt> = [first_attempt(survey, bounds, options)]
   loop {
+    invariant every attempt in tried {
+      bounds.contain(attempt.fit.values)
+        and attempt.fit.errors.size == options.passes
+        and is_best(attempt.fit.errors, attempt.fit.best_pass)
+    }
+
+    invariant every attempt in tried {
+      attempt.roles.size == survey.equations.size
+        and keeps_cells(survey.equations, survey.grid.cell_count(), attempt.roles)
+    }
+
+    invariant every attempt in tried { attempt.comes_from(survey, bounds, options) }
     decreases options.max_refits - (tried.size - 1)
 
     last = tried[tried.size - 1]
@@ -64,6 +97,8 @@ pub fn settle(survey: Survey, bounds: Bounds, options: Options) -> Attempt {
 
 // Returns the earliest of the attempts that set aside the fewest rays.
 fn fullest(circle: [Attempt]) -> Attempt {
+  claim any attempt in circle { identical(attempt, result) }
+
   circle.min_by(attempt => attempt.roles.count(role => role == :set_aside))
     else panic("a circle has at least one fit")
 }
