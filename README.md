@@ -110,8 +110,9 @@ A ray is first turned into a line that's measured in cells. That step, the line'
 - The solver gets each ray's own total, and each of its lengths once.
 
 **Bad rays and bad input**
-- Of the rays that are found to be out of line, exactly those that share a cell with another ray, apart from known cells, are set aside. Finding them, and carrying them from one fit to the next, are only tested.
+- Of the rays that a fit is to leave out, exactly those that share a cell with another ray, apart from known cells, are set aside. Finding them, carrying them from one fit to the next, and choosing which fit to return are only tested.
 - Every ray that's set aside is named. The named rays are just those and the ones that are found to disagree with the returned picture, once each and in rising order.
+- A total that's found to be too small is named, whatever the other rays read. It's set aside too, if refits are allowed and it shares a cell that isn't known. Finding those totals is only tested.
 - Input is refused exactly when a ray, a total, a bound, a known cell or an option is outside its stated range, or the totals or known cells don't match up. `Grid.new` refuses a bad count of cells, and corners that are out of range or order. Its limits on a cell's size are only tested.
 
 ## What's tested

@@ -6,6 +6,7 @@
 pub module
 
 import ./src/coverage as coverages
+import ./src/disagreement { too_small }
 import ./src/equations { Survey, known_values }
 import ./src/grid as grids
 import ./src/options as settings
@@ -138,6 +139,18 @@ pub fn reconstruct(
 
   claim if succeeds {
     every at in 1..result.disagreeing.size { result.disagreeing[at - 1] < result.disagreeing[at] }
+  }
+
+  // A total that's too small is named whatever the other rays read, and is set aside if it can be.
+  claim if succeeds {
+    spec checked = Survey(grid, known_values(grid, known), rays, totals)
+    every ray in too_small(checked, bounds, options.disagreement_factor, options.tolerance) {
+      result.disagreeing.has(ray)
+        and if options.max_refits > 0
+            and roles.shares_a_cell(checked.equations, grid.cell_count(), ray) {
+              result.rays[ray].role == :set_aside
+            }
+    }
   }
 
   // Every pass is run, and none predicts the withheld rays better than the one that's chosen. A

@@ -37,6 +37,8 @@ pub fn disagreeing(
   factor: F64,
   tolerance: F64,
 ) -> List<Size> {
+  claim every ray in too_small(survey, bounds, factor, tolerance) { result.has(ray) }
+
   small = too_small(survey, bounds, factor, tolerance)
   (small + out_of_line(survey, bounds, roles, values, factor, tolerance, Set.of(small))).sorted()
 }
@@ -44,6 +46,8 @@ pub fn disagreeing(
 // Returns the rays whose totals are far below the least that the bounds allow, as a dead sensor's
 // are. No picture and no other ray can clear them.
 pub fn too_small(survey: Survey, bounds: Bounds, factor: F64, tolerance: F64) -> List<Size> {
+  claim every ray in result { ray < survey.equations.size }
+
   if not (factor.is_finite() and tolerance.is_finite()) { return [] }
 
   allowed = tolerance * typical_total(survey.equations)

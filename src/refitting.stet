@@ -8,7 +8,7 @@ import ./disagreement { borne_out, disagreeing, too_small, wild_rays }
 import ./equations { Survey }
 import ./options { Options }
 import ./passes { Fit, best_pass, is_best }
-import ./roles { Role, assign_roles, keeps_cells }
+import ./roles { Role, assign_roles, keeps_cells, shares_a_cell }
 import ./solver { Bounds }
 
 pub data Attempt { roles: List<Role>, fit: Fit, disagreeing: List<Size> }
@@ -29,6 +29,18 @@ pub spec fn Attempt.comes_from(self, survey: Survey, bounds: Bounds, options: Op
     and @disagreeing == disagreeing(
       survey, bounds, @roles, @fit.values, options.disagreement_factor, options.tolerance,
     )
+}
+
+// Says that these rays disagree, and that they're set aside if refits and other rays allow it.
+spec fn Attempt.blames(self, rays: [Size], survey: Survey, options: Options) -> Bool {
+  every ray in rays {
+    ray < @roles.size
+      and @disagreeing.has(ray)
+      and if options.max_refits > 0
+          and shares_a_cell(survey.equations, survey.grid.cell_count(), ray) {
+            @roles[ray] == :set_aside
+          }
+  }
 }
 
 // Returns the rays to tell the user about. A set-aside ray is among them even if this picture has
@@ -63,6 +75,9 @@ pub fn settle(survey: Survey, bounds: Bounds, options: Options) -> Attempt {
 
   claim if options.max_refits == 0 { not result.roles.has(:set_aside) }
 
+  spec small = too_small(survey, bounds, options.disagreement_factor, options.tolerance)
+  claim result.blames(small, survey, options)
+
   // Nothing is left over from an earlier fit.
   claim result.comes_from(survey, bounds, options)
 
@@ -80,6 +95,7 @@ pub fn settle(survey: Survey, bounds: Bounds, options: Options) -> Attempt {
     }
 
     invariant every attempt in tried { attempt.comes_from(survey, bounds, options) }
+    invariant every attempt in tried { attempt.blames(small, survey, options) }
     decreases options.max_refits - (tried.size - 1)
 
     last = tried[tried.size - 1]
