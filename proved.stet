@@ -69,6 +69,8 @@ pub proof fn set_aside_totals_have_no_part(
       and first.cells == second.cells
   } by {
     same_equations(grid, known_values(grid, known), rays, totals, others, used, :fitted)
+
+    // The errors are the withheld rays', so their equations have to match too.
     same_equations(grid, known_values(grid, known), rays, totals, others, used, :withheld)
     same_errors(
       first,

@@ -92,6 +92,7 @@ pub fn settle(survey: Survey, bounds: Bounds, options: Options) -> Attempt {
     invariant every attempt in tried {
       attempt.roles.size == survey.equations.size
         and keeps_cells(survey.equations, survey.grid.cell_count(), attempt.roles)
+        and if options.max_refits == 0 { not attempt.roles.has(:set_aside) }
     }
 
     invariant every attempt in tried { attempt.comes_from(survey, bounds, options) }
