@@ -82,7 +82,7 @@ The totals can't tell a wild reading from an extreme cell that only one ray sees
 
 A total counts as wild if it's off by more than three typical totals. If just one ray is withheld, a moderate error on it is never named.
 
-A ray's least total is what it would read with the known cells at their values and all others at your lower bound. If that's above 0, a total is too small when it's less than half of it, and short of it by more than `tolerance` times a typical total. Such a ray is always named, whatever the others read, unless `disagreement_factor` or `tolerance` is infinite.
+A ray's least total is what it would read with the known cells at their values and all others at your lower bound. If that's above 0, a total is too small when it's less than half of it, and short of it by more than `tolerance` times a typical total. Such a ray is always named, whatever the others read, unless `disagreement_factor` or `tolerance` is infinite. Any other low total is seldom wild, so it may go unnoticed like any moderate error.
 
 **Give both bounds, with a true lower bound, and leave out readings that you know have failed.** A dead sensor that your bounds allow may go unnoticed, such as one that reads 0 when the lower bound is 0 or left out. So give the lowest value that the material can really have. Bad totals of much the same size on most of the rays through one cell look like a flaw there. They may spoil the whole picture with no ray named, unless they're too small, or more than three typical totals outside what your bounds allow. Make the bounds wide enough for any real flaw, though, or its rays may be set aside.
 
@@ -112,7 +112,7 @@ A ray is first turned into a line that's measured in cells. That step, the line'
 **Bad rays and bad input**
 - Of the rays that a fit is to leave out, exactly those that share a cell with another ray, apart from known cells, are set aside. Finding them, carrying them from one fit to the next, and choosing which fit to return are only tested.
 - Every ray that's set aside is named. The named rays are just those and the ones that are found to disagree with the returned picture, once each and in rising order.
-- A total that's found to be too small is named, whatever the other rays read. It's set aside too, if refits are allowed and it shares a cell that isn't known. Finding those totals is only tested.
+- A total that's found to be too small is named, whatever the other rays read. It's set aside too, if refits are allowed and it shares a cell with another ray, apart from known cells. Finding those totals is only tested.
 - Input is refused exactly when a ray, a total, a bound, a known cell or an option is outside its stated range, or the totals or known cells don't match up. `Grid.new` refuses a bad count of cells, and corners that are out of range or order. Its limits on a cell's size are only tested.
 
 ## What's tested
@@ -123,7 +123,7 @@ A ray is first turned into a line that's measured in cells. That step, the line'
 - In examples with 16 directions or more, misread rays are named and don't spoil the picture, while noise, edges and a small flaw aren't blamed on rays.
 - On sound trunks with 4 to 16 sensors, one total that's 100 or more times too large is named and set aside, whichever ray it's on. From 1,000 times up, its size makes no difference to the result, roles included.
 - With 6 to 16 sensors, up to three wild totals are all caught if their rays don't meet or their sizes are far apart. So are all of a dead sensor's, if they're far outside the bounds.
-- With 6 to 16 sensors and a true lower bound, any number of sensors that read 0 have just their own rays named and set aside, and leave a sound trunk sound.
+- With 6 to 16 sensors, wood of 0.6 and a lower bound of 0.4, any number of sensors that read 0 have just their own rays named and set aside, and leave a sound trunk sound.
 - A total has no part in a pass's values for cells that no chain of rays links it to.
 - Coverage gaps match a count by degrees, the missing direction is in the middle of the widest, and successive groups are far apart.
 - The extremes of the accepted numbers don't overflow. That's also checked on every update, where a NaN would panic. Indexes and counts are checked at run time where they aren't proved.
