@@ -1,8 +1,7 @@
 # Notes
 
 ## Open questions about the spec
-- **Can a survey settle with `max_refits: 0`?** No, so rule 10 only counts from 1 refit up. With 0 a wild total is fitted, and the picture may bend so far that no ray is named. Allowing a refit then leaves it out, which changes the result.
-- **Is a first fit that's redone an "earlier fit" for a circle?** No, only the fit that replaces it is. Otherwise refits that settle on leaving that wild ray out would count as a circle, and it would be fitted.
+None.
 
 ## Rules that must always hold
 1. A cell that I said I know comes back with exactly my value.
@@ -15,6 +14,9 @@
 8. A total that's too small is always named, however many other rays agree with it.
 9. Every ray that's set aside is named.
 10. Once the refits have settled or come round in a circle, allowing more never changes the result.
+11. Smoothing never carries a value into a cell from one that's known, unknown or not linked to it by fitted rays.
+12. With smoothing too, the picture is exactly the best pass's, and no withheld or set-aside total has a part in any pass's picture.
+13. With `smoothing` at 0, smoothing has no part in any result, down to the last bit.
 
 ## Other rules
 - A grid has two dimensions. What's known of a cell is an exact value, and one pair of bounds covers all the other cells.
@@ -44,4 +46,13 @@
 - Before the first fit, a ray whose total isn't too small is wild if it disagrees with a uniform picture by more than three typical totals, with the fitted and withheld rays counted together. If it leaves a cell unknown, but the cells that other rays estimated explain a quarter or more of that mismatch, the first fit is redone with it. That doesn't count as a refit.
 - A low total is only wild by that same limit, since a good ray through empty space reads near 0 too.
 - Each refit sets aside the rays that disagree with the fit before. If the next would set aside just the rays that an earlier fit did, the refits have come round in a circle, even if none is left to run. The fit in that circle that sets aside the fewest rays is returned, or the earliest of those that tie. If the refits run out first, the last is returned.
+- A survey can't settle with `max_refits: 0`, so rule 10 counts from 1 refit up. With 0 a wild total is fitted, and the picture may bend so far that no ray is named.
+- A first fit that's redone isn't an earlier fit for a circle. Only the fit that replaces it is.
 - `disagreeing` lists the rays that disagree with the returned picture and those that are set aside, once each and in rising order. Being listed only for having been set aside doesn't keep a ray out of the next refit.
+- `smoothing` is from 0 to 1. Any other value, including NaN, is refused, and it's checked after the other options.
+- A patch is a set of estimated cells that a chain of fitted rays links, each ray sharing a cell that isn't known with the next. Two cells are neighbors if they're in the same patch and touch by a side or a corner, whatever their shape.
+- With `smoothing` above 0, each pass of every fit ends by smoothing each patch, and the next pass starts from that. The withheld errors, the predicted totals and the judging of rays all go by the smoothed picture, as does bearing out a wild total. Nothing is smoothed afterwards.
+- A patch is smoothed in two rounds, and in each one all its cells move at once:
+  - The soft limit is half of the mean difference between neighbors in the patch. A neighbor that differs from a cell by no more than that has a weight of 1. Any other has the limit divided by the difference, so an edge pulls no harder for being high.
+  - A cell moves toward the weighted mean of its neighbors and itself, with a weight of 1 for itself. The share of the way that it goes is `smoothing`, times `relaxation` if that's below 1.
+- Smoothing never takes a patch further from its starting value. That distance is the root of the sum of each cell's squared difference times the most length that any group of rays has in the cell. If the two rounds raised it, all the differences are scaled down to restore it. Then each value is kept within the bounds.
