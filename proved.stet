@@ -112,7 +112,7 @@ proof fn same_equations(
 
 // Says that two surveys have the same equations for the rays that have a role.
 spec fn are_alike(survey: Survey, other: Survey, roles: [Role], wanted: Role) -> Bool {
-  survey.grid.cell_count() == other.grid.cell_count()
+  identical(survey.grid, other.grid)
     and if equations_with(survey.equations, roles, wanted) returns chosen
         and equations_with(other.equations, roles, wanted) returns also_chosen {
           identical(chosen, also_chosen)

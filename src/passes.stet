@@ -2,6 +2,8 @@
 
 import math
 import ./equations { Equation }
+import ./grid { Grid }
+import ./options { Options }
 import ./roles { Role, equations_with }
 import ./solver { Bounds, Solver }
 
@@ -18,31 +20,30 @@ pub data Fit {
 pub fn best_pass(
   equations: [Equation],
   roles: [Role],
-  cell_count: Size,
+  grid: Grid,
   bounds: Bounds,
-  passes: Int,
-  relaxation: F64,
+  options: Options,
 ) -> Fit {
-  require bounds.is_valid(), passes >= 1
+  require bounds.is_valid(), options.passes >= 1
 
   claim bounds.contain(result.values)
-  claim result.errors.size == passes and is_best(result.errors, result.best_pass)
+  claim result.errors.size == options.passes and is_best(result.errors, result.best_pass)
 
-  claim result.comes_from(equations, roles, cell_count, bounds, passes, relaxation)
+  claim result.comes_from(equations, roles, grid, bounds, options)
 
   fitted = equations_with(equations, roles, :fitted)
   withheld = equations_with(equations, roles, :withheld)
-  var solver = Solver(fitted, cell_count, bounds)
+  var solver = Solver(fitted, grid, bounds)
   var fit = Fit { values: [], best_pass: 0, errors: [] }
   spec var seen = List<List<F64>>()
-  for pass in 0..passes {
+  for pass in 0..options.passes {
     invariant identical(
       solver,
-      every_picture.given(fitted, cell_count, bounds, passes, relaxation).after(pass).solver,
+      every_picture.given(fitted, grid, bounds, options).after(pass).solver,
     )
     invariant identical(
       seen,
-      every_picture.given(fitted, cell_count, bounds, passes, relaxation).after(pass).pictures,
+      every_picture.given(fitted, grid, bounds, options).after(pass).pictures,
     )
     invariant seen.size == pass and fit.errors.size == pass
     invariant every done, error in fit.errors { is_error_of(error, withheld, seen[done]) }
@@ -51,7 +52,7 @@ pub fn best_pass(
       is_best(fit.errors, fit.best_pass) and identical(fit.values, seen[fit.best_pass])
     }
 
-    solver.run_pass(relaxation)
+    solver.run_pass(options.relaxation)
     spec seen = seen + [solver.values]
     error = mean_error(withheld, solver.values)
     if pass == 0 or error <= fit.errors[fit.best_pass] {
@@ -71,17 +72,16 @@ pub spec fn Fit.comes_from(
   self,
   equations: [Equation],
   roles: [Role],
-  cell_count: Size,
+  grid: Grid,
   bounds: Bounds,
-  passes: Int,
-  relaxation: F64,
+  options: Options,
 ) -> Bool {
   opaque
 
-  if not can_be_replayed(equations, roles, cell_count, bounds, passes, relaxation) { return false }
+  if not can_be_replayed(equations, roles, grid, bounds, options) { return false }
   fitted = equations_with(equations, roles, :fitted)
   withheld = equations_with(equations, roles, :withheld)
-  pictures = every_picture(fitted, cell_count, bounds, passes, relaxation)
+  pictures = every_picture(fitted, grid, bounds, options)
   @best_pass < pictures.size
     and identical(@values, pictures[@best_pass])
     and @errors.size == pictures.size
@@ -92,20 +92,13 @@ pub spec fn Fit.comes_from(
 spec fn can_be_replayed(
   equations: [Equation],
   roles: [Role],
-  cell_count: Size,
+  grid: Grid,
   bounds: Bounds,
-  passes: Int,
-  relaxation: F64,
+  options: Options,
 ) -> Bool {
   equations_with(equations, roles, :fitted) returns _
     and equations_with(equations, roles, :withheld) returns _
-    and every_picture(
-      equations_with(equations, roles, :fitted),
-      cell_count,
-      bounds,
-      passes,
-      relaxation,
-    ) returns _
+    and every_picture(equations_with(equations, roles, :fitted), grid, bounds, options) returns _
 }
 
 spec fn is_error_of(error: F64, withheld: [read Equation], picture: [F64]) -> Bool {
@@ -115,17 +108,16 @@ spec fn is_error_of(error: F64, withheld: [read Equation], picture: [F64]) -> Bo
 // Returns the picture after each pass. Only claims use this, to say what a pass's picture is.
 fn every_picture(
   fitted: [read Equation],
-  cell_count: Size,
+  grid: Grid,
   bounds: Bounds,
-  passes: Int,
-  relaxation: F64,
+  options: Options,
 ) -> List<List<F64>> {
-  claim result.size == max(passes, 0)
-  claim every picture in result { picture.size == cell_count }
+  claim result.size == max(options.passes, 0)
+  claim every picture in result { picture.size == grid.cell_count() }
 
-  var solver = Solver(fitted, cell_count, bounds), pictures = List<List<F64>>()
-  for _ in 0..passes {
-    solver.run_pass(relaxation)
+  var solver = Solver(fitted, grid, bounds), pictures = List<List<F64>>()
+  for _ in 0..options.passes {
+    solver.run_pass(options.relaxation)
     pictures.push(solver.values)
   }
 

@@ -1,14 +1,16 @@
 import ./equations { known_values }
-import ./grid { Grid, Point }
+import ./grid { Point }
 import ./tracing { Ray }
 
 // This relaxation takes each pass half of the way, since a cell has a fitted length of 1.5.
 const halfway = 0.75
 
+fn two_cells() -> Grid { Grid(2, 1, Point(0.0, 0.0), Point(2.0, 1.0)) }
+
 // Two cells each have a fitted ray, which say 0 and 16, and the last ray links them. From a start
 // of 8, the second cell is 12, 14, 15 and then 15.5. The third ray measures that cell again.
 fn four_rays(third_total: F64) -> List<Equation> {
-  grid = Grid(2, 1, Point(0.0, 0.0), Point(2.0, 1.0))
+  grid = two_cells()
   [(0.5, 0.0), (1.5, 16.0), (1.5, third_total), (1.0, 8.0)].map(((x, total)) => {
     Equation(grid, known_values(grid, []), Ray { from: Point(x, 0.0), to: Point(x, 1.0) }, total)
   })
@@ -18,17 +20,18 @@ fn fit_with(third_total: F64, third_role: Role) -> Fit {
   best_pass(
     four_rays(third_total),
     [:fitted, :fitted, third_role, :fitted],
-    2,
+    two_cells(),
     Bounds {},
-    4,
-    halfway,
+    Options { passes: 4, relaxation: halfway },
   )
 }
 
 test "the pictures that the claims speak of are those after each pass" {
   equations = four_rays(99.0)
   fitted = equations_with(equations, [:fitted, :fitted, :withheld, :fitted], :fitted)
-  expect every_picture(fitted, 2, Bounds {}, 3, halfway) == [[4.0, 12.0], [2.0, 14.0], [1.0, 15.0]]
+  options = Options { passes: 3, relaxation: halfway }
+  expect every_picture(fitted, two_cells(), Bounds {}, options)
+    == [[4.0, 12.0], [2.0, 14.0], [1.0, 15.0]]
 }
 
 test "a pass's error is the mean size of the mismatches, so they don't cancel" {

@@ -15,14 +15,7 @@ pub data Attempt { roles: List<Role>, fit: Fit, disagreeing: List<Size> }
 
 // Says that the fit is the one for the attempt's own roles, and that the rays were judged by it.
 pub spec fn Attempt.comes_from(self, survey: Survey, bounds: Bounds, options: Options) -> Bool {
-  @fit.comes_from(
-    survey.equations,
-    @roles,
-    survey.grid.cell_count(),
-    bounds,
-    options.passes,
-    options.relaxation,
-  )
+  @fit.comes_from(survey.equations, @roles, survey.grid, bounds, options)
     and disagreeing(
       survey, bounds, @roles, @fit.values, options.disagreement_factor, options.tolerance,
     ) returns _
@@ -151,14 +144,7 @@ fn attempt_with(
   bounds: Bounds,
   options: Options,
 ) -> Attempt {
-  fit = best_pass(
-    survey.equations,
-    roles,
-    survey.grid.cell_count(),
-    bounds,
-    options.passes,
-    options.relaxation,
-  )
+  fit = best_pass(survey.equations, roles, survey.grid, bounds, options)
   Attempt {
     disagreeing: disagreeing(
       survey, bounds, roles, fit.values, options.disagreement_factor, options.tolerance,

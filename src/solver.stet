@@ -4,6 +4,7 @@
 import graph { UnionFind }
 import math
 import ./equations { Equation }
+import ./grid { Grid }
 import ./groups
 import ./problem { is_in_range }
 
@@ -51,11 +52,12 @@ pub type Solver {
 
 // Each fitted ray has to cross a free cell. A solver is given no other rays, so that their totals
 // can't get into the picture.
-pub fn Solver.new(fitted: [read Equation], cell_count: Size, bounds: Bounds) -> Solver {
+pub fn Solver.new(fitted: [read Equation], grid: Grid, bounds: Bounds) -> Solver {
   require bounds.is_valid()
 
   claim identical(result.bounds, bounds)
 
+  cell_count = grid.cell_count()
   var counts = List.filled(cell_count, 0)
   for equation in fitted { equation.tally(1, edit counts) }
 

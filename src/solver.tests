@@ -1,6 +1,6 @@
 import random
 import ./equations { Known, known_values }
-import ./grid { Grid, Point }
+import ./grid { Point }
 import ./roles { Role, equations_with }
 import ./tracing { Ray, crossings }
 
@@ -33,7 +33,7 @@ test "one pass spreads a mismatch evenly along its ray, as far as the bounds all
   ]
 
   fitted = all_of(equations)
-  var solver = Solver(fitted, 4, Bounds { high: 4.5 })
+  var solver = Solver(fitted, square(2), Bounds { high: 4.5 })
   expect solver.values == [3.0, 3.0, 3.0, 3.0]
   solver.run_pass(0.75)
   expect solver.values == [2.0, 2.0, 4.0, 4.0]
@@ -46,7 +46,7 @@ test "enough exact rays give back the picture" (seed: u32) {
   truth = List.filled_by(9, _ => rng.float())
   equations = random_survey(square(3), truth, 120, edit rng)
   fitted = all_of(equations)
-  var solver = Solver(fitted, 9, Bounds {})
+  var solver = Solver(fitted, square(3), Bounds {})
   for _ in 0..100 { solver.run_pass(1.0) }
   for cell, value in truth { expect (solver.values[cell] - value).abs() < 1e-6 }
 }
@@ -56,7 +56,7 @@ test "no pass moves away from a picture that fits every ray" (seed: u32, count: 
   truth = List.filled_by(16, _ => F64(rng.below(2)))
   equations = random_survey(square(4), truth, count, edit rng)
   fitted = all_of(equations)
-  var solver = Solver(fitted, 16, Bounds { low: 0.0, high: 1.0 })
+  var solver = Solver(fitted, square(4), Bounds { low: 0.0, high: 1.0 })
   var before = F64.infinity()
   for _ in 0..8 {
     distance =
@@ -79,17 +79,17 @@ test "bounds have to leave room for a usable number" {
 test "the start leaves out the known cells' part, and is 0 within the bounds if there are no rays" {
   known = known_values(square(2), [Known { column: 0, row: 0, value: 7.0 }])
   equations = [Equation(square(2), known, Ray { from: Point(0.0, 0.5), to: Point(2.0, 0.5) }, 9.0)]
-  expect Solver(all_of(equations), 4, Bounds {}).values == [2.0; 4]
+  expect Solver(all_of(equations), square(2), Bounds {}).values == [2.0; 4]
 
   (low, start) = each((-1.0, 0.0), (3.0, 3.0))
-  expect Solver(all_of(equations[..0]), 4, Bounds { low }).values == [start; 4]
+  expect Solver(all_of(equations[..0]), square(2), Bounds { low }).values == [start; 4]
 }
 
 test "rays are grouped by direction, in whatever order they come" (seed: u32) {
   var rng = random.new(seed)
   equations = random_survey(square(4), [0.0; 16], 100, edit rng)
   fitted = all_of(equations)
-  solver = Solver(fitted, 16, Bounds {})
+  solver = Solver(fitted, square(4), Bounds {})
   directions = solver.groups.map(group => group.map(ray => equations[ray].direction))
   expect directions.size == 3
   expect directions.sorted_by(group => group[0]).flat_map(group => group)
