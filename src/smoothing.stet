@@ -1,0 +1,66 @@
+// Draws cells toward their neighbors, in a way that evens out speckle and keeps edges.
+//
+// Each cell moves toward a weighted mean of the cells around it. A neighbor that's very different
+// pulls no harder than one that's a little different, so a cell at an edge follows the side that
+// most of its neighbors are on. What counts as a little comes from the picture itself, so the
+// user's units don't matter.
+
+import math
+import ./grid { Grid }
+
+// With one round, the rays would put back most of a streak in the next pass. More than two would
+// mostly wear away small flaws.
+const rounds = 2
+
+// A neighbor has its full weight while it differs by at most this share of the mean difference.
+const soft_share = 0.5
+
+// These steps in column and row reach each pair of cells that touch just once.
+const steps_to_neighbors = [(1, 0), (-1, 1), (0, 1), (1, 1)]
+
+// A set of cells that may draw each other. Each pair is the positions in `cells` of two that touch.
+pub type Patch { pub readonly cells: List<Size>, pairs: List<(u32, u32)> }
+
+pub fn Patch.new(grid: Grid, take cells: List<Size>) -> Patch {
+  var positions = Map<Size, u32>()
+  for at, cell in cells { positions[cell] = u32(at) }
+
+  var pairs = List<(u32, u32)>()
+  for at, cell in cells {
+    for (across, up) in steps_to_neighbors {
+      (column, row) = (cell % grid.columns + across, cell / grid.columns + up)
+      if grid.has(column, row) and positions.get(grid.index(column, row)) is some(other) {
+        pairs.push((u32(at), other))
+      }
+    }
+  }
+
+  Patch { cells, pairs }
+}
+
+// Returns the new value of each of the patch's cells. In each round, a cell goes this share of the
+// way to its weighted mean.
+pub fn Patch.smoothed(self, picture: [F64], share: F64) -> List<F64> {
+  var values = @cells.map(cell => picture[cell])
+  if @pairs.is_empty() { return values }
+  for _ in 0..rounds { draw_together(@pairs, share, edit values) }
+  values
+}
+
+fn draw_together(pairs: [(u32, u32)], share: F64, edit values: [F64]) {
+  differences = math.sum_of(pairs, ((a, b)) => (values[b] - values[a]).abs())
+  soft_limit = soft_share * differences / F64(pairs.size)
+
+  // A cell's own weight of 1 keeps two neighbors from trading values.
+  var pulls = List.filled(values.size, 0.0), weights = List.filled(values.size, 1.0)
+  for (a, b) in pairs {
+    difference = values[b] - values[a]
+    weight = if difference.abs() <= soft_limit { 1.0 } else { soft_limit / difference.abs() }
+    pulls[a] += weight * difference
+    pulls[b] -= weight * difference
+    weights[a] += weight
+    weights[b] += weight
+  }
+
+  for at in 0..values.size { values[at] += share * pulls[at] / weights[at] }
+}
