@@ -26,6 +26,10 @@ pub data Options {
   // How many times to start again without the rays that disagree. At 0 they're only reported.
   // Once the refits have settled or come round in a circle, allowing more changes nothing.
   max_refits: Int = 3,
+
+  // How strongly each estimated cell is drawn toward its neighbors, from 0 for not at all to 1. If
+  // there are fewer rays than cells and the picture is speckled, try 0.5.
+  smoothing: F64 = 0.0,
 }
 
 // Returns what's wrong with the first option that's out of range.
@@ -36,7 +40,8 @@ pub fn Options.problem(self) -> Problem? {
       and 0.0 <= @withheld_share < 1.0
       and @disagreement_factor >= 1.0
       and @tolerance >= 0.0
-      and @max_refits >= 0)
+      and @max_refits >= 0
+      and 0.0 <= @smoothing <= 1.0)
 
   if @passes < 1 { return :bad_passes }
   if not (0.0 < @relaxation < 2.0) { return :bad_relaxation }
@@ -44,5 +49,6 @@ pub fn Options.problem(self) -> Problem? {
   if not (@disagreement_factor >= 1.0) { return :bad_disagreement_factor }
   if not (@tolerance >= 0.0) { return :bad_tolerance }
   if @max_refits < 0 { return :bad_max_refits }
+  if not (0.0 <= @smoothing <= 1.0) { return :bad_smoothing }
   none
 }

@@ -33,7 +33,7 @@ pub fn best_pass(
 
   fitted = equations_with(equations, roles, :fitted)
   withheld = equations_with(equations, roles, :withheld)
-  var solver = Solver(fitted, grid, bounds)
+  var solver = Solver(fitted, grid, bounds, options.smoothing)
   var fit = Fit { values: [], best_pass: 0, errors: [] }
   spec var seen = List<List<F64>>()
   for pass in 0..options.passes {
@@ -115,7 +115,7 @@ fn every_picture(
   claim result.size == max(options.passes, 0)
   claim every picture in result { picture.size == grid.cell_count() }
 
-  var solver = Solver(fitted, grid, bounds), pictures = List<List<F64>>()
+  var solver = Solver(fitted, grid, bounds, options.smoothing), pictures = List<List<F64>>()
   for _ in 0..options.passes {
     solver.run_pass(options.relaxation)
     pictures.push(solver.values)

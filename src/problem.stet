@@ -22,6 +22,7 @@ pub type Problem =
   | bad_disagreement_factor
   | bad_tolerance
   | bad_max_refits
+  | bad_smoothing
 
 Problem is Shown {
   fn text(self) -> Text {
@@ -42,6 +43,7 @@ Problem is Shown {
       :bad_disagreement_factor => "disagreement_factor must be at least 1"
       :bad_tolerance => "tolerance can't be negative"
       :bad_max_refits => "max_refits can't be negative"
+      :bad_smoothing => "smoothing must be from 0 to 1"
     }
   }
 }

@@ -16,6 +16,7 @@ test "a message names the option or the item that's wrong" {
     (Problem.bad_disagreement_factor, "disagreement_factor "),
     (Problem.bad_tolerance, "tolerance "),
     (Problem.bad_max_refits, "max_refits "),
+    (Problem.bad_smoothing, "smoothing must be from 0 to 1"),
   )
 
   expect "{problem}".starts_with(start)

@@ -1,5 +1,6 @@
 // The bounded algebraic update. This is SART with ordered subsets: each group of rays in turn
-// spreads its mismatches back over the cells that it crosses.
+// spreads its mismatches back over the cells that it crosses. With smoothing, a pass then draws
+// neighbors together.
 
 import graph { UnionFind }
 import math
@@ -7,6 +8,7 @@ import ./equations { Equation }
 import ./grid { Grid }
 import ./groups
 import ./problem { is_in_range }
+import ./smoothing { Patch }
 
 // A group has about this many rays through each cell. Fewer would let single rays' noise in, and
 // more would take more passes.
@@ -47,12 +49,21 @@ pub type Solver {
   groups: List<List<Size>>,
   steps: List<F64>,
   corrections: List<F64>,
+  smoothing: F64,
+
+  // There are none if there's no smoothing.
+  patches: List<Patch>,
 }
   claim @bounds.low <= @bounds.high and @bounds.contain(@values)
 
 // Each fitted ray has to cross a free cell. A solver is given no other rays, so that their totals
 // can't get into the picture.
-pub fn Solver.new(fitted: [read Equation], grid: Grid, bounds: Bounds) -> Solver {
+pub fn Solver.new(
+  fitted: [read Equation],
+  grid: Grid,
+  bounds: Bounds,
+  smoothing: F64 = 0.0,
+) -> Solver {
   require bounds.is_valid()
 
   claim identical(result.bounds, bounds)
@@ -69,11 +80,14 @@ pub fn Solver.new(fitted: [read Equation], grid: Grid, bounds: Bounds) -> Solver
   wanted = group_count(counts.sum(), cells.size)
   rays = List.filled_by(fitted.size, ray => Size(ray))
   groups = groups.well_separated(rays, wanted, ray => fitted[ray].direction)
+  labels = patch_labels(fitted, cell_count)
   Solver {
-    values: starting_values(fitted, cell_count).map(value => bounds.limit(value)),
+    values: starting_values(fitted, labels).map(value => bounds.limit(value)),
     bounds,
     steps: step_sizes(fitted, groups, cells, cell_count),
     corrections: List.filled(cell_count, 0.0),
+    patches: if smoothing > 0.0 { patches_of(grid, cells, labels) } else { [] },
+    smoothing,
     fitted,
     cells,
     groups,
@@ -95,6 +109,16 @@ pub fn Solver.run_pass(edit self, relaxation: F64) {
       @corrections[cell] = 0.0
     }
   }
+
+  // A low relaxation slows the rays down, and smoothing at full speed would then drown them out.
+  @smooth(@smoothing * min(relaxation, 1.0))
+}
+
+fn Solver.smooth(edit self, share: F64) {
+  for patch in @patches {
+    smoothed = patch.smoothed(@values, share)
+    for at, cell in patch.cells { @values[cell] = @bounds.limit(smoothed[at]) }
+  }
 }
 
 // A grid only tells apart about as many directions as it's cells wide. With more groups than that,
@@ -107,22 +131,30 @@ fn group_count(crossings: Size, cells: Size) -> Size {
   }
 }
 
-// A patch is a set of cells that are linked by rays. Each starts at the one value that gives its
-// own rays the right grand total, since the passes never remove all trace of the start. A cell with
-// no ray gets the mean of all the rays.
-fn starting_values(fitted: [read Equation], cell_count: Size) -> List<F64> {
+// A patch is a set of cells that are linked by rays. This returns a label for each cell, which only
+// those in the same patch share.
+fn patch_labels(fitted: [read Equation], cell_count: Size) -> List<Size> {
   var links = UnionFind.new()
   for equation in fitted {
     for cell in equation.cells { _ = links.union(equation.cells[0], cell) }
   }
 
-  patches = links.labels(cell_count)
-  var means = List.filled(cell_count, mean_value(fitted))
-  for patch, rays in fitted.group_by(equation => patches[equation.cells[0]]) {
-    means[patch] = mean_value(rays)
+  links.labels(cell_count)
+}
+
+fn patches_of(grid: Grid, cells: [Size], labels: [Size]) -> List<Patch> {
+  cells.group_by(cell => labels[cell]).map((_, linked) => Patch(grid, linked))
+}
+
+// Each patch starts at the one value that gives its own rays the right grand total, since the
+// passes never remove all trace of the start. A cell with no ray gets the mean of all the rays.
+fn starting_values(fitted: [read Equation], labels: [Size]) -> List<F64> {
+  var means = List.filled(labels.size, mean_value(fitted))
+  for label, rays in fitted.group_by(equation => labels[equation.cells[0]]) {
+    means[label] = mean_value(rays)
   }
 
-  patches.map(patch => means[patch])
+  labels.map(label => means[label])
 }
 
 fn mean_value(fitted: [read Equation]) -> F64 {

@@ -152,11 +152,18 @@ test "an option that's out of range is refused" {
   expect try_options(Options { max_refits: -1 }) fails :bad_max_refits
 }
 
+test "smoothing that's out of range is refused, after the other options" {
+  smoothing = each(-0.01, 1.01, F64.infinity(), F64.nan())
+  expect try_options(Options { smoothing }) fails :bad_smoothing
+  expect try_options(Options { smoothing, passes: 0 }) fails :bad_passes
+  expect try_options(Options { smoothing, max_refits: -1 }) fails :bad_max_refits
+}
+
 test "options at the very ends of their ranges are accepted" {
   expect try_options(
     each(
       Options { passes: 1, relaxation: 1e-300, withheld_share: 0.0, max_refits: 0 },
-      Options { relaxation: 1.999_999, withheld_share: 0.999_999 },
+      Options { relaxation: 1.999_999, withheld_share: 0.999_999, smoothing: 1.0 },
       Options { disagreement_factor: 1.0, tolerance: 0.0 },
     )
   ) succeeds
@@ -171,6 +178,7 @@ test "the default options are those in the README" {
     disagreement_factor: 6.0,
     tolerance: 0.02,
     max_refits: 3,
+    smoothing: 0.0,
   }
 }
 

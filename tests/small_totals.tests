@@ -8,12 +8,6 @@ import ./trunks {
   Trunk, between, blames, is_all_sound, is_sound, rays_of, shares_a_free_cell, wood,
 }
 
-fn Trunk.reading(self, rays: [Size], total: F64) -> Trunk {
-  var totals = copy @totals
-  for at in rays { totals[at] = total }
-  Trunk { ..self, totals }
-}
-
 test "a dead sensor's rays are named and set aside when they read 0" {
   dead = rays_of(3, 12)
   found = Trunk(12, 12).reading(dead, 0.0).picture(wood)

@@ -1,7 +1,7 @@
 // A made-up trunk with a ring of sensors, for the tests.
 
 import interiors { Bounds, Cell, Grid, Known, Options, Point, Ray, Reconstruction, reconstruct }
-import ./surveys { measure_cells, ray, rays_with, ring }
+import ./surveys { Disc, measure_cells, measure_discs, ray, rays_with, ring }
 
 pub const sound_wood = 0.6
 pub const positive = Bounds { low: 0.0 }
@@ -26,11 +26,23 @@ pub fn Trunk.mistyped(self, at: Size, factor: F64) -> Trunk {
   Trunk { ..self, totals }
 }
 
+pub fn Trunk.reading(self, rays: [Size], total: F64) -> Trunk {
+  var totals = copy @totals
+  for at in rays { totals[at] = total }
+  Trunk { ..self, totals }
+}
+
 // Returns exact totals for sound wood in which one cell has another value.
 pub fn Trunk.flawed(self, column: Int, row: Int, value: F64) -> Trunk {
   var truth = List.filled(@grid.cell_count(), sound_wood)
   truth[@grid.index(column, row)] = value
   Trunk { ..self, totals: measure_cells(@grid, truth, @rays) }
+}
+
+// Returns exact totals, with no grid, for the trunk with a disc added to it.
+pub fn Trunk.with_disc(self, disc: Disc) -> Trunk {
+  extra = measure_discs([disc], @rays)
+  Trunk { ..self, totals: List.filled_by(@rays.size, at => @totals[at] + extra[at]) }
 }
 
 pub fn Trunk.picture(
