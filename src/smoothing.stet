@@ -15,19 +15,29 @@ const rounds = 2
 // A neighbor has its full weight while it differs by at most this share of the mean difference.
 const soft_share = 0.5
 
-// These steps in column and row reach each pair of cells that touch just once.
-const steps_to_neighbors = [(1, 0), (-1, 1), (0, 1), (1, 1)]
+// These offsets in column and row reach each pair of cells that touch just once.
+const neighbor_offsets = [(1, 0), (-1, 1), (0, 1), (1, 1)]
 
-// A set of cells that may draw each other. Each pair is the positions in `cells` of two that touch.
-pub type Patch { pub readonly cells: List<Size>, pairs: List<(u32, u32)> }
+// A set of cells that may draw each other.
+pub type Patch {
+  pub readonly cells: List<Size>,
 
-pub fn Patch.new(grid: Grid, take cells: List<Size>) -> Patch {
+  // The positions in `cells` of each two that touch.
+  pairs: List<(u32, u32)>,
+
+  // The value that all the cells had before the first pass, and the solver's step for each one.
+  start: F64,
+  steps: List<F64>,
+}
+
+// There's an item in `steps` for every cell of the grid.
+pub fn Patch.new(grid: Grid, take cells: List<Size>, start: F64, steps: [F64]) -> Patch {
   var positions = Map<Size, u32>()
   for at, cell in cells { positions[cell] = u32(at) }
 
   var pairs = List<(u32, u32)>()
   for at, cell in cells {
-    for (across, up) in steps_to_neighbors {
+    for (across, up) in neighbor_offsets {
       (column, row) = (cell % grid.columns + across, cell / grid.columns + up)
       if grid.has(column, row) and positions.get(grid.index(column, row)) is some(other) {
         pairs.push((u32(at), other))
@@ -35,7 +45,7 @@ pub fn Patch.new(grid: Grid, take cells: List<Size>) -> Patch {
     }
   }
 
-  Patch { cells, pairs }
+  Patch { steps: cells.map(cell => steps[cell]), cells, pairs, start }
 }
 
 // Returns the new value of each of the patch's cells. In each round, a cell goes this share of the
@@ -43,8 +53,22 @@ pub fn Patch.new(grid: Grid, take cells: List<Size>) -> Patch {
 pub fn Patch.smoothed(self, picture: [F64], share: F64) -> List<F64> {
   var values = @cells.map(cell => picture[cell])
   if @pairs.is_empty() { return values }
+
+  before = @distance_from_start(values)
   for _ in 0..rounds { draw_together(@pairs, share, edit values) }
+
+  // This seldom happens. But if it did in every pass, the values could grow until they overflowed.
+  after = @distance_from_start(values)
+  if after > before {
+    for edit value in values { value = @start + (value - @start) * (before / after) }
+  }
+
   values
+}
+
+// The cells are weighted so that the rays' updates can only add so much to this in a pass.
+fn Patch.distance_from_start(self, values: [F64]) -> F64 {
+  math.sum_of_pairs(values, @steps, (value, step) => (value - @start).powi(2) / step).sqrt()
 }
 
 fn draw_together(pairs: [(u32, u32)], share: F64, edit values: [F64]) {

@@ -5,10 +5,11 @@ fn grid_of(columns: Int, rows: Int) -> Grid {
   Grid(columns, rows, Point(0.0, 0.0), Point(1.0, 1.0))
 }
 
-// Smooths a patch that has every cell of the grid.
+// Smooths a patch that has every cell of the grid, and that started at 0 with steps of 1.
 fn smooth_all(columns: Int, picture: [F64], share: F64) -> List<F64> {
   cells = List.filled_by(picture.size, cell => Size(cell))
-  Patch(grid_of(columns, picture.size / columns), cells).smoothed(picture, share)
+  grid = grid_of(columns, picture.size / columns)
+  Patch(grid, cells, 0.0, List.filled(picture.size, 1.0)).smoothed(picture, share)
 }
 
 fn are_close(a: [F64], b: [F64]) -> Bool {
@@ -25,7 +26,7 @@ test "neighbors touch by a side or a corner, and not round the grid's edge" {
   (first, second) = (each(0..9), each(0..9))
   if first < second {
     touch = (first % 3 - second % 3).abs() <= 1 and (first / 3 - second / 3).abs() <= 1
-    expect Patch(grid_of(3, 3), [first, second]).pairs.size == Int(touch)
+    expect Patch(grid_of(3, 3), [first, second], 0.0, [1.0; 9]).pairs.size == Int(touch)
   }
 }
 
@@ -39,6 +40,13 @@ test "a step keeps its edge, where a plain mean would take a third of it from ei
   for at, value in smoothed {
     expect if at % 12 < 6 { value < 0.05 } else { value > 0.95 }
   }
+}
+
+test "a patch that would end further from its start is scaled back to the distance it had" {
+  // The second cell barely counts, so [8, 10] would be over 8 away, and it began 1.8 away.
+  smoothed = Patch(grid_of(2, 1), [0, 1], 0.0, [1.0, 100.0]).smoothed([0.0, 18.0], 1.0)
+  scale = 1.8 / 8.0.hypot(1.0)
+  expect are_close(smoothed, [8.0 * scale, 10.0 * scale])
 }
 
 // The model follows the words of NOTES.md, a cell at a time. A cell outside the patch is none.
@@ -73,6 +81,22 @@ fn model_round(picture: [F64?], columns: Int, share: F64) -> List<F64?> {
   }))
 }
 
+fn model(picture: [F64?], columns: Int, share: F64, start: F64, lengths: [F64]) -> List<F64> {
+  drawn = model_round(model_round(picture, columns, share), columns, share)
+  (before, after) = (model_distance(picture, start, lengths), model_distance(drawn, start, lengths))
+  scale = if after > before { before / after } else { 1.0 }
+  drawn.filter_map(it => it.map(value => start + scale * (value - start)))
+}
+
+fn model_distance(picture: [F64?], start: F64, lengths: [F64]) -> F64 {
+  var sum = 0.0
+  for cell, given in picture {
+    if given is some(value) { sum += (value - start) * (value - start) * lengths[cell] }
+  }
+
+  sum.sqrt()
+}
+
 type Side = Int where 1 <= it <= 6
 
 test "a patch of any shape is smoothed as the model says, whatever is outside it" (
@@ -87,8 +111,8 @@ test "a patch of any shape is smoothed as the model says, whatever is outside it
   })
 
   cells = List.filled_by(picture.size, at => Size(at)).filter(at => picture[at] is not none)
-  patch = Patch(grid_of(columns, rows), cells)
-  expected = model_round(model_round(picture, columns, share), columns, share)
+  (start, lengths) = (rng.float(), picture.map(_ => rng.normal().exp()))
+  patch = Patch(grid_of(columns, rows), cells, start, lengths.map(length => 1.0 / length))
   smoothed = patch.smoothed(picture.map(it => it else F64.nan()), share)
-  expect are_close(smoothed, expected.filter_map(it => it))
+  expect are_close(smoothed, model(picture, columns, share, start, lengths))
 }

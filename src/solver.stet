@@ -81,12 +81,14 @@ pub fn Solver.new(
   rays = List.filled_by(fitted.size, ray => Size(ray))
   groups = groups.well_separated(rays, wanted, ray => fitted[ray].direction)
   labels = patch_labels(fitted, cell_count)
+  values = starting_values(fitted, labels).map(value => bounds.limit(value))
+  steps = step_sizes(fitted, groups, cells, cell_count)
   Solver {
-    values: starting_values(fitted, labels).map(value => bounds.limit(value)),
-    bounds,
-    steps: step_sizes(fitted, groups, cells, cell_count),
     corrections: List.filled(cell_count, 0.0),
-    patches: if smoothing > 0.0 { patches_of(grid, cells, labels) } else { [] },
+    patches: if smoothing > 0.0 { patches_of(grid, cells, labels, values, steps) } else { [] },
+    values,
+    bounds,
+    steps,
     smoothing,
     fitted,
     cells,
@@ -142,8 +144,16 @@ fn patch_labels(fitted: [read Equation], cell_count: Size) -> List<Size> {
   links.labels(cell_count)
 }
 
-fn patches_of(grid: Grid, cells: [Size], labels: [Size]) -> List<Patch> {
-  cells.group_by(cell => labels[cell]).map((_, linked) => Patch(grid, linked))
+fn patches_of(
+  grid: Grid,
+  cells: [Size],
+  labels: [Size],
+  starts: [F64],
+  steps: [F64],
+) -> List<Patch> {
+  cells
+    .group_by(cell => labels[cell])
+    .map((_, linked) => Patch(grid, linked, starts[linked[0]], steps))
 }
 
 // Each patch starts at the one value that gives its own rays the right grand total, since the

@@ -94,3 +94,19 @@ test "a known cell doesn't draw its neighbors" {
   found = reconstruct(grid, [ray(0.0, 0.5, 3.0, 0.5)], [19.0], bounds, known, options)
   expect found.cells == [:known(9.0), :estimated(1.0), :known(9.0)]
 }
+
+test "smoothing and the rays don't drive each other to ever larger values" {
+  // The two short rays need values of 300 and 200, and the long ones barely clip their cells. If
+  // smoothing could take a patch further from its start, the values would pass 1e10.
+  grid = Grid.new(5, 2, Point.new(0.0, 0.0), Point.new(5.0, 2.0))
+  rays = [
+    ray(0.0, 0.0, 4.47, 1.01),
+    ray(4.73, 0.0, 0.99, 1.04),
+    ray(1.35, 1.0, 1.35, 0.99),
+    ray(1.98, 1.69, 1.99, 1.69),
+  ]
+
+  options = Options { smoothing: 1.0, passes: 5000, withheld_share: 0.0, max_refits: 0 }
+  found = reconstruct(grid, rays, [3.0, 1.0, 3.0, 2.0], Bounds {}, [], options)
+  expect found.cells.filter_map(cell => cell.value()).all(value => value.abs() < 1000.0)
+}
