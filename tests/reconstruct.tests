@@ -46,7 +46,8 @@ test "coverage can be mapped before anything is measured" {
 test "noise makes the later passes worse, and the best one is returned" {
   (grid, rays) = (square(12), views(12, 16))
   totals = with_noise(measure_discs(casting, rays), 0.1, 1)
-  found = reconstruct(grid, rays, totals, Bounds {})
+  options = Options { smoothing: each(0.0, 0.2) }
+  found = reconstruct(grid, rays, totals, Bounds {}, [], options)
   expect found.best_pass < 25 and found.withheld_errors.size == 50
   expect found.withheld_errors.all(error => error >= found.withheld_errors[found.best_pass])
 
@@ -60,20 +61,24 @@ test "noise makes the later passes worse, and the best one is returned" {
   expect misses.size == 20
   expect (math.sum(misses) / 20.0 - found.withheld_errors[found.best_pass]).abs() < 1e-12
 
-  stopped =
-    reconstruct(grid, rays, totals, Bounds {}, options: Options { passes: found.best_pass + 1 })
+  stopped = reconstruct(grid, rays, totals, Bounds {}, [], Options {
+    ..options,
+    passes: found.best_pass + 1,
+  })
+
   expect stopped.cells == found.cells
 }
 
 test "withheld rays have no part in making a pass" {
   (grid, rays) = (square(8), views(8, 8))
   var totals = measure_discs(casting, rays)
-  before = reconstruct(grid, rays, totals, positive, options: Options { passes: 1 })
+  options = Options { passes: 1, smoothing: each(0.0, 0.5) }
+  before = reconstruct(grid, rays, totals, positive, [], options)
   for at, report in before.rays {
     if report.role == :withheld { totals[at] += 0.01 }
   }
 
-  after = reconstruct(grid, rays, totals, positive, options: Options { passes: 1 })
+  after = reconstruct(grid, rays, totals, positive, [], options)
   expect after.cells == before.cells and after.withheld_errors != before.withheld_errors
 }
 
@@ -90,6 +95,7 @@ test "the rules about cells hold for any survey, however wild" (
   limits: (Extreme?, Extreme?),
   seed: Int,
 ) {
+  smoothing = each(0.0, 1.0)
   grid = square(4)
   rays = measured.map(
     ((at, _)) => ray(F64(at[0]) / 4.0, F64(at[1]) / 4.0, F64(at[2]) / 4.0, F64(at[3]) / 4.0)
@@ -97,7 +103,7 @@ test "the rules about cells hold for any survey, however wild" (
   known = given.map((at, value) => Known { column: at.0, row: at.1, value: value.number() })
   (a, b) = (limits.0?.number() else -F64.infinity(), limits.1?.number() else F64.infinity())
   bounds = Bounds { low: min(a, b), high: max(a, b) }
-  options = Options { passes: 5, withheld_share: 0.5, seed }
+  options = Options { passes: 5, withheld_share: 0.5, seed, smoothing }
   found = reconstruct(grid, rays, measured.map(it => it.1.number()), bounds, known, options)
 
   var fitted = Set<Int>(), kept = Set<Int>(), crossed = List<Int>()
@@ -202,7 +208,8 @@ test "the largest and smallest numbers that are accepted never overflow" {
   ]
 
   known = [Known { column: 0, row: 0, value: -1e60 }]
-  found = reconstruct(grid, rays, [1e60, -1e60, 1e60, 0.0, 1e-300], Bounds {}, known)
+  options = Options { smoothing: each(0.0, 1e-300, 1.0) }
+  found = reconstruct(grid, rays, [1e60, -1e60, 1e60, 0.0, 1e-300], Bounds {}, known, options)
   expect values_of(found).all(value => value.is_finite())
   expect found.withheld_errors.all(error => error.is_finite())
 }

@@ -2,7 +2,8 @@
 
 import interiors { Bounds, Grid, Known, Options, Point, Reconstruction, reconstruct }
 import math
-import ./surveys { Disc, measure_cells, ray }
+import random
+import ./surveys { Disc, measure_cells, ray, square, views }
 import ./trunks { Trunk, blames, is_sound, rays_of, sound_wood, wood }
 
 const rot = Disc { x: 0.08, y: 0.06, radius: 0.1, value: 1.5 - sound_wood }
@@ -109,4 +110,128 @@ test "smoothing and the rays don't drive each other to ever larger values" {
   options = Options { smoothing: 1.0, passes: 5000, withheld_share: 0.0, max_refits: 0 }
   found = reconstruct(grid, rays, [3.0, 1.0, 3.0, 2.0], Bounds {}, [], options)
   expect found.cells.filter_map(cell => cell.value()).all(value => value.abs() < 1000.0)
+}
+
+test "a casting keeps its edge against air that's marked as known" {
+  // The metal is the middle four by four cells.
+  (grid, rays) = (square(8), views(6, 8))
+  truth = List.filled_by(64, at => if 2 <= at % 8 < 6 and 2 <= at / 8 < 6 { 5.0 } else { 0.0 })
+  air = List
+    .filled_by(64, at => Known { column: at % 8, row: at / 8, value: truth[at] })
+    .filter(cell => cell.value == 0.0)
+
+  totals = measure_cells(grid, truth, rays)
+  found = reconstruct(grid, rays, totals, Bounds {}, air, Options { smoothing: 1.0 })
+  for at, cell in found.cells {
+    expect cell.value() is some(it) and (it - truth[at]).abs() < 1e-9
+  }
+}
+
+// Returns the free cells that a chain of rays links to this one, given each ray's free cells.
+fn linked_to(cell: Size, crossed: [Set<Size>]) -> Set<Size> {
+  var linked = Set.of([cell])
+  for _ in crossed {
+    for cells in crossed {
+      if cells.has_any(linked) { linked.add_all(cells) }
+    }
+  }
+
+  linked
+}
+
+test "no value gets into a cell from one that's known, unknown or not linked to it" (seed: Int) {
+  // Short rays make patches that touch each other, with unknown cells among them.
+  var rng = random.new(seed)
+  rays = List.filled_by(1 + rng.below(24), _ => {
+    (x, y) = (2.0 * rng.float() - 1.0, 2.0 * rng.float() - 1.0)
+    ray(x, y, x + 0.3 * rng.normal(), y + 0.3 * rng.normal())
+  })
+
+  grid = square(6)
+  given = Set.of(List.filled_by(rng.below(12), _ => Size(rng.below(36))))
+  crossed = rays.map(it => Set.of(interiors.crossings(grid, it).map(crossing => crossing.cell)))
+  free = crossed.map(cells => cells.difference(given))
+  totals = rays.map(_ => rng.float())
+  known = given.map(at => Known { column: at % 6, row: at / 6, value: rng.float() })
+  options = Options { smoothing: rng.float(), passes: 3, withheld_share: 0.0, max_refits: 0 }
+  before = reconstruct(grid, rays, totals, Bounds {}, known, options)
+
+  // All that the patch's own rays don't measure is changed, and so is the guess for unknown cells.
+  for ray_cells in free.first_items(4) {
+    patch = linked_to(ray_cells.keys().first() else continue, free)
+    var other_totals = copy totals, measured = Set<Size>()
+    for at, cells in free {
+      if cells.has_any(patch) { measured.add_all(crossed[at]) } else { other_totals[at] += 100.0 }
+    }
+
+    other_known = known.map(it => {
+      if measured.has(grid.index(it.column, it.row)) { it } else { Known { ..it, value: -100.0 } }
+    })
+
+    after = reconstruct(grid, rays, other_totals, Bounds {}, other_known, options)
+    for at in patch {
+      expect after.cells[at] is :estimated(_) and after.cells[at] == before.cells[at]
+    }
+  }
+}
+
+test "other flaws stand out too, at any relaxation and with full smoothing" {
+  (sensors, side, disc) = each(
+    (10, 16, Disc { x: 0.0, y: 0.02, radius: 0.13, value: 0.3 }),
+    (14, 30, Disc { x: -0.12, y: 0.1, radius: 0.09, value: 1.9 }),
+    (16, 20, Disc { x: 0.05, y: -0.15, radius: 0.1, value: -0.15 }),
+  )
+
+  trunk = Trunk(sensors, side).with_disc(disc)
+  options = Options { relaxation: each(0.3, 1.0, 1.5) }
+  plain = trunk.picture(wood, [], options)
+  found = trunk.picture(wood, [], Options { ..options, smoothing: each(0.5, 1.0) })
+  expect trunk.haze(found, disc) < 0.6 * trunk.haze(plain, disc)
+  expect 0.7 < (trunk.core(found, disc) - sound_wood) / disc.value < 1.1
+}
+
+// Returns the sum of the differences between cells that are side by side.
+fn roughness(found: Reconstruction, columns: Int) -> F64 {
+  var sum = 0.0
+  for at in 1..found.cells.size {
+    if at % columns > 0
+        and found.cells[at - 1] is :estimated(a)
+        and found.cells[at] is :estimated(b) {
+      sum += (a - b).abs()
+    }
+  }
+
+  sum
+}
+
+test "more smoothing draws neighbors closer, and up to a half it leaves less haze" {
+  // Above a half the haze levels off, as the rot's edge widens.
+  trunk = Trunk(12, 20).with_disc(rot)
+  (less, more) = each((0.0, 0.01), (0.01, 0.1), (0.1, 0.25), (0.25, 0.5), (0.5, 1.0))
+  (rougher, smoother) = (trunk.smoothed(less), trunk.smoothed(more))
+  expect roughness(smoother, 20) < roughness(rougher, 20)
+  if more <= 0.5 { expect trunk.haze(smoother) < trunk.haze(rougher) }
+}
+
+test "a low relaxation slows smoothing as much as the rays, and a high one doesn't speed it up" {
+  // One ray links two cells that start at 9, and each has another ray, which say 0 and 18.
+  grid = Grid.new(2, 1, Point.new(0.0, 0.0), Point.new(2.0, 1.0))
+  rays = [0.5, 1.0, 1.5].map(x => ray(x, 0.0, x, 1.0))
+  (relaxation, share) = each((0.75, 0.375), (1.5, 0.5))
+  options = Options { relaxation, smoothing: 0.5, passes: 1, withheld_share: 0.0, max_refits: 0 }
+  found = reconstruct(grid, rays, [0.0, 9.0, 18.0], Bounds {}, [], options)
+
+  // The rays move each cell by 6 times the relaxation, and a full round undoes two thirds of that.
+  expected = 9.0 + 6.0 * relaxation * (1.0 - share * 2.0 / 3.0).powi(2)
+  expect found.cells[1] is :estimated(value) and (value - expected).abs() < 1e-12
+}
+
+test "smoothing does the same in any units" {
+  trunk = Trunk(12, 20).with_disc(rot)
+  unit = 2.0.powi(each(-100, 100))
+  bounds = Bounds { low: wood.low * unit, high: wood.high * unit }
+  scaled = Trunk { ..trunk, totals: trunk.totals.map(total => total * unit) }
+  found = scaled.picture(bounds, [], Options { smoothing: 0.5 })
+  expect found.cells.filter_map(it => it.value())
+    == trunk.smoothed().cells.filter_map(it => it.value()).map(value => value * unit)
 }

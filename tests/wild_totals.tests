@@ -152,7 +152,7 @@ test "one wild total never spoils a sound trunk, whichever ray it's on" (
     known.push(Known { column: column % side, row: row % side, value: sound_wood })
   }
 
-  options = Options { withheld_share: F64(withheld) / 100.0, seed }
+  options = Options { withheld_share: F64(withheld) / 100.0, seed, smoothing: each(0.0, 1.0) }
   found = trunk.picture(if has_upper_bound { wood } else { positive }, known, options)
   can_be_checked = shares_a_free_cell(trunk, at, known)
   expect (found.rays[at].role == :set_aside) == can_be_checked
@@ -259,8 +259,9 @@ test "what a set-aside ray read makes no difference to the picture" (
   sound = Trunk(sensors, sensors)
   trunk = Trunk { ..sound, totals: with_noise(sound.totals, 0.005, seed) }
   at = choice % trunk.rays.size
-  first = trunk.mistyped(at, 1000.0).picture(options: Options { seed })
-  second = trunk.mistyped(at, 1000.0 * 10.0.powi(exponent)).picture(options: Options { seed })
+  options = Options { seed, smoothing: each(0.0, 0.5) }
+  first = trunk.mistyped(at, 1000.0).picture(options: options)
+  second = trunk.mistyped(at, 1000.0 * 10.0.powi(exponent)).picture(options: options)
   expect first.rays[at].role == :set_aside
   expect first == second
 }
