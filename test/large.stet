@@ -1,7 +1,7 @@
-// Reconstructs a casting at the size of a real scan. The argument is the grid's side, by default
-// 128, and there are as many views as that, each of as many rays.
+// Reconstructs a casting at the size of a real scan, without smoothing and with it. The argument is
+// the grid's side, by default 128, and there are as many views as that, each of as many rays.
 
-import interiors { Bounds, Grid, Point, Ray }
+import interiors { Bounds, Grid, Options, Point, Ray }
 import math { pi }
 import random
 
@@ -25,16 +25,25 @@ fn main() -> u8 {
   misread = List.filled_by(10, i => Size(i * rays.size / 10 + side / 3))
   for at in misread { totals[at] += 0.5 }
 
-  start = Clock.monotonic()
-  found = interiors.reconstruct(grid, rays, totals, Bounds { low: 0.0, high: 2.0 })
-  error = math.sum_of_pairs(
-    found.cells,
-    truth,
-    (cell, value) => ((cell.value() else F64.nan()) - value).abs(),
-  ) / F64(truth.size)
-  Console.print("{rays.size} rays in {Clock.monotonic() - start}, best pass {found.best_pass}")
-  Console.print("mean error {error.to_fixed(4)}, disagreeing {found.disagreeing}")
-  if error < 0.03 and found.disagreeing == misread { 0 } else { 1 }
+  var seconds = List<F64>()
+  for smoothing in [0.0, 0.5, 0.0, 0.5] {
+    start = Clock.monotonic()
+    options = Options { smoothing }
+    found = interiors.reconstruct(grid, rays, totals, Bounds { low: 0.0, high: 2.0 }, [], options)
+    took = Clock.monotonic() - start
+    error = math.sum_of_pairs(
+      found.cells,
+      truth,
+      (cell, value) => ((cell.value() else F64.nan()) - value).abs(),
+    ) / F64(truth.size)
+    Console.print("{rays.size} rays at {smoothing} in {took}, best pass {found.best_pass}")
+    Console.print("mean error {error.to_fixed(4)}, disagreeing {found.disagreeing}")
+    if not (error < 0.03 and found.disagreeing == misread) { return 1 }
+    seconds.push(took.float_seconds())
+  }
+
+  // Each is timed twice, so that a busy moment doesn't count.
+  if min(seconds[1], seconds[3]) <= 2.0 * min(seconds[0], seconds[2]) { 0 } else { 1 }
 }
 
 fn density(at: Point) -> F64 {
