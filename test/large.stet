@@ -42,8 +42,8 @@ fn main() -> u8 {
     seconds.push(took.float_seconds())
   }
 
-  // Each is timed twice, so that a busy moment doesn't count.
-  if min(seconds[1], seconds[3]) <= 2.0 * min(seconds[0], seconds[2]) { 0 } else { 1 }
+  // The two are compared twice, since a shared machine's speed can halve from one run to the next.
+  if min(seconds[1] / seconds[0], seconds[3] / seconds[2]) <= 2.0 { 0 } else { 1 }
 }
 
 fn density(at: Point) -> F64 {
