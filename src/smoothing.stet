@@ -32,6 +32,8 @@ pub type Patch {
 
 // There's an item in `steps` for every cell of the grid.
 pub fn Patch.new(grid: Grid, take cells: List<Size>, start: F64, steps: [F64]) -> Patch {
+  claim result.cells == old cells
+
   var positions = Map<Size, u32>()
   for at, cell in cells { positions[cell] = u32(at) }
 
@@ -51,7 +53,10 @@ pub fn Patch.new(grid: Grid, take cells: List<Size>, start: F64, steps: [F64]) -
 // Returns the new value of each of the patch's cells. In each round, a cell goes this share of the
 // way to its weighted mean.
 pub fn Patch.smoothed(self, picture: [F64], share: F64) -> List<F64> {
-  var values = @cells.map(cell => picture[cell])
+  @smooth_own(@cells.map(cell => picture[cell]), share)
+}
+
+fn Patch.smooth_own(self, take values: List<F64>, share: F64) -> List<F64> {
   if @pairs.is_empty() { return values }
 
   before = @distance_from_start(values)
@@ -64,6 +69,17 @@ pub fn Patch.smoothed(self, picture: [F64], share: F64) -> List<F64> {
   }
 
   values
+}
+
+// What's outside a patch has no part in its smoothed values.
+pub proof fn smoothing_reads_only_its_patch(patch: Patch, first: [F64], second: [F64], share: F64) {
+  require every cell in patch.cells {
+    cell < min(first.size, second.size) and identical(first[cell], second[cell])
+  }
+
+  require patch.smoothed(first, share) returns _, patch.smoothed(second, share) returns _
+
+  claim identical(patch.smoothed(first, share), patch.smoothed(second, share))
 }
 
 // The cells are weighted so that the rays' updates can only add so much to this in a pass.

@@ -50,11 +50,18 @@ pub type Solver {
   steps: List<F64>,
   corrections: List<F64>,
   smoothing: F64,
-
-  // There are none if there's no smoothing.
   patches: List<Patch>,
 }
   claim @bounds.low <= @bounds.high and @bounds.contain(@values)
+
+  // A cell that's known or unknown is in no patch, and with no smoothing there are none at all.
+  claim every patch in @patches {
+    every cell in patch.cells {
+      any equation in @fitted { equation.lists(cell) }
+    }
+  }
+
+  claim if @smoothing == 0.0 { @patches.is_empty() }
 
 // Each fitted ray has to cross a free cell. A solver is given no other rays, so that their totals
 // can't get into the picture.
@@ -66,15 +73,27 @@ pub fn Solver.new(
 ) -> Solver {
   require bounds.is_valid()
 
-  claim identical(result.bounds, bounds)
+  claim identical(result.bounds, bounds) and identical(result.smoothing, smoothing)
 
   cell_count = grid.cell_count()
   var counts = List.filled(cell_count, 0)
-  for equation in fitted { equation.tally(1, edit counts) }
+  for done, equation in fitted {
+    invariant every cell, count in counts {
+      if count > 0 {
+        any earlier in fitted[..done] { earlier.lists(cell) }
+      }
+    }
+
+    equation.tally(1, edit counts)
+  }
 
   var cells = List<Size>()
   for cell, count in counts {
     if count > 0 { cells.push(cell) }
+  }
+
+  prove every cell in cells {
+    any equation in fitted { equation.lists(cell) }
   }
 
   wanted = group_count(counts.sum(), cells.size)
@@ -117,6 +136,10 @@ pub fn Solver.run_pass(edit self, relaxation: F64) {
 }
 
 fn Solver.smooth(edit self, share: F64) {
+  claim every cell, value in @values {
+    identical(value, (old @values)[cell]) or any patch in @patches { patch.cells.has(cell) }
+  }
+
   for patch in @patches {
     smoothed = patch.smoothed(@values, share)
     for at, cell in patch.cells { @values[cell] = @bounds.limit(smoothed[at]) }
@@ -151,6 +174,14 @@ fn patches_of(
   starts: [F64],
   steps: [F64],
 ) -> List<Patch> {
+  // Cells are in the same patch exactly when they have the same label.
+  claim every patch in result {
+    every cell in patch.cells {
+      cells.has(cell)
+        and every other in cells { patch.cells.has(other) == (labels[other] == labels[cell]) }
+    }
+  }
+
   cells
     .group_by(cell => labels[cell])
     .map((_, linked) => Patch(grid, linked, starts[linked[0]], steps))
