@@ -68,6 +68,7 @@ pub proof fn set_aside_totals_have_no_part(
       and first.best_pass == second.best_pass
       and first.cells == second.cells
   } by {
+    // The same fitted equations give the same passes.
     same_equations(grid, known_values(grid, known), rays, totals, others, used, :fitted)
 
     // The errors are the withheld rays', so their equations have to match too.

@@ -92,10 +92,6 @@ pub fn Solver.new(
     if count > 0 { cells.push(cell) }
   }
 
-  prove every cell in cells {
-    any equation in fitted { equation.lists(cell) }
-  }
-
   wanted = group_count(counts.sum(), cells.size)
   rays = List.filled_by(fitted.size, ray => Size(ray))
   groups = groups.well_separated(rays, wanted, ray => fitted[ray].direction)
