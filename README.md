@@ -62,7 +62,7 @@ demo/main.stet is a fuller program, which draws the rot in a trunk beside a map 
 
 ## How it works
 1. A tenth of the rays are withheld. The rest are grouped by direction, and the groups take turns in an order that keeps each far from the last.
-2. In each pass, every group spreads its mismatches back along its rays, within the bounds. This is SART with ordered subsets.
+2. In each pass, every group spreads its mismatches back along its rays, within the bounds. This is SART with ordered subsets. With smoothing, the pass then draws each cell toward its neighbors.
 3. The pass that best predicts the withheld rays is kept, since later ones start to fit the noise.
 4. Rays that are far out of line are set aside, and the fit starts again without them. Totals that are wild or too small are left out from the start. A cell that only they cross is unknown.
 5. The refits stop when they settle or run out. If they come round in a circle, the fit in it that sets aside the fewest rays is returned, so its picture may be a little more speckled.
@@ -74,7 +74,7 @@ To change a setting, pass `Options` after the known cells. src/options.stet expl
 | `passes` | 50 | | `disagreement_factor` | 6 |
 | `relaxation` | 1 | | `tolerance` | 0.02 |
 | `withheld_share` | 0.1 | | `max_refits` | 3 |
-| `seed` | 0 | | | |
+| `seed` | 0 | | `smoothing` | 0 |
 
 A ray can only be checked by other rays. With a dozen directions or fewer, a moderate error may go into the picture unnoticed. A good ray may be named and set aside if it runs along a thin seam or meets a sharp flaw, and the flaw may then look fainter than it is. So look at the rays that are named, which include all that are set aside. `max_refits: 0` reports them without leaving them out, but a wild total may then go unnamed, since the picture bends to fit it.
 
@@ -86,10 +86,29 @@ A ray's least total is what it would read with the known cells at their values a
 
 **Give both bounds, with a true lower bound, and leave out readings that you know have failed.** A dead sensor that your bounds allow may go unnoticed, such as one that reads 0 when the lower bound is 0 or left out. So give the lowest value that the material can really have. Bad totals of much the same size on most of the rays through one cell look like a flaw there. They may spoil the whole picture with no ray named, unless they're too small, or more than three typical totals outside what your bounds allow. Make the bounds wide enough for any real flaw, though, or its rays may be set aside.
 
-On one core, with one refit, a grid of 128 by 128 with 16,000 rays took 1.4 s and 40 MB. One of 256 by 256 with 66,000 rays took 11 s and 270 MB, and one of 512 by 512 with 262,000 rays took two minutes and 2 GB.
+On one core, with one refit, a grid of 128 by 128 with 16,000 rays took 1.4 s and 40 MB. One of 256 by 256 with 66,000 rays took 11 s and 270 MB, and one of 512 by 512 with 262,000 rays took two minutes and 2 GB. Smoothing adds about a tenth to the time, or up to nine tenths if the rays are only a few cells long.
+
+## Smoothing
+Use smoothing when there are far fewer rays than cells and the picture is speckled, as with a trunk that has 8 to 16 sensors. Start with `Options { smoothing: 0.5 }`. Go up to 1 for noisy totals or a fine grid, and down to 0.25 or less for a coarse grid or when you're looking for cracks. The same value suits any units.
+
+Each estimated cell is drawn toward those that touch it and are linked to it by fitted rays, but only weakly across an edge. Known and unknown cells take no part. The picture can't bend as far to fit a misread total, so more of those are named, and other rays may be set aside than without smoothing. NOTES.md has the exact rule.
+
+This was measured on a made-up trunk of 0.6, with a radius of 0.3 and a disc of rot of 1.5 with a radius of 0.1. The grid was 20 by 20, the bounds were 0.4 and 3, and the totals were exact. The middle columns are the worst of ten seeds with 12 sensors. For the last, each total of 16 sensors was doubled in turn.
+
+| `smoothing` | Mean error in the sound wood | The rot reads | Doubled totals named, of 120 |
+|-|-|-|-|
+| 0 | 0.106 | 1.10 | 40 |
+| 0.1 | 0.042 | 1.34 | 73 |
+| 0.25 | 0.025 | 1.39 | 96 |
+| 0.5 | 0.015 | 1.41 | 106 |
+| 1 | 0.014 | 1.39 | 111 |
+
+**A crack, or a flaw of a cell or two, looks fainter.** With 24 sensors on 16 by 16, a crack of 3 that was one cell wide and eight long read 2.65 with no smoothing, 1.89 at 0.5 and 1.37 at 1. So make the grid fine enough that a flaw is four or more cells across, and look at the unsmoothed picture too. On a coarse grid, good rays along a sharp edge may be named as well.
+
+**A smooth picture is no sign of good coverage.** A cell that the rays barely see takes after its neighbors, and looks as sure as they do. Check `coverage`, which smoothing doesn't change.
 
 ## What's proved
-These hold for every call of `reconstruct` that returns or fails.
+These hold for every call of `reconstruct` that returns or fails, with or without smoothing.
 
 **Cells**
 - Each known cell comes back with the value that you gave, and no other cell is called known.
@@ -100,6 +119,12 @@ These hold for every call of `reconstruct` that returns or fails.
 - Every pass is run, and none has a lower withheld error than the one that's chosen. A tie goes to the later pass. That any rays are withheld, and how many, is only tested.
 - The estimates are the chosen pass's values, and the passes are made from the fitted rays alone. Each withheld error is that pass's on the withheld rays. The predicted totals and the rays that disagree are worked out from the returned pass. The arithmetic of a pass, a prediction and a mean error is only tested.
 - Take two surveys that differ only in their totals, and whose rays end up in the same roles. If only set-aside totals differ, they have the same cells, withheld errors and chosen pass. If withheld totals differ too, they have the same cells whenever the same pass is chosen. This stops at the roles, since any total has a say in which rays are set aside.
+
+**Smoothing**
+
+Cells are first given labels, so that those which are linked by fitted rays share one. That step is only tested. From there:
+- A patch has only cells with the same label that a fitted ray crosses, so none that's known or unknown. With `smoothing` at 0 there are no patches.
+- The smoothed values of a patch don't depend on the values of the cells outside it, and smoothing changes no cell that's in no patch. Its arithmetic, and giving each value back to the right cell, are only tested.
 
 **Crossings**
 
@@ -124,6 +149,8 @@ A ray is first turned into a line that's measured in cells. That step, the line'
 - On sound trunks with 4 to 16 sensors, one total that's 100 or more times too large is named and set aside, whichever ray it's on. From 1,000 times up, its size makes no difference to the result, roles included.
 - With 6 to 16 sensors, up to three wild totals are all caught if their rays don't meet or their sizes are far apart. So are all of a dead sensor's, if they're far outside the bounds.
 - With 6 to 16 sensors, wood of 0.6 and a lower bound of 0.4, any number of sensors that read 0 have just their own rays named and set aside, and leave a sound trunk sound.
-- A total has no part in a pass's values for cells that no chain of rays links it to.
+- A total has no part in a pass's values for cells that no chain of rays links it to. With smoothing that still holds, and nor has a known value that those cells' rays don't cross, or the guess for an unknown cell.
+- A patch is smoothed as a plain model of the rule in NOTES.md says. Made-up trunks with 10 to 24 sensors lose their speckle and keep their flaws, and a uniform one stays uniform. On a grid of 128 by 128 with 16,000 rays, smoothing at most doubles the time.
+- With `smoothing` at 0, four surveys give the results that were recorded before there was any smoothing, to the last bit. Most of the tests of bad rays have no smoothing, apart from those of one wild total, one doubled total and one dead sensor.
 - Coverage gaps match a count by degrees, the missing direction is in the middle of the widest, and successive groups are far apart.
 - The extremes of the accepted numbers don't overflow. That's also checked on every update, where a NaN would panic. Indexes and counts are checked at run time where they aren't proved.
