@@ -97,11 +97,11 @@ This was measured on a made-up trunk of 0.6, with a radius of 0.3 and a disc of 
 
 | `smoothing` | Mean error in the sound wood | The rot reads | Doubled totals named, of 120 |
 |-|-|-|-|
-| 0 | 0.106 | 1.10 | 40 |
-| 0.1 | 0.042 | 1.34 | 73 |
-| 0.25 | 0.025 | 1.39 | 96 |
-| 0.5 | 0.015 | 1.41 | 106 |
-| 1 | 0.014 | 1.39 | 111 |
+| 0 | 0.106 | 1.100 | 40 |
+| 0.1 | 0.042 | 1.335 | 73 |
+| 0.25 | 0.025 | 1.387 | 96 |
+| 0.5 | 0.015 | 1.405 | 106 |
+| 1 | 0.014 | 1.388 | 111 |
 
 **A crack, or a flaw of a cell or two, looks fainter.** With 24 sensors on 16 by 16, a crack of 3 that was one cell wide and eight long read 2.65 with no smoothing, 1.89 at 0.5 and 1.37 at 1. So make the grid fine enough that a flaw is four or more cells across, and look at the unsmoothed picture too. On a coarse grid, good rays along a sharp edge may be named as well.
 
@@ -142,7 +142,7 @@ A ray is first turned into a line that's measured in cells. That step, the line'
 
 ## What's tested
 - Crossings match an exact model in whole numbers, including rays along borders and through corners. On grids of up to 256 by 256, the lengths of generated rays add up to their length inside the grid, even if they only just miss a border.
-- Made-up objects are recovered, noise averages out, and no pass moves away from a picture that fits every ray.
+- Made-up objects are recovered, and noise averages out. Without smoothing, no pass moves away from a picture that fits every ray.
 - The rays that disagree, and those whose totals are wild or too small, match a plain model of the rules in NOTES.md on generated surveys. Each limit in those rules has an example on either side of it.
 - The seed and the share choose the withheld rays. Each refit sets aside the rays that disagreed with the fit before, and the fit that's returned matches a plain model, whether the refits settle, run out or come round in a circle. A circle ends quickly, and with the same result, however many more are allowed.
 - In examples with 16 directions or more, misread rays are named and don't spoil the picture, while noise, edges and a small flaw aren't blamed on rays.
@@ -151,6 +151,7 @@ A ray is first turned into a line that's measured in cells. That step, the line'
 - With 6 to 16 sensors, wood of 0.6 and a lower bound of 0.4, any number of sensors that read 0 have just their own rays named and set aside, and leave a sound trunk sound.
 - A total has no part in a pass's values for cells that no chain of rays links it to. With smoothing that still holds, and nor has a known value that those cells' rays don't cross, or the guess for an unknown cell.
 - A patch is smoothed as a plain model of the rule in NOTES.md says. Made-up trunks with 10 to 24 sensors lose their speckle and keep their flaws, and a uniform one stays uniform. On a grid of 128 by 128 with 16,000 rays, smoothing at most doubles the time.
-- With `smoothing` at 0, four surveys give the results that were recorded before there was any smoothing, to the last bit. Most of the tests of bad rays have no smoothing, apart from those of one wild total, one doubled total and one dead sensor.
+- With `smoothing` at 0, four surveys give the results that were recorded before there was any smoothing, to the last bit.
+- With smoothing, bad rays are only tested for one wild total, one doubled total and one dead sensor. The other tests of them have none.
 - Coverage gaps match a count by degrees, the missing direction is in the middle of the widest, and successive groups are far apart.
 - The extremes of the accepted numbers don't overflow. That's also checked on every update, where a NaN would panic. Indexes and counts are checked at run time where they aren't proved.
