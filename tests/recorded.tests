@@ -1,4 +1,4 @@
-// Results that were recorded before there was any smoothing, and that have to stay as they are.
+// Results that were recorded before an option was added, and that have to stay as they are.
 
 import interiors { Bounds, Known, Options, Reconstruction, reconstruct }
 import random
@@ -48,4 +48,13 @@ test "with no smoothing, results are the same to the last bit as they were befor
   )
 
   expect "{checksum(survey_of(1, ray_count, bounds, options))}" == recorded
+}
+
+test "with no ray confirmed, smoothed results are the same to the last bit as they were before" {
+  (ray_count, options, recorded) = each(
+    (150, Options { smoothing: 0.5 }, "11652227045255067082"),
+    (40, Options { smoothing: 1.0, withheld_share: 0.6, seed: 3 }, "8538212373490072223"),
+  )
+
+  expect "{checksum(survey_of(2, ray_count, Bounds { low: 0.5, high: 3.0 }, options))}" == recorded
 }
