@@ -10,20 +10,26 @@ pub type Role =
   | no_free_cell  // It crosses only known cells or none at all, so it has nothing to add.
 
 // Sets aside the suspects, and withholds the given share of the useful rays, rounded up. It
-// withholds fewer if it has to, so that no cell loses its last fitted ray that way.
+// withholds fewer if it has to, so that no cell loses its last fitted ray that way. A confirmed ray
+// counts toward the share, but is neither set aside nor withheld.
 pub fn assign_roles(
   equations: [Equation],
   cell_count: Size,
   withheld_share: F64,
   seed: Int,
   suspects: [Size] = [],
+  confirmed: [Int] = [],
 ) -> List<Role> {
   require 0.0 <= withheld_share < 1.0
 
-  // A suspect is set aside if any other ray can speak against it, and no other ray is.
+  // A suspect that isn't confirmed is set aside if any other ray can speak against it, and no other
+  // ray is.
   claim result.size == equations.size
   claim every ray, role in result {
-    (role == :set_aside) == (suspects.has(ray) and shares_a_cell(equations, cell_count, ray))
+    (role == :set_aside)
+      == (suspects.has(ray)
+        and not confirmed.has(ray)
+        and shares_a_cell(equations, cell_count, ray))
   }
 
   claim keeps_cells(equations, cell_count, result)
@@ -31,11 +37,15 @@ pub fn assign_roles(
   var roles = equations.map(it => if it.cells.is_empty() { Role.no_free_cell } else { Role.fitted })
   var candidates = rays_with(roles, :fitted)
   wanted = withheld_share * F64(candidates.size)
-  set_aside(equations, cell_count, suspects, edit roles)
+  believed = Set.of(confirmed)
+  set_aside(equations, cell_count, suspects.filter(ray => not believed.has(ray)), edit roles)
 
   // A regular choice, such as every tenth ray, could fall in step with the survey's own layout.
   var rng = random.new(seed)
   rng.shuffle(edit candidates)
+
+  // Confirmed rays are dropped after the shuffle, so that the others keep their order in the draw.
+  candidates.retain(ray => not believed.has(ray))
   withhold(equations, cell_count, candidates, wanted, edit roles)
   roles
 }

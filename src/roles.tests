@@ -52,3 +52,27 @@ test "rays that have nothing to add don't count toward the share" {
     spans(List<(Border, Border)>.filled_by(20, at => if at < 10 { (0, 6) } else { (5, 6) }))
   expect rays_with(assign_roles(equations, 6, 0.2, 1), :withheld).size == 2
 }
+
+test "a confirmed suspect isn't set aside, but it can still speak against another" {
+  equations = spans([(0, 3), (0, 2), (5, 6)])
+  expect assign_roles(equations, 6, 0.0, 1, [0, 1, 2], confirmed: [0, 2])
+    == [:fitted, :set_aside, :no_free_cell]
+}
+
+test "confirmed rays count toward the share, and the first others in the draw replace them" (
+  choices: List<u8>,
+  seed: Int,
+) {
+  equations = spans(List<(Border, Border)>.filled(25, (0, 6)))
+  confirmed = choices.map(choice => Int(choice % 25))
+  before = rays_with(assign_roles(equations, 6, 0.2, seed), :withheld)
+  after = rays_with(assign_roles(equations, 6, 0.2, seed, confirmed: confirmed), :withheld)
+  expect after.size == min(5, 25 - Set.of(confirmed).size)
+  expect not after.any(ray => confirmed.has(ray))
+  expect before.all(ray => confirmed.has(ray) or after.has(ray))
+}
+
+test "a cell's last fitted ray isn't withheld in place of a confirmed one" (seed: Int) {
+  roles = assign_roles(spans([(0, 3), (1, 2)]), 6, 0.9, seed, confirmed: [1])
+  expect roles == [:fitted, :fitted]
+}
