@@ -79,7 +79,8 @@ pub fn reconstruct(
       and totals.all(total => is_in_range(total))
       and bounds.is_valid()
       and options.problem() is none
-      and equations.are_usable(grid, known))
+      and equations.are_usable(grid, known)
+      and options.confirmed.all(ray => 0 <= ray < rays.size))
 
   claim if succeeds { result.cells.size == grid.cell_count() }
 
@@ -147,6 +148,7 @@ pub fn reconstruct(
     every ray in too_small(checked, bounds, options.disagreement_factor, options.tolerance) {
       result.disagreeing.has(ray)
         and if options.max_refits > 0
+            and not options.confirmed.has(ray)
             and roles.shares_a_cell(checked.equations, grid.cell_count(), ray) {
               result.rays[ray].role == :set_aside
             }
@@ -175,7 +177,9 @@ pub fn reconstruct(
   check_totals(totals, rays.size)
   if not bounds.is_valid() { fail :bad_bounds }
   if options.problem() is some(reason) { fail reason }
-  survey = Survey(grid, known_values(grid, known), rays, totals)
+  given_values = known_values(grid, known)
+  check_confirmed(options.confirmed, rays.size)
+  survey = Survey(grid, given_values, rays, totals)
 
   attempt = settle(survey, bounds, options)
   found = report_on(survey, attempt)
@@ -243,6 +247,10 @@ fn check_rays(rays: [Ray]) fails Problem {
 fn check_totals(totals: [F64], ray_count: Size) fails Problem {
   if totals.size != ray_count { fail :wrong_total_count }
   if totals.find_where(total => not is_in_range(total)) is some(at) { fail :bad_total(at) }
+}
+
+fn check_confirmed(confirmed: [Int], ray_count: Size) fails Problem {
+  if confirmed.find_where(ray => not (0 <= ray < ray_count)) is some(at) { fail :bad_confirmed(at) }
 }
 
 // Says that the passes were made from the fitted rays alone, that the errors are those passes' on

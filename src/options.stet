@@ -30,9 +30,14 @@ pub data Options {
   // How strongly each estimated cell is drawn toward its neighbors, from 0 for not at all to 1. If
   // there are fewer rays than cells and the picture is speckled, try 0.5.
   smoothing: F64 = 0.0,
+
+  // The positions of the rays to believe, counted from 0, in any order. They're never withheld or
+  // set aside, so a wrong total among them goes into the picture. Measure a ray again first.
+  confirmed: List<Int> = [],
 }
 
-// Returns what's wrong with the first option that's out of range.
+// Returns what's wrong with the first option that's out of range. `confirmed` is left out, since
+// its range depends on the rays.
 pub fn Options.problem(self) -> Problem? {
   claim (result is none)
     == (@passes >= 1

@@ -23,6 +23,7 @@ pub type Problem =
   | bad_tolerance
   | bad_max_refits
   | bad_smoothing
+  | bad_confirmed(Int)
 
 Problem is Shown {
   fn text(self) -> Text {
@@ -44,6 +45,7 @@ Problem is Shown {
       :bad_tolerance => "tolerance can't be negative"
       :bad_max_refits => "max_refits can't be negative"
       :bad_smoothing => "smoothing must be from 0 to 1"
+      :bad_confirmed(at) => "item {at} of confirmed isn't the position of a ray"
     }
   }
 }

@@ -17,6 +17,7 @@ test "a message names the option or the item that's wrong" {
     (Problem.bad_tolerance, "tolerance "),
     (Problem.bad_max_refits, "max_refits "),
     (Problem.bad_smoothing, "smoothing must be from 0 to 1"),
+    (Problem.bad_confirmed(7), "item 7 of confirmed "),
   )
 
   expect "{problem}".starts_with(start)

@@ -24,12 +24,13 @@ pub spec fn Attempt.comes_from(self, survey: Survey, bounds: Bounds, options: Op
     )
 }
 
-// Says that these rays disagree, and that they're set aside if refits and other rays allow it.
+// Says that these rays disagree, and that they're set aside if the options and other rays allow it.
 spec fn Attempt.blames(self, rays: [Size], survey: Survey, options: Options) -> Bool {
   every ray in rays {
     ray < @roles.size
       and @disagreeing.has(ray)
       and if options.max_refits > 0
+          and not options.confirmed.has(ray)
           and shares_a_cell(survey.equations, survey.grid.cell_count(), ray) {
             @roles[ray] == :set_aside
           }
@@ -135,6 +136,7 @@ fn roles_without(suspects: [Size], survey: Survey, options: Options) -> List<Rol
     options.withheld_share,
     options.seed,
     suspects,
+    options.confirmed,
   )
 }
 

@@ -185,6 +185,7 @@ test "the default options are those in the README" {
     tolerance: 0.02,
     max_refits: 3,
     smoothing: 0.0,
+    confirmed: [],
   }
 }
 

@@ -4,9 +4,7 @@ import interiors { Bounds, Grid, Known, Options, Point, Reconstruction, reconstr
 import math
 import random
 import ./surveys { Disc, measure_cells, ray, square, views }
-import ./trunks { Trunk, blames, is_sound, rays_of, sound_wood, wood }
-
-const rot = Disc { x: 0.08, y: 0.06, radius: 0.1, value: 1.5 - sound_wood }
+import ./trunks { Trunk, blames, is_sound, rays_of, rot, sound_wood, wood }
 
 fn Trunk.smoothed(self, smoothing: F64 = 0.5, seed: Int = 0) -> Reconstruction {
   @picture(wood, options: Options { smoothing, seed })

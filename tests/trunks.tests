@@ -6,6 +6,7 @@ import ./surveys { Disc, measure_cells, measure_discs, ray, rays_with, ring }
 pub const sound_wood = 0.6
 pub const positive = Bounds { low: 0.0 }
 pub const wood = Bounds { low: 0.4, high: 3.0 }
+pub const rot = Disc { x: 0.08, y: 0.06, radius: 0.1, value: 1.5 - sound_wood }
 
 pub data Trunk { grid: Grid, rays: List<Ray>, totals: List<F64> }
 
