@@ -89,10 +89,13 @@ fn any_survey(seed: Int) -> (Survey, Options) {
   )
 }
 
-fn expect_chosen_fit(seed: Int) {
-  (survey, options) = any_survey(seed)
+fn expect_chosen_fit(seed: Int, confirmed: [Int] = []) {
+  (survey, drawn) = any_survey(seed)
+  options = Options { ..drawn, confirmed }
   bounds = Bounds { low: 0.0 }
   fits = every_fit(survey, bounds, options, 7)
+  for fit in fits { expect confirmed.all(ray => fit.roles[ray] == :fitted) }
+
   for max_refits in 1..=6 {
     attempt = settle(survey, bounds, Options { ..options, max_refits })
     expect attempt == fits[chosen_fit(fits, max_refits)]
@@ -102,6 +105,13 @@ fn expect_chosen_fit(seed: Int) {
 test "the fit that's returned is the one that the model chooses, for each limit" (seed: Int) {
   var rng = random.new(seed)
   for _ in 0..10 { expect_chosen_fit(rng.below(1 << 40)) }
+}
+
+test "confirmed rays are in every fit, and the model still chooses among the fits" (
+  seed: Int,
+  choices: List<u8>,
+) {
+  expect_chosen_fit(seed, choices.map(choice => Int(choice % 25)))
 }
 
 test "the model's choice is returned from the kinds of circle that are seldom drawn" {

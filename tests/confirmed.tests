@@ -1,8 +1,9 @@
 // Surveys in which the user has confirmed some of the rays.
 
 import interiors { Bounds, Grid, Known, Options, Point, Reconstruction, reconstruct }
+import random
 import ./surveys { ray, rays_with, values_of }
-import ./trunks { Trunk, blames, is_sound, rot, wood }
+import ./trunks { Trunk, blames, is_all_sound, is_sound, rays_of, rot, wood }
 
 // Three cells of 1, 1 and 100. The last ray looks wild, and no other crosses the third cell.
 fn strip() -> Trunk {
@@ -86,4 +87,98 @@ test "the confirmed rays are checked after all the other input" {
 
   outside = Known { column: 3, row: 0, value: 1.0 }
   expect strip().picture(wide, [outside], options) fails :known_outside_grid(0)
+}
+
+test "a small flaw comes back when the good rays that were set aside are confirmed" {
+  trunk = Trunk(12, 12).flawed(1, 7, 3.0)
+  flaw = trunk.grid.index(1, 7)
+  doubted = trunk.picture(wood, options: Options { smoothing: 0.5 })
+  expect blames(doubted, [18, 33, 41]) and values_of(doubted)[flaw] < 0.8
+
+  found = trunk.picture(wood, options: Options { smoothing: 0.5, confirmed: [18, 33, 41] })
+  expect rays_with(found, :set_aside) == [] and values_of(found)[flaw] > 1.4
+
+  // The smoothed flaw is still too faint for two of them.
+  expect found.disagreeing == [18, 41]
+}
+
+test "a wrong total that's confirmed goes into the picture, and is still named" {
+  trunk = Trunk(12, 12).mistyped(20, each(0.0, 1000.0))
+  expect is_all_sound(trunk.picture(wood))
+
+  found = trunk.picture(wood, options: Options { confirmed: [20] })
+  expect found.rays[20].role == :fitted and found.disagreeing.has(20) and not is_all_sound(found)
+}
+
+test "totals that are too small are all named, and just those that aren't confirmed are set aside" {
+  dead = rays_of(3, 12)
+  options = Options { confirmed: dead[..4].map(at => Int(at)) }
+  found = Trunk(12, 12).reading(dead, 0.0).picture(wood, [], options)
+  for order, at in dead {
+    expect found.disagreeing.has(at)
+    expect found.rays[at].role == if order < 4 { :fitted } else { :set_aside }
+  }
+}
+
+test "a moderate error is withheld but not named when all the other rays are confirmed" {
+  trunk = Trunk(12, 6).mistyped(0, 3.0)
+  expect blames(trunk.picture(wood), [0])
+
+  found = trunk.picture(wood, options: Options { confirmed: positions(1, 65) })
+  expect rays_with(found, :withheld) == [0] and blames(found, []) and is_all_sound(found)
+}
+
+// Makes a small trunk with totals that are wrong in all sorts of ways, and with up to all of its
+// cells known. The options confirm no ray.
+fn any_survey(edit rng: random.Rng) -> (Trunk, List<Known>, Options) {
+  side = rng.between(1, 8)
+  var trunk = Trunk(rng.between(3, 10), side).with_disc(rot)
+  for edit total in trunk.totals {
+    if rng.chance(0.2) { total *= [0.0, -1.0, 2.0, 1000.0][rng.below(4)] }
+  }
+
+  known = List.filled_by(rng.below(side * side + 1), at => {
+    Known { column: at % side, row: at / side, value: rng.float() }
+  })
+
+  (
+    trunk,
+    known,
+    Options {
+      passes: 4,
+      withheld_share: rng.float(),
+      seed: rng.below(100),
+      disagreement_factor: 1.0 + 5.0 * rng.float(),
+      max_refits: rng.below(4),
+      smoothing: [0.0, 0.5][rng.below(2)],
+    },
+  )
+}
+
+test "confirmed rays are fitted if they can be, in any order, and coverage doesn't change" (
+  seed: Int,
+  choices: List<u8>,
+) {
+  var rng = random.new(seed)
+  (trunk, known, options) = any_survey(edit rng)
+  confirmed = choices.map(choice => choice % trunk.rays.size)
+  found = trunk.picture(wood, known, Options { ..options, confirmed })
+  for at in confirmed {
+    is_useful = interiors.crossings(trunk.grid, trunk.rays[at])
+      .any(it => found.cells[it.cell] is not :known(_))
+
+    expect found.rays[at].role == if is_useful { :fitted } else { :no_free_cell }
+  }
+
+  tidied = Set.of(confirmed).keys().sorted()
+  expect found == trunk.picture(wood, known, Options { ..options, confirmed: tidied })
+  expect found.coverage == interiors.coverage(trunk.grid, trunk.rays)
+}
+
+test "confirmed rays are weighed and named as they would be if none could be left out" (seed: Int) {
+  var rng = random.new(seed)
+  (trunk, known, options) = any_survey(edit rng)
+  confirmed = positions(0, trunk.rays.size - 1)
+  expect trunk.picture(wood, known, Options { ..options, confirmed })
+    == trunk.picture(wood, known, Options { ..options, withheld_share: 0.0, max_refits: 0 })
 }
