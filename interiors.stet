@@ -131,6 +131,21 @@ pub fn reconstruct(
     every report in result.rays { report.role != :set_aside }
   }
 
+  // A confirmed ray is never left out, and is fitted if it crosses a cell that isn't known.
+  claim if succeeds {
+    every ray in options.confirmed { result.rays[ray].role is :fitted | :no_free_cell }
+  }
+
+  claim if succeeds {
+    every ray in options.confirmed {
+      every at, cell in result.cells {
+        if cell is not :known(_) and tracing.crosses(grid, rays[ray], at) {
+          result.rays[ray].role == :fitted
+        }
+      }
+    }
+  }
+
   // No ray is dropped in silence, and each one that's named is named once, in rising order.
   claim if succeeds {
     every ray, report in result.rays {

@@ -8,7 +8,7 @@ import ./disagreement { borne_out, disagreeing, too_small, wild_rays }
 import ./equations { Survey }
 import ./options { Options }
 import ./passes { Fit, best_pass, is_best }
-import ./roles { Role, assign_roles, keeps_cells, shares_a_cell }
+import ./roles { Role, assign_roles, believes, keeps_cells, shares_a_cell }
 import ./solver { Bounds }
 
 pub data Attempt { roles: List<Role>, fit: Fit, disagreeing: List<Size> }
@@ -68,6 +68,7 @@ pub fn settle(survey: Survey, bounds: Bounds, options: Options) -> Attempt {
     and keeps_cells(survey.equations, survey.grid.cell_count(), result.roles)
 
   claim if options.max_refits == 0 { not result.roles.has(:set_aside) }
+  claim believes(survey.equations, options.confirmed, result.roles)
 
   spec small = too_small(survey, bounds, options.disagreement_factor, options.tolerance)
   claim result.blames(small, survey, options)
@@ -87,6 +88,10 @@ pub fn settle(survey: Survey, bounds: Bounds, options: Options) -> Attempt {
       attempt.roles.size == survey.equations.size
         and keeps_cells(survey.equations, survey.grid.cell_count(), attempt.roles)
         and if options.max_refits == 0 { not attempt.roles.has(:set_aside) }
+    }
+
+    invariant every attempt in tried {
+      believes(survey.equations, options.confirmed, attempt.roles)
     }
 
     invariant every attempt in tried { attempt.comes_from(survey, bounds, options) }
@@ -146,6 +151,9 @@ fn attempt_with(
   bounds: Bounds,
   options: Options,
 ) -> Attempt {
+  // Every fit is made here, including those that aren't returned.
+  proved require believes(survey.equations, options.confirmed, roles)
+
   fit = best_pass(survey.equations, roles, survey.grid, bounds, options)
   Attempt {
     disagreeing: disagreeing(

@@ -33,6 +33,7 @@ pub fn assign_roles(
   }
 
   claim keeps_cells(equations, cell_count, result)
+  claim believes(equations, confirmed, result)
 
   var roles = equations.map(it => if it.cells.is_empty() { Role.no_free_cell } else { Role.fitted })
   var candidates = rays_with(roles, :fitted)
@@ -97,6 +98,7 @@ fn withhold(
   edit roles: [Role],
 ) {
   claim every ray, role in roles { (role == :set_aside) == ((old roles)[ray] == :set_aside) }
+  claim every ray, role in roles { candidates.has(ray) or role == (old roles)[ray] }
   claim every cell in 0..cell_count {
     if fitted_count(equations, old roles, cell) > 0 { fitted_count(equations, roles, cell) > 0 }
   }
@@ -189,6 +191,15 @@ pub spec fn keeps_cells(equations: [Equation], cell_count: Int, roles: [Role]) -
       if role != :set_aside and is_in_cell(equations, ray, cell) {
         fitted_count(equations, roles, cell) > 0
       }
+    }
+  }
+}
+
+// Says that each confirmed ray is fitted, unless it has nothing to add.
+pub spec fn believes(equations: [Equation], confirmed: [Int], roles: [Role]) -> Bool {
+  roles.size == equations.size and every ray, role in roles {
+    if confirmed.has(ray) {
+      role == if equations[ray].cells.is_empty() { :no_free_cell } else { :fitted }
     }
   }
 }
