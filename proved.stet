@@ -30,6 +30,7 @@ pub proof fn only_fitted_totals_make_the_picture(
       and first.best_pass == second.best_pass {
     first.cells == second.cells
   } by {
+    // The passes see nothing but the fitted equations, and those are the same.
     same_equations(grid, known_values(grid, known), rays, totals, others, used, :fitted)
 
     prove every ray, report in first.rays { report.role == second.rays[ray].role }
