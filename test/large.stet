@@ -1,5 +1,6 @@
-// Reconstructs a casting at the size of a real scan, without smoothing and with it. The argument is
-// the grid's side, by default 128, and there are as many views as that, each of as many rays.
+// Reconstructs a casting at the size of a real scan, without smoothing, with it, and with half of
+// the rays confirmed. The argument is the grid's side, by default 128, and there are as many views
+// as that, each of as many rays.
 
 import interiors { Bounds, Grid, Options, Point, Ray }
 import math { pi }
@@ -24,11 +25,12 @@ fn main() -> u8 {
 
   misread = List.filled_by(10, i => Size(i * rays.size / 10 + side / 3))
   for at in misread { totals[at] += 0.5 }
+  confirmed = List.filled_by(rays.size / 2, half => 2 * half).filter(at => not misread.has(at))
 
   var seconds = List<F64>()
-  for smoothing in [0.0, 0.5, 0.0, 0.5] {
+  (plain, smoothed) = (Options {}, Options { smoothing: 0.5 })
+  for options in [plain, smoothed, plain, smoothed, Options { confirmed }] {
     start = Clock.monotonic()
-    options = Options { smoothing }
     found = interiors.reconstruct(grid, rays, totals, Bounds { low: 0.0, high: 2.0 }, [], options)
     took = Clock.monotonic() - start
     error = math.sum_of_pairs(
@@ -36,13 +38,15 @@ fn main() -> u8 {
       truth,
       (cell, value) => ((cell.value() else F64.nan()) - value).abs(),
     ) / F64(truth.size)
-    Console.print("{rays.size} rays at {smoothing} in {took}, best pass {found.best_pass}")
+    Console.print("{rays.size} rays, {options.confirmed.size} confirmed, at {options.smoothing}")
+    Console.print("took {took}, best pass {found.best_pass}")
     Console.print("mean error {error.to_fixed(4)}, disagreeing {found.disagreeing}")
     if not (error < 0.03 and found.disagreeing == misread) { return 1 }
+    if options.confirmed.any(at => found.rays[at].role != :fitted) { return 1 }
     seconds.push(took.float_seconds())
   }
 
-  // The two are compared twice, since a shared machine's speed can halve from one run to the next.
+  // Smoothing is timed twice, since a shared machine's speed can halve from one run to the next.
   if min(seconds[1] / seconds[0], seconds[3] / seconds[2]) <= 2.0 { 0 } else { 1 }
 }
 
