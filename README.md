@@ -61,10 +61,10 @@ demo/main.stet is a fuller program, which draws the rot in a trunk beside a map 
 `interiors.coverage(grid, rays)` helps to plan a survey before measuring, and `interiors.crossings(grid, ray)` gives one ray's length in each cell. Bad input fails with a `Problem`, which says what was wrong and where.
 
 ## How it works
-1. A tenth of the rays are withheld. The rest are grouped by direction, and the groups take turns in an order that keeps each far from the last.
+1. A tenth of the rays are withheld, drawn from those that you haven't confirmed. The rest are grouped by direction, and the groups take turns in an order that keeps each far from the last.
 2. In each pass, every group spreads its mismatches back along its rays, within the bounds. This is SART with ordered subsets. With smoothing, the pass then draws each cell toward its neighbors.
 3. The pass that best predicts the withheld rays is kept, since later ones start to fit the noise.
-4. Rays that are far out of line are set aside, and the fit starts again without them. Totals that are wild or too small are left out from the start. A cell that only they cross is unknown.
+4. Rays that are far out of line are set aside, and the fit starts again without them. Totals that are wild or too small are left out from the start. A cell that only they cross is unknown. A confirmed ray is never set aside.
 5. The refits stop when they settle or run out. If they come round in a circle, the fit in it that sets aside the fewest rays is returned, so its picture may be a little more speckled.
 
 To change a setting, pass `Options` after the known cells. src/options.stet explains them.
@@ -75,10 +75,11 @@ To change a setting, pass `Options` after the known cells. src/options.stet expl
 | `relaxation` | 1 | | `tolerance` | 0.02 |
 | `withheld_share` | 0.1 | | `max_refits` | 3 |
 | `seed` | 0 | | `smoothing` | 0 |
+| `confirmed` | `[]` | | | |
 
 A ray can only be checked by other rays. With a dozen directions or fewer, a moderate error may go into the picture unnoticed. A good ray may be named and set aside if it runs along a thin seam or meets a sharp flaw, and the flaw may then look fainter than it is. So look at the rays that are named, which include all that are set aside. `max_refits: 0` reports them without leaving them out, but a wild total may then go unnamed, since the picture bends to fit it.
 
-The totals can't tell a wild reading from an extreme cell that only one ray sees. It's taken as a wild reading, so the ray is named and the cell is unknown. Measure that ray again, or add another through the cell. A ray that shares no cell with another, apart from known cells, can't be checked at all, and is never set aside.
+The totals can't tell a wild reading from an extreme cell that only one ray sees. It's taken as a wild reading, so the ray is named and the cell is unknown. Measure that ray again and confirm it if it reads the same, or add another through the cell. A ray that shares no cell with another, apart from known cells, can't be checked at all, and is never set aside.
 
 A total counts as wild if it's off by more than three typical totals. If just one ray is withheld, a moderate error on it is never named.
 
@@ -87,6 +88,15 @@ A ray's least total is what it would read with the known cells at their values a
 **Give both bounds, with a true lower bound, and leave out readings that you know have failed.** A dead sensor that your bounds allow may go unnoticed, such as one that reads 0 when the lower bound is 0 or left out. So give the lowest value that the material can really have. Bad totals of much the same size on most of the rays through one cell look like a flaw there. They may spoil the whole picture with no ray named, unless they're too small, or more than three typical totals outside what your bounds allow. Make the bounds wide enough for any real flaw, though, or its rays may be set aside.
 
 On one core, with one refit, a grid of 128 by 128 with 16,000 rays took 1.4 s and 40 MB. One of 256 by 256 with 66,000 rays took 11 s and 270 MB, and one of 512 by 512 with 262,000 rays took two minutes and 2 GB. Smoothing adds about a tenth to the time, or up to nine tenths if the rays are only a few cells long.
+
+## Confirming a ray
+A ray that's set aside may have met a real flaw. Measure it again, and if it reads the same, list its position, counted from 0, as in `Options { confirmed: [18, 33, 41] }`. Order and repeats make no difference, and a position that no ray has is refused with `:bad_confirmed`, which says where in the list it is.
+
+**Confirm a ray only after measuring it again, since a wrong total that you confirm goes into the picture.** That holds even if it's wild or too small, and good rays may then be set aside for disagreeing with it.
+
+A confirmed ray is fitted with the same weight as any other, and is never withheld or set aside. If it crosses only known cells, or none, it still has nothing to add. It's still named if it disagrees with the picture or its total is too small, so `disagreeing` may list a ray that was fitted. The other rays are judged as usual.
+
+The usual number of rays are withheld, but from among the others, or fewer if too few of those can be. If none can, the last pass is returned. So if you confirm nearly every ray, the rest are mostly withheld. They then choose the pass by themselves, and if most of them have moderate errors, those go unnamed.
 
 ## Smoothing
 Use smoothing when there are far fewer rays than cells and the picture is speckled, as with a trunk that has 8 to 16 sensors. Start with `Options { smoothing: 0.5 }`. Go up to 1 for noisy totals or a fine grid, and down to 0.25 or less for a coarse grid or when you're looking for cracks. The same value suits any units.
@@ -126,6 +136,9 @@ Cells are first given labels, so that those which are linked by fitted rays shar
 - A patch has only cells with the same label that a fitted ray crosses, so none that's known or unknown. With `smoothing` at 0 there are no patches.
 - The smoothed values of a patch don't depend on the values of the cells outside it, and smoothing changes no cell that's in no patch. Its arithmetic, and giving each value back to the right cell, are only tested.
 
+**Confirmed rays**
+- A confirmed ray is never withheld or set aside, and is fitted if its crossings include a cell that isn't known. That holds in every fit, and not just the one that's returned.
+
 **Crossings**
 
 A ray is first turned into a line that's measured in cells. That step, the line's position at each border, its length per cell, and how two cells divide a piece between them are only tested. From there:
@@ -135,16 +148,16 @@ A ray is first turned into a line that's measured in cells. That step, the line'
 - The solver gets each ray's own total, and each of its lengths once.
 
 **Bad rays and bad input**
-- Of the rays that a fit is to leave out, exactly those that share a cell with another ray, apart from known cells, are set aside. Finding them, carrying them from one fit to the next, and choosing which fit to return are only tested.
+- Of the rays that a fit is to leave out, exactly those that aren't confirmed and that share a cell with another ray, apart from known cells, are set aside. Finding them, carrying them from one fit to the next, and choosing which fit to return are only tested.
 - Every ray that's set aside is named. The named rays are just those and the ones that are found to disagree with the returned picture, once each and in rising order.
-- A total that's found to be too small is named, whatever the other rays read. It's set aside too, if refits are allowed and it shares a cell with another ray, apart from known cells. Finding those totals is only tested.
-- Input is refused exactly when a ray, a total, a bound, a known cell or an option is outside its stated range, or the totals or known cells don't match up. `Grid.new` refuses a bad count of cells, and corners that are out of range or order. Its limits on a cell's size are only tested.
+- A total that's found to be too small is named, whatever the other rays read. It's set aside too, if refits are allowed, it isn't confirmed and it shares a cell with another ray, apart from known cells. Finding those totals is only tested.
+- Input is refused exactly when a ray, a total, a bound, a known cell or an option is outside its stated range, the totals or known cells don't match up, or a confirmed position isn't a ray's. Which problem is given is only tested. `Grid.new` refuses a bad count of cells, and corners that are out of range or order. Its limits on a cell's size are only tested.
 
 ## What's tested
 - Crossings match an exact model in whole numbers, including rays along borders and through corners. On grids of up to 256 by 256, the lengths of generated rays add up to their length inside the grid, even if they only just miss a border.
 - Made-up objects are recovered, and noise averages out. Without smoothing, no pass moves away from a picture that fits every ray.
 - The rays that disagree, and those whose totals are wild or too small, match a plain model of the rules in NOTES.md on generated surveys. Each limit in those rules has an example on either side of it.
-- The seed and the share choose the withheld rays. Each refit sets aside the rays that disagreed with the fit before, and the fit that's returned matches a plain model, whether the refits settle, run out or come round in a circle. A circle ends quickly, and with the same result, however many more are allowed.
+- The seed and the share choose the withheld rays. Each refit sets aside the rays that disagreed with the fit before and aren't confirmed, and the fit that's returned matches a plain model, whether the refits settle, run out or come round in a circle. A circle ends quickly, and with the same result, however many more are allowed.
 - In examples with 16 directions or more, misread rays are named and don't spoil the picture, while noise, edges and a small flaw aren't blamed on rays.
 - On sound trunks with 4 to 16 sensors, one total that's 100 or more times too large is named and set aside, whichever ray it's on. From 1,000 times up, its size makes no difference to the result, roles included.
 - With 6 to 16 sensors, up to three wild totals are all caught if their rays don't meet or their sizes are far apart. So are all of a dead sensor's, if they're far outside the bounds.
@@ -152,6 +165,8 @@ A ray is first turned into a line that's measured in cells. That step, the line'
 - A total has no part in a pass's values for cells that no chain of rays links it to. With smoothing that still holds, and nor has a known value that those cells' rays don't cross, or the guess for an unknown cell.
 - A patch is smoothed as a plain model of the rule in NOTES.md says. Made-up trunks with 10 to 24 sensors lose their speckle and keep their flaws, and a uniform one stays uniform. On a grid of 128 by 128 with 16,000 rays, smoothing at most doubles the time.
 - With `smoothing` at 0, four surveys give the results that were recorded before there was any smoothing, to the last bit.
+- With no ray confirmed, those four surveys and two smoothed ones give the results that were recorded before rays could be confirmed, to the last bit.
+- Confirmed rays count toward how many are withheld. Their order and repeats make no difference, and coverage doesn't change. Confirming every ray gives exactly the result of withholding none and allowing no refits. A wild total is caught when all the other rays are confirmed, but the other tests of catching bad rays, apart from one dead sensor, confirm none.
 - With smoothing, bad rays are only tested for one wild total, one doubled total and one dead sensor. The other tests of them have none.
 - Coverage gaps match a count by degrees, the missing direction is in the middle of the widest, and successive groups are far apart.
 - The extremes of the accepted numbers don't overflow. That's also checked on every update, where a NaN would panic. Indexes and counts are checked at run time where they aren't proved.
