@@ -118,40 +118,44 @@ This was measured on a made-up trunk of 0.6, with a radius of 0.3 and a disc of 
 **A smooth picture is no sign of good coverage.** A cell that the rays barely see takes after its neighbors, and looks as sure as they do. Check `coverage`, which smoothing doesn't change.
 
 ## What's proved
-These hold for every call of `reconstruct` that returns or fails, with or without smoothing.
+These hold for every call of `reconstruct` that returns or fails, with or without smoothing. Three things that they rest on are only tested:
+- **That the picture is a good one.** No proof covers the arithmetic of a pass, of smoothing, of a predicted total or of a mean error.
+- **Which rays are bad.** That includes finding the totals that are wild or too small, carrying the bad rays from one fit to the next, and choosing which fit to return.
+- **Where a ray lies on the grid.** Below, a ray crosses the cells that `interiors.crossings` lists for it. The last part says how much of that list is proved.
 
 **Cells**
 - Each known cell comes back with the value that you gave, and no other cell is called known.
 - Every estimated value is within your bounds.
-- A cell that you didn't give has an estimate exactly when a fitted ray's crossings include it, and is otherwise unknown. Only set-aside rays cross an unknown cell, and with no refits no ray is set aside.
+- A cell that you didn't give has an estimate exactly when a fitted ray crosses it, and is otherwise unknown. Only set-aside rays cross an unknown cell.
 
 **The picture**
-- Every pass is run, and none has a lower withheld error than the one that's chosen. A tie goes to the later pass. That any rays are withheld, and how many, is only tested.
-- The estimates are the chosen pass's values, and the passes are made from the fitted rays alone. Each withheld error is that pass's on the withheld rays. The predicted totals and the rays that disagree are worked out from the returned pass. The arithmetic of a pass, a prediction and a mean error is only tested.
-- Take two surveys that differ only in their totals, and whose rays end up in the same roles. If only set-aside totals differ, they have the same cells, withheld errors and chosen pass. If withheld totals differ too, they have the same cells whenever the same pass is chosen. This stops at the roles, since any total has a say in which rays are set aside.
+- Every pass is run, and none has a lower error on the withheld rays than the one that's chosen. A tie goes to the later pass. That any rays are withheld, and how many, is only tested.
+- The estimates are the chosen pass's values. The predicted totals come from that pass too, and the rays are judged against it.
+- Only the fitted rays' totals go into a pass. Changing a set-aside total changes no cell, no withheld error and no choice of pass. Changing a withheld total can only change the cells by having another pass chosen. Both hold only while every ray keeps its role, and any total has a say in which rays are set aside.
 
-**Smoothing**
-
-Cells are first given labels, so that those which are linked by fitted rays share one. That step is only tested. From there:
-- A patch has only cells with the same label that a fitted ray crosses, so none that's known or unknown. With `smoothing` at 0 there are no patches.
-- The smoothed values of a patch don't depend on the values of the cells outside it, and smoothing changes no cell that's in no patch. Its arithmetic, and giving each value back to the right cell, are only tested.
+**Bad rays**
+- Every ray that's set aside is named. The only others that are named are those found to disagree with the returned picture. Each is listed once, in rising order.
+- A ray is only set aside if it isn't confirmed and it shares a cell with another ray, apart from known cells. With `max_refits: 0`, none is.
+- A total that's found to be too small is named, whatever the other rays read. It's set aside too, where the rule above allows. Any other ray that's named may still have been fitted, so check its role.
 
 **Confirmed rays**
-- A confirmed ray is never withheld or set aside, and is fitted if its crossings include a cell that isn't known. That holds in every fit, and not just the one that's returned.
+- A confirmed ray is never withheld or set aside, and is fitted if it crosses a cell that isn't known. That holds in every fit, and not just the one that's returned. It doesn't mean that the picture matches the ray's total, so check its predicted total.
 
-**Crossings**
+**Smoothing**
+- Smoothing works on patches of estimated cells. It changes no cell outside them, and reads no other cell while it smooths a patch. No known or unknown cell is in a patch, and with `smoothing` at 0 there are no patches.
+- It's only tested that a patch is just the cells that fitted rays link, that its starting value comes from its own rays, and that each smoothed value goes back to the right cell. So it's tested, and not proved, that no value reaches a cell that it isn't linked to.
 
-A ray is first turned into a line that's measured in cells. That step, the line's position at each border, its length per cell, and how two cells divide a piece between them are only tested. From there:
-- The line is cut into a piece for each column, or each row if it's steep. Within the grid, the pieces have no gap or overlap.
+**Bad input**
+- Input is refused exactly when a ray, a total, a bound, a known cell or an option is out of range, there isn't one total for each ray, a cell is given two different values, or a confirmed position isn't a ray's. NOTES.md and src/options.stet give the ranges. Which problem you get is only tested.
+- `Grid.new` refuses a bad count of cells, and corners that are out of range or order. It's only tested that it refuses cells that are too small, and accepts every other grid.
+
+**Each stretch of a ray is counted once**
+
+This is proved in part. It's only tested that a ray is put in the right place on the grid, that its length is scaled to your units, and that two cells divide a stretch in the right proportion. The rest is proved:
+- The ray is cut into a piece for each column, or each row if it's steep. Within the grid, the pieces have no gap or overlap.
 - A cell is listed exactly when a piece passes through it or runs along its border, and is never listed twice. Its length is its share of that piece.
-- A piece's shares add up to the part of it that's inside the grid. That's exact for one that runs along the grid, even on a border. For a sloping one, it's to within 1e-14 for each cell of the grid's side, given that it rises by at least 1e-30 of a cell and is within 1e10 cells of the grid. That those in the grid always do is only tested.
-- The solver gets each ray's own total, and each of its lengths once.
-
-**Bad rays and bad input**
-- Of the rays that a fit is to leave out, exactly those that aren't confirmed and that share a cell with another ray, apart from known cells, are set aside. Finding them, carrying them from one fit to the next, and choosing which fit to return are only tested.
-- Every ray that's set aside is named. The named rays are just those and the ones that are found to disagree with the returned picture, once each and in rising order.
-- A total that's found to be too small is named, whatever the other rays read. It's set aside too, if refits are allowed, it isn't confirmed and it shares a cell with another ray, apart from known cells. Finding those totals is only tested.
-- Input is refused exactly when a ray, a total, a bound, a known cell or an option is outside its stated range, the totals or known cells don't match up, or a confirmed position isn't a ray's. Which problem is given is only tested. `Grid.new` refuses a bad count of cells, and corners that are out of range or order. Its limits on a cell's size are only tested.
+- The cells' shares of a piece add up to the part of it that's inside the grid. That's exact for a piece along a row or a column, even on a border. For a sloping piece, rounding adds at most 1e-14 for each cell of the grid's side. That proof needs the piece to rise by at least 1e-30 of a cell and lie within 1e10 cells of the grid, and it's only tested that those in the grid always do.
+- The fit is given each ray's own total, and each of its lengths once.
 
 ## What's tested
 - Crossings match an exact model in whole numbers, including rays along borders and through corners. On grids of up to 256 by 256, the lengths of generated rays add up to their length inside the grid, even if they only just miss a border.
