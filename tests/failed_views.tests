@@ -1,6 +1,7 @@
 // Scans of a casting in which every total of one view is wrong.
 
 import interiors { Bounds, Options, Point, Reconstruction, reconstruct }
+import math { pi }
 import ./surveys {
   Disc, casting, mean_distance, measure_discs, picture_of, ray, rays_with, square, values_of, views,
 }
@@ -72,4 +73,36 @@ test "a failed view isn't named if the factor or the tolerance is infinite" {
     each(Options { disagreement_factor: F64.infinity() }, Options { tolerance: F64.infinity() })
 
   expect along_x.picture(13, 0.0, options).disagreeing == []
+}
+
+type ManyViews = Int where 24 <= it <= 40
+type Side = Int where 16 <= it <= 24
+type Degrees = Int where 0 <= it < 360
+type Failure = lost | doubled | tripled
+
+test "with 24 views or more, any one that fails is set aside, however the scan is turned" (
+  view_count: ManyViews,
+  side: Side,
+  turn: Degrees,
+  failure: Failure,
+  is_smoothed: Bool,
+  choice: u8,
+  seed: Int,
+) {
+  set_time_limit(120s)
+  angle = pi * F64(turn) / 180.0
+  scan = Scan { side, view_count, axis: Point.new(angle.cos(), angle.sin()) }
+  options = Options { seed, smoothing: if is_smoothed { 0.5 } else { 0.0 } }
+  view = choice % view_count
+  found = scan.picture(view, [0.0, 2.0, 3.0][Int(failure)], options)
+
+  // The grid can't check the rays that graze the casting's edge, so this leaves out a fifth of the
+  // view at each end.
+  for detector in 0..side {
+    if side < 5 * detector + 2 < 4 * side {
+      expect found.rays[view * side + detector].role == :set_aside
+    }
+  }
+
+  expect found.disagreeing.count(at => at / side != view) <= 3
 }
