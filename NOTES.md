@@ -42,6 +42,7 @@
 - If passes tie, the later one is returned.
 - A ray's least total is what it would read with the known cells at their values and all others at the lower bound. A total is too small if its least total is above 0, and it's less than half of that, and falls short of it by more than `tolerance` times a typical total. A typical total is the median size of the totals that aren't 0.
 - A ray whose total is too small always disagrees, and doesn't count in any cell's median. It's set aside from the first fit on, without using up a refit, unless `max_refits` is 0, it's confirmed or it shares no free cell.
+- A picture leans if the fitted rays that it misses on one side outnumber those that it misses on the other by more than half of the fitted rays whose totals aren't 0. Only mismatches above a fiftieth of a typical total count. A fit's rays are judged against its picture, or if that leans, against an evened copy, which is never returned. There, each cell has moved once by the mean of its fitted rays' mismatches per unit of free length, weighted by their lengths in it, within the bounds and with no smoothing.
 - Any other ray disagrees if its mismatch, less what moving it half a cell sideways would explain, is above all of these: `disagreement_factor` times the median mismatch (the largest of those for all, fitted and withheld rays), three times the median in each free cell that it shares with other rays, and `tolerance` times a typical total.
 - Those limits may name a good ray. With 12 to 32 sensors and a flaw of one cell, exact totals often get a ray or two named, mostly ones that had been withheld.
 - A moderate error on the only withheld ray isn't named, since that ray is its own median, and it still chooses the pass. The same goes for errors on more than half of the withheld rays, as when nearly all the good rays are confirmed.
@@ -54,10 +55,10 @@
 - Each refit sets aside the rays that disagree with the fit before, unless they're confirmed. If the next would set aside just the rays that an earlier fit did, the refits have come round in a circle, even if none is left to run. The fit in that circle that sets aside the fewest rays is returned, or the earliest of those that tie. If the refits run out first, the last is returned.
 - A survey can't settle with `max_refits: 0`, so rule 10 counts from 1 refit up. With 0 a wild total is fitted, and the picture may bend so far that no ray is named.
 - A first fit that's redone isn't an earlier fit for a circle. Only the fit that replaces it is.
-- `disagreeing` lists the rays that disagree with the returned picture and those that are set aside, once each and in rising order. Being listed only for having been set aside doesn't keep a ray out of the next refit.
+- `disagreeing` lists the rays that disagree with the returned fit and those that are set aside, once each and in rising order. Being listed only for having been set aside doesn't keep a ray out of the next refit.
 - `smoothing` is from 0 to 1. Any other value, including NaN, is refused, and it's checked after the other options.
 - A patch is a set of estimated cells that a chain of fitted rays links, each ray sharing a cell that isn't known with the next. Two cells are neighbors if they're in the same patch and touch by a side or a corner, whatever their shape.
-- With `smoothing` above 0, each pass of every fit ends by smoothing each patch, and the next pass starts from that. The withheld errors, the predicted totals and the judging of rays all go by the smoothed picture, as does bearing out a wild total. Nothing is smoothed afterwards.
+- With `smoothing` above 0, each pass of every fit ends by smoothing each patch, and the next pass starts from that. The withheld errors, the predicted totals and the judging of rays all go by the smoothed picture (evened for judging, if it leans), as does bearing out a wild total. Nothing is smoothed afterwards.
 - A patch is smoothed in two rounds, and in each one all its cells move at once:
   - The soft limit is half of the mean difference between neighbors in the patch. A neighbor that differs from a cell by no more than that has a weight of 1. Any other has the limit divided by the difference, so an edge pulls no harder for being high.
   - A cell moves toward the weighted mean of its neighbors and itself, with a weight of 1 for itself. The share of the way that it goes is `smoothing`, times `relaxation` if that's below 1.

@@ -64,7 +64,7 @@ demo/main.stet is a fuller program, which draws the rot in a trunk beside a map 
 1. A tenth of the rays are withheld, drawn from those that you haven't confirmed. The rest are grouped by direction, and the groups take turns in an order that keeps each far from the last.
 2. In each pass, every group spreads its mismatches back along its rays, within the bounds. This is SART with ordered subsets. With smoothing, the pass then draws each cell toward its neighbors.
 3. The pass that best predicts the withheld rays is kept, since later ones start to fit the noise.
-4. Rays that are far out of line are set aside, and the fit starts again without them. Totals that are wild or too small are left out from the start. A cell that only they cross is unknown. A confirmed ray is never set aside.
+4. Rays that are far out of line are set aside, and the fit starts again without them. If the last group of a pass has dragged the whole picture its way, they're judged against a copy in which that's evened out. Totals that are wild or too small are left out from the start. A cell that only they cross is unknown. A confirmed ray is never set aside.
 5. The refits stop when they settle or run out. If they come round in a circle, the fit in it that sets aside the fewest rays is returned, so its picture may be a little more speckled.
 
 To change a setting, pass `Options` after the known cells. src/options.stet explains them.
@@ -78,6 +78,8 @@ To change a setting, pass `Options` after the known cells. src/options.stet expl
 | `confirmed` | `[]` | | | |
 
 A ray can only be checked by other rays. With a dozen directions or fewer, a moderate error may go into the picture unnoticed. A good ray may be named and set aside if it runs along a thin seam or meets a sharp flaw, and the flaw may then look fainter than it is. So look at the rays that are named, which include all that are set aside. `max_refits: 0` reports them without leaving them out, but a wild total may then go unnamed, since the picture bends to fit it.
+
+**It takes about 24 views to catch one that has failed as a whole,** such as a lost exposure, whichever way it points. A few of its rays that graze an edge may still be fitted. In a made-up casting on 32 by 32, 26 or more of the 28 bad rays were set aside with 24 views. With 16 views it was 21 or more, and the rest could leave a streak. With 12, a view that read 0 could go unnamed.
 
 The totals can't tell a wild reading from an extreme cell that only one ray sees. It's taken as a wild reading, so the ray is named and the cell is unknown. Measure that ray again and confirm it if it reads the same, or add another through the cell. A ray that shares no cell with another, apart from known cells, can't be checked at all, and is never set aside.
 
@@ -130,11 +132,11 @@ These hold for every call of `reconstruct` that returns or fails, with or withou
 
 **The picture**
 - Every pass is run, and none has a lower error on the withheld rays than the one that's chosen. A tie goes to the later pass. That any rays are withheld, and how many, is only tested.
-- The estimates are the chosen pass's values. The predicted totals come from that pass too, and the rays are judged against it.
+- The estimates are the chosen pass's values. The predicted totals come from that pass too, and the rays are judged against it, or against an evened copy of it.
 - Only the fitted rays' totals go into a pass. Changing a set-aside total changes no cell, no withheld error and no choice of pass. Changing a withheld total can only change the cells by having another pass chosen. Both hold only while every ray keeps its role, and any total has a say in which rays are set aside.
 
 **Bad rays**
-- Every ray that's set aside is named. The only others that are named are those found to disagree with the returned picture. Each is listed once, in rising order.
+- Every ray that's set aside is named. The only others that are named are those found to disagree in that judging. Each is listed once, in rising order.
 - A ray is only set aside if it isn't confirmed and it shares a cell with another ray, apart from known cells. With `max_refits: 0`, none is.
 - A total that's found to be too small is named, whatever the other rays read. It's set aside too, where the rule above allows. Any other ray that's named may still have been fitted, so check its role.
 
@@ -163,6 +165,7 @@ This is proved in part. It's only tested that a ray is put in the right place on
 - The rays that disagree, and those whose totals are wild or too small, match a plain model of the rules in NOTES.md on generated surveys. Each limit in those rules has an example on either side of it.
 - The seed and the share choose the withheld rays. Each refit sets aside the rays that disagreed with the fit before and aren't confirmed, and the fit that's returned matches a plain model, whether the refits settle, run out or come round in a circle. A circle ends quickly, and with the same result, however many more are allowed.
 - In examples with 16 directions or more, misread rays are named and don't spoil the picture, while noise, edges and a small flaw aren't blamed on rays.
+- In scans of a casting with 24 to 40 views, turned any way and with or without smoothing, any one view that reads 0, double or triple is set aside, apart from its rays near the edge. So is one doubled view of 128.
 - On sound trunks with 4 to 16 sensors, one total that's 100 or more times too large is named and set aside, whichever ray it's on. From 1,000 times up, its size makes no difference to the result, roles included.
 - With 6 to 16 sensors, up to three wild totals are all caught if their rays don't meet or their sizes are far apart. So are all of a dead sensor's, if they're far outside the bounds.
 - With 6 to 16 sensors, wood of 0.6 and a lower bound of 0.4, any number of sensors that read 0 have just their own rays named and set aside, and leave a sound trunk sound.
@@ -171,6 +174,6 @@ This is proved in part. It's only tested that a ray is put in the right place on
 - With `smoothing` at 0, four surveys give the results that were recorded before there was any smoothing, to the last bit.
 - With no ray confirmed, those four surveys and two smoothed ones give the results that were recorded before rays could be confirmed, to the last bit.
 - Confirmed rays count toward how many are withheld. Their order and repeats make no difference, and coverage doesn't change. Confirming every ray gives exactly the result of withholding none and allowing no refits. A wild total is caught when all the other rays are confirmed, but the other tests of catching bad rays, apart from one dead sensor, confirm none.
-- With smoothing, bad rays are only tested for one wild total, one doubled total and one dead sensor. The other tests of them have none.
+- With smoothing, bad rays are only tested for one wild total, one doubled total, one failed view and one dead sensor. The other tests of them have none.
 - Coverage gaps match a count by degrees, the missing direction is in the middle of the widest, and successive groups are far apart.
 - The extremes of the accepted numbers don't overflow. That's also checked on every update, where a NaN would panic. Indexes and counts are checked at run time where they aren't proved.

@@ -7,8 +7,8 @@
 
 import sorted
 import ./equations { Equation, Survey, count_rays }
-import ./roles { Role, count_fitted, rays_with }
-import ./solver { Bounds }
+import ./roles { Role, count_fitted, equations_with, rays_with }
+import ./solver { Bounds, evened }
 
 // A wrong cell throws each of its rays off in proportion to that ray's length in it, and the
 // longest of those is seldom more than twice the median.
@@ -25,8 +25,29 @@ const borne_out_share = 0.25
 // this share of it.
 const too_small_share = 0.5
 
+// A mismatch of up to this share of a typical total doesn't show which way a picture leans. It
+// isn't `tolerance`, since a view that's off by more than that moves the other rays by less.
+const leaning_share = 0.02
+
 // A ray that disagrees unless a cell is to blame, and the mismatch that's left to explain.
 type Suspect { ray: Size, miss: F64 }
+
+// A pass ends on one group of directions, and a failed view in that group drags the whole picture
+// its way. Every ray is then far off, so none stands out until that's undone. Any other picture is
+// left alone, since evening it out would get more of the good rays through a flaw named.
+pub fn picture_to_judge_by(
+  survey: Survey,
+  bounds: Bounds,
+  roles: [Role],
+  values: [F64],
+) -> List<F64> {
+  fitted = equations_with(survey.equations, roles, :fitted)
+  limit = leaning_share * typical_total(survey.equations)
+  misses = fitted.map(equation => equation.mismatch(values))
+  lean = misses.count(miss => miss > limit) - misses.count(miss => miss < -limit)
+  leans = 2 * lean.abs() > fitted.count(equation => equation.total != 0.0)
+  if leans { evened(fitted, bounds, values) } else { copy values }
+}
 
 // Returns the rays whose totals are too small or out of line with the picture, in rising order.
 pub fn disagreeing(

@@ -4,7 +4,7 @@
 // because later passes can't remove all of a streak, and every ray is judged afresh against it, so
 // that the neighbors are cleared.
 
-import ./disagreement { borne_out, disagreeing, too_small, wild_rays }
+import ./disagreement { borne_out, disagreeing, picture_to_judge_by, too_small, wild_rays }
 import ./equations { Survey }
 import ./options { Options }
 import ./passes { Fit, best_pass, is_best }
@@ -16,12 +16,8 @@ pub data Attempt { roles: List<Role>, fit: Fit, disagreeing: List<Size> }
 // Says that the fit is the one for the attempt's own roles, and that the rays were judged by it.
 pub spec fn Attempt.comes_from(self, survey: Survey, bounds: Bounds, options: Options) -> Bool {
   @fit.comes_from(survey.equations, @roles, survey.grid, bounds, options)
-    and disagreeing(
-      survey, bounds, @roles, @fit.values, options.disagreement_factor, options.tolerance,
-    ) returns _
-    and @disagreeing == disagreeing(
-      survey, bounds, @roles, @fit.values, options.disagreement_factor, options.tolerance,
-    )
+    and judge(survey, bounds, @roles, @fit.values, options) returns _
+    and @disagreeing == judge(survey, bounds, @roles, @fit.values, options)
 }
 
 // Says that these rays disagree, and that they're set aside if the options and other rays allow it.
@@ -155,11 +151,16 @@ fn attempt_with(
   proved require believes(survey.equations, options.confirmed, roles)
 
   fit = best_pass(survey.equations, roles, survey.grid, bounds, options)
-  Attempt {
-    disagreeing: disagreeing(
-      survey, bounds, roles, fit.values, options.disagreement_factor, options.tolerance,
-    ),
-    roles,
-    fit,
-  }
+  Attempt { disagreeing: judge(survey, bounds, roles, fit.values, options), roles, fit }
+}
+
+fn judge(
+  survey: Survey,
+  bounds: Bounds,
+  roles: [Role],
+  values: [F64],
+  options: Options,
+) -> List<Size> {
+  picture = picture_to_judge_by(survey, bounds, roles, values)
+  disagreeing(survey, bounds, roles, picture, options.disagreement_factor, options.tolerance)
 }

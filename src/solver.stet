@@ -142,6 +142,20 @@ fn Solver.smooth(edit self, share: F64) {
   }
 }
 
+// Returns the picture after one update from all the rays at once, so that none has the last word.
+pub fn evened(fitted: [read Equation], bounds: Bounds, values: [F64]) -> List<F64> {
+  var corrections = List.filled(values.size, 0.0), lengths = List.filled(values.size, 0.0)
+  for equation in fitted {
+    equation.spread(equation.mismatch(values) / equation.free_length, edit corrections)
+    equation.spread(1.0, edit lengths)
+  }
+
+  List.filled_by(values.size, cell => {
+    if lengths[cell] == 0.0 { return values[cell] }
+    bounds.limit(values[cell] + corrections[cell] / lengths[cell])
+  })
+}
+
 // A grid only tells apart about as many directions as it's cells wide. With more groups than that,
 // the picture would follow the last few rays of a pass, and their noise wouldn't average out.
 fn group_count(crossings: Size, cells: Size) -> Size {
