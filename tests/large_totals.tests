@@ -1,8 +1,10 @@
 // Surveys with totals that are too large for any picture within the bounds, as from a stuck sensor.
 
 import interiors { Bounds, Grid, Known, Options, Point, Reconstruction, reconstruct }
+import math
+import random
 import ./surveys { ray, rays_with }
-import ./trunks { Trunk, blames, is_all_sound, rays_of, wood }
+import ./trunks { Trunk, blames, is_all_sound, rays_of, shares_a_free_cell, wood }
 
 fn rays_of_all(stuck: [Size], sensors: Size) -> List<Size> {
   Set.of(stuck.flat_map(sensor => rays_of(sensor, sensors))).keys().sorted()
@@ -41,4 +43,75 @@ test "a total is too large above twice its greatest, which counts known cells at
 
   beyond = three_rays_reading(16.5)
   expect blames(beyond, [0, 1, 2]) and beyond.cells == [:known(5.0), :unknown]
+}
+
+type Sensors = Int where 6 <= it <= 16
+type Side = Int where 4 <= it <= 12
+type Percent = Int where 0 <= it <= 99
+type Exponent = Int where 1 <= it <= 50
+
+test "sensors that read far too much never spoil a sound trunk, however many are stuck" (
+  sensors: Sensors,
+  side: Side,
+  choices: List<u8>,
+  exponent: Exponent,
+  withheld: Percent,
+  seed: Int,
+) {
+  stuck = rays_of_all(choices.map(choice => choice % sensors), sensors)
+  options = Options { withheld_share: F64(withheld) / 100.0, seed, max_refits: 1 }
+  found = Trunk(sensors, side).reading(stuck, 10.0.powi(exponent)).picture(wood, [], options)
+  expect blames(found, stuck) and is_all_sound(found)
+}
+
+// Follows the words of NOTES.md, and shares only `crossings` with the code.
+fn Trunk.too_large(self, high: F64, known: [Known], tolerance: F64) -> List<Size> {
+  greatest = @rays.map(line => math.sum_of(interiors.crossings(@grid, line), crossing => {
+    given = known.first_where(it => @grid.index(it.column, it.row) == crossing.cell)
+    crossing.length * (given?.value else high)
+  }))
+
+  all = List.filled_by(@rays.size, at => Size(at))
+  far_above = all.filter(at => greatest[at] > 0.0 and @totals[at] > 2.0 * greatest[at])
+  sizes = all
+    .filter(at => @totals[at] != 0.0 and not far_above.has(at))
+    .map(at => @totals[at].abs())
+    .sorted_by(it => it)
+
+  typical = if sizes.is_empty() { 0.0 } else { sizes[(sizes.size - 1) / 2] }
+  far_above.filter(at => @totals[at] - greatest[at] > tolerance * typical)
+}
+
+test "a total that's too large is named and set aside, whatever the other rays read" (
+  sensors: Sensors,
+  side: Side,
+  share_misread: Percent,
+  seed: Int,
+) {
+  var rng = random.new(seed), trunk = Trunk(sensors, side)
+  for edit total in trunk.totals {
+    if rng.below(100) < share_misread {
+      total *= [0.0, 20.0 * rng.float(), -rng.float(), 1000.0, 1000.0][rng.below(5)]
+    }
+  }
+
+  known = List.filled_by(rng.below(side * side), at => {
+    Known { column: at % side, row: at / side, value: rng.float() }
+  })
+
+  high = [F64.infinity(), -0.1, 0.0, 0.2, 3.0][rng.below(5)]
+  options = Options {
+    passes: 3,
+    seed,
+    disagreement_factor: [1.0, 6.0, 1e9][rng.below(3)],
+    tolerance: [0.0, 0.02, 5.0][rng.below(3)],
+    max_refits: rng.below(4),
+  }
+
+  found = trunk.picture(Bounds { high }, known, options)
+  for at in trunk.too_large(high, known, options.tolerance) {
+    expect found.disagreeing.has(at)
+    expect (found.rays[at].role == :set_aside)
+      == (options.max_refits > 0 and shares_a_free_cell(trunk, at, known))
+  }
 }
