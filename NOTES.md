@@ -11,7 +11,7 @@
 5. Each stretch of a ray inside the grid is counted once, even along a border or through a corner.
 6. A ray that's far out of line with the rest is named, and rays that agree on a small flaw aren't blamed for it, as far as the limits under "Other rules" go.
 7. A ray that's set aside has no part in any value of the picture.
-8. A total that's too small is always named, however many other rays agree with it.
+8. A total that's too small or too large is always named, however many other rays agree with it.
 9. Every ray that's set aside is named.
 10. Once the refits have settled or come round in a circle, allowing more never changes the result.
 11. Smoothing never carries a value into a cell from one that's known, unknown or not linked to it by fitted rays.
@@ -33,24 +33,26 @@
 - The last fitted ray through a cell that isn't known is never withheld. If no ray can be withheld, the last pass is returned, and the result shows that nothing was withheld.
 - A set-aside ray still counts when the withheld rays are drawn, so that the draw stays much the same from one fit to the next. Deleting it from the input draws other rays.
 - `confirmed` lists rays by position, and its order and repeats make no difference. A position that no ray has is refused, with the place in the list of the first one. That's checked after all the other input, including the known cells.
-- A confirmed ray has the same weight as any other, and is never withheld or set aside, even if its total is wild or too small. One that crosses only known cells, or none, has nothing to add.
+- A confirmed ray has the same weight as any other, and is never withheld or set aside, even if its total is wild or ruled out. One that crosses only known cells, or none, has nothing to add.
 - Confirmed rays count toward how many rays are withheld. They're drawn along with the others and then passed over, so that the draw stays much the same. If too few of the others can be withheld, fewer are.
 - Confirming a ray changes none of the limits below. It's judged and named like any other ray, and has the same say in judging the others.
 - By default the picture is fitted again without the rays that disagree, and the returned pass is the best of the fit that's returned.
 - A ray that disagrees is set aside even if it isn't wild and is the only one through some cell. But one that's confirmed never is, and nor is one that shares no cell with another ray, apart from known cells.
 - Cells that are linked by fitted rays start at those rays' mean value. So no total gets into the value of a cell that it isn't linked to.
 - If passes tie, the later one is returned.
-- A ray's least total is what it would read with the known cells at their values and all others at the lower bound. A total is too small if its least total is above 0, and it's less than half of that, and falls short of it by more than `tolerance` times a typical total. A typical total is the median size of the totals that aren't 0.
-- A ray whose total is too small always disagrees, and doesn't count in any cell's median. It's set aside from the first fit on, without using up a refit, unless `max_refits` is 0, it's confirmed or it shares no free cell.
+- A ray's least total is what it would read with the known cells at their values and all others at the lower bound. A total is too small if its least total is above 0, and it's less than half of that, and falls short of it by more than `tolerance` times a typical total.
+- A ray's greatest total is the same at the upper bound. A total is too large if its greatest total is above 0, and it's more than twice that, and passes it by more than `tolerance` times a typical total.
+- A typical total is the median size of the totals, leaving out those that are 0 or more than twice a greatest total that's above 0. It's 0 if none is left.
+- A total that's too small or too large is ruled out. Its ray always disagrees, and doesn't count in any cell's median. It's set aside from the first fit on, without using up a refit, unless `max_refits` is 0, it's confirmed or it shares no free cell.
 - A picture leans if the fitted rays that it misses on one side outnumber those that it misses on the other by more than half of the fitted rays whose totals aren't 0. Only mismatches above a fiftieth of a typical total count. A fit's rays are judged against its picture, or if that leans, against an evened copy, which is never returned. There, each cell has moved once by the mean of its fitted rays' mismatches per unit of free length, weighted by their lengths in it, within the bounds and with no smoothing.
 - Any other ray disagrees if its mismatch, less what moving it half a cell sideways would explain, is above all of these: `disagreement_factor` times the median mismatch (the largest of those for all, fitted and withheld rays), three times the median in each free cell that it shares with other rays, and `tolerance` times a typical total.
 - Those limits may name a good ray. With 12 to 32 sensors and a flaw of one cell, exact totals often get a ray or two named, mostly ones that had been withheld.
 - A moderate error on the only withheld ray isn't named, since that ray is its own median, and it still chooses the pass. The same goes for errors on more than half of the withheld rays, as when nearly all the good rays are confirmed.
-- A withheld or set-aside total counts in the medians that rays are judged by, apart from a cell's if it's wild or too small, and an earlier fit may have used it. So it can change which rays are fitted, though it's never fitted itself.
+- A withheld or set-aside total counts in the medians that rays are judged by, apart from a cell's if it's wild or ruled out, and an earlier fit may have used it. So it can change which rays are fitted, though it's never fitted itself.
 - The cells set no limit for a ray whose total is further from all that the bounds allow than three typical totals and the other two limits. It's left out of their medians. So rays that agree on a flaw that far outside the bounds are named and set aside. With no bound on that side they're believed, and so are a dead sensor's.
 - A ray that disagrees by more than three typical totals is left out of the cells' medians, and the other rays are judged again. A cell with one ray left sets no limit.
 - The median of an even count is the lower of the two middle numbers. An infinite `disagreement_factor` or `tolerance` names no ray.
-- Before the first fit, a ray whose total isn't too small is wild if it disagrees with a uniform picture by more than three typical totals, with the fitted and withheld rays counted together. If it leaves a cell unknown, but the cells that other rays estimated explain a quarter or more of that mismatch, the first fit is redone with it. That doesn't count as a refit.
+- Before the first fit, a ray whose total isn't ruled out is wild if it disagrees with a uniform picture by more than three typical totals, with the fitted and withheld rays counted together. If it leaves a cell unknown, but the cells that other rays estimated explain a quarter or more of that mismatch, the first fit is redone with it. That doesn't count as a refit.
 - A low total is only wild by that same limit, since a good ray through empty space reads near 0 too.
 - Each refit sets aside the rays that disagree with the fit before, unless they're confirmed. If the next would set aside just the rays that an earlier fit did, the refits have come round in a circle, even if none is left to run. The fit in that circle that sets aside the fewest rays is returned, or the earliest of those that tie. If the refits run out first, the last is returned.
 - A survey can't settle with `max_refits: 0`, so rule 10 counts from 1 refit up. With 0 a wild total is fitted, and the picture may bend so far that no ray is named.

@@ -64,7 +64,7 @@ demo/main.stet is a fuller program, which draws the rot in a trunk beside a map 
 1. A tenth of the rays are withheld, drawn from those that you haven't confirmed. The rest are grouped by direction, and the groups take turns in an order that keeps each far from the last.
 2. In each pass, every group spreads its mismatches back along its rays, within the bounds. This is SART with ordered subsets. With smoothing, the pass then draws each cell toward its neighbors.
 3. The pass that best predicts the withheld rays is kept, since later ones start to fit the noise.
-4. Rays that are far out of line are set aside, and the fit starts again without them. If the last group of a pass has dragged the whole picture its way, they're judged against a copy in which that's evened out. Totals that are wild or too small are left out from the start. A cell that only they cross is unknown. A confirmed ray is never set aside.
+4. Rays that are far out of line are set aside, and the fit starts again without them. If the last group of a pass has dragged the whole picture its way, they're judged against a copy in which that's evened out. Totals that are wild, too small or too large are left out from the start. A cell that only they cross is unknown. A confirmed ray is never set aside.
 5. The refits stop when they settle or run out. If they come round in a circle, the fit in it that sets aside the fewest rays is returned, so its picture may be a little more speckled.
 
 To change a setting, pass `Options` after the known cells. src/options.stet explains them.
@@ -85,18 +85,20 @@ The totals can't tell a wild reading from an extreme cell that only one ray sees
 
 A total counts as wild if it's off by more than three typical totals. If just one ray is withheld, a moderate error on it is never named.
 
-A ray's least total is what it would read with the known cells at their values and all others at your lower bound. If that's above 0, a total is too small when it's less than half of it, and short of it by more than `tolerance` times a typical total. Such a ray is always named, whatever the others read, unless `disagreement_factor` or `tolerance` is infinite. Any other low total is seldom wild, so it may go unnoticed like any moderate error.
+A ray's least total is what it would read with the known cells at their values and all others at your lower bound. If that's above 0, a total is too small when it's less than half of it, and short of it by more than `tolerance` times a typical total. Its greatest total is the same at your upper bound. If that's above 0, a total is too large when it's more than twice it, and over it by more than `tolerance` times a typical total. A typical total is the median size of those that aren't 0 or more than twice such a greatest total.
 
-**Give both bounds, with a true lower bound, and leave out readings that you know have failed.** A dead sensor that your bounds allow may go unnoticed, such as one that reads 0 when the lower bound is 0 or left out. So give the lowest value that the material can really have. Bad totals of much the same size on most of the rays through one cell look like a flaw there. They may spoil the whole picture with no ray named, unless they're too small, or more than three typical totals outside what your bounds allow. Make the bounds wide enough for any real flaw, though, or its rays may be set aside.
+A total that's too small or too large is always named, whatever the others read, unless `disagreement_factor` or `tolerance` is infinite. If more than half of the totals are, the errors among the rest are likely to go unnamed, so leave those out and run it again. Any other low total is seldom wild, so it may go unnoticed like any moderate error.
+
+**Give both bounds, with a true lower bound, and leave out readings that you know have failed.** A dead sensor that your bounds allow may go unnoticed, such as one that reads 0 when the lower bound is 0 or left out. So give the lowest value that the material can really have. Bad totals of much the same size on most of the rays through one cell look like a flaw there. They may spoil the whole picture with no ray named, unless they're too small, too large, or more than three typical totals outside what your bounds allow. Make the bounds wide enough for any real flaw, though, or its rays may be set aside.
 
 On one core, with one refit, a grid of 128 by 128 with 16,000 rays took 1.4 s and 40 MB. One of 256 by 256 with 66,000 rays took 11 s and 270 MB, and one of 512 by 512 with 262,000 rays took two minutes and 2 GB. Smoothing adds about a tenth to the time, or up to nine tenths if the rays are only a few cells long.
 
 ## Confirming a ray
 A ray that's set aside may have met a real flaw. Measure it again, and if it reads the same, list its position, counted from 0, as in `Options { confirmed: [18, 33, 41] }`. Order and repeats make no difference, and a position that no ray has is refused with `:bad_confirmed`, which says where in the list it is.
 
-**Confirm a ray only after measuring it again, since a wrong total that you confirm goes into the picture.** That holds even if it's wild or too small, and good rays may then be set aside for disagreeing with it.
+**Confirm a ray only after measuring it again, since a wrong total that you confirm goes into the picture.** That holds even if it's wild, too small or too large, and good rays may then be set aside for disagreeing with it.
 
-A confirmed ray is fitted with the same weight as any other, and is never withheld or set aside. If it crosses only known cells, or none, it still has nothing to add. It's still named if it disagrees with the picture or its total is too small, so `disagreeing` may list a ray that was fitted. The other rays are judged as usual.
+A confirmed ray is fitted with the same weight as any other, and is never withheld or set aside. If it crosses only known cells, or none, it still has nothing to add. It's still named if it disagrees with the picture or its total is too small or too large, so `disagreeing` may list a ray that was fitted. The other rays are judged as usual.
 
 The usual number of rays are withheld, but from among the others, or fewer if too few of those can be. If none can, the last pass is returned. So if you confirm nearly every ray, the rest are mostly withheld. They then choose the pass by themselves, and if most of them have moderate errors, those go unnamed.
 
@@ -122,7 +124,7 @@ This was measured on a made-up trunk of 0.6, with a radius of 0.3 and a disc of 
 ## What's proved
 These hold for every call of `reconstruct` that returns or fails, with or without smoothing. Three things that they rest on are only tested:
 - **That the picture is a good one.** No proof covers the arithmetic of a pass, of smoothing, of a predicted total or of a mean error.
-- **Which rays are bad.** That includes finding the totals that are wild or too small, carrying the bad rays from one fit to the next, and choosing which fit to return.
+- **Which rays are bad.** That includes finding the totals that are wild, too small or too large, carrying the bad rays from one fit to the next, and choosing which fit to return.
 - **Where a ray lies on the grid.** Below, a ray crosses the cells that `interiors.crossings` lists for it. The last part says how much of that list is proved.
 
 **Cells**
@@ -138,7 +140,7 @@ These hold for every call of `reconstruct` that returns or fails, with or withou
 **Bad rays**
 - Every ray that's set aside is named. The only others that are named are those found to disagree in that judging. Each is listed once, in rising order.
 - A ray is only set aside if it isn't confirmed and it shares a cell with another ray, apart from known cells. With `max_refits: 0`, none is.
-- A total that's found to be too small is named, whatever the other rays read. It's set aside too, where the rule above allows. Any other ray that's named may still have been fitted, so check its role.
+- A total that's found to be too small or too large is named, whatever the other rays read. It's set aside too, where the rule above allows. Any other ray that's named may still have been fitted, so check its role.
 
 **Confirmed rays**
 - A confirmed ray is never withheld or set aside, and is fitted if it crosses a cell that isn't known. That holds in every fit, and not just the one that's returned. It doesn't mean that the picture matches the ray's total, so check its predicted total.
@@ -162,13 +164,13 @@ This is proved in part. It's only tested that a ray is put in the right place on
 ## What's tested
 - Crossings match an exact model in whole numbers, including rays along borders and through corners. On grids of up to 256 by 256, the lengths of generated rays add up to their length inside the grid, even if they only just miss a border.
 - Made-up objects are recovered, and noise averages out. Without smoothing, no pass moves away from a picture that fits every ray.
-- The rays that disagree, and those whose totals are wild or too small, match a plain model of the rules in NOTES.md on generated surveys. Each limit in those rules has an example on either side of it.
+- The rays that disagree, and those whose totals are wild, too small or too large, match a plain model of the rules in NOTES.md on generated surveys. Each limit in those rules has an example on either side of it.
 - The seed and the share choose the withheld rays. Each refit sets aside the rays that disagreed with the fit before and aren't confirmed, and the fit that's returned matches a plain model, whether the refits settle, run out or come round in a circle. A circle ends quickly, and with the same result, however many more are allowed.
 - In examples with 16 directions or more, misread rays are named and don't spoil the picture, while noise, edges and a small flaw aren't blamed on rays.
 - In scans of a casting with 24 to 40 views, turned any way and with or without smoothing, any one view that reads 0, double or triple is set aside, apart from its rays near the edge. So is one doubled view of 128.
 - On sound trunks with 4 to 16 sensors, one total that's 100 or more times too large is named and set aside, whichever ray it's on. From 1,000 times up, its size makes no difference to the result, roles included.
 - With 6 to 16 sensors, up to three wild totals are all caught if their rays don't meet or their sizes are far apart. So are all of a dead sensor's, if they're far outside the bounds.
-- With 6 to 16 sensors, wood of 0.6 and a lower bound of 0.4, any number of sensors that read 0 have just their own rays named and set aside, and leave a sound trunk sound.
+- With 6 to 16 sensors, wood of 0.6 and a lower bound of 0.4, any number of sensors that read 0 have just their own rays named and set aside, and leave a sound trunk sound. So do any number that read 10 or more, with an upper bound of 3.
 - A total has no part in a pass's values for cells that no chain of rays links it to. With smoothing that still holds, and nor has a known value that those cells' rays don't cross, or the guess for an unknown cell.
 - A patch is smoothed as a plain model of the rule in NOTES.md says. Made-up trunks with 10 to 24 sensors lose their speckle and keep their flaws, and a uniform one stays uniform. On a grid of 128 by 128 with 16,000 rays, smoothing at most doubles the time.
 - With `smoothing` at 0, four surveys give the results that were recorded before there was any smoothing, to the last bit.

@@ -6,7 +6,7 @@
 pub module
 
 import ./src/coverage as coverages
-import ./src/disagreement { too_small }
+import ./src/disagreement { ruled_out }
 import ./src/equations { Survey, known_values }
 import ./src/grid as grids
 import ./src/options as settings
@@ -157,10 +157,11 @@ pub fn reconstruct(
     every at in 1..result.disagreeing.size { result.disagreeing[at - 1] < result.disagreeing[at] }
   }
 
-  // A total that's too small is named whatever the other rays read, and is set aside if it can be.
+  // A total that's too small or too large is named whatever the other rays read, and is set aside
+  // if it can be.
   claim if succeeds {
     spec checked = Survey(grid, known_values(grid, known), rays, totals)
-    every ray in too_small(checked, bounds, options.disagreement_factor, options.tolerance) {
+    every ray in ruled_out(checked, bounds, options.disagreement_factor, options.tolerance) {
       result.disagreeing.has(ray)
         and if options.max_refits > 0
             and not options.confirmed.has(ray)

@@ -21,9 +21,8 @@ const wild_tolerance = 3.0
 // the total along a real seam.
 const borne_out_share = 0.25
 
-// A flaw or noise may put a total a little below the least that the bounds allow, but not below
-// this share of it.
-const too_small_share = 0.5
+// A flaw or noise may put a total a little outside what the bounds allow, but not by this factor.
+const bounds_factor = 2.0
 
 // A mismatch of up to this share of a typical total doesn't show which way a picture leans. It
 // isn't `tolerance`, since a view that's off by more than that moves the other rays by less.
@@ -42,14 +41,14 @@ pub fn picture_to_judge_by(
   values: [F64],
 ) -> List<F64> {
   fitted = equations_with(survey.equations, roles, :fitted)
-  limit = leaning_share * typical_total(survey.equations)
+  limit = leaning_share * typical_total(survey.equations, bounds)
   misses = fitted.map(equation => equation.mismatch(values))
   lean = misses.count(miss => miss > limit) - misses.count(miss => miss < -limit)
   leans = 2 * lean.abs() > fitted.count(equation => equation.total != 0.0)
   if leans { evened(fitted, bounds, values) } else { copy values }
 }
 
-// Returns the rays whose totals are too small or out of line with the picture, in rising order.
+// Returns the rays whose totals are ruled out or out of line with the picture, in rising order.
 pub fn disagreeing(
   survey: Survey,
   bounds: Bounds,
@@ -58,29 +57,40 @@ pub fn disagreeing(
   factor: F64,
   tolerance: F64,
 ) -> List<Size> {
-  claim every ray in too_small(survey, bounds, factor, tolerance) { result.has(ray) }
+  claim every ray in ruled_out(survey, bounds, factor, tolerance) { result.has(ray) }
 
-  small = too_small(survey, bounds, factor, tolerance)
-  (small + out_of_line(survey, bounds, roles, values, factor, tolerance, Set.of(small))).sorted()
+  failed = ruled_out(survey, bounds, factor, tolerance)
+  (failed + out_of_line(survey, bounds, roles, values, factor, tolerance, Set.of(failed))).sorted()
 }
 
-// Returns the rays whose totals are far below the least that the bounds allow, as a dead sensor's
-// are. No picture and no other ray can clear them.
-pub fn too_small(survey: Survey, bounds: Bounds, factor: F64, tolerance: F64) -> List<Size> {
+// Returns the rays whose totals are too small or too large for the bounds, as a dead or stuck
+// sensor's are. No picture and no other ray can clear them.
+pub fn ruled_out(survey: Survey, bounds: Bounds, factor: F64, tolerance: F64) -> List<Size> {
   claim every ray in result { ray < survey.equations.size }
 
   if not (factor.is_finite() and tolerance.is_finite()) { return [] }
 
-  allowed = tolerance * typical_total(survey.equations)
+  allowed = tolerance * typical_total(survey.equations, bounds)
   List.filled_by(survey.equations.size, ray => Size(ray)).filter(ray => {
     equation = survey.equations[ray]
-    least = equation.least_total(bounds.low)
-    least > 0.0 and equation.total < too_small_share * least and least - equation.total > allowed
+    (is_far_below(equation, bounds) and equation.total_at(bounds.low) - equation.total > allowed)
+      or (is_far_above(equation, bounds)
+        and equation.total - equation.total_at(bounds.high) > allowed)
   })
 }
 
+fn is_far_below(equation: Equation, bounds: Bounds) -> Bool {
+  least = equation.total_at(bounds.low)
+  least > 0.0 and equation.total < least / bounds_factor
+}
+
+fn is_far_above(equation: Equation, bounds: Bounds) -> Bool {
+  greatest = equation.total_at(bounds.high)
+  greatest > 0.0 and equation.total > bounds_factor * greatest
+}
+
 // Returns the rays whose mismatch is more than `factor` times the usual one, and more than
-// `tolerance` times a typical total. The `small` ones aren't judged, and have no say in any cell.
+// `tolerance` times a typical total. The `failed` ones aren't judged, and have no say in any cell.
 fn out_of_line(
   survey: Survey,
   bounds: Bounds,
@@ -88,13 +98,13 @@ fn out_of_line(
   values: [F64],
   factor: F64,
   tolerance: F64,
-  small: Set<Size>,
+  failed: Set<Size>,
 ) -> List<Size> {
   equations = survey.equations
   misses = equations.map(equation => equation.mismatch(values).abs())
-  typical = typical_total(equations)
+  typical = typical_total(equations, bounds)
   allowed_anywhere = max(factor * usual_miss(misses, roles), tolerance * typical)
-  rays = List.filled_by(equations.size, ray => Size(ray)).filter(ray => not small.has(ray))
+  rays = List.filled_by(equations.size, ray => Size(ray)).filter(ray => not failed.has(ray))
   suspects = rays
     .filter(ray => misses[ray] > allowed_anywhere)
     .map(ray => Suspect { ray, miss: miss_beyond_resolution(survey, ray, values) })
@@ -124,7 +134,7 @@ fn out_of_line(
 }
 
 // Returns the rays that are wildly off from even a uniform picture, apart from those whose totals
-// are too small. Where rays are few, a fit that included one would be so spoiled that it no longer
+// are ruled out. Where rays are few, a fit that included one would be so spoiled that it no longer
 // stood out.
 pub fn wild_rays(
   survey: Survey,
@@ -143,7 +153,7 @@ pub fn wild_rays(
     uniform_picture(survey),
     factor,
     max(tolerance, wild_tolerance),
-    Set.of(too_small(survey, bounds, factor, tolerance)),
+    Set.of(ruled_out(survey, bounds, factor, tolerance)),
   )
 }
 
@@ -178,9 +188,16 @@ fn usual_miss(misses: [F64], roles: [Role]) -> F64 {
   usual
 }
 
-// Rays that only cross empty space are left out, since there may be any number of them.
-fn typical_total(equations: [Equation]) -> F64 {
-  median(equations.map(equation => equation.total.abs()).filter(total => total > 0.0))
+// Rays that only cross empty space are left out, and so are totals far above the bounds, since
+// there may be any number of either.
+fn typical_total(equations: [Equation], bounds: Bounds) -> F64 {
+  median(equations.filter_map(equation => {
+    if equation.total == 0.0 or is_far_above(equation, bounds) {
+      none
+    } else {
+      equation.total.abs()
+    }
+  }))
 }
 
 // A grid can't say where in a cell an edge lies, so even a perfect ray has a large mismatch if it

@@ -64,20 +64,28 @@ fn Scene.out_of_reach(self, at: Size) -> F64 {
   (@totals[at] - @totals[at].clamp(lowest, highest)).abs()
 }
 
-fn Scene.typical(self) -> F64 {
-  middle(@totals.filter(total => total != 0.0).map(total => total.abs()))
+fn Scene.greatest(self, at: Size) -> F64 { @with_values(@bounds.high).predict(@rays[at]) }
+
+fn Scene.counts_as_typical(self, at: Size) -> Bool {
+  @totals[at] != 0.0 and not (@greatest(at) > 0.0 and @totals[at] > 2.0 * @greatest(at))
 }
 
-fn Scene.too_small(self, tolerance: F64) -> List<Size> {
+fn Scene.typical(self) -> F64 {
+  middle(@all().filter(at => @counts_as_typical(at)).map(at => @totals[at].abs()))
+}
+
+fn Scene.too_small_or_large(self, tolerance: F64) -> List<Size> {
+  allowed = tolerance * @typical()
   @all().filter(at => {
-    least = @with_values(@bounds.low).predict(@rays[at])
-    least > 0.0 and @totals[at] < least / 2.0 and least - @totals[at] > tolerance * @typical()
+    (least, greatest) = (@with_values(@bounds.low).predict(@rays[at]), @greatest(at))
+    (least > 0.0 and @totals[at] < least / 2.0 and least - @totals[at] > allowed)
+      or (greatest > 0.0 and @totals[at] > 2.0 * greatest and @totals[at] - greatest > allowed)
   })
 }
 
 // Returns how far each ray is above the highest of its limits. It disagrees if that's above 0, or
-// if it's one of the `small` ones.
-fn Scene.excesses(self, factor: F64, tolerance: F64, small: [Size]) -> List<F64> {
+// if it's one of the `failed` ones.
+fn Scene.excesses(self, factor: F64, tolerance: F64, failed: [Size]) -> List<F64> {
   misses = @all().map(at => @miss(at))
   unexplained = @all().map(at => @unexplained(at))
   cells = @all().map(at => @free_cells(at))
@@ -100,7 +108,7 @@ fn Scene.excesses(self, factor: F64, tolerance: F64, small: [Size]) -> List<F64>
       var limits: List<F64> = [common_limit]
       for cell in cells[at] {
         through = @all().filter(other => {
-          cells[other].has(cell) and not wild.has(other) and not small.has(other)
+          cells[other].has(cell) and not wild.has(other) and not failed.has(other)
         })
 
         if through.size > 1 and not wild.has(at) {
@@ -123,10 +131,10 @@ fn highest_of(limits: [F64]) -> F64 { limits.max() else panic("there are always 
 
 // The model rounds differently, so a ray that's at its limit may go either way. The examples below
 // are exact, and cover those.
-fn expect_above(found: [Size], excesses: [F64], small: [Size]) {
+fn expect_above(found: [Size], excesses: [F64], failed: [Size]) {
   expect found.is_sorted() and Set.of(found).size == found.size
   for at, excess in excesses {
-    if excess.abs() > 1e-9 and not small.has(at) { expect found.has(at) == (excess > 0.0) }
+    if excess.abs() > 1e-9 and not failed.has(at) { expect found.has(at) == (excess > 0.0) }
   }
 }
 
@@ -183,9 +191,9 @@ test "the rays that disagree are those that the model names" (seed: Int) {
   for _ in 0..5 {
     scene = any_scene(edit rng)
     (factor, tolerance) = (pick(edit rng, [1.0, 2.0, 6.0]), pick(edit rng, [0.0, 0.02, 1.0]))
-    (named, small) = (scene.named(factor, tolerance), scene.too_small(tolerance))
-    expect small.all(at => named.has(at))
-    expect_above(named, scene.excesses(factor, tolerance, small), small)
+    (named, failed) = (scene.named(factor, tolerance), scene.too_small_or_large(tolerance))
+    expect failed.all(at => named.has(at))
+    expect_above(named, scene.excesses(factor, tolerance, failed), failed)
   }
 }
 
@@ -253,10 +261,10 @@ test "a named ray stops counting in its cells if it's off by more than three typ
 }
 
 test "no cell is blamed for totals that are over three typical totals outside the bounds" {
-  (sign, bounds) = each((1.0, Bounds { high: 8.0 }), (-1.0, Bounds { low: -8.0 }))
-  expect Scene { ..sharing(sign * 20.0, sign * 20.0), bounds }.named(6.0, 0.0) == []
+  (sign, bounds) = each((1.0, Bounds { high: 16.0 }), (-1.0, Bounds { low: -16.0 }))
+  expect Scene { ..sharing(sign * 28.0, sign * 28.0), bounds }.named(6.0, 0.0) == []
 
-  beyond = Scene { ..sharing(sign * 20.001, sign * 20.001), bounds }
+  beyond = Scene { ..sharing(sign * 28.001, sign * 28.001), bounds }
   expect beyond.named(6.0, 0.0) == [0, 1]
 
   // A higher limit for all the rays applies here too.
@@ -264,7 +272,7 @@ test "no cell is blamed for totals that are over three typical totals outside th
 }
 
 fn Scene.small_totals(self, low: F64, tolerance: F64) -> List<Size> {
-  too_small(@survey(), Bounds { low }, 6.0, tolerance)
+  ruled_out(@survey(), Bounds { low }, 6.0, tolerance)
 }
 
 test "a total that's too small is below half of a least total that's above 0" {
@@ -288,6 +296,28 @@ test "a total that's too small doesn't count in a cell's median" {
   scene = sharing(2.0, 6.0)
   expect Scene { ..scene, bounds: Bounds { low: 4.0 } }.named(6.0, 0.0) == []
   expect Scene { ..scene, bounds: Bounds { low: 4.001 } }.named(6.0, 0.0) == [0, 1]
+}
+
+fn Scene.large_totals(self, high: F64, tolerance: F64) -> List<Size> {
+  ruled_out(@survey(), Bounds { high }, 6.0, tolerance)
+}
+
+test "a total that's too large is above twice a greatest total that's above 0" {
+  expect apart([8.0, 8.001, -9.0]).large_totals(4.0, 0.0) == [1]
+  expect apart([9.0]).large_totals(each(0.0, -1.0, F64.infinity()), 0.0) == []
+}
+
+test "a total that's too large is over by more than the tolerance times a typical total" {
+  // The last three totals are most of them, but a typical total is still 2.
+  expect apart([2.0, 10.0, 10.001, 99.0]).large_totals(4.0, 3.0) == [2, 3]
+  expect apart([9.0, 9.0]).large_totals(4.0, 1e9) == [0, 1]
+}
+
+test "a total that's too large doesn't count in a cell's median" {
+  // The second total is further off than the first, which would otherwise shield it.
+  scene = sharing(9.0, -10.0)
+  expect Scene { ..scene, bounds: Bounds { high: 4.5 } }.named(6.0, 0.0) == []
+  expect Scene { ..scene, bounds: Bounds { high: 4.499 } }.named(6.0, 0.0) == [0, 1]
 }
 
 test "an infinite factor or tolerance names nothing, even if every total is 0 and too small" {
@@ -391,9 +421,9 @@ test "the rays that are wild are those that the model names" (seed: Int) {
 
     (factor, tolerance) = (pick(edit rng, [1.0, 2.0, 6.0]), pick(edit rng, [0.0, 0.02, 5.0]))
     wild = wild_rays(scene.survey(), scene.bounds, scene.roles, factor, tolerance)
-    small = scene.too_small(tolerance)
-    expect not small.any(at => wild.has(at))
-    expect_above(wild, judged.excesses(factor, max(tolerance, 3.0), small), small)
+    failed = scene.too_small_or_large(tolerance)
+    expect not failed.any(at => wild.has(at))
+    expect_above(wild, judged.excesses(factor, max(tolerance, 3.0), failed), failed)
   }
 }
 

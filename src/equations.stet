@@ -148,10 +148,10 @@ pub fn Equation.mean_value(self) -> F64? {
   if @cells.is_empty() { none } else { (@total - @known_part) / @free_length }
 }
 
-// Returns the total that the ray would have if all its free cells were at the lower bound, which
-// may be infinite.
-pub fn Equation.least_total(self, low: F64) -> F64 {
-  if @cells.is_empty() { @known_part } else { @known_part + low * @free_length }
+// Returns the total that the ray would have if all its free cells were at a bound, which may be
+// infinite.
+pub fn Equation.total_at(self, bound: F64) -> F64 {
+  if @cells.is_empty() { @known_part } else { @known_part + bound * @free_length }
 }
 
 // Adds to each free cell's sum the amount times the ray's length in that cell.

@@ -4,7 +4,7 @@
 // because later passes can't remove all of a streak, and every ray is judged afresh against it, so
 // that the neighbors are cleared.
 
-import ./disagreement { borne_out, disagreeing, picture_to_judge_by, too_small, wild_rays }
+import ./disagreement { borne_out, disagreeing, picture_to_judge_by, ruled_out, wild_rays }
 import ./equations { Survey }
 import ./options { Options }
 import ./passes { Fit, best_pass, is_best }
@@ -66,8 +66,8 @@ pub fn settle(survey: Survey, bounds: Bounds, options: Options) -> Attempt {
   claim if options.max_refits == 0 { not result.roles.has(:set_aside) }
   claim believes(survey.equations, options.confirmed, result.roles)
 
-  spec small = too_small(survey, bounds, options.disagreement_factor, options.tolerance)
-  claim result.blames(small, survey, options)
+  spec failed = ruled_out(survey, bounds, options.disagreement_factor, options.tolerance)
+  claim result.blames(failed, survey, options)
 
   // Nothing is left over from an earlier fit.
   claim result.comes_from(survey, bounds, options)
@@ -91,7 +91,7 @@ pub fn settle(survey: Survey, bounds: Bounds, options: Options) -> Attempt {
     }
 
     invariant every attempt in tried { attempt.comes_from(survey, bounds, options) }
-    invariant every attempt in tried { attempt.blames(small, survey, options) }
+    invariant every attempt in tried { attempt.blames(failed, survey, options) }
     decreases options.max_refits - (tried.size - 1)
 
     last = tried[tried.size - 1]
@@ -115,19 +115,19 @@ fn fullest(circle: [Attempt]) -> Attempt {
     else panic("a circle has at least one fit")
 }
 
-// Leaves out the totals that are too small or wild, unless no refits are allowed.
+// Leaves out the totals that are ruled out or wild, unless no refits are allowed.
 fn first_attempt(survey: Survey, bounds: Bounds, options: Options) -> Attempt {
   roles = roles_without([], survey, options)
   if options.max_refits == 0 { return attempt_with(survey, roles, bounds, options) }
 
-  small = too_small(survey, bounds, options.disagreement_factor, options.tolerance)
+  failed = ruled_out(survey, bounds, options.disagreement_factor, options.tolerance)
   wild = wild_rays(survey, bounds, roles, options.disagreement_factor, options.tolerance)
-  attempt = attempt_with(survey, roles_without(small + wild, survey, options), bounds, options)
+  attempt = attempt_with(survey, roles_without(failed + wild, survey, options), bounds, options)
   cleared = Set.of(borne_out(survey, wild, attempt.roles, attempt.fit.values))
   if cleared.is_empty() { return attempt }
 
   still_wild = wild.filter(ray => not cleared.has(ray))
-  attempt_with(survey, roles_without(small + still_wild, survey, options), bounds, options)
+  attempt_with(survey, roles_without(failed + still_wild, survey, options), bounds, options)
 }
 
 fn roles_without(suspects: [Size], survey: Survey, options: Options) -> List<Role> {

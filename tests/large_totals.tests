@@ -1,7 +1,6 @@
 // Surveys with totals that are too large for any picture within the bounds, as from a stuck sensor.
 
 import interiors { Bounds, Grid, Known, Options, Point, Reconstruction, reconstruct }
-import math
 import random
 import ./surveys { ray, rays_with }
 import ./trunks { Trunk, blames, is_all_sound, rays_of, shares_a_free_cell, wood }
@@ -64,22 +63,12 @@ test "sensors that read far too much never spoil a sound trunk, however many are
   expect blames(found, stuck) and is_all_sound(found)
 }
 
-// Follows the words of NOTES.md, and shares only `crossings` with the code.
 fn Trunk.too_large(self, high: F64, known: [Known], tolerance: F64) -> List<Size> {
-  greatest = @rays.map(line => math.sum_of(interiors.crossings(@grid, line), crossing => {
-    given = known.first_where(it => @grid.index(it.column, it.row) == crossing.cell)
-    crossing.length * (given?.value else high)
-  }))
-
-  all = List.filled_by(@rays.size, at => Size(at))
-  far_above = all.filter(at => greatest[at] > 0.0 and @totals[at] > 2.0 * greatest[at])
-  sizes = all
-    .filter(at => @totals[at] != 0.0 and not far_above.has(at))
-    .map(at => @totals[at].abs())
-    .sorted_by(it => it)
-
-  typical = if sizes.is_empty() { 0.0 } else { sizes[(sizes.size - 1) / 2] }
-  far_above.filter(at => @totals[at] - greatest[at] > tolerance * typical)
+  allowed = tolerance * @typical_total(high, known)
+  List.filled_by(@rays.size, at => Size(at)).filter(at => {
+    greatest = @total_at(at, high, known)
+    greatest > 0.0 and @totals[at] > 2.0 * greatest and @totals[at] - greatest > allowed
+  })
 }
 
 test "a total that's too large is named and set aside, whatever the other rays read" (

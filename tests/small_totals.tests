@@ -1,7 +1,6 @@
 // Surveys with totals that are too small for any picture within the bounds, as from a dead sensor.
 
 import interiors { Bounds, Grid, Known, Options, Point, reconstruct }
-import math
 import random
 import ./surveys { ray, rays_with }
 import ./trunks {
@@ -73,16 +72,9 @@ test "sensors that read 0 never spoil a sound trunk, however many are dead" (
   expect blames(found, dead) and is_all_sound(found)
 }
 
-// Follows the words of NOTES.md, and shares only `crossings` with the code.
-fn Trunk.is_too_small(self, at: Size, low: F64, known: [Known], tolerance: F64) -> Bool {
-  least = math.sum_of(interiors.crossings(@grid, @rays[at]), crossing => {
-    given = known.first_where(it => @grid.index(it.column, it.row) == crossing.cell)
-    crossing.length * (given?.value else low)
-  })
-
-  sizes = @totals.filter(total => total != 0.0).map(total => total.abs()).sorted_by(it => it)
-  typical = if sizes.is_empty() { 0.0 } else { sizes[(sizes.size - 1) / 2] }
-  least > 0.0 and @totals[at] < least / 2.0 and least - @totals[at] > tolerance * typical
+fn Trunk.is_too_small(self, at: Size, low: F64, known: [Known], allowed: F64) -> Bool {
+  least = @total_at(at, low, known)
+  least > 0.0 and @totals[at] < least / 2.0 and least - @totals[at] > allowed
 }
 
 test "a total that's too small is named and set aside, whatever the other rays read" (
@@ -112,8 +104,9 @@ test "a total that's too small is named and set aside, whatever the other rays r
   }
 
   found = trunk.picture(Bounds { low }, known, options)
+  allowed = options.tolerance * trunk.typical_total(F64.infinity(), known)
   for at, report in found.rays {
-    if trunk.is_too_small(at, low, known, options.tolerance) {
+    if trunk.is_too_small(at, low, known, allowed) {
       expect found.disagreeing.has(at)
       expect (report.role == :set_aside)
         == (options.max_refits > 0 and shares_a_free_cell(trunk, at, known))

@@ -1,6 +1,7 @@
 // A made-up trunk with a ring of sensors, for the tests.
 
 import interiors { Bounds, Cell, Grid, Known, Options, Point, Ray, Reconstruction, reconstruct }
+import math
 import ./surveys { Disc, measure_cells, measure_discs, ray, rays_with, ring }
 
 pub const sound_wood = 0.6
@@ -85,4 +86,23 @@ pub fn rays_of(sensor: Size, sensors: Size) -> List<Size> {
     .filled_by(sensors, other => other)
     .filter(other => other != sensor)
     .map(other => between(min(other, sensor), max(other, sensor)))
+}
+
+// These two follow the words of NOTES.md, and share only `crossings` with the code.
+
+pub fn Trunk.total_at(self, at: Size, bound: F64, known: [Known]) -> F64 {
+  math.sum_of(interiors.crossings(@grid, @rays[at]), crossing => {
+    given = known.first_where(it => @grid.index(it.column, it.row) == crossing.cell)
+    crossing.length * (given?.value else bound)
+  })
+}
+
+pub fn Trunk.typical_total(self, high: F64, known: [Known]) -> F64 {
+  var sizes = List<F64>()
+  for at, total in @totals {
+    greatest = @total_at(at, high, known)
+    if total != 0.0 and not (greatest > 0.0 and total > 2.0 * greatest) { sizes.push(total.abs()) }
+  }
+
+  if sizes.is_empty() { 0.0 } else { sizes.sorted_by(it => it)[(sizes.size - 1) / 2] }
 }
