@@ -1,8 +1,9 @@
 // Surveys in which the user has confirmed some of the rays.
 
 import interiors { Bounds, Grid, Known, Options, Point, Reconstruction, reconstruct }
+import math
 import random
-import ./surveys { ray, rays_with, values_of }
+import ./surveys { picture_of, ray, rays_with, values_of }
 import ./trunks { Trunk, blames, is_all_sound, is_sound, rays_of, rot, wood }
 
 // Three cells of 1, 1 and 100. The last ray looks wild, and no other crosses the third cell.
@@ -120,12 +121,49 @@ test "totals that are too small are all named, and just those that aren't confir
   }
 }
 
-test "a moderate error is withheld but not named when all the other rays are confirmed" {
+test "a moderate error is caught when all the other rays are confirmed" {
   trunk = Trunk(12, 6).mistyped(0, 3.0)
   expect blames(trunk.picture(wood), [0])
 
   found = trunk.picture(wood, options: Options { confirmed: positions(1, 65) })
-  expect rays_with(found, :withheld) == [0] and blames(found, []) and is_all_sound(found)
+  expect rays_with(found, :withheld) == [] and blames(found, [0]) and is_all_sound(found)
+}
+
+// Doubles one total, and confirms the rest.
+fn all_confirmed_but(trunk: Trunk, doubled: Size) -> Reconstruction {
+  confirmed = positions(0, trunk.rays.size - 1).filter(at => at != doubled)
+  trunk.mistyped(doubled, 2.0).picture(wood, options: Options { smoothing: 0.5, confirmed })
+}
+
+// Returns the mean of the cells whose centers are in the rot.
+fn Trunk.rot_reading(self, found: Reconstruction) -> F64 {
+  inside = picture_of([rot], @grid).map(value => value / rot.value)
+  math.sum_of_pairs(inside, found.cells, (share, cell) => share * (cell.value() else 0.0))
+    / math.sum(inside)
+}
+
+test "a doubled total is caught when all the other rays are confirmed" {
+  trunk = Trunk(12, 20).with_disc(rot)
+  found = all_confirmed_but(trunk, 41)
+  expect blames(found, [41]) and trunk.rot_reading(found) >= 1.3
+}
+
+test "with the others confirmed, it's named on at least 100 of the 120 rays of 16 sensors" {
+  trunk = Trunk(16, 20).with_disc(rot)
+  var named = 0
+  for at in 0..120 {
+    found = all_confirmed_but(trunk, at)
+    expect trunk.rot_reading(found) >= 1.25
+    if found.disagreeing.has(at) { named += 1 }
+  }
+
+  expect named >= 100
+}
+
+test "no ray is withheld once more than three quarters are confirmed" {
+  (last, withheld) = each((48, 7), (49, 0))
+  found = Trunk(12, 6).picture(wood, options: Options { confirmed: positions(0, last) })
+  expect rays_with(found, :withheld).size == withheld
 }
 
 // Makes a small trunk with totals that are wrong in all sorts of ways, and with up to all of its
