@@ -146,6 +146,14 @@ pub fn reconstruct(
     }
   }
 
+  // If few rays are left to withhold, a bad one among them can't hide there or choose the pass.
+  claim if succeeds {
+    spec checked = Survey(grid, known_values(grid, known), rays, totals)
+    if roles.is_mostly_confirmed(checked.equations, options.confirmed) {
+      every report in result.rays { report.role != :withheld }
+    }
+  }
+
   // No ray is dropped in silence, and each one that's named is named once, in rising order.
   claim if succeeds {
     every ray, report in result.rays {

@@ -195,13 +195,26 @@ pub spec fn keeps_cells(equations: [Equation], cell_count: Int, roles: [Role]) -
   }
 }
 
-// Says that each confirmed ray is fitted, unless it has nothing to add.
+// Says that each confirmed ray is fitted, unless it has nothing to add, and that a few rays that
+// weren't confirmed never get to choose the pass.
 pub spec fn believes(equations: [Equation], confirmed: [Int], roles: [Role]) -> Bool {
-  roles.size == equations.size and every ray, role in roles {
-    if confirmed.has(ray) {
-      role == if equations[ray].cells.is_empty() { :no_free_cell } else { :fitted }
-    }
-  }
+  roles.size == equations.size
+    and (every ray, role in roles {
+      if confirmed.has(ray) {
+        role == if equations[ray].cells.is_empty() { :no_free_cell } else { :fitted }
+      }
+    })
+    and if is_mostly_confirmed(equations, confirmed) { not roles.has(:withheld) }
+}
+
+// Says that more than three quarters of the rays that have something to add are confirmed.
+pub spec fn is_mostly_confirmed(equations: [Equation], confirmed: [Int]) -> Bool {
+  useful = range_list(0, equations.size).filter(ray => has_free_cell(equations, ray))
+  4 * useful.count(ray => confirmed.has(ray)) > 3 * useful.size
+}
+
+spec fn has_free_cell(equations: [Equation], ray: Int) -> Bool {
+  0 <= ray < equations.size and not equations[ray].cells.is_empty()
 }
 
 proof fn one_fewer(equations: [Equation], roles: [Role], ray: Int, cell: Int) {
