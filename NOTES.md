@@ -1,7 +1,7 @@
 # Notes
 
 ## Open questions about the spec
-- Should a confirmed ray still be named when it disagrees? The ticket says that it's believed, and never withheld or set aside, but not that it's never named. Rules 6 and 8 say that such a ray is named, so for now it's both fitted and named.
+None.
 
 ## Rules that must always hold
 1. A cell that I said I know comes back with exactly my value.
@@ -35,7 +35,8 @@
 - `confirmed` lists rays by position, and its order and repeats make no difference. A position that no ray has is refused, with the place in the list of the first one. That's checked after all the other input, including the known cells.
 - A confirmed ray has the same weight as any other, and is never withheld or set aside, even if its total is wild or ruled out. One that crosses only known cells, or none, has nothing to add.
 - Confirmed rays count toward how many rays are withheld. They're drawn along with the others and then passed over, so that the draw stays much the same. If too few of the others can be withheld, fewer are.
-- Confirming a ray changes none of the limits below. It's judged and named like any other ray, and has the same say in judging the others.
+- If more than three quarters of the rays that cross a free cell are confirmed, none is withheld, and the last pass is returned.
+- Confirming a ray changes none of the limits below. It's judged like any other ray, is named if it disagrees, and has the same say in judging the others.
 - By default the picture is fitted again without the rays that disagree, and the returned pass is the best of the fit that's returned.
 - A ray that disagrees is set aside even if it isn't wild and is the only one through some cell. But one that's confirmed never is, and nor is one that shares no cell with another ray, apart from known cells.
 - Cells that are linked by fitted rays start at those rays' mean value. So no total gets into the value of a cell that it isn't linked to.
@@ -47,7 +48,7 @@
 - A picture leans if the fitted rays that it misses on one side outnumber those that it misses on the other by more than half of the fitted rays whose totals aren't 0. Only mismatches above a fiftieth of a typical total count. A fit's rays are judged against its picture, or if that leans, against an evened copy, which is never returned. There, each cell has moved once by the mean of its fitted rays' mismatches per unit of free length, weighted by their lengths in it, within the bounds and with no smoothing.
 - Any other ray disagrees if its mismatch, less what moving it half a cell sideways would explain, is above all of these: `disagreement_factor` times the median mismatch (the largest of those for all, fitted and withheld rays), three times the median in each free cell that it shares with other rays, and `tolerance` times a typical total.
 - Those limits may name a good ray. With 12 to 32 sensors and a flaw of one cell, exact totals often get a ray or two named, mostly ones that had been withheld.
-- A moderate error on the only withheld ray isn't named, since that ray is its own median, and it still chooses the pass. The same goes for errors on more than half of the withheld rays, as when nearly all the good rays are confirmed.
+- A moderate error on the only withheld ray isn't named, since that ray is its own median, and it still chooses the pass. The same goes for errors on more than half of the withheld rays, which is likelier when many good rays are confirmed.
 - A withheld or set-aside total counts in the medians that rays are judged by, apart from a cell's if it's wild or ruled out, and an earlier fit may have used it. So it can change which rays are fitted, though it's never fitted itself.
 - The cells set no limit for a ray whose total is further from all that the bounds allow than three typical totals and the other two limits. It's left out of their medians. So rays that agree on a flaw that far outside the bounds are named and set aside. With no bound on that side they're believed, and so are a dead sensor's.
 - A ray that disagrees by more than three typical totals is left out of the cells' medians, and the other rays are judged again. A cell with one ray left sets no limit.

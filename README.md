@@ -100,7 +100,9 @@ A ray that's set aside may have met a real flaw. Measure it again, and if it rea
 
 A confirmed ray is fitted with the same weight as any other, and is never withheld or set aside. If it crosses only known cells, or none, it still has nothing to add. It's still named if it disagrees with the picture or its total is too small or too large, so `disagreeing` may list a ray that was fitted. The other rays are judged as usual.
 
-The usual number of rays are withheld, but from among the others, or fewer if too few of those can be. If none can, the last pass is returned. So if you confirm nearly every ray, the rest are mostly withheld. They then choose the pass by themselves, and if most of them have moderate errors, those go unnamed.
+The usual number of rays are withheld, but from among the others, or fewer if too few of those can be. If more than three quarters of the rays that have something to add are confirmed, none is withheld. Whenever none is, the last pass is returned.
+
+**With three quarters or fewer confirmed, bad rays can still hide among the withheld ones.** Those are drawn from the rays that you haven't confirmed, and they choose the pass. If more than half of them have moderate errors, those go unnamed. So if you suspect many of the rest, set `withheld_share` to 0.
 
 ## Smoothing
 Use smoothing when there are far fewer rays than cells and the picture is speckled, as with a trunk that has 8 to 16 sensors. Start with `Options { smoothing: 0.5 }`. Go up to 1 for noisy totals or a fine grid, and down to 0.25 or less for a coarse grid or when you're looking for cracks. The same value suits any units.
@@ -144,6 +146,7 @@ These hold for every call of `reconstruct` that returns or fails, with or withou
 
 **Confirmed rays**
 - A confirmed ray is never withheld or set aside, and is fitted if it crosses a cell that isn't known. That holds in every fit, and not just the one that's returned. It doesn't mean that the picture matches the ray's total, so check its predicted total.
+- If more than three quarters of the rays that cross a cell that isn't known are confirmed, no ray is withheld in any fit.
 
 **Smoothing**
 - Smoothing works on patches of estimated cells. It changes no cell outside them, and reads no other cell while it smooths a patch. No known or unknown cell is in a patch, and with `smoothing` at 0 there are no patches.
@@ -175,7 +178,7 @@ This is proved in part. It's only tested that a ray is put in the right place on
 - A patch is smoothed as a plain model of the rule in NOTES.md says. Made-up trunks with 10 to 24 sensors lose their speckle and keep their flaws, and a uniform one stays uniform. On a grid of 128 by 128 with 16,000 rays, smoothing at most doubles the time.
 - With `smoothing` at 0, four surveys give the results that were recorded before there was any smoothing, to the last bit.
 - With no ray confirmed, those four surveys and two smoothed ones give the results that were recorded before rays could be confirmed, to the last bit.
-- Confirmed rays count toward how many are withheld. Their order and repeats make no difference, and coverage doesn't change. Confirming every ray gives exactly the result of withholding none and allowing no refits. A wild total is caught when all the other rays are confirmed, but the other tests of catching bad rays, apart from one dead sensor, confirm none.
+- Confirmed rays count toward how many are withheld. Their order and repeats make no difference, and coverage doesn't change. Confirming every ray gives exactly the result of withholding none and allowing no refits. When all the other rays are confirmed, a wild total is caught, and so is a doubled one on at least 100 of the 120 rays of 16 sensors. Most of the other tests of catching bad rays confirm none.
 - With smoothing, bad rays are only tested for one wild total, one doubled total, one failed view and one dead sensor. The other tests of them have none.
 - Coverage gaps match a count by degrees, the missing direction is in the middle of the widest, and successive groups are far apart.
 - The extremes of the accepted numbers don't overflow. That's also checked on every update, where a NaN would panic. Indexes and counts are checked at run time where they aren't proved.

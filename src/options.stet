@@ -32,7 +32,8 @@ pub data Options {
   smoothing: F64 = 0.0,
 
   // The positions of the rays to believe, counted from 0, in any order. They're never withheld or
-  // set aside, so a wrong total among them goes into the picture. Measure a ray again first.
+  // set aside, so a wrong total among them goes into the picture. Measure a ray again first. If
+  // more than three quarters of the rays are confirmed, none of the others is withheld either.
   confirmed: List<Int> = [],
 }
 

@@ -11,7 +11,8 @@ pub type Role =
 
 // Sets aside the suspects, and withholds the given share of the useful rays, rounded up. It
 // withholds fewer if it has to, so that no cell loses its last fitted ray that way. A confirmed ray
-// counts toward the share, but is neither set aside nor withheld.
+// counts toward the share, but is neither set aside nor withheld. If most are confirmed, no ray is
+// withheld.
 pub fn assign_roles(
   equations: [Equation],
   cell_count: Size,
@@ -37,9 +38,14 @@ pub fn assign_roles(
 
   var roles = equations.map(it => if it.cells.is_empty() { Role.no_free_cell } else { Role.fitted })
   var candidates = rays_with(roles, :fitted)
+  prove candidates == range_list(0, equations.size).filter(ray => has_free_cell(equations, ray))
   wanted = withheld_share * F64(candidates.size)
   believed = Set.of(confirmed)
   set_aside(equations, cell_count, suspects.filter(ray => not believed.has(ray)), edit roles)
+
+  // The few that are left would nearly all be withheld, and a bad one would be judged by itself.
+  prove candidates.count(ray => believed.has(ray)) == candidates.count(ray => confirmed.has(ray))
+  if 4 * candidates.count(ray => believed.has(ray)) > 3 * candidates.size { return roles }
 
   // A regular choice, such as every tenth ray, could fall in step with the survey's own layout.
   var rng = random.new(seed)

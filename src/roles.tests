@@ -67,7 +67,12 @@ test "confirmed rays count toward the share, and the first others in the draw re
   confirmed = choices.map(choice => Int(choice % 25))
   before = rays_with(assign_roles(equations, 6, 0.2, seed), :withheld)
   after = rays_with(assign_roles(equations, 6, 0.2, seed, confirmed: confirmed), :withheld)
-  expect after.size == min(5, 25 - Set.of(confirmed).size)
+  if Set.of(confirmed).size >= 19 {
+    expect after == []
+    return
+  }
+
+  expect after.size == 5
   expect not after.any(ray => confirmed.has(ray))
   expect before.all(ray => confirmed.has(ray) or after.has(ray))
 }
@@ -75,4 +80,14 @@ test "confirmed rays count toward the share, and the first others in the draw re
 test "a cell's last fitted ray isn't withheld in place of a confirmed one" (seed: Int) {
   roles = assign_roles(spans([(0, 3), (1, 2)]), 6, 0.9, seed, confirmed: [1])
   expect roles == [:fitted, :fitted]
+}
+
+test "rays are withheld with just three quarters confirmed, counting each useful one once" {
+  equations =
+    spans(List<(Border, Border)>.filled_by(12, at => if at < 8 { (0, 6) } else { (5, 6) }))
+  at_limit = [0, 1, 2, 3, 4, 5, 5, 8, 9, 10, 11]
+  expect rays_with(assign_roles(equations, 6, 0.5, 1, confirmed: at_limit), :withheld) == [6, 7]
+
+  beyond = [0, 1, 2, 3, 4, 5, 6]
+  expect rays_with(assign_roles(equations, 6, 0.5, 1, confirmed: beyond), :withheld) == []
 }
