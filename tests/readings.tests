@@ -1,0 +1,44 @@
+// Surveys in which some rays were measured more than once.
+
+import interiors { Options, Ray }
+import ./surveys { rays_with }
+import ./trunks { Trunk, rot, wood }
+
+fn reversed(line: Ray) -> Ray { Ray { from: line.to, to: line.from } }
+
+// Lists every reading again, the other way round.
+fn Trunk.both_ways(self) -> Trunk {
+  Trunk { ..self, rays: @rays + @rays.map(reversed), totals: @totals + @totals }
+}
+
+test "a total that's tripled both ways is named both ways, on at least 100 of 120 rays" {
+  sound = Trunk(16, 20)
+  caught = List.filled_by(120, at => Size(at)).count(at => {
+    named = sound.mistyped(at, 3.0).both_ways().picture(wood).disagreeing
+    named.has(at) and named.has(at + 120)
+  })
+
+  expect caught >= 100
+}
+
+test "noisy readings of a ray are withheld together, and aren't named" {
+  var trunk = Trunk(16, 20).with_disc(rot).both_ways()
+  for at in 0..240 {
+    trunk.totals[at] *= if at < 120 { 1.01 } else { 0.99 }
+  }
+
+  found = trunk.picture(wood, options: Options { smoothing: 0.5, seed: each(0..10) })
+  withheld = rays_with(found, :withheld)
+  expect found.disagreeing == [] and withheld.size == 24
+  for at in 0..120 { expect withheld.has(at) == withheld.has(at + 120) }
+}
+
+test "listing each reading both ways doesn't flatter the withheld error" {
+  (trunk, options) = (Trunk(16, 20).with_disc(rot), Options { seed: each(0..5) })
+  [once, twice] = [trunk, trunk.both_ways()].map(survey => {
+    found = survey.picture(wood, [], options)
+    found.withheld_errors[found.best_pass]
+  }) else panic("there are two surveys")
+
+  expect 0.75 * once < twice < 1.25 * once
+}
