@@ -154,6 +154,17 @@ pub fn reconstruct(
     }
   }
 
+  // No reading of a ray is withheld while another reading of it is fitted.
+  claim if succeeds {
+    every ray, report in result.rays {
+      every other, again in result.rays {
+        if rays[ray].has_same_ends(rays[other]) and report.role == :withheld {
+          again.role != :fitted
+        }
+      }
+    }
+  }
+
   // No ray is dropped in silence, and each one that's named is named once, in rising order.
   claim if succeeds {
     every ray, report in result.rays {

@@ -14,6 +14,10 @@ pub fn Ray.is_in_range(self) -> Bool {
   @from.is_in_range() and @to.is_in_range()
 }
 
+pub spec fn Ray.has_same_ends(self, other: Ray) -> Bool {
+  (@from == other.from and @to == other.to) or (@from == other.to and @to == other.from)
+}
+
 // Returns the angle from the x axis toward the y axis, in radians from 0 up to pi.
 pub fn Ray.direction(self) -> F64 {
   // The ends are put in order, so that swapping them can't change how the angle is rounded.
