@@ -1,7 +1,8 @@
 # Notes
 
 ## Open questions about the spec
-None.
+- Does "three quarters of the rays" count a ray that was read twice once or twice? For now each reading counts, as it does for the withheld share, since `confirmed` lists readings.
+- Should a ray that was read many times count once toward a typical total? The ticket doesn't leave repeats out, so for now each reading counts. With no upper bound, a wild ray that makes up over half of the list is then typical.
 
 ## Rules that must always hold
 1. A cell that I said I know comes back with exactly my value.
@@ -19,6 +20,7 @@ None.
 13. With `smoothing` at 0, smoothing has no part in any result, down to the last bit.
 14. A confirmed ray is fitted in every fit, if it crosses a cell that isn't known.
 15. With no ray confirmed, confirming has no part in any result, down to the last bit.
+16. No reading of a ray is withheld while another reading of it is fitted.
 
 ## Other rules
 - A grid has two dimensions. What's known of a cell is an exact value, and one pair of bounds covers all the other cells.
@@ -32,6 +34,10 @@ None.
 - Coverage counts every ray that was given, including those that were withheld or set aside.
 - The last fitted ray through a cell that isn't known is never withheld. If no ray can be withheld, the last pass is returned, and the result shows that nothing was withheld.
 - A set-aside ray still counts when the withheld rays are drawn, so that the draw stays much the same from one fit to the next. Deleting it from the input draws other rays.
+- Rays with exactly the same two ends, either way round, are readings of one ray, and 0 and -0 are the same. Each has its own position and role, and is a ray in these notes unless they say otherwise.
+- A ray's readings are drawn as one, and all those that aren't set aside are withheld together. None is if one of them is confirmed, or if a cell would be left with no fitted ray. The draw stops once the share of the readings is reached, so the last ray may overshoot it.
+- In each median of mismatches, a ray counts once, by the first of its readings that would count there.
+- A ray with several readings that shares no free cell with a different ray is only out of line, or wild, if a total is also further from all that the bounds allow than the limits that don't depend on cells. Its readings share their cells with each other, so they can be set aside.
 - `confirmed` lists rays by position, and its order and repeats make no difference. A position that no ray has is refused, with the place in the list of the first one. That's checked after all the other input, including the known cells.
 - A confirmed ray has the same weight as any other, and is never withheld or set aside, even if its total is wild or ruled out. One that crosses only known cells, or none, has nothing to add.
 - Confirmed rays count toward how many rays are withheld. They're drawn along with the others and then passed over, so that the draw stays much the same. If too few of the others can be withheld, fewer are.

@@ -104,6 +104,9 @@ The usual number of rays are withheld, but from among the others, or fewer if to
 
 **With three quarters or fewer confirmed, bad rays can still hide among the withheld ones.** Those are drawn from the rays that you haven't confirmed, and they choose the pass. If more than half of them have moderate errors, those go unnamed. So if you suspect many of the rest, set `withheld_share` to 0.
 
+## Measuring a ray more than once
+Rays with exactly the same two ends, either way round, are readings of one ray. Each keeps its own position and role, and counts in the coverage, but they don't vouch for each other. They count once among the rays that judge a mismatch. They're withheld together or not at all, so the number withheld may be a little above the share.
+
 ## Smoothing
 Use smoothing when there are far fewer rays than cells and the picture is speckled, as with a trunk that has 8 to 16 sensors. Start with `Options { smoothing: 0.5 }`. Go up to 1 for noisy totals or a fine grid, and down to 0.25 or less for a coarse grid or when you're looking for cracks. The same value suits any units.
 
@@ -143,6 +146,9 @@ These hold for every call of `reconstruct` that returns or fails, with or withou
 - Every ray that's set aside is named. The only others that are named are those found to disagree in that judging. Each is listed once, in rising order.
 - A ray is only set aside if it isn't confirmed and it shares a cell with another ray, apart from known cells. With `max_refits: 0`, none is.
 - A total that's found to be too small or too large is named, whatever the other rays read. It's set aside too, where the rule above allows. Any other ray that's named may still have been fitted, so check its role.
+
+**Readings of one ray**
+- No reading of a ray is withheld while another reading of it is fitted, in any fit.
 
 **Confirmed rays**
 - A confirmed ray is never withheld or set aside, and is fitted if it crosses a cell that isn't known. That holds in every fit, and not just the one that's returned. It doesn't mean that the picture matches the ray's total, so check its predicted total.

@@ -103,10 +103,14 @@ fn out_of_line(
   equations = survey.equations
   misses = equations.map(equation => equation.mismatch(values).abs())
   typical = typical_total(equations, bounds)
-  allowed_anywhere = max(factor * usual_miss(misses, roles), tolerance * typical)
+  allowed_anywhere = max(factor * usual_miss(survey, misses, roles), tolerance * typical)
   rays = List.filled_by(equations.size, ray => Size(ray)).filter(ray => not failed.has(ray))
+  lone = lone_repeats(survey)
   suspects = rays
     .filter(ray => misses[ray] > allowed_anywhere)
+    .filter(
+      ray => not lone.has(ray) or miss_beyond_bounds(equations[ray], bounds) > allowed_anywhere
+    )
     .map(ray => Suspect { ray, miss: miss_beyond_resolution(survey, ray, values) })
     .filter(suspect => suspect.miss > allowed_anywhere)
 
@@ -116,11 +120,12 @@ fn out_of_line(
   )
 
   // A wild total says nothing about a cell, so the others are judged again without it.
-  var witnesses = rays.filter(ray => not impossible.has(ray)).sorted_by(ray => misses[ray])
+  var witnesses = rays.filter(ray => not impossible.has(ray))
   loop {
     decreases witnesses.size
 
-    usual_in_cell = medians_by_cell(equations, witnesses, misses, values.size)
+    best_first = survey.once_each(witnesses).sorted_by(ray => misses[ray])
+    usual_in_cell = medians_by_cell(equations, best_first, misses, values.size)
     named = suspects.filter(it => {
       impossible.has(it.ray)
         or equations[it.ray].cells.all(cell => it.miss > cell_factor * usual_in_cell[cell])
@@ -179,13 +184,26 @@ fn uniform_picture(survey: Survey) -> List<F64> {
 
 // A picture predicts the rays that made it better than it does others, so this takes the worst of
 // the medians.
-fn usual_miss(misses: [F64], roles: [Role]) -> F64 {
-  var usual = median(copy misses)
+fn usual_miss(survey: Survey, misses: [F64], roles: [Role]) -> F64 {
+  var usual = median(survey.readings.map(readings => misses[readings[0]]))
   for role in [Role.fitted, Role.withheld] {
-    usual = max(usual, median(rays_with(roles, role).map(ray => misses[ray])))
+    usual = max(usual, median(survey.once_each(rays_with(roles, role)).map(ray => misses[ray])))
   }
 
   usual
+}
+
+// Returns the readings of the rays that were read more than once, but share no free cell with
+// another ray. No picture can speak against those, since it has only their word for their cells.
+fn lone_repeats(survey: Survey) -> Set<Size> {
+  firsts = survey.readings.map(readings => readings[0])
+  counts = count_rays(survey.equations, firsts, survey.grid.cell_count())
+  lone = survey.readings.filter(readings => {
+    cells = survey.equations[readings[0]].cells
+    readings.size > 1 and not cells.is_empty() and cells.all(cell => counts[cell] == 1)
+  })
+
+  Set.of(lone.flat_map(readings => readings))
 }
 
 // Rays that only cross empty space are left out, and so are totals far above the bounds, since

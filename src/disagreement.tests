@@ -30,6 +30,14 @@ fn middle(numbers: [F64]) -> F64 {
 
 fn Scene.all(self) -> List<Size> { List.filled_by(@rays.size, at => Size(at)) }
 
+fn Scene.is_same_ray(self, at: Size, other: Size) -> Bool {
+  @rays[other] == @rays[at] or @rays[other] == Ray { from: @rays[at].to, to: @rays[at].from }
+}
+
+fn Scene.firsts(self, rays: [Size]) -> List<Size> {
+  rays.filter(at => not rays.any(other => other < at and @is_same_ray(at, other)))
+}
+
 fn Scene.free_cells(self, at: Size) -> List<Size> {
   crossings(@grid, @rays[at]).map(it => it.cell).filter(cell => @known[cell] is none)
 }
@@ -91,11 +99,16 @@ fn Scene.excesses(self, factor: F64, tolerance: F64, failed: [Size]) -> List<F64
   cells = @all().map(at => @free_cells(at))
   typical = @typical()
   common_limit = highest_of([
-    factor * middle(misses),
-    factor * middle(@all().filter(at => @roles[at] == :fitted).map(at => misses[at])),
-    factor * middle(@all().filter(at => @roles[at] == :withheld).map(at => misses[at])),
+    factor * middle(@firsts(@all()).map(at => misses[at])),
+    factor * middle(@firsts(@all().filter(at => @roles[at] == :fitted)).map(at => misses[at])),
+    factor * middle(@firsts(@all().filter(at => @roles[at] == :withheld)).map(at => misses[at])),
     tolerance * typical,
   ])
+
+  is_lone_repeat = @all().map(at => {
+    meeting = @all().filter(other => cells[other].any(cell => cells[at].has(cell)))
+    meeting.size > 1 and meeting.all(other => @is_same_ray(at, other))
+  })
 
   // Wild rays have no part in the cells' limits. Those that the bounds don't give away are found
   // one at a time.
@@ -107,16 +120,17 @@ fn Scene.excesses(self, factor: F64, tolerance: F64, failed: [Size]) -> List<F64
     excesses = @all().map(at => {
       var limits: List<F64> = [common_limit]
       for cell in cells[at] {
-        through = @all().filter(other => {
+        through = @firsts(@all().filter(other => {
           cells[other].has(cell) and not wild.has(other) and not failed.has(other)
-        })
+        }))
 
         if through.size > 1 and not wild.has(at) {
           limits.push(3.0 * middle(through.map(other => misses[other])))
         }
       }
 
-      unexplained[at] - highest_of(limits)
+      excess = unexplained[at] - highest_of(limits)
+      if is_lone_repeat[at] { min(excess, @out_of_reach(at) - common_limit) } else { excess }
     })
 
     next = @all().find_where(at => {
@@ -146,7 +160,8 @@ fn any_point(grid: Grid, edit rng: random.Rng) -> Point {
   Point(x, F64(rng.between(-1, 2 * grid.rows + 1)) * grid.cell_height() / 2.0)
 }
 
-// The cells are seldom square, some totals are 0, and the others are off by amounts of all sizes.
+// The cells are seldom square, and rays may be repeated. Some totals are 0, and the others are off
+// by amounts of all sizes.
 fn any_scene(edit rng: random.Rng) -> Scene {
   (columns, rows) = (rng.between(1, 5), rng.between(1, 5))
   (width, height) = (pick(edit rng, [0.5, 1.0, 3.0]), pick(edit rng, [0.5, 1.0, 3.0]))
@@ -177,6 +192,14 @@ fn any_scene(edit rng: random.Rng) -> Scene {
     ]),
   }
 
+  share_repeated = pick(edit rng, [0.0, 0.5])
+  for at in 1..count {
+    if rng.chance(share_repeated) {
+      line = scene.rays[rng.below(at)]
+      scene.rays[at] = pick(edit rng, [line, Ray { from: line.to, to: line.from }])
+    }
+  }
+
   share_empty = pick(edit rng, [0.0, 0.1, 0.6])
   scene.totals = scene.rays.map(line => {
     if rng.chance(share_empty) { return 0.0 }
@@ -199,12 +222,14 @@ test "the rays that disagree are those that the model names" (seed: Int) {
 
 // Makes a fitted ray for each column and total, which runs up the middle of that column of a row of
 // unit cells. The cells are all 0, so each mismatch is the total itself, even half a cell aside.
+// The rays start at different distances, so that none is another's reading.
 fn upright(measured: [(Int, F64)]) -> Scene {
   Scene {
     grid: Grid(8, 1, Point(0.0, 0.0), Point(8.0, 1.0)),
     known: List<F64?>.filled(8, none),
-    rays: measured.map(((at, _)) => {
-      Ray { from: Point(F64(at) + 0.5, 0.0), to: Point(F64(at) + 0.5, 1.0) }
+    rays: List.filled_by(measured.size, at => {
+      x = F64(measured[at].0) + 0.5
+      Ray { from: Point(x, -F64(at)), to: Point(x, 1.0) }
     }),
     totals: measured.map(it => it.1),
     roles: List.filled(measured.size, Role.fitted),
@@ -333,7 +358,7 @@ fn is_named_at(x: F64, total: F64, usual: F64 = 0.0) -> Bool {
   scene = Scene {
     grid: Grid(2, 1, Point(0.0, 0.0), Point(8.0, 1.0)),
     known: [none, none],
-    rays: [Ray { from: Point(x, 0.0), to: Point(x, 1.0) }, outside, outside],
+    rays: [Ray { from: Point(x, 0.0), to: Point(x, 1.0) }, outside, outside.moved(1.0, 0.0)],
     totals: [total, usual, usual],
     roles: [:set_aside, :no_free_cell, :no_free_cell],
     values: [1.0, 9.0],
@@ -357,7 +382,7 @@ test "a ray at the very end of the accepted range is still judged" {
   scene = Scene {
     grid: Grid(1, 1, Point(0.0, 0.0), Point(1e60, 1e60)),
     known: [none],
-    rays: [edge, edge, edge],
+    rays: [edge.moved(0.0, -2e59), edge.moved(0.0, -1e59), edge],
     totals: [0.0, 0.0, 1.0],
     roles: [:fitted, :fitted, :fitted],
     values: [0.0],

@@ -3,6 +3,7 @@
 import math
 import ./grid { Grid }
 import ./problem { Problem, is_in_range }
+import ./readings { are_readings_of, group_readings }
 import ./tracing { Crossing, Ray, crosses, crossings }
 
 // A cell whose value the user already has.
@@ -29,7 +30,12 @@ pub type Survey {
   pub readonly known: List<F64?>,
   pub readonly rays: List<Ray>,
   pub readonly equations: List<Equation>,
+
+  // The positions of each ray's readings, of which there's usually one.
+  pub readonly readings: List<List<Size>>,
 } where known.size == grid.cell_count() and equations.size == rays.size
+  claim are_readings_of(@rays, @readings)
+
   // An equation lists the free cells that its ray crosses.
   claim every ray, equation in @equations {
     every cell, value in @known {
@@ -47,7 +53,15 @@ pub fn Survey.new(grid: Grid, take known: List<F64?>, rays: [Ray], totals: [F64]
   }
 
   equations = List.filled_by(rays.size, at => Equation(grid, known, rays[at], totals[at]))
-  Survey { grid, known, rays, equations }
+  Survey { grid, known, rays, equations, readings: group_readings(rays) }
+}
+
+// Returns the first of each ray's readings among those given, so that it isn't counted twice.
+pub fn Survey.once_each(self, given: [Size]) -> List<Size> {
+  var is_given = List.filled(@rays.size, false)
+  for ray in given { is_given[ray] = true }
+
+  @readings.filter_map(readings => readings.first_where(ray => is_given[ray]))
 }
 
 // Returns each cell's known value, if it has one, row by row.

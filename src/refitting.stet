@@ -8,7 +8,7 @@ import ./disagreement { borne_out, disagreeing, picture_to_judge_by, ruled_out, 
 import ./equations { Survey }
 import ./options { Options }
 import ./passes { Fit, best_pass, is_best }
-import ./roles { Role, assign_roles, believes, keeps_cells, shares_a_cell }
+import ./roles { Role, assign_roles, believes, keeps_cells, keeps_readings_together, shares_a_cell }
 import ./solver { Bounds }
 
 pub data Attempt { roles: List<Role>, fit: Fit, disagreeing: List<Size> }
@@ -65,6 +65,7 @@ pub fn settle(survey: Survey, bounds: Bounds, options: Options) -> Attempt {
 
   claim if options.max_refits == 0 { not result.roles.has(:set_aside) }
   claim believes(survey.equations, options.confirmed, result.roles)
+  claim keeps_readings_together(survey.rays, result.roles)
 
   spec failed = ruled_out(survey, bounds, options.disagreement_factor, options.tolerance)
   claim result.blames(failed, survey, options)
@@ -90,6 +91,7 @@ pub fn settle(survey: Survey, bounds: Bounds, options: Options) -> Attempt {
       believes(survey.equations, options.confirmed, attempt.roles)
     }
 
+    invariant every attempt in tried { keeps_readings_together(survey.rays, attempt.roles) }
     invariant every attempt in tried { attempt.comes_from(survey, bounds, options) }
     invariant every attempt in tried { attempt.blames(failed, survey, options) }
     decreases options.max_refits - (tried.size - 1)
@@ -131,14 +133,7 @@ fn first_attempt(survey: Survey, bounds: Bounds, options: Options) -> Attempt {
 }
 
 fn roles_without(suspects: [Size], survey: Survey, options: Options) -> List<Role> {
-  assign_roles(
-    survey.equations,
-    survey.grid.cell_count(),
-    options.withheld_share,
-    options.seed,
-    suspects,
-    options.confirmed,
-  )
+  assign_roles(survey, options.withheld_share, options.seed, suspects, options.confirmed)
 }
 
 fn attempt_with(
@@ -149,6 +144,7 @@ fn attempt_with(
 ) -> Attempt {
   // Every fit is made here, including those that aren't returned.
   proved require believes(survey.equations, options.confirmed, roles)
+  proved require keeps_readings_together(survey.rays, roles)
 
   fit = best_pass(survey.equations, roles, survey.grid, bounds, options)
   Attempt { disagreeing: judge(survey, bounds, roles, fit.values, options), roles, fit }

@@ -5,10 +5,15 @@ import ./grid { Grid, Point }
 import ./roles { rays_with }
 import ./tracing { Ray }
 
-// Makes a survey of a row of unit cells, from where each ray starts and ends and its total.
+// Makes a survey of a row of unit cells, from where each ray starts and ends and its total. They're
+// a hair apart, so that none is another's reading.
 fn along_row(columns: Int, measured: [(F64, F64, F64)]) -> Survey {
   grid = Grid(columns, 1, Point(0.0, 0.0), Point(F64(columns), 1.0))
-  rays = measured.map(((from, to, _)) => Ray { from: Point(from, 0.5), to: Point(to, 0.5) })
+  rays = List.filled_by(measured.size, at => {
+    y = 0.5 + 1e-12 * F64(at)
+    Ray { from: Point(measured[at].0, y), to: Point(measured[at].1, y) }
+  })
+
   Survey(grid, known_values(grid, []), rays, measured.map(it => it.2))
 }
 

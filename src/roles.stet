@@ -1,7 +1,9 @@
 // Decides which rays make the picture, and which are withheld to judge it.
 
 import random
-import ./equations { Equation, count_rays, is_in_cell }
+import ./equations { Equation, Survey, count_rays, is_in_cell }
+import ./readings { are_all_readings }
+import ./tracing { Ray }
 
 pub type Role =
   | fitted        // It was used to make the picture.
@@ -12,10 +14,9 @@ pub type Role =
 // Sets aside the suspects, and withholds the given share of the useful rays, rounded up. It
 // withholds fewer if it has to, so that no cell loses its last fitted ray that way. A confirmed ray
 // counts toward the share, but is neither set aside nor withheld. If most are confirmed, no ray is
-// withheld.
+// withheld. The readings of one ray are withheld together, since each would predict the others.
 pub fn assign_roles(
-  equations: [Equation],
-  cell_count: Size,
+  survey: Survey,
   withheld_share: F64,
   seed: Int,
   suspects: [Size] = [],
@@ -25,35 +26,38 @@ pub fn assign_roles(
 
   // A suspect that isn't confirmed is set aside if any other ray can speak against it, and no other
   // ray is.
-  claim result.size == equations.size
+  claim result.size == survey.equations.size
   claim every ray, role in result {
     (role == :set_aside)
       == (suspects.has(ray)
         and not confirmed.has(ray)
-        and shares_a_cell(equations, cell_count, ray))
+        and shares_a_cell(survey.equations, survey.grid.cell_count(), ray))
   }
 
-  claim keeps_cells(equations, cell_count, result)
-  claim believes(equations, confirmed, result)
+  claim keeps_cells(survey.equations, survey.grid.cell_count(), result)
+  claim believes(survey.equations, confirmed, result)
+  claim keeps_readings_together(survey.rays, result)
 
+  equations = survey.equations
+  cell_count = survey.grid.cell_count()
   var roles = equations.map(it => if it.cells.is_empty() { Role.no_free_cell } else { Role.fitted })
-  var candidates = rays_with(roles, :fitted)
-  prove candidates == range_list(0, equations.size).filter(ray => has_free_cell(equations, ray))
-  wanted = withheld_share * F64(candidates.size)
+  useful = rays_with(roles, :fitted)
+  prove useful == range_list(0, equations.size).filter(ray => has_free_cell(equations, ray))
+  var candidates = survey.readings.filter(readings => readings.any(ray => roles[ray] == :fitted))
   believed = Set.of(confirmed)
   set_aside(equations, cell_count, suspects.filter(ray => not believed.has(ray)), edit roles)
 
   // The few that are left would nearly all be withheld, and a bad one would be judged by itself.
-  prove candidates.count(ray => believed.has(ray)) == candidates.count(ray => confirmed.has(ray))
-  if 4 * candidates.count(ray => believed.has(ray)) > 3 * candidates.size { return roles }
+  prove useful.count(ray => believed.has(ray)) == useful.count(ray => confirmed.has(ray))
+  if 4 * useful.count(ray => believed.has(ray)) > 3 * useful.size { return roles }
 
   // A regular choice, such as every tenth ray, could fall in step with the survey's own layout.
   var rng = random.new(seed)
   rng.shuffle(edit candidates)
 
   // Confirmed rays are dropped after the shuffle, so that the others keep their order in the draw.
-  candidates.retain(ray => not believed.has(ray))
-  withhold(equations, cell_count, candidates, wanted, edit roles)
+  candidates.retain(readings => not readings.any(ray => believed.has(ray)))
+  withhold(survey, candidates, withheld_share * F64(useful.size), edit roles)
   roles
 }
 
@@ -96,38 +100,83 @@ fn set_aside(equations: [Equation], cell_count: Size, suspects: [Size], edit rol
   }
 }
 
-fn withhold(
-  equations: [Equation],
-  cell_count: Size,
-  candidates: [Size],
-  wanted: F64,
-  edit roles: [Role],
-) {
+fn withhold(survey: Survey, candidates: [List<Size>], wanted: F64, edit roles: [Role]) {
+  proved require roles.size == survey.equations.size and not roles.has(:withheld)
+  proved require every readings in candidates { are_all_readings(survey.rays, readings) }
+
   claim every ray, role in roles { (role == :set_aside) == ((old roles)[ray] == :set_aside) }
-  claim every ray, role in roles { candidates.has(ray) or role == (old roles)[ray] }
-  claim every cell in 0..cell_count {
-    if fitted_count(equations, old roles, cell) > 0 { fitted_count(equations, roles, cell) > 0 }
+  claim every ray, role in roles {
+    role == (old roles)[ray] or any readings in candidates { readings.has(ray) }
   }
 
-  var counts = count_fitted(equations, roles, cell_count), withheld = 0
-  for ray in candidates {
+  claim every cell in 0..survey.grid.cell_count() {
+    if fitted_count(survey.equations, old roles, cell) > 0 {
+      fitted_count(survey.equations, roles, cell) > 0
+    }
+  }
+
+  claim keeps_readings_together(survey.rays, roles)
+
+  equations = survey.equations
+  var counts = count_fitted(equations, roles, survey.grid.cell_count()), withheld = 0
+  for readings in candidates {
     invariant every cell, count in counts {
       count == fitted_count(equations, roles, cell)
         and (count > 0 or fitted_count(equations, old roles, cell) == 0)
     }
 
-    if F64(withheld) >= wanted { break }
-    if roles[ray] == :fitted and release(equations[ray], edit counts) {
-      prove every cell in 0..cell_count {
-        fitted_count(equations, roles.with_item_at(ray, :withheld), cell)
-          == fitted_count(equations, roles, cell) - Int(is_fitted_in(equations, roles, ray, cell))
-      } by {
-        one_fewer(equations, roles, ray, cell)
-      }
+    invariant keeps_readings_together(survey.rays, roles)
 
-      roles[ray] = :withheld
-      withheld += 1
+    if F64(withheld) >= wanted { break }
+    fitted = readings.filter(ray => roles[ray] == :fitted)
+    if fitted.all(ray => equations[ray].cells.all(cell => counts[cell] > fitted.size)) {
+      release(equations, fitted, edit roles, edit counts)
+      withheld += fitted.size
     }
+  }
+}
+
+// Withholds the rays, and takes them out of the cells' counts.
+fn release(equations: [Equation], rays: [Size], edit roles: [Role], edit counts: [Int]) {
+  proved require every cell, count in counts { count == fitted_count(equations, roles, cell) }
+
+  claim every ray, role in roles {
+    role == if rays.has(ray) and (old roles)[ray] == :fitted { :withheld } else { (old roles)[ray] }
+  }
+
+  claim every cell, count in counts { count == fitted_count(equations, roles, cell) }
+  claim every cell, count in counts {
+    count >= (old counts)[cell] - rays.size
+      and (count == (old counts)[cell] or any ray in rays { is_in_cell(equations, ray, cell) })
+  }
+
+  for done, ray in rays {
+    invariant every at, role in roles {
+      role
+        == if rays[..done].has(at) and (old roles)[at] == :fitted {
+          :withheld
+        } else {
+          (old roles)[at]
+        }
+    }
+
+    invariant every cell, count in counts { count == fitted_count(equations, roles, cell) }
+    invariant every cell, count in counts {
+      count >= (old counts)[cell] - done
+        and (count == (old counts)[cell]
+          or any other in rays { is_in_cell(equations, other, cell) })
+    }
+
+    if roles[ray] != :fitted { continue }
+    prove every cell in 0..counts.size {
+      fitted_count(equations, roles.with_item_at(ray, :withheld), cell)
+        == fitted_count(equations, roles, cell) - Int(is_fitted_in(equations, roles, ray, cell))
+    } by {
+      one_fewer(equations, roles, ray, cell)
+    }
+
+    equations[ray].tally(-1, edit counts)
+    roles[ray] = :withheld
   }
 }
 
@@ -176,13 +225,6 @@ pub fn equations_with(equations: [Equation], roles: [Role], wanted: Role) -> Lis
   chosen
 }
 
-// Takes a ray out of the cells' counts, or returns false if that would leave a cell with none.
-fn release(equation: Equation, edit counts: [Int]) -> Bool {
-  if equation.cells.any(cell => counts[cell] <= 1) { return false }
-  equation.tally(-1, edit counts)
-  true
-}
-
 pub spec fn shares_a_cell(equations: [Equation], cell_count: Int, ray: Int) -> Bool {
   any cell in 0..cell_count {
     is_in_cell(equations, ray, cell)
@@ -197,6 +239,15 @@ pub spec fn keeps_cells(equations: [Equation], cell_count: Int, roles: [Role]) -
       if role != :set_aside and is_in_cell(equations, ray, cell) {
         fitted_count(equations, roles, cell) > 0
       }
+    }
+  }
+}
+
+// Says that no reading of a ray is withheld while another is fitted.
+pub spec fn keeps_readings_together(rays: [Ray], roles: [Role]) -> Bool {
+  roles.size == rays.size and every ray, role in roles {
+    every other, again in roles {
+      if rays[ray].has_same_ends(rays[other]) and role == :withheld { again != :fitted }
     }
   }
 }

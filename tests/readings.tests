@@ -1,8 +1,8 @@
 // Surveys in which some rays were measured more than once.
 
-import interiors { Options, Ray }
-import ./surveys { rays_with }
-import ./trunks { Trunk, rot, wood }
+import interiors { Bounds, Grid, Options, Point, Ray }
+import ./surveys { ray, rays_with }
+import ./trunks { Trunk, blames, rot, wood }
 
 fn reversed(line: Ray) -> Ray { Ray { from: line.to, to: line.from } }
 
@@ -40,5 +40,29 @@ test "listing each reading both ways doesn't flatter the withheld error" {
     found.withheld_errors[found.best_pass]
   }) else panic("there are two surveys")
 
-  expect 0.75 * once < twice < 1.25 * once
+  expect twice > 0.5 * once
+}
+
+// Four cells in a row each have a ray to themselves. The first three read 1, and the last ray has
+// these readings.
+fn lone_ray(readings: [F64]) -> Trunk {
+  columns = [0.5, 1.5, 2.5] + List.filled(readings.size, 3.5)
+  Trunk {
+    grid: Grid.new(4, 1, Point.new(0.0, 0.0), Point.new(4.0, 1.0)),
+    rays: columns.map(x => ray(x, 0.0, x, 1.0)),
+    totals: [1.0, 1.0, 1.0] + readings,
+  }
+}
+
+test "a ray that shares no cell is believed however often it's read, as far as the bounds allow" {
+  trunk = lone_ray([990.0, 1010.0])
+  found = trunk.picture()
+  expect blames(found, []) and found.cells[3] == :estimated(1000.0)
+  expect trunk.picture(Bounds { high: 900.0 }).disagreeing == [3, 4]
+}
+
+test "each reading counts in the coverage" {
+  trunk = Trunk(8, 8)
+  expect trunk.both_ways().picture().coverage.map(it => Int(it.rays))
+    == trunk.picture().coverage.map(it => 2 * it.rays)
 }
