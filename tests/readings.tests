@@ -43,6 +43,21 @@ test "listing each reading both ways doesn't flatter the withheld error" {
   expect twice > 0.5 * once
 }
 
+// Lists one ray again, with another total.
+fn Trunk.read_again(self, at: Size, total: F64) -> Trunk {
+  Trunk { ..self, rays: @rays + [@rays[at]], totals: @totals + [total] }
+}
+
+test "a tripled total that's repeated five times is still named, on at least 100 of 120 rays" {
+  caught = List.filled_by(120, at => Size(at)).count(at => {
+    var trunk = Trunk(16, 20).mistyped(at, 3.0)
+    for _ in 1..5 { trunk = trunk.read_again(at, trunk.totals[at]) }
+    trunk.picture(wood).disagreeing.has(at)
+  })
+
+  expect caught >= 100
+}
+
 // Four cells in a row each have a ray to themselves. The first three read 1, and the last ray has
 // these readings.
 fn lone_ray(readings: [F64]) -> Trunk {
