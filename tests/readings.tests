@@ -1,7 +1,8 @@
 // Surveys in which some rays were measured more than once.
 
 import interiors { Bounds, Grid, Options, Point, Ray }
-import ./surveys { ray, rays_with }
+import random
+import ./surveys { ray, rays_with, with_noise }
 import ./trunks { Trunk, blames, rot, wood }
 
 fn reversed(line: Ray) -> Ray { Ray { from: line.to, to: line.from } }
@@ -31,16 +32,6 @@ test "noisy readings of a ray are withheld together, and aren't named" {
   withheld = rays_with(found, :withheld)
   expect found.disagreeing == [] and withheld.size == 24
   for at in 0..120 { expect withheld.has(at) == withheld.has(at + 120) }
-}
-
-test "listing each reading both ways doesn't flatter the withheld error" {
-  (trunk, options) = (Trunk(16, 20).with_disc(rot), Options { seed: each(0..5) })
-  [once, twice] = [trunk, trunk.both_ways()].map(survey => {
-    found = survey.picture(wood, [], options)
-    found.withheld_errors[found.best_pass]
-  }) else panic("there are two surveys")
-
-  expect twice > 0.5 * once
 }
 
 // Lists one ray again, with another total.
@@ -80,4 +71,63 @@ test "each reading counts in the coverage" {
   trunk = Trunk(8, 8)
   expect trunk.both_ways().picture().coverage.map(it => Int(it.rays))
     == trunk.picture().coverage.map(it => 2 * it.rays)
+}
+
+type Sensors = Int where 6 <= it <= 14
+type Side = Int where 4 <= it <= 12
+
+// Makes a noisy, rotten trunk with a few misread totals, and options to go with it.
+fn any_trunk(sensors: Sensors, side: Side, edit rng: random.Rng) -> (Trunk, Options) {
+  var trunk = Trunk(sensors, side).with_disc(rot)
+  trunk.totals = with_noise(trunk.totals, 0.003, rng.below(100))
+  for edit total in trunk.totals {
+    if rng.chance(0.05) { total *= [0.0, 2.0, 3.0, 1000.0][rng.below(4)] }
+  }
+
+  (
+    trunk,
+    Options {
+      passes: 10,
+      seed: rng.below(100),
+      max_refits: rng.below(4),
+      smoothing: [0.0, 0.5][rng.below(2)],
+    },
+  )
+}
+
+test "listing each reading both ways changes no cell, role, name or withheld error" (
+  sensors: Sensors,
+  side: Side,
+  seed: Int,
+) {
+  var rng = random.new(seed)
+  (trunk, options) = any_trunk(sensors, side, edit rng)
+  (once, twice) = (trunk.picture(wood, [], options), trunk.both_ways().picture(wood, [], options))
+  expect twice.cells == once.cells and twice.rays == once.rays + once.rays
+  expect twice.disagreeing == once.disagreeing + once.disagreeing.map(at => at + trunk.rays.size)
+  for pass, error in once.withheld_errors {
+    expect (twice.withheld_errors[pass] - error).abs() <= 1e-12 * error
+  }
+}
+
+test "repeating some readings gives them no more pull on the picture" (
+  sensors: Sensors,
+  side: Side,
+  choices: List<u8>,
+  seed: Int,
+) {
+  var rng = random.new(seed)
+  (trunk, drawn) = any_trunk(sensors, side, edit rng)
+  var repeated = trunk
+  for choice in choices {
+    at = choice % trunk.rays.size
+    repeated = repeated.read_again(at, trunk.totals[at])
+  }
+
+  // The mean of a ray's readings is rounded, so the cells may differ a little.
+  options = Options { ..drawn, withheld_share: 0.0, max_refits: 0 }
+  (once, again) = (trunk.picture(wood, [], options), repeated.picture(wood, [], options))
+  for at, cell in once.cells {
+    expect ((cell.value() else 0.0) - (again.cells[at].value() else 0.0)).abs() < 1e-9
+  }
 }
