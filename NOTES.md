@@ -36,6 +36,7 @@
 - A set-aside ray still counts when the withheld rays are drawn, so that the draw stays much the same from one fit to the next. Deleting it from the input draws other rays.
 - Rays with exactly the same two ends, either way round, are readings of one ray, and 0 and -0 are the same. Each has its own position and role, and is a ray in these notes unless they say otherwise.
 - A ray's readings are drawn as one, and all those that aren't set aside are withheld together. None is if one of them is confirmed, or if a cell would be left with no fitted ray. The draw stops once the share of the readings is reached, so the last ray may overshoot it.
+- A ray is fitted once, to the mean of its fitted readings' totals, whether or not they're confirmed. That goes for the starting values and for a picture that leans too.
 - In each median of mismatches, a ray counts once, by the first of its readings that would count there.
 - A ray with several readings that shares no free cell with a different ray is only out of line, or wild, if a total is also further from all that the bounds allow than the limits that don't depend on cells. Its readings share their cells with each other, so they can be set aside.
 - `confirmed` lists rays by position, and its order and repeats make no difference. A position that no ray has is refused, with the place in the list of the first one. That's checked after all the other input, including the known cells.

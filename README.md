@@ -105,7 +105,7 @@ The usual number of rays are withheld, but from among the others, or fewer if to
 **With three quarters or fewer confirmed, bad rays can still hide among the withheld ones.** Those are drawn from the rays that you haven't confirmed, and they choose the pass. If more than half of them have moderate errors, those go unnamed. So if you suspect many of the rest, set `withheld_share` to 0.
 
 ## Measuring a ray more than once
-Rays with exactly the same two ends, either way round, are readings of one ray. Each keeps its own position and role, and counts in the coverage, but they don't vouch for each other. They count once among the rays that judge a mismatch. They're withheld together or not at all, so the number withheld may be a little above the share.
+Rays with exactly the same two ends, either way round, are readings of one ray. Each keeps its own position and role, and counts in the coverage, but they don't vouch for each other. The ray is fitted once, to the mean of its fitted readings, and counts once among the rays that judge a mismatch. Its readings are withheld together or not at all, so the number withheld may be a little above the share.
 
 ## Smoothing
 Use smoothing when there are far fewer rays than cells and the picture is speckled, as with a trunk that has 8 to 16 sensors. Start with `Options { smoothing: 0.5 }`. Go up to 1 for noisy totals or a fine grid, and down to 0.25 or less for a coarse grid or when you're looking for cracks. The same value suits any units.
@@ -185,6 +185,7 @@ This is proved in part. It's only tested that a ray is put in the right place on
 - With `smoothing` at 0, four surveys give the results that were recorded before there was any smoothing, to the last bit.
 - With no ray confirmed, those four surveys and two smoothed ones give the results that were recorded before rays could be confirmed, to the last bit.
 - Confirmed rays count toward how many are withheld. Their order and repeats make no difference, and coverage doesn't change. Confirming every ray gives exactly the result of withholding none and allowing no refits. When all the other rays are confirmed, a wild total is caught, and so is a doubled one on at least 100 of the 120 rays of 16 sensors. Most of the other tests of catching bad rays confirm none.
-- With smoothing, bad rays are only tested for one wild total, one doubled total, one failed view and one dead sensor. The other tests of them have none.
+- On noisy trunks with misread totals, listing every reading both ways changes no cell, role or name, and repeating some readings gives them no more pull on the picture.
+- With smoothing, bad rays are otherwise only tested for one wild total, one doubled total, one failed view and one dead sensor. The other tests of them have none.
 - Coverage gaps match a count by degrees, the missing direction is in the middle of the widest, and successive groups are far apart.
 - The extremes of the accepted numbers don't overflow. That's also checked on every update, where a NaN would panic. Indexes and counts are checked at run time where they aren't proved.

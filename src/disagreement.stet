@@ -6,7 +6,7 @@
 // one cell, that cell is to blame and not the ray, unless the bounds rule out any such flaw.
 
 import sorted
-import ./equations { Equation, Survey, count_rays }
+import ./equations { Equation, Survey, count_rays, mean_readings }
 import ./roles { Role, count_fitted, equations_with, rays_with }
 import ./solver { Bounds, evened }
 
@@ -40,11 +40,11 @@ pub fn picture_to_judge_by(
   roles: [Role],
   values: [F64],
 ) -> List<F64> {
-  fitted = equations_with(survey.equations, roles, :fitted)
+  fitted = mean_readings(equations_with(survey.equations, roles, :fitted))
   limit = leaning_share * typical_total(survey.equations, bounds)
-  misses = fitted.map(equation => equation.mismatch(values))
+  misses = fitted.map(ray => ray.mismatch(values))
   lean = misses.count(miss => miss > limit) - misses.count(miss => miss < -limit)
-  leans = 2 * lean.abs() > fitted.count(equation => equation.total != 0.0)
+  leans = 2 * lean.abs() > fitted.count(ray => ray.total != 0.0)
   if leans { evened(fitted, bounds, values) } else { copy values }
 }
 

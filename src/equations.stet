@@ -18,11 +18,16 @@ pub type Equation {
   pub readonly free_length: F64,
   pub readonly known_part: F64,
   pub readonly total: F64,
+  pub readonly ray: Ray,
   pub readonly direction: F64,
 } where cells.size == lengths.size
   claim every i in 0..@cells.size {
     every j in 0..i { @cells[i] != @cells[j] }
   }
+
+// A ray as it's fitted: the equation of its first reading, and the mean of its readings' totals. If
+// each reading pulled on the picture, a misread ray could outweigh the others by being repeated.
+pub data MeanReading { equation: read Equation, total: F64 }
 
 // The checked input, with an equation for each ray.
 pub type Survey {
@@ -131,6 +136,7 @@ pub fn Equation.new(grid: Grid, known: [F64?], ray: Ray, total: F64) -> Equation
     free_length: math.sum_of(free, crossing => crossing.length),
     known_part,
     total,
+    ray,
     direction: ray.direction(),
   }
 }
@@ -155,6 +161,22 @@ pub fn Equation.predict(self, values: [F64]) -> F64 {
 }
 
 pub fn Equation.mismatch(self, values: [F64]) -> F64 { @total - @predict(values) }
+
+pub fn MeanReading.mismatch(self, values: [F64]) -> F64 { @total - @equation.predict(values) }
+
+pub fn mean_readings(equations: [read Equation]) -> List<MeanReading> {
+  claim every ray in result {
+    any equation in equations { identical(equation, ray.equation) }
+  }
+
+  var rays = List<MeanReading>()
+  for readings in group_readings(equations.map(equation => equation.ray)) {
+    total = math.sum_of(readings, at => equations[at].total) / F64(readings.size)
+    rays.push(MeanReading { equation: equations[readings[0]], total })
+  }
+
+  rays
+}
 
 // Returns the value that would match the total if all the ray's free cells had it, if there are
 // any.

@@ -6,9 +6,7 @@ import ./tracing { Ray }
 
 // Returns the positions of each ray's readings. The rays are in the order of their first readings.
 pub fn group_readings(rays: [Ray]) -> List<List<Size>> {
-  require rays.all(ray => ray.is_in_range())
-
-  claim are_readings_of(rays, result)
+  claim if rays.all(ray => ray.is_in_range()) { are_readings_of(rays, result) }
 
   keys = rays.map(ray => key_of_ray(ray))
   List.filled_by(rays.size, at => Size(at)).group_by(at => keys[at]).values()

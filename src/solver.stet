@@ -4,7 +4,7 @@
 
 import graph { UnionFind }
 import math
-import ./equations { Equation }
+import ./equations { Equation, MeanReading, mean_readings }
 import ./grid { Grid }
 import ./groups
 import ./problem { is_in_range }
@@ -44,7 +44,7 @@ fn Bounds.limit(self, value: F64) -> F64 {
 pub type Solver {
   pub readonly values: List<F64>,
   pub readonly bounds: Bounds,
-  fitted: [read Equation],
+  fitted: List<MeanReading>,
   cells: List<Size>,
   groups: List<List<Size>>,
   steps: List<F64>,
@@ -57,7 +57,7 @@ pub type Solver {
   // A cell that's known or unknown is in no patch, and with no smoothing there are none at all.
   claim every patch in @patches {
     every cell in patch.cells {
-      any equation in @fitted { equation.lists(cell) }
+      any ray in @fitted { ray.equation.lists(cell) }
     }
   }
 
@@ -66,7 +66,7 @@ pub type Solver {
 // Each fitted ray has to cross a free cell. A solver is given no other rays, so that their totals
 // can't get into the picture.
 pub fn Solver.new(
-  fitted: [read Equation],
+  equations: [read Equation],
   grid: Grid,
   bounds: Bounds,
   smoothing: F64 = 0.0,
@@ -75,16 +75,17 @@ pub fn Solver.new(
 
   claim identical(result.bounds, bounds) and identical(result.smoothing, smoothing)
 
+  fitted = mean_readings(equations)
   cell_count = grid.cell_count()
   var counts = List.filled(cell_count, 0)
-  for done, equation in fitted {
+  for done, ray in fitted {
     invariant every cell, count in counts {
       if count > 0 {
-        any earlier in fitted[..done] { earlier.lists(cell) }
+        any earlier in fitted[..done] { earlier.equation.lists(cell) }
       }
     }
 
-    equation.tally(1, edit counts)
+    ray.equation.tally(1, edit counts)
   }
 
   var cells = List<Size>()
@@ -94,7 +95,7 @@ pub fn Solver.new(
 
   wanted = group_count(counts.sum(), cells.size)
   rays = List.filled_by(fitted.size, ray => Size(ray))
-  groups = groups.well_separated(rays, wanted, ray => fitted[ray].direction)
+  groups = groups.well_separated(rays, wanted, ray => fitted[ray].equation.direction)
   labels = patch_labels(fitted, cell_count)
   values = starting_values(fitted, labels).map(value => bounds.limit(value))
   steps = step_sizes(fitted, groups, cells, cell_count)
@@ -116,10 +117,7 @@ pub fn Solver.run_pass(edit self, relaxation: F64) {
   claim identical(@bounds, old @bounds)
 
   for group in @groups {
-    for ray in group {
-      equation = @fitted[ray]
-      equation.spread(equation.mismatch(@values) / equation.free_length, edit @corrections)
-    }
+    for ray in group { spread_mismatch(@fitted[ray], @values, edit @corrections) }
 
     for cell in @cells {
       @values[cell] = @bounds.limit(@values[cell] + relaxation * @steps[cell] * @corrections[cell])
@@ -142,12 +140,16 @@ fn Solver.smooth(edit self, share: F64) {
   }
 }
 
+fn spread_mismatch(ray: MeanReading, values: [F64], edit corrections: [F64]) {
+  ray.equation.spread(ray.mismatch(values) / ray.equation.free_length, edit corrections)
+}
+
 // Returns the picture after one update from all the rays at once, so that none has the last word.
-pub fn evened(fitted: [read Equation], bounds: Bounds, values: [F64]) -> List<F64> {
+pub fn evened(fitted: [MeanReading], bounds: Bounds, values: [F64]) -> List<F64> {
   var corrections = List.filled(values.size, 0.0), lengths = List.filled(values.size, 0.0)
-  for equation in fitted {
-    equation.spread(equation.mismatch(values) / equation.free_length, edit corrections)
-    equation.spread(1.0, edit lengths)
+  for ray in fitted {
+    spread_mismatch(ray, values, edit corrections)
+    ray.equation.spread(1.0, edit lengths)
   }
 
   List.filled_by(values.size, cell => {
@@ -168,10 +170,10 @@ fn group_count(crossings: Size, cells: Size) -> Size {
 
 // A patch is a set of cells that are linked by rays. This returns a label for each cell, which only
 // those in the same patch share.
-fn patch_labels(fitted: [read Equation], cell_count: Size) -> List<Size> {
+fn patch_labels(fitted: [MeanReading], cell_count: Size) -> List<Size> {
   var links = UnionFind.new()
-  for equation in fitted {
-    for cell in equation.cells { _ = links.union(equation.cells[0], cell) }
+  for ray in fitted {
+    for cell in ray.equation.cells { _ = links.union(ray.equation.cells[0], cell) }
   }
 
   links.labels(cell_count)
@@ -199,33 +201,33 @@ fn patches_of(
 
 // Each patch starts at the one value that gives its own rays the right grand total, since the
 // passes never remove all trace of the start. A cell with no ray gets the mean of all the rays.
-fn starting_values(fitted: [read Equation], labels: [Size]) -> List<F64> {
+fn starting_values(fitted: [MeanReading], labels: [Size]) -> List<F64> {
   var means = List.filled(labels.size, mean_value(fitted))
-  for label, rays in fitted.group_by(equation => labels[equation.cells[0]]) {
+  for label, rays in fitted.group_by(ray => labels[ray.equation.cells[0]]) {
     means[label] = mean_value(rays)
   }
 
   labels.map(label => means[label])
 }
 
-fn mean_value(fitted: [read Equation]) -> F64 {
+fn mean_value(fitted: [MeanReading]) -> F64 {
   if fitted.is_empty() { return 0.0 }
-  math.sum_of(fitted, equation => equation.total - equation.known_part)
-    / math.sum_of(fitted, equation => equation.free_length)
+  math.sum_of(fitted, ray => ray.total - ray.equation.known_part)
+    / math.sum_of(fitted, ray => ray.equation.free_length)
 }
 
 // A cell's step is one over the most length that any group has in it. Dividing by each group's own
 // length, as SART usually does, would let a ray that barely clips a cell move it by a full step,
 // and the passes could then move away from a picture that fits every ray.
 fn step_sizes(
-  fitted: [read Equation],
+  fitted: [MeanReading],
   groups: [List<Size>],
   cells: [Size],
   cell_count: Size,
 ) -> List<F64> {
   var steps = List.filled(cell_count, F64.infinity()), lengths = List.filled(cell_count, 0.0)
   for group in groups {
-    for ray in group { fitted[ray].spread(1.0, edit lengths) }
+    for ray in group { fitted[ray].equation.spread(1.0, edit lengths) }
     for cell in cells {
       if lengths[cell] > 0.0 { steps[cell] = min(steps[cell], 1.0 / lengths[cell]) }
       lengths[cell] = 0.0
