@@ -3,7 +3,7 @@
 import interiors { Bounds, Grid, Options, Point, Ray }
 import random
 import ./surveys { ray, rays_with, with_noise }
-import ./trunks { Trunk, blames, rot, wood }
+import ./trunks { Trunk, blames, is_all_sound, rot, wood }
 
 fn reversed(line: Ray) -> Ray { Ray { from: line.to, to: line.from } }
 
@@ -34,11 +34,6 @@ test "noisy readings of a ray are withheld together, and aren't named" {
   for at in 0..120 { expect withheld.has(at) == withheld.has(at + 120) }
 }
 
-// Lists one ray again, with another total.
-fn Trunk.read_again(self, at: Size, total: F64) -> Trunk {
-  Trunk { ..self, rays: @rays + [@rays[at]], totals: @totals + [total] }
-}
-
 test "a tripled total that's repeated five times is still named, on at least 100 of 120 rays" {
   caught = List.filled_by(120, at => Size(at)).count(at => {
     var trunk = Trunk(16, 20).mistyped(at, 3.0)
@@ -65,6 +60,42 @@ test "a ray that shares no cell is believed however often it's read, as far as t
   found = trunk.picture()
   expect blames(found, []) and found.cells[3] == :estimated(1000.0)
   expect trunk.picture(Bounds { high: 900.0 }).disagreeing == [3, 4]
+}
+
+test "a second reading doesn't hide a misread one" {
+  sound = Trunk(16, 20)
+  var trunk = sound.mistyped(65, 3.0).read_again(65, sound.totals[65])
+  trunk.rays[120] = each(sound.rays[65], reversed(sound.rays[65]))
+  options = Options { smoothing: 0.5, seed: each(0..10), confirmed: each(List<Int>(), [120]) }
+  found = trunk.picture(wood, [], options)
+  expect blames(found, [65]) and is_all_sound(found)
+}
+
+test "readings that are far apart are both set aside if nothing tells which is wrong" {
+  found = lone_ray([1.0, each(3.0, 1000.0)]).picture()
+  expect blames(found, [3, 4]) and found.cells[3] == :unknown
+}
+
+test "the bounds or the user's word can tell which reading is wrong" {
+  trunk = lone_ray([1.0, 3.0])
+  expect blames(trunk.picture(Bounds { high: each(1.0, 2.0) }), [4])
+
+  (confirmed, wrong) = each((3, 4), (4, 3))
+  found = trunk.picture(options: Options { confirmed: [confirmed] })
+  expect blames(found, [wrong]) and found.cells[3] == :estimated(trunk.totals[confirmed])
+}
+
+test "readings that are far apart are named even if neither may be set aside" {
+  options = each(Options { confirmed: [3, 4] }, Options { max_refits: 0 })
+  found = lone_ray([1.0, 3.0]).picture(options: options)
+  expect found.disagreeing == [3, 4] and rays_with(found, :set_aside) == []
+}
+
+test "no reading is named if the factor or the tolerance is infinite" {
+  options =
+    each(Options { disagreement_factor: F64.infinity() }, Options { tolerance: F64.infinity() })
+
+  expect blames(lone_ray([1.0, 3.0]).picture(options: options), [])
 }
 
 test "each reading counts in the coverage" {

@@ -34,6 +34,11 @@ pub fn Trunk.reading(self, rays: [Size], total: F64) -> Trunk {
   Trunk { ..self, totals }
 }
 
+// Lists one ray again, with this total.
+pub fn Trunk.read_again(self, at: Size, total: F64) -> Trunk {
+  Trunk { ..self, rays: @rays + [@rays[at]], totals: @totals + [total] }
+}
+
 // Returns exact totals for sound wood in which one cell has another value.
 pub fn Trunk.flawed(self, column: Int, row: Int, value: F64) -> Trunk {
   var truth = List.filled(@grid.cell_count(), sound_wood)
