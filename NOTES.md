@@ -21,6 +21,7 @@
 14. A confirmed ray is fitted in every fit, if it crosses a cell that isn't known.
 15. With no ray confirmed, confirming has no part in any result, down to the last bit.
 16. No reading of a ray is withheld while another reading of it is fitted.
+17. When two readings of one ray are far apart, at least one is named.
 
 ## Other rules
 - A grid has two dimensions. What's known of a cell is an exact value, and one pair of bounds covers all the other cells.
@@ -36,6 +37,7 @@
 - A set-aside ray still counts when the withheld rays are drawn, so that the draw stays much the same from one fit to the next. Deleting it from the input draws other rays.
 - Rays with exactly the same two ends, either way round, are readings of one ray, and 0 and -0 are the same. Each has its own position and role, and is a ray in these notes unless they say otherwise.
 - A ray's readings are drawn as one, and all those that aren't set aside are withheld together. None is if one of them is confirmed, or if a cell would be left with no fitted ray. The draw stops once the share of the readings is reached, so the last ray may overshoot it.
+- Two readings of a ray are far apart if they differ by more than a sixth of the mean of their sizes, where a size below a large total counts as a large total. Each one's half of that limit is at least half of `tolerance` times a typical total. A large total is nine tenths of the way up the sizes that a typical total is the median of, rounding down.
 - A ray is fitted once, to the mean of its fitted readings' totals, whether or not they're confirmed. That goes for the starting values and for a picture that leans too.
 - In each median of mismatches, a ray counts once, by the first of its readings that would count there.
 - A ray with several readings that shares no free cell with a different ray is only out of line, or wild, if a total is also further from all that the bounds allow than the limits that don't depend on cells. Its readings share their cells with each other, so they can be set aside.

@@ -1,6 +1,6 @@
 // Surveys in which some rays were measured more than once.
 
-import interiors { Bounds, Grid, Options, Point, Ray }
+import interiors { Bounds, Grid, Known, Options, Point, Ray }
 import random
 import ./surveys { ray, rays_with, with_noise }
 import ./trunks { Trunk, blames, is_all_sound, rot, wood }
@@ -160,5 +160,63 @@ test "repeating some readings gives them no more pull on the picture" (
   (once, again) = (trunk.picture(wood, [], options), repeated.picture(wood, [], options))
   for at, cell in once.cells {
     expect ((cell.value() else 0.0) - (again.cells[at].value() else 0.0)).abs() < 1e-9
+  }
+}
+
+// Returns the pairs of readings that are far apart, by more than rounding.
+fn Trunk.far_apart(self, high: F64, known: [Known], tolerance: F64) -> List<(Size, Size)> {
+  (large, typical) = (@large_total(high, known), @typical_total(high, known))
+  limits = @totals.map(total => max(max(total.abs(), large) / 6.0, tolerance * typical))
+  var pairs = List<(Size, Size)>()
+  for at, line in @rays {
+    for other in 0..at {
+      if (@rays[other] == line or @rays[other] == reversed(line))
+          and (@totals[at] - @totals[other]).abs()
+            > 1.000_001 * (limits[at] + limits[other]) / 2.0 {
+        pairs.push((other, at))
+      }
+    }
+  }
+
+  pairs
+}
+
+test "one of any two readings that are far apart is named, and left out if it may be" (
+  sensors: Sensors,
+  side: Side,
+  seed: Int,
+) {
+  var rng = random.new(seed)
+  (first, drawn) = any_trunk(sensors, side, edit rng)
+  var trunk = first
+  for _ in 0..rng.below(30) {
+    at = rng.below(trunk.rays.size)
+    trunk =
+      trunk.read_again(at, trunk.totals[at] * [1.0, 0.0, 2.0 * rng.float(), 1e3][rng.below(4)])
+    if rng.chance(0.5) { trunk.rays[at] = reversed(trunk.rays[at]) }
+  }
+
+  known = List.filled_by(rng.below(side * side + 1), at => {
+    Known { column: at % side, row: at / side, value: rng.float() }
+  })
+
+  bounds = [Bounds {}, wood][rng.below(2)]
+  options = Options {
+    ..drawn,
+    disagreement_factor: [1.0, 6.0, 1e9][rng.below(3)],
+    tolerance: [0.0, 0.02, 0.5][rng.below(3)],
+    confirmed: List.filled_by(rng.below(20), _ => Int(rng.below(trunk.rays.size))),
+  }
+
+  found = trunk.picture(bounds, known, options)
+  for (at, other) in trunk.far_apart(bounds.high, known, options.tolerance) {
+    expect found.disagreeing.has(at) or found.disagreeing.has(other)
+
+    // Only the user's word or a lack of refits keeps both in the picture.
+    if options.max_refits > 0
+        and not options.confirmed.has(at)
+        and not options.confirmed.has(other) {
+      expect [at, other].any(it => found.rays[it].role is :set_aside | :no_free_cell)
+    }
   }
 }

@@ -93,7 +93,7 @@ pub fn rays_of(sensor: Size, sensors: Size) -> List<Size> {
     .map(other => between(min(other, sensor), max(other, sensor)))
 }
 
-// These two follow the words of NOTES.md, and share only `crossings` with the code.
+// These follow the words of NOTES.md, and share only `crossings` with the code.
 
 pub fn Trunk.total_at(self, at: Size, bound: F64, known: [Known]) -> F64 {
   math.sum_of(interiors.crossings(@grid, @rays[at]), crossing => {
@@ -102,12 +102,16 @@ pub fn Trunk.total_at(self, at: Size, bound: F64, known: [Known]) -> F64 {
   })
 }
 
-pub fn Trunk.typical_total(self, high: F64, known: [Known]) -> F64 {
+pub fn Trunk.typical_total(self, high: F64, known: [Known]) -> F64 { @size_at(5, high, known) }
+
+pub fn Trunk.large_total(self, high: F64, known: [Known]) -> F64 { @size_at(9, high, known) }
+
+fn Trunk.size_at(self, tenths: Int, high: F64, known: [Known]) -> F64 {
   var sizes = List<F64>()
   for at, total in @totals {
     greatest = @total_at(at, high, known)
     if total != 0.0 and not (greatest > 0.0 and total > 2.0 * greatest) { sizes.push(total.abs()) }
   }
 
-  if sizes.is_empty() { 0.0 } else { sizes.sorted_by(it => it)[(sizes.size - 1) / 2] }
+  if sizes.is_empty() { 0.0 } else { sizes.sorted_by(it => it)[(sizes.size - 1) * tenths / 10] }
 }
