@@ -104,5 +104,7 @@ test "with 24 views or more, any one that fails is set aside, however the scan i
     }
   }
 
-  expect found.disagreeing.count(at => at / side != view) <= 3
+  // A grid this coarse can get a few good rays named even with no failed view.
+  named_anyway = scan.picture(view, 1.0, options).disagreeing
+  expect found.disagreeing.count(at => at / side != view and not named_anyway.has(at)) <= 3
 }
