@@ -37,7 +37,9 @@
 - A set-aside ray still counts when the withheld rays are drawn, so that the draw stays much the same from one fit to the next. Deleting it from the input draws other rays.
 - Rays with exactly the same two ends, either way round, are readings of one ray, and 0 and -0 are the same. Each has its own position and role, and is a ray in these notes unless they say otherwise.
 - A ray's readings are drawn as one, and all those that aren't set aside are withheld together. None is if one of them is confirmed, or if a cell would be left with no fitted ray. The draw stops once the share of the readings is reached, so the last ray may overshoot it.
-- Two readings of a ray are far apart if they differ by more than a sixth of the mean of their sizes, where a size below a large total counts as a large total. Each one's half of that limit is at least half of `tolerance` times a typical total. A large total is nine tenths of the way up the sizes that a typical total is the median of, rounding down.
+- Two readings of a ray are far apart if they differ by more than a quarter of the mean of their sizes. Each size counts as at least half of a large total, and at least four times `tolerance` times a typical total. A large total is nine tenths of the way up the sizes that a typical total is the median of, rounding down.
+- A reading that's far apart from a confirmed one disagrees, unless it's confirmed too. Then, among the readings that don't disagree for any other reason, both of any two that are far apart do. Readings that agree with each other don't outvote a third.
+- The same rule picks readings to leave out of the first fit, with the wild and ruled-out totals as the other reasons. That doesn't use up a refit, but bringing back the right reading does.
 - A ray is fitted once, to the mean of its fitted readings' totals, whether or not they're confirmed. That goes for the starting values and for a picture that leans too.
 - In each median of mismatches, a ray counts once, by the first of its readings that would count there.
 - A ray with several readings that shares no free cell with a different ray is only out of line, or wild, if a total is also further from all that the bounds allow than the limits that don't depend on cells. Its readings share their cells with each other, so they can be set aside.
@@ -45,7 +47,7 @@
 - A confirmed ray has the same weight as any other, and is never withheld or set aside, even if its total is wild or ruled out. One that crosses only known cells, or none, has nothing to add.
 - Confirmed rays count toward how many rays are withheld. They're drawn along with the others and then passed over, so that the draw stays much the same. If too few of the others can be withheld, fewer are.
 - If more than three quarters of the rays that cross a free cell are confirmed, none is withheld, and the last pass is returned.
-- Confirming a ray changes none of the limits below. It's judged like any other ray, is named if it disagrees, and has the same say in judging the others.
+- Confirming a ray changes none of the limits below. It's judged like any other ray, is named if it disagrees, and has the same say in judging the others, apart from its own other readings.
 - By default the picture is fitted again without the rays that disagree, and the returned pass is the best of the fit that's returned.
 - A ray that disagrees is set aside even if it isn't wild and is the only one through some cell. But one that's confirmed never is, and nor is one that shares no cell with another ray, apart from known cells.
 - Cells that are linked by fitted rays start at those rays' mean value. So no total gets into the value of a cell that it isn't linked to.
@@ -55,7 +57,7 @@
 - A typical total is the median size of the totals, leaving out those that are 0 or more than twice a greatest total that's above 0. It's 0 if none is left.
 - A total that's too small or too large is ruled out. Its ray always disagrees, and doesn't count in any cell's median. It's set aside from the first fit on, without using up a refit, unless `max_refits` is 0, it's confirmed or it shares no free cell.
 - A picture leans if the fitted rays that it misses on one side outnumber those that it misses on the other by more than half of the fitted rays whose totals aren't 0. Only mismatches above a fiftieth of a typical total count. A fit's rays are judged against its picture, or if that leans, against an evened copy, which is never returned. There, each cell has moved once by the mean of its fitted rays' mismatches per unit of free length, weighted by their lengths in it, within the bounds and with no smoothing.
-- Any other ray disagrees if its mismatch, less what moving it half a cell sideways would explain, is above all of these: `disagreement_factor` times the median mismatch (the largest of those for all, fitted and withheld rays), three times the median in each free cell that it shares with other rays, and `tolerance` times a typical total.
+- Any other ray is out of line, and so disagrees, if its mismatch, less what moving it half a cell sideways would explain, is above all of these: `disagreement_factor` times the median mismatch (the largest of those for all, fitted and withheld rays), three times the median in each free cell that it shares with other rays, and `tolerance` times a typical total.
 - Those limits may name a good ray. With 12 to 32 sensors and a flaw of one cell, exact totals often get a ray or two named, mostly ones that had been withheld.
 - A moderate error on the only withheld ray isn't named, since that ray is its own median, and it still chooses the pass. The same goes for errors on more than half of the withheld rays, which is likelier when many good rays are confirmed.
 - A withheld or set-aside total counts in the medians that rays are judged by, apart from a cell's if it's wild or ruled out, and an earlier fit may have used it. So it can change which rays are fitted, though it's never fitted itself.

@@ -64,7 +64,7 @@ demo/main.stet is a fuller program, which draws the rot in a trunk beside a map 
 1. A tenth of the rays are withheld, drawn from those that you haven't confirmed. The rest are grouped by direction, and the groups take turns in an order that keeps each far from the last.
 2. In each pass, every group spreads its mismatches back along its rays, within the bounds. This is SART with ordered subsets. With smoothing, the pass then draws each cell toward its neighbors.
 3. The pass that best predicts the withheld rays is kept, since later ones start to fit the noise.
-4. Rays that are far out of line are set aside, and the fit starts again without them. If the last group of a pass has dragged the whole picture its way, they're judged against a copy in which that's evened out. Totals that are wild, too small or too large are left out from the start. A cell that only they cross is unknown. A confirmed ray is never set aside.
+4. Rays that are far out of line are set aside, and the fit starts again without them. If the last group of a pass has dragged the whole picture its way, they're judged against a copy in which that's evened out. Totals that are wild, too small or too large are left out from the start, and so are readings of one ray that are far apart. A cell that only they cross is unknown. A confirmed ray is never set aside.
 5. The refits stop when they settle or run out. If they come round in a circle, the fit in it that sets aside the fewest rays is returned, so its picture may be a little more speckled.
 
 To change a setting, pass `Options` after the known cells. src/options.stet explains them.
@@ -81,7 +81,7 @@ A ray can only be checked by other rays. With a dozen directions or fewer, a mod
 
 **It takes about 24 views to catch one that has failed as a whole,** such as a lost exposure, whichever way it points. A few of its rays that graze an edge may still be fitted. In a made-up casting on 32 by 32, 26 or more of the 28 bad rays were set aside with 24 views. With 16 views it was 21 or more, and the rest could leave a streak. With 12, a view that read 0 could go unnamed.
 
-The totals can't tell a wild reading from an extreme cell that only one ray sees. It's taken as a wild reading, so the ray is named and the cell is unknown. Measure that ray again and confirm it if it reads the same, or add another through the cell. A ray that shares no cell with another, apart from known cells, can't be checked at all, and is never set aside.
+The totals can't tell a wild reading from an extreme cell that only one ray sees. It's taken as a wild reading, so the ray is named and the cell is unknown. Measure that ray again and confirm it if it reads the same, or add another through the cell. A ray that shares no cell with another, apart from known cells, can't be checked at all, and is never set aside unless it's read more than once.
 
 A total counts as wild if it's off by more than three typical totals. If just one ray is withheld, a moderate error on it is never named.
 
@@ -106,6 +106,10 @@ The usual number of rays are withheld, but from among the others, or fewer if to
 
 ## Measuring a ray more than once
 Rays with exactly the same two ends, either way round, are readings of one ray. Each keeps its own position and role, and counts in the coverage, but they don't vouch for each other. The ray is fitted once, to the mean of its fitted readings, and counts once among the rays that judge a mismatch. Its readings are withheld together or not at all, so the number withheld may be a little above the share.
+
+**Two readings are far apart if they differ by more than a quarter of their mean size.** So that noise near 0 isn't blamed, each size counts as at least half of a large total, which is nine tenths of the way up the sizes that a typical total is the median of. For noisier readings, raise `tolerance`: each size also counts as at least four times `tolerance` times a typical total.
+
+At least one of two such readings is named, unless `disagreement_factor` or `tolerance` is infinite. If you've confirmed one, the other is named and set aside. Otherwise the bounds or the other rays may show which is wrong, and if they don't, both are named and set aside. Readings that are closer than that are only judged against the picture, like any ray.
 
 ## Smoothing
 Use smoothing when there are far fewer rays than cells and the picture is speckled, as with a trunk that has 8 to 16 sensors. Start with `Options { smoothing: 0.5 }`. Go up to 1 for noisy totals or a fine grid, and down to 0.25 or less for a coarse grid or when you're looking for cracks. The same value suits any units.
@@ -143,12 +147,13 @@ These hold for every call of `reconstruct` that returns or fails, with or withou
 - Only the fitted rays' totals go into a pass. Changing a set-aside total changes no cell, no withheld error and no choice of pass. Changing a withheld total can only change the cells by having another pass chosen. Both hold only while every ray keeps its role, and any total has a say in which rays are set aside.
 
 **Bad rays**
-- Every ray that's set aside is named. The only others that are named are those found to disagree in that judging. Each is listed once, in rising order.
-- A ray is only set aside if it isn't confirmed and it shares a cell with another ray, apart from known cells. With `max_refits: 0`, none is.
+- Every ray that's set aside is named. The only others that are named are those found to disagree in that judging, which includes comparing a ray's readings. Each is listed once, in rising order.
+- A ray is only set aside if it isn't confirmed and it shares a cell that isn't known with another ray, or with another of its own readings. With `max_refits: 0`, none is.
 - A total that's found to be too small or too large is named, whatever the other rays read. It's set aside too, where the rule above allows. Any other ray that's named may still have been fitted, so check its role.
 
 **Readings of one ray**
 - No reading of a ray is withheld while another reading of it is fitted, in any fit.
+- When two readings of a ray are far apart, at least one is named, unless `disagreement_factor` or `tolerance` is infinite. It's only tested that the limit is worked out as above, that the wrong one is chosen, and that it's set aside.
 
 **Confirmed rays**
 - A confirmed ray is never withheld or set aside, and is fitted if it crosses a cell that isn't known. That holds in every fit, and not just the one that's returned. It doesn't mean that the picture matches the ray's total, so check its predicted total.
@@ -185,6 +190,7 @@ This is proved in part. It's only tested that a ray is put in the right place on
 - With `smoothing` at 0, four surveys give the results that were recorded before there was any smoothing, to the last bit.
 - With no ray confirmed, those four surveys and two smoothed ones give the results that were recorded before rays could be confirmed, to the last bit.
 - Confirmed rays count toward how many are withheld. Their order and repeats make no difference, and coverage doesn't change. Confirming every ray gives exactly the result of withholding none and allowing no refits. When all the other rays are confirmed, a wild total is caught, and so is a doubled one on at least 100 of the 120 rays of 16 sensors. Most of the other tests of catching bad rays confirm none.
+- On a sound trunk of 12 sensors, a total that's doubled or worse is set aside, and no other, if its ray has a true reading too. Noise of about a fiftieth of a large total doesn't put a scan's readings far apart.
 - On noisy trunks with misread totals, listing every reading both ways changes no cell, role or name, and repeating some readings gives them no more pull on the picture.
 - With smoothing, bad rays are otherwise only tested for one wild total, one doubled total, one failed view and one dead sensor. The other tests of them have none.
 - Coverage gaps match a count by degrees, the missing direction is in the middle of the widest, and successive groups are far apart.

@@ -5,6 +5,7 @@
 
 pub module
 
+import ./src/contradictions { leaves_no_contradiction }
 import ./src/coverage as coverages
 import ./src/disagreement { ruled_out }
 import ./src/equations { Survey, known_values }
@@ -188,6 +189,12 @@ pub fn reconstruct(
               result.rays[ray].role == :set_aside
             }
     }
+  }
+
+  // When two readings of one ray are far apart, at least one is named.
+  claim if succeeds {
+    spec checked = Survey(grid, known_values(grid, known), rays, totals)
+    leaves_no_contradiction(result.disagreeing, checked, bounds, options)
   }
 
   // Every pass is run, and none predicts the withheld rays better than the one that's chosen. A

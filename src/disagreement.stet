@@ -206,16 +206,22 @@ fn lone_repeats(survey: Survey) -> Set<Size> {
   Set.of(lone.flat_map(readings => readings))
 }
 
+pub fn typical_total(equations: [Equation], bounds: Bounds) -> F64 {
+  median(sizes_that_count(equations, bounds))
+}
+
+// This isn't the very largest, so that a few wild totals can't set it.
+pub fn large_total(equations: [Equation], bounds: Bounds) -> F64 {
+  percentile(sizes_that_count(equations, bounds), 90)
+}
+
 // Rays that only cross empty space are left out, and so are totals far above the bounds, since
 // there may be any number of either.
-fn typical_total(equations: [Equation], bounds: Bounds) -> F64 {
-  median(equations.filter_map(equation => {
-    if equation.total == 0.0 or is_far_above(equation, bounds) {
-      none
-    } else {
-      equation.total.abs()
-    }
-  }))
+fn sizes_that_count(equations: [Equation], bounds: Bounds) -> List<F64> {
+  equations.filter_map(equation => {
+    if equation.total == 0.0 or is_far_above(equation, bounds) { return none }
+    equation.total.abs()
+  })
 }
 
 // A grid can't say where in a cell an edge lies, so even a perfect ray has a large mismatch if it
@@ -265,9 +271,13 @@ fn medians_by_cell(
 }
 
 // Returns the lower of the two middle numbers if their count is even, and 0 if there are none.
-fn median(take numbers: List<F64>) -> F64 {
+fn median(take numbers: List<F64>) -> F64 { percentile(numbers, 50) }
+
+fn percentile(take numbers: List<F64>, percent: Int) -> F64 {
+  require 0 <= percent <= 100
+
   if numbers.is_empty() { return 0.0 }
-  middle = (numbers.size - 1) / 2
-  sorted.select_nth(edit numbers, middle, (a, b) => a < b)
-  numbers[middle]
+  at = (numbers.size - 1) * percent / 100
+  sorted.select_nth(edit numbers, at, (a, b) => a < b)
+  numbers[at]
 }

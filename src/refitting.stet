@@ -4,6 +4,7 @@
 // because later passes can't remove all of a streak, and every ray is judged afresh against it, so
 // that the neighbors are cleared.
 
+import ./contradictions { leaves_no_contradiction, with_contradicted }
 import ./disagreement { borne_out, disagreeing, picture_to_judge_by, ruled_out, wild_rays }
 import ./equations { Survey }
 import ./options { Options }
@@ -69,6 +70,7 @@ pub fn settle(survey: Survey, bounds: Bounds, options: Options) -> Attempt {
 
   spec failed = ruled_out(survey, bounds, options.disagreement_factor, options.tolerance)
   claim result.blames(failed, survey, options)
+  claim leaves_no_contradiction(result.disagreeing, survey, bounds, options)
 
   // Nothing is left over from an earlier fit.
   claim result.comes_from(survey, bounds, options)
@@ -94,6 +96,10 @@ pub fn settle(survey: Survey, bounds: Bounds, options: Options) -> Attempt {
     invariant every attempt in tried { keeps_readings_together(survey.rays, attempt.roles) }
     invariant every attempt in tried { attempt.comes_from(survey, bounds, options) }
     invariant every attempt in tried { attempt.blames(failed, survey, options) }
+    invariant every attempt in tried {
+      leaves_no_contradiction(attempt.disagreeing, survey, bounds, options)
+    }
+
     decreases options.max_refits - (tried.size - 1)
 
     last = tried[tried.size - 1]
@@ -117,19 +123,25 @@ fn fullest(circle: [Attempt]) -> Attempt {
     else panic("a circle has at least one fit")
 }
 
-// Leaves out the totals that are ruled out or wild, unless no refits are allowed.
+// Leaves out the totals that are ruled out, wild or contradicted, unless no refits are allowed.
 fn first_attempt(survey: Survey, bounds: Bounds, options: Options) -> Attempt {
   roles = roles_without([], survey, options)
   if options.max_refits == 0 { return attempt_with(survey, roles, bounds, options) }
 
   failed = ruled_out(survey, bounds, options.disagreement_factor, options.tolerance)
   wild = wild_rays(survey, bounds, roles, options.disagreement_factor, options.tolerance)
-  attempt = attempt_with(survey, roles_without(failed + wild, survey, options), bounds, options)
+  attempt = attempt_without(failed + wild, survey, bounds, options)
   cleared = Set.of(borne_out(survey, wild, attempt.roles, attempt.fit.values))
   if cleared.is_empty() { return attempt }
 
   still_wild = wild.filter(ray => not cleared.has(ray))
-  attempt_with(survey, roles_without(failed + still_wild, survey, options), bounds, options)
+  attempt_without(failed + still_wild, survey, bounds, options)
+}
+
+// Readings that are far apart are both left out, so that the other rays can show which is right.
+fn attempt_without(suspects: [Size], survey: Survey, bounds: Bounds, options: Options) -> Attempt {
+  left_out = with_contradicted(suspects, survey, bounds, options)
+  attempt_with(survey, roles_without(left_out, survey, options), bounds, options)
 }
 
 fn roles_without(suspects: [Size], survey: Survey, options: Options) -> List<Role> {
@@ -158,5 +170,7 @@ fn judge(
   options: Options,
 ) -> List<Size> {
   picture = picture_to_judge_by(survey, bounds, roles, values)
-  disagreeing(survey, bounds, roles, picture, options.disagreement_factor, options.tolerance)
+  found =
+    disagreeing(survey, bounds, roles, picture, options.disagreement_factor, options.tolerance)
+  with_contradicted(found, survey, bounds, options)
 }

@@ -1,8 +1,8 @@
 // Surveys in which some rays were measured more than once.
 
-import interiors { Bounds, Grid, Known, Options, Point, Ray }
+import interiors { Bounds, Grid, Known, Options, Point, Ray, reconstruct }
 import random
-import ./surveys { ray, rays_with, with_noise }
+import ./surveys { Disc, casting, measure_discs, ray, rays_with, square, views, with_noise }
 import ./trunks { Trunk, blames, is_all_sound, rot, wood }
 
 fn reversed(line: Ray) -> Ray { Ray { from: line.to, to: line.from } }
@@ -98,6 +98,34 @@ test "no reading is named if the factor or the tolerance is infinite" {
   expect blames(lone_ray([1.0, 3.0]).picture(options: options), [])
 }
 
+test "readings are far apart beyond a quarter of their mean, or an eighth of a large total" {
+  // A large total is 1 in each of these surveys.
+  (first, within, beyond) = each((1.0, 1.285, 1.286), (0.25, 0.375, 0.376), (-0.125, 0.0, 0.001))
+  expect blames(lone_ray([first, within]).picture(Bounds {}), [])
+  expect blames(lone_ray([first, beyond]).picture(Bounds {}), [3, 4])
+}
+
+test "readings aren't far apart within the tolerance times a typical total" {
+  options = Options { tolerance: 0.5 }
+  expect blames(lone_ray([1.0, 0.5]).picture(options: options), [])
+  expect blames(lone_ray([1.0, 0.499]).picture(options: options), [3, 4])
+}
+
+test "noise doesn't put readings far apart, even when most rays cross only air" {
+  rays = views(16, 16) + views(16, 16)
+  discs = each(casting, [Disc { x: 0.0, y: 0.0, radius: 0.3, value: 2.0 }])
+  totals = with_noise(measure_discs(discs, rays), 0.02, each(1, 2, 3))
+  expect reconstruct(square(16), rays, totals, Bounds { low: 0.0 }).disagreeing == []
+}
+
+test "the other rays tell which reading is wrong, whichever ray of a sound trunk was read again" {
+  (sound, at) = (Trunk(12, 12), each(0..66))
+  trunk = sound.mistyped(at, each(2.0, 3.0, 1000.0)).read_again(at, sound.totals[at])
+  found = trunk.picture(wood)
+  expect found.rays[at].role == :set_aside and is_all_sound(found)
+  expect found.disagreeing == [at]
+}
+
 test "each reading counts in the coverage" {
   trunk = Trunk(8, 8)
   expect trunk.both_ways().picture().coverage.map(it => Int(it.rays))
@@ -166,7 +194,7 @@ test "repeating some readings gives them no more pull on the picture" (
 // Returns the pairs of readings that are far apart, by more than rounding.
 fn Trunk.far_apart(self, high: F64, known: [Known], tolerance: F64) -> List<(Size, Size)> {
   (large, typical) = (@large_total(high, known), @typical_total(high, known))
-  limits = @totals.map(total => max(max(total.abs(), large) / 6.0, tolerance * typical))
+  limits = @totals.map(total => max(max(total.abs(), large / 2.0) / 4.0, tolerance * typical))
   var pairs = List<(Size, Size)>()
   for at, line in @rays {
     for other in 0..at {

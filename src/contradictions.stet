@@ -1,0 +1,109 @@
+// Finds the readings of one ray that can't all be right. A picture settles between such readings,
+// where neither may stand out, so they're compared with each other.
+
+import ./disagreement { large_total, typical_total }
+import ./equations { Survey }
+import ./options { Options }
+import ./solver { Bounds }
+
+// Ordinary noise moves a reading by less than this share of its size.
+const noise_share = 0.125
+
+// The totals that a reading could stand for. Two readings are far apart if theirs don't overlap.
+pub data Range { low: F64, high: F64 }
+
+pub fn ranges_of(survey: Survey, bounds: Bounds, tolerance: F64) -> List<Range> {
+  claim result.size == survey.rays.size
+
+  // A reading near 0 has noise too. A typical total is no measure of that, since it's nothing but
+  // noise if most rays cross air.
+  least_size = large_total(survey.equations, bounds) / 2.0
+  least_margin = tolerance * typical_total(survey.equations, bounds) / 2.0
+  survey.equations.map(equation => {
+    margin = max(noise_share * max(equation.total.abs(), least_size), least_margin)
+    Range { low: equation.total - margin, high: equation.total + margin }
+  })
+}
+
+// Says that one of every two readings that are far apart is named, unless the options name no ray.
+pub spec fn leaves_no_contradiction(
+  named: [Size],
+  survey: Survey,
+  bounds: Bounds,
+  options: Options,
+) -> Bool {
+  if not (options.disagreement_factor.is_finite() and options.tolerance.is_finite()) { return true }
+  if not ranges_of(survey, bounds, options.tolerance) returns _ { return false }
+  ranges = ranges_of(survey, bounds, options.tolerance)
+  every ray, lower in ranges {
+    every other, higher in ranges {
+      if survey.rays[ray].has_same_ends(survey.rays[other]) and lower.high < higher.low {
+        named.has(ray) or named.has(other)
+      }
+    }
+  }
+}
+
+// Adds to the suspects each reading that's far apart from a confirmed one, unless it's confirmed
+// too. If two of those that are left are still far apart, nothing tells which is wrong, so it adds
+// both.
+pub fn with_contradicted(
+  suspects: [Size],
+  survey: Survey,
+  bounds: Bounds,
+  options: Options,
+) -> List<Size> {
+  claim every ray in suspects { result.has(ray) }
+  claim leaves_no_contradiction(result, survey, bounds, options)
+
+  if not (options.disagreement_factor.is_finite() and options.tolerance.is_finite()) {
+    return suspects
+  }
+
+  ranges = ranges_of(survey, bounds, options.tolerance)
+  (suspected, believed) = (Set.of(suspects), Set.of(options.confirmed))
+  var named = copy suspects
+  for done, readings in survey.readings {
+    invariant every ray in suspects { named.has(ray) }
+    invariant every earlier in survey.readings[..done] {
+      every ray in earlier {
+        every other in earlier {
+          if ranges[ray].high < ranges[other].low { named.has(ray) or named.has(other) }
+        }
+      }
+    }
+
+    if readings.size == 1 { continue }
+    confirmed = Overlap(readings.filter(ray => believed.has(ray)), ranges)
+    var left = readings.filter(ray => not suspected.has(ray))
+    named.extend(left.filter(ray => not believed.has(ray) and confirmed.misses(ranges[ray])))
+    left.retain(ray => believed.has(ray) or not confirmed.misses(ranges[ray]))
+
+    unsettled = Overlap(left, ranges)
+    named.extend(left.filter(ray => unsettled.misses(ranges[ray])))
+  }
+
+  named
+}
+
+// The innermost ends of some readings' ranges. A ray may have so many readings that comparing each
+// pair would take too long.
+type Overlap { highest_low: F64, lowest_high: F64 }
+
+fn Overlap.new(readings: [Size], ranges: [Range]) -> Overlap {
+  claim every ray in readings { not ranges[ray].low > result.highest_low }
+  claim not result.highest_low.is_nan()
+
+  var overlap = Overlap { highest_low: -F64.infinity(), lowest_high: F64.infinity() }
+  for ray in readings {
+    if ranges[ray].low > overlap.highest_low { overlap.highest_low = ranges[ray].low }
+    if ranges[ray].high < overlap.lowest_high { overlap.lowest_high = ranges[ray].high }
+  }
+
+  overlap
+}
+
+// Says whether a reading with this range is far apart from any of those.
+fn Overlap.misses(self, range: Range) -> Bool {
+  range.high < @highest_low or range.low > @lowest_high
+}
