@@ -79,7 +79,7 @@ To change a setting, pass `Options` after the known cells. src/options.stet expl
 
 A ray can only be checked by other rays. With a dozen directions or fewer, a moderate error may go into the picture unnoticed. A good ray may be named and set aside if it runs along a thin seam or meets a sharp flaw, and the flaw may then look fainter than it is. So look at the rays that are named, which include all that are set aside. `max_refits: 0` reports them without leaving them out, but a wild total may then go unnamed, since the picture bends to fit it.
 
-**It takes about 24 views to catch one that has failed as a whole,** such as a lost exposure, whichever way it points. A few of its rays that graze an edge may still be fitted. In a made-up casting on 32 by 32, 26 or more of the 28 bad rays were set aside with 24 views. With 16 views it was 21 or more, and the rest could leave a streak. With 12, a view that read 0 could go unnamed.
+**It takes about 24 views to catch one that has failed as a whole,** such as a lost exposure, whichever way it points. A few of its rays that graze an edge may still be fitted. In a made-up casting on 32 by 32, each view in turn read 0 or double, with ten seeds. With 24 views, at least 25 of its 28 bad rays were set aside. With 16 views it could be as few as 8, and the rest spoiled the picture. With 12, a view that read 0 could go unnamed.
 
 The totals can't tell a wild reading from an extreme cell that only one ray sees. It's taken as a wild reading, so the ray is named and the cell is unknown. Measure that ray again and confirm it if it reads the same, or add another through the cell. A ray that shares no cell with another, apart from known cells, can't be checked at all, and is never set aside unless it's read more than once.
 
