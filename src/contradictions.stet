@@ -35,18 +35,16 @@ pub spec fn leaves_no_contradiction(
   if not (options.disagreement_factor.is_finite() and options.tolerance.is_finite()) { return true }
   if not ranges_of(survey, bounds, options.tolerance) returns _ { return false }
   ranges = ranges_of(survey, bounds, options.tolerance)
-  every ray, lower in ranges {
-    every other, higher in ranges {
-      if survey.rays[ray].has_same_ends(survey.rays[other]) and lower.high < higher.low {
+  every ray, line in survey.rays {
+    every other, again in survey.rays {
+      if line.has_same_ends(again) and are_apart(ranges, ray, other) {
         named.has(ray) or named.has(other)
       }
     }
   }
 }
 
-// Adds to the suspects each reading that's far apart from a confirmed one, unless it's confirmed
-// too. If two of those that are left are still far apart, nothing tells which is wrong, so it adds
-// both.
+// Adds to the suspects the readings that others of the same ray contradict.
 pub fn with_contradicted(
   suspects: [Size],
   survey: Survey,
@@ -68,22 +66,63 @@ pub fn with_contradicted(
     invariant every earlier in survey.readings[..done] {
       every ray in earlier {
         every other in earlier {
-          if ranges[ray].high < ranges[other].low { named.has(ray) or named.has(other) }
+          if are_apart(ranges, ray, other) { named.has(ray) or named.has(other) }
         }
       }
     }
 
-    if readings.size == 1 { continue }
-    confirmed = Overlap(readings.filter(ray => believed.has(ray)), ranges)
-    var left = readings.filter(ray => not suspected.has(ray))
-    named.extend(left.filter(ray => not believed.has(ray) and confirmed.misses(ranges[ray])))
-    left.retain(ray => believed.has(ray) or not confirmed.misses(ranges[ray]))
-
-    unsettled = Overlap(left, ranges)
-    named.extend(left.filter(ray => unsettled.misses(ranges[ray])))
+    named.extend(contradicted(readings, ranges, suspected, believed))
   }
 
   named
+}
+
+// Returns those of one ray's readings that are far apart from a confirmed one, and aren't confirmed
+// or suspected already. If two of those that are left are still far apart, nothing tells which is
+// wrong, so it returns both.
+fn contradicted(
+  readings: [Size],
+  ranges: [Range],
+  suspected: Set<Size>,
+  believed: Set<Int>,
+) -> List<Size> {
+  claim every ray in readings {
+    every other in readings {
+      if are_apart(ranges, ray, other) {
+        result.has(ray) or result.has(other) or suspected.has(ray) or suspected.has(other)
+      }
+    }
+  }
+
+  if readings.size == 1 { return [] }
+
+  confirmed = Overlap(readings.filter(ray => believed.has(ray)), ranges)
+  var overruled = List<Size>(), left = List<Size>()
+  for done, ray in readings {
+    invariant every seen in readings[..done] {
+      suspected.has(seen) or overruled.has(seen) or left.has(seen)
+    }
+
+    if suspected.has(ray) { continue }
+    is_overruled = not believed.has(ray) and confirmed.misses(ranges[ray])
+    if is_overruled { overruled.push(ray) } else { left.push(ray) }
+  }
+
+  unsettled = Overlap(left, ranges)
+  prove every ray in left {
+    every other in left {
+      if are_apart(ranges, ray, other) { unsettled.misses(ranges[ray]) }
+    }
+  }
+
+  overruled + left.filter(ray => unsettled.misses(ranges[ray]))
+}
+
+spec fn are_apart(ranges: [Range], lower: Int, higher: Int) -> Bool {
+  0 <= lower < ranges.size
+    and 0 <= higher < ranges.size
+    and lower != higher
+    and ranges[lower].high < ranges[higher].low
 }
 
 // The innermost ends of some readings' ranges. A ray may have so many readings that comparing each
