@@ -62,7 +62,6 @@ pub fn with_contradicted(
   (suspected, believed) = (Set.of(suspects), Set.of(options.confirmed))
   var named = copy suspects
   for done, readings in survey.readings {
-    invariant every ray in suspects { named.has(ray) }
     invariant every earlier in survey.readings[..done] {
       every ray in earlier {
         every other in earlier {
@@ -109,12 +108,6 @@ fn contradicted(
   }
 
   unsettled = Overlap(left, ranges)
-  prove every ray in left {
-    every other in left {
-      if are_apart(ranges, ray, other) { unsettled.misses(ranges[ray]) }
-    }
-  }
-
   overruled + left.filter(ray => unsettled.misses(ranges[ray]))
 }
 

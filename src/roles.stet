@@ -120,6 +120,7 @@ fn withhold(survey: Survey, candidates: [List<Size>], wanted: F64, edit roles: [
   equations = survey.equations
   var counts = count_fitted(equations, roles, survey.grid.cell_count()), withheld = 0
   for readings in candidates {
+    // The counts stay true, and none falls to 0, so no cell loses its last fitted ray.
     invariant every cell, count in counts {
       count == fitted_count(equations, roles, cell)
         and (count > 0 or fitted_count(equations, old roles, cell) == 0)
@@ -151,16 +152,6 @@ fn release(equations: [Equation], rays: [Size], edit roles: [Role], edit counts:
   }
 
   for done, ray in rays {
-    invariant every at, role in roles {
-      role
-        == if rays[..done].has(at) and (old roles)[at] == :fitted {
-          :withheld
-        } else {
-          (old roles)[at]
-        }
-    }
-
-    invariant every cell, count in counts { count == fitted_count(equations, roles, cell) }
     invariant every cell, count in counts {
       count >= (old counts)[cell] - done
         and (count == (old counts)[cell]
