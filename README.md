@@ -91,7 +91,7 @@ A total that's too small or too large is always named, whatever the others read,
 
 **Give both bounds, with a true lower bound, and leave out readings that you know have failed.** A dead sensor that your bounds allow may go unnoticed, such as one that reads 0 when the lower bound is 0 or left out. So give the lowest value that the material can really have. Bad totals of much the same size on most of the rays through one cell look like a flaw there. They may spoil the whole picture with no ray named, unless they're too small, too large, or more than three typical totals outside what your bounds allow. Make the bounds wide enough for any real flaw, though, or its rays may be set aside.
 
-On one core, with one refit, a grid of 128 by 128 with 16,000 rays took 1.4 s and 40 MB. One of 256 by 256 with 66,000 rays took 11 s and 270 MB, and one of 512 by 512 with 262,000 rays took two minutes and 2 GB. Smoothing adds about a tenth to the time, or up to nine tenths if the rays are only a few cells long.
+On one core, with one refit, a grid of 128 by 128 with 16,000 rays took 1.4 s and 40 MB. One of 256 by 256 with 66,000 rays took 11 s and 290 MB, and one of 512 by 512 with 262,000 rays took two minutes and 2 GB. Smoothing adds about a tenth to the time, or up to nine tenths if the rays are only a few cells long.
 
 ## Confirming a ray
 A ray that's set aside may have met a real flaw. Measure it again, and if it reads the same, list its position, counted from 0, as in `Options { confirmed: [18, 33, 41] }`. Order and repeats make no difference, and a position that no ray has is refused with `:bad_confirmed`, which says where in the list it is.
@@ -102,7 +102,7 @@ A confirmed ray is fitted with the same weight as any other, and is never withhe
 
 The usual number of rays are withheld, but from among the others, or fewer if too few of those can be. If more than three quarters of the rays that have something to add are confirmed, none is withheld. Whenever none is, the last pass is returned.
 
-**With three quarters or fewer confirmed, bad rays can still hide among the withheld ones.** Those are drawn from the rays that you haven't confirmed, and they choose the pass. If more than half of them have moderate errors, those go unnamed. So if you suspect many of the rest, set `withheld_share` to 0.
+**With three quarters or fewer confirmed, bad rays can still hide among the withheld ones.** Those are drawn from the rays that you haven't confirmed, and they choose the pass. If more than half of them have moderate errors, those go unnamed. Each reading counts as a ray here, so confirming one of two readings of every ray confirms only half. If you suspect many of the rays that are left, set `withheld_share` to 0.
 
 ## Measuring a ray more than once
 Rays with exactly the same two ends, either way round, are readings of one ray. Each keeps its own position and role, and counts in the coverage, but they don't vouch for each other. The ray is fitted once, to the mean of its fitted readings, and counts once among the rays that judge a mismatch. Its readings are withheld together or not at all, so the number withheld may be a little above the share.
