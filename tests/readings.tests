@@ -44,15 +44,19 @@ test "a tripled total that's repeated five times is still named, on at least 100
   expect caught >= 100
 }
 
+// Makes a row of unit cells, with an upright ray at each x that reads the total beside it.
+fn row_of(columns: Int, measured: [(F64, F64)]) -> Trunk {
+  Trunk {
+    grid: Grid.new(columns, 1, Point.new(0.0, 0.0), Point.new(F64(columns), 1.0)),
+    rays: measured.map(((x, _)) => ray(x, 0.0, x, 1.0)),
+    totals: measured.map(((_, total)) => total),
+  }
+}
+
 // Four cells in a row each have a ray to themselves. The first three read 1, and the last ray has
 // these readings.
 fn lone_ray(readings: [F64]) -> Trunk {
-  columns = [0.5, 1.5, 2.5] + List.filled(readings.size, 3.5)
-  Trunk {
-    grid: Grid.new(4, 1, Point.new(0.0, 0.0), Point.new(4.0, 1.0)),
-    rays: columns.map(x => ray(x, 0.0, x, 1.0)),
-    totals: [1.0, 1.0, 1.0] + readings,
-  }
+  row_of(4, [0.5, 1.5, 2.5].map(x => (x, 1.0)) + readings.map(total => (3.5, total)))
 }
 
 test "a ray that shares no cell is believed however often it's read, as far as the bounds allow" {
@@ -71,9 +75,25 @@ test "a second reading doesn't hide a misread one" {
   expect blames(found, [65]) and is_all_sound(found)
 }
 
+test "readings that are far apart are left out of the first fit, so one refit finds the right one" {
+  sound = Trunk(16, 20)
+  trunk = sound.mistyped(65, 3.0).read_again(65, sound.totals[65])
+  found = trunk.picture(wood, [], Options { smoothing: 0.5, max_refits: 1, seed: each(0..10) })
+  expect blames(found, [65]) and is_all_sound(found)
+}
+
 test "readings that are far apart are both set aside if nothing tells which is wrong" {
   found = lone_ray([1.0, each(3.0, 1000.0)]).picture()
   expect blames(found, [3, 4]) and found.cells[3] == :unknown
+}
+
+test "two readings that agree don't outvote a third, unless one is confirmed" {
+  row = lone_ray([1.0, 1.0, 3.0])
+  doubted = row.picture()
+  expect blames(doubted, [3, 4, 5]) and doubted.cells[3] == :unknown
+
+  found = row.picture(options: Options { confirmed: [3] })
+  expect blames(found, [5]) and found.cells[3] == :estimated(1.0)
 }
 
 test "the bounds or the user's word can tell which reading is wrong" {
@@ -105,6 +125,16 @@ test "readings are far apart beyond a quarter of their mean, or an eighth of a l
   expect blames(lone_ray([first, beyond]).picture(Bounds {}), [3, 4])
 }
 
+test "a large total is nine tenths of the way up the sizes" {
+  // It's 2 here. A step down it's 1, and a step up it's 4.
+  others = List.filled_by(7, column => (F64(column) + 0.5, 1.0)) + [(7.5, 2.0), (8.5, 4.0)]
+  within = row_of(10, others + [(9.5, 0.25), (9.5, 0.5)]).picture()
+  expect blames(within, []) and within.cells[9] == :estimated(0.375)
+
+  beyond = row_of(10, others + [(9.5, 0.25), (9.5, 0.501)]).picture()
+  expect blames(beyond, [9, 10]) and beyond.cells[9] == :unknown
+}
+
 test "readings aren't far apart within the tolerance times a typical total" {
   options = Options { tolerance: 0.5 }
   expect blames(lone_ray([1.0, 0.5]).picture(options: options), [])
@@ -130,6 +160,30 @@ test "each reading counts in the coverage" {
   trunk = Trunk(8, 8)
   expect trunk.both_ways().picture().coverage.map(it => Int(it.rays))
     == trunk.picture().coverage.map(it => 2 * it.rays)
+}
+
+test "each reading counts toward the three quarters that stop rays being withheld" {
+  (repeats, withheld) = each((9, 2), (10, 0))
+  row = row_of(1, [0.2, 0.4, 0.6].map(x => (x, 1.0)) + List.filled(repeats, (0.8, 1.0)))
+  found = row.picture(options: Options { confirmed: List.filled_by(repeats, at => 3 + at) })
+  expect rays_with(found, :withheld).size == withheld and found.disagreeing == []
+}
+
+test "each reading counts toward a typical total" {
+  // The first total is 1.1 short of its least, and a typical total is 8 or 2.
+  (repeats, named) = each((4, List<Size>()), (3, [0]))
+  row = row_of(4, [(0.5, 0.9), (1.5, 2.0), (2.5, 2.0)] + List.filled(repeats, (3.5, 8.0)))
+  found = row.picture(Bounds { low: 2.0 }, [], Options { tolerance: 0.25 })
+  expect found.disagreeing == named and found.rays[0].role == :fitted
+}
+
+test "a ray that's read three times counts once toward the guess for an unknown cell" {
+  var row = row_of(3, [(0.5, 1.0), (0.5, 1.0), (0.5, 1.0), (1.5, 3.0)])
+  row.rays.push(ray(1.0, 0.5, 3.0, 0.5))
+  row.totals.push(1e6)
+  found = row.picture()
+  expect blames(found, [4]) and found.cells == [:estimated(1.0), :estimated(3.0), :unknown]
+  expect found.rays[4].predicted == 5.0
 }
 
 type Sensors = Int where 6 <= it <= 14
