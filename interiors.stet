@@ -81,7 +81,7 @@ pub fn reconstruct(
       and bounds.is_valid()
       and options.problem() is none
       and equations.are_usable(grid, known)
-      and options.confirmed.all(ray => 0 <= ray < rays.size))
+      and options.confirmed.all(reading => 0 <= reading < rays.size))
 
   claim if succeeds { result.cells.size == grid.cell_count() }
 
@@ -112,8 +112,8 @@ pub fn reconstruct(
   claim if succeeds {
     every at, cell in result.cells {
       cell is :known(_)
-        or (cell is :estimated(_)) == any ray, report in result.rays {
-          report.role == :fitted and tracing.crosses(grid, rays[ray], at)
+        or (cell is :estimated(_)) == any reading, report in result.rays {
+          report.role == :fitted and tracing.crosses(grid, rays[reading], at)
         }
     }
   }
@@ -122,8 +122,10 @@ pub fn reconstruct(
   // refits, there are none of those.
   claim if succeeds {
     every at, cell in result.cells {
-      every ray, report in result.rays {
-        if cell is :unknown and tracing.crosses(grid, rays[ray], at) { report.role == :set_aside }
+      every reading, report in result.rays {
+        if cell is :unknown and tracing.crosses(grid, rays[reading], at) {
+          report.role == :set_aside
+        }
       }
     }
   }
@@ -134,14 +136,14 @@ pub fn reconstruct(
 
   // A confirmed ray is never left out, and is fitted if it crosses a cell that isn't known.
   claim if succeeds {
-    every ray in options.confirmed { result.rays[ray].role is :fitted | :no_free_cell }
+    every reading in options.confirmed { result.rays[reading].role is :fitted | :no_free_cell }
   }
 
   claim if succeeds {
-    every ray in options.confirmed {
+    every reading in options.confirmed {
       every at, cell in result.cells {
-        if cell is not :known(_) and tracing.crosses(grid, rays[ray], at) {
-          result.rays[ray].role == :fitted
+        if cell is not :known(_) and tracing.crosses(grid, rays[reading], at) {
+          result.rays[reading].role == :fitted
         }
       }
     }
@@ -157,9 +159,9 @@ pub fn reconstruct(
 
   // No reading of a ray is withheld while another reading of it is fitted.
   claim if succeeds {
-    every ray, report in result.rays {
+    every reading, report in result.rays {
       every other, again in result.rays {
-        if rays[ray].has_same_ends(rays[other]) and report.role == :withheld {
+        if rays[reading].has_same_ends(rays[other]) and report.role == :withheld {
           again.role != :fitted
         }
       }
@@ -168,8 +170,8 @@ pub fn reconstruct(
 
   // No ray is dropped in silence, and each one that's named is named once, in rising order.
   claim if succeeds {
-    every ray, report in result.rays {
-      if report.role == :set_aside { result.disagreeing.has(ray) }
+    every reading, report in result.rays {
+      if report.role == :set_aside { result.disagreeing.has(reading) }
     }
   }
 
@@ -181,12 +183,12 @@ pub fn reconstruct(
   // if it can be.
   claim if succeeds {
     spec checked = Survey(grid, known_values(grid, known), rays, totals)
-    every ray in ruled_out(checked, bounds, options.disagreement_factor, options.tolerance) {
-      result.disagreeing.has(ray)
+    every reading in ruled_out(checked, bounds, options.disagreement_factor, options.tolerance) {
+      result.disagreeing.has(reading)
         and if options.max_refits > 0
-            and not options.confirmed.has(ray)
-            and roles.shares_a_cell(checked.equations, grid.cell_count(), ray) {
-              result.rays[ray].role == :set_aside
+            and not options.confirmed.has(reading)
+            and roles.shares_a_cell(checked.equations, grid.cell_count(), reading) {
+              result.rays[reading].role == :set_aside
             }
     }
   }
@@ -254,8 +256,8 @@ fn report_on(survey: Survey, attempt: Attempt) -> Reconstruction {
   claim result.rays.map(report => report.role) == attempt.roles
   claim every at, cell in result.cells {
     cell is :known(_)
-      or (cell is :estimated(_)) == any ray, report in result.rays {
-        report.role == :fitted and tracing.crosses(survey.grid, survey.rays[ray], at)
+      or (cell is :estimated(_)) == any reading, report in result.rays {
+        report.role == :fitted and tracing.crosses(survey.grid, survey.segments[reading], at)
       }
   }
 
@@ -266,8 +268,8 @@ fn report_on(survey: Survey, attempt: Attempt) -> Reconstruction {
       survey.grid.cell_count(),
       at => cell_of(survey.known[at], fitted[at], values[at]),
     ),
-    coverage: coverages.coverage(survey.grid, survey.rays),
-    rays: List.filled_by(survey.rays.size, at => RayReport {
+    coverage: coverages.coverage(survey.grid, survey.segments),
+    rays: List.filled_by(survey.segments.size, at => RayReport {
       role: attempt.roles[at],
       predicted: survey.equations[at].predict(values),
     }),
@@ -277,9 +279,9 @@ fn report_on(survey: Survey, attempt: Attempt) -> Reconstruction {
   }
 }
 
-fn cell_of(given: F64?, fitted_rays: Int, estimate: F64) -> Cell {
+fn cell_of(given: F64?, fitted_readings: Int, estimate: F64) -> Cell {
   if given is some(value) { return :known(value) }
-  if fitted_rays == 0 { :unknown } else { :estimated(estimate) }
+  if fitted_readings == 0 { :unknown } else { :estimated(estimate) }
 }
 
 fn check_rays(rays: [Ray]) fails Problem {
@@ -292,7 +294,9 @@ fn check_totals(totals: [F64], ray_count: Size) fails Problem {
 }
 
 fn check_confirmed(confirmed: [Int], ray_count: Size) fails Problem {
-  if confirmed.find_where(ray => not (0 <= ray < ray_count)) is some(at) { fail :bad_confirmed(at) }
+  if confirmed.find_where(reading => not (0 <= reading < ray_count)) is some(at) {
+    fail :bad_confirmed(at)
+  }
 }
 
 // Says that the passes were made from the fitted rays alone, that the errors are those passes' on
@@ -333,8 +337,8 @@ spec fn shows(found: Reconstruction, survey: Survey, picture: [F64]) -> Bool {
     and (every at, cell in found.cells {
       if cell is :estimated(value) { identical(value, picture[at]) }
     })
-    and every ray, report in found.rays {
-      survey.equations[ray].predict(picture) returns _
-        and identical(report.predicted, survey.equations[ray].predict(picture))
+    and every reading, report in found.rays {
+      survey.equations[reading].predict(picture) returns _
+        and identical(report.predicted, survey.equations[reading].predict(picture))
     }
 }

@@ -33,7 +33,7 @@ pub proof fn only_fitted_totals_make_the_picture(
     // The passes see nothing but the fitted equations, and those are the same.
     same_equations(grid, known_values(grid, known), rays, totals, others, used, :fitted)
 
-    prove every ray, report in first.rays { report.role == second.rays[ray].role }
+    prove every reading, report in first.rays { report.role == second.rays[reading].role }
     prove every at, cell in first.cells { (cell is :unknown) == (second.cells[at] is :unknown) }
     same_estimates(
       first,
@@ -89,8 +89,8 @@ pub proof fn set_aside_totals_have_no_part(
 spec fn roles_of(found: Reconstruction) -> [Role] { found.rays.map(report => report.role) }
 
 spec fn agree_on(wanted: Role, roles: [Role], totals: [F64], others: [F64]) -> Bool {
-  totals.size == roles.size and others.size == roles.size and every ray, role in roles {
-    if role == wanted { identical(totals[ray], others[ray]) }
+  totals.size == roles.size and others.size == roles.size and every reading, role in roles {
+    if role == wanted { identical(totals[reading], others[reading]) }
   }
 }
 

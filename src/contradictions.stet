@@ -13,7 +13,7 @@ const noise_share = 0.125
 pub data Range { low: F64, high: F64 }
 
 pub fn ranges_of(survey: Survey, bounds: Bounds, tolerance: F64) -> List<Range> {
-  claim result.size == survey.rays.size
+  claim result.size == survey.segments.size
 
   // A reading near 0 has noise too. A typical total is no measure of that, since it's nothing but
   // noise if most rays cross air.
@@ -35,10 +35,10 @@ pub spec fn leaves_no_contradiction(
   if not (options.disagreement_factor.is_finite() and options.tolerance.is_finite()) { return true }
   if not ranges_of(survey, bounds, options.tolerance) returns _ { return false }
   ranges = ranges_of(survey, bounds, options.tolerance)
-  every ray, line in survey.rays {
-    every other, again in survey.rays {
-      if line.has_same_ends(again) and are_apart(ranges, ray, other) {
-        named.has(ray) or named.has(other)
+  every reading, ray in survey.segments {
+    every other, again in survey.segments {
+      if ray.has_same_ends(again) and are_apart(ranges, reading, other) {
+        named.has(reading) or named.has(other)
       }
     }
   }
@@ -51,7 +51,7 @@ pub fn with_contradicted(
   bounds: Bounds,
   options: Options,
 ) -> List<Size> {
-  claim every ray in suspects { result.has(ray) }
+  claim every reading in suspects { result.has(reading) }
   claim leaves_no_contradiction(result, survey, bounds, options)
 
   if not (options.disagreement_factor.is_finite() and options.tolerance.is_finite()) {
@@ -61,11 +61,11 @@ pub fn with_contradicted(
   ranges = ranges_of(survey, bounds, options.tolerance)
   (suspected, believed) = (Set.of(suspects), Set.of(options.confirmed))
   var named = copy suspects
-  for done, readings in survey.readings {
-    invariant every earlier in survey.readings[..done] {
-      every ray in earlier {
+  for done, readings in survey.readings_by_ray {
+    invariant every earlier in survey.readings_by_ray[..done] {
+      every reading in earlier {
         every other in earlier {
-          if are_apart(ranges, ray, other) { named.has(ray) or named.has(other) }
+          if are_apart(ranges, reading, other) { named.has(reading) or named.has(other) }
         }
       }
     }
@@ -85,30 +85,30 @@ fn contradicted(
   suspected: Set<Size>,
   believed: Set<Int>,
 ) -> List<Size> {
-  claim every ray in readings {
+  claim every reading in readings {
     every other in readings {
-      if are_apart(ranges, ray, other) {
-        result.has(ray) or result.has(other) or suspected.has(ray) or suspected.has(other)
+      if are_apart(ranges, reading, other) {
+        result.has(reading) or result.has(other) or suspected.has(reading) or suspected.has(other)
       }
     }
   }
 
   if readings.size == 1 { return [] }
 
-  confirmed = Overlap(readings.filter(ray => believed.has(ray)), ranges)
+  confirmed = Overlap(readings.filter(reading => believed.has(reading)), ranges)
   var overruled = List<Size>(), left = List<Size>()
-  for done, ray in readings {
+  for done, reading in readings {
     invariant every seen in readings[..done] {
       suspected.has(seen) or overruled.has(seen) or left.has(seen)
     }
 
-    if suspected.has(ray) { continue }
-    is_overruled = not believed.has(ray) and confirmed.misses(ranges[ray])
-    if is_overruled { overruled.push(ray) } else { left.push(ray) }
+    if suspected.has(reading) { continue }
+    is_overruled = not believed.has(reading) and confirmed.misses(ranges[reading])
+    if is_overruled { overruled.push(reading) } else { left.push(reading) }
   }
 
   unsettled = Overlap(left, ranges)
-  overruled + left.filter(ray => unsettled.misses(ranges[ray]))
+  overruled + left.filter(reading => unsettled.misses(ranges[reading]))
 }
 
 spec fn are_apart(ranges: [Range], lower: Int, higher: Int) -> Bool {
@@ -123,13 +123,13 @@ spec fn are_apart(ranges: [Range], lower: Int, higher: Int) -> Bool {
 type Overlap { highest_low: F64, lowest_high: F64 }
 
 fn Overlap.new(readings: [Size], ranges: [Range]) -> Overlap {
-  claim every ray in readings { not ranges[ray].low > result.highest_low }
+  claim every reading in readings { not ranges[reading].low > result.highest_low }
   claim not result.highest_low.is_nan()
 
   var overlap = Overlap { highest_low: -F64.infinity(), lowest_high: F64.infinity() }
-  for ray in readings {
-    if ranges[ray].low > overlap.highest_low { overlap.highest_low = ranges[ray].low }
-    if ranges[ray].high < overlap.lowest_high { overlap.lowest_high = ranges[ray].high }
+  for reading in readings {
+    if ranges[reading].low > overlap.highest_low { overlap.highest_low = ranges[reading].low }
+    if ranges[reading].high < overlap.lowest_high { overlap.lowest_high = ranges[reading].high }
   }
 
   overlap

@@ -6,8 +6,8 @@
 // one cell, that cell is to blame and not the ray, unless the bounds rule out any such flaw.
 
 import sorted
-import ./equations { Equation, Survey, count_rays, mean_readings }
-import ./roles { Role, count_fitted, equations_with, rays_with }
+import ./equations { Equation, Survey, count_readings, mean_readings }
+import ./roles { Role, count_fitted, equations_with, readings_with }
 import ./solver { Bounds, evened }
 
 // A wrong cell throws each of its rays off in proportion to that ray's length in it, and the
@@ -29,7 +29,7 @@ const bounds_factor = 2.0
 const leaning_share = 0.02
 
 // A ray that disagrees unless a cell is to blame, and the mismatch that's left to explain.
-type Suspect { ray: Size, miss: F64 }
+type Suspect { reading: Size, miss: F64 }
 
 // A pass ends on one group of directions, and a failed view in that group drags the whole picture
 // its way. Every ray is then far off, so none stands out until that's undone. Any other picture is
@@ -42,9 +42,9 @@ pub fn picture_to_judge_by(
 ) -> List<F64> {
   fitted = mean_readings(equations_with(survey.equations, roles, :fitted))
   limit = leaning_share * typical_total(survey.equations, bounds)
-  misses = fitted.map(ray => ray.mismatch(values))
+  misses = fitted.map(mean => mean.mismatch(values))
   lean = misses.count(miss => miss > limit) - misses.count(miss => miss < -limit)
-  leans = 2 * lean.abs() > fitted.count(ray => ray.total != 0.0)
+  leans = 2 * lean.abs() > fitted.count(mean => mean.total != 0.0)
   if leans { evened(fitted, bounds, values) } else { copy values }
 }
 
@@ -57,7 +57,7 @@ pub fn disagreeing(
   factor: F64,
   tolerance: F64,
 ) -> List<Size> {
-  claim every ray in ruled_out(survey, bounds, factor, tolerance) { result.has(ray) }
+  claim every reading in ruled_out(survey, bounds, factor, tolerance) { result.has(reading) }
 
   failed = ruled_out(survey, bounds, factor, tolerance)
   (failed + out_of_line(survey, bounds, roles, values, factor, tolerance, Set.of(failed))).sorted()
@@ -66,13 +66,13 @@ pub fn disagreeing(
 // Returns the rays whose totals are too small or too large for the bounds, as a dead or stuck
 // sensor's are. No picture and no other ray can clear them.
 pub fn ruled_out(survey: Survey, bounds: Bounds, factor: F64, tolerance: F64) -> List<Size> {
-  claim every ray in result { ray < survey.equations.size }
+  claim every reading in result { reading < survey.equations.size }
 
   if not (factor.is_finite() and tolerance.is_finite()) { return [] }
 
   allowed = tolerance * typical_total(survey.equations, bounds)
-  List.filled_by(survey.equations.size, ray => Size(ray)).filter(ray => {
-    equation = survey.equations[ray]
+  List.filled_by(survey.equations.size, reading => Size(reading)).filter(reading => {
+    equation = survey.equations[reading]
     (is_far_below(equation, bounds) and equation.total_at(bounds.low) - equation.total > allowed)
       or (is_far_above(equation, bounds)
         and equation.total - equation.total_at(bounds.high) > allowed)
@@ -104,36 +104,41 @@ fn out_of_line(
   misses = equations.map(equation => equation.mismatch(values).abs())
   typical = typical_total(equations, bounds)
   allowed_anywhere = max(factor * usual_miss(survey, misses, roles), tolerance * typical)
-  rays = List.filled_by(equations.size, ray => Size(ray)).filter(ray => not failed.has(ray))
+  judged = List
+    .filled_by(equations.size, reading => Size(reading))
+    .filter(reading => not failed.has(reading))
   lone = lone_repeats(survey)
-  suspects = rays
-    .filter(ray => misses[ray] > allowed_anywhere)
+  suspects = judged
+    .filter(reading => misses[reading] > allowed_anywhere)
     .filter(
-      ray => not lone.has(ray) or miss_beyond_bounds(equations[ray], bounds) > allowed_anywhere
+      reading => not lone.has(reading)
+        or miss_beyond_bounds(equations[reading], bounds) > allowed_anywhere
     )
-    .map(ray => Suspect { ray, miss: miss_beyond_resolution(survey, ray, values) })
+    .map(reading => Suspect { reading, miss: miss_beyond_resolution(survey, reading, values) })
     .filter(suspect => suspect.miss > allowed_anywhere)
 
   wild_miss = max(allowed_anywhere, wild_tolerance * typical)
   impossible = Set.of(
-    suspects.map(it => it.ray).filter(ray => miss_beyond_bounds(equations[ray], bounds) > wild_miss)
+    suspects
+      .map(it => it.reading)
+      .filter(reading => miss_beyond_bounds(equations[reading], bounds) > wild_miss)
   )
 
   // A wild total says nothing about a cell, so the others are judged again without it.
-  var witnesses = rays.filter(ray => not impossible.has(ray))
+  var witnesses = judged.filter(reading => not impossible.has(reading))
   loop {
     decreases witnesses.size
 
-    best_first = survey.once_each(witnesses).sorted_by(ray => misses[ray])
+    best_first = survey.once_each(witnesses).sorted_by(reading => misses[reading])
     usual_in_cell = medians_by_cell(equations, best_first, misses, values.size)
     named = suspects.filter(it => {
-      impossible.has(it.ray)
-        or equations[it.ray].cells.all(cell => it.miss > cell_factor * usual_in_cell[cell])
+      impossible.has(it.reading)
+        or equations[it.reading].cells.all(cell => it.miss > cell_factor * usual_in_cell[cell])
     })
 
-    wild = Set.of(named.filter(it => it.miss > wild_miss).map(it => it.ray))
-    trusted = witnesses.filter(ray => not wild.has(ray))
-    if trusted.size == witnesses.size { return named.map(it => it.ray) }
+    wild = Set.of(named.filter(it => it.miss > wild_miss).map(it => it.reading))
+    trusted = witnesses.filter(reading => not wild.has(reading))
+    if trusted.size == witnesses.size { return named.map(it => it.reading) }
     witnesses = trusted
   }
 }
@@ -141,7 +146,7 @@ fn out_of_line(
 // Returns the rays that are wildly off from even a uniform picture, apart from those whose totals
 // are ruled out. Where rays are few, a fit that included one would be so spoiled that it no longer
 // stood out.
-pub fn wild_rays(
+pub fn wild_readings(
   survey: Survey,
   bounds: Bounds,
   roles: [Role],
@@ -169,8 +174,8 @@ pub fn borne_out(survey: Survey, wild: [Size], roles: [Role], values: [F64]) -> 
   uniform = uniform_picture(survey)
   fitted = count_fitted(survey.equations, roles, values.size)
   found = List.filled_by(values.size, at => if fitted[at] > 0 { values[at] } else { uniform[at] })
-  wild.filter(ray => {
-    equation = survey.equations[ray]
+  wild.filter(reading => {
+    equation = survey.equations[reading]
     equation.cells.any(cell => fitted[cell] == 0)
       and equation.mismatch(found).abs()
         <= (1.0 - borne_out_share) * equation.mismatch(uniform).abs()
@@ -185,9 +190,12 @@ fn uniform_picture(survey: Survey) -> List<F64> {
 // A picture predicts the rays that made it better than it does others, so this takes the worst of
 // the medians.
 fn usual_miss(survey: Survey, misses: [F64], roles: [Role]) -> F64 {
-  var usual = median(survey.readings.map(readings => misses[readings[0]]))
+  var usual = median(survey.readings_by_ray.map(readings => misses[readings[0]]))
   for role in [Role.fitted, Role.withheld] {
-    usual = max(usual, median(survey.once_each(rays_with(roles, role)).map(ray => misses[ray])))
+    usual = max(
+      usual,
+      median(survey.once_each(readings_with(roles, role)).map(reading => misses[reading])),
+    )
   }
 
   usual
@@ -196,9 +204,9 @@ fn usual_miss(survey: Survey, misses: [F64], roles: [Role]) -> F64 {
 // Returns the readings of the rays that were read more than once, but share no free cell with
 // another ray. No picture can speak against those, since it has only their word for their cells.
 fn lone_repeats(survey: Survey) -> Set<Size> {
-  firsts = survey.readings.map(readings => readings[0])
-  counts = count_rays(survey.equations, firsts, survey.grid.cell_count())
-  lone = survey.readings.filter(readings => {
+  firsts = survey.readings_by_ray.map(readings => readings[0])
+  counts = count_readings(survey.equations, firsts, survey.grid.cell_count())
+  lone = survey.readings_by_ray.filter(readings => {
     cells = survey.equations[readings[0]].cells
     readings.size > 1 and not cells.is_empty() and cells.all(cell => counts[cell] == 1)
   })
@@ -230,7 +238,7 @@ fn miss_beyond_resolution(survey: Survey, at: Size, values: [F64]) -> F64 {
   equation = survey.equations[at]
   var lowest = equation.mismatch(values), highest = lowest
   for side in [-0.5, 0.5] {
-    moved = survey.rays[at].moved(
+    moved = survey.segments[at].moved(
       -side * equation.direction.sin() * survey.grid.cell_width(),
       side * equation.direction.cos() * survey.grid.cell_height(),
     )
@@ -258,11 +266,14 @@ fn medians_by_cell(
   misses: [F64],
   cell_count: Size,
 ) -> List<F64> {
-  counts = count_rays(equations, best_first, cell_count)
+  counts = count_readings(equations, best_first, cell_count)
   var medians = List.filled(cell_count, 0.0), passed = List.filled(cell_count, 0)
-  for ray in best_first {
-    for cell in equations[ray].cells {
-      if counts[cell] > 1 and passed[cell] == (counts[cell] - 1) / 2 { medians[cell] = misses[ray] }
+  for reading in best_first {
+    for cell in equations[reading].cells {
+      if counts[cell] > 1 and passed[cell] == (counts[cell] - 1) / 2 {
+        medians[cell] = misses[reading]
+      }
+
       passed[cell] += 1
     }
   }

@@ -34,8 +34,8 @@ fn Scene.is_same_ray(self, at: Size, other: Size) -> Bool {
   @rays[other] == @rays[at] or @rays[other] == Ray { from: @rays[at].to, to: @rays[at].from }
 }
 
-fn Scene.firsts(self, rays: [Size]) -> List<Size> {
-  rays.filter(at => not rays.any(other => other < at and @is_same_ray(at, other)))
+fn Scene.firsts(self, readings: [Size]) -> List<Size> {
+  readings.filter(at => not readings.any(other => other < at and @is_same_ray(at, other)))
 }
 
 fn Scene.free_cells(self, at: Size) -> List<Size> {
@@ -445,7 +445,7 @@ test "the rays that are wild are those that the model names" (seed: Int) {
     }
 
     (factor, tolerance) = (pick(edit rng, [1.0, 2.0, 6.0]), pick(edit rng, [0.0, 0.02, 5.0]))
-    wild = wild_rays(scene.survey(), scene.bounds, scene.roles, factor, tolerance)
+    wild = wild_readings(scene.survey(), scene.bounds, scene.roles, factor, tolerance)
     failed = scene.too_small_or_large(tolerance)
     expect not failed.any(at => wild.has(at))
     expect_above(wild, judged.excesses(factor, max(tolerance, 3.0), failed), failed)
@@ -463,12 +463,12 @@ test "a ray is wild if it's off by more than three typical totals, or a higher t
   )
 
   scene = apart([2.0, 2.0, 2.0, total])
-  expect wild_rays(scene.survey(), scene.bounds, scene.roles, 6.0, tolerance).has(3) == is_wild
+  expect wild_readings(scene.survey(), scene.bounds, scene.roles, 6.0, tolerance).has(3) == is_wild
 }
 
 test "a ray that's alone in its role can still be wild" {
   (rest, alone) = each((Role.fitted, Role.withheld), (Role.withheld, Role.fitted))
-  expect wild_rays(
+  expect wild_readings(
     apart([2.0, 2.0, 2.0, 99.0]).survey(),
     Bounds {},
     [rest, rest, rest, alone],

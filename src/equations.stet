@@ -29,22 +29,26 @@ pub type Equation {
 // each reading pulled on the picture, a misread ray could outweigh the others by being repeated.
 pub data MeanReading { equation: read Equation, total: F64 }
 
-// The checked input, with an equation for each ray.
+// The checked input. Each ray that the user lists is a reading, and those with the same ends are
+// readings of one ray. In the code, a `reading` is a position in the user's list, and a `ray` or a
+// `segment` is a `Ray`.
 pub type Survey {
   pub readonly grid: Grid,
   pub readonly known: List<F64?>,
-  pub readonly rays: List<Ray>,
+
+  // These have an item for each reading.
+  pub readonly segments: List<Ray>,
   pub readonly equations: List<Equation>,
 
-  // The positions of each ray's readings, of which there's usually one.
-  pub readonly readings: List<List<Size>>,
-} where known.size == grid.cell_count() and equations.size == rays.size
-  claim are_readings_of(@rays, @readings)
+  // This has an item for each ray, which lists its readings. There's usually just one.
+  pub readonly readings_by_ray: List<List<Size>>,
+} where known.size == grid.cell_count() and equations.size == segments.size
+  claim are_readings_of(@segments, @readings_by_ray)
 
   // An equation lists the free cells that its ray crosses.
-  claim every ray, equation in @equations {
+  claim every reading, equation in @equations {
     every cell, value in @known {
-      equation.lists(cell) == (value is none and crosses(@grid, @rays[ray], cell))
+      equation.lists(cell) == (value is none and crosses(@grid, @segments[reading], cell))
     }
   }
 
@@ -52,21 +56,21 @@ pub fn Survey.new(grid: Grid, take known: List<F64?>, rays: [Ray], totals: [F64]
   require known.size == grid.cell_count(), totals.size == rays.size
   require rays.all(ray => ray.is_in_range())
 
-  // A ray's equation has its own total, and no other.
+  // A reading's equation has its own total, and no other.
   claim every at, equation in result.equations {
     identical(equation, Equation(grid, known, rays[at], totals[at]))
   }
 
   equations = List.filled_by(rays.size, at => Equation(grid, known, rays[at], totals[at]))
-  Survey { grid, known, rays, equations, readings: group_readings(rays) }
+  Survey { grid, known, segments: rays, equations, readings_by_ray: group_readings(rays) }
 }
 
 // Returns the first of each ray's readings among those given, so that it isn't counted twice.
 pub fn Survey.once_each(self, given: [Size]) -> List<Size> {
-  var is_given = List.filled(@rays.size, false)
-  for ray in given { is_given[ray] = true }
+  var is_given = List.filled(@segments.size, false)
+  for reading in given { is_given[reading] = true }
 
-  @readings.filter_map(readings => readings.first_where(ray => is_given[ray]))
+  @readings_by_ray.filter_map(readings => readings.first_where(reading => is_given[reading]))
 }
 
 // Returns each cell's known value, if it has one, row by row.
@@ -151,8 +155,8 @@ pub spec fn Equation.lists(self, cell: Int) -> Bool {
   any listed in @cells { listed == cell }
 }
 
-pub spec fn is_in_cell(equations: [Equation], ray: Int, cell: Int) -> Bool {
-  0 <= ray < equations.size and equations[ray].lists(cell)
+pub spec fn is_in_cell(equations: [Equation], reading: Int, cell: Int) -> Bool {
+  0 <= reading < equations.size and equations[reading].lists(cell)
 }
 
 // Returns the total that the ray would have if the free cells had these values.
@@ -165,17 +169,17 @@ pub fn Equation.mismatch(self, values: [F64]) -> F64 { @total - @predict(values)
 pub fn MeanReading.mismatch(self, values: [F64]) -> F64 { @total - @equation.predict(values) }
 
 pub fn mean_readings(equations: [read Equation]) -> List<MeanReading> {
-  claim every ray in result {
-    any equation in equations { identical(equation, ray.equation) }
+  claim every mean in result {
+    any equation in equations { identical(equation, mean.equation) }
   }
 
-  var rays = List<MeanReading>()
+  var means = List<MeanReading>()
   for readings in group_readings(equations.map(equation => equation.ray)) {
     total = math.sum_of(readings, at => equations[at].total) / F64(readings.size)
-    rays.push(MeanReading { equation: equations[readings[0]], total })
+    means.push(MeanReading { equation: equations[readings[0]], total })
   }
 
-  rays
+  means
 }
 
 // Returns the value that would match the total if all the ray's free cells had it, if there are
@@ -204,15 +208,15 @@ pub fn Equation.tally(self, amount: Int, edit counts: [Int]) {
   for crossed in @cells { counts[crossed] += amount }
 }
 
-// Returns how many of the chosen rays cross each free cell.
-pub fn count_rays(equations: [Equation], chosen: [Size], cell_count: Size) -> List<Int> {
+// Returns how many of the chosen readings cross each free cell.
+pub fn count_readings(equations: [Equation], chosen: [Size], cell_count: Size) -> List<Int> {
   claim result.size == cell_count
   claim every cell, count in result {
-    count == chosen.count(ray => is_in_cell(equations, ray, cell))
+    count == chosen.count(reading => is_in_cell(equations, reading, cell))
   }
 
   var counts = List.filled(cell_count, 0)
-  for ray in chosen { equations[ray].tally(1, edit counts) }
+  for reading in chosen { equations[reading].tally(1, edit counts) }
 
   counts
 }

@@ -13,7 +13,7 @@ test "a known cell counts toward the total, and takes no share of a mismatch" {
   var sums = [1.0; 3]
   equation.spread(0.5, edit sums)
   expect sums == [2.0, 1.0, 1.5]
-  expect count_rays([equation], [0], 3) == [1, 0, 1]
+  expect count_readings([equation], [0], 3) == [1, 0, 1]
 }
 
 test "a cell may be given twice, but not with two values" {

@@ -5,7 +5,7 @@
 // that the neighbors are cleared.
 
 import ./contradictions { leaves_no_contradiction, with_contradicted }
-import ./disagreement { borne_out, disagreeing, picture_to_judge_by, ruled_out, wild_rays }
+import ./disagreement { borne_out, disagreeing, picture_to_judge_by, ruled_out, wild_readings }
 import ./equations { Survey }
 import ./options { Options }
 import ./passes { Fit, best_pass, is_best }
@@ -22,14 +22,14 @@ pub spec fn Attempt.comes_from(self, survey: Survey, bounds: Bounds, options: Op
 }
 
 // Says that these rays disagree, and that they're set aside if the options and other rays allow it.
-spec fn Attempt.blames(self, rays: [Size], survey: Survey, options: Options) -> Bool {
-  every ray in rays {
-    ray < @roles.size
-      and @disagreeing.has(ray)
+spec fn Attempt.blames(self, readings: [Size], survey: Survey, options: Options) -> Bool {
+  every reading in readings {
+    reading < @roles.size
+      and @disagreeing.has(reading)
       and if options.max_refits > 0
-          and not options.confirmed.has(ray)
-          and shares_a_cell(survey.equations, survey.grid.cell_count(), ray) {
-            @roles[ray] == :set_aside
+          and not options.confirmed.has(reading)
+          and shares_a_cell(survey.equations, survey.grid.cell_count(), reading) {
+            @roles[reading] == :set_aside
           }
   }
 }
@@ -42,16 +42,16 @@ pub fn Attempt.named(self) -> List<Size> {
 
   disagree = Set.of(@disagreeing)
   var named = List<Size>()
-  for ray, role in @roles {
-    if role == :set_aside or disagree.has(ray) { named.push(ray) }
+  for reading, role in @roles {
+    if role == :set_aside or disagree.has(reading) { named.push(reading) }
   }
 
   named
 }
 
 pub spec fn Attempt.is_reported_by(self, named: [Size]) -> Bool {
-  (every ray in named { ray < @roles.size }) and every ray, role in @roles {
-    named.has(ray) == (role == :set_aside or @disagreeing.has(ray))
+  (every reading in named { reading < @roles.size }) and every reading, role in @roles {
+    named.has(reading) == (role == :set_aside or @disagreeing.has(reading))
   }
 }
 
@@ -66,7 +66,7 @@ pub fn settle(survey: Survey, bounds: Bounds, options: Options) -> Attempt {
 
   claim if options.max_refits == 0 { not result.roles.has(:set_aside) }
   claim believes(survey.equations, options.confirmed, result.roles)
-  claim keeps_readings_together(survey.rays, result.roles)
+  claim keeps_readings_together(survey.segments, result.roles)
 
   spec failed = ruled_out(survey, bounds, options.disagreement_factor, options.tolerance)
   claim result.blames(failed, survey, options)
@@ -93,7 +93,7 @@ pub fn settle(survey: Survey, bounds: Bounds, options: Options) -> Attempt {
       believes(survey.equations, options.confirmed, attempt.roles)
     }
 
-    invariant every attempt in tried { keeps_readings_together(survey.rays, attempt.roles) }
+    invariant every attempt in tried { keeps_readings_together(survey.segments, attempt.roles) }
     invariant every attempt in tried { attempt.comes_from(survey, bounds, options) }
     invariant every attempt in tried { attempt.blames(failed, survey, options) }
     invariant every attempt in tried {
@@ -129,12 +129,12 @@ fn first_attempt(survey: Survey, bounds: Bounds, options: Options) -> Attempt {
   if options.max_refits == 0 { return attempt_with(survey, roles, bounds, options) }
 
   failed = ruled_out(survey, bounds, options.disagreement_factor, options.tolerance)
-  wild = wild_rays(survey, bounds, roles, options.disagreement_factor, options.tolerance)
+  wild = wild_readings(survey, bounds, roles, options.disagreement_factor, options.tolerance)
   attempt = attempt_without(failed + wild, survey, bounds, options)
   cleared = Set.of(borne_out(survey, wild, attempt.roles, attempt.fit.values))
   if cleared.is_empty() { return attempt }
 
-  still_wild = wild.filter(ray => not cleared.has(ray))
+  still_wild = wild.filter(reading => not cleared.has(reading))
   attempt_without(failed + still_wild, survey, bounds, options)
 }
 
@@ -156,7 +156,7 @@ fn attempt_with(
 ) -> Attempt {
   // Every fit is made here, including those that aren't returned.
   proved require believes(survey.equations, options.confirmed, roles)
-  proved require keeps_readings_together(survey.rays, roles)
+  proved require keeps_readings_together(survey.segments, roles)
 
   fit = best_pass(survey.equations, roles, survey.grid, bounds, options)
   Attempt { disagreeing: judge(survey, bounds, roles, fit.values, options), roles, fit }

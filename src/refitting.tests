@@ -2,7 +2,7 @@ import random
 import ../tests/surveys { casting, measure_discs, square, views, with_noise }
 import ./equations { known_values }
 import ./grid { Grid, Point }
-import ./roles { rays_with }
+import ./roles { readings_with }
 import ./tracing { Ray }
 
 // Makes a survey of a row of unit cells, from where each ray starts and ends and its total. They're
@@ -19,7 +19,7 @@ fn along_row(columns: Int, measured: [(F64, F64, F64)]) -> Survey {
 
 fn first_set_aside(survey: Survey, options: Options) -> List<Size> {
   attempt = first_attempt(survey, Bounds {}, Options { ..options, withheld_share: 0.0 })
-  rays_with(attempt.roles, :set_aside)
+  readings_with(attempt.roles, :set_aside)
 }
 
 test "the options say which totals are left out of the first fit" {
@@ -36,7 +36,7 @@ test "when one wild ray is borne out, another stays out of the first fit" {
   // though it looks wild and has the third cell to itself.
   sound = List.filled(5, (0.0, 1.0, 1.0)) + [(1.0, 1.02, 1.0)]
   survey = along_row(3, sound + [(0.0, 1.0, 1e6), (1.0, 3.0, 51.0)])
-  expect wild_rays(survey, Bounds {}, [Role.fitted; 8], 6.0, 0.02) == [6, 7]
+  expect wild_readings(survey, Bounds {}, [Role.fitted; 8], 6.0, 0.02) == [6, 7]
   expect first_set_aside(survey, Options {}) == [6]
 }
 
@@ -46,14 +46,14 @@ test "a total that's too small is never borne out, as a wild one may be" {
   sound = List.filled(5, (0.0, 0.1, 1.0)) + [(1.0, 1.1, 0.1)]
   survey = along_row(3, sound + [(1.0, 3.0, 0.9)])
   (low, aside) = each((0.5, List<Size>()), (1.0, [6]))
-  expect wild_rays(survey, Bounds {}, [Role.fitted; 7], 6.0, 0.02) == [6]
+  expect wild_readings(survey, Bounds {}, [Role.fitted; 7], 6.0, 0.02) == [6]
   attempt = first_attempt(survey, Bounds { low }, Options { withheld_share: 0.0 })
-  expect rays_with(attempt.roles, :set_aside) == aside
+  expect readings_with(attempt.roles, :set_aside) == aside
 }
 
 // The model follows the words of NOTES.md. It shares the making of a single fit with the code.
 
-fn Attempt.aside(self) -> List<Size> { rays_with(@roles, :set_aside) }
+fn Attempt.aside(self) -> List<Size> { readings_with(@roles, :set_aside) }
 
 // Returns the first fit and this many refits, without ever stopping early.
 fn every_fit(survey: Survey, bounds: Bounds, options: Options, refits: Size) -> List<Attempt> {
@@ -99,7 +99,9 @@ fn expect_chosen_fit(seed: Int, confirmed: [Int] = []) {
   options = Options { ..drawn, confirmed }
   bounds = Bounds { low: 0.0 }
   fits = every_fit(survey, bounds, options, 7)
-  for fit in fits { expect confirmed.all(ray => fit.roles[ray] == :fitted) }
+  for fit in fits {
+    expect confirmed.all(reading => fit.roles[reading] == :fitted)
+  }
 
   for max_refits in 1..=6 {
     attempt = settle(survey, bounds, Options { ..options, max_refits })

@@ -1,7 +1,7 @@
 // Decides which rays make the picture, and which are withheld to judge it.
 
 import random
-import ./equations { Equation, Survey, count_rays, is_in_cell }
+import ./equations { Equation, Survey, count_readings, is_in_cell }
 import ./readings { are_all_readings }
 import ./tracing { Ray }
 
@@ -27,61 +27,70 @@ pub fn assign_roles(
   // A suspect that isn't confirmed is set aside if any other ray can speak against it, and no other
   // ray is.
   claim result.size == survey.equations.size
-  claim every ray, role in result {
+  claim every reading, role in result {
     (role == :set_aside)
-      == (suspects.has(ray)
-        and not confirmed.has(ray)
-        and shares_a_cell(survey.equations, survey.grid.cell_count(), ray))
+      == (suspects.has(reading)
+        and not confirmed.has(reading)
+        and shares_a_cell(survey.equations, survey.grid.cell_count(), reading))
   }
 
   claim keeps_cells(survey.equations, survey.grid.cell_count(), result)
   claim believes(survey.equations, confirmed, result)
-  claim keeps_readings_together(survey.rays, result)
+  claim keeps_readings_together(survey.segments, result)
 
   equations = survey.equations
   cell_count = survey.grid.cell_count()
   var roles = equations.map(it => if it.cells.is_empty() { Role.no_free_cell } else { Role.fitted })
-  useful = rays_with(roles, :fitted)
-  prove useful == range_list(0, equations.size).filter(ray => has_free_cell(equations, ray))
-  var candidates = survey.readings.filter(readings => readings.any(ray => roles[ray] == :fitted))
+  useful = readings_with(roles, :fitted)
+  prove useful == range_list(0, equations.size).filter(reading => has_free_cell(equations, reading))
+  var candidates =
+    survey.readings_by_ray.filter(readings => readings.any(reading => roles[reading] == :fitted))
   believed = Set.of(confirmed)
-  set_aside(equations, cell_count, suspects.filter(ray => not believed.has(ray)), edit roles)
+  set_aside(
+    equations,
+    cell_count,
+    suspects.filter(reading => not believed.has(reading)),
+    edit roles,
+  )
 
   // The few that are left would nearly all be withheld, and a bad one would be judged by itself.
-  prove useful.count(ray => believed.has(ray)) == useful.count(ray => confirmed.has(ray))
-  if 4 * useful.count(ray => believed.has(ray)) > 3 * useful.size { return roles }
+  prove useful.count(reading => believed.has(reading))
+    == useful.count(reading => confirmed.has(reading))
+  if 4 * useful.count(reading => believed.has(reading)) > 3 * useful.size { return roles }
 
   // A regular choice, such as every tenth ray, could fall in step with the survey's own layout.
   var rng = random.new(seed)
   rng.shuffle(edit candidates)
 
   // Confirmed rays are dropped after the shuffle, so that the others keep their order in the draw.
-  candidates.retain(readings => not readings.any(ray => believed.has(ray)))
+  candidates.retain(readings => not readings.any(reading => believed.has(reading)))
   withhold(survey, candidates, withheld_share * F64(useful.size), edit roles)
   roles
 }
 
 fn set_aside(equations: [Equation], cell_count: Size, suspects: [Size], edit roles: [Role]) {
   proved require roles.size == equations.size
-  proved require every ray, role in roles { role == :fitted or equations[ray].cells.is_empty() }
+  proved require every reading, role in roles {
+    role == :fitted or equations[reading].cells.is_empty()
+  }
 
-  claim every ray, role in roles {
+  claim every reading, role in roles {
     role
-      == if suspects.has(ray) and shares_a_cell(equations, cell_count, ray) {
+      == if suspects.has(reading) and shares_a_cell(equations, cell_count, reading) {
         :set_aside
       } else {
-        (old roles)[ray]
+        (old roles)[reading]
       }
   }
 
   counts = count_fitted(equations, roles, cell_count)
   for done, suspect in suspects {
-    invariant every ray, role in roles {
+    invariant every reading, role in roles {
       role
-        == if suspects[..done].has(ray) and shares_a_cell(equations, cell_count, ray) {
+        == if suspects[..done].has(reading) and shares_a_cell(equations, cell_count, reading) {
           :set_aside
         } else {
-          (old roles)[ray]
+          (old roles)[reading]
         }
     }
 
@@ -102,11 +111,14 @@ fn set_aside(equations: [Equation], cell_count: Size, suspects: [Size], edit rol
 
 fn withhold(survey: Survey, candidates: [List<Size>], wanted: F64, edit roles: [Role]) {
   proved require roles.size == survey.equations.size and not roles.has(:withheld)
-  proved require every readings in candidates { are_all_readings(survey.rays, readings) }
+  proved require every readings in candidates { are_all_readings(survey.segments, readings) }
 
-  claim every ray, role in roles { (role == :set_aside) == ((old roles)[ray] == :set_aside) }
-  claim every ray, role in roles {
-    role == (old roles)[ray] or any readings in candidates { readings.has(ray) }
+  claim every reading, role in roles {
+    (role == :set_aside) == ((old roles)[reading] == :set_aside)
+  }
+
+  claim every reading, role in roles {
+    role == (old roles)[reading] or any readings in candidates { readings.has(reading) }
   }
 
   claim every cell in 0..survey.grid.cell_count() {
@@ -115,7 +127,7 @@ fn withhold(survey: Survey, candidates: [List<Size>], wanted: F64, edit roles: [
     }
   }
 
-  claim keeps_readings_together(survey.rays, roles)
+  claim keeps_readings_together(survey.segments, roles)
 
   equations = survey.equations
   var counts = count_fitted(equations, roles, survey.grid.cell_count()), withheld = 0
@@ -126,11 +138,11 @@ fn withhold(survey: Survey, candidates: [List<Size>], wanted: F64, edit roles: [
         and (count > 0 or fitted_count(equations, old roles, cell) == 0)
     }
 
-    invariant keeps_readings_together(survey.rays, roles)
+    invariant keeps_readings_together(survey.segments, roles)
 
     if F64(withheld) >= wanted { break }
-    fitted = readings.filter(ray => roles[ray] == :fitted)
-    if fitted.all(ray => equations[ray].cells.all(cell => counts[cell] > fitted.size)) {
+    fitted = readings.filter(reading => roles[reading] == :fitted)
+    if fitted.all(reading => equations[reading].cells.all(cell => counts[cell] > fitted.size)) {
       release(equations, fitted, edit roles, edit counts)
       withheld += fitted.size
     }
@@ -138,36 +150,42 @@ fn withhold(survey: Survey, candidates: [List<Size>], wanted: F64, edit roles: [
 }
 
 // Withholds the rays, and takes them out of the cells' counts.
-fn release(equations: [Equation], rays: [Size], edit roles: [Role], edit counts: [Int]) {
+fn release(equations: [Equation], readings: [Size], edit roles: [Role], edit counts: [Int]) {
   proved require every cell, count in counts { count == fitted_count(equations, roles, cell) }
 
-  claim every ray, role in roles {
-    role == if rays.has(ray) and (old roles)[ray] == :fitted { :withheld } else { (old roles)[ray] }
+  claim every reading, role in roles {
+    role
+      == if readings.has(reading) and (old roles)[reading] == :fitted {
+        :withheld
+      } else {
+        (old roles)[reading]
+      }
   }
 
   claim every cell, count in counts { count == fitted_count(equations, roles, cell) }
   claim every cell, count in counts {
-    count >= (old counts)[cell] - rays.size
-      and (count == (old counts)[cell] or any ray in rays { is_in_cell(equations, ray, cell) })
+    count >= (old counts)[cell] - readings.size
+      and (count == (old counts)[cell]
+        or any reading in readings { is_in_cell(equations, reading, cell) })
   }
 
-  for done, ray in rays {
+  for done, reading in readings {
     invariant every cell, count in counts {
       count >= (old counts)[cell] - done
         and (count == (old counts)[cell]
-          or any other in rays { is_in_cell(equations, other, cell) })
+          or any other in readings { is_in_cell(equations, other, cell) })
     }
 
-    if roles[ray] != :fitted { continue }
+    if roles[reading] != :fitted { continue }
     prove every cell in 0..counts.size {
-      fitted_count(equations, roles.with_item_at(ray, :withheld), cell)
-        == fitted_count(equations, roles, cell) - Int(is_fitted_in(equations, roles, ray, cell))
+      fitted_count(equations, roles.with_item_at(reading, :withheld), cell)
+        == fitted_count(equations, roles, cell) - Int(is_fitted_in(equations, roles, reading, cell))
     } by {
-      one_fewer(equations, roles, ray, cell)
+      one_fewer(equations, roles, reading, cell)
     }
 
-    equations[ray].tally(-1, edit counts)
-    roles[ray] = :withheld
+    equations[reading].tally(-1, edit counts)
+    roles[reading] = :withheld
   }
 }
 
@@ -176,58 +194,59 @@ pub fn count_fitted(equations: [Equation], roles: [Role], cell_count: Size) -> L
   claim result.size == cell_count
   claim every cell, count in result { count == fitted_count(equations, roles, cell) }
 
-  count_rays(equations, rays_with(roles, :fitted), cell_count)
+  count_readings(equations, readings_with(roles, :fitted), cell_count)
 }
 
-pub spec fn is_fitted_in(equations: [Equation], roles: [Role], ray: Int, cell: Int) -> Bool {
-  0 <= ray < roles.size and roles[ray] == :fitted and is_in_cell(equations, ray, cell)
+pub spec fn is_fitted_in(equations: [Equation], roles: [Role], reading: Int, cell: Int) -> Bool {
+  0 <= reading < roles.size and roles[reading] == :fitted and is_in_cell(equations, reading, cell)
 }
 
 pub spec fn fitted_count(equations: [Equation], roles: [Role], cell: Int) -> Int {
   claim result >= 0
-  claim (result > 0) == any ray in 0..roles.size { is_fitted_in(equations, roles, ray, cell) }
+  claim (result > 0)
+    == any reading in 0..roles.size { is_fitted_in(equations, roles, reading, cell) }
 
-  range_list(0, roles.size).count(ray => is_fitted_in(equations, roles, ray, cell))
+  range_list(0, roles.size).count(reading => is_fitted_in(equations, roles, reading, cell))
 }
 
-pub fn rays_with(roles: [Role], wanted: Role) -> List<Size> {
-  claim result == range_list(0, roles.size).filter(ray => roles.get(ray) == wanted)
+pub fn readings_with(roles: [Role], wanted: Role) -> List<Size> {
+  claim result == range_list(0, roles.size).filter(reading => roles.get(reading) == wanted)
 
-  var rays = List<Size>()
-  for ray, role in roles {
-    if role == wanted { rays.push(ray) }
+  var readings = List<Size>()
+  for reading, role in roles {
+    if role == wanted { readings.push(reading) }
   }
 
-  rays
+  readings
 }
 
 // Returns the equations of the rays that have a role, without copying them.
 pub fn equations_with(equations: [Equation], roles: [Role], wanted: Role) -> List<read Equation> {
   from equations
 
-  spec rays = rays_with(roles, wanted)
-  claim result.size == rays.size
-  claim every at, ray in rays {
-    ray < equations.size and identical(result[at], equations[ray])
+  spec readings = readings_with(roles, wanted)
+  claim result.size == readings.size
+  claim every at, reading in readings {
+    reading < equations.size and identical(result[at], equations[reading])
   }
 
   var chosen = List<read Equation>()
-  for ray in rays_with(roles, wanted) { chosen.push(equations[ray]) }
+  for reading in readings_with(roles, wanted) { chosen.push(equations[reading]) }
   chosen
 }
 
-pub spec fn shares_a_cell(equations: [Equation], cell_count: Int, ray: Int) -> Bool {
+pub spec fn shares_a_cell(equations: [Equation], cell_count: Int, reading: Int) -> Bool {
   any cell in 0..cell_count {
-    is_in_cell(equations, ray, cell)
-      and any other in 0..equations.size { other != ray and is_in_cell(equations, other, cell) }
+    is_in_cell(equations, reading, cell)
+      and any other in 0..equations.size { other != reading and is_in_cell(equations, other, cell) }
   }
 }
 
 // Says that every free cell has a fitted ray, unless all its rays are set aside.
 pub spec fn keeps_cells(equations: [Equation], cell_count: Int, roles: [Role]) -> Bool {
   every cell in 0..cell_count {
-    every ray, role in roles {
-      if role != :set_aside and is_in_cell(equations, ray, cell) {
+    every reading, role in roles {
+      if role != :set_aside and is_in_cell(equations, reading, cell) {
         fitted_count(equations, roles, cell) > 0
       }
     }
@@ -235,10 +254,10 @@ pub spec fn keeps_cells(equations: [Equation], cell_count: Int, roles: [Role]) -
 }
 
 // Says that no reading of a ray is withheld while another is fitted.
-pub spec fn keeps_readings_together(rays: [Ray], roles: [Role]) -> Bool {
-  roles.size == rays.size and every ray, role in roles {
+pub spec fn keeps_readings_together(segments: [Ray], roles: [Role]) -> Bool {
+  roles.size == segments.size and every reading, role in roles {
     every other, again in roles {
-      if rays[ray].has_same_ends(rays[other]) and role == :withheld { again != :fitted }
+      if segments[reading].has_same_ends(segments[other]) and role == :withheld { again != :fitted }
     }
   }
 }
@@ -247,9 +266,9 @@ pub spec fn keeps_readings_together(rays: [Ray], roles: [Role]) -> Bool {
 // weren't confirmed never get to choose the pass.
 pub spec fn believes(equations: [Equation], confirmed: [Int], roles: [Role]) -> Bool {
   roles.size == equations.size
-    and (every ray, role in roles {
-      if confirmed.has(ray) {
-        role == if equations[ray].cells.is_empty() { :no_free_cell } else { :fitted }
+    and (every reading, role in roles {
+      if confirmed.has(reading) {
+        role == if equations[reading].cells.is_empty() { :no_free_cell } else { :fitted }
       }
     })
     and if is_mostly_confirmed(equations, confirmed) { not roles.has(:withheld) }
@@ -257,24 +276,24 @@ pub spec fn believes(equations: [Equation], confirmed: [Int], roles: [Role]) -> 
 
 // Says that more than three quarters of the rays that have something to add are confirmed.
 pub spec fn is_mostly_confirmed(equations: [Equation], confirmed: [Int]) -> Bool {
-  useful = range_list(0, equations.size).filter(ray => has_free_cell(equations, ray))
-  4 * useful.count(ray => confirmed.has(ray)) > 3 * useful.size
+  useful = range_list(0, equations.size).filter(reading => has_free_cell(equations, reading))
+  4 * useful.count(reading => confirmed.has(reading)) > 3 * useful.size
 }
 
-spec fn has_free_cell(equations: [Equation], ray: Int) -> Bool {
-  0 <= ray < equations.size and not equations[ray].cells.is_empty()
+spec fn has_free_cell(equations: [Equation], reading: Int) -> Bool {
+  0 <= reading < equations.size and not equations[reading].cells.is_empty()
 }
 
-proof fn one_fewer(equations: [Equation], roles: [Role], ray: Int, cell: Int) {
-  require 0 <= ray < roles.size
+proof fn one_fewer(equations: [Equation], roles: [Role], reading: Int, cell: Int) {
+  require 0 <= reading < roles.size
 
-  spec without = roles.with_item_at(ray, :withheld)
+  spec without = roles.with_item_at(reading, :withheld)
   claim fitted_count(equations, without, cell)
-    == fitted_count(equations, roles, cell) - Int(is_fitted_in(equations, roles, ray, cell))
+    == fitted_count(equations, roles, cell) - Int(is_fitted_in(equations, roles, reading, cell))
 
   count_differs_at(
     range_list(0, roles.size),
-    ray,
+    reading,
     it => is_fitted_in(equations, roles, it, cell),
     it => is_fitted_in(equations, without, it, cell),
   )

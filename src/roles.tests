@@ -19,9 +19,9 @@ fn spans(ends: [(Border, Border)], are_level: Bool = false) -> Survey {
 
 test "the share is rounded up, and the seed chooses the rays" {
   survey = spans(List<(Border, Border)>.filled(25, (0, 6)))
-  expect rays_with(assign_roles(survey, 0.0, 1), :withheld) == []
-  expect rays_with(assign_roles(survey, 0.1, 1), :withheld).size == 3
-  expect rays_with(assign_roles(survey, 0.99, 1), :fitted).size == 1
+  expect readings_with(assign_roles(survey, 0.0, 1), :withheld) == []
+  expect readings_with(assign_roles(survey, 0.1, 1), :withheld).size == 3
+  expect readings_with(assign_roles(survey, 0.99, 1), :fitted).size == 1
   expect assign_roles(survey, 0.5, 1) == assign_roles(survey, 0.5, 1)
   expect assign_roles(survey, 0.5, 1) != assign_roles(survey, 0.5, 2)
 }
@@ -42,18 +42,20 @@ test "a free cell keeps a fitted ray, unless all its rays are set aside" (
   seed: Int,
 ) {
   survey = spans(ends, each(false, true))
-  suspects = List.filled_by(ends.size / 2, ray => Size(ray))
+  suspects = List.filled_by(ends.size / 2, reading => Size(reading))
   roles = assign_roles(survey, 0.9, seed, suspects)
-  fitted = rays_with(roles, :fitted)
+  fitted = readings_with(roles, :fitted)
   for at, equation in survey.equations {
     if roles[at] == :set_aside { continue }
-    expect equation.cells.all(cell => fitted.any(ray => survey.equations[ray].cells.has(cell)))
+    expect equation.cells.all(
+      cell => fitted.any(reading => survey.equations[reading].cells.has(cell))
+    )
   }
 }
 
 test "rays that have nothing to add don't count toward the share" {
   survey = spans(List<(Border, Border)>.filled_by(20, at => if at < 10 { (0, 6) } else { (5, 6) }))
-  expect rays_with(assign_roles(survey, 0.2, 1), :withheld).size == 2
+  expect readings_with(assign_roles(survey, 0.2, 1), :withheld).size == 2
 }
 
 test "a confirmed suspect isn't set aside, but it can still speak against another" {
@@ -68,16 +70,16 @@ test "confirmed rays count toward the share, and the first others in the draw re
 ) {
   survey = spans(List<(Border, Border)>.filled(25, (0, 6)))
   confirmed = choices.map(choice => Int(choice % 25))
-  before = rays_with(assign_roles(survey, 0.2, seed), :withheld)
-  after = rays_with(assign_roles(survey, 0.2, seed, confirmed: confirmed), :withheld)
+  before = readings_with(assign_roles(survey, 0.2, seed), :withheld)
+  after = readings_with(assign_roles(survey, 0.2, seed, confirmed: confirmed), :withheld)
   if Set.of(confirmed).size >= 19 {
     expect after == []
     return
   }
 
   expect after.size == 5
-  expect not after.any(ray => confirmed.has(ray))
-  expect before.all(ray => confirmed.has(ray) or after.has(ray))
+  expect not after.any(reading => confirmed.has(reading))
+  expect before.all(reading => confirmed.has(reading) or after.has(reading))
 }
 
 test "a cell's last fitted ray isn't withheld in place of a confirmed one" (seed: Int) {
@@ -88,17 +90,17 @@ test "a cell's last fitted ray isn't withheld in place of a confirmed one" (seed
 test "rays are withheld with just three quarters confirmed, counting each useful one once" {
   survey = spans(List<(Border, Border)>.filled_by(12, at => if at < 8 { (0, 6) } else { (5, 6) }))
   at_limit = [0, 1, 2, 3, 4, 5, 5, 8, 9, 10, 11]
-  expect rays_with(assign_roles(survey, 0.5, 1, confirmed: at_limit), :withheld) == [6, 7]
+  expect readings_with(assign_roles(survey, 0.5, 1, confirmed: at_limit), :withheld) == [6, 7]
 
   beyond = [0, 1, 2, 3, 4, 5, 6]
-  expect rays_with(assign_roles(survey, 0.5, 1, confirmed: beyond), :withheld) == []
+  expect readings_with(assign_roles(survey, 0.5, 1, confirmed: beyond), :withheld) == []
 }
 
 test "a ray's readings are withheld together, and only if another ray can stand in for them" (
   seed: Int,
 ) {
   survey = spans([(0, 3), (1, 2), (3, 0), (2, 1), (1, 2)], are_level: true)
-  expect rays_with(assign_roles(survey, 0.1, seed), :withheld) == [1, 3, 4]
-  expect rays_with(assign_roles(survey, 0.1, seed, [3]), :withheld) == [1, 4]
-  expect rays_with(assign_roles(survey, 0.1, seed, confirmed: [3]), :withheld) == []
+  expect readings_with(assign_roles(survey, 0.1, seed), :withheld) == [1, 3, 4]
+  expect readings_with(assign_roles(survey, 0.1, seed, [3]), :withheld) == [1, 4]
+  expect readings_with(assign_roles(survey, 0.1, seed, confirmed: [3]), :withheld) == []
 }

@@ -57,7 +57,7 @@ pub type Solver {
   // A cell that's known or unknown is in no patch, and with no smoothing there are none at all.
   claim every patch in @patches {
     every cell in patch.cells {
-      any ray in @fitted { ray.equation.lists(cell) }
+      any mean in @fitted { mean.equation.lists(cell) }
     }
   }
 
@@ -78,14 +78,14 @@ pub fn Solver.new(
   fitted = mean_readings(equations)
   cell_count = grid.cell_count()
   var counts = List.filled(cell_count, 0)
-  for done, ray in fitted {
+  for done, mean in fitted {
     invariant every cell, count in counts {
       if count > 0 {
         any earlier in fitted[..done] { earlier.equation.lists(cell) }
       }
     }
 
-    ray.equation.tally(1, edit counts)
+    mean.equation.tally(1, edit counts)
   }
 
   var cells = List<Size>()
@@ -94,8 +94,8 @@ pub fn Solver.new(
   }
 
   wanted = group_count(counts.sum(), cells.size)
-  rays = List.filled_by(fitted.size, ray => Size(ray))
-  groups = groups.well_separated(rays, wanted, ray => fitted[ray].equation.direction)
+  positions = List.filled_by(fitted.size, at => Size(at))
+  groups = groups.well_separated(positions, wanted, at => fitted[at].equation.direction)
   labels = patch_labels(fitted, cell_count)
   values = starting_values(fitted, labels).map(value => bounds.limit(value))
   steps = step_sizes(fitted, groups, cells, cell_count)
@@ -117,7 +117,7 @@ pub fn Solver.run_pass(edit self, relaxation: F64) {
   claim identical(@bounds, old @bounds)
 
   for group in @groups {
-    for ray in group { spread_mismatch(@fitted[ray], @values, edit @corrections) }
+    for at in group { spread_mismatch(@fitted[at], @values, edit @corrections) }
 
     for cell in @cells {
       @values[cell] = @bounds.limit(@values[cell] + relaxation * @steps[cell] * @corrections[cell])
@@ -140,16 +140,16 @@ fn Solver.smooth(edit self, share: F64) {
   }
 }
 
-fn spread_mismatch(ray: MeanReading, values: [F64], edit corrections: [F64]) {
-  ray.equation.spread(ray.mismatch(values) / ray.equation.free_length, edit corrections)
+fn spread_mismatch(mean: MeanReading, values: [F64], edit corrections: [F64]) {
+  mean.equation.spread(mean.mismatch(values) / mean.equation.free_length, edit corrections)
 }
 
 // Returns the picture after one update from all the rays at once, so that none has the last word.
 pub fn evened(fitted: [MeanReading], bounds: Bounds, values: [F64]) -> List<F64> {
   var corrections = List.filled(values.size, 0.0), lengths = List.filled(values.size, 0.0)
-  for ray in fitted {
-    spread_mismatch(ray, values, edit corrections)
-    ray.equation.spread(1.0, edit lengths)
+  for mean in fitted {
+    spread_mismatch(mean, values, edit corrections)
+    mean.equation.spread(1.0, edit lengths)
   }
 
   List.filled_by(values.size, cell => {
@@ -172,8 +172,8 @@ fn group_count(crossings: Size, cells: Size) -> Size {
 // those in the same patch share.
 fn patch_labels(fitted: [MeanReading], cell_count: Size) -> List<Size> {
   var links = UnionFind.new()
-  for ray in fitted {
-    for cell in ray.equation.cells { _ = links.union(ray.equation.cells[0], cell) }
+  for mean in fitted {
+    for cell in mean.equation.cells { _ = links.union(mean.equation.cells[0], cell) }
   }
 
   links.labels(cell_count)
@@ -203,8 +203,8 @@ fn patches_of(
 // passes never remove all trace of the start. A cell with no ray gets the mean of all the rays.
 fn starting_values(fitted: [MeanReading], labels: [Size]) -> List<F64> {
   var means = List.filled(labels.size, mean_value(fitted))
-  for label, rays in fitted.group_by(ray => labels[ray.equation.cells[0]]) {
-    means[label] = mean_value(rays)
+  for label, linked in fitted.group_by(mean => labels[mean.equation.cells[0]]) {
+    means[label] = mean_value(linked)
   }
 
   labels.map(label => means[label])
@@ -212,8 +212,8 @@ fn starting_values(fitted: [MeanReading], labels: [Size]) -> List<F64> {
 
 fn mean_value(fitted: [MeanReading]) -> F64 {
   if fitted.is_empty() { return 0.0 }
-  math.sum_of(fitted, ray => ray.total - ray.equation.known_part)
-    / math.sum_of(fitted, ray => ray.equation.free_length)
+  math.sum_of(fitted, mean => mean.total - mean.equation.known_part)
+    / math.sum_of(fitted, mean => mean.equation.free_length)
 }
 
 // A cell's step is one over the most length that any group has in it. Dividing by each group's own
@@ -227,7 +227,7 @@ fn step_sizes(
 ) -> List<F64> {
   var steps = List.filled(cell_count, F64.infinity()), lengths = List.filled(cell_count, 0.0)
   for group in groups {
-    for ray in group { fitted[ray].equation.spread(1.0, edit lengths) }
+    for at in group { fitted[at].equation.spread(1.0, edit lengths) }
     for cell in cells {
       if lengths[cell] > 0.0 { steps[cell] = min(steps[cell], 1.0 / lengths[cell]) }
       lengths[cell] = 0.0

@@ -90,7 +90,7 @@ test "rays are grouped by direction, in whatever order they come" (seed: u32) {
   equations = random_survey(square(4), [0.0; 16], 100, edit rng)
   fitted = all_of(equations)
   solver = Solver(fitted, square(4), Bounds {})
-  directions = solver.groups.map(group => group.map(ray => equations[ray].direction))
+  directions = solver.groups.map(group => group.map(at => equations[at].direction))
   expect directions.size == 3
   expect directions.sorted_by(group => group[0]).flat_map(group => group)
     == equations.map(it => it.direction).sorted_by(it => it)
