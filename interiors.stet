@@ -7,7 +7,7 @@ pub module
 
 import ./src/contradictions { leaves_no_contradiction }
 import ./src/coverage as coverages
-import ./src/disagreement { ruled_out }
+import ./src/disagreement { ruled_out_readings }
 import ./src/equations { Survey, known_values }
 import ./src/grid as grids
 import ./src/options as settings
@@ -183,7 +183,9 @@ pub fn reconstruct(
   // if it can be.
   claim if succeeds {
     spec checked = Survey(grid, known_values(grid, known), rays, totals)
-    every reading in ruled_out(checked, bounds, options.disagreement_factor, options.tolerance) {
+    every reading in ruled_out_readings(
+      checked, bounds, options.disagreement_factor, options.tolerance,
+    ) {
       result.disagreeing.has(reading)
         and if options.max_refits > 0
             and not options.confirmed.has(reading)
@@ -228,7 +230,7 @@ pub fn reconstruct(
   attempt = settle(survey, bounds, options)
   found = report_on(survey, attempt)
   prove is_from_best_pass(found, survey, bounds, options) by {
-    prove identical(attempt_behind(found, attempt.fit.values, attempt.disagreeing), attempt)
+    prove identical(attempt_behind(found, attempt.fit.values, attempt.blamed), attempt)
   }
 
   found
@@ -302,7 +304,7 @@ fn check_confirmed(confirmed: [Int], ray_count: Size) fails Problem {
 // Says that the passes were made from the fitted rays alone, that the errors are those passes' on
 // the withheld rays, and that the estimates, predictions and verdicts all go by the chosen pass.
 // The picture isn't in the result as a whole, since it has guesses for the unknown cells. Nor are
-// the verdicts, since the set-aside rays are named along with them.
+// the blamed readings, since the set-aside ones are named along with them.
 internal spec fn is_from_best_pass(
   found: Reconstruction,
   survey: Survey,
@@ -312,19 +314,19 @@ internal spec fn is_from_best_pass(
   opaque
 
   any picture: List<F64> {
-    any verdicts: List<Size> {
+    any blamed: List<Size> {
       shows(found, survey, picture)
-        and attempt_behind(found, picture, verdicts).comes_from(survey, bounds, options)
-        and attempt_behind(found, picture, verdicts).is_reported_by(found.disagreeing)
+        and attempt_behind(found, picture, blamed).comes_from(survey, bounds, options)
+        and attempt_behind(found, picture, blamed).is_reported_by(found.disagreeing)
     }
   }
 }
 
-spec fn attempt_behind(found: Reconstruction, picture: [F64], verdicts: [Size]) -> Attempt {
+spec fn attempt_behind(found: Reconstruction, picture: [F64], blamed: [Size]) -> Attempt {
   Attempt {
     roles: found.rays.map(report => report.role),
     fit: Fit { values: picture, best_pass: found.best_pass, errors: found.withheld_errors },
-    disagreeing: verdicts,
+    blamed,
   }
 }
 

@@ -59,7 +59,7 @@ pub fn with_contradicted(
   }
 
   ranges = ranges_of(survey, bounds, options.tolerance)
-  (suspected, believed) = (Set.of(suspects), Set.of(options.confirmed))
+  (suspected, confirmed) = (Set.of(suspects), Set.of(options.confirmed))
   var named = copy suspects
   for done, readings in survey.readings_by_ray {
     invariant every earlier in survey.readings_by_ray[..done] {
@@ -70,7 +70,7 @@ pub fn with_contradicted(
       }
     }
 
-    named.extend(contradicted(readings, ranges, suspected, believed))
+    named.extend(contradicted(readings, ranges, suspected, confirmed))
   }
 
   named
@@ -83,7 +83,7 @@ fn contradicted(
   readings: [Size],
   ranges: [Range],
   suspected: Set<Size>,
-  believed: Set<Int>,
+  confirmed: Set<Int>,
 ) -> List<Size> {
   claim every reading in readings {
     every other in readings {
@@ -95,7 +95,7 @@ fn contradicted(
 
   if readings.size == 1 { return [] }
 
-  confirmed = Overlap(readings.filter(reading => believed.has(reading)), ranges)
+  of_confirmed = Overlap(readings.filter(reading => confirmed.has(reading)), ranges)
   var overruled = List<Size>(), left = List<Size>()
   for done, reading in readings {
     invariant every seen in readings[..done] {
@@ -103,7 +103,7 @@ fn contradicted(
     }
 
     if suspected.has(reading) { continue }
-    is_overruled = not believed.has(reading) and confirmed.misses(ranges[reading])
+    is_overruled = not confirmed.has(reading) and of_confirmed.misses(ranges[reading])
     if is_overruled { overruled.push(reading) } else { left.push(reading) }
   }
 

@@ -49,7 +49,7 @@ pub fn picture_to_judge_by(
 }
 
 // Returns the rays whose totals are ruled out or out of line with the picture, in rising order.
-pub fn disagreeing(
+pub fn misfits(
   survey: Survey,
   bounds: Bounds,
   roles: [Role],
@@ -57,15 +57,24 @@ pub fn disagreeing(
   factor: F64,
   tolerance: F64,
 ) -> List<Size> {
-  claim every reading in ruled_out(survey, bounds, factor, tolerance) { result.has(reading) }
+  claim every reading in ruled_out_readings(survey, bounds, factor, tolerance) {
+    result.has(reading)
+  }
 
-  failed = ruled_out(survey, bounds, factor, tolerance)
-  (failed + out_of_line(survey, bounds, roles, values, factor, tolerance, Set.of(failed))).sorted()
+  ruled_out = ruled_out_readings(survey, bounds, factor, tolerance)
+  (
+    ruled_out + out_of_line(survey, bounds, roles, values, factor, tolerance, Set.of(ruled_out))
+  ).sorted()
 }
 
 // Returns the rays whose totals are too small or too large for the bounds, as a dead or stuck
 // sensor's are. No picture and no other ray can clear them.
-pub fn ruled_out(survey: Survey, bounds: Bounds, factor: F64, tolerance: F64) -> List<Size> {
+pub fn ruled_out_readings(
+  survey: Survey,
+  bounds: Bounds,
+  factor: F64,
+  tolerance: F64,
+) -> List<Size> {
   claim every reading in result { reading < survey.equations.size }
 
   if not (factor.is_finite() and tolerance.is_finite()) { return [] }
@@ -90,7 +99,8 @@ fn is_far_above(equation: Equation, bounds: Bounds) -> Bool {
 }
 
 // Returns the rays whose mismatch is more than `factor` times the usual one, and more than
-// `tolerance` times a typical total. The `failed` ones aren't judged, and have no say in any cell.
+// `tolerance` times a typical total. The `ruled_out` ones aren't judged, and have no say in any
+// cell.
 fn out_of_line(
   survey: Survey,
   bounds: Bounds,
@@ -98,7 +108,7 @@ fn out_of_line(
   values: [F64],
   factor: F64,
   tolerance: F64,
-  failed: Set<Size>,
+  ruled_out: Set<Size>,
 ) -> List<Size> {
   equations = survey.equations
   misses = equations.map(equation => equation.mismatch(values).abs())
@@ -106,7 +116,7 @@ fn out_of_line(
   allowed_anywhere = max(factor * usual_miss(survey, misses, roles), tolerance * typical)
   judged = List
     .filled_by(equations.size, reading => Size(reading))
-    .filter(reading => not failed.has(reading))
+    .filter(reading => not ruled_out.has(reading))
   lone = lone_repeats(survey)
   suspects = judged
     .filter(reading => misses[reading] > allowed_anywhere)
@@ -163,7 +173,7 @@ pub fn wild_readings(
     uniform_picture(survey),
     factor,
     max(tolerance, wild_tolerance),
-    Set.of(ruled_out(survey, bounds, factor, tolerance)),
+    Set.of(ruled_out_readings(survey, bounds, factor, tolerance)),
   )
 }
 

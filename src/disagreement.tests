@@ -19,7 +19,7 @@ data Scene {
 fn Scene.survey(self) -> Survey { Survey(@grid, @known, @rays, @totals) }
 
 fn Scene.named(self, factor: F64, tolerance: F64) -> List<Size> {
-  disagreeing(@survey(), @bounds, @roles, @values, factor, tolerance)
+  misfits(@survey(), @bounds, @roles, @values, factor, tolerance)
 }
 
 // The model follows the words of NOTES.md. It shares only `crossings` with the code.
@@ -92,8 +92,8 @@ fn Scene.too_small_or_large(self, tolerance: F64) -> List<Size> {
 }
 
 // Returns how far each ray is above the highest of its limits. It disagrees if that's above 0, or
-// if it's one of the `failed` ones.
-fn Scene.excesses(self, factor: F64, tolerance: F64, failed: [Size]) -> List<F64> {
+// if it's one of the `ruled_out` ones.
+fn Scene.excesses(self, factor: F64, tolerance: F64, ruled_out: [Size]) -> List<F64> {
   misses = @all().map(at => @miss(at))
   unexplained = @all().map(at => @unexplained(at))
   cells = @all().map(at => @free_cells(at))
@@ -121,7 +121,7 @@ fn Scene.excesses(self, factor: F64, tolerance: F64, failed: [Size]) -> List<F64
       var limits: List<F64> = [common_limit]
       for cell in cells[at] {
         through = @firsts(@all().filter(other => {
-          cells[other].has(cell) and not wild.has(other) and not failed.has(other)
+          cells[other].has(cell) and not wild.has(other) and not ruled_out.has(other)
         }))
 
         if through.size > 1 and not wild.has(at) {
@@ -145,10 +145,10 @@ fn highest_of(limits: [F64]) -> F64 { limits.max() else panic("there are always 
 
 // The model rounds differently, so a ray that's at its limit may go either way. The examples below
 // are exact, and cover those.
-fn expect_above(found: [Size], excesses: [F64], failed: [Size]) {
+fn expect_above(found: [Size], excesses: [F64], ruled_out: [Size]) {
   expect found.is_sorted() and Set.of(found).size == found.size
   for at, excess in excesses {
-    if excess.abs() > 1e-9 and not failed.has(at) { expect found.has(at) == (excess > 0.0) }
+    if excess.abs() > 1e-9 and not ruled_out.has(at) { expect found.has(at) == (excess > 0.0) }
   }
 }
 
@@ -214,9 +214,9 @@ test "the rays that disagree are those that the model names" (seed: Int) {
   for _ in 0..5 {
     scene = any_scene(edit rng)
     (factor, tolerance) = (pick(edit rng, [1.0, 2.0, 6.0]), pick(edit rng, [0.0, 0.02, 1.0]))
-    (named, failed) = (scene.named(factor, tolerance), scene.too_small_or_large(tolerance))
-    expect failed.all(at => named.has(at))
-    expect_above(named, scene.excesses(factor, tolerance, failed), failed)
+    (named, ruled_out) = (scene.named(factor, tolerance), scene.too_small_or_large(tolerance))
+    expect ruled_out.all(at => named.has(at))
+    expect_above(named, scene.excesses(factor, tolerance, ruled_out), ruled_out)
   }
 }
 
@@ -297,7 +297,7 @@ test "no cell is blamed for totals that are over three typical totals outside th
 }
 
 fn Scene.small_totals(self, low: F64, tolerance: F64) -> List<Size> {
-  ruled_out(@survey(), Bounds { low }, 6.0, tolerance)
+  ruled_out_readings(@survey(), Bounds { low }, 6.0, tolerance)
 }
 
 test "a total that's too small is below half of a least total that's above 0" {
@@ -324,7 +324,7 @@ test "a total that's too small doesn't count in a cell's median" {
 }
 
 fn Scene.large_totals(self, high: F64, tolerance: F64) -> List<Size> {
-  ruled_out(@survey(), Bounds { high }, 6.0, tolerance)
+  ruled_out_readings(@survey(), Bounds { high }, 6.0, tolerance)
 }
 
 test "a total that's too large is above twice a greatest total that's above 0" {
@@ -446,9 +446,9 @@ test "the rays that are wild are those that the model names" (seed: Int) {
 
     (factor, tolerance) = (pick(edit rng, [1.0, 2.0, 6.0]), pick(edit rng, [0.0, 0.02, 5.0]))
     wild = wild_readings(scene.survey(), scene.bounds, scene.roles, factor, tolerance)
-    failed = scene.too_small_or_large(tolerance)
-    expect not failed.any(at => wild.has(at))
-    expect_above(wild, judged.excesses(factor, max(tolerance, 3.0), failed), failed)
+    ruled_out = scene.too_small_or_large(tolerance)
+    expect not ruled_out.any(at => wild.has(at))
+    expect_above(wild, judged.excesses(factor, max(tolerance, 3.0), ruled_out), ruled_out)
   }
 }
 

@@ -5,27 +5,32 @@
 // that the neighbors are cleared.
 
 import ./contradictions { leaves_no_contradiction, with_contradicted }
-import ./disagreement { borne_out, disagreeing, picture_to_judge_by, ruled_out, wild_readings }
+import ./disagreement { borne_out, misfits, picture_to_judge_by, ruled_out_readings, wild_readings }
 import ./equations { Survey }
 import ./options { Options }
 import ./passes { Fit, best_pass, is_best }
-import ./roles { Role, assign_roles, believes, keeps_cells, keeps_readings_together, shares_a_cell }
+import ./roles {
+  Role, assign_roles, fits_confirmed, withholds_none_if_mostly_confirmed, keeps_cells,
+  keeps_readings_together, shares_a_cell,
+}
 import ./solver { Bounds }
 
-pub data Attempt { roles: List<Role>, fit: Fit, disagreeing: List<Size> }
+// One fit, and the readings that were blamed when they were judged by it.
+pub data Attempt { roles: List<Role>, fit: Fit, blamed: List<Size> }
 
 // Says that the fit is the one for the attempt's own roles, and that the rays were judged by it.
 pub spec fn Attempt.comes_from(self, survey: Survey, bounds: Bounds, options: Options) -> Bool {
   @fit.comes_from(survey.equations, @roles, survey.grid, bounds, options)
     and judge(survey, bounds, @roles, @fit.values, options) returns _
-    and @disagreeing == judge(survey, bounds, @roles, @fit.values, options)
+    and @blamed == judge(survey, bounds, @roles, @fit.values, options)
 }
 
-// Says that these rays disagree, and that they're set aside if the options and other rays allow it.
-spec fn Attempt.blames(self, readings: [Size], survey: Survey, options: Options) -> Bool {
+// Says that these readings are blamed, and that they're set aside if the options and other rays
+// allow it.
+spec fn Attempt.acts_on(self, readings: [Size], survey: Survey, options: Options) -> Bool {
   every reading in readings {
     reading < @roles.size
-      and @disagreeing.has(reading)
+      and @blamed.has(reading)
       and if options.max_refits > 0
           and not options.confirmed.has(reading)
           and shares_a_cell(survey.equations, survey.grid.cell_count(), reading) {
@@ -34,16 +39,16 @@ spec fn Attempt.blames(self, readings: [Size], survey: Survey, options: Options)
   }
 }
 
-// Returns the rays to tell the user about. A set-aside ray is among them even if this picture has
-// cleared it, since it was still left out.
+// Returns the readings to tell the user about. One that's set aside is among them even if this
+// picture has cleared it, since it was still left out.
 pub fn Attempt.named(self) -> List<Size> {
   claim @is_reported_by(result)
   claim every at in 1..result.size { result[at - 1] < result[at] }
 
-  disagree = Set.of(@disagreeing)
+  blamed = Set.of(@blamed)
   var named = List<Size>()
   for reading, role in @roles {
-    if role == :set_aside or disagree.has(reading) { named.push(reading) }
+    if role == :set_aside or blamed.has(reading) { named.push(reading) }
   }
 
   named
@@ -51,7 +56,7 @@ pub fn Attempt.named(self) -> List<Size> {
 
 pub spec fn Attempt.is_reported_by(self, named: [Size]) -> Bool {
   (every reading in named { reading < @roles.size }) and every reading, role in @roles {
-    named.has(reading) == (role == :set_aside or @disagreeing.has(reading))
+    named.has(reading) == (role == :set_aside or @blamed.has(reading))
   }
 }
 
@@ -65,12 +70,14 @@ pub fn settle(survey: Survey, bounds: Bounds, options: Options) -> Attempt {
     and keeps_cells(survey.equations, survey.grid.cell_count(), result.roles)
 
   claim if options.max_refits == 0 { not result.roles.has(:set_aside) }
-  claim believes(survey.equations, options.confirmed, result.roles)
+  claim fits_confirmed(survey.equations, options.confirmed, result.roles)
+  claim withholds_none_if_mostly_confirmed(survey.equations, options.confirmed, result.roles)
   claim keeps_readings_together(survey.segments, result.roles)
 
-  spec failed = ruled_out(survey, bounds, options.disagreement_factor, options.tolerance)
-  claim result.blames(failed, survey, options)
-  claim leaves_no_contradiction(result.disagreeing, survey, bounds, options)
+  spec ruled_out =
+    ruled_out_readings(survey, bounds, options.disagreement_factor, options.tolerance)
+  claim result.acts_on(ruled_out, survey, options)
+  claim leaves_no_contradiction(result.blamed, survey, bounds, options)
 
   // Nothing is left over from an earlier fit.
   claim result.comes_from(survey, bounds, options)
@@ -90,20 +97,21 @@ pub fn settle(survey: Survey, bounds: Bounds, options: Options) -> Attempt {
     }
 
     invariant every attempt in tried {
-      believes(survey.equations, options.confirmed, attempt.roles)
+      fits_confirmed(survey.equations, options.confirmed, attempt.roles)
+        and withholds_none_if_mostly_confirmed(survey.equations, options.confirmed, attempt.roles)
     }
 
     invariant every attempt in tried { keeps_readings_together(survey.segments, attempt.roles) }
     invariant every attempt in tried { attempt.comes_from(survey, bounds, options) }
-    invariant every attempt in tried { attempt.blames(failed, survey, options) }
+    invariant every attempt in tried { attempt.acts_on(ruled_out, survey, options) }
     invariant every attempt in tried {
-      leaves_no_contradiction(attempt.disagreeing, survey, bounds, options)
+      leaves_no_contradiction(attempt.blamed, survey, bounds, options)
     }
 
     decreases options.max_refits - (tried.size - 1)
 
     last = tried[tried.size - 1]
-    roles = roles_without(last.disagreeing, survey, options)
+    roles = roles_without(last.blamed, survey, options)
 
     // The same roles give the same fit, so from here on the refits would only repeat themselves.
     if tried.find_where(earlier => earlier.roles == roles) is some(start) {
@@ -111,7 +119,7 @@ pub fn settle(survey: Survey, bounds: Bounds, options: Options) -> Attempt {
     }
 
     if tried.size > options.max_refits { return last }
-    tried.push(attempt_with(survey, roles, bounds, options))
+    tried.push(fit_and_judge(survey, roles, bounds, options))
   }
 }
 
@@ -126,40 +134,46 @@ fn fullest(circle: [Attempt]) -> Attempt {
 // Leaves out the totals that are ruled out, wild or contradicted, unless no refits are allowed.
 fn first_attempt(survey: Survey, bounds: Bounds, options: Options) -> Attempt {
   roles = roles_without([], survey, options)
-  if options.max_refits == 0 { return attempt_with(survey, roles, bounds, options) }
+  if options.max_refits == 0 { return fit_and_judge(survey, roles, bounds, options) }
 
-  failed = ruled_out(survey, bounds, options.disagreement_factor, options.tolerance)
+  ruled_out = ruled_out_readings(survey, bounds, options.disagreement_factor, options.tolerance)
   wild = wild_readings(survey, bounds, roles, options.disagreement_factor, options.tolerance)
-  attempt = attempt_without(failed + wild, survey, bounds, options)
+  attempt =
+    fit_and_judge(survey, first_roles(ruled_out + wild, survey, bounds, options), bounds, options)
   cleared = Set.of(borne_out(survey, wild, attempt.roles, attempt.fit.values))
   if cleared.is_empty() { return attempt }
 
   still_wild = wild.filter(reading => not cleared.has(reading))
-  attempt_without(failed + still_wild, survey, bounds, options)
+  fit_and_judge(
+    survey,
+    first_roles(ruled_out + still_wild, survey, bounds, options),
+    bounds,
+    options,
+  )
 }
 
 // Readings that are far apart are both left out, so that the other rays can show which is right.
-fn attempt_without(suspects: [Size], survey: Survey, bounds: Bounds, options: Options) -> Attempt {
-  left_out = with_contradicted(suspects, survey, bounds, options)
-  attempt_with(survey, roles_without(left_out, survey, options), bounds, options)
+fn first_roles(suspects: [Size], survey: Survey, bounds: Bounds, options: Options) -> List<Role> {
+  roles_without(with_contradicted(suspects, survey, bounds, options), survey, options)
 }
 
 fn roles_without(suspects: [Size], survey: Survey, options: Options) -> List<Role> {
   assign_roles(survey, options.withheld_share, options.seed, suspects, options.confirmed)
 }
 
-fn attempt_with(
+fn fit_and_judge(
   survey: Survey,
   take roles: List<Role>,
   bounds: Bounds,
   options: Options,
 ) -> Attempt {
   // Every fit is made here, including those that aren't returned.
-  proved require believes(survey.equations, options.confirmed, roles)
+  proved require fits_confirmed(survey.equations, options.confirmed, roles)
+  proved require withholds_none_if_mostly_confirmed(survey.equations, options.confirmed, roles)
   proved require keeps_readings_together(survey.segments, roles)
 
   fit = best_pass(survey.equations, roles, survey.grid, bounds, options)
-  Attempt { disagreeing: judge(survey, bounds, roles, fit.values, options), roles, fit }
+  Attempt { blamed: judge(survey, bounds, roles, fit.values, options), roles, fit }
 }
 
 fn judge(
@@ -170,7 +184,6 @@ fn judge(
   options: Options,
 ) -> List<Size> {
   picture = picture_to_judge_by(survey, bounds, roles, values)
-  found =
-    disagreeing(survey, bounds, roles, picture, options.disagreement_factor, options.tolerance)
+  found = misfits(survey, bounds, roles, picture, options.disagreement_factor, options.tolerance)
   with_contradicted(found, survey, bounds, options)
 }

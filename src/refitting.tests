@@ -59,8 +59,8 @@ fn Attempt.aside(self) -> List<Size> { readings_with(@roles, :set_aside) }
 fn every_fit(survey: Survey, bounds: Bounds, options: Options, refits: Size) -> List<Attempt> {
   var fits: List<Attempt> = [first_attempt(survey, bounds, options)]
   for at in 0..refits {
-    roles = roles_without(fits[at].disagreeing, survey, options)
-    fits.push(attempt_with(survey, roles, bounds, options))
+    roles = roles_without(fits[at].blamed, survey, options)
+    fits.push(fit_and_judge(survey, roles, bounds, options))
   }
 
   fits

@@ -35,7 +35,8 @@ pub fn assign_roles(
   }
 
   claim keeps_cells(survey.equations, survey.grid.cell_count(), result)
-  claim believes(survey.equations, confirmed, result)
+  claim fits_confirmed(survey.equations, confirmed, result)
+  claim withholds_none_if_mostly_confirmed(survey.equations, confirmed, result)
   claim keeps_readings_together(survey.segments, result)
 
   equations = survey.equations
@@ -45,26 +46,26 @@ pub fn assign_roles(
   prove useful == range_list(0, equations.size).filter(reading => has_free_cell(equations, reading))
   var candidates =
     survey.readings_by_ray.filter(readings => readings.any(reading => roles[reading] == :fitted))
-  believed = Set.of(confirmed)
+  confirmed_set = Set.of(confirmed)
   set_aside(
     equations,
     cell_count,
-    suspects.filter(reading => not believed.has(reading)),
+    suspects.filter(reading => not confirmed_set.has(reading)),
     edit roles,
   )
 
   // The few that are left would nearly all be withheld, and a bad one would be judged by itself.
-  prove useful.count(reading => believed.has(reading))
+  prove useful.count(reading => confirmed_set.has(reading))
     == useful.count(reading => confirmed.has(reading))
-  if 4 * useful.count(reading => believed.has(reading)) > 3 * useful.size { return roles }
+  if 4 * useful.count(reading => confirmed_set.has(reading)) > 3 * useful.size { return roles }
 
   // A regular choice, such as every tenth ray, could fall in step with the survey's own layout.
   var rng = random.new(seed)
   rng.shuffle(edit candidates)
 
   // Confirmed rays are dropped after the shuffle, so that the others keep their order in the draw.
-  candidates.retain(readings => not readings.any(reading => believed.has(reading)))
-  withhold(survey, candidates, withheld_share * F64(useful.size), edit roles)
+  candidates.retain(readings => not readings.any(reading => confirmed_set.has(reading)))
+  withhold_in_order(survey, candidates, withheld_share * F64(useful.size), edit roles)
   roles
 }
 
@@ -109,7 +110,8 @@ fn set_aside(equations: [Equation], cell_count: Size, suspects: [Size], edit rol
   }
 }
 
-fn withhold(survey: Survey, candidates: [List<Size>], wanted: F64, edit roles: [Role]) {
+// Withholds each candidate ray that its cells can spare, until enough readings are withheld.
+fn withhold_in_order(survey: Survey, candidates: [List<Size>], wanted: F64, edit roles: [Role]) {
   proved require roles.size == survey.equations.size and not roles.has(:withheld)
   proved require every readings in candidates { are_all_readings(survey.segments, readings) }
 
@@ -143,14 +145,14 @@ fn withhold(survey: Survey, candidates: [List<Size>], wanted: F64, edit roles: [
     if F64(withheld) >= wanted { break }
     fitted = readings.filter(reading => roles[reading] == :fitted)
     if fitted.all(reading => equations[reading].cells.all(cell => counts[cell] > fitted.size)) {
-      release(equations, fitted, edit roles, edit counts)
+      withhold(equations, fitted, edit roles, edit counts)
       withheld += fitted.size
     }
   }
 }
 
-// Withholds the rays, and takes them out of the cells' counts.
-fn release(equations: [Equation], readings: [Size], edit roles: [Role], edit counts: [Int]) {
+// Withholds the readings, and takes them out of the cells' counts.
+fn withhold(equations: [Equation], readings: [Size], edit roles: [Role], edit counts: [Int]) {
   proved require every cell, count in counts { count == fitted_count(equations, roles, cell) }
 
   claim every reading, role in roles {
@@ -262,19 +264,25 @@ pub spec fn keeps_readings_together(segments: [Ray], roles: [Role]) -> Bool {
   }
 }
 
-// Says that each confirmed ray is fitted, unless it has nothing to add, and that a few rays that
-// weren't confirmed never get to choose the pass.
-pub spec fn believes(equations: [Equation], confirmed: [Int], roles: [Role]) -> Bool {
-  roles.size == equations.size
-    and (every reading, role in roles {
-      if confirmed.has(reading) {
-        role == if equations[reading].cells.is_empty() { :no_free_cell } else { :fitted }
-      }
-    })
-    and if is_mostly_confirmed(equations, confirmed) { not roles.has(:withheld) }
+// Says that each confirmed reading is fitted, unless it has nothing to add.
+pub spec fn fits_confirmed(equations: [Equation], confirmed: [Int], roles: [Role]) -> Bool {
+  roles.size == equations.size and every reading, role in roles {
+    if confirmed.has(reading) {
+      role == if equations[reading].cells.is_empty() { :no_free_cell } else { :fitted }
+    }
+  }
 }
 
-// Says that more than three quarters of the rays that have something to add are confirmed.
+// Says that a few readings that weren't confirmed never get to choose the pass.
+pub spec fn withholds_none_if_mostly_confirmed(
+  equations: [Equation],
+  confirmed: [Int],
+  roles: [Role],
+) -> Bool {
+  if is_mostly_confirmed(equations, confirmed) { not roles.has(:withheld) }
+}
+
+// Says that more than three quarters of the readings that have something to add are confirmed.
 pub spec fn is_mostly_confirmed(equations: [Equation], confirmed: [Int]) -> Bool {
   useful = range_list(0, equations.size).filter(reading => has_free_cell(equations, reading))
   4 * useful.count(reading => confirmed.has(reading)) > 3 * useful.size
