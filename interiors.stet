@@ -5,25 +5,25 @@
 
 pub module
 
+import ./src/bounds as bounding
 import ./src/contradictions { leaves_no_contradiction }
 import ./src/coverage as coverages
 import ./src/disagreement { ruled_out_readings }
-import ./src/equations { Survey, known_values }
 import ./src/grid as grids
 import ./src/options as settings
 import ./src/passes { Fit, is_best }
 import ./src/problem { is_in_range }
 import ./src/refitting { Attempt, settle }
 import ./src/roles
-import ./src/solver
+import ./src/survey as surveys { Survey, are_usable, known_values }
 import ./src/tracing
 
 pub type Grid = grids.Grid
 pub type Point = grids.Point
 pub type Ray = tracing.Ray
 pub type Crossing = tracing.Crossing
-pub type Known = equations.Known
-pub type Bounds = solver.Bounds
+pub type Known = surveys.Known
+pub type Bounds = bounding.Bounds
 pub type Coverage = coverages.Coverage
 pub type Role = roles.Role
 pub type Options = settings.Options
@@ -80,7 +80,7 @@ pub fn reconstruct(
       and totals.all(total => is_in_range(total))
       and bounds.is_valid()
       and options.problem() is none
-      and equations.are_usable(grid, known)
+      and are_usable(grid, known)
       and options.confirmed.all(reading => 0 <= reading < rays.size))
 
   claim if succeeds { result.cells.size == grid.cell_count() }

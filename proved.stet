@@ -6,8 +6,8 @@
 import ./interiors {
   Bounds, Grid, Known, Options, Ray, Reconstruction, is_from_best_pass, reconstruct,
 }
-import ./src/equations { Survey, known_values }
 import ./src/roles { Role, equations_with }
+import ./src/survey { Survey, known_values }
 
 // Only the fitted rays' totals make a pass's picture. The others can at most choose another pass.
 pub proof fn only_fitted_totals_make_the_picture(

@@ -1,10 +1,10 @@
 // Finds the readings of one ray that can't all be right. A picture settles between such readings,
 // where neither may stand out, so they're compared with each other.
 
+import ./bounds { Bounds }
 import ./disagreement { large_total, typical_total }
-import ./equations { Survey }
 import ./options { Options }
-import ./solver { Bounds }
+import ./survey { Survey }
 
 // Ordinary noise moves a reading by less than this share of its size.
 const noise_share = 0.125

@@ -6,9 +6,11 @@
 // one cell, that cell is to blame and not the ray, unless the bounds rule out any such flaw.
 
 import sorted
-import ./equations { Equation, Survey, count_readings, mean_readings }
+import ./bounds { Bounds }
+import ./equations { Equation, count_readings, mean_readings }
 import ./roles { Role, count_fitted, equations_with, readings_with }
-import ./solver { Bounds, evened }
+import ./solver { evened }
+import ./survey { Survey }
 
 // A wrong cell throws each of its rays off in proportion to that ray's length in it, and the
 // longest of those is seldom more than twice the median.

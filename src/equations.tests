@@ -1,12 +1,9 @@
 import ./grid { Point }
 
-fn strip() -> Grid { Grid(3, 1, Point(0.0, 0.0), Point(6.0, 1.0)) }
-
-fn known(column: Int, value: F64) -> Known { Known { column, row: 0, value } }
-
 test "a known cell counts toward the total, and takes no share of a mismatch" {
   ray = Ray { from: Point(0.0, 0.5), to: Point(5.0, 0.5) }
-  equation = Equation(strip(), known_values(strip(), [known(1, 10.0)]), ray, 30.0)
+  grid = Grid(3, 1, Point(0.0, 0.0), Point(6.0, 1.0))
+  equation = Equation(grid, [none, 10.0, none], ray, 30.0)
   expect equation.free_length == 3.0
   expect equation.mismatch([1.0, 999.0, 3.0]) == 5.0
 
@@ -14,14 +11,4 @@ test "a known cell counts toward the total, and takes no share of a mismatch" {
   equation.spread(0.5, edit sums)
   expect sums == [2.0, 1.0, 1.5]
   expect count_readings([equation], [0], 3) == [1, 0, 1]
-}
-
-test "a cell may be given twice, but not with two values" {
-  expect known_values(strip(), [known(2, 1.0), known(2, 1.0)]) == [none, none, 1.0]
-  expect known_values(strip(), [known(2, 1.0), known(2, 1.5)]) fails :conflicting_known(1)
-}
-
-test "a known cell has to be in the grid, and have a usable value" {
-  expect known_values(strip(), [known(each(-1, 3), 1.0)]) fails :known_outside_grid(0)
-  expect known_values(strip(), [known(0, 1.0), known(1, F64.nan())]) fails :bad_known_value(1)
 }

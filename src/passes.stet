@@ -1,11 +1,12 @@
 // Runs the passes, and keeps the one that best predicts the withheld rays.
 
 import math
+import ./bounds { Bounds }
 import ./equations { Equation }
 import ./grid { Grid }
 import ./options { Options }
 import ./roles { Role, equations_with }
-import ./solver { Bounds, Solver }
+import ./solver { Solver }
 
 pub data Fit {
   values: List<F64>,

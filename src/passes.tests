@@ -1,5 +1,5 @@
-import ./equations { known_values }
 import ./grid { Point }
+import ./survey { known_values }
 import ./tracing { Ray }
 
 // This relaxation takes each pass half of the way, since a cell has a fitted length of 1.5.

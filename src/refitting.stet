@@ -4,16 +4,16 @@
 // because later passes can't remove all of a streak, and every ray is judged afresh against it, so
 // that the neighbors are cleared.
 
+import ./bounds { Bounds }
 import ./contradictions { leaves_no_contradiction, with_contradicted }
 import ./disagreement { borne_out, misfits, picture_to_judge_by, ruled_out_readings, wild_readings }
-import ./equations { Survey }
 import ./options { Options }
 import ./passes { Fit, best_pass, is_best }
 import ./roles {
-  Role, assign_roles, fits_confirmed, withholds_none_if_mostly_confirmed, keeps_cells,
-  keeps_readings_together, shares_a_cell,
+  Role, assign_roles, fits_confirmed, keeps_cells, keeps_readings_together, shares_a_cell,
+  withholds_none_if_mostly_confirmed,
 }
-import ./solver { Bounds }
+import ./survey { Survey }
 
 // One fit, and the readings that were blamed when they were judged by it.
 pub data Attempt { roles: List<Role>, fit: Fit, blamed: List<Size> }

@@ -1,8 +1,8 @@
 import random
 import ../tests/surveys { casting, measure_discs, square, views, with_noise }
-import ./equations { known_values }
 import ./grid { Grid, Point }
 import ./roles { readings_with }
+import ./survey { known_values }
 import ./tracing { Ray }
 
 // Makes a survey of a row of unit cells, from where each ray starts and ends and its total. They're

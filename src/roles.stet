@@ -1,8 +1,9 @@
 // Decides which rays make the picture, and which are withheld to judge it.
 
 import random
-import ./equations { Equation, Survey, count_readings, is_in_cell }
+import ./equations { Equation, count_readings, is_in_cell }
 import ./readings { are_all_readings }
+import ./survey { Survey }
 import ./tracing { Ray }
 
 pub type Role =

@@ -1,6 +1,5 @@
-import ./equations { Known, known_values }
 import ./grid { Grid, Point }
-import ./tracing { Ray }
+import ./survey { Known, known_values }
 
 type Border = Int where 0 <= it <= 6
 

@@ -4,41 +4,15 @@
 
 import graph { UnionFind }
 import math
+import ./bounds { Bounds }
 import ./equations { Equation, MeanReading, mean_readings }
 import ./grid { Grid }
 import ./groups
-import ./problem { is_in_range }
 import ./smoothing { Patch }
 
 // A group has about this many rays through each cell. Fewer would let single rays' noise in, and
 // more would take more passes.
 const rays_per_cell_in_group = 2
-
-// The lowest and highest value that a cell may be given. Leave a side out if it has no limit.
-pub data Bounds { low: F64 = -F64.infinity(), high: F64 = F64.infinity() }
-
-pub fn Bounds.is_valid(self) -> Bool {
-  claim result
-    == (@low <= @high
-      and (-1e60 <= @low <= 1e60 or @low == -F64.infinity())
-      and (-1e60 <= @high <= 1e60 or @high == F64.infinity()))
-
-  @low <= @high
-    and (is_in_range(@low) or @low == -F64.infinity())
-    and (is_in_range(@high) or @high == F64.infinity())
-}
-
-pub spec fn Bounds.contain(self, values: [F64]) -> Bool {
-  every value in values { @low <= value <= @high }
-}
-
-fn Bounds.limit(self, value: F64) -> F64 {
-  claim if @low <= @high { @low <= result <= @high }
-
-  // The limits on the input rule out overflow, which is the only way to get a NaN.
-  if value.is_nan() { panic("a cell's value is NaN") }
-  value.clamp(@low, @high)
-}
 
 // The lists of floats have an item for every cell of the grid, but only those in `cells` are used.
 pub type Solver {

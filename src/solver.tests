@@ -1,7 +1,7 @@
 import random
-import ./equations { Known, known_values }
 import ./grid { Point }
 import ./roles { Role, equations_with }
+import ./survey { Known, known_values }
 import ./tracing { Ray, crossings }
 
 fn square(side: Int) -> Grid {
@@ -67,13 +67,6 @@ test "no pass moves away from a picture that fits every ray" (seed: u32, count: 
     before = distance
     solver.run_pass(1.9)
   }
-}
-
-test "bounds have to leave room for a usable number" {
-  (inf, nan) = (F64.infinity(), F64.nan())
-  expect Bounds {}.is_valid() and Bounds { low: 2.0, high: 2.0 }.is_valid()
-  (low, high) = each((1.0, 0.0), (nan, 1.0), (0.0, nan), (inf, inf), (-inf, -inf), (1e61, inf))
-  expect not Bounds { low, high }.is_valid()
 }
 
 test "the start leaves out the known cells' part, and is 0 within the bounds if there are no rays" {
