@@ -152,7 +152,7 @@ pub fn reconstruct(
   // If few rays are left to withhold, a bad one among them can't hide there or choose the pass.
   claim if succeeds {
     spec checked = Survey(grid, known_values(grid, known), rays, totals)
-    if roles.is_mostly_confirmed(checked.equations, options.confirmed) {
+    if roles.is_mostly_confirmed(checked.footprints, options.confirmed) {
       every report in result.rays { report.role != :withheld }
     }
   }
@@ -189,7 +189,7 @@ pub fn reconstruct(
       result.disagreeing.has(reading)
         and if options.max_refits > 0
             and not options.confirmed.has(reading)
-            and roles.shares_a_cell(checked.equations, grid.cell_count(), reading) {
+            and roles.shares_a_cell(checked.footprints, grid.cell_count(), reading) {
               result.rays[reading].role == :set_aside
             }
     }
@@ -251,7 +251,7 @@ pub fn coverage(grid: Grid, rays: [Ray]) -> List<Coverage> fails Problem {
 }
 
 fn report_on(survey: Survey, attempt: Attempt) -> Reconstruction {
-  require attempt.roles.size == survey.equations.size
+  require attempt.roles.size == survey.footprints.size
   require attempt.fit.values.size == survey.grid.cell_count()
 
   claim shows(result, survey, attempt.fit.values)
@@ -264,7 +264,7 @@ fn report_on(survey: Survey, attempt: Attempt) -> Reconstruction {
   }
 
   values = attempt.fit.values
-  fitted = roles.count_fitted(survey.equations, attempt.roles, survey.grid.cell_count())
+  fitted = roles.count_fitted(survey.footprints, attempt.roles, survey.grid.cell_count())
   Reconstruction {
     cells: List.filled_by(
       survey.grid.cell_count(),
@@ -273,7 +273,7 @@ fn report_on(survey: Survey, attempt: Attempt) -> Reconstruction {
     coverage: coverages.coverage(survey.grid, survey.segments),
     rays: List.filled_by(survey.segments.size, at => RayReport {
       role: attempt.roles[at],
-      predicted: survey.equations[at].predict(values),
+      predicted: survey.footprints[at].predict(values),
     }),
     disagreeing: attempt.named(),
     withheld_errors: attempt.fit.errors,
@@ -335,12 +335,12 @@ spec fn shows(found: Reconstruction, survey: Survey, picture: [F64]) -> Bool {
   opaque
 
   found.cells.size == picture.size
-    and found.rays.size == survey.equations.size
+    and found.rays.size == survey.footprints.size
     and (every at, cell in found.cells {
       if cell is :estimated(value) { identical(value, picture[at]) }
     })
     and every reading, report in found.rays {
-      survey.equations[reading].predict(picture) returns _
-        and identical(report.predicted, survey.equations[reading].predict(picture))
+      survey.footprints[reading].predict(picture) returns _
+        and identical(report.predicted, survey.footprints[reading].predict(picture))
     }
 }

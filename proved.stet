@@ -6,7 +6,7 @@
 import ./interiors {
   Bounds, Grid, Known, Options, Ray, Reconstruction, is_from_best_pass, reconstruct,
 }
-import ./src/roles { Role, equations_with }
+import ./src/roles { Role, fitted_equations, withheld_equations }
 import ./src/survey { Survey, known_values }
 
 // Only the fitted rays' totals make a pass's picture. The others can at most choose another pass.
@@ -115,8 +115,14 @@ proof fn same_equations(
 // Says that two surveys have the same equations for the rays that have a role.
 spec fn are_alike(survey: Survey, other: Survey, roles: [Role], wanted: Role) -> Bool {
   identical(survey.grid, other.grid)
-    and if equations_with(survey.equations, roles, wanted) returns chosen
-        and equations_with(other.equations, roles, wanted) returns also_chosen {
+    and (if wanted == :fitted
+        and fitted_equations(survey, roles) returns chosen
+        and fitted_equations(other, roles) returns also_chosen {
+          identical(chosen, also_chosen)
+        })
+    and if wanted == :withheld
+        and withheld_equations(survey, roles) returns chosen
+        and withheld_equations(other, roles) returns also_chosen {
           identical(chosen, also_chosen)
         }
 }

@@ -17,11 +17,11 @@ pub fn ranges_of(survey: Survey, bounds: Bounds, tolerance: F64) -> List<Range> 
 
   // A reading near 0 has noise too. A typical total is no measure of that, since it's nothing but
   // noise if most rays cross air.
-  least_size = large_total(survey.equations, bounds) / 2.0
-  least_margin = tolerance * typical_total(survey.equations, bounds) / 2.0
-  survey.equations.map(equation => {
-    margin = max(noise_share * max(equation.total.abs(), least_size), least_margin)
-    Range { low: equation.total - margin, high: equation.total + margin }
+  least_size = large_total(survey.equations(), bounds) / 2.0
+  least_margin = tolerance * typical_total(survey.equations(), bounds) / 2.0
+  survey.totals.map(total => {
+    margin = max(noise_share * max(total.abs(), least_size), least_margin)
+    Range { low: total - margin, high: total + margin }
   })
 }
 

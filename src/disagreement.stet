@@ -7,8 +7,9 @@
 
 import sorted
 import ./bounds { Bounds }
-import ./equations { Equation, count_readings, mean_readings }
-import ./roles { Role, count_fitted, equations_with, readings_with }
+import ./equations { Equation }
+import ./footprints { Footprint, count_readings }
+import ./roles { Role, count_fitted, fitted_equations, readings_with }
 import ./solver { evened }
 import ./survey { Survey }
 
@@ -42,11 +43,11 @@ pub fn picture_to_judge_by(
   roles: [Role],
   values: [F64],
 ) -> List<F64> {
-  fitted = mean_readings(equations_with(survey.equations, roles, :fitted))
-  limit = leaning_share * typical_total(survey.equations, bounds)
-  misses = fitted.map(mean => mean.mismatch(values))
+  fitted = fitted_equations(survey, roles)
+  limit = leaning_share * typical_total(survey.equations(), bounds)
+  misses = fitted.map(equation => equation.mismatch(values))
   lean = misses.count(miss => miss > limit) - misses.count(miss => miss < -limit)
-  leans = 2 * lean.abs() > fitted.count(mean => mean.total != 0.0)
+  leans = 2 * lean.abs() > fitted.count(equation => equation.total != 0.0)
   if leans { evened(fitted, bounds, values) } else { copy values }
 }
 
@@ -77,26 +78,27 @@ pub fn ruled_out_readings(
   factor: F64,
   tolerance: F64,
 ) -> List<Size> {
-  claim every reading in result { reading < survey.equations.size }
+  claim every reading in result { reading < survey.totals.size }
 
   if not (factor.is_finite() and tolerance.is_finite()) { return [] }
 
-  allowed = tolerance * typical_total(survey.equations, bounds)
-  List.filled_by(survey.equations.size, reading => Size(reading)).filter(reading => {
-    equation = survey.equations[reading]
-    (is_far_below(equation, bounds) and equation.total_at(bounds.low) - equation.total > allowed)
+  allowed = tolerance * typical_total(survey.equations(), bounds)
+  List.filled_by(survey.totals.size, reading => Size(reading)).filter(reading => {
+    equation = survey.equation(reading)
+    (is_far_below(equation, bounds)
+        and equation.footprint.total_at(bounds.low) - equation.total > allowed)
       or (is_far_above(equation, bounds)
-        and equation.total - equation.total_at(bounds.high) > allowed)
+        and equation.total - equation.footprint.total_at(bounds.high) > allowed)
   })
 }
 
 fn is_far_below(equation: Equation, bounds: Bounds) -> Bool {
-  least = equation.total_at(bounds.low)
+  least = equation.footprint.total_at(bounds.low)
   least > 0.0 and equation.total < least / bounds_factor
 }
 
 fn is_far_above(equation: Equation, bounds: Bounds) -> Bool {
-  greatest = equation.total_at(bounds.high)
+  greatest = equation.footprint.total_at(bounds.high)
   greatest > 0.0 and equation.total > bounds_factor * greatest
 }
 
@@ -112,7 +114,7 @@ fn out_of_line(
   tolerance: F64,
   ruled_out: Set<Size>,
 ) -> List<Size> {
-  equations = survey.equations
+  equations = survey.equations()
   misses = equations.map(equation => equation.mismatch(values).abs())
   typical = typical_total(equations, bounds)
   allowed_anywhere = max(factor * usual_miss(survey, misses, roles), tolerance * typical)
@@ -142,10 +144,12 @@ fn out_of_line(
     decreases witnesses.size
 
     best_first = survey.once_each(witnesses).sorted_by(reading => misses[reading])
-    usual_in_cell = medians_by_cell(equations, best_first, misses, values.size)
+    usual_in_cell = medians_by_cell(survey.footprints, best_first, misses, values.size)
     named = suspects.filter(it => {
       impossible.has(it.reading)
-        or equations[it.reading].cells.all(cell => it.miss > cell_factor * usual_in_cell[cell])
+        or equations[it.reading].footprint.cells.all(
+          cell => it.miss > cell_factor * usual_in_cell[cell]
+        )
     })
 
     wild = Set.of(named.filter(it => it.miss > wild_miss).map(it => it.reading))
@@ -184,18 +188,18 @@ pub fn wild_readings(
 // guess. So it's enough that the other cells bring the prediction nearer to its total.
 pub fn borne_out(survey: Survey, wild: [Size], roles: [Role], values: [F64]) -> List<Size> {
   uniform = uniform_picture(survey)
-  fitted = count_fitted(survey.equations, roles, values.size)
+  fitted = count_fitted(survey.footprints, roles, values.size)
   found = List.filled_by(values.size, at => if fitted[at] > 0 { values[at] } else { uniform[at] })
   wild.filter(reading => {
-    equation = survey.equations[reading]
-    equation.cells.any(cell => fitted[cell] == 0)
+    equation = survey.equation(reading)
+    equation.footprint.cells.any(cell => fitted[cell] == 0)
       and equation.mismatch(found).abs()
         <= (1.0 - borne_out_share) * equation.mismatch(uniform).abs()
   })
 }
 
 fn uniform_picture(survey: Survey) -> List<F64> {
-  level = median(survey.equations.filter_map(equation => equation.mean_value()))
+  level = median(survey.equations().filter_map(equation => equation.mean_value()))
   List.filled(survey.grid.cell_count(), level)
 }
 
@@ -217,9 +221,9 @@ fn usual_miss(survey: Survey, misses: [F64], roles: [Role]) -> F64 {
 // another ray. No picture can speak against those, since it has only their word for their cells.
 fn lone_repeats(survey: Survey) -> Set<Size> {
   firsts = survey.readings_by_ray.map(readings => readings[0])
-  counts = count_readings(survey.equations, firsts, survey.grid.cell_count())
+  counts = count_readings(survey.footprints, firsts, survey.grid.cell_count())
   lone = survey.readings_by_ray.filter(readings => {
-    cells = survey.equations[readings[0]].cells
+    cells = survey.footprints[readings[0]].cells
     readings.size > 1 and not cells.is_empty() and cells.all(cell => counts[cell] == 1)
   })
 
@@ -247,16 +251,16 @@ fn sizes_that_count(equations: [Equation], bounds: Bounds) -> List<F64> {
 // A grid can't say where in a cell an edge lies, so even a perfect ray has a large mismatch if it
 // grazes one. This returns the part that moving the ray half a cell to either side doesn't explain.
 fn miss_beyond_resolution(survey: Survey, at: Size, values: [F64]) -> F64 {
-  equation = survey.equations[at]
+  equation = survey.equation(at)
   var lowest = equation.mismatch(values), highest = lowest
   for side in [-0.5, 0.5] {
     moved = survey.segments[at].moved(
-      -side * equation.direction.sin() * survey.grid.cell_width(),
-      side * equation.direction.cos() * survey.grid.cell_height(),
+      -side * equation.footprint.direction.sin() * survey.grid.cell_width(),
+      side * equation.footprint.direction.cos() * survey.grid.cell_height(),
     )
 
     if moved.is_in_range() {
-      mismatch = Equation(survey.grid, survey.known, moved, equation.total).mismatch(values)
+      mismatch = equation.total - Footprint(survey.grid, survey.known, moved).predict(values)
       (lowest, highest) = (min(lowest, mismatch), max(highest, mismatch))
     }
   }
@@ -268,20 +272,20 @@ fn miss_beyond_resolution(survey: Survey, at: Size, values: [F64]) -> F64 {
 // bounds. It's 0 if there are none.
 fn miss_beyond_bounds(equation: Equation, bounds: Bounds) -> F64 {
   needed = equation.mean_value() else return 0.0
-  (needed - needed.clamp(bounds.low, bounds.high)).abs() * equation.free_length
+  (needed - needed.clamp(bounds.low, bounds.high)).abs() * equation.footprint.free_length
 }
 
 // Returns the median mismatch of the rays through each cell, or 0 where there's only one ray.
 fn medians_by_cell(
-  equations: [Equation],
+  footprints: [Footprint],
   best_first: [Size],
   misses: [F64],
   cell_count: Size,
 ) -> List<F64> {
-  counts = count_readings(equations, best_first, cell_count)
+  counts = count_readings(footprints, best_first, cell_count)
   var medians = List.filled(cell_count, 0.0), passed = List.filled(cell_count, 0)
   for reading in best_first {
-    for cell in equations[reading].cells {
+    for cell in footprints[reading].cells {
       if counts[cell] > 1 and passed[cell] == (counts[cell] - 1) / 2 {
         medians[cell] = misses[reading]
       }

@@ -1,136 +1,15 @@
-// Turns the rays and what's known into equations over the cells that are left to find.
+// Pairs a ray's footprint with a total that the picture should give it.
 
-import math
-import ./grid { Grid }
-import ./readings { group_readings }
-import ./tracing { Crossing, Ray, crosses, crossings }
+import ./footprints { Footprint }
 
-// What one ray says: `total` is `known_part` plus the sum of each length times its cell's value.
-// Only the free cells are listed, which are those that aren't known. These lists take nearly all of
-// the solver's memory, and as one list of pairs they'd take a third more.
-pub type Equation {
-  pub readonly cells: List<u32>,
-  pub readonly lengths: List<F64>,
-  pub readonly free_length: F64,
-  pub readonly known_part: F64,
-  pub readonly total: F64,
-  pub readonly ray: Ray,
-  pub readonly direction: F64,
-} where cells.size == lengths.size
-  claim every i in 0..@cells.size {
-    every j in 0..i { @cells[i] != @cells[j] }
-  }
+// The total is one reading's, or the mean of several. A footprint has none of its own.
+pub data Equation { footprint: read Footprint, total: F64 }
 
-// A ray as it's fitted: the equation of its first reading, and the mean of its readings' totals. If
-// each reading pulled on the picture, a misread ray could outweigh the others by being repeated.
-pub data MeanReading { equation: read Equation, total: F64 }
-
-pub fn Equation.new(grid: Grid, known: [F64?], ray: Ray, total: F64) -> Equation {
-  require known.size == grid.cell_count(), ray.is_in_range()
-
-  claim every cell, value in known {
-    result.lists(cell) == (value is none and crosses(grid, ray, cell))
-  }
-
-  // Each crossing is counted once: in the lists if its cell is free, and else in the known part.
-  spec listed = crossings(grid, ray).filter(crossing => known[crossing.cell] is none)
-  claim result.cells.size == listed.size and every at, crossing in listed {
-    result.cells[at] == crossing.cell and identical(result.lengths[at], crossing.length)
-  }
-
-  claim identical(result.known_part, known_part_of(crossings(grid, ray), known))
-  claim identical(result.total, total)
-
-  crossed = crossings(grid, ray)
-  free = crossed.filter(crossing => known[crossing.cell] is none)
-  var known_part = 0.0
-  for crossing in crossed {
-    if known[crossing.cell] is some(value) { known_part += crossing.length * value }
-  }
-
-  Equation {
-    cells: free.map(crossing => u32(crossing.cell)),
-    lengths: free.map(crossing => crossing.length),
-    free_length: math.sum_of(free, crossing => crossing.length),
-    known_part,
-    total,
-    ray,
-    direction: ray.direction(),
-  }
-}
-
-spec fn known_part_of(crossed: [Crossing], known: [F64?]) -> F64 {
-  last = crossed.last() else return 0.0
-  before = known_part_of(crossed[..crossed.size - 1], known)
-  if known.get(last.cell) is some(some(value)) { before + last.length * value } else { before }
-}
-
-pub spec fn Equation.lists(self, cell: Int) -> Bool {
-  any listed in @cells { listed == cell }
-}
-
-pub spec fn is_in_cell(equations: [Equation], reading: Int, cell: Int) -> Bool {
-  0 <= reading < equations.size and equations[reading].lists(cell)
-}
-
-// Returns the total that the ray would have if the free cells had these values.
-pub fn Equation.predict(self, values: [F64]) -> F64 {
-  @known_part + math.sum_of_pairs(@cells, @lengths, (cell, length) => values[cell] * length)
-}
-
-pub fn Equation.mismatch(self, values: [F64]) -> F64 { @total - @predict(values) }
-
-pub fn MeanReading.mismatch(self, values: [F64]) -> F64 { @total - @equation.predict(values) }
-
-pub fn mean_readings(equations: [read Equation]) -> List<MeanReading> {
-  claim every mean in result {
-    any equation in equations { identical(equation, mean.equation) }
-  }
-
-  var means = List<MeanReading>()
-  for readings in group_readings(equations.map(equation => equation.ray)) {
-    total = math.sum_of(readings, at => equations[at].total) / F64(readings.size)
-    means.push(MeanReading { equation: equations[readings[0]], total })
-  }
-
-  means
-}
+pub fn Equation.mismatch(self, values: [F64]) -> F64 { @total - @footprint.predict(values) }
 
 // Returns the value that would match the total if all the ray's free cells had it, if there are
 // any.
 pub fn Equation.mean_value(self) -> F64? {
-  if @cells.is_empty() { none } else { (@total - @known_part) / @free_length }
-}
-
-// Returns the total that the ray would have if all its free cells were at a bound, which may be
-// infinite.
-pub fn Equation.total_at(self, bound: F64) -> F64 {
-  if @cells.is_empty() { @known_part } else { @known_part + bound * @free_length }
-}
-
-// Adds to each free cell's sum the amount times the ray's length in that cell.
-pub fn Equation.spread(self, amount: F64, edit sums: [F64]) {
-  for at, cell in @cells { sums[cell] += amount * @lengths[at] }
-}
-
-// Adds the amount to the count of each free cell that the ray crosses.
-pub fn Equation.tally(self, amount: Int, edit counts: [Int]) {
-  claim every cell, count in counts {
-    count == (old counts)[cell] + if @lists(cell) { amount } else { 0 }
-  }
-
-  for crossed in @cells { counts[crossed] += amount }
-}
-
-// Returns how many of the chosen readings cross each free cell.
-pub fn count_readings(equations: [Equation], chosen: [Size], cell_count: Size) -> List<Int> {
-  claim result.size == cell_count
-  claim every cell, count in result {
-    count == chosen.count(reading => is_in_cell(equations, reading, cell))
-  }
-
-  var counts = List.filled(cell_count, 0)
-  for reading in chosen { equations[reading].tally(1, edit counts) }
-
-  counts
+  if @footprint.cells.is_empty() { return none }
+  (@total - @footprint.known_part) / @footprint.free_length
 }

@@ -5,8 +5,9 @@ import ./bounds { Bounds }
 import ./equations { Equation }
 import ./grid { Grid }
 import ./options { Options }
-import ./roles { Role, equations_with }
+import ./roles { Role, fitted_equations, withheld_equations }
 import ./solver { Solver }
+import ./survey { Survey }
 
 pub data Fit {
   values: List<F64>,
@@ -18,33 +19,27 @@ pub data Fit {
 
 // A tie goes to the later pass, which is closer to the fitted rays. So if no ray is withheld, the
 // last pass is returned.
-pub fn best_pass(
-  equations: [Equation],
-  roles: [Role],
-  grid: Grid,
-  bounds: Bounds,
-  options: Options,
-) -> Fit {
+pub fn best_pass(survey: Survey, roles: [Role], bounds: Bounds, options: Options) -> Fit {
   require bounds.is_valid(), options.passes >= 1
 
   claim bounds.contain(result.values)
   claim result.errors.size == options.passes and is_best(result.errors, result.best_pass)
 
-  claim result.comes_from(equations, roles, grid, bounds, options)
+  claim result.comes_from(survey, roles, bounds, options)
 
-  fitted = equations_with(equations, roles, :fitted)
-  withheld = equations_with(equations, roles, :withheld)
-  var solver = Solver(fitted, grid, bounds, options.smoothing)
+  fitted = fitted_equations(survey, roles)
+  withheld = withheld_equations(survey, roles)
+  var solver = Solver(fitted, survey.grid, bounds, options.smoothing)
   var fit = Fit { values: [], best_pass: 0, errors: [] }
   spec var seen = List<List<F64>>()
   for pass in 0..options.passes {
     invariant identical(
       solver,
-      every_picture.given(fitted, grid, bounds, options).after(pass).solver,
+      every_picture.given(fitted, survey.grid, bounds, options).after(pass).solver,
     )
     invariant identical(
       seen,
-      every_picture.given(fitted, grid, bounds, options).after(pass).pictures,
+      every_picture.given(fitted, survey.grid, bounds, options).after(pass).pictures,
     )
     invariant seen.size == pass and fit.errors.size == pass
     invariant every done, error in fit.errors { is_error_of(error, withheld, seen[done]) }
@@ -71,18 +66,17 @@ pub fn best_pass(
 // and that each error is the one that its pass earned on the withheld rays.
 pub spec fn Fit.comes_from(
   self,
-  equations: [Equation],
+  survey: Survey,
   roles: [Role],
-  grid: Grid,
   bounds: Bounds,
   options: Options,
 ) -> Bool {
   opaque
 
-  if not can_be_replayed(equations, roles, grid, bounds, options) { return false }
-  fitted = equations_with(equations, roles, :fitted)
-  withheld = equations_with(equations, roles, :withheld)
-  pictures = every_picture(fitted, grid, bounds, options)
+  if not can_be_replayed(survey, roles, bounds, options) { return false }
+  fitted = fitted_equations(survey, roles)
+  withheld = withheld_equations(survey, roles)
+  pictures = every_picture(fitted, survey.grid, bounds, options)
   @best_pass < pictures.size
     and identical(@values, pictures[@best_pass])
     and @errors.size == pictures.size
@@ -90,25 +84,19 @@ pub spec fn Fit.comes_from(
 }
 
 // Says that the calls which the claims make don't panic, so that no claim has to assume it.
-spec fn can_be_replayed(
-  equations: [Equation],
-  roles: [Role],
-  grid: Grid,
-  bounds: Bounds,
-  options: Options,
-) -> Bool {
-  equations_with(equations, roles, :fitted) returns _
-    and equations_with(equations, roles, :withheld) returns _
-    and every_picture(equations_with(equations, roles, :fitted), grid, bounds, options) returns _
+spec fn can_be_replayed(survey: Survey, roles: [Role], bounds: Bounds, options: Options) -> Bool {
+  fitted_equations(survey, roles) returns _
+    and withheld_equations(survey, roles) returns _
+    and every_picture(fitted_equations(survey, roles), survey.grid, bounds, options) returns _
 }
 
-spec fn is_error_of(error: F64, withheld: [read Equation], picture: [F64]) -> Bool {
+spec fn is_error_of(error: F64, withheld: [Equation], picture: [F64]) -> Bool {
   mean_error(withheld, picture) returns _ and identical(error, mean_error(withheld, picture))
 }
 
 // Returns the picture after each pass. Only claims use this, to say what a pass's picture is.
 fn every_picture(
-  fitted: [read Equation],
+  fitted: [Equation],
   grid: Grid,
   bounds: Bounds,
   options: Options,
@@ -134,7 +122,7 @@ pub spec fn is_best(errors: [F64], at: Int) -> Bool {
 }
 
 // The mismatches aren't squared, since one bad ray would then choose the pass by itself.
-fn mean_error(equations: [read Equation], values: [F64]) -> F64 {
+fn mean_error(equations: [Equation], values: [F64]) -> F64 {
   if equations.is_empty() { return 0.0 }
   math.sum_of(equations, equation => equation.mismatch(values).abs()) / F64(equations.size)
 }

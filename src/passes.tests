@@ -1,5 +1,4 @@
 import ./grid { Point }
-import ./survey { known_values }
 import ./tracing { Ray }
 
 // This relaxation takes each pass half of the way, since a cell has a fitted length of 1.5.
@@ -9,34 +8,31 @@ fn two_cells() -> Grid { Grid(2, 1, Point(0.0, 0.0), Point(2.0, 1.0)) }
 
 // Two cells each have a fitted ray, which say 0 and 16, and the last ray links them. From a start
 // of 8, the second cell is 12, 14, 15 and then 15.5. The third ray measures that cell again.
-fn four_rays(third_total: F64) -> List<Equation> {
-  grid = two_cells()
-  [(0.5, 0.0), (1.5, 16.0), (1.5, third_total), (1.0, 8.0)].map(((x, total)) => {
-    Equation(grid, known_values(grid, []), Ray { from: Point(x, 0.0), to: Point(x, 1.0) }, total)
-  })
+fn four_rays(third_total: F64) -> Survey {
+  rays = [0.5, 1.5, 1.5, 1.0].map(x => Ray { from: Point(x, 0.0), to: Point(x, 1.0) })
+  Survey(two_cells(), [none, none], rays, [0.0, 16.0, third_total, 8.0])
 }
 
 fn fit_with(third_total: F64, third_role: Role) -> Fit {
   best_pass(
     four_rays(third_total),
     [:fitted, :fitted, third_role, :fitted],
-    two_cells(),
     Bounds {},
     Options { passes: 4, relaxation: halfway },
   )
 }
 
 test "the pictures that the claims speak of are those after each pass" {
-  equations = four_rays(99.0)
-  fitted = equations_with(equations, [:fitted, :fitted, :withheld, :fitted], :fitted)
+  survey = four_rays(99.0)
+  fitted = fitted_equations(survey, [:fitted, :fitted, :withheld, :fitted])
   options = Options { passes: 3, relaxation: halfway }
   expect every_picture(fitted, two_cells(), Bounds {}, options)
     == [[4.0, 12.0], [2.0, 14.0], [1.0, 15.0]]
 }
 
 test "a pass's error is the mean size of the mismatches, so they don't cancel" {
-  equations = four_rays(9.0)
-  withheld = equations_with(equations, [:withheld, :withheld, :withheld, :fitted], :withheld)
+  survey = four_rays(9.0)
+  withheld = withheld_equations(survey, [:withheld, :withheld, :withheld, :fitted])
   expect mean_error(withheld, [2.0, 12.0]) == (2.0 + 4.0 + 3.0) / 3.0
 }
 

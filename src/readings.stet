@@ -12,6 +12,15 @@ pub fn group_readings(rays: [Ray]) -> List<List<Size>> {
   List.filled_by(rays.size, at => Size(at)).group_by(at => keys[at]).values()
 }
 
+// Leaves just the kept readings in each ray's group, and drops the rays that have none. The rest
+// are in the order of their first kept readings, as if the others had never been listed.
+pub fn narrowed(groups: [List<Size>], is_kept: [Bool]) -> List<List<Size>> {
+  groups
+    .map(group => group.filter(reading => is_kept[reading]))
+    .filter(kept => not kept.is_empty())
+    .sorted_by(kept => kept[0])
+}
+
 // Says that every position is in a group, with just those that have the same ends.
 pub spec fn are_readings_of(rays: [Ray], groups: [List<Size>]) -> Bool {
   (every group in groups { are_all_readings(rays, group) }) and every at in 0..rays.size {

@@ -11,3 +11,8 @@ test "rays are readings of one if their ends are exactly the same, either way ro
 
   expect group_readings(rays) == [[0, 2, 4], [1], [3]]
 }
+
+test "narrowing the groups orders them by the readings that are kept" {
+  is_kept = [false, true, true, false, true]
+  expect narrowed([[0, 2, 4], [1], [3]], is_kept) == [[1], [2, 4]]
+}

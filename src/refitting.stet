@@ -20,7 +20,7 @@ pub data Attempt { roles: List<Role>, fit: Fit, blamed: List<Size> }
 
 // Says that the fit is the one for the attempt's own roles, and that the rays were judged by it.
 pub spec fn Attempt.comes_from(self, survey: Survey, bounds: Bounds, options: Options) -> Bool {
-  @fit.comes_from(survey.equations, @roles, survey.grid, bounds, options)
+  @fit.comes_from(survey, @roles, bounds, options)
     and judge(survey, bounds, @roles, @fit.values, options) returns _
     and @blamed == judge(survey, bounds, @roles, @fit.values, options)
 }
@@ -33,7 +33,7 @@ spec fn Attempt.acts_on(self, readings: [Size], survey: Survey, options: Options
       and @blamed.has(reading)
       and if options.max_refits > 0
           and not options.confirmed.has(reading)
-          and shares_a_cell(survey.equations, survey.grid.cell_count(), reading) {
+          and shares_a_cell(survey.footprints, survey.grid.cell_count(), reading) {
             @roles[reading] == :set_aside
           }
   }
@@ -66,12 +66,12 @@ pub fn settle(survey: Survey, bounds: Bounds, options: Options) -> Attempt {
   claim result.fit.errors.size == options.passes
     and is_best(result.fit.errors, result.fit.best_pass)
 
-  claim result.roles.size == survey.equations.size
-    and keeps_cells(survey.equations, survey.grid.cell_count(), result.roles)
+  claim result.roles.size == survey.footprints.size
+    and keeps_cells(survey.footprints, survey.grid.cell_count(), result.roles)
 
   claim if options.max_refits == 0 { not result.roles.has(:set_aside) }
-  claim fits_confirmed(survey.equations, options.confirmed, result.roles)
-  claim withholds_none_if_mostly_confirmed(survey.equations, options.confirmed, result.roles)
+  claim fits_confirmed(survey.footprints, options.confirmed, result.roles)
+  claim withholds_none_if_mostly_confirmed(survey.footprints, options.confirmed, result.roles)
   claim keeps_readings_together(survey.segments, result.roles)
 
   spec ruled_out =
@@ -91,14 +91,14 @@ pub fn settle(survey: Survey, bounds: Bounds, options: Options) -> Attempt {
     }
 
     invariant every attempt in tried {
-      attempt.roles.size == survey.equations.size
-        and keeps_cells(survey.equations, survey.grid.cell_count(), attempt.roles)
+      attempt.roles.size == survey.footprints.size
+        and keeps_cells(survey.footprints, survey.grid.cell_count(), attempt.roles)
         and if options.max_refits == 0 { not attempt.roles.has(:set_aside) }
     }
 
     invariant every attempt in tried {
-      fits_confirmed(survey.equations, options.confirmed, attempt.roles)
-        and withholds_none_if_mostly_confirmed(survey.equations, options.confirmed, attempt.roles)
+      fits_confirmed(survey.footprints, options.confirmed, attempt.roles)
+        and withholds_none_if_mostly_confirmed(survey.footprints, options.confirmed, attempt.roles)
     }
 
     invariant every attempt in tried { keeps_readings_together(survey.segments, attempt.roles) }
@@ -168,11 +168,11 @@ fn fit_and_judge(
   options: Options,
 ) -> Attempt {
   // Every fit is made here, including those that aren't returned.
-  proved require fits_confirmed(survey.equations, options.confirmed, roles)
-  proved require withholds_none_if_mostly_confirmed(survey.equations, options.confirmed, roles)
+  proved require fits_confirmed(survey.footprints, options.confirmed, roles)
+  proved require withholds_none_if_mostly_confirmed(survey.footprints, options.confirmed, roles)
   proved require keeps_readings_together(survey.segments, roles)
 
-  fit = best_pass(survey.equations, roles, survey.grid, bounds, options)
+  fit = best_pass(survey, roles, bounds, options)
   Attempt { blamed: judge(survey, bounds, roles, fit.values, options), roles, fit }
 }
 

@@ -1,8 +1,9 @@
 // Decides which rays make the picture, and which are withheld to judge it.
 
 import random
-import ./equations { Equation, count_readings, is_in_cell }
-import ./readings { are_all_readings }
+import ./equations { Equation }
+import ./footprints { Footprint, count_readings, is_in_cell }
+import ./readings { are_all_readings, narrowed }
 import ./survey { Survey }
 import ./tracing { Ray }
 
@@ -27,29 +28,31 @@ pub fn assign_roles(
 
   // A suspect that isn't confirmed is set aside if any other ray can speak against it, and no other
   // ray is.
-  claim result.size == survey.equations.size
+  claim result.size == survey.footprints.size
   claim every reading, role in result {
     (role == :set_aside)
       == (suspects.has(reading)
         and not confirmed.has(reading)
-        and shares_a_cell(survey.equations, survey.grid.cell_count(), reading))
+        and shares_a_cell(survey.footprints, survey.grid.cell_count(), reading))
   }
 
-  claim keeps_cells(survey.equations, survey.grid.cell_count(), result)
-  claim fits_confirmed(survey.equations, confirmed, result)
-  claim withholds_none_if_mostly_confirmed(survey.equations, confirmed, result)
+  claim keeps_cells(survey.footprints, survey.grid.cell_count(), result)
+  claim fits_confirmed(survey.footprints, confirmed, result)
+  claim withholds_none_if_mostly_confirmed(survey.footprints, confirmed, result)
   claim keeps_readings_together(survey.segments, result)
 
-  equations = survey.equations
+  footprints = survey.footprints
   cell_count = survey.grid.cell_count()
-  var roles = equations.map(it => if it.cells.is_empty() { Role.no_free_cell } else { Role.fitted })
+  var roles =
+    footprints.map(it => if it.cells.is_empty() { Role.no_free_cell } else { Role.fitted })
   useful = readings_with(roles, :fitted)
-  prove useful == range_list(0, equations.size).filter(reading => has_free_cell(equations, reading))
+  prove useful
+    == range_list(0, footprints.size).filter(reading => has_free_cell(footprints, reading))
   var candidates =
     survey.readings_by_ray.filter(readings => readings.any(reading => roles[reading] == :fitted))
   confirmed_set = Set.of(confirmed)
   set_aside(
-    equations,
+    footprints,
     cell_count,
     suspects.filter(reading => not confirmed_set.has(reading)),
     edit roles,
@@ -70,50 +73,50 @@ pub fn assign_roles(
   roles
 }
 
-fn set_aside(equations: [Equation], cell_count: Size, suspects: [Size], edit roles: [Role]) {
-  proved require roles.size == equations.size
+fn set_aside(footprints: [Footprint], cell_count: Size, suspects: [Size], edit roles: [Role]) {
+  proved require roles.size == footprints.size
   proved require every reading, role in roles {
-    role == :fitted or equations[reading].cells.is_empty()
+    role == :fitted or footprints[reading].cells.is_empty()
   }
 
   claim every reading, role in roles {
     role
-      == if suspects.has(reading) and shares_a_cell(equations, cell_count, reading) {
+      == if suspects.has(reading) and shares_a_cell(footprints, cell_count, reading) {
         :set_aside
       } else {
         (old roles)[reading]
       }
   }
 
-  counts = count_fitted(equations, roles, cell_count)
+  counts = count_fitted(footprints, roles, cell_count)
   for done, suspect in suspects {
     invariant every reading, role in roles {
       role
-        == if suspects[..done].has(reading) and shares_a_cell(equations, cell_count, reading) {
+        == if suspects[..done].has(reading) and shares_a_cell(footprints, cell_count, reading) {
           :set_aside
         } else {
           (old roles)[reading]
         }
     }
 
-    equation = equations[suspect]
+    footprint = footprints[suspect]
     prove every cell in 0..cell_count {
-      if is_in_cell(equations, suspect, cell) {
-        (counts[cell] > 1) == any other in 0..equations.size {
-          other != suspect and is_in_cell(equations, other, cell)
+      if is_in_cell(footprints, suspect, cell) {
+        (counts[cell] > 1) == any other in 0..footprints.size {
+          other != suspect and is_in_cell(footprints, other, cell)
         }
       }
     } by {
-      one_fewer(equations, old roles, suspect, cell)
+      one_fewer(footprints, old roles, suspect, cell)
     }
 
-    if equation.cells.any(cell => counts[cell] > 1) { roles[suspect] = :set_aside }
+    if footprint.cells.any(cell => counts[cell] > 1) { roles[suspect] = :set_aside }
   }
 }
 
 // Withholds each candidate ray that its cells can spare, until enough readings are withheld.
 fn withhold_in_order(survey: Survey, candidates: [List<Size>], wanted: F64, edit roles: [Role]) {
-  proved require roles.size == survey.equations.size and not roles.has(:withheld)
+  proved require roles.size == survey.footprints.size and not roles.has(:withheld)
   proved require every readings in candidates { are_all_readings(survey.segments, readings) }
 
   claim every reading, role in roles {
@@ -125,36 +128,36 @@ fn withhold_in_order(survey: Survey, candidates: [List<Size>], wanted: F64, edit
   }
 
   claim every cell in 0..survey.grid.cell_count() {
-    if fitted_count(survey.equations, old roles, cell) > 0 {
-      fitted_count(survey.equations, roles, cell) > 0
+    if fitted_count(survey.footprints, old roles, cell) > 0 {
+      fitted_count(survey.footprints, roles, cell) > 0
     }
   }
 
   claim keeps_readings_together(survey.segments, roles)
 
-  equations = survey.equations
-  var counts = count_fitted(equations, roles, survey.grid.cell_count()), withheld = 0
+  footprints = survey.footprints
+  var counts = count_fitted(footprints, roles, survey.grid.cell_count()), withheld = 0
   for readings in candidates {
     // The counts stay true, and none falls to 0, so no cell loses its last fitted ray.
     invariant every cell, count in counts {
-      count == fitted_count(equations, roles, cell)
-        and (count > 0 or fitted_count(equations, old roles, cell) == 0)
+      count == fitted_count(footprints, roles, cell)
+        and (count > 0 or fitted_count(footprints, old roles, cell) == 0)
     }
 
     invariant keeps_readings_together(survey.segments, roles)
 
     if F64(withheld) >= wanted { break }
     fitted = readings.filter(reading => roles[reading] == :fitted)
-    if fitted.all(reading => equations[reading].cells.all(cell => counts[cell] > fitted.size)) {
-      withhold(equations, fitted, edit roles, edit counts)
+    if fitted.all(reading => footprints[reading].cells.all(cell => counts[cell] > fitted.size)) {
+      withhold(footprints, fitted, edit roles, edit counts)
       withheld += fitted.size
     }
   }
 }
 
 // Withholds the readings, and takes them out of the cells' counts.
-fn withhold(equations: [Equation], readings: [Size], edit roles: [Role], edit counts: [Int]) {
-  proved require every cell, count in counts { count == fitted_count(equations, roles, cell) }
+fn withhold(footprints: [Footprint], readings: [Size], edit roles: [Role], edit counts: [Int]) {
+  proved require every cell, count in counts { count == fitted_count(footprints, roles, cell) }
 
   claim every reading, role in roles {
     role
@@ -165,51 +168,52 @@ fn withhold(equations: [Equation], readings: [Size], edit roles: [Role], edit co
       }
   }
 
-  claim every cell, count in counts { count == fitted_count(equations, roles, cell) }
+  claim every cell, count in counts { count == fitted_count(footprints, roles, cell) }
   claim every cell, count in counts {
     count >= (old counts)[cell] - readings.size
       and (count == (old counts)[cell]
-        or any reading in readings { is_in_cell(equations, reading, cell) })
+        or any reading in readings { is_in_cell(footprints, reading, cell) })
   }
 
   for done, reading in readings {
     invariant every cell, count in counts {
       count >= (old counts)[cell] - done
         and (count == (old counts)[cell]
-          or any other in readings { is_in_cell(equations, other, cell) })
+          or any other in readings { is_in_cell(footprints, other, cell) })
     }
 
     if roles[reading] != :fitted { continue }
     prove every cell in 0..counts.size {
-      fitted_count(equations, roles.with_item_at(reading, :withheld), cell)
-        == fitted_count(equations, roles, cell) - Int(is_fitted_in(equations, roles, reading, cell))
+      fitted_count(footprints, roles.with_item_at(reading, :withheld), cell)
+        == fitted_count(footprints, roles, cell)
+          - Int(is_fitted_in(footprints, roles, reading, cell))
     } by {
-      one_fewer(equations, roles, reading, cell)
+      one_fewer(footprints, roles, reading, cell)
     }
 
-    equations[reading].tally(-1, edit counts)
+    footprints[reading].tally(-1, edit counts)
     roles[reading] = :withheld
   }
 }
 
 // Returns how many fitted rays cross each free cell. The picture says nothing of a cell with none.
-pub fn count_fitted(equations: [Equation], roles: [Role], cell_count: Size) -> List<Int> {
+pub fn count_fitted(footprints: [Footprint], roles: [Role], cell_count: Size) -> List<Int> {
   claim result.size == cell_count
-  claim every cell, count in result { count == fitted_count(equations, roles, cell) }
+  claim every cell, count in result { count == fitted_count(footprints, roles, cell) }
 
-  count_readings(equations, readings_with(roles, :fitted), cell_count)
+  count_readings(footprints, readings_with(roles, :fitted), cell_count)
 }
 
-pub spec fn is_fitted_in(equations: [Equation], roles: [Role], reading: Int, cell: Int) -> Bool {
-  0 <= reading < roles.size and roles[reading] == :fitted and is_in_cell(equations, reading, cell)
+pub spec fn is_fitted_in(footprints: [Footprint], roles: [Role], reading: Int, cell: Int) -> Bool {
+  0 <= reading < roles.size and roles[reading] == :fitted and is_in_cell(footprints, reading, cell)
 }
 
-pub spec fn fitted_count(equations: [Equation], roles: [Role], cell: Int) -> Int {
+pub spec fn fitted_count(footprints: [Footprint], roles: [Role], cell: Int) -> Int {
   claim result >= 0
   claim (result > 0)
-    == any reading in 0..roles.size { is_fitted_in(equations, roles, reading, cell) }
+    == any reading in 0..roles.size { is_fitted_in(footprints, roles, reading, cell) }
 
-  range_list(0, roles.size).count(reading => is_fitted_in(equations, roles, reading, cell))
+  range_list(0, roles.size).count(reading => is_fitted_in(footprints, roles, reading, cell))
 }
 
 pub fn readings_with(roles: [Role], wanted: Role) -> List<Size> {
@@ -223,34 +227,39 @@ pub fn readings_with(roles: [Role], wanted: Role) -> List<Size> {
   readings
 }
 
-// Returns the equations of the rays that have a role, without copying them.
-pub fn equations_with(equations: [Equation], roles: [Role], wanted: Role) -> List<read Equation> {
-  from equations
+// Returns an equation for each ray that's fitted, with the mean of its fitted readings. If each
+// reading pulled on the picture, a misread ray could outweigh the others by being repeated.
+pub fn fitted_equations(survey: Survey, roles: [Role]) -> List<Equation> {
+  from survey
 
-  spec readings = readings_with(roles, wanted)
-  claim result.size == readings.size
-  claim every at, reading in readings {
-    reading < equations.size and identical(result[at], equations[reading])
-  }
-
-  var chosen = List<read Equation>()
-  for reading in readings_with(roles, wanted) { chosen.push(equations[reading]) }
-  chosen
+  fitted_by_ray(survey.readings_by_ray, roles).map(readings => survey.mean_equation(readings))
 }
 
-pub spec fn shares_a_cell(equations: [Equation], cell_count: Int, reading: Int) -> Bool {
+pub fn fitted_by_ray(readings_by_ray: [List<Size>], roles: [Role]) -> List<List<Size>> {
+  narrowed(readings_by_ray, roles.map(role => role == :fitted))
+}
+
+// Returns an equation for each reading that's withheld.
+pub fn withheld_equations(survey: Survey, roles: [Role]) -> List<Equation> {
+  from survey
+
+  readings_with(roles, :withheld).map(reading => survey.equation(reading))
+}
+
+pub spec fn shares_a_cell(footprints: [Footprint], cell_count: Int, reading: Int) -> Bool {
   any cell in 0..cell_count {
-    is_in_cell(equations, reading, cell)
-      and any other in 0..equations.size { other != reading and is_in_cell(equations, other, cell) }
+    is_in_cell(footprints, reading, cell) and any other in 0..footprints.size {
+      other != reading and is_in_cell(footprints, other, cell)
+    }
   }
 }
 
 // Says that every free cell has a fitted ray, unless all its rays are set aside.
-pub spec fn keeps_cells(equations: [Equation], cell_count: Int, roles: [Role]) -> Bool {
+pub spec fn keeps_cells(footprints: [Footprint], cell_count: Int, roles: [Role]) -> Bool {
   every cell in 0..cell_count {
     every reading, role in roles {
-      if role != :set_aside and is_in_cell(equations, reading, cell) {
-        fitted_count(equations, roles, cell) > 0
+      if role != :set_aside and is_in_cell(footprints, reading, cell) {
+        fitted_count(footprints, roles, cell) > 0
       }
     }
   }
@@ -266,44 +275,44 @@ pub spec fn keeps_readings_together(segments: [Ray], roles: [Role]) -> Bool {
 }
 
 // Says that each confirmed reading is fitted, unless it has nothing to add.
-pub spec fn fits_confirmed(equations: [Equation], confirmed: [Int], roles: [Role]) -> Bool {
-  roles.size == equations.size and every reading, role in roles {
+pub spec fn fits_confirmed(footprints: [Footprint], confirmed: [Int], roles: [Role]) -> Bool {
+  roles.size == footprints.size and every reading, role in roles {
     if confirmed.has(reading) {
-      role == if equations[reading].cells.is_empty() { :no_free_cell } else { :fitted }
+      role == if footprints[reading].cells.is_empty() { :no_free_cell } else { :fitted }
     }
   }
 }
 
 // Says that a few readings that weren't confirmed never get to choose the pass.
 pub spec fn withholds_none_if_mostly_confirmed(
-  equations: [Equation],
+  footprints: [Footprint],
   confirmed: [Int],
   roles: [Role],
 ) -> Bool {
-  if is_mostly_confirmed(equations, confirmed) { not roles.has(:withheld) }
+  if is_mostly_confirmed(footprints, confirmed) { not roles.has(:withheld) }
 }
 
 // Says that more than three quarters of the readings that have something to add are confirmed.
-pub spec fn is_mostly_confirmed(equations: [Equation], confirmed: [Int]) -> Bool {
-  useful = range_list(0, equations.size).filter(reading => has_free_cell(equations, reading))
+pub spec fn is_mostly_confirmed(footprints: [Footprint], confirmed: [Int]) -> Bool {
+  useful = range_list(0, footprints.size).filter(reading => has_free_cell(footprints, reading))
   4 * useful.count(reading => confirmed.has(reading)) > 3 * useful.size
 }
 
-spec fn has_free_cell(equations: [Equation], reading: Int) -> Bool {
-  0 <= reading < equations.size and not equations[reading].cells.is_empty()
+spec fn has_free_cell(footprints: [Footprint], reading: Int) -> Bool {
+  0 <= reading < footprints.size and not footprints[reading].cells.is_empty()
 }
 
-proof fn one_fewer(equations: [Equation], roles: [Role], reading: Int, cell: Int) {
+proof fn one_fewer(footprints: [Footprint], roles: [Role], reading: Int, cell: Int) {
   require 0 <= reading < roles.size
 
   spec without = roles.with_item_at(reading, :withheld)
-  claim fitted_count(equations, without, cell)
-    == fitted_count(equations, roles, cell) - Int(is_fitted_in(equations, roles, reading, cell))
+  claim fitted_count(footprints, without, cell)
+    == fitted_count(footprints, roles, cell) - Int(is_fitted_in(footprints, roles, reading, cell))
 
   count_differs_at(
     range_list(0, roles.size),
     reading,
-    it => is_fitted_in(equations, roles, it, cell),
-    it => is_fitted_in(equations, without, it, cell),
+    it => is_fitted_in(footprints, roles, it, cell),
+    it => is_fitted_in(footprints, without, it, cell),
   )
 }

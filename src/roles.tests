@@ -44,10 +44,10 @@ test "a free cell keeps a fitted ray, unless all its rays are set aside" (
   suspects = List.filled_by(ends.size / 2, reading => Size(reading))
   roles = assign_roles(survey, 0.9, seed, suspects)
   fitted = readings_with(roles, :fitted)
-  for at, equation in survey.equations {
+  for at, footprint in survey.footprints {
     if roles[at] == :set_aside { continue }
-    expect equation.cells.all(
-      cell => fitted.any(reading => survey.equations[reading].cells.has(cell))
+    expect footprint.cells.all(
+      cell => fitted.any(reading => survey.footprints[reading].cells.has(cell))
     )
   }
 }

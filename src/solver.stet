@@ -5,7 +5,7 @@
 import graph { UnionFind }
 import math
 import ./bounds { Bounds }
-import ./equations { Equation, MeanReading, mean_readings }
+import ./equations { Equation }
 import ./grid { Grid }
 import ./groups
 import ./smoothing { Patch }
@@ -18,7 +18,7 @@ const rays_per_cell_in_group = 2
 pub type Solver {
   pub readonly values: List<F64>,
   pub readonly bounds: Bounds,
-  fitted: List<MeanReading>,
+  fitted: List<Equation>,
   cells: List<Size>,
   groups: List<List<Size>>,
   steps: List<F64>,
@@ -31,35 +31,29 @@ pub type Solver {
   // A cell that's known or unknown is in no patch, and with no smoothing there are none at all.
   claim every patch in @patches {
     every cell in patch.cells {
-      any mean in @fitted { mean.equation.lists(cell) }
+      any equation in @fitted { equation.footprint.lists(cell) }
     }
   }
 
   claim if @smoothing == 0.0 { @patches.is_empty() }
 
-// Each fitted ray has to cross a free cell. A solver is given no other rays, so that their totals
-// can't get into the picture.
-pub fn Solver.new(
-  equations: [read Equation],
-  grid: Grid,
-  bounds: Bounds,
-  smoothing: F64 = 0.0,
-) -> Solver {
+// There's one equation for each fitted ray, which has to cross a free cell. A solver is given no
+// others, so that their totals can't get into the picture.
+pub fn Solver.new(fitted: [Equation], grid: Grid, bounds: Bounds, smoothing: F64 = 0.0) -> Solver {
   require bounds.is_valid()
 
   claim identical(result.bounds, bounds) and identical(result.smoothing, smoothing)
 
-  fitted = mean_readings(equations)
   cell_count = grid.cell_count()
   var counts = List.filled(cell_count, 0)
-  for done, mean in fitted {
+  for done, equation in fitted {
     invariant every cell, count in counts {
       if count > 0 {
-        any earlier in fitted[..done] { earlier.equation.lists(cell) }
+        any earlier in fitted[..done] { earlier.footprint.lists(cell) }
       }
     }
 
-    mean.equation.tally(1, edit counts)
+    equation.footprint.tally(1, edit counts)
   }
 
   var cells = List<Size>()
@@ -69,7 +63,7 @@ pub fn Solver.new(
 
   wanted = group_count(counts.sum(), cells.size)
   positions = List.filled_by(fitted.size, at => Size(at))
-  groups = groups.well_separated(positions, wanted, at => fitted[at].equation.direction)
+  groups = groups.well_separated(positions, wanted, at => fitted[at].footprint.direction)
   labels = patch_labels(fitted, cell_count)
   values = starting_values(fitted, labels).map(value => bounds.limit(value))
   steps = step_sizes(fitted, groups, cells, cell_count)
@@ -114,16 +108,19 @@ fn Solver.smooth(edit self, share: F64) {
   }
 }
 
-fn spread_mismatch(mean: MeanReading, values: [F64], edit corrections: [F64]) {
-  mean.equation.spread(mean.mismatch(values) / mean.equation.free_length, edit corrections)
+fn spread_mismatch(equation: Equation, values: [F64], edit corrections: [F64]) {
+  equation.footprint.spread(
+    equation.mismatch(values) / equation.footprint.free_length,
+    edit corrections,
+  )
 }
 
 // Returns the picture after one update from all the rays at once, so that none has the last word.
-pub fn evened(fitted: [MeanReading], bounds: Bounds, values: [F64]) -> List<F64> {
+pub fn evened(fitted: [Equation], bounds: Bounds, values: [F64]) -> List<F64> {
   var corrections = List.filled(values.size, 0.0), lengths = List.filled(values.size, 0.0)
-  for mean in fitted {
-    spread_mismatch(mean, values, edit corrections)
-    mean.equation.spread(1.0, edit lengths)
+  for equation in fitted {
+    spread_mismatch(equation, values, edit corrections)
+    equation.footprint.spread(1.0, edit lengths)
   }
 
   List.filled_by(values.size, cell => {
@@ -144,10 +141,10 @@ fn group_count(crossings: Size, cells: Size) -> Size {
 
 // A patch is a set of cells that are linked by rays. This returns a label for each cell, which only
 // those in the same patch share.
-fn patch_labels(fitted: [MeanReading], cell_count: Size) -> List<Size> {
+fn patch_labels(fitted: [Equation], cell_count: Size) -> List<Size> {
   var links = UnionFind.new()
-  for mean in fitted {
-    for cell in mean.equation.cells { _ = links.union(mean.equation.cells[0], cell) }
+  for equation in fitted {
+    for cell in equation.footprint.cells { _ = links.union(equation.footprint.cells[0], cell) }
   }
 
   links.labels(cell_count)
@@ -175,33 +172,33 @@ fn patches_of(
 
 // Each patch starts at the one value that gives its own rays the right grand total, since the
 // passes never remove all trace of the start. A cell with no ray gets the mean of all the rays.
-fn starting_values(fitted: [MeanReading], labels: [Size]) -> List<F64> {
+fn starting_values(fitted: [Equation], labels: [Size]) -> List<F64> {
   var means = List.filled(labels.size, mean_value(fitted))
-  for label, linked in fitted.group_by(mean => labels[mean.equation.cells[0]]) {
+  for label, linked in fitted.group_by(equation => labels[equation.footprint.cells[0]]) {
     means[label] = mean_value(linked)
   }
 
   labels.map(label => means[label])
 }
 
-fn mean_value(fitted: [MeanReading]) -> F64 {
+fn mean_value(fitted: [Equation]) -> F64 {
   if fitted.is_empty() { return 0.0 }
-  math.sum_of(fitted, mean => mean.total - mean.equation.known_part)
-    / math.sum_of(fitted, mean => mean.equation.free_length)
+  math.sum_of(fitted, equation => equation.total - equation.footprint.known_part)
+    / math.sum_of(fitted, equation => equation.footprint.free_length)
 }
 
 // A cell's step is one over the most length that any group has in it. Dividing by each group's own
 // length, as SART usually does, would let a ray that barely clips a cell move it by a full step,
 // and the passes could then move away from a picture that fits every ray.
 fn step_sizes(
-  fitted: [MeanReading],
+  fitted: [Equation],
   groups: [List<Size>],
   cells: [Size],
   cell_count: Size,
 ) -> List<F64> {
   var steps = List.filled(cell_count, F64.infinity()), lengths = List.filled(cell_count, 0.0)
   for group in groups {
-    for at in group { fitted[at].equation.spread(1.0, edit lengths) }
+    for at in group { fitted[at].footprint.spread(1.0, edit lengths) }
     for cell in cells {
       if lengths[cell] > 0.0 { steps[cell] = min(steps[cell], 1.0 / lengths[cell]) }
       lengths[cell] = 0.0

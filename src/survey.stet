@@ -1,6 +1,8 @@
 // The checked input, as the rest of the package uses it.
 
+import math
 import ./equations { Equation }
+import ./footprints { Footprint }
 import ./grid { Grid }
 import ./problem { Problem, is_in_range }
 import ./readings { are_readings_of, group_readings }
@@ -17,17 +19,21 @@ pub type Survey {
 
   // These have an item for each reading.
   pub readonly segments: List<Ray>,
-  pub readonly equations: List<Equation>,
+  pub readonly footprints: List<Footprint>,
+  pub readonly totals: List<F64>,
 
   // This has an item for each ray, which lists its readings. There's usually just one.
   pub readonly readings_by_ray: List<List<Size>>,
-} where known.size == grid.cell_count() and equations.size == segments.size
+}
+  where known.size == grid.cell_count()
+    and footprints.size == segments.size
+    and totals.size == segments.size
   claim are_readings_of(@segments, @readings_by_ray)
 
-  // An equation lists the free cells that its ray crosses.
-  claim every reading, equation in @equations {
+  // A footprint lists the free cells that its ray crosses.
+  claim every reading, footprint in @footprints {
     every cell, value in @known {
-      equation.lists(cell) == (value is none and crosses(@grid, @segments[reading], cell))
+      footprint.lists(cell) == (value is none and crosses(@grid, @segments[reading], cell))
     }
   }
 
@@ -35,14 +41,35 @@ pub fn Survey.new(grid: Grid, take known: List<F64?>, rays: [Ray], totals: [F64]
   require known.size == grid.cell_count(), totals.size == rays.size
   require rays.all(ray => ray.is_in_range())
 
-  // A reading's equation has its own total, and no other.
-  claim every at, equation in result.equations {
-    identical(equation, Equation(grid, known, rays[at], totals[at]))
+  // Each reading has its own footprint and its own total.
+  claim every reading, footprint in result.footprints {
+    identical(footprint, Footprint(grid, known, rays[reading]))
+      and identical(result.totals[reading], totals[reading])
   }
 
-  equations = List.filled_by(rays.size, at => Equation(grid, known, rays[at], totals[at]))
-  Survey { grid, known, segments: rays, equations, readings_by_ray: group_readings(rays) }
+  footprints = List.filled_by(rays.size, reading => Footprint(grid, known, rays[reading]))
+  Survey { grid, known, segments: rays, footprints, totals, readings_by_ray: group_readings(rays) }
 }
+
+pub fn Survey.readings(self) -> List<Size> {
+  List.filled_by(@totals.size, reading => Size(reading))
+}
+
+pub fn Survey.equation(self, reading: Size) -> Equation {
+  Equation { footprint: @footprints[reading], total: @totals[reading] }
+}
+
+pub fn Survey.equations(self) -> List<Equation> { @readings().map(reading => @equation(reading)) }
+
+// Returns one equation for some readings of a ray, with the mean of their totals.
+pub fn Survey.mean_equation(self, readings: [Size]) -> Equation {
+  Equation {
+    footprint: @footprints[readings[0]],
+    total: mean(readings.map(reading => @totals[reading])),
+  }
+}
+
+fn mean(totals: [F64]) -> F64 { math.sum(totals) / F64(totals.size) }
 
 // Returns the first of each ray's readings among those given, so that it isn't counted twice.
 pub fn Survey.once_each(self, given: [Size]) -> List<Size> {
