@@ -151,7 +151,7 @@ pub fn reconstruct(
 
   // If few rays are left to withhold, a bad one among them can't hide there or choose the pass.
   claim if succeeds {
-    spec checked = Survey(grid, known_values(grid, known), rays, totals)
+    spec checked = Survey(grid, known_values(grid, known), rays, totals, bounds)
     if roles.is_mostly_confirmed(checked.footprints, options.confirmed) {
       every report in result.rays { report.role != :withheld }
     }
@@ -182,10 +182,8 @@ pub fn reconstruct(
   // A total that's too small or too large is named whatever the other rays read, and is set aside
   // if it can be.
   claim if succeeds {
-    spec checked = Survey(grid, known_values(grid, known), rays, totals)
-    every reading in ruled_out_readings(
-      checked, bounds, options.disagreement_factor, options.tolerance,
-    ) {
+    spec checked = Survey(grid, known_values(grid, known), rays, totals, bounds)
+    every reading in ruled_out_readings(checked, options.disagreement_factor, options.tolerance) {
       result.disagreeing.has(reading)
         and if options.max_refits > 0
             and not options.confirmed.has(reading)
@@ -197,8 +195,8 @@ pub fn reconstruct(
 
   // When two readings of one ray are far apart, at least one is named.
   claim if succeeds {
-    spec checked = Survey(grid, known_values(grid, known), rays, totals)
-    leaves_no_contradiction(result.disagreeing, checked, bounds, options)
+    spec checked = Survey(grid, known_values(grid, known), rays, totals, bounds)
+    leaves_no_contradiction(result.disagreeing, checked, options)
   }
 
   // Every pass is run, and none predicts the withheld rays better than the one that's chosen. A
@@ -210,11 +208,10 @@ pub fn reconstruct(
 
   // The picture is that pass's, and was made from the fitted rays alone.
   claim if succeeds {
-    Survey(grid, known_values(grid, known), rays, totals) returns _
+    Survey(grid, known_values(grid, known), rays, totals, bounds) returns _
       and is_from_best_pass(
         result,
-        Survey(grid, known_values(grid, known), rays, totals),
-        bounds,
+        Survey(grid, known_values(grid, known), rays, totals, bounds),
         options,
       )
   }
@@ -225,11 +222,11 @@ pub fn reconstruct(
   if options.problem() is some(reason) { fail reason }
   given_values = known_values(grid, known)
   check_confirmed(options.confirmed, rays.size)
-  survey = Survey(grid, given_values, rays, totals)
+  survey = Survey(grid, given_values, rays, totals, bounds)
 
-  attempt = settle(survey, bounds, options)
+  attempt = settle(survey, options)
   found = report_on(survey, attempt)
-  prove is_from_best_pass(found, survey, bounds, options) by {
+  prove is_from_best_pass(found, survey, options) by {
     prove identical(attempt_behind(found, attempt.fit.values, attempt.blamed), attempt)
   }
 
@@ -308,7 +305,6 @@ fn check_confirmed(confirmed: [Int], ray_count: Size) fails Problem {
 internal spec fn is_from_best_pass(
   found: Reconstruction,
   survey: Survey,
-  bounds: Bounds,
   options: Options,
 ) -> Bool {
   opaque
@@ -316,7 +312,7 @@ internal spec fn is_from_best_pass(
   any picture: List<F64> {
     any blamed: List<Size> {
       shows(found, survey, picture)
-        and attempt_behind(found, picture, blamed).comes_from(survey, bounds, options)
+        and attempt_behind(found, picture, blamed).comes_from(survey, options)
         and attempt_behind(found, picture, blamed).is_reported_by(found.disagreeing)
     }
   }

@@ -31,16 +31,15 @@ pub proof fn only_fitted_totals_make_the_picture(
     first.cells == second.cells
   } by {
     // The passes see nothing but the fitted equations, and those are the same.
-    same_equations(grid, known_values(grid, known), rays, totals, others, used, :fitted)
+    same_equations(grid, known_values(grid, known), rays, totals, others, bounds, used, :fitted)
 
     prove every reading, report in first.rays { report.role == second.rays[reading].role }
     prove every at, cell in first.cells { (cell is :unknown) == (second.cells[at] is :unknown) }
     same_estimates(
       first,
       second,
-      Survey(grid, known_values(grid, known), rays, totals),
-      Survey(grid, known_values(grid, known), rays, others),
-      bounds,
+      Survey(grid, known_values(grid, known), rays, totals, bounds),
+      Survey(grid, known_values(grid, known), rays, others, bounds),
       options,
     )
   }
@@ -70,16 +69,15 @@ pub proof fn set_aside_totals_have_no_part(
       and first.cells == second.cells
   } by {
     // The same fitted equations give the same passes.
-    same_equations(grid, known_values(grid, known), rays, totals, others, used, :fitted)
+    same_equations(grid, known_values(grid, known), rays, totals, others, bounds, used, :fitted)
 
     // The errors are the withheld rays', so their equations have to match too.
-    same_equations(grid, known_values(grid, known), rays, totals, others, used, :withheld)
+    same_equations(grid, known_values(grid, known), rays, totals, others, bounds, used, :withheld)
     same_errors(
       first,
       second,
-      Survey(grid, known_values(grid, known), rays, totals),
-      Survey(grid, known_values(grid, known), rays, others),
-      bounds,
+      Survey(grid, known_values(grid, known), rays, totals, bounds),
+      Survey(grid, known_values(grid, known), rays, others, bounds),
       options,
     )
     only_fitted_totals_make_the_picture(grid, rays, totals, others, bounds, known, options)
@@ -100,14 +98,15 @@ proof fn same_equations(
   rays: [Ray],
   totals: [F64],
   others: [F64],
+  bounds: Bounds,
   roles: [Role],
   wanted: Role,
 ) {
   require known.size == grid.cell_count(), rays.all(ray => ray.is_in_range())
   require rays.size == roles.size, agree_on(wanted, roles, totals, others)
 
-  claim if Survey(grid, known, rays, totals) returns survey
-      and Survey(grid, known, rays, others) returns other {
+  claim if Survey(grid, known, rays, totals, bounds) returns survey
+      and Survey(grid, known, rays, others, bounds) returns other {
     are_alike(survey, other, roles, wanted)
   }
 }
@@ -115,6 +114,7 @@ proof fn same_equations(
 // Says that two surveys have the same equations for the rays that have a role.
 spec fn are_alike(survey: Survey, other: Survey, roles: [Role], wanted: Role) -> Bool {
   identical(survey.grid, other.grid)
+    and identical(survey.bounds, other.bounds)
     and (if wanted == :fitted
         and fitted_equations(survey, roles) returns chosen
         and fitted_equations(other, roles) returns also_chosen {
@@ -132,11 +132,10 @@ proof fn same_estimates(
   second: Reconstruction,
   survey: Survey,
   other: Survey,
-  bounds: Bounds,
   options: Options,
 ) {
-  require is_from_best_pass(first, survey, bounds, options)
-  require is_from_best_pass(second, other, bounds, options)
+  require is_from_best_pass(first, survey, options)
+  require is_from_best_pass(second, other, options)
   require roles_of(first) == roles_of(second), first.best_pass == second.best_pass
   require are_alike(survey, other, roles_of(first), :fitted)
 
@@ -152,11 +151,10 @@ proof fn same_errors(
   second: Reconstruction,
   survey: Survey,
   other: Survey,
-  bounds: Bounds,
   options: Options,
 ) {
-  require is_from_best_pass(first, survey, bounds, options)
-  require is_from_best_pass(second, other, bounds, options)
+  require is_from_best_pass(first, survey, options)
+  require is_from_best_pass(second, other, options)
   require roles_of(first) == roles_of(second)
   require are_alike(survey, other, roles_of(first), :fitted)
   require are_alike(survey, other, roles_of(first), :withheld)

@@ -1,8 +1,6 @@
 // Finds the readings of one ray that can't all be right. A picture settles between such readings,
 // where neither may stand out, so they're compared with each other.
 
-import ./bounds { Bounds }
-import ./disagreement { large_total, typical_total }
 import ./options { Options }
 import ./survey { Survey }
 
@@ -12,13 +10,13 @@ const noise_share = 0.125
 // The totals that a reading could stand for. Two readings are far apart if theirs don't overlap.
 pub data Range { low: F64, high: F64 }
 
-pub fn ranges_of(survey: Survey, bounds: Bounds, tolerance: F64) -> List<Range> {
+pub fn ranges_of(survey: Survey, tolerance: F64) -> List<Range> {
   claim result.size == survey.segments.size
 
   // A reading near 0 has noise too. A typical total is no measure of that, since it's nothing but
   // noise if most rays cross air.
-  least_size = large_total(survey.equations(), bounds) / 2.0
-  least_margin = tolerance * typical_total(survey.equations(), bounds) / 2.0
+  least_size = survey.scale.large_total / 2.0
+  least_margin = tolerance * survey.scale.typical_total / 2.0
   survey.totals.map(total => {
     margin = max(noise_share * max(total.abs(), least_size), least_margin)
     Range { low: total - margin, high: total + margin }
@@ -26,15 +24,10 @@ pub fn ranges_of(survey: Survey, bounds: Bounds, tolerance: F64) -> List<Range> 
 }
 
 // Says that one of every two readings that are far apart is named, unless the options name no ray.
-pub spec fn leaves_no_contradiction(
-  named: [Size],
-  survey: Survey,
-  bounds: Bounds,
-  options: Options,
-) -> Bool {
+pub spec fn leaves_no_contradiction(named: [Size], survey: Survey, options: Options) -> Bool {
   if not (options.disagreement_factor.is_finite() and options.tolerance.is_finite()) { return true }
-  if not ranges_of(survey, bounds, options.tolerance) returns _ { return false }
-  ranges = ranges_of(survey, bounds, options.tolerance)
+  if not ranges_of(survey, options.tolerance) returns _ { return false }
+  ranges = ranges_of(survey, options.tolerance)
   every reading, ray in survey.segments {
     every other, again in survey.segments {
       if ray.has_same_ends(again) and are_apart(ranges, reading, other) {
@@ -45,20 +38,15 @@ pub spec fn leaves_no_contradiction(
 }
 
 // Adds to the suspects the readings that others of the same ray contradict.
-pub fn with_contradicted(
-  suspects: [Size],
-  survey: Survey,
-  bounds: Bounds,
-  options: Options,
-) -> List<Size> {
+pub fn with_contradicted(suspects: [Size], survey: Survey, options: Options) -> List<Size> {
   claim every reading in suspects { result.has(reading) }
-  claim leaves_no_contradiction(result, survey, bounds, options)
+  claim leaves_no_contradiction(result, survey, options)
 
   if not (options.disagreement_factor.is_finite() and options.tolerance.is_finite()) {
     return suspects
   }
 
-  ranges = ranges_of(survey, bounds, options.tolerance)
+  ranges = ranges_of(survey, options.tolerance)
   (suspected, confirmed) = (Set.of(suspects), Set.of(options.confirmed))
   var named = copy suspects
   for done, readings in survey.readings_by_ray {

@@ -5,10 +5,8 @@
 // compared with the others through each cell that it crosses. If most of them are far off in any
 // one cell, that cell is to blame and not the ray, unless the bounds rule out any such flaw.
 
-import sorted
-import ./bounds { Bounds }
-import ./equations { Equation }
 import ./footprints { Footprint, count_readings }
+import ./medians { median }
 import ./roles { Role, count_fitted, fitted_equations, readings_with }
 import ./solver { evened }
 import ./survey { Survey }
@@ -24,9 +22,6 @@ const wild_tolerance = 3.0
 // the total along a real seam.
 const borne_out_share = 0.25
 
-// A flaw or noise may put a total a little outside what the bounds allow, but not by this factor.
-const bounds_factor = 2.0
-
 // A mismatch of up to this share of a typical total doesn't show which way a picture leans. It
 // isn't `tolerance`, since a view that's off by more than that moves the other rays by less.
 const leaning_share = 0.02
@@ -37,69 +32,44 @@ type Suspect { reading: Size, miss: F64 }
 // A pass ends on one group of directions, and a failed view in that group drags the whole picture
 // its way. Every ray is then far off, so none stands out until that's undone. Any other picture is
 // left alone, since evening it out would get more of the good rays through a flaw named.
-pub fn picture_to_judge_by(
-  survey: Survey,
-  bounds: Bounds,
-  roles: [Role],
-  values: [F64],
-) -> List<F64> {
+pub fn picture_to_judge_by(survey: Survey, roles: [Role], values: [F64]) -> List<F64> {
   fitted = fitted_equations(survey, roles)
-  limit = leaning_share * typical_total(survey.equations(), bounds)
+  limit = leaning_share * survey.scale.typical_total
   misses = fitted.map(equation => equation.mismatch(values))
   lean = misses.count(miss => miss > limit) - misses.count(miss => miss < -limit)
   leans = 2 * lean.abs() > fitted.count(equation => equation.total != 0.0)
-  if leans { evened(fitted, bounds, values) } else { copy values }
+  if leans { evened(fitted, survey.bounds, values) } else { copy values }
 }
 
 // Returns the rays whose totals are ruled out or out of line with the picture, in rising order.
 pub fn misfits(
   survey: Survey,
-  bounds: Bounds,
   roles: [Role],
   values: [F64],
   factor: F64,
   tolerance: F64,
 ) -> List<Size> {
-  claim every reading in ruled_out_readings(survey, bounds, factor, tolerance) {
-    result.has(reading)
-  }
+  claim every reading in ruled_out_readings(survey, factor, tolerance) { result.has(reading) }
 
-  ruled_out = ruled_out_readings(survey, bounds, factor, tolerance)
-  (
-    ruled_out + out_of_line(survey, bounds, roles, values, factor, tolerance, Set.of(ruled_out))
-  ).sorted()
+  ruled_out = ruled_out_readings(survey, factor, tolerance)
+  (ruled_out + out_of_line(survey, roles, values, factor, tolerance, Set.of(ruled_out))).sorted()
 }
 
 // Returns the rays whose totals are too small or too large for the bounds, as a dead or stuck
 // sensor's are. No picture and no other ray can clear them.
-pub fn ruled_out_readings(
-  survey: Survey,
-  bounds: Bounds,
-  factor: F64,
-  tolerance: F64,
-) -> List<Size> {
+pub fn ruled_out_readings(survey: Survey, factor: F64, tolerance: F64) -> List<Size> {
   claim every reading in result { reading < survey.totals.size }
 
   if not (factor.is_finite() and tolerance.is_finite()) { return [] }
 
-  allowed = tolerance * typical_total(survey.equations(), bounds)
+  allowed = tolerance * survey.scale.typical_total
   List.filled_by(survey.totals.size, reading => Size(reading)).filter(reading => {
     equation = survey.equation(reading)
-    (is_far_below(equation, bounds)
-        and equation.footprint.total_at(bounds.low) - equation.total > allowed)
-      or (is_far_above(equation, bounds)
-        and equation.total - equation.footprint.total_at(bounds.high) > allowed)
+    (equation.is_far_below(survey.bounds)
+        and equation.footprint.total_at(survey.bounds.low) - equation.total > allowed)
+      or (equation.is_far_above(survey.bounds)
+        and equation.total - equation.footprint.total_at(survey.bounds.high) > allowed)
   })
-}
-
-fn is_far_below(equation: Equation, bounds: Bounds) -> Bool {
-  least = equation.footprint.total_at(bounds.low)
-  least > 0.0 and equation.total < least / bounds_factor
-}
-
-fn is_far_above(equation: Equation, bounds: Bounds) -> Bool {
-  greatest = equation.footprint.total_at(bounds.high)
-  greatest > 0.0 and equation.total > bounds_factor * greatest
 }
 
 // Returns the rays whose mismatch is more than `factor` times the usual one, and more than
@@ -107,7 +77,6 @@ fn is_far_above(equation: Equation, bounds: Bounds) -> Bool {
 // cell.
 fn out_of_line(
   survey: Survey,
-  bounds: Bounds,
   roles: [Role],
   values: [F64],
   factor: F64,
@@ -116,7 +85,7 @@ fn out_of_line(
 ) -> List<Size> {
   equations = survey.equations()
   misses = equations.map(equation => equation.mismatch(values).abs())
-  typical = typical_total(equations, bounds)
+  typical = survey.scale.typical_total
   allowed_anywhere = max(factor * usual_miss(survey, misses, roles), tolerance * typical)
   judged = List
     .filled_by(equations.size, reading => Size(reading))
@@ -126,7 +95,7 @@ fn out_of_line(
     .filter(reading => misses[reading] > allowed_anywhere)
     .filter(
       reading => not lone.has(reading)
-        or miss_beyond_bounds(equations[reading], bounds) > allowed_anywhere
+        or equations[reading].miss_beyond(survey.bounds) > allowed_anywhere
     )
     .map(reading => Suspect { reading, miss: miss_beyond_resolution(survey, reading, values) })
     .filter(suspect => suspect.miss > allowed_anywhere)
@@ -135,7 +104,7 @@ fn out_of_line(
   impossible = Set.of(
     suspects
       .map(it => it.reading)
-      .filter(reading => miss_beyond_bounds(equations[reading], bounds) > wild_miss)
+      .filter(reading => equations[reading].miss_beyond(survey.bounds) > wild_miss)
   )
 
   // A wild total says nothing about a cell, so the others are judged again without it.
@@ -162,24 +131,17 @@ fn out_of_line(
 // Returns the rays that are wildly off from even a uniform picture, apart from those whose totals
 // are ruled out. Where rays are few, a fit that included one would be so spoiled that it no longer
 // stood out.
-pub fn wild_readings(
-  survey: Survey,
-  bounds: Bounds,
-  roles: [Role],
-  factor: F64,
-  tolerance: F64,
-) -> List<Size> {
+pub fn wild_readings(survey: Survey, roles: [Role], factor: F64, tolerance: F64) -> List<Size> {
   // No ray made this picture, so the withheld ones get no median of their own. There may be so few
   // of them that a wild one would be that median.
   pooled = roles.map(role => if role == :withheld { Role.fitted } else { role })
   out_of_line(
     survey,
-    bounds,
     pooled,
     uniform_picture(survey),
     factor,
     max(tolerance, wild_tolerance),
-    Set.of(ruled_out_readings(survey, bounds, factor, tolerance)),
+    Set.of(ruled_out_readings(survey, factor, tolerance)),
   )
 }
 
@@ -230,24 +192,6 @@ fn lone_repeats(survey: Survey) -> Set<Size> {
   Set.of(lone.flat_map(readings => readings))
 }
 
-pub fn typical_total(equations: [Equation], bounds: Bounds) -> F64 {
-  median(sizes_that_count(equations, bounds))
-}
-
-// This isn't the very largest, so that a few wild totals can't set it.
-pub fn large_total(equations: [Equation], bounds: Bounds) -> F64 {
-  percentile(sizes_that_count(equations, bounds), 90)
-}
-
-// Rays that only cross empty space are left out, and so are totals far above the bounds, since
-// there may be any number of either.
-fn sizes_that_count(equations: [Equation], bounds: Bounds) -> List<F64> {
-  equations.filter_map(equation => {
-    if equation.total == 0.0 or is_far_above(equation, bounds) { return none }
-    equation.total.abs()
-  })
-}
-
 // A grid can't say where in a cell an edge lies, so even a perfect ray has a large mismatch if it
 // grazes one. This returns the part that moving the ray half a cell to either side doesn't explain.
 fn miss_beyond_resolution(survey: Survey, at: Size, values: [F64]) -> F64 {
@@ -266,13 +210,6 @@ fn miss_beyond_resolution(survey: Survey, at: Size, values: [F64]) -> F64 {
   }
 
   max(max(lowest, -highest), 0.0)
-}
-
-// Returns the mismatch that would be left if all the ray's free cells did their best within the
-// bounds. It's 0 if there are none.
-fn miss_beyond_bounds(equation: Equation, bounds: Bounds) -> F64 {
-  needed = equation.mean_value() else return 0.0
-  (needed - needed.clamp(bounds.low, bounds.high)).abs() * equation.footprint.free_length
 }
 
 // Returns the median mismatch of the rays through each cell, or 0 where there's only one ray.
@@ -295,16 +232,4 @@ fn medians_by_cell(
   }
 
   medians
-}
-
-// Returns the lower of the two middle numbers if their count is even, and 0 if there are none.
-fn median(take numbers: List<F64>) -> F64 { percentile(numbers, 50) }
-
-fn percentile(take numbers: List<F64>, percent: Int) -> F64 {
-  require 0 <= percent <= 100
-
-  if numbers.is_empty() { return 0.0 }
-  at = (numbers.size - 1) * percent / 100
-  sorted.select_nth(edit numbers, at, (a, b) => a < b)
-  numbers[at]
 }

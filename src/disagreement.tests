@@ -1,6 +1,7 @@
 import math
 import random
 
+import ./bounds { Bounds }
 import ./grid { Grid, Point }
 import ./tracing { Ray, crossings }
 
@@ -16,10 +17,10 @@ data Scene {
   bounds: Bounds = Bounds {},
 }
 
-fn Scene.survey(self) -> Survey { Survey(@grid, @known, @rays, @totals) }
+fn Scene.survey(self) -> Survey { Survey(@grid, @known, @rays, @totals, @bounds) }
 
 fn Scene.named(self, factor: F64, tolerance: F64) -> List<Size> {
-  misfits(@survey(), @bounds, @roles, @values, factor, tolerance)
+  misfits(@survey(), @roles, @values, factor, tolerance)
 }
 
 // The model follows the words of NOTES.md. It shares only `crossings` with the code.
@@ -297,7 +298,7 @@ test "no cell is blamed for totals that are over three typical totals outside th
 }
 
 fn Scene.small_totals(self, low: F64, tolerance: F64) -> List<Size> {
-  ruled_out_readings(@survey(), Bounds { low }, 6.0, tolerance)
+  ruled_out_readings(Scene { ..self, bounds: Bounds { low } }.survey(), 6.0, tolerance)
 }
 
 test "a total that's too small is below half of a least total that's above 0" {
@@ -324,7 +325,7 @@ test "a total that's too small doesn't count in a cell's median" {
 }
 
 fn Scene.large_totals(self, high: F64, tolerance: F64) -> List<Size> {
-  ruled_out_readings(@survey(), Bounds { high }, 6.0, tolerance)
+  ruled_out_readings(Scene { ..self, bounds: Bounds { high } }.survey(), 6.0, tolerance)
 }
 
 test "a total that's too large is above twice a greatest total that's above 0" {
@@ -398,7 +399,7 @@ test "an infinite factor or tolerance names nothing, even if the median mismatch
   expect scene.named(F64.infinity(), 0.0) == [] and scene.named(6.0, F64.infinity()) == []
 }
 
-fn Scene.judged_by(self) -> List<F64> { picture_to_judge_by(@survey(), @bounds, @roles, @values) }
+fn Scene.judged_by(self) -> List<F64> { picture_to_judge_by(@survey(), @roles, @values) }
 
 test "a picture is evened out if the rays that it misses on one side lead by over half" {
   sign = each(1.0, -1.0)
@@ -446,7 +447,7 @@ test "the rays that are wild are those that the model names" (seed: Int) {
     }
 
     (factor, tolerance) = (pick(edit rng, [1.0, 2.0, 6.0]), pick(edit rng, [0.0, 0.02, 5.0]))
-    wild = wild_readings(scene.survey(), scene.bounds, scene.roles, factor, tolerance)
+    wild = wild_readings(scene.survey(), scene.roles, factor, tolerance)
     ruled_out = scene.too_small_or_large(tolerance)
     expect not ruled_out.any(at => wild.has(at))
     expect_above(wild, judged.excesses(factor, max(tolerance, 3.0), ruled_out), ruled_out)
@@ -464,18 +465,13 @@ test "a ray is wild if it's off by more than three typical totals, or a higher t
   )
 
   scene = apart([2.0, 2.0, 2.0, total])
-  expect wild_readings(scene.survey(), scene.bounds, scene.roles, 6.0, tolerance).has(3) == is_wild
+  expect wild_readings(scene.survey(), scene.roles, 6.0, tolerance).has(3) == is_wild
 }
 
 test "a ray that's alone in its role can still be wild" {
   (rest, alone) = each((Role.fitted, Role.withheld), (Role.withheld, Role.fitted))
-  expect wild_readings(
-    apart([2.0, 2.0, 2.0, 99.0]).survey(),
-    Bounds {},
-    [rest, rest, rest, alone],
-    6.0,
-    0.0,
-  ) == [3]
+  expect wild_readings(apart([2.0, 2.0, 2.0, 99.0]).survey(), [rest, rest, rest, alone], 6.0, 0.0)
+    == [3]
 }
 
 // Three rays each measure a cell, at a level of 1. A wild one, which reads 18, runs on from the

@@ -19,27 +19,27 @@ pub data Fit {
 
 // A tie goes to the later pass, which is closer to the fitted rays. So if no ray is withheld, the
 // last pass is returned.
-pub fn best_pass(survey: Survey, roles: [Role], bounds: Bounds, options: Options) -> Fit {
-  require bounds.is_valid(), options.passes >= 1
+pub fn best_pass(survey: Survey, roles: [Role], options: Options) -> Fit {
+  require survey.bounds.is_valid(), options.passes >= 1
 
-  claim bounds.contain(result.values)
+  claim survey.bounds.contain(result.values)
   claim result.errors.size == options.passes and is_best(result.errors, result.best_pass)
 
-  claim result.comes_from(survey, roles, bounds, options)
+  claim result.comes_from(survey, roles, options)
 
   fitted = fitted_equations(survey, roles)
   withheld = withheld_equations(survey, roles)
-  var solver = Solver(fitted, survey.grid, bounds, options.smoothing)
+  var solver = Solver(fitted, survey.grid, survey.bounds, options.smoothing)
   var fit = Fit { values: [], best_pass: 0, errors: [] }
   spec var seen = List<List<F64>>()
   for pass in 0..options.passes {
     invariant identical(
       solver,
-      every_picture.given(fitted, survey.grid, bounds, options).after(pass).solver,
+      every_picture.given(fitted, survey.grid, survey.bounds, options).after(pass).solver,
     )
     invariant identical(
       seen,
-      every_picture.given(fitted, survey.grid, bounds, options).after(pass).pictures,
+      every_picture.given(fitted, survey.grid, survey.bounds, options).after(pass).pictures,
     )
     invariant seen.size == pass and fit.errors.size == pass
     invariant every done, error in fit.errors { is_error_of(error, withheld, seen[done]) }
@@ -64,19 +64,13 @@ pub fn best_pass(survey: Survey, roles: [Role], bounds: Bounds, options: Options
 
 // Says that the passes were made from the fitted rays alone, that the values are the chosen pass's,
 // and that each error is the one that its pass earned on the withheld rays.
-pub spec fn Fit.comes_from(
-  self,
-  survey: Survey,
-  roles: [Role],
-  bounds: Bounds,
-  options: Options,
-) -> Bool {
+pub spec fn Fit.comes_from(self, survey: Survey, roles: [Role], options: Options) -> Bool {
   opaque
 
-  if not can_be_replayed(survey, roles, bounds, options) { return false }
+  if not can_be_replayed(survey, roles, options) { return false }
   fitted = fitted_equations(survey, roles)
   withheld = withheld_equations(survey, roles)
-  pictures = every_picture(fitted, survey.grid, bounds, options)
+  pictures = every_picture(fitted, survey.grid, survey.bounds, options)
   @best_pass < pictures.size
     and identical(@values, pictures[@best_pass])
     and @errors.size == pictures.size
@@ -84,10 +78,15 @@ pub spec fn Fit.comes_from(
 }
 
 // Says that the calls which the claims make don't panic, so that no claim has to assume it.
-spec fn can_be_replayed(survey: Survey, roles: [Role], bounds: Bounds, options: Options) -> Bool {
+spec fn can_be_replayed(survey: Survey, roles: [Role], options: Options) -> Bool {
   fitted_equations(survey, roles) returns _
     and withheld_equations(survey, roles) returns _
-    and every_picture(fitted_equations(survey, roles), survey.grid, bounds, options) returns _
+    and every_picture(
+      fitted_equations(survey, roles),
+      survey.grid,
+      survey.bounds,
+      options,
+    ) returns _
 }
 
 spec fn is_error_of(error: F64, withheld: [Equation], picture: [F64]) -> Bool {

@@ -10,16 +10,14 @@ fn two_cells() -> Grid { Grid(2, 1, Point(0.0, 0.0), Point(2.0, 1.0)) }
 // of 8, the second cell is 12, 14, 15 and then 15.5. The third ray measures that cell again.
 fn four_rays(third_total: F64) -> Survey {
   rays = [0.5, 1.5, 1.5, 1.0].map(x => Ray { from: Point(x, 0.0), to: Point(x, 1.0) })
-  Survey(two_cells(), [none, none], rays, [0.0, 16.0, third_total, 8.0])
+  Survey(two_cells(), [none, none], rays, [0.0, 16.0, third_total, 8.0], Bounds {})
 }
 
 fn fit_with(third_total: F64, third_role: Role) -> Fit {
-  best_pass(
-    four_rays(third_total),
-    [:fitted, :fitted, third_role, :fitted],
-    Bounds {},
-    Options { passes: 4, relaxation: halfway },
-  )
+  best_pass(four_rays(third_total), [:fitted, :fitted, third_role, :fitted], Options {
+    passes: 4,
+    relaxation: halfway,
+  })
 }
 
 test "the pictures that the claims speak of are those after each pass" {

@@ -4,7 +4,6 @@
 // because later passes can't remove all of a streak, and every ray is judged afresh against it, so
 // that the neighbors are cleared.
 
-import ./bounds { Bounds }
 import ./contradictions { leaves_no_contradiction, with_contradicted }
 import ./disagreement { borne_out, misfits, picture_to_judge_by, ruled_out_readings, wild_readings }
 import ./options { Options }
@@ -19,10 +18,10 @@ import ./survey { Survey }
 pub data Attempt { roles: List<Role>, fit: Fit, blamed: List<Size> }
 
 // Says that the fit is the one for the attempt's own roles, and that the rays were judged by it.
-pub spec fn Attempt.comes_from(self, survey: Survey, bounds: Bounds, options: Options) -> Bool {
-  @fit.comes_from(survey, @roles, bounds, options)
-    and judge(survey, bounds, @roles, @fit.values, options) returns _
-    and @blamed == judge(survey, bounds, @roles, @fit.values, options)
+pub spec fn Attempt.comes_from(self, survey: Survey, options: Options) -> Bool {
+  @fit.comes_from(survey, @roles, options)
+    and judge(survey, @roles, @fit.values, options) returns _
+    and @blamed == judge(survey, @roles, @fit.values, options)
 }
 
 // Says that these readings are blamed, and that they're set aside if the options and other rays
@@ -61,8 +60,8 @@ pub spec fn Attempt.is_reported_by(self, named: [Size]) -> Bool {
 }
 
 // Refits until they come round in a circle or are used up. Refits that settle are a circle of one.
-pub fn settle(survey: Survey, bounds: Bounds, options: Options) -> Attempt {
-  claim bounds.contain(result.fit.values)
+pub fn settle(survey: Survey, options: Options) -> Attempt {
+  claim survey.bounds.contain(result.fit.values)
   claim result.fit.errors.size == options.passes
     and is_best(result.fit.errors, result.fit.best_pass)
 
@@ -74,18 +73,17 @@ pub fn settle(survey: Survey, bounds: Bounds, options: Options) -> Attempt {
   claim withholds_none_if_mostly_confirmed(survey.footprints, options.confirmed, result.roles)
   claim keeps_readings_together(survey.segments, result.roles)
 
-  spec ruled_out =
-    ruled_out_readings(survey, bounds, options.disagreement_factor, options.tolerance)
+  spec ruled_out = ruled_out_readings(survey, options.disagreement_factor, options.tolerance)
   claim result.acts_on(ruled_out, survey, options)
-  claim leaves_no_contradiction(result.blamed, survey, bounds, options)
+  claim leaves_no_contradiction(result.blamed, survey, options)
 
   // Nothing is left over from an earlier fit.
-  claim result.comes_from(survey, bounds, options)
+  claim result.comes_from(survey, options)
 
-  var tried: List<Attempt> = [first_attempt(survey, bounds, options)]
+  var tried: List<Attempt> = [first_attempt(survey, options)]
   loop {
     invariant every attempt in tried {
-      bounds.contain(attempt.fit.values)
+      survey.bounds.contain(attempt.fit.values)
         and attempt.fit.errors.size == options.passes
         and is_best(attempt.fit.errors, attempt.fit.best_pass)
     }
@@ -102,11 +100,9 @@ pub fn settle(survey: Survey, bounds: Bounds, options: Options) -> Attempt {
     }
 
     invariant every attempt in tried { keeps_readings_together(survey.segments, attempt.roles) }
-    invariant every attempt in tried { attempt.comes_from(survey, bounds, options) }
+    invariant every attempt in tried { attempt.comes_from(survey, options) }
     invariant every attempt in tried { attempt.acts_on(ruled_out, survey, options) }
-    invariant every attempt in tried {
-      leaves_no_contradiction(attempt.blamed, survey, bounds, options)
-    }
+    invariant every attempt in tried { leaves_no_contradiction(attempt.blamed, survey, options) }
 
     decreases options.max_refits - (tried.size - 1)
 
@@ -119,7 +115,7 @@ pub fn settle(survey: Survey, bounds: Bounds, options: Options) -> Attempt {
     }
 
     if tried.size > options.max_refits { return last }
-    tried.push(fit_and_judge(survey, roles, bounds, options))
+    tried.push(fit_and_judge(survey, roles, options))
   }
 }
 
@@ -132,58 +128,41 @@ fn fullest(circle: [Attempt]) -> Attempt {
 }
 
 // Leaves out the totals that are ruled out, wild or contradicted, unless no refits are allowed.
-fn first_attempt(survey: Survey, bounds: Bounds, options: Options) -> Attempt {
+fn first_attempt(survey: Survey, options: Options) -> Attempt {
   roles = roles_without([], survey, options)
-  if options.max_refits == 0 { return fit_and_judge(survey, roles, bounds, options) }
+  if options.max_refits == 0 { return fit_and_judge(survey, roles, options) }
 
-  ruled_out = ruled_out_readings(survey, bounds, options.disagreement_factor, options.tolerance)
-  wild = wild_readings(survey, bounds, roles, options.disagreement_factor, options.tolerance)
-  attempt =
-    fit_and_judge(survey, first_roles(ruled_out + wild, survey, bounds, options), bounds, options)
+  ruled_out = ruled_out_readings(survey, options.disagreement_factor, options.tolerance)
+  wild = wild_readings(survey, roles, options.disagreement_factor, options.tolerance)
+  attempt = fit_and_judge(survey, first_roles(ruled_out + wild, survey, options), options)
   cleared = Set.of(borne_out(survey, wild, attempt.roles, attempt.fit.values))
   if cleared.is_empty() { return attempt }
 
   still_wild = wild.filter(reading => not cleared.has(reading))
-  fit_and_judge(
-    survey,
-    first_roles(ruled_out + still_wild, survey, bounds, options),
-    bounds,
-    options,
-  )
+  fit_and_judge(survey, first_roles(ruled_out + still_wild, survey, options), options)
 }
 
 // Readings that are far apart are both left out, so that the other rays can show which is right.
-fn first_roles(suspects: [Size], survey: Survey, bounds: Bounds, options: Options) -> List<Role> {
-  roles_without(with_contradicted(suspects, survey, bounds, options), survey, options)
+fn first_roles(suspects: [Size], survey: Survey, options: Options) -> List<Role> {
+  roles_without(with_contradicted(suspects, survey, options), survey, options)
 }
 
 fn roles_without(suspects: [Size], survey: Survey, options: Options) -> List<Role> {
   assign_roles(survey, options.withheld_share, options.seed, suspects, options.confirmed)
 }
 
-fn fit_and_judge(
-  survey: Survey,
-  take roles: List<Role>,
-  bounds: Bounds,
-  options: Options,
-) -> Attempt {
+fn fit_and_judge(survey: Survey, take roles: List<Role>, options: Options) -> Attempt {
   // Every fit is made here, including those that aren't returned.
   proved require fits_confirmed(survey.footprints, options.confirmed, roles)
   proved require withholds_none_if_mostly_confirmed(survey.footprints, options.confirmed, roles)
   proved require keeps_readings_together(survey.segments, roles)
 
-  fit = best_pass(survey, roles, bounds, options)
-  Attempt { blamed: judge(survey, bounds, roles, fit.values, options), roles, fit }
+  fit = best_pass(survey, roles, options)
+  Attempt { blamed: judge(survey, roles, fit.values, options), roles, fit }
 }
 
-fn judge(
-  survey: Survey,
-  bounds: Bounds,
-  roles: [Role],
-  values: [F64],
-  options: Options,
-) -> List<Size> {
-  picture = picture_to_judge_by(survey, bounds, roles, values)
-  found = misfits(survey, bounds, roles, picture, options.disagreement_factor, options.tolerance)
-  with_contradicted(found, survey, bounds, options)
+fn judge(survey: Survey, roles: [Role], values: [F64], options: Options) -> List<Size> {
+  picture = picture_to_judge_by(survey, roles, values)
+  found = misfits(survey, roles, picture, options.disagreement_factor, options.tolerance)
+  with_contradicted(found, survey, options)
 }

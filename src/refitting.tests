@@ -1,5 +1,6 @@
 import random
 import ../tests/surveys { casting, measure_discs, square, views, with_noise }
+import ./bounds { Bounds }
 import ./grid { Grid, Point }
 import ./roles { readings_with }
 import ./survey { known_values }
@@ -7,18 +8,18 @@ import ./tracing { Ray }
 
 // Makes a survey of a row of unit cells, from where each ray starts and ends and its total. They're
 // a hair apart, so that none is another's reading.
-fn along_row(columns: Int, measured: [(F64, F64, F64)]) -> Survey {
+fn along_row(columns: Int, measured: [(F64, F64, F64)], bounds: Bounds = Bounds {}) -> Survey {
   grid = Grid(columns, 1, Point(0.0, 0.0), Point(F64(columns), 1.0))
   rays = List.filled_by(measured.size, at => {
     y = 0.5 + 1e-12 * F64(at)
     Ray { from: Point(measured[at].0, y), to: Point(measured[at].1, y) }
   })
 
-  Survey(grid, known_values(grid, []), rays, measured.map(it => it.2))
+  Survey(grid, known_values(grid, []), rays, measured.map(it => it.2), bounds)
 }
 
 fn first_set_aside(survey: Survey, options: Options) -> List<Size> {
-  attempt = first_attempt(survey, Bounds {}, Options { ..options, withheld_share: 0.0 })
+  attempt = first_attempt(survey, Options { ..options, withheld_share: 0.0 })
   readings_with(attempt.roles, :set_aside)
 }
 
@@ -36,7 +37,7 @@ test "when one wild ray is borne out, another stays out of the first fit" {
   // though it looks wild and has the third cell to itself.
   sound = List.filled(5, (0.0, 1.0, 1.0)) + [(1.0, 1.02, 1.0)]
   survey = along_row(3, sound + [(0.0, 1.0, 1e6), (1.0, 3.0, 51.0)])
-  expect wild_readings(survey, Bounds {}, [Role.fitted; 8], 6.0, 0.02) == [6, 7]
+  expect wild_readings(survey, [Role.fitted; 8], 6.0, 0.02) == [6, 7]
   expect first_set_aside(survey, Options {}) == [6]
 }
 
@@ -44,10 +45,10 @@ test "a total that's too small is never borne out, as a wild one may be" {
   // The first cell is 10, and the second is 1. That explains much of why the last ray, which has
   // the third cell to itself, reads so much less than a uniform picture gives it.
   sound = List.filled(5, (0.0, 0.1, 1.0)) + [(1.0, 1.1, 0.1)]
-  survey = along_row(3, sound + [(1.0, 3.0, 0.9)])
+  measured = sound + [(1.0, 3.0, 0.9)]
   (low, aside) = each((0.5, List<Size>()), (1.0, [6]))
-  expect wild_readings(survey, Bounds {}, [Role.fitted; 7], 6.0, 0.02) == [6]
-  attempt = first_attempt(survey, Bounds { low }, Options { withheld_share: 0.0 })
+  expect wild_readings(along_row(3, measured), [Role.fitted; 7], 6.0, 0.02) == [6]
+  attempt = first_attempt(along_row(3, measured, Bounds { low }), Options { withheld_share: 0.0 })
   expect readings_with(attempt.roles, :set_aside) == aside
 }
 
@@ -56,11 +57,11 @@ test "a total that's too small is never borne out, as a wild one may be" {
 fn Attempt.aside(self) -> List<Size> { readings_with(@roles, :set_aside) }
 
 // Returns the first fit and this many refits, without ever stopping early.
-fn every_fit(survey: Survey, bounds: Bounds, options: Options, refits: Size) -> List<Attempt> {
-  var fits: List<Attempt> = [first_attempt(survey, bounds, options)]
+fn every_fit(survey: Survey, options: Options, refits: Size) -> List<Attempt> {
+  var fits: List<Attempt> = [first_attempt(survey, options)]
   for at in 0..refits {
     roles = roles_without(fits[at].blamed, survey, options)
-    fits.push(fit_and_judge(survey, roles, bounds, options))
+    fits.push(fit_and_judge(survey, roles, options))
   }
 
   fits
@@ -89,7 +90,7 @@ fn any_survey(seed: Int) -> (Survey, Options) {
   for _ in 0..rng.below(12) { totals[rng.below(rays.size)] += 2.0 * rng.normal() }
 
   (
-    Survey(grid, known_values(grid, []), rays, totals),
+    Survey(grid, known_values(grid, []), rays, totals, Bounds { low: 0.0 }),
     Options { seed, passes: 4, withheld_share: 0.3, disagreement_factor: 1.5 + 2.0 * rng.float() },
   )
 }
@@ -97,14 +98,13 @@ fn any_survey(seed: Int) -> (Survey, Options) {
 fn expect_chosen_fit(seed: Int, confirmed: [Int] = []) {
   (survey, drawn) = any_survey(seed)
   options = Options { ..drawn, confirmed }
-  bounds = Bounds { low: 0.0 }
-  fits = every_fit(survey, bounds, options, 7)
+  fits = every_fit(survey, options, 7)
   for fit in fits {
     expect confirmed.all(reading => fit.roles[reading] == :fitted)
   }
 
   for max_refits in 1..=6 {
-    attempt = settle(survey, bounds, Options { ..options, max_refits })
+    attempt = settle(survey, Options { ..options, max_refits })
     expect attempt == fits[chosen_fit(fits, max_refits)]
   }
 }

@@ -1,3 +1,4 @@
+import ./bounds { Bounds }
 import ./grid { Grid, Point }
 import ./survey { Known, known_values }
 
@@ -13,7 +14,7 @@ fn spans(ends: [(Border, Border)], are_level: Bool = false) -> Survey {
     Ray { from: Point(F64(ends[at].0), y), to: Point(F64(ends[at].1), y) }
   })
 
-  Survey(grid, known, rays, List.filled(ends.size, 1.0))
+  Survey(grid, known, rays, List.filled(ends.size, 1.0), Bounds {})
 }
 
 test "the share is rounded up, and the seed chooses the rays" {

@@ -15,7 +15,7 @@ fn random_survey(grid: Grid, truth: [F64], count: Size, edit rng: random.Rng) ->
   })
 
   totals = rays.map(ray => math.sum_of(crossings(grid, ray), it => it.length * truth[it.cell]))
-  Survey(grid, known_values(grid, []), rays, totals)
+  Survey(grid, known_values(grid, []), rays, totals, Bounds {})
 }
 
 test "one pass spreads a mismatch evenly along its ray, as far as the bounds allow" {
@@ -27,7 +27,7 @@ test "one pass spreads a mismatch evenly along its ray, as far as the bounds all
     Ray { from: Point(1.0, 0.0), to: Point(1.0, 2.0) },
   ]
 
-  survey = Survey(square(2), known_values(square(2), []), rays, [2.0, 10.0, 6.0])
+  survey = Survey(square(2), known_values(square(2), []), rays, [2.0, 10.0, 6.0], Bounds {})
   var solver = Solver(survey.equations(), square(2), Bounds { high: 4.5 })
   expect solver.values == [3.0, 3.0, 3.0, 3.0]
   solver.run_pass(0.75)
@@ -64,7 +64,8 @@ test "no pass moves away from a picture that fits every ray" (seed: u32, count: 
 
 test "the start leaves out the known cells' part, and is 0 within the bounds if there are no rays" {
   known = known_values(square(2), [Known { column: 0, row: 0, value: 7.0 }])
-  survey = Survey(square(2), known, [Ray { from: Point(0.0, 0.5), to: Point(2.0, 0.5) }], [9.0])
+  survey =
+    Survey(square(2), known, [Ray { from: Point(0.0, 0.5), to: Point(2.0, 0.5) }], [9.0], Bounds {})
   expect Solver(survey.equations(), square(2), Bounds {}).values == [2.0; 4]
 
   (low, start) = each((-1.0, 0.0), (3.0, 3.0))

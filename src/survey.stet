@@ -1,11 +1,13 @@
 // The checked input, as the rest of the package uses it.
 
 import math
+import ./bounds { Bounds }
 import ./equations { Equation }
 import ./footprints { Footprint }
 import ./grid { Grid }
 import ./problem { Problem, is_in_range }
 import ./readings { are_readings_of, group_readings }
+import ./scale { Scale }
 import ./tracing { Ray, crosses }
 
 // A cell whose value the user already has.
@@ -16,6 +18,8 @@ pub data Known { column: Int, row: Int, value: F64 }
 pub type Survey {
   pub readonly grid: Grid,
   pub readonly known: List<F64?>,
+  pub readonly bounds: Bounds,
+  pub readonly scale: Scale,
 
   // These have an item for each reading.
   pub readonly segments: List<Ray>,
@@ -37,7 +41,13 @@ pub type Survey {
     }
   }
 
-pub fn Survey.new(grid: Grid, take known: List<F64?>, rays: [Ray], totals: [F64]) -> Survey {
+pub fn Survey.new(
+  grid: Grid,
+  take known: List<F64?>,
+  rays: [Ray],
+  totals: [F64],
+  bounds: Bounds,
+) -> Survey {
   require known.size == grid.cell_count(), totals.size == rays.size
   require rays.all(ray => ray.is_in_range())
 
@@ -48,7 +58,22 @@ pub fn Survey.new(grid: Grid, take known: List<F64?>, rays: [Ray], totals: [F64]
   }
 
   footprints = List.filled_by(rays.size, reading => Footprint(grid, known, rays[reading]))
-  Survey { grid, known, segments: rays, footprints, totals, readings_by_ray: group_readings(rays) }
+  equations = List.filled_by(rays.size, reading => Equation {
+    footprint: footprints[reading],
+    total: totals[reading],
+  })
+
+  scale = Scale(equations, bounds)
+  Survey {
+    grid,
+    known,
+    bounds,
+    scale,
+    segments: rays,
+    footprints,
+    totals,
+    readings_by_ray: group_readings(rays),
+  }
 }
 
 pub fn Survey.readings(self) -> List<Size> {
