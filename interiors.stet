@@ -8,13 +8,13 @@ pub module
 import ./src/bounds as bounding
 import ./src/contradictions { leaves_no_contradiction }
 import ./src/coverage as coverages
-import ./src/disagreement { ruled_out_readings }
 import ./src/grid as grids
 import ./src/options as settings
 import ./src/passes { Fit, is_best }
 import ./src/problem { is_in_range }
 import ./src/refitting { Attempt, settle }
 import ./src/roles
+import ./src/ruled_out { ruled_out_readings }
 import ./src/survey as surveys { Survey, are_usable, known_values }
 import ./src/tracing
 
@@ -183,7 +183,7 @@ pub fn reconstruct(
   // if it can be.
   claim if succeeds {
     spec checked = Survey(grid, known_values(grid, known), rays, totals, bounds)
-    every reading in ruled_out_readings(checked, options.disagreement_factor, options.tolerance) {
+    every reading in ruled_out_readings(checked, options) {
       result.disagreeing.has(reading)
         and if options.max_refits > 0
             and not options.confirmed.has(reading)

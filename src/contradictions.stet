@@ -42,9 +42,7 @@ pub fn with_contradicted(suspects: [Size], survey: Survey, options: Options) -> 
   claim every reading in suspects { result.has(reading) }
   claim leaves_no_contradiction(result, survey, options)
 
-  if not (options.disagreement_factor.is_finite() and options.tolerance.is_finite()) {
-    return suspects
-  }
+  if not options.can_name_rays() { return suspects }
 
   ranges = ranges_of(survey, options.tolerance)
   (suspected, confirmed) = (Set.of(suspects), Set.of(options.confirmed))

@@ -7,8 +7,9 @@
 
 import ./footprints { Footprint, count_readings }
 import ./medians { median }
-import ./roles { Role, count_fitted, fitted_equations, readings_with }
-import ./solver { evened }
+import ./options { Options }
+import ./roles { Role, count_fitted, readings_with }
+import ./ruled_out { ruled_out_readings }
 import ./survey { Survey }
 
 // A wrong cell throws each of its rays off in proportion to that ray's length in it, and the
@@ -22,54 +23,15 @@ const wild_tolerance = 3.0
 // the total along a real seam.
 const borne_out_share = 0.25
 
-// A mismatch of up to this share of a typical total doesn't show which way a picture leans. It
-// isn't `tolerance`, since a view that's off by more than that moves the other rays by less.
-const leaning_share = 0.02
-
 // A ray that disagrees unless a cell is to blame, and the mismatch that's left to explain.
 type Suspect { reading: Size, miss: F64 }
 
-// A pass ends on one group of directions, and a failed view in that group drags the whole picture
-// its way. Every ray is then far off, so none stands out until that's undone. Any other picture is
-// left alone, since evening it out would get more of the good rays through a flaw named.
-pub fn picture_to_judge_by(survey: Survey, roles: [Role], values: [F64]) -> List<F64> {
-  fitted = fitted_equations(survey, roles)
-  limit = leaning_share * survey.scale.typical_total
-  misses = fitted.map(equation => equation.mismatch(values))
-  lean = misses.count(miss => miss > limit) - misses.count(miss => miss < -limit)
-  leans = 2 * lean.abs() > fitted.count(equation => equation.total != 0.0)
-  if leans { evened(fitted, survey.bounds, values) } else { copy values }
-}
-
 // Returns the rays whose totals are ruled out or out of line with the picture, in rising order.
-pub fn misfits(
-  survey: Survey,
-  roles: [Role],
-  values: [F64],
-  factor: F64,
-  tolerance: F64,
-) -> List<Size> {
-  claim every reading in ruled_out_readings(survey, factor, tolerance) { result.has(reading) }
+pub fn misfits(survey: Survey, roles: [Role], values: [F64], options: Options) -> List<Size> {
+  claim every reading in ruled_out_readings(survey, options) { result.has(reading) }
 
-  ruled_out = ruled_out_readings(survey, factor, tolerance)
-  (ruled_out + out_of_line(survey, roles, values, factor, tolerance, Set.of(ruled_out))).sorted()
-}
-
-// Returns the rays whose totals are too small or too large for the bounds, as a dead or stuck
-// sensor's are. No picture and no other ray can clear them.
-pub fn ruled_out_readings(survey: Survey, factor: F64, tolerance: F64) -> List<Size> {
-  claim every reading in result { reading < survey.totals.size }
-
-  if not (factor.is_finite() and tolerance.is_finite()) { return [] }
-
-  allowed = tolerance * survey.scale.typical_total
-  List.filled_by(survey.totals.size, reading => Size(reading)).filter(reading => {
-    equation = survey.equation(reading)
-    (equation.is_far_below(survey.bounds)
-        and equation.footprint.total_at(survey.bounds.low) - equation.total > allowed)
-      or (equation.is_far_above(survey.bounds)
-        and equation.total - equation.footprint.total_at(survey.bounds.high) > allowed)
-  })
+  ruled_out = ruled_out_readings(survey, options)
+  (ruled_out + out_of_line(survey, roles, values, options, Set.of(ruled_out))).sorted()
 }
 
 // Returns the rays whose mismatch is more than `factor` times the usual one, and more than
@@ -79,14 +41,18 @@ fn out_of_line(
   survey: Survey,
   roles: [Role],
   values: [F64],
-  factor: F64,
-  tolerance: F64,
+  options: Options,
   ruled_out: Set<Size>,
 ) -> List<Size> {
+  if not options.can_name_rays() { return [] }
+
   equations = survey.equations()
   misses = equations.map(equation => equation.mismatch(values).abs())
   typical = survey.scale.typical_total
-  allowed_anywhere = max(factor * usual_miss(survey, misses, roles), tolerance * typical)
+  allowed_anywhere = max(
+    options.disagreement_factor * usual_miss(survey, misses, roles),
+    options.tolerance * typical,
+  )
   judged = List
     .filled_by(equations.size, reading => Size(reading))
     .filter(reading => not ruled_out.has(reading))
@@ -131,7 +97,7 @@ fn out_of_line(
 // Returns the rays that are wildly off from even a uniform picture, apart from those whose totals
 // are ruled out. Where rays are few, a fit that included one would be so spoiled that it no longer
 // stood out.
-pub fn wild_readings(survey: Survey, roles: [Role], factor: F64, tolerance: F64) -> List<Size> {
+pub fn wild_readings(survey: Survey, roles: [Role], options: Options) -> List<Size> {
   // No ray made this picture, so the withheld ones get no median of their own. There may be so few
   // of them that a wild one would be that median.
   pooled = roles.map(role => if role == :withheld { Role.fitted } else { role })
@@ -139,9 +105,8 @@ pub fn wild_readings(survey: Survey, roles: [Role], factor: F64, tolerance: F64)
     survey,
     pooled,
     uniform_picture(survey),
-    factor,
-    max(tolerance, wild_tolerance),
-    Set.of(ruled_out_readings(survey, factor, tolerance)),
+    Options { ..options, tolerance: max(options.tolerance, wild_tolerance) },
+    Set.of(ruled_out_readings(survey, options)),
   )
 }
 

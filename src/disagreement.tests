@@ -53,46 +53,11 @@ test "no cell is blamed for totals that are over three typical totals outside th
   expect beyond.named(6.0, 4.0) == []
 }
 
-fn Scene.small_totals(self, low: F64, tolerance: F64) -> List<Size> {
-  ruled_out_readings(Scene { ..self, bounds: Bounds { low } }.survey(), 6.0, tolerance)
-}
-
-test "a total that's too small is below half of a least total that's above 0" {
-  expect apart([2.0, 1.999, 0.0, -1.0]).small_totals(4.0, 0.0) == [1, 2, 3]
-  expect apart([-1.0]).small_totals(0.001, 0.0) == [0]
-  expect apart([-9.0]).small_totals(each(0.0, -1.0, -F64.infinity()), 0.0) == []
-}
-
-test "a total that's too small falls short by more than the tolerance times a typical total" {
-  expect apart([1.0, 0.999, 6.0, 6.0, 6.0]).small_totals(4.0, 0.5) == [1]
-}
-
-test "a ray through known cells alone has a least total, even with no lower bound" {
-  var scene = apart([1.0, 1.0])
-  scene.known[0] = 4.0
-  expect scene.small_totals(-F64.infinity(), 0.0) == [0]
-}
-
 test "a total that's too small doesn't count in a cell's median" {
   // The second total is only three times as far off as the first, which would shield it.
   scene = sharing(2.0, 6.0)
   expect Scene { ..scene, bounds: Bounds { low: 4.0 } }.named(6.0, 0.0) == []
   expect Scene { ..scene, bounds: Bounds { low: 4.001 } }.named(6.0, 0.0) == [0, 1]
-}
-
-fn Scene.large_totals(self, high: F64, tolerance: F64) -> List<Size> {
-  ruled_out_readings(Scene { ..self, bounds: Bounds { high } }.survey(), 6.0, tolerance)
-}
-
-test "a total that's too large is above twice a greatest total that's above 0" {
-  expect apart([8.0, 8.001, -9.0]).large_totals(4.0, 0.0) == [1]
-  expect apart([9.0]).large_totals(each(0.0, -1.0, F64.infinity()), 0.0) == []
-}
-
-test "a total that's too large is over by more than the tolerance times a typical total" {
-  // The last three totals are most of them, but a typical total is still 2.
-  expect apart([2.0, 10.0, 10.001, 99.0]).large_totals(4.0, 3.0) == [2, 3]
-  expect apart([9.0, 9.0]).large_totals(4.0, 1e9) == [0, 1]
 }
 
 test "a total that's too large doesn't count in a cell's median" {
@@ -155,29 +120,6 @@ test "an infinite factor or tolerance names nothing, even if the median mismatch
   expect scene.named(F64.infinity(), 0.0) == [] and scene.named(6.0, F64.infinity()) == []
 }
 
-fn Scene.judged_by(self) -> List<F64> { picture_to_judge_by(@survey(), @roles, @values) }
-
-test "a picture is evened out if the rays that it misses on one side lead by over half" {
-  sign = each(1.0, -1.0)
-  level = apart([1.0, 1.0, 1.0, -1.0].map(total => sign * total))
-  expect level.judged_by() == level.values
-
-  // Totals of 0 don't count toward the half, and nor do rays that aren't fitted.
-  var leaning = apart([1.0, 1.0, 1.0, 1.0, -1.0, 0.0, -1.0].map(total => sign * total))
-  leaning.roles[6] = each(Role.withheld, Role.set_aside)
-  expect leaning.judged_by() == [sign, sign, sign, sign, -sign, 0.0, 0.0, 0.0]
-}
-
-test "a mismatch only makes a picture lean if it's above a fiftieth of a typical total" {
-  (value, judged) = each((49.0, 49.0), (48.5, 50.0))
-  expect apart([50.0]).with_values(value).judged_by()[0] == judged
-}
-
-test "evening out moves each cell by the mean of what its rays ask for, within the bounds" {
-  scene = Scene { ..upright([(0, 1.0), (0, 4.0), (1, 9.0)]), bounds: Bounds { high: 5.0 } }
-  expect scene.judged_by()[..3] == [2.5, 5.0, 0.0]
-}
-
 test "a ray is wild if it's off by more than three typical totals, or a higher tolerance" {
   (total, tolerance, is_wild) = each(
     (8.0, 0.02, false),
@@ -189,13 +131,14 @@ test "a ray is wild if it's off by more than three typical totals, or a higher t
   )
 
   scene = apart([2.0, 2.0, 2.0, total])
-  expect wild_readings(scene.survey(), scene.roles, 6.0, tolerance).has(3) == is_wild
+  expect wild_readings(scene.survey(), scene.roles, Options { tolerance }).has(3) == is_wild
 }
 
 test "a ray that's alone in its role can still be wild" {
   (rest, alone) = each((Role.fitted, Role.withheld), (Role.withheld, Role.fitted))
-  expect wild_readings(apart([2.0, 2.0, 2.0, 99.0]).survey(), [rest, rest, rest, alone], 6.0, 0.0)
-    == [3]
+  expect wild_readings(apart([2.0, 2.0, 2.0, 99.0]).survey(), [rest, rest, rest, alone], Options {
+    tolerance: 0.0,
+  }) == [3]
 }
 
 // Three rays each measure a cell, at a level of 1. A wild one, which reads 18, runs on from the

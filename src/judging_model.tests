@@ -5,6 +5,7 @@ import random
 import ./bounds { Bounds }
 import ./disagreement { wild_readings }
 import ./grid { Grid, Point }
+import ./options { Options }
 import ./roles { Role }
 import ./scenes { Scene }
 import ./tracing { Ray, crossings }
@@ -222,7 +223,8 @@ test "the rays that are wild are those that the model names" (seed: Int) {
     }
 
     (factor, tolerance) = (pick(edit rng, [1.0, 2.0, 6.0]), pick(edit rng, [0.0, 0.02, 5.0]))
-    wild = wild_readings(scene.survey(), scene.roles, factor, tolerance)
+    wild =
+      wild_readings(scene.survey(), scene.roles, Options { disagreement_factor: factor, tolerance })
     ruled_out = scene.too_small_or_large(tolerance)
     expect not ruled_out.any(at => wild.has(at))
     expect_above(wild, judged.excesses(factor, max(tolerance, 3.0), ruled_out), ruled_out)

@@ -58,3 +58,8 @@ pub fn Options.problem(self) -> Problem? {
   if not (0.0 <= @smoothing <= 1.0) { return :bad_smoothing }
   none
 }
+
+// An infinite factor or tolerance turns all the judging off, even where it would multiply a 0.
+pub fn Options.can_name_rays(self) -> Bool {
+  @disagreement_factor.is_finite() and @tolerance.is_finite()
+}

@@ -5,13 +5,15 @@
 // that the neighbors are cleared.
 
 import ./contradictions { leaves_no_contradiction, with_contradicted }
-import ./disagreement { borne_out, misfits, picture_to_judge_by, ruled_out_readings, wild_readings }
+import ./disagreement { borne_out, misfits, wild_readings }
+import ./leaning { picture_to_judge_by }
 import ./options { Options }
 import ./passes { Fit, best_pass, is_best }
 import ./roles {
   Role, assign_roles, fits_confirmed, keeps_cells, keeps_readings_together, shares_a_cell,
   withholds_none_if_mostly_confirmed,
 }
+import ./ruled_out { ruled_out_readings }
 import ./survey { Survey }
 
 // One fit, and the readings that were blamed when they were judged by it.
@@ -73,7 +75,7 @@ pub fn settle(survey: Survey, options: Options) -> Attempt {
   claim withholds_none_if_mostly_confirmed(survey.footprints, options.confirmed, result.roles)
   claim keeps_readings_together(survey.segments, result.roles)
 
-  spec ruled_out = ruled_out_readings(survey, options.disagreement_factor, options.tolerance)
+  spec ruled_out = ruled_out_readings(survey, options)
   claim result.acts_on(ruled_out, survey, options)
   claim leaves_no_contradiction(result.blamed, survey, options)
 
@@ -132,8 +134,8 @@ fn first_attempt(survey: Survey, options: Options) -> Attempt {
   roles = roles_without([], survey, options)
   if options.max_refits == 0 { return fit_and_judge(survey, roles, options) }
 
-  ruled_out = ruled_out_readings(survey, options.disagreement_factor, options.tolerance)
-  wild = wild_readings(survey, roles, options.disagreement_factor, options.tolerance)
+  ruled_out = ruled_out_readings(survey, options)
+  wild = wild_readings(survey, roles, options)
   attempt = fit_and_judge(survey, first_roles(ruled_out + wild, survey, options), options)
   cleared = Set.of(borne_out(survey, wild, attempt.roles, attempt.fit.values))
   if cleared.is_empty() { return attempt }
@@ -163,6 +165,6 @@ fn fit_and_judge(survey: Survey, take roles: List<Role>, options: Options) -> At
 
 fn judge(survey: Survey, roles: [Role], values: [F64], options: Options) -> List<Size> {
   picture = picture_to_judge_by(survey, roles, values)
-  found = misfits(survey, roles, picture, options.disagreement_factor, options.tolerance)
+  found = misfits(survey, roles, picture, options)
   with_contradicted(found, survey, options)
 }

@@ -37,7 +37,7 @@ test "when one wild ray is borne out, another stays out of the first fit" {
   // though it looks wild and has the third cell to itself.
   sound = List.filled(5, (0.0, 1.0, 1.0)) + [(1.0, 1.02, 1.0)]
   survey = along_row(3, sound + [(0.0, 1.0, 1e6), (1.0, 3.0, 51.0)])
-  expect wild_readings(survey, [Role.fitted; 8], 6.0, 0.02) == [6, 7]
+  expect wild_readings(survey, [Role.fitted; 8], Options {}) == [6, 7]
   expect first_set_aside(survey, Options {}) == [6]
 }
 
@@ -47,7 +47,7 @@ test "a total that's too small is never borne out, as a wild one may be" {
   sound = List.filled(5, (0.0, 0.1, 1.0)) + [(1.0, 1.1, 0.1)]
   measured = sound + [(1.0, 3.0, 0.9)]
   (low, aside) = each((0.5, List<Size>()), (1.0, [6]))
-  expect wild_readings(along_row(3, measured), [Role.fitted; 7], 6.0, 0.02) == [6]
+  expect wild_readings(along_row(3, measured), [Role.fitted; 7], Options {}) == [6]
   attempt = first_attempt(along_row(3, measured, Bounds { low }), Options { withheld_share: 0.0 })
   expect readings_with(attempt.roles, :set_aside) == aside
 }

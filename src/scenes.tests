@@ -4,6 +4,7 @@ import math
 import ./bounds { Bounds }
 import ./disagreement { misfits }
 import ./grid { Grid, Point }
+import ./options { Options }
 import ./roles { Role }
 import ./survey { Survey }
 import ./tracing { Ray, crossings }
@@ -23,7 +24,7 @@ pub data Scene {
 pub fn Scene.survey(self) -> Survey { Survey(@grid, @known, @rays, @totals, @bounds) }
 
 pub fn Scene.named(self, factor: F64, tolerance: F64) -> List<Size> {
-  misfits(@survey(), @roles, @values, factor, tolerance)
+  misfits(@survey(), @roles, @values, Options { disagreement_factor: factor, tolerance })
 }
 
 pub fn Scene.predict(self, line: Ray) -> F64 {
