@@ -86,6 +86,11 @@ pub fn Survey.equation(self, reading: Size) -> Equation {
 
 pub fn Survey.equations(self) -> List<Equation> { @readings().map(reading => @equation(reading)) }
 
+// Returns the size of each reading's mismatch with the picture.
+pub fn Survey.misses(self, picture: [F64]) -> List<F64> {
+  @readings().map(reading => @equation(reading).mismatch(picture).abs())
+}
+
 // Returns one equation for some readings of a ray, with the mean of their totals.
 pub fn Survey.mean_equation(self, readings: [Size]) -> Equation {
   Equation {
