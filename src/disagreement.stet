@@ -1,28 +1,22 @@
-// Finds the rays that disagree with the rest.
-//
-// A large mismatch isn't enough. The rays through a small flaw that the picture hasn't caught up
-// with have one too, and those are the rays that the user cares about most. So a ray is also
-// compared with the others through each cell that it crosses. If most of them are far off in any
-// one cell, that cell is to blame and not the ray, unless the bounds rule out any such flaw.
+// Judges the readings by a fit. One disagrees if the bounds rule it out, if it's out of line with
+// the picture, or if another reading of the same ray contradicts it.
 
-import ./footprints { count_readings }
+import ./contradictions { with_contradicted }
+import ./leaning { picture_to_judge_by }
 import ./limits { Limits }
-import ./medians { median }
 import ./options { Options }
-import ./roles { Role, count_fitted }
+import ./out_of_line { out_of_line }
+import ./roles { Role }
 import ./ruled_out { ruled_out_readings }
 import ./survey { Survey }
-import ./suspects { Suspect, suspects_among }
 
-// A wrong cell throws each of its rays off in proportion to that ray's length in it, and the
-// longest of those is seldom more than twice the median.
-const cell_factor = 3.0
+// Returns the readings that are blamed, given the values that were fitted with these roles.
+pub fn judge(survey: Survey, roles: [Role], values: [F64], options: Options) -> List<Size> {
+  picture = picture_to_judge_by(survey, roles, values)
+  with_contradicted(misfits(survey, roles, picture, options), survey, options)
+}
 
-// The other rays explain next to none of a wild reading. Even a few of them explain this share of
-// the total along a real seam.
-const borne_out_share = 0.25
-
-// Returns the rays whose totals are ruled out or out of line with the picture, in rising order.
+// Returns the readings that are ruled out or out of line with the picture, in rising order.
 pub fn misfits(survey: Survey, roles: [Role], picture: [F64], options: Options) -> List<Size> {
   claim every reading in ruled_out_readings(survey, options) { result.has(reading) }
 
@@ -30,100 +24,4 @@ pub fn misfits(survey: Survey, roles: [Role], picture: [F64], options: Options) 
   misses = survey.misses(picture)
   limits = Limits(survey, roles, misses, options)
   (ruled_out + out_of_line(survey, picture, misses, limits, Set.of(ruled_out))).sorted()
-}
-
-// Returns the readings that are above the limits, and that no cell is to blame for. The ruled-out
-// ones aren't judged, and have no say in any cell.
-pub fn out_of_line(
-  survey: Survey,
-  picture: [F64],
-  misses: [F64],
-  limits: Limits,
-  ruled_out: Set<Size>,
-) -> List<Size> {
-  judged = survey.readings().filter(reading => not ruled_out.has(reading))
-  far_off = judged.filter(reading => misses[reading] > limits.ordinary)
-  suspects = suspects_among(far_off, survey, picture, limits.ordinary)
-
-  // No flaw within the bounds could come near these totals, so no cell is to blame for them.
-  impossible = Set.of(
-    suspects
-      .map(it => it.reading)
-      .filter(reading => survey.equation(reading).miss_beyond(survey.bounds) > limits.wild)
-  )
-
-  // A wild total says nothing about a cell, so the others are judged again without it.
-  var witnesses = judged.filter(reading => not impossible.has(reading))
-  loop {
-    decreases witnesses.size
-
-    usual_in_cell = medians_by_cell(survey, witnesses, misses)
-    at_fault =
-      suspects.filter(it => impossible.has(it.reading) or stands_out(it, survey, usual_in_cell))
-    wild = Set.of(at_fault.filter(it => it.miss > limits.wild).map(it => it.reading))
-    trusted = witnesses.filter(reading => not wild.has(reading))
-    if trusted.size == witnesses.size { return at_fault.map(it => it.reading) }
-    witnesses = trusted
-  }
-}
-
-// Says whether the suspect is much further off than the usual ray in every one of its cells.
-fn stands_out(suspect: Suspect, survey: Survey, usual_in_cell: [F64]) -> Bool {
-  cells = survey.footprints[suspect.reading].cells
-  cells.all(cell => suspect.miss > cell_factor * usual_in_cell[cell])
-}
-
-// Returns the rays that are wildly off from even a uniform picture, apart from those whose totals
-// are ruled out. Where rays are few, a fit that included one would be so spoiled that it no longer
-// stood out.
-pub fn wild_readings(survey: Survey, roles: [Role], options: Options) -> List<Size> {
-  // No ray made this picture, so the withheld ones get no median of their own. There may be so few
-  // of them that a wild one would be that median.
-  pooled = roles.map(role => if role == :withheld { Role.fitted } else { role })
-  picture = uniform_picture(survey)
-  misses = survey.misses(picture)
-
-  // Good rays miss a uniform picture too, so only a wild mismatch counts.
-  wild = Limits(survey, pooled, misses, options).wild
-  ruled_out = Set.of(ruled_out_readings(survey, options))
-  out_of_line(survey, picture, misses, Limits { ordinary: wild, wild }, ruled_out)
-}
-
-// Returns the wild rays that deserve to be fitted after all, given a picture made without them. One
-// that crosses an unknown cell can't be cleared in the usual way, since part of its prediction is a
-// guess. So it's enough that the other cells bring the prediction nearer to its total.
-pub fn borne_out(survey: Survey, wild: [Size], roles: [Role], values: [F64]) -> List<Size> {
-  uniform = uniform_picture(survey)
-  fitted = count_fitted(survey.footprints, roles, values.size)
-  found = List.filled_by(values.size, at => if fitted[at] > 0 { values[at] } else { uniform[at] })
-  wild.filter(reading => {
-    equation = survey.equation(reading)
-    equation.footprint.cells.any(cell => fitted[cell] == 0)
-      and equation.mismatch(found).abs()
-        <= (1.0 - borne_out_share) * equation.mismatch(uniform).abs()
-  })
-}
-
-fn uniform_picture(survey: Survey) -> List<F64> {
-  level = median(survey.equations().filter_map(equation => equation.mean_value()))
-  List.filled(survey.grid.cell_count(), level)
-}
-
-// Returns the median mismatch of the rays through each cell, or 0 where there's only one ray.
-fn medians_by_cell(survey: Survey, witnesses: [Size], misses: [F64]) -> List<F64> {
-  cell_count = survey.grid.cell_count()
-  best_first = survey.once_each(witnesses).sorted_by(reading => misses[reading])
-  counts = count_readings(survey.footprints, best_first, cell_count)
-  var medians = List.filled(cell_count, 0.0), passed = List.filled(cell_count, 0)
-  for reading in best_first {
-    for cell in survey.footprints[reading].cells {
-      if counts[cell] > 1 and passed[cell] == (counts[cell] - 1) / 2 {
-        medians[cell] = misses[reading]
-      }
-
-      passed[cell] += 1
-    }
-  }
-
-  medians
 }

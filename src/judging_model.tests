@@ -3,12 +3,12 @@
 
 import random
 import ./bounds { Bounds }
-import ./disagreement { wild_readings }
 import ./grid { Grid, Point }
 import ./options { Options }
 import ./roles { Role }
 import ./scenes { Scene }
 import ./tracing { Ray, crossings }
+import ./wild_totals { wild_readings }
 
 fn middle(numbers: [F64]) -> F64 {
   if numbers.is_empty() { 0.0 } else { numbers.sorted_by(it => it)[(numbers.size - 1) / 2] }

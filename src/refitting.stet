@@ -5,8 +5,7 @@
 // that the neighbors are cleared.
 
 import ./contradictions { leaves_no_contradiction, with_contradicted }
-import ./disagreement { borne_out, misfits, wild_readings }
-import ./leaning { picture_to_judge_by }
+import ./disagreement { judge }
 import ./options { Options }
 import ./passes { Fit, best_pass, is_best }
 import ./roles {
@@ -15,6 +14,7 @@ import ./roles {
 }
 import ./ruled_out { ruled_out_readings }
 import ./survey { Survey }
+import ./wild_totals { borne_out, wild_readings }
 
 // One fit, and the readings that were blamed when they were judged by it.
 pub data Attempt { roles: List<Role>, fit: Fit, blamed: List<Size> }
@@ -161,10 +161,4 @@ fn fit_and_judge(survey: Survey, take roles: List<Role>, options: Options) -> At
 
   fit = best_pass(survey, roles, options)
   Attempt { blamed: judge(survey, roles, fit.values, options), roles, fit }
-}
-
-fn judge(survey: Survey, roles: [Role], values: [F64], options: Options) -> List<Size> {
-  picture = picture_to_judge_by(survey, roles, values)
-  found = misfits(survey, roles, picture, options)
-  with_contradicted(found, survey, options)
 }

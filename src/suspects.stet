@@ -7,8 +7,7 @@ import ./survey { Survey }
 // left to explain.
 pub data Suspect { reading: Size, miss: F64 }
 
-// Returns those of the readings that are still off by more than the limit once both are allowed
-// for.
+// Returns the readings that are off by more than the limit, even with those two excuses.
 pub fn suspects_among(
   readings: [Size],
   survey: Survey,
