@@ -30,18 +30,15 @@ pub proof fn only_fitted_totals_make_the_picture(
       and first.best_pass == second.best_pass {
     first.cells == second.cells
   } by {
+    spec survey = Survey(grid, known_values(grid, known), rays, totals, bounds)
+    spec other = Survey(grid, known_values(grid, known), rays, others, bounds)
+
     // The passes see nothing but the fitted equations, and those are the same.
-    same_equations(grid, known_values(grid, known), rays, totals, others, bounds, used, :fitted)
+    same_fitted(survey, other, used)
 
     prove every reading, report in first.rays { report.role == second.rays[reading].role }
     prove every at, cell in first.cells { (cell is :unknown) == (second.cells[at] is :unknown) }
-    same_estimates(
-      first,
-      second,
-      Survey(grid, known_values(grid, known), rays, totals, bounds),
-      Survey(grid, known_values(grid, known), rays, others, bounds),
-      options,
-    )
+    same_estimates(first, second, survey, other, options)
   }
 }
 
@@ -68,18 +65,15 @@ pub proof fn set_aside_totals_have_no_part(
       and first.best_pass == second.best_pass
       and first.cells == second.cells
   } by {
+    spec survey = Survey(grid, known_values(grid, known), rays, totals, bounds)
+    spec other = Survey(grid, known_values(grid, known), rays, others, bounds)
+
     // The same fitted equations give the same passes.
-    same_equations(grid, known_values(grid, known), rays, totals, others, bounds, used, :fitted)
+    same_fitted(survey, other, used)
 
     // The errors are the withheld rays', so their equations have to match too.
-    same_equations(grid, known_values(grid, known), rays, totals, others, bounds, used, :withheld)
-    same_errors(
-      first,
-      second,
-      Survey(grid, known_values(grid, known), rays, totals, bounds),
-      Survey(grid, known_values(grid, known), rays, others, bounds),
-      options,
-    )
+    same_withheld(survey, other, used)
+    same_errors(first, second, survey, other, options)
     only_fitted_totals_make_the_picture(grid, rays, totals, others, bounds, known, options)
   }
 }
@@ -92,39 +86,38 @@ spec fn agree_on(wanted: Role, roles: [Role], totals: [F64], others: [F64]) -> B
   }
 }
 
-proof fn same_equations(
-  grid: Grid,
-  known: List<F64?>,
-  rays: [Ray],
-  totals: [F64],
-  others: [F64],
-  bounds: Bounds,
-  roles: [Role],
-  wanted: Role,
-) {
-  require known.size == grid.cell_count(), rays.all(ray => ray.is_in_range())
-  require rays.size == roles.size, agree_on(wanted, roles, totals, others)
+// Says that two surveys measure the same rays on the same grid, within the same bounds.
+spec fn have_same_layout(survey: Survey, other: Survey) -> Bool {
+  identical(survey.grid, other.grid)
+    and identical(survey.bounds, other.bounds)
+    and identical(survey.footprints, other.footprints)
+    and identical(survey.readings_by_ray, other.readings_by_ray)
+}
 
-  claim if Survey(grid, known, rays, totals, bounds) returns survey
-      and Survey(grid, known, rays, others, bounds) returns other {
-    are_alike(survey, other, roles, wanted)
+spec fn fit_alike(survey: Survey, other: Survey, roles: [Role]) -> Bool {
+  if fitted_equations(survey, roles) returns these
+      and fitted_equations(other, roles) returns those {
+    identical(these, those)
   }
 }
 
-// Says that two surveys have the same equations for the rays that have a role.
-spec fn are_alike(survey: Survey, other: Survey, roles: [Role], wanted: Role) -> Bool {
-  identical(survey.grid, other.grid)
-    and identical(survey.bounds, other.bounds)
-    and (if wanted == :fitted
-        and fitted_equations(survey, roles) returns chosen
-        and fitted_equations(other, roles) returns also_chosen {
-          identical(chosen, also_chosen)
-        })
-    and if wanted == :withheld
-        and withheld_equations(survey, roles) returns chosen
-        and withheld_equations(other, roles) returns also_chosen {
-          identical(chosen, also_chosen)
-        }
+spec fn withhold_alike(survey: Survey, other: Survey, roles: [Role]) -> Bool {
+  if withheld_equations(survey, roles) returns these
+      and withheld_equations(other, roles) returns those {
+    identical(these, those)
+  }
+}
+
+proof fn same_fitted(survey: Survey, other: Survey, roles: [Role]) {
+  require have_same_layout(survey, other), agree_on(:fitted, roles, survey.totals, other.totals)
+
+  claim fit_alike(survey, other, roles)
+}
+
+proof fn same_withheld(survey: Survey, other: Survey, roles: [Role]) {
+  require have_same_layout(survey, other), agree_on(:withheld, roles, survey.totals, other.totals)
+
+  claim withhold_alike(survey, other, roles)
 }
 
 proof fn same_estimates(
@@ -137,7 +130,7 @@ proof fn same_estimates(
   require is_from_best_pass(first, survey, options)
   require is_from_best_pass(second, other, options)
   require roles_of(first) == roles_of(second), first.best_pass == second.best_pass
-  require are_alike(survey, other, roles_of(first), :fitted)
+  require have_same_layout(survey, other), fit_alike(survey, other, roles_of(first))
 
   claim first.cells.size == second.cells.size and every at, cell in first.cells {
     if cell is :estimated(value) and second.cells[at] is :estimated(again) {
@@ -156,8 +149,8 @@ proof fn same_errors(
   require is_from_best_pass(first, survey, options)
   require is_from_best_pass(second, other, options)
   require roles_of(first) == roles_of(second)
-  require are_alike(survey, other, roles_of(first), :fitted)
-  require are_alike(survey, other, roles_of(first), :withheld)
+  require have_same_layout(survey, other), fit_alike(survey, other, roles_of(first))
+  require withhold_alike(survey, other, roles_of(first))
 
   claim identical(first.withheld_errors, second.withheld_errors)
 }

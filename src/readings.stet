@@ -15,6 +15,21 @@ pub fn group_readings(rays: [Ray]) -> List<List<Size>> {
 // Leaves just the kept readings in each ray's group, and drops the rays that have none. The rest
 // are in the order of their first kept readings, as if the others had never been listed.
 pub fn narrowed(groups: [List<Size>], is_kept: [Bool]) -> List<List<Size>> {
+  // Each kept reading is still with the other kept ones of its group, and no others are left.
+  claim every kept in result {
+    not kept.is_empty() and any group in groups {
+      kept == group.filter(reading => is_kept.get(reading) == true)
+    }
+  }
+
+  claim every group in groups {
+    every reading in group {
+      if is_kept.get(reading) == true {
+        any kept in result { kept.has(reading) }
+      }
+    }
+  }
+
   groups
     .map(group => group.filter(reading => is_kept[reading]))
     .filter(kept => not kept.is_empty())

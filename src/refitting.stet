@@ -19,7 +19,24 @@ import ./wild_totals { borne_out, wild_readings }
 // One fit, and the readings that were blamed when they were judged by it.
 pub data Attempt { roles: List<Role>, fit: Fit, blamed: List<Size> }
 
-// Says that the fit is the one for the attempt's own roles, and that the rays were judged by it.
+// Says all that holds of each fit that may be returned.
+spec fn Attempt.is_sound(self, ruled_out: [Size], survey: Survey, options: Options) -> Bool {
+  survey.bounds.contain(@fit.values)
+    and @fit.errors.size == options.passes
+    and is_best(@fit.errors, @fit.best_pass)
+    and @roles.size == survey.footprints.size
+    and keeps_cells(survey.footprints, survey.grid.cell_count(), @roles)
+    and (if options.max_refits == 0 { not @roles.has(:set_aside) })
+    and fits_confirmed(survey.footprints, options.confirmed, @roles)
+    and withholds_none_if_mostly_confirmed(survey.footprints, options.confirmed, @roles)
+    and keeps_readings_together(survey.segments, @roles)
+    and @acts_on(ruled_out, survey, options)
+    and leaves_no_contradiction(@blamed, survey, options)
+    and @comes_from(survey, options)
+}
+
+// Says that the fit is the one for the attempt's own roles, and that the rays were judged by it. So
+// nothing is left over from an earlier fit.
 pub spec fn Attempt.comes_from(self, survey: Survey, options: Options) -> Bool {
   @fit.comes_from(survey, @roles, options)
     and judge(survey, @roles, @fit.values, options) returns _
@@ -63,49 +80,12 @@ pub spec fn Attempt.is_reported_by(self, named: [Size]) -> Bool {
 
 // Refits until they come round in a circle or are used up. Refits that settle are a circle of one.
 pub fn settle(survey: Survey, options: Options) -> Attempt {
-  claim survey.bounds.contain(result.fit.values)
-  claim result.fit.errors.size == options.passes
-    and is_best(result.fit.errors, result.fit.best_pass)
-
-  claim result.roles.size == survey.footprints.size
-    and keeps_cells(survey.footprints, survey.grid.cell_count(), result.roles)
-
-  claim if options.max_refits == 0 { not result.roles.has(:set_aside) }
-  claim fits_confirmed(survey.footprints, options.confirmed, result.roles)
-  claim withholds_none_if_mostly_confirmed(survey.footprints, options.confirmed, result.roles)
-  claim keeps_readings_together(survey.segments, result.roles)
-
   spec ruled_out = ruled_out_readings(survey, options)
-  claim result.acts_on(ruled_out, survey, options)
-  claim leaves_no_contradiction(result.blamed, survey, options)
-
-  // Nothing is left over from an earlier fit.
-  claim result.comes_from(survey, options)
+  claim result.is_sound(ruled_out, survey, options)
 
   var tried: List<Attempt> = [first_attempt(survey, options)]
   loop {
-    invariant every attempt in tried {
-      survey.bounds.contain(attempt.fit.values)
-        and attempt.fit.errors.size == options.passes
-        and is_best(attempt.fit.errors, attempt.fit.best_pass)
-    }
-
-    invariant every attempt in tried {
-      attempt.roles.size == survey.footprints.size
-        and keeps_cells(survey.footprints, survey.grid.cell_count(), attempt.roles)
-        and if options.max_refits == 0 { not attempt.roles.has(:set_aside) }
-    }
-
-    invariant every attempt in tried {
-      fits_confirmed(survey.footprints, options.confirmed, attempt.roles)
-        and withholds_none_if_mostly_confirmed(survey.footprints, options.confirmed, attempt.roles)
-    }
-
-    invariant every attempt in tried { keeps_readings_together(survey.segments, attempt.roles) }
-    invariant every attempt in tried { attempt.comes_from(survey, options) }
-    invariant every attempt in tried { attempt.acts_on(ruled_out, survey, options) }
-    invariant every attempt in tried { leaves_no_contradiction(attempt.blamed, survey, options) }
-
+    invariant every attempt in tried { attempt.is_sound(ruled_out, survey, options) }
     decreases options.max_refits - (tried.size - 1)
 
     last = tried[tried.size - 1]
@@ -131,6 +111,8 @@ fn fullest(circle: [Attempt]) -> Attempt {
 
 // Leaves out the totals that are ruled out, wild or contradicted, unless no refits are allowed.
 fn first_attempt(survey: Survey, options: Options) -> Attempt {
+  claim result.is_sound(ruled_out_readings(survey, options), survey, options)
+
   roles = roles_without([], survey, options)
   if options.max_refits == 0 { return fit_and_judge(survey, roles, options) }
 

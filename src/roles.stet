@@ -232,16 +232,46 @@ pub fn readings_with(roles: [Role], wanted: Role) -> List<Size> {
 pub fn fitted_equations(survey: Survey, roles: [Role]) -> List<Equation> {
   from survey
 
+  spec by_ray = fitted_by_ray(survey.readings_by_ray, roles)
+  claim result.size == by_ray.size
+  claim every at, readings in by_ray {
+    survey.mean_equation(readings) returns _
+      and identical(result[at], survey.mean_equation(readings))
+  }
+
+  // No fitted reading is left out, and no other reading's footprint is used.
+  claim every reading, role in roles {
+    if role == :fitted and reading < survey.totals.size {
+      any readings in by_ray { readings.has(reading) }
+    }
+  }
+
+  claim every equation in result {
+    any reading, footprint in survey.footprints {
+      roles.get(reading) == :fitted and identical(equation.footprint, footprint)
+    }
+  }
+
   fitted_by_ray(survey.readings_by_ray, roles).map(readings => survey.mean_equation(readings))
 }
 
-pub fn fitted_by_ray(readings_by_ray: [List<Size>], roles: [Role]) -> List<List<Size>> {
+fn fitted_by_ray(readings_by_ray: [List<Size>], roles: [Role]) -> List<List<Size>> {
+  claim every readings in result {
+    not readings.is_empty() and every reading in readings { roles.get(reading) == :fitted }
+  }
+
   narrowed(readings_by_ray, roles.map(role => role == :fitted))
 }
 
 // Returns an equation for each reading that's withheld.
 pub fn withheld_equations(survey: Survey, roles: [Role]) -> List<Equation> {
   from survey
+
+  spec withheld = readings_with(roles, :withheld)
+  claim result.size == withheld.size
+  claim every at, reading in withheld {
+    reading < survey.totals.size and identical(result[at], survey.equation(reading))
+  }
 
   readings_with(roles, :withheld).map(reading => survey.equation(reading))
 }
