@@ -5,6 +5,8 @@
 
 pub module
 
+part src/promises
+
 import ./src/bounds as bounding
 import ./src/contradictions { leaves_no_contradiction }
 import ./src/coverage as coverages
@@ -73,147 +75,50 @@ pub fn reconstruct(
   known: [Known] = [],
   options: Options = Options {},
 ) -> Reconstruction fails Problem {
-  // Only bad input is refused.
-  claim succeeds
-    == (rays.all(ray => ray.is_in_range())
-      and totals.size == rays.size
-      and totals.all(total => is_in_range(total))
-      and bounds.is_valid()
-      and options.problem() is none
-      and are_usable(grid, known)
-      and options.confirmed.all(reading => 0 <= reading < rays.size))
+  // These are README.md's promises, under its headings. src/promises.stet spells each one out, and
+  // proved.stet has the two that compare one call with another.
+  spec checked = Survey(grid, known_values(grid, known), rays, totals, bounds)
 
+  // Bad input
+  claim succeeds == is_valid_input(grid, rays, totals, bounds, known, options)
+
+  // Cells
   claim if succeeds { result.cells.size == grid.cell_count() }
-
-  // Known cells never change, and no other cell is passed off as known.
-  claim if succeeds {
-    every given in known {
-      result.cells[grid.index(given.column, given.row)] is :known(value) and value == given.value
-    }
-  }
-
-  claim if succeeds {
-    every at, cell in result.cells {
-      if cell is :known(_) {
-        any given in known { grid.index(given.column, given.row) == at }
-      }
-    }
-  }
-
-  // All the others stay within the bounds.
-  claim if succeeds {
-    every cell in result.cells {
-      if cell is :estimated(value) { bounds.low <= value <= bounds.high }
-    }
-  }
-
-  // A cell that isn't known has an estimate exactly when a fitted ray crosses it.
   claim if succeeds { result.rays.size == rays.size }
+  claim if succeeds { keeps_known_cells(result, grid, known) }
+  claim if succeeds { calls_no_other_cell_known(result, grid, known) }
+  claim if succeeds { stays_within_bounds(result, bounds) }
+  claim if succeeds { estimates_just_the_fitted_cells(result, grid, rays) }
+  claim if succeeds { loses_cells_only_by_setting_aside(result, grid, rays) }
+
+  // The picture
+  claim if succeeds { chooses_the_best_pass(result, options) }
   claim if succeeds {
-    every at, cell in result.cells {
-      cell is :known(_)
-        or (cell is :estimated(_)) == any reading, report in result.rays {
-          report.role == :fitted and tracing.crosses(grid, rays[reading], at)
-        }
-    }
+    checked returns _ and is_from_best_pass(result, checked, options)
   }
 
-  // So that no cell is lost by withholding, only set-aside rays cross an unknown one. With no
-  // refits, there are none of those.
+  // Bad rays
+  claim if succeeds { names_all_that_are_set_aside(result) }
+  claim if succeeds { names_each_once_in_order(result) }
+  claim if succeeds and options.max_refits == 0 { gives_no_ray_the_role(result, :set_aside) }
   claim if succeeds {
-    every at, cell in result.cells {
-      every reading, report in result.rays {
-        if cell is :unknown and tracing.crosses(grid, rays[reading], at) {
-          report.role == :set_aside
-        }
-      }
-    }
+    names_and_sets_aside(result, ruled_out_readings(checked, options), checked, options)
   }
 
-  claim if succeeds and options.max_refits == 0 {
-    every report in result.rays { report.role != :set_aside }
-  }
-
-  // A confirmed ray is never left out, and is fitted if it crosses a cell that isn't known.
+  // Readings of one ray
+  claim if succeeds { withholds_readings_together(result, rays) }
   claim if succeeds {
-    every reading in options.confirmed { result.rays[reading].role is :fitted | :no_free_cell }
-  }
-
-  claim if succeeds {
-    every reading in options.confirmed {
-      every at, cell in result.cells {
-        if cell is not :known(_) and tracing.crosses(grid, rays[reading], at) {
-          result.rays[reading].role == :fitted
-        }
-      }
-    }
-  }
-
-  // If few rays are left to withhold, a bad one among them can't hide there or choose the pass.
-  claim if succeeds {
-    spec checked = Survey(grid, known_values(grid, known), rays, totals, bounds)
-    if roles.is_mostly_confirmed(checked.footprints, options.confirmed) {
-      every report in result.rays { report.role != :withheld }
-    }
-  }
-
-  // No reading of a ray is withheld while another reading of it is fitted.
-  claim if succeeds {
-    every reading, report in result.rays {
-      every other, again in result.rays {
-        if rays[reading].has_same_ends(rays[other]) and report.role == :withheld {
-          again.role != :fitted
-        }
-      }
-    }
-  }
-
-  // No ray is dropped in silence, and each one that's named is named once, in rising order.
-  claim if succeeds {
-    every reading, report in result.rays {
-      if report.role == :set_aside { result.disagreeing.has(reading) }
-    }
-  }
-
-  claim if succeeds {
-    every at in 1..result.disagreeing.size { result.disagreeing[at - 1] < result.disagreeing[at] }
-  }
-
-  // A total that's too small or too large is named whatever the other rays read, and is set aside
-  // if it can be.
-  claim if succeeds {
-    spec checked = Survey(grid, known_values(grid, known), rays, totals, bounds)
-    every reading in ruled_out_readings(checked, options) {
-      result.disagreeing.has(reading)
-        and if options.max_refits > 0
-            and not options.confirmed.has(reading)
-            and roles.shares_a_cell(checked.footprints, grid.cell_count(), reading) {
-              result.rays[reading].role == :set_aside
-            }
-    }
-  }
-
-  // When two readings of one ray are far apart, at least one is named.
-  claim if succeeds {
-    spec checked = Survey(grid, known_values(grid, known), rays, totals, bounds)
     leaves_no_contradiction(result.disagreeing, checked, options)
   }
 
-  // Every pass is run, and none predicts the withheld rays better than the one that's chosen. A
-  // tie goes to the later pass.
+  // Confirmed rays
+  claim if succeeds { never_leaves_out(result, options.confirmed) }
   claim if succeeds {
-    result.withheld_errors.size == options.passes
-      and is_best(result.withheld_errors, result.best_pass)
+    fits_each_that_crosses_a_free_cell(result, options.confirmed, grid, rays)
   }
 
-  // The picture is that pass's, and was made from the fitted rays alone.
-  claim if succeeds {
-    Survey(grid, known_values(grid, known), rays, totals, bounds) returns _
-      and is_from_best_pass(
-        result,
-        Survey(grid, known_values(grid, known), rays, totals, bounds),
-        options,
-      )
+  claim if succeeds and roles.is_mostly_confirmed(checked.footprints, options.confirmed) {
+    gives_no_ray_the_role(result, :withheld)
   }
 
   check_rays(rays)
@@ -253,12 +158,7 @@ fn report_on(survey: Survey, attempt: Attempt) -> Reconstruction {
 
   claim shows(result, survey, attempt.fit.values)
   claim result.rays.map(report => report.role) == attempt.roles
-  claim every at, cell in result.cells {
-    cell is :known(_)
-      or (cell is :estimated(_)) == any reading, report in result.rays {
-        report.role == :fitted and tracing.crosses(survey.grid, survey.segments[reading], at)
-      }
-  }
+  claim estimates_just_the_fitted_cells(result, survey.grid, survey.segments)
 
   values = attempt.fit.values
   fitted = roles.count_fitted(survey.footprints, attempt.roles, survey.grid.cell_count())
@@ -296,47 +196,4 @@ fn check_confirmed(confirmed: [Int], ray_count: Size) fails Problem {
   if confirmed.find_where(reading => not (0 <= reading < ray_count)) is some(at) {
     fail :bad_confirmed(at)
   }
-}
-
-// Says that the passes were made from the fitted rays alone, that the errors are those passes' on
-// the withheld rays, and that the estimates, predictions and verdicts all go by the chosen pass.
-// The picture isn't in the result as a whole, since it has guesses for the unknown cells. Nor are
-// the blamed readings, since the set-aside ones are named along with them.
-internal spec fn is_from_best_pass(
-  found: Reconstruction,
-  survey: Survey,
-  options: Options,
-) -> Bool {
-  opaque
-
-  any picture: List<F64> {
-    any blamed: List<Size> {
-      shows(found, survey, picture)
-        and attempt_behind(found, picture, blamed).comes_from(survey, options)
-        and attempt_behind(found, picture, blamed).is_reported_by(found.disagreeing)
-    }
-  }
-}
-
-spec fn attempt_behind(found: Reconstruction, picture: [F64], blamed: [Size]) -> Attempt {
-  Attempt {
-    roles: found.rays.map(report => report.role),
-    fit: Fit { values: picture, best_pass: found.best_pass, errors: found.withheld_errors },
-    blamed,
-  }
-}
-
-// Says that the estimates and the predicted totals are this picture's.
-spec fn shows(found: Reconstruction, survey: Survey, picture: [F64]) -> Bool {
-  opaque
-
-  found.cells.size == picture.size
-    and found.rays.size == survey.footprints.size
-    and (every at, cell in found.cells {
-      if cell is :estimated(value) { identical(value, picture[at]) }
-    })
-    and every reading, report in found.rays {
-      survey.footprints[reading].predict(picture) returns _
-        and identical(report.predicted, survey.footprints[reading].predict(picture))
-    }
 }

@@ -51,6 +51,8 @@ pub fn Survey.new(
   require known.size == grid.cell_count(), totals.size == rays.size
   require rays.all(ray => ray.is_in_range())
 
+  claim identical(result.bounds, bounds)
+
   // Each reading has its own footprint and its own total.
   claim every reading, footprint in result.footprints {
     identical(footprint, Footprint(grid, known, rays[reading]))
