@@ -1,4 +1,5 @@
-// Made-up objects and surveys for the tests. They all lie in the square from -1 to 1.
+// Made-up objects and surveys, which all lie in the square from -1 to 1. This isn't a .tests file,
+// so that the scripts in test/ can use it too.
 
 import interiors { Grid, Point, Ray, Reconstruction, Role }
 import math { pi }
