@@ -1,23 +1,17 @@
 // Surveys in which the user has confirmed some of the rays.
 
-import interiors { Bounds, Grid, Known, Options, Point, Reconstruction, reconstruct }
+import interiors { Bounds, Known, Options, Reconstruction, reconstruct }
 import math
 import random
+import ./specimens { Specimen, blames, row_of }
 import ./surveys { picture_of, ray, rays_with, values_of }
-import ./trunks { Trunk, blames, is_all_sound, is_sound, rays_of, rot, wood }
+import ./trunks { is_all_sound, is_sound, rays_of, rot, sound_trunk, with_flaw, wood }
 
 // Three cells of 1, 1 and 100. The last ray looks wild, and no other crosses the third cell.
-fn strip() -> Trunk {
-  Trunk {
-    grid: Grid.new(3, 1, Point.new(0.0, 0.0), Point.new(3.0, 1.0)),
-    rays: [
-      ray(0.5, 0.0, 0.5, 1.0),
-      ray(1.5, 0.0, 1.5, 1.0),
-      ray(0.0, 0.5, 2.0, 0.5),
-      ray(1.0, 0.5, 3.0, 0.5),
-    ],
-    totals: [1.0, 1.0, 2.0, 101.0],
-  }
+fn strip() -> Specimen {
+  row_of(3, [(0.5, 1.0), (1.5, 1.0)])
+    .with_ray(ray(0.0, 0.5, 2.0, 0.5), 2.0)
+    .with_ray(ray(1.0, 0.5, 3.0, 0.5), 101.0)
 }
 
 const wide = Bounds { low: 0.0, high: 1000.0 }
@@ -41,8 +35,7 @@ test "a ray that looks wild is fitted once it's confirmed" {
 }
 
 test "a confirmed ray outside the grid has nothing to add, and order and repeats don't matter" {
-  four = strip()
-  five = Trunk { ..four, rays: four.rays + [ray(5.0, 0.0, 5.0, 1.0)], totals: four.totals + [0.0] }
+  five = strip().with_ray(ray(5.0, 0.0, 5.0, 1.0), 0.0)
   found = five.picture(wide, options: confirming([4, 3, 3]))
   expect_true_strip(found)
   expect found.rays[4].role == :no_free_cell
@@ -51,21 +44,21 @@ test "a confirmed ray outside the grid has nothing to add, and order and repeats
 
 test "as many rays are withheld as ever, from those that aren't confirmed" {
   options = Options { seed: each(0..10), confirmed: positions(0, 32) }
-  found = Trunk(12, 6).picture(wood, [], options)
+  found = sound_trunk(12, 6).picture(wood, [], options)
   withheld = rays_with(found, :withheld)
   expect withheld.size == 7 and withheld.all(at => at >= 33)
   expect rays_with(found, :fitted).size == 59
 }
 
 test "with every ray confirmed, all are fitted and the last pass is returned" {
-  trunk = Trunk(12, 20).with_disc(rot)
+  trunk = sound_trunk(12, 20).with_disc(rot)
   found = trunk.picture(wood, options: Options { smoothing: 0.5, confirmed: positions(0, 65) })
   expect rays_with(found, :fitted).size == 66 and found.best_pass == 49
   expect found == trunk.picture(wood, options: Options { smoothing: 0.5, withheld_share: 0.0 })
 }
 
 test "a wild total is still caught when all the other rays are confirmed" {
-  trunk = Trunk(12, 12).mistyped(0, 1000.0)
+  trunk = sound_trunk(12, 12).mistyped(0, 1000.0)
   found = trunk.picture(wood, options: Options { confirmed: positions(1, 65) })
   expect blames(found, [0]) and rays_with(found, :withheld) == []
   expect found.cells.count(cell => is_sound(cell)) == 132
@@ -84,14 +77,14 @@ test "the confirmed rays are checked after all the other input" {
   options = confirming([-1])
   expect strip().picture(wide, [], Options { ..options, smoothing: 2.0 }) fails :bad_smoothing
   expect strip().picture(Bounds { low: 1.0, high: 0.0 }, [], options) fails :bad_bounds
-  expect strip().reading([2], F64.nan()).picture(wide, [], options) fails :bad_total(2)
+  expect strip().with_total([2], F64.nan()).picture(wide, [], options) fails :bad_total(2)
 
   outside = Known { column: 3, row: 0, value: 1.0 }
   expect strip().picture(wide, [outside], options) fails :known_outside_grid(0)
 }
 
 test "a small flaw comes back when the good rays that were set aside are confirmed" {
-  trunk = Trunk(12, 12).flawed(1, 7, 3.0)
+  trunk = with_flaw(sound_trunk(12, 12), 1, 7, 3.0)
   flaw = trunk.grid.index(1, 7)
   doubted = trunk.picture(wood, options: Options { smoothing: 0.5 })
   expect blames(doubted, [18, 33, 41]) and values_of(doubted)[flaw] < 0.8
@@ -104,7 +97,7 @@ test "a small flaw comes back when the good rays that were set aside are confirm
 }
 
 test "a wrong total that's confirmed goes into the picture, and is still named" {
-  trunk = Trunk(12, 12).mistyped(20, each(0.0, 1000.0))
+  trunk = sound_trunk(12, 12).mistyped(20, each(0.0, 1000.0))
   expect is_all_sound(trunk.picture(wood))
 
   found = trunk.picture(wood, options: Options { confirmed: [20] })
@@ -114,7 +107,7 @@ test "a wrong total that's confirmed goes into the picture, and is still named" 
 test "totals that are too small are all named, and just those that aren't confirmed are set aside" {
   dead = rays_of(3, 12)
   options = Options { confirmed: dead[..4].map(at => Int(at)) }
-  found = Trunk(12, 12).reading(dead, 0.0).picture(wood, [], options)
+  found = sound_trunk(12, 12).with_total(dead, 0.0).picture(wood, [], options)
   for order, at in dead {
     expect found.disagreeing.has(at)
     expect found.rays[at].role == if order < 4 { :fitted } else { :set_aside }
@@ -122,7 +115,7 @@ test "totals that are too small are all named, and just those that aren't confir
 }
 
 test "a moderate error is caught when all the other rays are confirmed" {
-  trunk = Trunk(12, 6).mistyped(0, 3.0)
+  trunk = sound_trunk(12, 6).mistyped(0, 3.0)
   expect blames(trunk.picture(wood), [0])
 
   found = trunk.picture(wood, options: Options { confirmed: positions(1, 65) })
@@ -130,26 +123,26 @@ test "a moderate error is caught when all the other rays are confirmed" {
 }
 
 // Doubles one total, and confirms the rest.
-fn all_confirmed_but(trunk: Trunk, doubled: Size) -> Reconstruction {
+fn all_confirmed_but(trunk: Specimen, doubled: Size) -> Reconstruction {
   confirmed = positions(0, trunk.rays.size - 1).filter(at => at != doubled)
   trunk.mistyped(doubled, 2.0).picture(wood, options: Options { smoothing: 0.5, confirmed })
 }
 
 // Returns the mean of the cells whose centers are in the rot.
-fn Trunk.rot_reading(self, found: Reconstruction) -> F64 {
+fn Specimen.rot_reading(self, found: Reconstruction) -> F64 {
   inside = picture_of([rot], @grid).map(value => value / rot.value)
   math.sum_of_pairs(inside, found.cells, (share, cell) => share * (cell.value() else 0.0))
     / math.sum(inside)
 }
 
 test "a doubled total is caught when all the other rays are confirmed" {
-  trunk = Trunk(12, 20).with_disc(rot)
+  trunk = sound_trunk(12, 20).with_disc(rot)
   found = all_confirmed_but(trunk, 41)
   expect blames(found, [41]) and trunk.rot_reading(found) >= 1.3
 }
 
 test "with the others confirmed, it's named on at least 100 of the 120 rays of 16 sensors" {
-  trunk = Trunk(16, 20).with_disc(rot)
+  trunk = sound_trunk(16, 20).with_disc(rot)
   var named = 0
   for at in 0..120 {
     found = all_confirmed_but(trunk, at)
@@ -162,15 +155,15 @@ test "with the others confirmed, it's named on at least 100 of the 120 rays of 1
 
 test "no ray is withheld once more than three quarters are confirmed" {
   (last, withheld) = each((48, 7), (49, 0))
-  found = Trunk(12, 6).picture(wood, options: Options { confirmed: positions(0, last) })
+  found = sound_trunk(12, 6).picture(wood, options: Options { confirmed: positions(0, last) })
   expect rays_with(found, :withheld).size == withheld
 }
 
 // Makes a small trunk with totals that are wrong in all sorts of ways, and with up to all of its
 // cells known. The options confirm no ray.
-fn any_survey(edit rng: random.Rng) -> (Trunk, List<Known>, Options) {
+fn any_survey(edit rng: random.Rng) -> (Specimen, List<Known>, Options) {
   side = rng.between(1, 8)
-  var trunk = Trunk(rng.between(3, 10), side).with_disc(rot)
+  var trunk = sound_trunk(rng.between(3, 10), side).with_disc(rot)
   for edit total in trunk.totals {
     if rng.chance(0.2) { total *= [0.0, -1.0, 2.0, 1000.0][rng.below(4)] }
   }

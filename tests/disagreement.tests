@@ -1,10 +1,8 @@
 import interiors { Bounds, Known, Options, Ray, reconstruct }
 import ./surveys {
-  Disc, casting, mean_distance, measure_cells, measure_discs, picture_of, ray, ring, square,
-  values_of, views, with_noise,
+  Disc, casting, mean_distance, measure_cells, measure_discs, picture_of, positive, ray, ring,
+  square, values_of, views, with_noise,
 }
-
-const positive = Bounds { low: 0.0 }
 
 test "clean or evenly noisy totals have no ray that disagrees" {
   rays = views(16, 16)

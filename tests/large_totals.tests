@@ -2,8 +2,9 @@
 
 import interiors { Bounds, Grid, Known, Options, Point, Reconstruction, reconstruct }
 import random
+import ./specimens { Specimen, blames }
 import ./surveys { ray, rays_with }
-import ./trunks { Trunk, blames, is_all_sound, rays_of, shares_a_free_cell, wood }
+import ./trunks { is_all_sound, rays_of, sound_trunk, wood }
 
 fn rays_of_all(stuck: [Size], sensors: Size) -> List<Size> {
   Set.of(stuck.flat_map(sensor => rays_of(sensor, sensors))).keys().sorted()
@@ -11,7 +12,7 @@ fn rays_of_all(stuck: [Size], sensors: Size) -> List<Size> {
 
 test "three stuck sensors of eight are named, though they give most of the totals" {
   stuck = rays_of_all([0, 3, 5], 8)
-  trunk = Trunk(8, 12).reading(stuck, 9999.0)
+  trunk = sound_trunk(8, 12).with_total(stuck, 9999.0)
   found = trunk.picture(wood)
   expect stuck.size == 18 and blames(found, stuck) and is_all_sound(found)
 
@@ -59,11 +60,12 @@ test "sensors that read far too much never spoil a sound trunk, however many are
 ) {
   stuck = rays_of_all(choices.map(choice => choice % sensors), sensors)
   options = Options { withheld_share: F64(withheld) / 100.0, seed, max_refits: 1 }
-  found = Trunk(sensors, side).reading(stuck, 10.0.powi(exponent)).picture(wood, [], options)
+  found =
+    sound_trunk(sensors, side).with_total(stuck, 10.0.powi(exponent)).picture(wood, [], options)
   expect blames(found, stuck) and is_all_sound(found)
 }
 
-fn Trunk.too_large(self, high: F64, known: [Known], tolerance: F64) -> List<Size> {
+fn Specimen.too_large(self, high: F64, known: [Known], tolerance: F64) -> List<Size> {
   allowed = tolerance * @typical_total(high, known)
   List.filled_by(@rays.size, at => Size(at)).filter(at => {
     greatest = @total_at(at, high, known)
@@ -77,7 +79,7 @@ test "a total that's too large is named and set aside, whatever the other rays r
   share_misread: Percent,
   seed: Int,
 ) {
-  var rng = random.new(seed), trunk = Trunk(sensors, side)
+  var rng = random.new(seed), trunk = sound_trunk(sensors, side)
   for edit total in trunk.totals {
     if rng.below(100) < share_misread {
       total *= [0.0, 20.0 * rng.float(), -rng.float(), 1000.0, 1000.0][rng.below(5)]
@@ -101,6 +103,6 @@ test "a total that's too large is named and set aside, whatever the other rays r
   for at in trunk.too_large(high, known, options.tolerance) {
     expect found.disagreeing.has(at)
     expect (found.rays[at].role == :set_aside)
-      == (options.max_refits > 0 and shares_a_free_cell(trunk, at, known))
+      == (options.max_refits > 0 and trunk.shares_a_free_cell(at, known))
   }
 }

@@ -1,19 +1,20 @@
 // Surveys in which some rays were measured more than once.
 
-import interiors { Bounds, Grid, Known, Options, Point, Ray, reconstruct }
+import interiors { Bounds, Known, Options, Ray, reconstruct }
 import random
+import ./specimens { Specimen, blames, row_of }
 import ./surveys { Disc, casting, measure_discs, ray, rays_with, square, views, with_noise }
-import ./trunks { Trunk, blames, is_all_sound, rot, wood }
+import ./trunks { is_all_sound, rot, sound_trunk, wood }
 
 fn reversed(line: Ray) -> Ray { Ray { from: line.to, to: line.from } }
 
 // Lists every reading again, the other way round.
-fn Trunk.both_ways(self) -> Trunk {
-  Trunk { ..self, rays: @rays + @rays.map(reversed), totals: @totals + @totals }
+fn Specimen.both_ways(self) -> Specimen {
+  Specimen { ..self, rays: @rays + @rays.map(reversed), totals: @totals + @totals }
 }
 
 test "a total that's tripled both ways is named both ways, on at least 100 of 120 rays" {
-  sound = Trunk(16, 20)
+  sound = sound_trunk(16, 20)
   caught = List.filled_by(120, at => Size(at)).count(at => {
     named = sound.mistyped(at, 3.0).both_ways().picture(wood).disagreeing
     named.has(at) and named.has(at + 120)
@@ -23,7 +24,7 @@ test "a total that's tripled both ways is named both ways, on at least 100 of 12
 }
 
 test "noisy readings of a ray are withheld together, and aren't named" {
-  var trunk = Trunk(16, 20).with_disc(rot).both_ways()
+  var trunk = sound_trunk(16, 20).with_disc(rot).both_ways()
   for at in 0..240 {
     trunk.totals[at] *= if at < 120 { 1.01 } else { 0.99 }
   }
@@ -36,7 +37,7 @@ test "noisy readings of a ray are withheld together, and aren't named" {
 
 test "a tripled total that's repeated five times is still named, on at least 100 of 120 rays" {
   caught = List.filled_by(120, at => Size(at)).count(at => {
-    var trunk = Trunk(16, 20).mistyped(at, 3.0)
+    var trunk = sound_trunk(16, 20).mistyped(at, 3.0)
     for _ in 1..5 { trunk = trunk.read_again(at, trunk.totals[at]) }
     trunk.picture(wood).disagreeing.has(at)
   })
@@ -44,30 +45,21 @@ test "a tripled total that's repeated five times is still named, on at least 100
   expect caught >= 100
 }
 
-// Makes a row of unit cells, with an upright ray at each x that reads the total beside it.
-fn row_of(columns: Int, measured: [(F64, F64)]) -> Trunk {
-  Trunk {
-    grid: Grid.new(columns, 1, Point.new(0.0, 0.0), Point.new(F64(columns), 1.0)),
-    rays: measured.map(((x, _)) => ray(x, 0.0, x, 1.0)),
-    totals: measured.map(((_, total)) => total),
-  }
-}
-
 // Four cells in a row each have a ray to themselves. The first three read 1, and the last ray has
 // these readings.
-fn lone_ray(readings: [F64]) -> Trunk {
+fn lone_ray(readings: [F64]) -> Specimen {
   row_of(4, [0.5, 1.5, 2.5].map(x => (x, 1.0)) + readings.map(total => (3.5, total)))
 }
 
 test "a ray that shares no cell is believed however often it's read, as far as the bounds allow" {
-  trunk = lone_ray([990.0, 1010.0])
-  found = trunk.picture()
+  row = lone_ray([990.0, 1010.0])
+  found = row.picture()
   expect blames(found, []) and found.cells[3] == :estimated(1000.0)
-  expect trunk.picture(Bounds { high: 900.0 }).disagreeing == [3, 4]
+  expect row.picture(Bounds { high: 900.0 }).disagreeing == [3, 4]
 }
 
 test "a second reading doesn't hide a misread one" {
-  sound = Trunk(16, 20)
+  sound = sound_trunk(16, 20)
   var trunk = sound.mistyped(65, 3.0).read_again(65, sound.totals[65])
   trunk.rays[120] = each(sound.rays[65], reversed(sound.rays[65]))
   options = Options { smoothing: 0.5, seed: each(0..10), confirmed: each(List<Int>(), [120]) }
@@ -76,7 +68,7 @@ test "a second reading doesn't hide a misread one" {
 }
 
 test "readings that are far apart are left out of the first fit, so one refit finds the right one" {
-  sound = Trunk(16, 20)
+  sound = sound_trunk(16, 20)
   trunk = sound.mistyped(65, 3.0).read_again(65, sound.totals[65])
   found = trunk.picture(wood, [], Options { smoothing: 0.5, max_refits: 1, seed: each(0..10) })
   expect blames(found, [65]) and is_all_sound(found)
@@ -97,12 +89,12 @@ test "two readings that agree don't outvote a third, unless one is confirmed" {
 }
 
 test "the bounds or the user's word can tell which reading is wrong" {
-  trunk = lone_ray([1.0, 3.0])
-  expect blames(trunk.picture(Bounds { high: each(1.0, 2.0) }), [4])
+  row = lone_ray([1.0, 3.0])
+  expect blames(row.picture(Bounds { high: each(1.0, 2.0) }), [4])
 
   (confirmed, wrong) = each((3, 4), (4, 3))
-  found = trunk.picture(options: Options { confirmed: [confirmed] })
-  expect blames(found, [wrong]) and found.cells[3] == :estimated(trunk.totals[confirmed])
+  found = row.picture(options: Options { confirmed: [confirmed] })
+  expect blames(found, [wrong]) and found.cells[3] == :estimated(row.totals[confirmed])
 }
 
 test "readings that are far apart are named even if neither may be set aside" {
@@ -149,7 +141,7 @@ test "noise doesn't put readings far apart, even when most rays cross only air" 
 }
 
 test "the other rays tell which reading is wrong, whichever ray of a sound trunk was read again" {
-  (sound, at) = (Trunk(12, 12), each(0..66))
+  (sound, at) = (sound_trunk(12, 12), each(0..66))
   trunk = sound.mistyped(at, each(2.0, 3.0, 1000.0)).read_again(at, sound.totals[at])
   found = trunk.picture(wood)
   expect found.rays[at].role == :set_aside and is_all_sound(found)
@@ -157,7 +149,7 @@ test "the other rays tell which reading is wrong, whichever ray of a sound trunk
 }
 
 test "each reading counts in the coverage" {
-  trunk = Trunk(8, 8)
+  trunk = sound_trunk(8, 8)
   expect trunk.both_ways().picture().coverage.map(it => Int(it.rays))
     == trunk.picture().coverage.map(it => 2 * it.rays)
 }
@@ -178,10 +170,8 @@ test "each reading counts toward a typical total" {
 }
 
 test "a ray that's read three times counts once toward the guess for an unknown cell" {
-  var row = row_of(3, [(0.5, 1.0), (0.5, 1.0), (0.5, 1.0), (1.5, 3.0)])
-  row.rays.push(ray(1.0, 0.5, 3.0, 0.5))
-  row.totals.push(1e6)
-  found = row.picture()
+  row = row_of(3, [(0.5, 1.0), (0.5, 1.0), (0.5, 1.0), (1.5, 3.0)])
+  found = row.with_ray(ray(1.0, 0.5, 3.0, 0.5), 1e6).picture()
   expect blames(found, [4]) and found.cells == [:estimated(1.0), :estimated(3.0), :unknown]
   expect found.rays[4].predicted == 5.0
 }
@@ -190,8 +180,8 @@ type Sensors = Int where 6 <= it <= 14
 type Side = Int where 4 <= it <= 12
 
 // Makes a noisy, rotten trunk with a few misread totals, and options to go with it.
-fn any_trunk(sensors: Sensors, side: Side, edit rng: random.Rng) -> (Trunk, Options) {
-  var trunk = Trunk(sensors, side).with_disc(rot)
+fn any_trunk(sensors: Sensors, side: Side, edit rng: random.Rng) -> (Specimen, Options) {
+  var trunk = sound_trunk(sensors, side).with_disc(rot)
   trunk.totals = with_noise(trunk.totals, 0.003, rng.below(100))
   for edit total in trunk.totals {
     if rng.chance(0.05) { total *= [0.0, 2.0, 3.0, 1000.0][rng.below(4)] }
@@ -246,7 +236,7 @@ test "repeating some readings gives them no more pull on the picture" (
 }
 
 // Returns the pairs of readings that are far apart, by more than rounding.
-fn Trunk.far_apart(self, high: F64, known: [Known], tolerance: F64) -> List<(Size, Size)> {
+fn Specimen.far_apart(self, high: F64, known: [Known], tolerance: F64) -> List<(Size, Size)> {
   (large, typical) = (@large_total(high, known), @typical_total(high, known))
   limits = @totals.map(total => max(max(total.abs(), large / 2.0) / 4.0, tolerance * typical))
   var pairs = List<(Size, Size)>()

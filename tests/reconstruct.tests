@@ -1,11 +1,9 @@
 import interiors { Bounds, Known, Options, Point, Ray, reconstruct }
 import math
 import ./surveys {
-  casting, mean_distance, measure_cells, measure_discs, picture_of, ray, square, values_of, views,
-  with_noise,
+  casting, mean_distance, measure_cells, measure_discs, picture_of, positive, ray, square,
+  values_of, views, with_noise,
 }
-
-const positive = Bounds { low: 0.0 }
 
 test "a casting's cavity and inclusion are found from its shadows" {
   (grid, rays) = (square(16), views(24, 24))

@@ -1,11 +1,11 @@
 // How the options decide which rays each fit uses.
 
-import interiors { Bounds, Options, Reconstruction, reconstruct }
+import interiors { Options, Reconstruction, reconstruct }
 import random
-import ./surveys { Disc, casting, measure_discs, rays_with, ring, square, views, with_noise }
-import ./trunks { Trunk, between, wood }
-
-const positive = Bounds { low: 0.0 }
+import ./surveys {
+  Disc, casting, measure_discs, positive, rays_with, ring, square, views, with_noise,
+}
+import ./trunks { between, sound_trunk, with_flaw, wood }
 
 // Reconstructs the casting from 100 rays, of which those that are listed are off by that much. Each
 // ray shares a cell with others, so any of them can be set aside.
@@ -64,7 +64,7 @@ test "refits that go round in a circle end, however many are allowed" {
 
 test "a flaw doesn't fade when the refits go round in a circle, however many are allowed" {
   // A good ray through the flaw disagrees whenever it's in use, and is cleared when it's set aside.
-  trunk = Trunk(16, 12).flawed(4, 1, 3.0)
+  trunk = with_flaw(sound_trunk(16, 12), 4, 1, 3.0)
   found = trunk.picture(wood, options: Options { max_refits: each(1, 2, 3, 1_000_000_000_000) })
   expect found.cells[trunk.grid.index(4, 1)] is :estimated(value) and value > 2.0
   expect found.disagreeing == [between(8, 12)] and rays_with(found, :set_aside) == []
@@ -83,7 +83,7 @@ test "once plenty of refits are allowed, a few more never change the result" (se
 
 test "a ray that's set aside is named, though the last fit allowed has cleared it" {
   // Which rays are set aside here depends on the last digit of the sensors' places.
-  trunk = Trunk(12, 12).flawed(6, 10, 3.0)
+  trunk = with_flaw(sound_trunk(12, 12), 6, 10, 3.0)
   found = trunk.picture(wood, options: Options { max_refits: 1 })
   expect found.cells[trunk.grid.index(6, 10)] is :estimated(value)
     and (value - 1.288_515).abs() < 1e-6

@@ -2,20 +2,20 @@
 
 import interiors { Bounds, Grid, Known, Options, Point, reconstruct }
 import random
+import ./specimens { Specimen, blames }
 import ./surveys { ray, rays_with }
-import ./trunks {
-  Trunk, between, blames, is_all_sound, is_sound, rays_of, shares_a_free_cell, wood,
-}
+import ./trunks { between, is_all_sound, is_sound, rays_of, sound_trunk, wood }
 
 test "a dead sensor's rays are named and set aside when they read 0" {
   dead = rays_of(3, 12)
-  found = Trunk(12, 12).reading(dead, 0.0).picture(wood)
+  found = sound_trunk(12, 12).with_total(dead, 0.0).picture(wood)
   expect blames(found, dead) and found.cells.count(cell => is_sound(cell)) == 132
 }
 
 test "with no refits, a dead sensor's rays are named but not set aside" {
   dead = rays_of(3, 12)
-  found = Trunk(12, 12).reading(dead, 0.0).picture(wood, options: Options { max_refits: 0 })
+  found =
+    sound_trunk(12, 12).with_total(dead, 0.0).picture(wood, options: Options { max_refits: 0 })
   expect found.disagreeing == dead and rays_with(found, :set_aside) == []
 }
 
@@ -26,23 +26,26 @@ test "a dead sensor goes unnoticed if the bounds allow 0, or the options name no
     (wood, Options { tolerance: F64.infinity() }),
   )
 
-  expect blames(Trunk(12, 12).reading(rays_of(3, 12), 0.0).picture(bounds, [], options), [])
+  expect blames(
+    sound_trunk(12, 12).with_total(rays_of(3, 12), 0.0).picture(bounds, [], options),
+    [],
+  )
 }
 
 test "a total is too small below half its least total, if it's short by more than the tolerance" {
   // This ray's least total is 0.06212.
   short = between(0, 1)
-  trunk = Trunk(12, 12).reading([short], 0.031)
+  trunk = sound_trunk(12, 12).with_total([short], 0.031)
   found = trunk.picture(wood)
   expect blames(found, [short]) and found.cells.count(cell => is_sound(cell)) == 132
 
-  expect blames(trunk.reading([short], 0.0311).picture(wood), [])
+  expect blames(trunk.with_total([short], 0.0311).picture(wood), [])
   expect blames(trunk.picture(wood, options: Options { tolerance: 0.2 }), [])
 }
 
 test "the cells that only a dead sensor's rays cross are unknown" {
   dead = rays_of(3, 8)
-  found = Trunk(8, 8).reading(dead, 0.0).picture(wood)
+  found = sound_trunk(8, 8).with_total(dead, 0.0).picture(wood)
   expect blames(found, dead) and found.cells.count(cell => is_sound(cell)) == 55
   expect found.cells.count(cell => cell == :unknown) == 9
 }
@@ -68,11 +71,11 @@ test "sensors that read 0 never spoil a sound trunk, however many are dead" (
 ) {
   dead = Set.of(choices.flat_map(choice => rays_of(choice % sensors, sensors))).keys().sorted()
   options = Options { withheld_share: F64(withheld) / 100.0, seed, max_refits: 1 }
-  found = Trunk(sensors, side).reading(dead, 0.0).picture(wood, [], options)
+  found = sound_trunk(sensors, side).with_total(dead, 0.0).picture(wood, [], options)
   expect blames(found, dead) and is_all_sound(found)
 }
 
-fn Trunk.is_too_small(self, at: Size, low: F64, known: [Known], allowed: F64) -> Bool {
+fn Specimen.is_too_small(self, at: Size, low: F64, known: [Known], allowed: F64) -> Bool {
   least = @total_at(at, low, known)
   least > 0.0 and @totals[at] < least / 2.0 and least - @totals[at] > allowed
 }
@@ -83,7 +86,7 @@ test "a total that's too small is named and set aside, whatever the other rays r
   share_misread: Percent,
   seed: Int,
 ) {
-  var rng = random.new(seed), trunk = Trunk(sensors, side)
+  var rng = random.new(seed), trunk = sound_trunk(sensors, side)
   for edit total in trunk.totals {
     if rng.below(100) < share_misread {
       total *= [0.0, rng.float(), -rng.float(), 1000.0][rng.below(4)]
@@ -109,7 +112,7 @@ test "a total that's too small is named and set aside, whatever the other rays r
     if trunk.is_too_small(at, low, known, allowed) {
       expect found.disagreeing.has(at)
       expect (report.role == :set_aside)
-        == (options.max_refits > 0 and shares_a_free_cell(trunk, at, known))
+        == (options.max_refits > 0 and trunk.shares_a_free_cell(at, known))
     }
   }
 }

@@ -3,15 +3,16 @@
 import interiors { Bounds, Grid, Known, Options, Point, Reconstruction, reconstruct }
 import math
 import random
+import ./specimens { Specimen, blames }
 import ./surveys { Disc, measure_cells, ray, square, views }
-import ./trunks { Trunk, blames, is_sound, rays_of, rot, sound_wood, wood }
+import ./trunks { is_sound, rays_of, rot, sound_trunk, sound_wood, wood }
 
-fn Trunk.smoothed(self, smoothing: F64 = 0.5, seed: Int = 0) -> Reconstruction {
+fn Specimen.smoothed(self, smoothing: F64 = 0.5, seed: Int = 0) -> Reconstruction {
   @picture(wood, options: Options { smoothing, seed })
 }
 
 // Returns the estimates of the cells whose centers are wanted.
-fn Trunk.estimates(self, found: Reconstruction, is_wanted: fn(Point) -> Bool) -> List<F64> {
+fn Specimen.estimates(self, found: Reconstruction, is_wanted: fn(Point) -> Bool) -> List<F64> {
   var values = List<F64>()
   for at, cell in found.cells {
     center = @grid.center(at % @grid.columns, at / @grid.columns)
@@ -22,7 +23,7 @@ fn Trunk.estimates(self, found: Reconstruction, is_wanted: fn(Point) -> Bool) ->
 }
 
 // Returns the mean error in the sound wood that's well clear of the disc.
-fn Trunk.haze(self, found: Reconstruction, disc: Disc = rot) -> F64 {
+fn Specimen.haze(self, found: Reconstruction, disc: Disc = rot) -> F64 {
   values = @estimates(found, it => {
     it.x.hypot(it.y) < 0.3 and (it.x - disc.x).hypot(it.y - disc.y) > disc.radius + 0.03
   })
@@ -31,13 +32,13 @@ fn Trunk.haze(self, found: Reconstruction, disc: Disc = rot) -> F64 {
 }
 
 // Returns the mean of the cells that are well inside the disc.
-fn Trunk.core(self, found: Reconstruction, disc: Disc = rot) -> F64 {
+fn Specimen.core(self, found: Reconstruction, disc: Disc = rot) -> F64 {
   values = @estimates(found, it => (it.x - disc.x).hypot(it.y - disc.y) <= disc.radius - 0.02)
   math.sum(values) / F64(values.size)
 }
 
 test "with 12 sensors, the speckle clears and the rot stands out" {
-  (trunk, seed) = (Trunk(12, 20).with_disc(rot), each(0..10))
+  (trunk, seed) = (sound_trunk(12, 20).with_disc(rot), each(0..10))
   (found, plain) = (trunk.smoothed(seed: seed), trunk.smoothed(0.0, seed))
   expect trunk.haze(found) <= 0.035 and trunk.core(found) >= 1.3
   expect trunk.haze(plain) > 0.09 and trunk.core(plain) < 1.13
@@ -47,23 +48,23 @@ test "with 12 sensors, the speckle clears and the rot stands out" {
 }
 
 test "with 24 sensors, the rot keeps its true value" {
-  trunk = Trunk(24, 16).with_disc(rot)
+  trunk = sound_trunk(24, 16).with_disc(rot)
   found = trunk.smoothed(seed: each(0..10))
   expect trunk.haze(found) <= 0.02 and 1.45 <= trunk.core(found) <= 1.55
 }
 
 test "a doubled total is named on at least 100 of the 120 rays of 16 sensors" {
   set_time_limit(120s)
-  trunk = Trunk(16, 20).with_disc(rot)
+  trunk = sound_trunk(16, 20).with_disc(rot)
   rays = List.filled_by(120, at => Size(at))
   expect rays.count(at => trunk.mistyped(at, 2.0).smoothed().disagreeing.has(at)) >= 100
 }
 
 test "a flaw of four cells keeps its place, and no ray is blamed for it" {
-  sound = Trunk(24, 16)
+  sound = sound_trunk(24, 16)
   flaw = [(5, 9), (6, 9), (5, 10), (6, 10)].map(((column, row)) => sound.grid.index(column, row))
   truth = List.filled_by(256, at => if flaw.has(at) { 3.0 } else { sound_wood })
-  found = Trunk { ..sound, totals: measure_cells(sound.grid, truth, sound.rays) }.smoothed()
+  found = Specimen { ..sound, totals: measure_cells(sound.grid, truth, sound.rays) }.smoothed()
 
   values = found.cells.map(cell => cell.value() else 0.0)
   for at in flaw { expect values.count(value => value >= values[at]) <= 4 }
@@ -72,7 +73,7 @@ test "a flaw of four cells keeps its place, and no ray is blamed for it" {
 
 test "a sound trunk stays uniform, even with a dead sensor" {
   dead = each(List<Size>(), rays_of(3, 12))
-  found = Trunk(12, 12).reading(dead, 0.0).smoothed(each(0.5, 1.0))
+  found = sound_trunk(12, 12).with_total(dead, 0.0).smoothed(each(0.5, 1.0))
   expect blames(found, dead) and found.cells.count(cell => is_sound(cell)) == 132
 }
 
@@ -180,7 +181,7 @@ test "other flaws stand out too, at any relaxation and with full smoothing" {
     (16, 20, Disc { x: 0.05, y: -0.15, radius: 0.1, value: -0.15 }),
   )
 
-  trunk = Trunk(sensors, side).with_disc(disc)
+  trunk = sound_trunk(sensors, side).with_disc(disc)
   options = Options { relaxation: each(0.3, 1.0, 1.5) }
   plain = trunk.picture(wood, [], options)
   found = trunk.picture(wood, [], Options { ..options, smoothing: each(0.5, 1.0) })
@@ -204,7 +205,7 @@ fn roughness(found: Reconstruction, columns: Int) -> F64 {
 
 test "more smoothing draws neighbors closer, and up to a half it leaves less haze" {
   // Above a half the haze levels off, as the rot's edge widens.
-  trunk = Trunk(12, 20).with_disc(rot)
+  trunk = sound_trunk(12, 20).with_disc(rot)
   (less, more) = each((0.0, 0.01), (0.01, 0.1), (0.1, 0.25), (0.25, 0.5), (0.5, 1.0))
   (rougher, smoother) = (trunk.smoothed(less), trunk.smoothed(more))
   expect roughness(smoother, 20) < roughness(rougher, 20)
@@ -225,10 +226,10 @@ test "a low relaxation slows smoothing as much as the rays, and a high one doesn
 }
 
 test "smoothing does the same in any units" {
-  trunk = Trunk(12, 20).with_disc(rot)
+  trunk = sound_trunk(12, 20).with_disc(rot)
   unit = 2.0.powi(each(-100, 100))
   bounds = Bounds { low: wood.low * unit, high: wood.high * unit }
-  scaled = Trunk { ..trunk, totals: trunk.totals.map(total => total * unit) }
+  scaled = Specimen { ..trunk, totals: trunk.totals.map(total => total * unit) }
   found = scaled.picture(bounds, [], Options { smoothing: 0.5 })
   expect found.cells.filter_map(it => it.value())
     == trunk.smoothed().cells.filter_map(it => it.value()).map(value => value * unit)

@@ -1,7 +1,7 @@
 // Made-up objects and surveys, which all lie in the square from -1 to 1. This isn't a .tests file,
 // so that the scripts in test/ can use it too.
 
-import interiors { Grid, Point, Ray, Reconstruction, Role }
+import interiors { Bounds, Grid, Point, Ray, Reconstruction, Role }
 import math { pi }
 import random
 
@@ -13,6 +13,8 @@ pub const casting: List<Disc> = [
   Disc { x: 0.3, y: -0.2, radius: 0.3, value: -0.7 },
   Disc { x: -0.35, y: 0.3, radius: 0.2, value: 1.0 },
 ]
+
+pub const positive = Bounds { low: 0.0 }
 
 pub fn square(side: Int) -> Grid {
   Grid.new(side, side, Point.new(-1.0, -1.0), Point.new(1.0, 1.0))

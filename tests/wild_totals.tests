@@ -1,14 +1,12 @@
 // Surveys of a sound trunk in which one time was mistyped.
 
 import interiors { Bounds, Grid, Known, Options, Point, Reconstruction, reconstruct }
-import ./surveys { ray, rays_with, with_noise }
-import ./trunks {
-  Trunk, between, blames, is_all_sound, is_sound, positive, rays_of, shares_a_free_cell, sound_wood,
-  wood,
-}
+import ./specimens { Specimen, blames }
+import ./surveys { positive, ray, rays_with, with_noise }
+import ./trunks { between, is_all_sound, is_sound, rays_of, sound_trunk, sound_wood, wood }
 
 test "a wild total is set aside though a cell has no other ray, and that cell is unknown" {
-  trunk = Trunk(12, 12).mistyped(between(1, 2), 1000.0)
+  trunk = sound_trunk(12, 12).mistyped(between(1, 2), 1000.0)
   found = trunk.picture(each(positive, wood))
   expect blames(found, [between(1, 2)]) and found.rays[between(1, 2)].predicted.is_finite()
 
@@ -29,14 +27,14 @@ test "an unknown cell counts in a prediction as the fitted rays' mean value, wit
 }
 
 test "with no wild total, a cell that has one ray is estimated" {
-  trunk = Trunk(12, 12)
+  trunk = sound_trunk(12, 12)
   found = trunk.picture()
   expect blames(found, []) and is_sound(found.cells[trunk.grid.index(10, 10)])
   expect found.cells.count(cell => is_sound(cell)) == 132
 }
 
 test "a known cell stays known when its only ray is set aside" {
-  trunk = Trunk(12, 12).mistyped(between(1, 2), 1000.0)
+  trunk = sound_trunk(12, 12).mistyped(between(1, 2), 1000.0)
   found = trunk.picture(known: [Known { column: 10, row: 10, value: sound_wood }])
   expect blames(found, [between(1, 2)])
   expect found.cells[trunk.grid.index(10, 10)] == :known(sound_wood)
@@ -44,7 +42,7 @@ test "a known cell stays known when its only ray is set aside" {
 }
 
 test "a total that's ten times too large is set aside among eight sensors" {
-  trunk = Trunk(8, 8).mistyped(between(0, 1), 10.0)
+  trunk = sound_trunk(8, 8).mistyped(between(0, 1), 10.0)
   found = trunk.picture()
   expect blames(found, [between(0, 1)])
   for lone in [trunk.grid.index(7, 5), trunk.grid.index(7, 6)] {
@@ -56,18 +54,18 @@ test "a total that's ten times too large is set aside among eight sensors" {
 
 test "the slip is caught on every ray of twelve sensors" {
   at = each(0..66)
-  found = Trunk(12, 12).mistyped(at, 1000.0).picture()
+  found = sound_trunk(12, 12).mistyped(at, 1000.0).picture()
   expect blames(found, [at]) and is_all_sound(found)
 }
 
 test "the slip is caught on every ray of five sensors, of which only one is withheld" {
   at = each(0..10)
-  found = Trunk(5, 5).mistyped(at, 1000.0).picture()
+  found = sound_trunk(5, 5).mistyped(at, 1000.0).picture()
   expect blames(found, [at]) and is_all_sound(found)
 }
 
 test "the slip is caught on two rays of eight sensors, though only three are withheld" {
-  sound = Trunk(8, 6)
+  sound = sound_trunk(8, 6)
   withheld = rays_with(sound.picture(), :withheld)
   expect withheld.size == 3
   found = sound.mistyped(withheld[0], 1000.0).mistyped(withheld[1], 1000.0).picture()
@@ -76,12 +74,13 @@ test "the slip is caught on two rays of eight sensors, though only three are wit
 
 test "a wild total is caught though it shares a cell with just one ray, which is wilder" {
   (wild, wilder) = (between(8, 9), between(8, 10))
-  found = Trunk(12, 12).mistyped(wild, 1e3).mistyped(wilder, 1e6).picture(each(positive, wood))
+  found =
+    sound_trunk(12, 12).mistyped(wild, 1e3).mistyped(wilder, 1e6).picture(each(positive, wood))
   expect blames(found, [wild, wilder]) and is_all_sound(found)
 }
 
 test "a dead sensor's rays are caught, since no flaw within the bounds could give their totals" {
-  var trunk = Trunk(12, 12)
+  var trunk = sound_trunk(12, 12)
   dead = List.filled_by(11, other => between(other, 11))
   for at in dead { trunk.totals[at] = 9999.0 }
   found = trunk.picture(wood)
@@ -89,7 +88,7 @@ test "a dead sensor's rays are caught, since no flaw within the bounds could giv
 }
 
 test "with no refits, a wild total is still fitted" {
-  trunk = Trunk(12, 12).mistyped(between(1, 2), 1000.0)
+  trunk = sound_trunk(12, 12).mistyped(between(1, 2), 1000.0)
   found = trunk.picture(wood, options: Options { max_refits: 0 })
   expect found.disagreeing == [between(1, 2)] and found.rays[between(1, 2)].role == :fitted
   expect found.cells[trunk.grid.index(10, 10)] is :estimated(_)
@@ -105,9 +104,9 @@ test "a ray that shares no cell is believed" {
 
 test "a wild total on a ray that shares no cell leaves the other cells sound" {
   // The extra ray is across a corner of the grid, which the trunk's rays don't reach.
-  sound = Trunk(12, 12)
+  sound = sound_trunk(12, 12)
   rays = sound.rays + [ray(0.26, 0.29, 0.29, 0.26)]
-  found = Trunk { ..sound, rays, totals: sound.totals + [25.0] }.picture(each(positive, wood))
+  found = Specimen { ..sound, rays, totals: sound.totals + [25.0] }.picture(each(positive, wood))
   expect found.rays[66].role == :fitted and found.cells[sound.grid.index(11, 11)] is :estimated(_)
   expect found.cells.count(cell => is_sound(cell)) == 132
 }
@@ -144,7 +143,7 @@ test "one wild total never spoils a sound trunk, whichever ray it's on" (
   seed: Int,
 ) {
   (choice, exponent, is_negative) = slip
-  sound = Trunk(sensors, side)
+  sound = sound_trunk(sensors, side)
   at = choice % sound.rays.size
   trunk = sound.mistyped(at, (if is_negative { -1.0 } else { 1.0 }) * 10.0.powi(exponent))
   var known = List<Known>()
@@ -154,7 +153,7 @@ test "one wild total never spoils a sound trunk, whichever ray it's on" (
 
   options = Options { withheld_share: F64(withheld) / 100.0, seed, smoothing: each(0.0, 1.0) }
   found = trunk.picture(if has_upper_bound { wood } else { positive }, known, options)
-  can_be_checked = shares_a_free_cell(trunk, at, known)
+  can_be_checked = trunk.shares_a_free_cell(at, known)
   expect (found.rays[at].role == :set_aside) == can_be_checked
   if can_be_checked { expect blames(found, [at]) and is_all_sound(found) }
 }
@@ -162,7 +161,7 @@ test "one wild total never spoils a sound trunk, whichever ray it's on" (
 // A ring of at least 15 rays, so that three slips, or one sensor's, are few among them.
 type ManySensors = Int where 6 <= it <= 16
 
-fn Trunk.cells_of(self, at: Size) -> Set<Size> {
+fn Specimen.cells_of(self, at: Size) -> Set<Size> {
   Set.of(interiors.crossings(@grid, @rays[at]).map(it => it.cell))
 }
 
@@ -178,7 +177,7 @@ test "wild totals on rays that don't meet are caught, whichever rays are withhel
   withheld: Percent,
   seed: Int,
 ) {
-  var trunk = Trunk(sensors, side)
+  var trunk = sound_trunk(sensors, side)
   options = Options { withheld_share: F64(withheld) / 100.0, seed }
   sound = trunk.picture(options: options)
 
@@ -196,7 +195,7 @@ test "wild totals on rays that don't meet are caught, whichever rays are withhel
 }
 
 // Returns up to three rays that meet in a cell, which is one of those that the fewest rays share.
-fn Trunk.meeting_rays(self, choice: u8) -> List<Size> {
+fn Specimen.meeting_rays(self, choice: u8) -> List<Size> {
   crossed = List.filled_by(@rays.size, at => @cells_of(at))
   all = List.filled_by(@rays.size, at => Size(at))
   meetings = List
@@ -215,7 +214,7 @@ test "wild totals of very different sizes don't pass for a flaw in the cell wher
   has_upper_bound: Bool,
   seed: Int,
 ) {
-  var trunk = Trunk(sensors, side)
+  var trunk = sound_trunk(sensors, side)
   slips = trunk.meeting_rays(choice)
   for i, at in slips {
     trunk = trunk.mistyped(at, (if are_negative[i] { -1.0 } else { 1.0 }) * 1e3.powi(i + 1))
@@ -233,7 +232,7 @@ test "totals far outside what the bounds allow are caught, however well they agr
   reading: (Exponent, Bool),
   seed: Int,
 ) {
-  var trunk = Trunk(sensors, side)
+  var trunk = sound_trunk(sensors, side)
   slips = if is_whole_sensor {
     rays_of(choice % sensors, sensors)
   } else {
@@ -256,8 +255,8 @@ test "what a set-aside ray read makes no difference to the picture" (
   seed: Int,
 ) {
   // With noise, the cells differ from each other and the choice of pass matters.
-  sound = Trunk(sensors, sensors)
-  trunk = Trunk { ..sound, totals: with_noise(sound.totals, 0.005, seed) }
+  sound = sound_trunk(sensors, sensors)
+  trunk = Specimen { ..sound, totals: with_noise(sound.totals, 0.005, seed) }
   at = choice % trunk.rays.size
   options = Options { seed, smoothing: each(0.0, 0.5) }
   first = trunk.mistyped(at, 1000.0).picture(options: options)
