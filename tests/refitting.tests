@@ -9,7 +9,7 @@ import ./trunks { between, sound_trunk, with_flaw, wood }
 
 // Reconstructs the casting from 100 rays, of which those that are listed are off by that much. Each
 // ray shares a cell with others, so any of them can be set aside.
-fn misread(errors: [(Int, F64)], options: Options) -> Reconstruction {
+fn with_errors(errors: [(Int, F64)], options: Options) -> Reconstruction {
   rays = views(10, 10)
   var totals = with_noise(measure_discs(casting, rays), 0.02, 1)
   for (at, error) in errors { totals[at] += error }
@@ -19,7 +19,7 @@ fn misread(errors: [(Int, F64)], options: Options) -> Reconstruction {
 test "the seed chooses the withheld rays, and the share says how many" {
   max_refits = each(0, 3)
   drawn = [0, 1, 2].map(seed => {
-    rays_with(misread([], Options { seed, max_refits, withheld_share: 0.245 }), :withheld)
+    rays_with(with_errors([], Options { seed, max_refits, withheld_share: 0.245 }), :withheld)
   })
 
   expect drawn.all(rays => rays.size == 25) and Set.of(drawn).size == 3
@@ -28,8 +28,8 @@ test "the seed chooses the withheld rays, and the share says how many" {
 test "setting a ray aside changes at most one of the withheld rays" (seed: Int, choice: u8) {
   at = choice % 100
   options = Options { seed, passes: 3, disagreement_factor: 50.0 }
-  before = rays_with(misread([], options), :withheld)
-  found = misread([(at, 1e4)], options)
+  before = rays_with(with_errors([], options), :withheld)
+  found = with_errors([(at, 1e4)], options)
   after = rays_with(found, :withheld)
   expect rays_with(found, :set_aside) == [at]
   expect after.size == before.size and before.all(ray => ray == at or after.has(ray))
@@ -37,7 +37,7 @@ test "setting a ray aside changes at most one of the withheld rays" (seed: Int, 
 
 // Returns the rays that are set aside and those that disagree.
 fn after_refits(errors: [(Int, F64)], max_refits: Int) -> (List<Size>, List<Size>) {
-  found = misread(errors, Options { max_refits })
+  found = with_errors(errors, Options { max_refits })
   (rays_with(found, :set_aside), found.disagreeing)
 }
 
@@ -75,9 +75,9 @@ test "once plenty of refits are allowed, a few more never change the result" (se
   var rng = random.new(seed)
   errors = List.filled_by(rng.below(12), _ => (rng.below(100), 2.0 * rng.normal()))
   options = Options { seed, passes: 4, disagreement_factor: 2.0 + 4.0 * rng.float() }
-  found = misread(errors, Options { ..options, max_refits: 1_000_000_000_000 })
+  found = with_errors(errors, Options { ..options, max_refits: 1_000_000_000_000 })
   for more in 1..=3 {
-    expect misread(errors, Options { ..options, max_refits: 1_000_000_000_000 + more }) == found
+    expect with_errors(errors, Options { ..options, max_refits: 1_000_000_000_000 + more }) == found
   }
 }
 
