@@ -2,6 +2,7 @@
 // shares only `crossings` with the code.
 
 import random
+import ../tests/draws { pick }
 import ./bounds { Bounds }
 import ./grid { Grid, Point }
 import ./options { Options }
@@ -144,8 +145,6 @@ fn expect_above(found: [Size], excesses: [F64], ruled_out: [Size]) {
     if excess.abs() > 1e-9 and not ruled_out.has(at) { expect found.has(at) == (excess > 0.0) }
   }
 }
-
-fn pick<T: Copy>(edit rng: random.Rng, choices: [T]) -> T { choices[rng.below(choices.size)] }
 
 // Ends are on a lattice of half cells, which reaches just outside the grid.
 fn any_point(grid: Grid, edit rng: random.Rng) -> Point {

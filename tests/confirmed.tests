@@ -3,6 +3,7 @@
 import interiors { Bounds, Known, Options, Reconstruction, reconstruct }
 import math
 import random
+import ./draws { Faults, any_known, any_trunk }
 import ./specimens { Specimen, blames, row_of }
 import ./surveys { picture_of, ray, rays_with, values_of }
 import ./trunks { is_all_sound, is_sound, rays_of, rot, sound_trunk, with_flaw, wood }
@@ -159,30 +160,17 @@ test "no ray is withheld once more than three quarters are confirmed" {
   expect rays_with(found, :withheld).size == withheld
 }
 
-// Makes a small trunk with totals that are wrong in all sorts of ways, and with up to all of its
-// cells known. The options confirm no ray.
-fn any_survey(edit rng: random.Rng) -> (Specimen, List<Known>, Options) {
-  side = rng.between(1, 8)
-  var trunk = sound_trunk(rng.between(3, 10), side).with_disc(rot)
-  for edit total in trunk.totals {
-    if rng.chance(0.2) { total *= [0.0, -1.0, 2.0, 1000.0][rng.below(4)] }
-  }
+const many_faults = Faults { noise: 0.0, share_misread: 0.2, factors: [0.0, -1.0, 2.0, 1000.0] }
 
-  known = List.filled_by(rng.below(side * side + 1), at => {
-    Known { column: at % side, row: at / side, value: rng.float() }
-  })
-
+// Makes a small trunk with known cells, and options that withhold and name rays freely.
+fn any_small_trunk(edit rng: random.Rng) -> (Specimen, List<Known>, Options) {
+  (sensors, side) = (rng.between(3, 10), rng.between(1, 8))
+  (trunk, options) = any_trunk(sensors, side, many_faults, edit rng)
+  (withheld_share, disagreement_factor) = (rng.float(), 1.0 + 5.0 * rng.float())
   (
     trunk,
-    known,
-    Options {
-      passes: 4,
-      withheld_share: rng.float(),
-      seed: rng.below(100),
-      disagreement_factor: 1.0 + 5.0 * rng.float(),
-      max_refits: rng.below(4),
-      smoothing: [0.0, 0.5][rng.below(2)],
-    },
+    any_known(trunk.grid, edit rng),
+    Options { ..options, passes: 4, withheld_share, disagreement_factor },
   )
 }
 
@@ -191,7 +179,7 @@ test "confirmed rays are fitted if they can be, in any order, and coverage doesn
   choices: List<u8>,
 ) {
   var rng = random.new(seed)
-  (trunk, known, options) = any_survey(edit rng)
+  (trunk, known, options) = any_small_trunk(edit rng)
   confirmed = choices.map(choice => choice % trunk.rays.size)
   found = trunk.picture(wood, known, Options { ..options, confirmed })
   for at in confirmed {
@@ -208,7 +196,7 @@ test "confirmed rays are fitted if they can be, in any order, and coverage doesn
 
 test "confirmed rays are weighed and named as they would be if none could be left out" (seed: Int) {
   var rng = random.new(seed)
-  (trunk, known, options) = any_survey(edit rng)
+  (trunk, known, options) = any_small_trunk(edit rng)
   confirmed = positions(0, trunk.rays.size - 1)
   expect trunk.picture(wood, known, Options { ..options, confirmed })
     == trunk.picture(wood, known, Options { ..options, withheld_share: 0.0, max_refits: 0 })

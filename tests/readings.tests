@@ -2,6 +2,7 @@
 
 import interiors { Bounds, Known, Options, Ray, reconstruct }
 import random
+import ./draws { Faults, any_known, any_trunk, pick }
 import ./specimens { Specimen, blames, row_of }
 import ./surveys { Disc, casting, measure_discs, ray, rays_with, square, views, with_noise }
 import ./trunks { is_all_sound, rot, sound_trunk, wood }
@@ -179,24 +180,7 @@ test "a ray that's read three times counts once toward the guess for an unknown 
 type Sensors = Int where 6 <= it <= 14
 type Side = Int where 4 <= it <= 12
 
-// Makes a noisy, rotten trunk with a few misread totals, and options to go with it.
-fn any_trunk(sensors: Sensors, side: Side, edit rng: random.Rng) -> (Specimen, Options) {
-  var trunk = sound_trunk(sensors, side).with_disc(rot)
-  trunk.totals = with_noise(trunk.totals, 0.003, rng.below(100))
-  for edit total in trunk.totals {
-    if rng.chance(0.05) { total *= [0.0, 2.0, 3.0, 1000.0][rng.below(4)] }
-  }
-
-  (
-    trunk,
-    Options {
-      passes: 10,
-      seed: rng.below(100),
-      max_refits: rng.below(4),
-      smoothing: [0.0, 0.5][rng.below(2)],
-    },
-  )
-}
+const few_faults = Faults { noise: 0.003, share_misread: 0.05, factors: [0.0, 2.0, 3.0, 1000.0] }
 
 test "listing each reading both ways changes no cell, role, name or withheld error" (
   sensors: Sensors,
@@ -204,7 +188,7 @@ test "listing each reading both ways changes no cell, role, name or withheld err
   seed: Int,
 ) {
   var rng = random.new(seed)
-  (trunk, options) = any_trunk(sensors, side, edit rng)
+  (trunk, options) = any_trunk(sensors, side, few_faults, edit rng)
   (once, twice) = (trunk.picture(wood, [], options), trunk.both_ways().picture(wood, [], options))
   expect twice.cells == once.cells and twice.rays == once.rays + once.rays
   expect twice.disagreeing == once.disagreeing + once.disagreeing.map(at => at + trunk.rays.size)
@@ -220,7 +204,7 @@ test "repeating some readings gives them no more pull on the picture" (
   seed: Int,
 ) {
   var rng = random.new(seed)
-  (trunk, drawn) = any_trunk(sensors, side, edit rng)
+  (trunk, drawn) = any_trunk(sensors, side, few_faults, edit rng)
   var repeated = trunk
   for choice in choices {
     at = choice % trunk.rays.size
@@ -259,7 +243,7 @@ test "one of any two readings that are far apart is named, and left out if it ma
   seed: Int,
 ) {
   var rng = random.new(seed)
-  (first, drawn) = any_trunk(sensors, side, edit rng)
+  (first, drawn) = any_trunk(sensors, side, few_faults, edit rng)
   var trunk = first
   for _ in 0..rng.below(30) {
     at = rng.below(trunk.rays.size)
@@ -268,15 +252,12 @@ test "one of any two readings that are far apart is named, and left out if it ma
     if rng.chance(0.5) { trunk.rays[at] = reversed(trunk.rays[at]) }
   }
 
-  known = List.filled_by(rng.below(side * side + 1), at => {
-    Known { column: at % side, row: at / side, value: rng.float() }
-  })
-
-  bounds = [Bounds {}, wood][rng.below(2)]
+  known = any_known(trunk.grid, edit rng)
+  bounds = pick(edit rng, [Bounds {}, wood])
   options = Options {
     ..drawn,
-    disagreement_factor: [1.0, 6.0, 1e9][rng.below(3)],
-    tolerance: [0.0, 0.02, 0.5][rng.below(3)],
+    disagreement_factor: pick(edit rng, [1.0, 6.0, 1e9]),
+    tolerance: pick(edit rng, [0.0, 0.02, 0.5]),
     confirmed: List.filled_by(rng.below(20), _ => Int(rng.below(trunk.rays.size))),
   }
 
