@@ -114,7 +114,7 @@ test "the fit that's returned is the one that the model chooses, for each limit"
   for _ in 0..10 { expect_chosen_fit(rng.below(1 << 40)) }
 }
 
-test "confirmed rays are in every fit, and the model still chooses among the fits" (
+test "confirmed rays are in every fit, and the fit that's returned is the model's choice" (
   seed: Int,
   choices: List<u8>,
 ) {

@@ -43,7 +43,7 @@ test "a confirmed ray outside the grid has nothing to add, and order and repeats
   expect found == five.picture(wide, options: confirming([3, 4]))
 }
 
-test "as many rays are withheld as ever, from those that aren't confirmed" {
+test "a tenth of all the rays are withheld, from those that aren't confirmed" {
   options = Options { seed: each(0..10), confirmed: positions(0, 32) }
   found = sound_trunk(12, 6).picture(wood, [], options)
   withheld = rays_with(found, :withheld)
@@ -58,7 +58,7 @@ test "with every ray confirmed, all are fitted and the last pass is returned" {
   expect found == trunk.picture(wood, options: Options { smoothing: 0.5, withheld_share: 0.0 })
 }
 
-test "a wild total is still caught when all the other rays are confirmed" {
+test "a wild total is caught when all the other rays are confirmed" {
   trunk = sound_trunk(12, 12).mistyped(0, 1000.0)
   found = trunk.picture(wood, options: Options { confirmed: positions(1, 65) })
   expect blames(found, [0]) and rays_with(found, :withheld) == []
@@ -142,7 +142,7 @@ test "a doubled total is caught when all the other rays are confirmed" {
   expect blames(found, [41]) and trunk.rot_reading(found) >= 1.3
 }
 
-test "with the others confirmed, it's named on at least 100 of the 120 rays of 16 sensors" {
+test "with the others confirmed, a doubled total is named on at least 100 of 120 rays" {
   trunk = sound_trunk(16, 20).with_disc(rot)
   var named = 0
   for at in 0..120 {

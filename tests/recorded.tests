@@ -1,4 +1,4 @@
-// Results that were recorded before an option was added, and that have to stay as they are.
+// Results that were recorded bit for bit, so that a change that isn't meant to alter them can't.
 
 import interiors { Bounds, Known, Options, Reconstruction, reconstruct }
 import random
@@ -34,7 +34,7 @@ fn checksum(found: Reconstruction) -> u64 {
   sum
 }
 
-test "with no smoothing, results are the same to the last bit as they were before it" {
+test "four surveys with no smoothing give their recorded results, to the last bit" {
   (ray_count, bounds, options, recorded) = each(
     (150, Bounds { low: 0.5, high: 3.0 }, Options {}, "15895905046339044442"),
     (40, Bounds { low: 0.0 }, Options { relaxation: 0.4, seed: 7 }, "6674823328377237410"),
@@ -50,7 +50,7 @@ test "with no smoothing, results are the same to the last bit as they were befor
   expect "{checksum(survey_of(1, ray_count, bounds, options))}" == recorded
 }
 
-test "with no ray confirmed, smoothed results are the same to the last bit as they were before" {
+test "two smoothed surveys give their recorded results, to the last bit" {
   (ray_count, options, recorded) = each(
     (150, Options { smoothing: 0.5 }, "11652227045255067082"),
     (40, Options { smoothing: 1.0, withheld_share: 0.6, seed: 3 }, "8538212373490072223"),

@@ -174,7 +174,7 @@ test "no value gets into a cell from one that's known, unknown or not linked to 
   }
 }
 
-test "other flaws stand out too, at any relaxation and with full smoothing" {
+test "flaws of several sizes and values stand out, at any relaxation and with full smoothing" {
   (sensors, side, disc) = each(
     (10, 16, Disc { x: 0.0, y: 0.02, radius: 0.13, value: 0.3 }),
     (14, 30, Disc { x: -0.12, y: 0.1, radius: 0.09, value: 1.9 }),

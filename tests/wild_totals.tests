@@ -52,19 +52,19 @@ test "a total that's ten times too large is set aside among eight sensors" {
   expect is_all_sound(found) and found.cells.count(cell => is_sound(cell)) == 58
 }
 
-test "the slip is caught on every ray of twelve sensors" {
+test "a wild total is caught on every ray of twelve sensors" {
   at = each(0..66)
   found = sound_trunk(12, 12).mistyped(at, 1000.0).picture()
   expect blames(found, [at]) and is_all_sound(found)
 }
 
-test "the slip is caught on every ray of five sensors, of which only one is withheld" {
+test "a wild total is caught on every ray of five sensors, of which only one is withheld" {
   at = each(0..10)
   found = sound_trunk(5, 5).mistyped(at, 1000.0).picture()
   expect blames(found, [at]) and is_all_sound(found)
 }
 
-test "the slip is caught on two rays of eight sensors, though only three are withheld" {
+test "wild totals are caught on two rays of eight sensors, though only three are withheld" {
   sound = sound_trunk(8, 6)
   withheld = rays_with(sound.picture(), :withheld)
   expect withheld.size == 3
