@@ -121,7 +121,7 @@ On one core, with one refit, a grid of 128 by 128 with 16,000 rays took 1.4 s an
 ## What's proved
 These hold for every call of `reconstruct` that returns or fails. Its claims in interiors.stet go by the first six headings.
 
-**Bad input.** Input is refused exactly when something in it is out of range, there isn't one total for each ray, or a cell is given two different values.
+**Bad input.** Input is refused exactly when something in it is out of range, there isn't one total for each ray, or a cell is given two different values. `Grid.new` refuses a bad count of cells, and corners that are out of range or order.
 
 **Cells.** Each known cell comes back with your value, and no other cell is called known. Every estimate is within your bounds. Any other cell has an estimate exactly when a fitted ray crosses it, and only set-aside rays cross an unknown one.
 

@@ -100,6 +100,7 @@ pub fn reconstruct(
   // Bad rays
   claim if succeeds { names_all_that_are_set_aside(result) }
   claim if succeeds { names_each_once_in_order(result) }
+  claim if succeeds { sets_aside_only_what_others_can_check(result, checked) }
   claim if succeeds and options.max_refits == 0 { gives_no_ray_the_role(result, :set_aside) }
   claim if succeeds {
     names_and_sets_aside(result, ruled_out_readings(checked, options), checked, options)

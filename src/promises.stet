@@ -125,6 +125,14 @@ spec fn names_each_once_in_order(found: Reconstruction) -> Bool {
   every at in 1..found.disagreeing.size { found.disagreeing[at - 1] < found.disagreeing[at] }
 }
 
+spec fn sets_aside_only_what_others_can_check(found: Reconstruction, survey: Survey) -> Bool {
+  every reading, report in found.rays {
+    if report.role == :set_aside {
+      roles.shares_a_cell(survey.footprints, survey.grid.cell_count(), reading)
+    }
+  }
+}
+
 spec fn gives_no_ray_the_role(found: Reconstruction, role: Role) -> Bool {
   every report in found.rays { report.role != role }
 }

@@ -27,6 +27,11 @@ spec fn Attempt.is_sound(self, ruled_out: [Size], survey: Survey, options: Optio
     and @roles.size == survey.footprints.size
     and keeps_cells(survey.footprints, survey.grid.cell_count(), @roles)
     and (if options.max_refits == 0 { not @roles.has(:set_aside) })
+    and (every reading, role in @roles {
+      if role == :set_aside {
+        shares_a_cell(survey.footprints, survey.grid.cell_count(), reading)
+      }
+    })
     and fits_confirmed(survey.footprints, options.confirmed, @roles)
     and withholds_none_if_mostly_confirmed(survey.footprints, options.confirmed, @roles)
     and keeps_readings_together(survey.segments, @roles)

@@ -83,6 +83,9 @@ pub fn Survey.readings(self) -> List<Size> {
 }
 
 pub fn Survey.equation(self, reading: Size) -> Equation {
+  claim identical(result.footprint, @footprints[reading])
+  claim identical(result.total, @totals[reading])
+
   Equation { footprint: @footprints[reading], total: @totals[reading] }
 }
 
@@ -95,6 +98,8 @@ pub fn Survey.misses(self, picture: [F64]) -> List<F64> {
 
 // Returns one equation for some readings of a ray, with the mean of their totals.
 pub fn Survey.mean_equation(self, readings: [Size]) -> Equation {
+  claim identical(result.total, mean(readings.map(reading => @totals[reading])))
+
   Equation {
     footprint: @footprints[readings[0]],
     total: mean(readings.map(reading => @totals[reading])),
